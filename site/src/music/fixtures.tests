@@ -1,0 +1,33 @@
+// Small outlines for the tests.
+import ./outline { Filing, Folder, Outline, Way }
+import ./track { Track }
+
+pub fn song(depth: Size, title: Str, artist: Str = "", minutes: Int = 1) -> Filing {
+  Filing { depth, item: :track(Track { title, artist, seconds: minutes * 60 }) }
+}
+
+pub fn folder(depth: Size, name: Str, way: Way = :shuffle, picks: Int = 2) -> Filing {
+  Filing { depth, item: :folder(Folder { name, way, picks }) }
+}
+
+pub fn outline_of(way: Way, contents: [Filing]) -> Outline {
+  Outline(Folder { name: "Top", way }, contents)
+}
+
+// The rows below the top one, with a dot for each level, as in "Pop .a .b Jazz".
+pub fn shape(outline: Outline) -> Text {
+  outline.rows[1..].map(row => "{".".repeat(row.depth - 1)}{row.item.name()}").join(" ")
+}
+
+// The ids are Pop 1, a 2, Suite 3, b 4, c 5, Empty 6 and d 7.
+pub fn small_outline() -> Outline {
+  outline_of(:shuffle, [
+    folder(0, "Pop"),
+    song(1, "a"),
+    folder(1, "Suite", :unbroken),
+    song(2, "b"),
+    song(2, "c"),
+    folder(0, "Empty"),
+    song(0, "d"),
+  ])
+}

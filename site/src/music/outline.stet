@@ -1,0 +1,123 @@
+// The listener's folders and tracks. They're kept as one list, in which a folder is followed by all
+// that it holds, as in a printed outline.
+import json { Json }
+import ./track { Track }
+
+pub table Way | label: Str {
+  in_order    | "In order"
+  shuffle     | "Shuffle"
+  alternate   | "Alternate"
+  pick        | "Pick"
+  unbroken    | "Unbroken"
+}
+
+pub Way is Json
+
+pub type PickCount = Int where it >= 1, "Pick at least 1."
+
+// `picks` only matters to a folder that picks. The others keep it in case they're switched back.
+pub data Folder { name: Text, way: Way = :shuffle, picks: PickCount = 2 }
+pub Folder is Json
+
+pub type Item = track(Track) | folder(Folder)
+pub Item is Json
+
+pub fn Item.name(self) -> Str {
+  match self {
+    :track(track) => track.title
+    :folder(folder) => folder.name
+  }
+}
+
+// A row's id stays with it through every change. Its position, usually called `at`, doesn't.
+pub type RowId = u32
+pub data Row { key id: RowId, depth: Size, item: Item }
+pub Row is Json
+
+pub fn Row.track(self) -> Track? {
+  if @item is :track(track) { track } else { none }
+}
+
+pub fn Row.folder(self) -> Folder? {
+  if @item is :folder(folder) { folder } else { none }
+}
+
+pub fn Row.is_work(self) -> Bool { @item is :folder(folder) and folder.way == :unbroken }
+
+// The first row is a folder that holds all the others.
+pub data Outline { rows: List<Row> } where is_well_formed(rows)
+pub Outline is Json
+
+pub const top_id: RowId = 0
+
+fn is_well_formed(rows: [Row]) -> Bool {
+  top = rows.first() else return false
+  if top.id != top_id or top.depth != 0 or top.item is not :folder(_) { return false }
+  for at in 1..rows.size {
+    above = rows[at - 1]
+    deepest = if above.item is :folder(_) { above.depth + 1 } else { above.depth }
+    if not 1 <= rows[at].depth <= deepest { return false }
+  }
+
+  Set.of(rows.map(row => row.id)).size == rows.size
+}
+
+// An item that has no id yet. Its depth is 0 if it's to go straight into the chosen folder.
+pub data Filing { depth: Size, item: Item }
+
+pub fn Outline.new(top: Folder, contents: [Filing] = []) -> Outline {
+  var rows: List<Row> = [Row { id: top_id, depth: 0, item: :folder(top) }]
+  for at, filing in contents {
+    rows.push(Row { id: RowId(at + 1), depth: filing.depth + 1, item: filing.item })
+  }
+
+  Outline { rows }
+}
+
+pub fn Outline.find(self, id: RowId) -> Size? { @rows.find_where(row => row.id == id) }
+
+// The position just after the last thing that a row holds.
+pub fn Outline.end_of(self, at: Size) -> Size {
+  require at < @rows.size
+  claim at < result <= @rows.size
+  claim every inner in at + 1..result { @rows[inner].depth > @rows[at].depth }
+  claim result == @rows.size or @rows[result].depth <= @rows[at].depth
+
+  var end = at + 1
+  while end < @rows.size and @rows[end].depth > @rows[at].depth { end += 1 }
+  end
+}
+
+// The row's own track, or all the tracks that it holds at any depth, from top to bottom.
+pub fn Outline.tracks_in(self, at: Size) -> List<Track> {
+  @rows[at..@end_of(at)].filter_map(row => row.track())
+}
+
+pub fn Outline.children_of(self, at: Size) -> List<Size> {
+  var children = List<Size>()
+  for inner in at + 1..@end_of(at) {
+    if @rows[inner].depth == @rows[at].depth + 1 { children.push(inner) }
+  }
+
+  children
+}
+
+pub fn Outline.parent_of(self, at: Size) -> Size? {
+  @rows[..at].find_last_where(row => row.depth < @rows[at].depth)
+}
+
+// The folders that hold a row, from the outermost in.
+pub fn Outline.folders_above(self, at: Size) -> List<Size> {
+  var folders = List<Size>(), inner = at
+  while @parent_of(inner) is some(parent) {
+    folders.push(parent)
+    inner = parent
+  }
+
+  folders.reversed()
+}
+
+// The outermost unbroken work that holds a row.
+pub fn Outline.work_above(self, at: Size) -> Size? {
+  @folders_above(at).filter(folder => @rows[folder].is_work()).first()
+}

@@ -1,0 +1,20 @@
+import json
+import ./fixtures { small_outline }
+
+test "a folder holds the deeper rows that follow it" {
+  outline = small_outline()
+  expect outline.children_of(0) == [1, 6, 7] and outline.children_of(1) == [2, 3]
+  expect outline.children_of(6).is_empty() and outline.children_of(2).is_empty()
+  expect outline.tracks_in(1).map(track => track.title) == ["a", "b", "c"]
+  expect outline.tracks_in(7).map(track => track.title) == ["d"]
+  expect outline.folders_above(5) == [0, 1, 3] and outline.folders_above(0).is_empty()
+  expect outline.work_above(5) == 3 and outline.work_above(3) is none
+}
+
+test "a saved outline reads back, unless it has been bent out of shape" {
+  saved = json.encode(small_outline())
+  expect json.try_decode<Outline>(saved) == small_outline()
+  expect json.try_decode<Outline>(saved.replace(`"depth":3`, `"depth":4`)) is none
+  expect json.try_decode<Outline>(saved.replace(`"id":7`, `"id":6`)) is none
+  expect json.try_decode<Outline>(`{"rows":[]}`) is none
+}
