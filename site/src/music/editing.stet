@@ -26,7 +26,7 @@ fn insert(edit outline: Outline, at: Size, depth: Size, filings: [Filing]) -> Ro
     added.push(Row { id: first_id + RowId(number), depth: depth + filing.depth, item: filing.item })
   }
 
-  outline = Outline { rows: outline.rows[..at].list() + added + outline.rows[at..].list() }
+  splice(edit outline, at, at, added)
   first_id
 }
 
@@ -34,16 +34,14 @@ fn insert(edit outline: Outline, at: Size, depth: Size, filings: [Filing]) -> Ro
 pub fn remove(edit outline: Outline, id: RowId) {
   if id == top_id { return }
   at = outline.find(id) else return
-  outline = Outline { rows: outline.rows[..at].list() + outline.rows[outline.end_of(at)..].list() }
+  splice(edit outline, at, outline.end_of(at), [])
 }
 
 // A track can only be replaced by a track, and a folder by a folder.
 pub fn replace_item(edit outline: Outline, id: RowId, item: Item) {
   at = outline.find(id) else return
   if (outline.rows[at].item is :folder(_)) != (item is :folder(_)) { return }
-  var rows = copy outline.rows
-  rows[at].item = item
-  outline = Outline { rows }
+  splice(edit outline, at, at + 1, [Row { ..outline.rows[at], item }])
 }
 
 // Moves a row, with all that it holds, into a folder. It goes just before that folder's child
@@ -66,5 +64,11 @@ pub fn move(edit outline: Outline, id: RowId, folder_id: RowId, before_id: RowId
     depth: row.depth - old_depth + new_depth,
   })
 
-  outline = Outline { rows: rest.rows[..place].list() + moved + rest.rows[place..].list() }
+  splice(edit rest, place, place, moved)
+  outline = rest
+}
+
+fn splice(edit outline: Outline, from: Size, to: Size, take rows: List<Row>) {
+  // allow(slow-guard): One pass over the rows for each edit is cheap, and stops a bad edit from being saved.
+  outline = Outline { rows: outline.rows[..from].list() + rows + outline.rows[to..].list() }
 }
