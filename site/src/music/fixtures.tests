@@ -31,3 +31,25 @@ pub fn small_outline() -> Outline {
     song(0, "d"),
   ])
 }
+
+// Few titles, artists and lengths, so that tracks are often filed twice and works often overlap.
+pub type Few = Int where 0 <= it <= 3
+pub type Line = track(title: Few, artist: Few, minutes: Few) | open(way: Way, picks: Few) | close
+
+pub fn generated_outline(way: Way, lines: [Line]) -> Outline {
+  var contents = List<Filing>(), depth = 0
+  for line in lines {
+    match line {
+      :track(title, artist, minutes) => {
+        contents.push(song(depth, "t{title}", "a{artist}", minutes + 1))
+      }
+      :open(inner, picks) => {
+        contents.push(folder(depth, "f{contents.size}", inner, picks + 1))
+        depth += 1
+      }
+      :close => depth = max(depth - 1, 0)
+    }
+  }
+
+  outline_of(way, contents)
+}

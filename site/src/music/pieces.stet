@@ -76,6 +76,11 @@ pub fn Crate.new(outline: Outline) -> Crate {
   Crate { outline, works, slots }
 }
 
+pub fn Crate.piece_at(self, at: Size) -> read Piece {
+  :piece(piece) = @slots[at] else panic("there's no piece at that row")
+  piece
+}
+
 fn works_in(outline: Outline) -> List<Work> {
   var works = List<Work>()
   for at, row in outline.rows {

@@ -1,0 +1,69 @@
+// Deals a queue, one piece at a time, until the folders offer nothing more that fits.
+import random
+import ./pieces { Crate, Piece, is_whole_or_absent, keys_of }
+import ./queue { Queue }
+import ./turns { Offers, Step, Turns }
+
+// Why a piece was chosen. `chance` is what it had in its draw, among `offered` pieces.
+pub data Reason { steps: List<Step>, offered: Int, chance: F64 }
+
+// There's a reason for each of the queue's pieces.
+pub data Deal { queue: Queue, reasons: List<Reason> }
+
+// The same seed deals the same queue.
+pub fn deal(crate: Crate, limit: Size, seed: Int) -> Deal {
+  spec outline = crate.outline
+  spec played = result.queue.pieces.flat_map(piece => piece.tracks)
+
+  // An unbroken work appears whole and in order, or not at all.
+  claim every at, row in outline.rows {
+    if row.is_work() {
+      is_whole_or_absent(keys_of(outline.tracks_in(at)), keys_of(played))
+    }
+  }
+
+  // No track occurs twice.
+  claim keys_of(played).all_distinct(key => key)
+
+  // The queue never runs past the chosen length.
+  claim played.sum(track => Int(track.seconds)) <= limit
+
+  // Each piece is all that's filed at some row.
+  claim every piece in result.queue.pieces {
+    piece.at < outline.rows.size and piece.tracks == outline.tracks_in(piece.at)
+  }
+
+  claim result.reasons.size == result.queue.pieces.size
+
+  var queue = Queue(limit, crate.works), reasons = List<Reason>()
+  var turns = Turns(crate), rng = random.new(seed)
+  loop {
+    offers = turns.offers(crate, queue)
+    offered = pieces_on_offer(crate, queue, offers)
+    weights = offered.map(at => offers.shares[at])
+    drawn = rng.weighted(weights) else break
+    at = offered[drawn]
+
+    steps = turns.take_turn(crate.outline, at, offers)
+    reasons.push(Reason { steps, offered: offered.size, chance: weights[drawn] / weights.sum() })
+    queue.add(crate.piece_at(at))
+  }
+
+  Deal { queue, reasons }
+}
+
+// The positions of the pieces that could come next.
+fn pieces_on_offer(crate: Crate, queue: Queue, offers: Offers) -> List<Size> {
+  claim every at in result {
+    at < crate.slots.size and crate.slots[at] is :piece(piece) and queue.accepts(piece)
+  }
+
+  var offered = List<Size>()
+  for at, slot in crate.slots {
+    if offers.shares[at] > 0.0 and slot is :piece(piece) and queue.accepts(piece) {
+      offered.push(at)
+    }
+  }
+
+  offered
+}

@@ -1,0 +1,98 @@
+import ./fixtures { Line, folder, generated_outline, outline_of, song }
+import ./outline { Filing, Outline, Way }
+
+fn titles(outline: Outline, minutes: Int, seed: Int) -> Text {
+  deal(Crate(outline), minutes * 60, seed).queue.tracks.map(track => track.title).join("")
+}
+
+// Every queue that 200 seeds deal, in alphabetical order.
+fn outcomes(way: Way, contents: [Filing], minutes: Int = 60) -> List<Text> {
+  outline = outline_of(way, contents)
+  Set.of(List.filled_by(200, seed => titles(outline, minutes, seed))).into_list().sorted()
+}
+
+// A folder that has a one-minute track for each letter.
+fn letters(way: Way, names: Str, picks: Int = 2) -> List<Filing> {
+  var contents: List<Filing> = [folder(0, names, way, picks)]
+  for letter in names.chars { contents.push(song(1, "{letter}")) }
+  contents
+}
+
+test "in order plays each child through, and passes over what doesn't fit" {
+  expect outcomes(:in_order, letters(:shuffle, "ab") + [song(0, "c")]) == ["abc", "bac"]
+  contents = [song(0, "a"), song(0, "b", minutes: 3), song(0, "c"), song(0, "d"), song(0, "e")]
+  expect outcomes(:in_order, contents, minutes: 3) == ["acd"]
+}
+
+test "a shuffle can fall inside a folder that's in order, but not inside a work" {
+  expect outcomes(:shuffle, letters(:in_order, "ab") + [song(0, "x")]) == ["abx", "axb", "xab"]
+  expect outcomes(:shuffle, letters(:unbroken, "ab") + [song(0, "x")]) == ["abx", "xab"]
+}
+
+test "alternating takes a track or a work from each child, and goes on when one runs out" {
+  contents = letters(:in_order, "abcd") + letters(:unbroken, "mn") + letters(:in_order, "xy")
+  expect outcomes(:alternate, contents) == ["amnxbycd"]
+}
+
+test "a pick takes that many children, and plays all of each" {
+  expect outcomes(:in_order, letters(:pick, "abc")) == ["ab", "ac", "ba", "bc", "ca", "cb"]
+  expect outcomes(:in_order, letters(:pick, "ab", picks: 9)) == ["ab", "ba"]
+  albums = [folder(0, "P", :pick, 1)].list()
+    + (letters(:in_order, "abc") + letters(:in_order, "xy")).map(it => Filing {
+      ..it,
+      depth: it.depth + 1,
+    })
+
+  expect outcomes(:in_order, albums) == ["abc", "xy"]
+}
+
+test "a pick isn't spent on a track that's too long or has played" {
+  contents = [song(0, "a")].list() + letters(:pick, "ab", picks: 1) + [song(1, "c", minutes: 9)]
+  expect outcomes(:in_order, contents, minutes: 5) == ["ab"]
+}
+
+test "a work that doesn't fit is left out, and not cut short" {
+  expect outcomes(:in_order, letters(:unbroken, "abc") + [song(0, "x")], minutes: 2) == ["x"]
+  expect outcomes(:in_order, letters(:unbroken, "abc") + [song(0, "x")], minutes: 3) == ["abc"]
+}
+
+test "an empty outline, or no time, deals an empty queue" {
+  expect outcomes(each(Way.all), []) == [""]
+  expect outcomes(:shuffle, [song(0, "a")], minutes: 0) == [""]
+}
+
+test "in a shuffle, a folder's chance follows how much it has to give" {
+  crate = Crate(outline_of(:shuffle, letters(:in_order, "abc") + letters(:pick, "wxyz", picks: 1)))
+  for seed in 0..20 {
+    dealt = deal(crate, 60, seed)
+    expect dealt.reasons[0].offered == 5
+    expect dealt.reasons[0].chance == if dealt.queue.tracks[0].title == "a" { 0.75 } else { 0.0625 }
+  }
+}
+
+type Minutes = Int where 0 <= it <= 30
+
+// This checks the three rules by name and artist, with none of the dealer's helpers.
+test "any outline's queue keeps the rules" (way: Way, lines: [Line], minutes: Minutes, seed: u8) {
+  outline = generated_outline(way, lines)
+  tracks = deal(Crate(outline), minutes * 60, seed).queue.tracks
+  names = tracks.map(track => "<{track.title}{track.artist}>")
+  expect tracks.sum(track => Int(track.seconds)) <= minutes * 60
+  expect Set.of(names).size == names.size
+  for at, row in outline.rows {
+    if not row.is_work() { continue }
+    work = outline.tracks_in(at).map(track => "<{track.title}{track.artist}>")
+    expect not work.any(name => names.has(name)) or names.join("").contains(work.join(""))
+  }
+}
+
+test "only a pick leaves out a piece that would have fit" (lines: [Line], minutes: Minutes) {
+  crate = Crate(generated_outline(each(Way.all), lines))
+  queue = deal(crate, minutes * 60, 1).queue
+  for at, slot in crate.slots {
+    if slot is :piece(piece) and queue.accepts(piece) {
+      expect crate.outline.folders_above(at)
+        .any(it => crate.outline.rows[it].folder()?.way == Way.pick)
+    }
+  }
+}
