@@ -1,17 +1,28 @@
 // Deals a queue, one piece at a time, until the folders offer nothing more that fits.
 import random
+import ./history { Wait, Waits }
 import ./pieces { Crate, Piece, is_whole_or_absent, keys_of }
 import ./queue { Queue }
+import ./spacing { space_out }
 import ./turns { Offers, Step, Turns }
 
-// Why a piece was chosen. `chance` is what it had in its draw, among `offered` pieces.
-pub data Reason { steps: List<Step>, offered: Int, chance: F64 }
+// Why a piece was chosen.
+pub data Reason {
+  steps: List<Step>,
+  wait: Wait,
+  // These two are from `space_out`.
+  artist_gap: Int,
+  held_back: List<Text>,
+  // How many pieces were in its draw, and the chance that it had.
+  drawn_among: Int,
+  chance: F64,
+}
 
 // There's a reason for each of the queue's pieces.
 pub data Deal { queue: Queue, reasons: List<Reason> }
 
 // The same seed deals the same queue.
-pub fn deal(crate: Crate, limit: Size, seed: Int) -> Deal {
+pub fn deal(crate: Crate, limit: Size, waits: Waits, seed: Int) -> Deal {
   spec outline = crate.outline
   spec played = result.queue.pieces.flat_map(piece => piece.tracks)
 
@@ -39,13 +50,20 @@ pub fn deal(crate: Crate, limit: Size, seed: Int) -> Deal {
   var turns = Turns(crate), rng = random.new(seed)
   loop {
     offers = turns.offers(crate, queue)
-    offered = pieces_on_offer(crate, queue, offers)
-    weights = offered.map(at => offers.shares[at])
+    spaced = space_out(crate, queue, pieces_on_offer(crate, queue, offers))
+    weights = spaced.kept.map(at => offers.shares[at] * waits.of(crate.piece_at(at).keys).weight())
     drawn = rng.weighted(weights) else break
-    at = offered[drawn]
+    at = spaced.kept[drawn]
 
-    steps = turns.take_turn(crate.outline, at, offers)
-    reasons.push(Reason { steps, offered: offered.size, chance: weights[drawn] / weights.sum() })
+    reasons.push(Reason {
+      steps: turns.take_turn(crate.outline, at, offers),
+      wait: waits.of(crate.piece_at(at).keys),
+      artist_gap: spaced.gap,
+      held_back: spaced.held_back,
+      drawn_among: weights.size,
+      chance: weights[drawn] / weights.sum(),
+    })
+
     queue.add(crate.piece_at(at))
   }
 

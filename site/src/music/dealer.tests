@@ -2,7 +2,7 @@ import ./fixtures { Line, folder, generated_outline, outline_of, song }
 import ./outline { Filing, Outline, Way }
 
 fn titles(outline: Outline, minutes: Int, seed: Int) -> Text {
-  deal(Crate(outline), minutes * 60, seed).queue.tracks.map(track => track.title).join("")
+  deal(Crate(outline), minutes * 60, Waits(), seed).queue.tracks.map(track => track.title).join("")
 }
 
 // Every queue that 200 seeds deal, in alphabetical order.
@@ -64,10 +64,49 @@ test "an empty outline, or no time, deals an empty queue" {
 test "in a shuffle, a folder's chance follows how much it has to give" {
   crate = Crate(outline_of(:shuffle, letters(:in_order, "abc") + letters(:pick, "wxyz", picks: 1)))
   for seed in 0..20 {
-    dealt = deal(crate, 60, seed)
-    expect dealt.reasons[0].offered == 5
+    dealt = deal(crate, 60, Waits(), seed)
+    expect dealt.reasons[0].drawn_among == 5
     expect dealt.reasons[0].chance == if dealt.queue.tracks[0].title == "a" { 0.75 } else { 0.0625 }
   }
+}
+
+test "an artist rests for three tracks if anyone else can play, even from another folder" {
+  contents = [
+    folder(0, "One"),
+    song(1, "a", "Ann"),
+    song(1, "x"),
+    folder(0, "Two"),
+    song(1, "b", "ANN"),
+    song(1, "y"),
+    song(1, "z"),
+  ]
+  queues = outcomes(:shuffle, contents)
+  expect queues.all(queue => queue.size == 5)
+  for queue in queues.filter(it => it[0] is 'a' | 'b') { expect queue[4] is 'a' | 'b' }
+}
+
+test "with too few artists the gap is as long as it can be, and order comes before spacing" {
+  contents = [song(0, "a", "Ann"), song(0, "b", "Ann"), song(0, "x", "Bo")]
+  expect outcomes(:shuffle, contents) == ["axb", "bxa", "xab", "xba"]
+  expect outcomes(:in_order, contents) == ["abx"]
+}
+
+test "a reason says who was held back, and when an artist had to come round early" {
+  contents = [song(0, "a", "Ann"), folder(0, "Rest"), song(1, "b", "Ann"), song(1, "x", "Bo")]
+  reasons = deal(Crate(outline_of(:in_order, contents)), 600, Waits(), 1).reasons
+  expect reasons.map(reason => (reason.artist_gap, reason.held_back.join("")))
+    == [(3, ""), (3, "Ann"), (1, "")]
+}
+
+test "a track that two queues left out is nine times as likely as one from the last" {
+  crate = Crate(outline_of(:shuffle, [song(0, "a"), song(0, "b")]))
+  var waits = Waits()
+  for _ in 0..2 { waits.hear(crate.piece_at(1).keys) }
+  deals = List.filled_by(1000, seed => deal(crate, 60, waits, seed))
+  wins = deals.filter(dealt => dealt.queue.tracks[0].title == "b")
+  expect 870 <= wins.size <= 930
+  expect wins[0].reasons[0].chance == 0.9
+  expect wins[0].reasons[0].wait == Wait { queues: 2, was_heard: false }
 }
 
 type Minutes = Int where 0 <= it <= 30
@@ -75,7 +114,7 @@ type Minutes = Int where 0 <= it <= 30
 // This checks the three rules by name and artist, with none of the dealer's helpers.
 test "any outline's queue keeps the rules" (way: Way, lines: [Line], minutes: Minutes, seed: u8) {
   outline = generated_outline(way, lines)
-  tracks = deal(Crate(outline), minutes * 60, seed).queue.tracks
+  tracks = deal(Crate(outline), minutes * 60, Waits(), seed).queue.tracks
   names = tracks.map(track => "<{track.title}{track.artist}>")
   expect tracks.sum(track => Int(track.seconds)) <= minutes * 60
   expect Set.of(names).size == names.size
@@ -88,7 +127,7 @@ test "any outline's queue keeps the rules" (way: Way, lines: [Line], minutes: Mi
 
 test "only a pick leaves out a piece that would have fit" (lines: [Line], minutes: Minutes) {
   crate = Crate(generated_outline(each(Way.all), lines))
-  queue = deal(crate, minutes * 60, 1).queue
+  queue = deal(crate, minutes * 60, Waits(), 1).queue
   for at, slot in crate.slots {
     if slot is :piece(piece) and queue.accepts(piece) {
       expect crate.outline.folders_above(at)

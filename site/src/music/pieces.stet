@@ -1,7 +1,7 @@
 // A queue is built from pieces, each of which is a single track or a whole unbroken work. This file
 // cuts an outline into them, and sets aside those that no queue could hold.
 import ./outline { Outline }
-import ./track { Track, TrackKey }
+import ./track { Track, TrackKey, name_key }
 
 // The rule for an unbroken work: either none of its tracks is played, or they all are, in order and
 // with nothing between them.
@@ -19,11 +19,13 @@ pub spec fn keys_of(tracks: [Track]) -> List<TrackKey> { tracks.map(track => tra
 // `at` is the work's position in the outline.
 pub data Work { at: Size, keys: List<TrackKey> }
 
-// The keys and the length are worked out once, since the dealer asks for them at every turn.
+// The keys and the length are worked out once, since the dealer asks for them at every turn. A
+// work's `artist_key` is that of its first track.
 pub type Piece {
   pub readonly at: Size,
   pub readonly tracks: List<Track>,
   pub readonly keys: List<TrackKey>,
+  pub readonly artist_key: Text,
   pub readonly seconds: Int,
 }
   claim not @tracks.is_empty()
@@ -111,7 +113,7 @@ fn cut(at: Size, tracks: [Track], works: [Work]) -> Slot {
   }
 
   seconds = tracks.sum(track => Int(track.seconds))
-  :piece(Piece { at, tracks: tracks.list(), keys, seconds })
+  :piece(Piece { at, tracks: tracks.list(), keys, artist_key: name_key(tracks[0].artist), seconds })
 }
 
 fn breaks(played: [TrackKey], work: [TrackKey]) -> Bool {

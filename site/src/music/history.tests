@@ -1,0 +1,25 @@
+fn track(title: Str) -> Track { Track { title, artist: "", seconds: 60 } }
+
+fn wait_of(titles: [Str], earlier: [EarlierQueue]) -> Wait {
+  Waits(earlier).of(titles.map(title => track(title).key()))
+}
+
+test "a wait counts the queues since a track was last in one" {
+  var earlier = List<EarlierQueue>()
+  expect wait_of(["a"], earlier) == Wait { queues: 0, was_heard: false }
+  remember(edit earlier, [track("a"), track("b")])
+  remember(edit earlier, [track("c")])
+  remember(edit earlier, [track("B")])
+  expect wait_of(["a"], earlier) == Wait { queues: 2, was_heard: true }
+  expect wait_of(["b"], earlier) == Wait { queues: 0, was_heard: true }
+  expect wait_of(["d"], earlier) == Wait { queues: 3, was_heard: false }
+  expect wait_of(["a", "c", "d"], earlier) == Wait { queues: 1, was_heard: true }
+}
+
+test "only the last fifty queues are remembered, and their numbers go on" {
+  var earlier = List<EarlierQueue>()
+  for number in 1..=51 { remember(edit earlier, [track("{number}")]) }
+  expect earlier.size == 50 and earlier[0].number == 2 and next_number(earlier) == 52
+  expect wait_of(["1"], earlier) == Wait { queues: 50, was_heard: false }
+  expect wait_of(["2"], earlier) == Wait { queues: 49, was_heard: true }
+}
