@@ -19,6 +19,10 @@ pub type PickCount = Int where it >= 1, "Pick at least 1."
 pub data Folder { name: Text, way: Way = :shuffle, picks: PickCount = 2 }
 pub Folder is Json
 
+pub fn Folder.way_label(self) -> Text {
+  if @way == :pick { "Pick {@picks}" } else { @way.label }
+}
+
 pub type Item = track(Track) | folder(Folder)
 pub Item is Json
 

@@ -1,0 +1,75 @@
+// An outline as indented text, which is how music is pasted in and how it's saved to a file.
+//
+//     Jazz [pick 2]
+//       So What - Miles Davis - 9:22
+import ./outline { Filing, Folder, Outline, PickCount, Way }
+import ./track { tidy }
+import ./track_line { NameOrder, read_track, write_track }
+
+pub data UnreadLine { key number: Int, text: Text }
+pub data Reading { filings: List<Filing>, unread: List<UnreadLine> }
+
+// A folder that later lines may still belong to. It's flush if its tracks aren't indented, and then
+// it ends at a blank line or at the next folder.
+type OpenFolder { indent: Int, is_flush: Bool = false }
+
+pub fn read_outline(text: Str, order: NameOrder = :title_first) -> Reading {
+  var filings = List<Filing>(), unread = List<UnreadLine>()
+  var open = List<OpenFolder>(), follows_folder = false
+  for index, line in text.lines() {
+    indent = line.size - line.trim_start().size
+    if tidy(line).is_empty() {
+      open.retain(folder => not folder.is_flush)
+      follows_folder = false
+    } else if read_track(line, order) is some(track) {
+      if follows_folder and edit open.last() is some(last) { last.is_flush = last.indent == indent }
+      open.retain(folder => folder.indent < indent or (folder.is_flush and folder.indent == indent))
+      filings.push(Filing { depth: open.size, item: :track(track) })
+      follows_folder = false
+    } else if read_folder(tidy(line)) is some(heading) {
+      open.retain(folder => folder.indent < indent)
+      filings.push(Filing { depth: open.size, item: :folder(heading) })
+      open.push(OpenFolder { indent })
+      follows_folder = true
+    } else {
+      unread.push(UnreadLine { number: index + 1, text: tidy(line) })
+    }
+  }
+
+  Reading { filings, unread }
+}
+
+// Reads "Name [way]", or "Name:" for a folder that shuffles.
+fn read_folder(line: Str) -> Folder? {
+  if line.strip_suffix(":") is some(name) { return with_way(name, "shuffle") }
+  (name, some(way)) = (try line.strip_suffix("]")).cut_last('[') else return none
+  with_way(name, way.trim().lower_ascii())
+}
+
+fn with_way(untidy_name: Str, words: Str) -> Folder? {
+  name = tidy(untidy_name)
+  if name.is_empty() { return none }
+  if words.strip_prefix("pick ") is some(count) {
+    return Folder { name, way: :pick, picks: try PickCount.of(try count.to_int()) }
+  }
+
+  Folder { name, way: try Way.from_name(words.replace(" ", "_")) }
+}
+
+pub fn write_outline(outline: Outline) -> Text {
+  var text = ""
+  for at, row in outline.rows {
+    text.add("  ".repeat(row.depth))
+    match row.item {
+      :track(track) => text.add("{write_track(track)}\n")
+      :folder(folder) => {
+        text.add("{folder.name} [{folder.way_label().lower_ascii()}]\n")
+
+        // Without a blank line, an empty folder would take in the tracks after it.
+        if outline.end_of(at) == at + 1 { text.add("\n") }
+      }
+    }
+  }
+
+  text
+}

@@ -1,0 +1,54 @@
+import ./fixtures { Line, generated_outline, outline_of, shape }
+
+fn shape_of(text: Str) -> Text { shape(outline_of(:shuffle, read_outline(text).filings)) }
+
+test "indenting nests tracks and folders, by any number of spaces or tabs" {
+  expect shape_of("Pop:\n    a 1:00\n    Old:\n     b 1:00\n  c 1:00\nd 1:00")
+    == "Pop .a .Old ..b .c d"
+  expect shape_of("Pop:\r\n\ta 1:00\r\n\r\n\tb 1:00\r\n") == "Pop .a .b"
+  expect shape_of("a 1:00\n    b 1:00") == "a b"
+}
+
+test "tracks straight under a heading belong to it, up to a blank line or the next heading" {
+  text = "Suite [unbroken]\na 1:00\nb 1:00\nPop:\nc 1:00\n\nd 1:00"
+  expect shape_of(text) == "Suite .a .b Pop .c d"
+}
+
+test "a heading names its way of playing" {
+  expect read_folder("Mix [Live] [In Order]") == Folder { name: "Mix [Live]", way: :in_order }
+  expect read_folder("Jazz [pick 3]") == Folder { name: "Jazz", way: :pick, picks: 3 }
+  expect read_folder("Pop:") == Folder { name: "Pop", way: :shuffle }
+  expect read_folder(each("Jazz [pick 0]", "Jazz [loud]", "[shuffle]", ":", "Jazz")) is none
+}
+
+test "lines that can't be read are listed by number, and the rest are kept" {
+  reading = read_outline("Title\tArtist\tTime\na 1:00\n\n  b - Band")
+  expect reading.filings.size == 1
+  expect reading.unread.map(line => "{line.number} {line.text}")
+    == ["1 Title Artist Time", "4 b - Band"]
+}
+
+test "an outline that's written reads back" (way: Way, lines: [Line]) {
+  outline = generated_outline(way, lines)
+  reading = read_outline(write_outline(outline))
+  expect reading.unread.is_empty() and reading.filings.size == outline.rows.size
+  for at, filing in reading.filings {
+    row = outline.rows[at]
+    expect filing.depth == row.depth and filing.item.name() == row.item.name()
+    match filing.item {
+      :track(track) => expect row.track() == track
+      :folder(folder) => expect row.folder()?.way_label() == folder.way_label()
+    }
+  }
+}
+
+test "any indenting makes a well-formed outline" (lines: [(u8, Bool?)]) {
+  text = lines.map(((indent, is_folder)) => match is_folder {
+    none => ""
+    some(true) => "{" ".repeat(indent % 4)}f:"
+    some(false) => "{" ".repeat(indent % 4)}t 1:00"
+  })
+
+  outline = outline_of(:shuffle, read_outline(text.join("\n")).filings)
+  expect outline.rows.size == 1 + text.count(line => not line.is_empty())
+}
