@@ -1,0 +1,36 @@
+// What the page tests share.
+import json
+import test_tabs { BrowserTab, css, open_tab }
+import ./library { Library }
+import ./music/outline { Folder, Outline, Way }
+import ./music/outline_text { read_outline }
+
+// Opens the page on an outline whose top folder is "All".
+pub fn open_with(way: Way, text: Str) -> BrowserTab {
+  tab = open_tab("/")
+  outline = Outline(Folder { name: "All", way }, read_outline(text).filings)
+  tab.store(:local, "library", json.encode(Library { outline }))
+  tab.reload()
+  tab
+}
+
+pub fn set_minutes(tab: BrowserTab, minutes: Str) {
+  tab.type("Minutes", minutes)
+  tab.press("enter")
+}
+
+pub fn queued(tab: BrowserTab) -> List<Text> { tab.texts(css(".route .title")) }
+
+// It deals one queue only, since every folder's way leaves no choice.
+pub const evening = """
+  Songs [in order]
+    Kiss - Prince - 3:00
+    River - Joni Mitchell - 4:30
+    Naima - John Coltrane - 6:00
+  Suite [unbroken]
+    Prelude - Bach - 2:00
+    Gigue - Bach - 1:15
+  Again [in order]
+    kiss - PRINCE - 3:01
+    Gigue - Bach - 1:15
+  """
