@@ -1,15 +1,33 @@
+import widgets/shortcuts { Command }
+import widgets/toasts
 import widgets/tooltips
+import ./library
+import ./views/masthead { Masthead }
+import ./views/outline_pane { OutlinePane }
 import ./views/queue_pane { QueuePane }
 
+type Shortcut = undo | redo
+
+const commands: List<Command<Shortcut>> = [
+  Command { id: :undo, label: "Undo", keys: "mod+z" },
+  Command { id: :redo, label: "Redo", keys: "mod+shift+z" },
+]
+
 view Page() {
-  <div class="app">
-    <header class="masthead">
-      <hgroup>
-        <h1>"Playlists Inside Playlists"</h1>
-        <p>"Shuffle that keeps a symphony in one piece."</p>
-      </hgroup>
-    </header>
-    <main><QueuePane/></main>
+  var listener = shortcuts.Listener()
+
+  fn press(key: KeyEvent) {
+    match @listener.press(key, commands) {
+      some(:undo) => library.undo_change()
+      some(:redo) => library.redo_change()
+      none => {}
+    }
+  }
+
+  <div class="app" on.keydown={press(event)}>
+    <Masthead/>
+    <main><OutlinePane/><QueuePane/></main>
+    <toasts.ToastList/>
     <tooltips.Tooltips/>
   </div>
 }

@@ -1,4 +1,4 @@
-import test_tabs { css, open_tab }
+import test_tabs { css, open_tab, wait }
 import ./helpers { evening, open_with, queued, set_minutes }
 
 with test_tabs
@@ -48,10 +48,14 @@ test "the queue and its bar follow the commute, which is remembered" {
 
 test "a length that makes no sense is refused" {
   tab = open_with(:alternate, evening)
-  set_minutes(tab, each("", "0", "601", "-5", "2.5", "soon"))
-  expect tab.is_visible("Give whole minutes from 1 to 600. The queue is still for 45.")
   set_minutes(tab, "600")
-  expect tab.count(css("[role=alert].danger")) == 0 and queued(tab).size == 5
+  for typed in ["", "0", "601", "-5", "2.5", "soon"] {
+    expect tab.count(css(".toast")) == 0
+    set_minutes(tab, typed)
+    expect tab.is_visible("Give the commute in whole minutes, from 1 to 600.")
+    expect tab.value("Minutes") == "600" and queued(tab).size == 5
+    wait(10s)
+  }
 }
 
 test "a reload keeps the queue, and reshuffling deals another" {

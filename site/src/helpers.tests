@@ -34,3 +34,8 @@ pub const evening = """
     kiss - PRINCE - 3:01
     Gigue - Bach - 1:15
   """
+
+// The names of the outline's rows that are in sight.
+pub fn listed(tab: BrowserTab) -> List<Text> { tab.texts(css(".branch .name")) }
+
+pub fn branch(name: Str) -> Text { css(".branch .name", text: name) }

@@ -1,6 +1,7 @@
 // What the page remembers, and the queue that follows from it.
 import json { Json }
 import storage
+import extra/undo
 import ./music/dealer
 import ./music/history { EarlierQueue, Waits }
 import ./music/outline { Outline }
@@ -19,7 +20,12 @@ pub Library is Json
 data Trip { minutes: Minutes = 45 }
 Trip is Json
 
-live saved = storage.slot("library", Library { outline: sample_outline() })
+var steps = undo.History<Library>.new(max_steps: 100)
+
+// Undoing past another tab's change would erase it.
+live saved =
+  storage.slot("library", Library { outline: sample_outline() }, on.outside_change: @steps.clear())
+
 live trip = storage.slot("trip", Trip {})
 
 pub live outline = @saved.value.outline
@@ -35,7 +41,29 @@ pub fn set_minutes(chosen: Minutes) { @trip.set(Trip { minutes: chosen }) }
 
 pub fn reshuffle() {
   seed = new_seed()
-  @saved.change(it => it.seed = seed)
+  change(it => it.seed = seed)
+}
+
+// Saves a change, as one step that can be undone.
+pub fn change<R: Owned>(make_change: pure fn(edit Library) -> R) -> R {
+  @saved.read_again()
+  before = copy @saved.value
+  answer = @saved.change(make_change)
+  if @saved.value != before { @steps.record(before) }
+  answer
+}
+
+pub live can_undo = @steps.can_undo()
+pub live can_redo = @steps.can_redo()
+
+pub fn undo_change() {
+  var library = copy @saved.value
+  if @steps.undo(edit library) { @saved.set(library) }
+}
+
+pub fn redo_change() {
+  var library = copy @saved.value
+  if @steps.redo(edit library) { @saved.set(library) }
 }
 
 fn new_seed() -> u32 { u32(Random.below(1 << 32)) }

@@ -1,26 +1,27 @@
 // The length of the commute, and how the queue fills it.
+import widgets/toasts
 import ../library { Minutes, longest_trip }
 import ../music/lengths { clock }
 import ./marks { lines_of }
 
 const slider_end = 120
 
-pub view TripLength() {
-  var is_refused = false
-
-  fn choose(typed: Str) {
-    chosen = Minutes.of(typed.trim().to_int() else 0)
-    @is_refused = chosen is none
-    if chosen is some(minutes) { library.set_minutes(minutes) }
+// A field whose text is refused goes back to the length that's in use.
+fn choose(typed: Str) {
+  if Minutes.of(typed.trim().to_int() else 0) is some(minutes) {
+    library.set_minutes(minutes)
+  } else {
+    toasts.show("Give the commute in whole minutes, from 1 to {longest_trip}.", kind: :warning)
   }
+}
 
+pub view TripLength() {
   <div class="trip-length">
     <label>
       <span>"My commute is"</span>
       <input
         aria-label="Minutes"
         inputmode="numeric"
-        aria-invalid={@is_refused}
         value={"{library.minutes}"}
         on.change={choose(value)}
       />
@@ -38,11 +39,6 @@ pub view TripLength() {
       on.input={choose(value)}
     />
   </div>
-  if @is_refused {
-    <p class="danger" role="alert">
-      "Give whole minutes from 1 to {longest_trip}. The queue is still for {library.minutes}."
-    </p>
-  }
 }
 
 // The whole bar is the commute, and each track takes its part of it.

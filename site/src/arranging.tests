@@ -1,0 +1,80 @@
+import test_tabs { css, open_tab }
+import ./helpers { branch, evening, listed, open_with, queued }
+
+with test_tabs
+
+test "the outline shows each folder's way and length, and opens to show its tracks" {
+  tab = open_with(:alternate, evening)
+  expect tab.texts(css(".branch .label"))
+    == ["All Alternate", "Songs In order", "Suite Unbroken", "Again In order"]
+  tab.click(branch("Suite"))
+  expect listed(tab) == ["All", "Songs", "Suite", "Prelude", "Gigue", "Again"]
+  expect tab.texts(css(".branch .length")) == ["21:01", "13:30", "3:15", "2:00", "1:15", "4:16"]
+  expect tab.texts(css(".inspector hgroup p")) == ["2 tracks, 3:15"]
+}
+
+test "changing a folder's way deals again at once" {
+  tab = open_with(:alternate, evening)
+  tab.click("In order")
+  expect queued(tab) == ["Kiss", "River", "Naima", "Prelude", "Gigue"]
+}
+
+test "a folder picks as many as it's told to, and at least one" {
+  tab = open_with(:shuffle, "a 1:00\nb 1:00\nc 1:00\nd 1:00")
+  tab.click("Pick")
+  tab.click("Pick more")
+  expect queued(tab).size == 3 and tab.texts(css(".way")) == ["Pick 3"]
+  for _ in 0..2 { tab.click("Pick fewer") }
+  expect queued(tab).size == 1 and tab.is_disabled("Pick fewer")
+}
+
+test "the menu moves a row, but never out of the top folder" {
+  tab = open_with(:in_order, "Box [in order]\n  a 1:00\nb 1:00")
+  tab.click(branch("b"))
+  for step in ["Into the folder above", "Up", "Out of its folder", "Up"] {
+    tab.click("Move")
+    tab.click(step)
+  }
+
+  expect listed(tab) == ["All", "b", "Box", "a"] and queued(tab) == ["b", "a"]
+  tab.click("Move")
+  expect tab.is_disabled("Out of its folder") and tab.is_disabled("Up") and tab.is_enabled("Down")
+}
+
+test "a track that's dragged into a work plays with it" {
+  tab = open_with(:in_order, "b 1:00\nc 1:00\nSuite [unbroken]\n  a 1:00")
+  tab.drag(branch("b"), branch("Suite"))
+  expect queued(tab) == ["c", "a", "b"] and tab.texts(css(".work .title")) == ["a", "b"]
+}
+
+test "a copy is filed twice and played once" {
+  tab = open_with(:in_order, "a 1:00\nb 1:00")
+  tab.click(branch("a"))
+  tab.click("File a copy")
+  expect listed(tab) == ["All", "a", "a", "b"] and queued(tab) == ["a", "b"]
+}
+
+test "deleting can be undone and redone, and the top folder can't be deleted" {
+  tab = open_with(:alternate, evening)
+  expect tab.is_disabled("Undo") and not tab.is_visible("Delete")
+  tab.click(branch("Suite"))
+  tab.click("Delete")
+  expect queued(tab) == ["Kiss", "Gigue", "River", "Naima"] and not tab.is_visible("Delete")
+  tab.press("control+z")
+  expect queued(tab) == ["Kiss", "Prelude", "Gigue", "River", "Naima"] and tab.is_disabled("Undo")
+  tab.click("Redo")
+  tab.reload()
+  expect listed(tab) == ["All", "Songs", "Again"]
+}
+
+test "two tabs keep each other's changes, and neither can undo the other's" {
+  first = open_with(:in_order, "a 1:00\nb 1:00\nc 1:00")
+  second = open_tab("/")
+  first.click(branch("a"))
+  second.click(branch("b"))
+  first.click("Delete")
+  second.click("Delete")
+  expect queued(first) == ["c"] and first.is_disabled("Undo")
+  second.click("Undo")
+  expect queued(first) == ["b", "c"] and second.is_disabled("Undo")
+}

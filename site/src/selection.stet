@@ -1,0 +1,32 @@
+// The row that's selected in the outline, and what can be done to it.
+import ./library
+import ./music/editing
+import ./music/outline { Item, RowId, top_id }
+
+var id = top_id
+
+// If the row has gone, as after an undo, the top folder stands in for it.
+pub live at: Size = library.outline.find(@id) else 0
+pub live row = library.outline.rows[@at]
+
+pub fn select(chosen: RowId) { @id = chosen }
+
+pub fn replace_item(target: RowId, item: Item) {
+  library.change(it => editing.replace_item(edit it.outline, target, item))
+}
+
+pub fn move(target: RowId, folder_id: RowId, before_id: RowId?) {
+  library.change(it => editing.move(edit it.outline, target, folder_id, before_id))
+}
+
+pub fn duplicate() {
+  target = copy @row.id
+  if library.change(it => editing.duplicate(edit it.outline, target)) is some(made) { @id = made }
+}
+
+pub fn remove() {
+  parent = library.outline.parent_of(@at) else return
+  target = copy @row.id
+  @id = library.outline.rows[parent].id
+  library.change(it => editing.remove(edit it.outline, target))
+}

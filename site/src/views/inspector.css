@@ -1,0 +1,17 @@
+.inspector {
+  display: grid;
+  flex: none;
+  grid-template-columns: minmax(0, 1fr);
+  align-content: start;
+  gap: 8px;
+  height: 13rem;
+  overflow-y: auto;
+  padding: 12px 20px;
+  border-top: 3px solid var(--line);
+  background: color-mix(in srgb, var(--line) 6%, var(--sheet));
+}
+
+header { display: flex; align-items: start; gap: 2px }
+hgroup { display: flex; flex: 1; flex-wrap: wrap; align-items: baseline; gap: 0 10px; min-width: 0 }
+hgroup p { margin: 0 }
+h3 { font-size: 1.15rem; overflow-wrap: anywhere }

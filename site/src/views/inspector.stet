@@ -1,0 +1,71 @@
+// The panel under the outline, which describes and changes the selected row.
+import icons { Icon }
+import extra/tree_view/movable
+import widgets/menus
+import widgets/toasts
+import ../library
+import ../music/lengths { clock }
+import ../music/outline { top_id }
+import ../selection
+import ./branches { make_move }
+import ./marks { lines_of }
+import ./way_chooser { WayChooser }
+
+pub view Inspector() {
+  live row = selection.row
+
+  <section class="inspector line-{lines_of(library.outline)[selection.at]}" aria-label="Selected">
+    <header>
+      <hgroup><h3>{@row.item.name()}</h3><p>{contents()}</p></hgroup>
+      if @row.id != top_id { <RowMenu/> }
+    </header>
+    if @row.folder() is some(folder) {
+      <WayChooser folder={folder} on.change={selection.replace_item(@row.id, :folder(value))}/>
+    }
+  </section>
+}
+
+fn contents() -> Text {
+  tracks = library.outline.tracks_in(selection.at)
+  length = clock(tracks.sum(track => Int(track.seconds)))
+  track = selection.row.track() else return "{tracks.size.with_noun("track", "tracks")}, {length}"
+  if track.artist.is_empty() { length } else { "{track.artist}, {length}" }
+}
+
+fn delete() {
+  toasts.show("Deleted {selection.row.item.name()}. Undo brings it back.")
+  selection.remove()
+}
+
+view RowMenu() {
+  <menus.Menu class="ghost small">
+    view label() { <Icon name={icons.move}/>"Move" }
+    <MoveItem step={:up}>"Up"</MoveItem>
+    <MoveItem step={:down}>"Down"</MoveItem>
+    <MoveItem step={:inward}>"Into the folder above"</MoveItem>
+    <MoveItem step={:outward}>"Out of its folder"</MoveItem>
+  </menus.Menu>
+  <button
+    class="ghost icon small"
+    aria-label="File a copy"
+    data-tip="File a copy"
+    on.click={selection.duplicate()}
+  >
+    <Icon name={icons.copy_plus}/>
+  </button>
+  <button class="ghost icon small" aria-label="Delete" data-tip="Delete" on.click={delete()}>
+    <Icon name={icons.trash_2}/>
+  </button>
+}
+
+// Nothing can leave the top folder.
+view MoveItem(step: movable.Step, children: view()) {
+  live move = movable.move_by(branches.content, "{selection.row.id}", step)
+
+  <menus.MenuItem
+    disabled={@move?.parent is none}
+    on.click={if @move is some(move) { make_move(move) }}
+  >
+    children()
+  </menus.MenuItem>
+}
