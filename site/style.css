@@ -59,3 +59,13 @@ body { background: var(--paper) }
 .trip { display: grid; gap: 10px; padding: 16px 20px 12px }
 .pane-header { display: flex; flex-wrap: wrap; align-items: center; gap: 8px; padding: 16px 20px 8px }
 .pane-header h2 { flex: 1; font-size: 1.25rem; font-weight: 400 }
+
+dialog.roomy { width: min(46rem, 100vw - 1.5rem); max-width: none }
+dialog form { grid-template-columns: minmax(0, 1fr); max-width: none }
+
+.outline-text {
+  height: 11rem;
+  font-family: ui-monospace, Menlo, Consolas, monospace;
+  white-space: pre;
+  field-sizing: fixed;
+}

@@ -1,7 +1,7 @@
 // The row that's selected in the outline, and what can be done to it.
 import ./library
 import ./music/editing
-import ./music/outline { Item, RowId, top_id }
+import ./music/outline { Filing, Item, RowId, top_id }
 
 var id = top_id
 
@@ -10,6 +10,19 @@ pub live at: Size = library.outline.find(@id) else 0
 pub live row = library.outline.rows[@at]
 
 pub fn select(chosen: RowId) { @id = chosen }
+
+// Where new things go: into the selected folder, or the one that has the selected track.
+pub live destination: Size = if @row.item is :folder(_) {
+  @at
+} else {
+  library.outline.parent_of(@at) else 0
+}
+
+// Selects the first of them, which opens the folder to show it.
+pub fn add(folder_id: RowId, filings: [Filing]) -> Bool {
+  @id = library.change(it => editing.add(edit it.outline, folder_id, filings)) else return false
+  true
+}
 
 pub fn replace_item(target: RowId, item: Item) {
   library.change(it => editing.replace_item(edit it.outline, target, item))

@@ -125,3 +125,9 @@ pub fn Outline.folders_above(self, at: Size) -> List<Size> {
 pub fn Outline.work_above(self, at: Size) -> Size? {
   @folders_above(at).filter(folder => @rows[folder].is_work()).first()
 }
+
+// Such as "Jazz and soul › Jazz". The top folder is only named in its own path.
+pub fn Outline.path_to(self, at: Size) -> Text {
+  path = @folders_above(at).filter(folder => folder > 0) + [at]
+  path.map(step => Text(@rows[step].item.name())).join(" › ")
+}

@@ -1,0 +1,67 @@
+import test_tabs { css, open_tab }
+import ./helpers { branch, listed, open_with, queued }
+
+with test_tabs
+
+test "pasted tracks are previewed, filed and dealt" {
+  tab = open_with(:in_order, "")
+  expect tab.is_visible("Paste some tracks into the outline, and a queue will appear here.")
+  tab.click("Paste tracks")
+  expect tab.is_disabled("Add")
+  tab.type("Tracks", "Heroes - David Bowie - 6:11\nSuite [unbroken]\n  Prelude, Bach, 2:31")
+  expect tab.texts(css("dialog td"))
+    == ["Heroes", "David Bowie", "6:11", "Suite", "Unbroken", "", "Prelude", "Bach", "2:31"]
+  tab.click("Add 2 tracks and 1 folder")
+  expect queued(tab) == ["Heroes", "Prelude"] and tab.texts(css(".work .title")) == ["Prelude"]
+  tab.click("Paste tracks")
+  expect tab.value("Tracks") == ""
+}
+
+test "tracks go into the selected track's folder, or another that's chosen" {
+  tab = open_with(:in_order, "One [in order]\n  a 1:00\n  Two [in order]\n    b 1:00\nz 1:00")
+  tab.click(branch("a"))
+  tab.click("Paste tracks")
+  tab.type("Tracks", "c 1:00")
+  tab.click("Add 1 track")
+  tab.click("Paste tracks")
+  tab.type("Tracks", "Ann - d - 1:00")
+  tab.click("The artist comes first")
+  tab.type("Into", "One › Two")
+  tab.click("Add 1 track")
+  expect queued(tab) == ["a", "b", "d", "c", "z"]
+}
+
+test "two works that are pasted one after the other stay apart" {
+  tab = open_with(:in_order, "")
+  for text in ["One [unbroken]\na 1:00", "Two [unbroken]\nb 1:00"] {
+    tab.click("Paste tracks")
+    tab.type("Tracks", text)
+    tab.click("Add 1 track and 1 folder")
+  }
+
+  expect tab.texts(css(".work-name")) == ["One, unbroken", "Two, unbroken"]
+}
+
+test "lines that can't be read are named, and a closed dialog keeps its text" {
+  tab = open_with(:in_order, "")
+  tab.click("Paste tracks")
+  tab.type("Tracks", "a 1:00\nb - Band")
+  tab.press("escape")
+  expect listed(tab) == ["All"]
+  tab.click("Paste tracks")
+  expect tab.texts(css(".unread-line")) == ["Line 2: b - Band"]
+  tab.click("Add 1 track, and skip 1 line")
+  expect queued(tab) == ["a"]
+}
+
+test "a paste isn't lost if another tab deletes its folder" {
+  tab = open_with(:in_order, "Box:")
+  tab.click(branch("Box"))
+  tab.click("Paste tracks")
+  tab.type("Tracks", "a 1:00")
+  other = open_tab("/")
+  other.click(branch("Box"))
+  other.click("Delete")
+  tab.click("Add 1 track")
+  expect queued(tab) == ["a"]
+}

@@ -1,0 +1,65 @@
+// Shows how some text has been read, before anything is changed.
+import fields
+import extra/data_table
+import ../music/lengths { clock }
+import ../music/outline { Filing }
+import ../music/outline_text { Reading }
+
+const unread_lines_shown = 4
+
+data Line { number: Int, depth: Int, is_folder: Bool, name: Text, artist: Text, length: Text }
+Line is fields.Fields
+
+fn line_of(number: Int, filing: Filing) -> Line {
+  (artist, length) = match filing.item {
+    :track(track) => (track.artist, clock(track.seconds))
+    :folder(folder) => (folder.way_label(), "")
+  }
+
+  is_folder = filing.item is :folder(_)
+  Line { number, depth: filing.depth, is_folder, name: filing.item.name(), artist, length }
+}
+
+// Such as "3 tracks and 1 folder".
+pub fn count_of(filings: [Filing]) -> Text {
+  folders = filings.count(filing => filing.item is :folder(_))
+  tracks = (filings.size - folders).with_noun("track", "tracks")
+  if folders == 0 { tracks } else { "{tracks} and {folders.with_noun("folder", "folders")}" }
+}
+
+pub view Preview(reading: Reading) {
+  live lines = List.filled_by(reading.filings.size, i => line_of(i, reading.filings[i]))
+  live columns = [
+    data_table.column("name", "Title", sortable: false, cell_class: "wrap"),
+    data_table.column("artist", "Artist or way", sortable: false, cell_class: "wrap"),
+    data_table.column("length", "Length", sortable: false, numeric: true),
+  ]
+  live table = data_table.table(@lines, line => "{line.number}", @columns, is_paged: false)
+
+  if not reading.unread.is_empty() {
+    <div class="alert warning unread">
+      <div>
+        <strong>"A track needs a title and a length, such as 3:45. These can't be read:"</strong>
+        for line in reading.unread.first_items(unread_lines_shown) {
+          <div class="unread-line">"Line {line.number}: {line.text}"</div>
+        }
+        if reading.unread.size > unread_lines_shown {
+          <div class="unread-line">"and {reading.unread.size - unread_lines_shown} more"</div>
+        }
+      </div>
+    </div>
+  }
+  if not @lines.is_empty() {
+    <data_table.Table table={@table} label="Preview" cards={false} style.max-height="13rem">
+      view cell(line, field) {
+        if field == "name" {
+          <div class.heading={line.is_folder} style.padding-left="{min(line.depth, 8)}rem">
+            {line.name}
+          </div>
+        } else {
+          "{@table.cell_text(line, field)}"
+        }
+      }
+    </data_table.Table>
+  }
+}
