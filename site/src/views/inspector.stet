@@ -5,24 +5,30 @@ import widgets/menus
 import widgets/toasts
 import ../library
 import ../music/lengths { clock }
-import ../music/outline { top_id }
+import ../music/outline { Row, top_id }
 import ../selection
 import ./branches { make_move }
+import ./item_dialogs { EditDialog }
 import ./marks { lines_of }
 import ./way_chooser { WayChooser }
 
 pub view Inspector() {
+  var edited: Row? = none
   live row = selection.row
 
   <section class="inspector line-{lines_of(library.outline)[selection.at]}" aria-label="Selected">
     <header>
       <hgroup><h3>{@row.item.name()}</h3><p>{contents()}</p></hgroup>
+      <button class="ghost small" on.click={@edited = @row}>
+        <Icon name={icons.pencil}/>"Edit"
+      </button>
       if @row.id != top_id { <RowMenu/> }
     </header>
     if @row.folder() is some(folder) {
       <WayChooser folder={folder} on.change={selection.replace_item(@row.id, :folder(value))}/>
     }
   </section>
+  if @edited is some(edited) { <EditDialog row={edited} on.close={@edited = none}/> }
 }
 
 fn contents() -> Text {

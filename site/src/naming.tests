@@ -1,0 +1,46 @@
+import test_tabs { css }
+import ./helpers { branch, listed, open_with, queued }
+
+with test_tabs
+
+test "a new folder needs a name, and is then ready to paste into" {
+  tab = open_with(:in_order, "")
+  tab.click("New folder")
+  tab.type("Name", "  ")
+  tab.press("enter")
+  expect tab.is_disabled("Save")
+  tab.type("Name", " Cello  suite ")
+  tab.click(css("dialog button", text: "Unbroken"))
+  tab.click("Save")
+  tab.click("Paste tracks")
+  tab.type("Tracks", "a 1:00\nb 1:00")
+  tab.click("Add 2 tracks")
+  expect tab.texts(css(".work-name")) == ["Cello suite, unbroken"] and queued(tab) == ["a", "b"]
+}
+
+test "a track that's made too long leaves the queue" {
+  tab = open_with(:in_order, "a - Ann - 1:00\nb 1:00")
+  tab.click(branch("a"))
+  tab.click("Edit")
+  expect tab.value("Artist") == "Ann" and tab.value("Length") == "1:00"
+  tab.type("Length", "long")
+  expect tab.is_disabled("Save")
+  tab.type("Length", "45:01")
+  tab.type("Title", "Epic")
+  tab.click("Save")
+  expect listed(tab) == ["All", "Epic", "b"] and queued(tab) == ["b"]
+}
+
+test "an edit that's canceled changes nothing, and isn't there next time" {
+  tab = open_with(:in_order, "a 1:00")
+  tab.click("Edit")
+  tab.type("Name", "Oops")
+  tab.click(css("dialog button", text: "Pick"))
+  tab.click("Cancel")
+  expect tab.texts(css(".way")) == ["In order"] and tab.is_disabled("Undo")
+  tab.click("Edit")
+  expect tab.value("Name") == "All"
+  tab.type("Name", "Mornings")
+  tab.press("enter")
+  expect listed(tab) == ["Mornings", "a"]
+}

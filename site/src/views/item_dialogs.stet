@@ -1,0 +1,95 @@
+// The dialogs that make a folder, and change a folder or a track.
+import widgets/dialog
+import ../library
+import ../music/lengths { clock, read_length }
+import ../music/outline { Filing, Folder, Row }
+import ../music/track { Track, tidy }
+import ../selection
+import ./way_chooser { WayChooser }
+
+pub view NewFolderDialog(on.close) {
+  live parent = library.outline.rows[selection.destination]
+
+  <FolderDialog
+    title="New folder in {@parent.item.name()}"
+    folder={Folder { name: "" }}
+    on.save={_ = selection.add(@parent.id, [Filing { depth: 0, item: :folder(value) }])}
+    on.close={on.close()}
+  />
+}
+
+pub view EditDialog(row: Row, on.close) {
+  match row.item {
+    :folder(folder) => <FolderDialog
+      title="Edit folder"
+      folder={folder}
+      on.save={selection.replace_item(row.id, :folder(value))}
+      on.close={on.close()}
+    />
+    :track(track) => <TrackDialog
+      track={track}
+      on.save={selection.replace_item(row.id, :track(value))}
+      on.close={on.close()}
+    />
+  }
+}
+
+view FolderDialog(title: Str, folder: Folder, on.save: Folder, on.close) {
+  var draft = copy folder
+  live name = tidy(@draft.name)
+
+  <FormDialog
+    title={title}
+    can_save={not @name.is_empty()}
+    on.save={on.save(Folder { ..@draft, name: @name })}
+    on.close={on.close()}
+  >
+    <label>"Name" <input autofocus value={edit @draft.name}/></label>
+    <div class="stack"><WayChooser folder={@draft} on.change={@draft = value}/></div>
+  </FormDialog>
+}
+
+view TrackDialog(track: Track, on.save: Track, on.close) {
+  var title = copy track.title
+  var artist = copy track.artist
+  var length = clock(track.seconds)
+  live seconds = read_length(@length)
+
+  fn save() {
+    on.save(Track { title: tidy(@title), artist: tidy(@artist), seconds: @seconds else return })
+  }
+
+  <FormDialog
+    title="Edit track"
+    can_save={not tidy(@title).is_empty() and @seconds is not none}
+    on.save={save()}
+    on.close={on.close()}
+  >
+    <label>"Title" <input autofocus value={edit @title}/></label>
+    <label>"Artist" <input value={edit @artist}/></label>
+    <label>
+      "Length"
+      <input aria-label="Length" aria-invalid={@seconds is none} value={edit @length}/>
+      <small class.danger={@seconds is none}>"Write it as 3:45, or as 1:02:03 with hours."</small>
+    </label>
+  </FormDialog>
+}
+
+view FormDialog(title: Str, can_save: Bool, on.save, on.close, children: view()) {
+  fn submit() {
+    if not can_save { return }
+    on.save()
+    on.close()
+  }
+
+  <dialog.Dialog class="item-dialog" aria-label={title} on.close={on.close()}>
+    <form on.submit={submit()}>
+      <h2>{title}</h2>
+      children()
+      <footer>
+        <button type="button" on.click={on.close()}>"Cancel"</button>
+        <button class="primary" disabled={not can_save}>"Save"</button>
+      </footer>
+    </form>
+  </dialog.Dialog>
+}
