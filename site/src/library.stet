@@ -44,6 +44,18 @@ pub fn reshuffle() {
   change(it => it.seed = seed)
 }
 
+// Counts the queue on the screen as heard, and deals the one after it.
+pub fn deal_next() {
+  (tracks, seed) = (copy @deal.queue.tracks, new_seed())
+  if tracks.is_empty() { return }
+  change(it => {
+    history.remember(edit it.earlier, tracks)
+    it.seed = seed
+  })
+}
+
+pub fn forget_earlier() { change(it => it.earlier.clear()) }
+
 // Saves a change, as one step that can be undone.
 pub fn change<R: Owned>(make_change: pure fn(edit Library) -> R) -> R {
   @saved.read_again()

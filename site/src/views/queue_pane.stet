@@ -1,18 +1,80 @@
-// The half of the page that has the commute and its queue.
+// The half of the page that has the commute and its queues.
 import icons { Icon }
+import widgets/tabs
 import ../library
+import ../music/history { next_number }
+import ./earlier { EarlierQueues }
 import ./route { Route }
 import ./trip { TripBar, TripLength }
 
+type Shown = current | earlier
+
 pub view QueuePane() {
+  var shown = Shown.current
+
+  fn show_current() {
+    @shown = :current
+    Window.scroll("queue-scroller", 0, 0)
+  }
+
   <section class="pane queue-pane" aria-label="Your queue">
     <div class="trip">
       <TripLength/>
       <TripBar/>
-      <div class="row">
-        <button on.click={library.reshuffle()}><Icon name={icons.refresh_cw}/>"Reshuffle"</button>
-      </div>
+      <QueueButtons on.deal={show_current()}/>
     </div>
-    <div class="scrolls"><Route/></div>
+    <tabs.Tabs
+      id="queues"
+      class="queue-tabs"
+      aria-label="Queues"
+      items={Shown.all}
+      selected={@shown}
+      on.select={@shown = value}
+    >
+      view label(tab) {
+        match tab {
+          :current => "Queue {next_number(library.earlier)}"
+          :earlier => "Earlier ({library.earlier.size})"
+        }
+      }
+    </tabs.Tabs>
+    <div id="queue-scroller" class="scrolls">
+      <tabs.Panel id="queues">
+        match @shown {
+          :current => <Route/>
+          :earlier => <EarlierQueues/>
+        }
+      </tabs.Panel>
+    </div>
   </section>
+}
+
+view QueueButtons(on.deal) {
+  live tracks = library.deal.queue.tracks
+
+  <div class="row">
+    <button
+      class="primary"
+      disabled={@tracks.is_empty()}
+      on.click={
+        library.deal_next()
+        on.deal()
+      }
+    >
+      <Icon name={icons.skip_forward}/>"Heard it, deal the next"
+    </button>
+    <button
+      disabled={@tracks.is_empty()}
+      data-tip="Deal again, without counting this queue as heard"
+      on.click={
+        library.reshuffle()
+        on.deal()
+      }
+    >
+      <Icon name={icons.refresh_cw}/>"Reshuffle"
+    </button>
+    <button class="ghost end" disabled={@tracks.is_empty()} on.click={earlier.copy_tracks(@tracks)}>
+      <Icon name={icons.clipboard_copy}/>"Copy"
+    </button>
+  </div>
 }

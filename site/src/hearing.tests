@@ -1,0 +1,60 @@
+import test_tabs { css }
+import ./helpers { evening, open_with, queued, set_minutes }
+
+with test_tabs
+
+const heard_it = "Heard it, deal the next"
+
+test "a queue that's heard is kept as it was, and one that's reshuffled isn't" {
+  tab = open_with(:alternate, evening)
+  tab.click("Reshuffle")
+  expect tab.texts(css("[role=tab]")) == ["Queue 1", "Earlier (0)"]
+  set_minutes(tab, "7")
+  tab.click(heard_it)
+  set_minutes(tab, "3")
+  tab.click(heard_it)
+  tab.reload()
+  tab.click("Earlier (2)")
+  expect tab.texts(css(".earlier summary")) == ["Queue 2 1 track, 3:00", "Queue 1 3 tracks, 6:15"]
+  tab.click(css(".earlier strong", text: "Queue 1"))
+  expect tab.texts(css(".earlier[open] li")) == ["Kiss Prince", "Prelude Bach", "Gigue Bach"]
+  tab.click("Copy queue 1")
+  expect tab.copied() == "Kiss\tPrince\t3:00\nPrelude\tBach\t2:00\nGigue\tBach\t1:15"
+}
+
+test "each entry says how many queues have left it out" {
+  tab = open_with(:in_order, "a 1:00\nb 1:00\nc 1:00")
+  for minutes in ["2", "1"] {
+    set_minutes(tab, minutes)
+    tab.click(heard_it)
+  }
+
+  set_minutes(tab, "3")
+  expect tab.texts(css(".why summary")) == [
+    "All reached it in order, number 1 of 3 · also in the last queue",
+    "All reached it in order, number 2 of 3 · left out of the last queue",
+    "All reached it in order, number 3 of 3 · left out of the last 2 queues",
+  ]
+}
+
+test "hearing and forgetting can both be undone" {
+  tab = open_with(:shuffle, "a 1:00\nb 1:00\nc 1:00\nd 1:00\ne 1:00")
+  first = queued(tab)
+  tab.click(heard_it)
+  tab.click("Earlier (1)")
+  tab.click("Forget them")
+  expect tab.is_visible("Earlier (0)")
+  tab.click("Undo")
+  expect tab.is_visible("Earlier (1)")
+  tab.click("Undo")
+  tab.click("Queue 1")
+  expect queued(tab) == first
+}
+
+test "the queue can be copied, unless it's empty" {
+  tab = open_with(:in_order, "a - Ann - 2:00\nb - Bo - 50:00")
+  tab.click("Copy")
+  expect tab.copied() == "a\tAnn\t2:00"
+  set_minutes(tab, "1")
+  expect tab.is_disabled("Copy") and tab.is_disabled(heard_it)
+}

@@ -1,0 +1,51 @@
+// The queues that have been heard.
+import icons { Icon }
+import widgets/toasts
+import ../library
+import ../music/history { remembered_queues }
+import ../music/lengths { clock }
+import ../music/track { Track }
+import ../music/track_line { write_track }
+
+pub action copy_tracks(tracks: List<Track>) {
+  skip if running
+
+  if await Clipboard.write(tracks.map(track => write_track(track)).join("\n")) {
+    toasts.show("Copied {tracks.size.with_noun("track", "tracks")}.", kind: :success)
+  } else {
+    toasts.show("This browser wouldn't copy the queue.", kind: :error)
+  }
+}
+
+pub view EarlierQueues() {
+  if library.earlier.is_empty() {
+    <p class="empty">
+      "When you've heard a queue, press “Heard it, deal the next”. It's kept here, and later queues favor what it left out."
+    </p>
+    return
+  }
+
+  for queue in library.earlier.reversed() {
+    <details class="earlier" name="earlier">
+      <summary>
+        <strong>"Queue {queue.number}"</strong>
+        " "
+        <span class="muted">
+          "{queue.tracks.size.with_noun("track", "tracks")}, {clock(queue.tracks.sum(it => Int(it.seconds)))}"
+        </span>
+      </summary>
+      <ol>
+        for i, track in queue.tracks key i {
+          <li>{track.title}" "<span class="muted">{track.artist}</span></li>
+        }
+      </ol>
+      <button class="small" on.click={copy_tracks(queue.tracks)}>
+        <Icon name={icons.clipboard_copy}/>"Copy queue {queue.number}"
+      </button>
+    </details>
+  }
+  <footer>
+    <span class="muted">"The last {remembered_queues} queues are remembered."</span>
+    <button class="small" on.click={library.forget_earlier()}>"Forget them"</button>
+  </footer>
+}
