@@ -28,7 +28,10 @@ pub fn Forecast.deal_one(edit self, crate: Crate, limit: Size) {
     for at in piece.at..crate.outline.end_of(piece.at) { reached.add(at) }
   }
 
-  for at in reached { @tally.turns.get_or_insert(crate.outline.rows[at].id, 0) += 1 }
+  for at in reached {
+    @tally.turns.get_or_insert(crate.outline.rows[at].id, 0) += 1
+  }
+
   @waits.hear(deal.queue.keys)
   @dealt += 1
 }

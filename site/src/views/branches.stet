@@ -6,8 +6,10 @@ import extra/viewers/trees
 import ../library
 import ../music/lengths { clock }
 import ../music/outline { Outline, Row, RowId, top_id }
+import ../outlook
 import ../selection
 import ./marks { WayIcon, lines_of }
+import ./meter { Meter }
 
 pub live content = tree_of(library.outline)
 
@@ -52,7 +54,18 @@ pub view Branches() {
     on.select: selection.select(row_id(value)),
   )
 
-  <movable.Movable tree={@tree} label="Outline" class="branches" on.move={make_move(value)}>
+  <p class="legend">
+    <span data-tip="How many of the next 100 queues have something from this row, in a trial run">
+      "Gets a turn"
+    </span>
+  </p>
+  <movable.Movable
+    tree={@tree}
+    label="Outline"
+    class="branches"
+    class.stale={outlook.is_stale}
+    on.move={make_move(value)}
+  >
     view text(shown) {
       at = library.outline.find(row_id(shown.id)) else return
       <Branch at={at} row={library.outline.rows[at]} line={@lines[at]}/>
@@ -81,5 +94,6 @@ view Branch(at: Size, row: Row, line: Int) {
         </span>
       }
     }
+    <Meter standing={outlook.standings[at]} is_folder={row.item is :folder(_)}/>
   </span>
 }

@@ -6,6 +6,8 @@ import widgets/toasts
 import ../library
 import ../music/lengths { clock }
 import ../music/outline { Row, top_id }
+import ../music/standing { explain, neglected_in }
+import ../outlook
 import ../selection
 import ./branches { make_move }
 import ./item_dialogs { EditDialog }
@@ -27,8 +29,32 @@ pub view Inspector() {
     if @row.folder() is some(folder) {
       <WayChooser folder={folder} on.change={selection.replace_item(@row.id, :folder(value))}/>
     }
+    <Findings/>
   </section>
   if @edited is some(edited) { <EditDialog row={edited} on.close={@edited = none}/> }
+}
+
+const neglected_shown = 6
+
+view Findings() {
+  live neglected = neglected_in(library.outline, outlook.standings, selection.at)
+
+  // The top folder is in every queue, which goes without saying.
+  if selection.at > 0 {
+    <p class="finding">{explain(library.crate, library.limit, outlook.standings, selection.at)}</p>
+  }
+  if not @neglected.is_empty() {
+    <div class="neglected">
+      <span>"Seldom or never gets a turn:"</span>
+      for at in @neglected.first_items(neglected_shown) {
+        row = library.outline.rows[at]
+        <button class="small" on.click={selection.select(row.id)}>{row.item.name()}</button>
+      }
+      if @neglected.size > neglected_shown {
+        <span>"and {@neglected.size - neglected_shown} more"</span>
+      }
+    </div>
+  }
 }
 
 fn contents() -> Text {
