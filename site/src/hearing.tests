@@ -58,3 +58,15 @@ test "the queue can be copied, unless it's empty" {
   set_minutes(tab, "1")
   expect tab.is_disabled("Copy") and tab.is_disabled(heard_it)
 }
+
+test "a folder that's told to resume goes on from the last queue" {
+  tab = open_with(:in_order, "a 20:00\nb 20:00\nc 20:00\nd 20:00")
+  tab.click(heard_it)
+  expect queued(tab) == ["a", "b"]
+  tab.click("Resume")
+  expect tab.texts(css(".way")) == ["In order, resuming"] and queued(tab) == ["c", "d"]
+  expect tab.texts(css(".why summary")) == [
+    "All resumed at it, number 3 of 4 · left out of the last queue",
+    "All reached it in order, number 4 of 4 · left out of the last queue",
+  ]
+}

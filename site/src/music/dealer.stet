@@ -47,7 +47,7 @@ pub fn deal(crate: Crate, limit: Size, waits: Waits, seed: Int) -> Deal {
   claim result.reasons.size == result.queue.pieces.size
 
   var queue = Queue(limit, crate.works), reasons = List<Reason>()
-  var turns = Turns(crate), rng = random.new(seed)
+  var turns = Turns(crate, limit, waits), rng = random.new(seed)
   loop {
     offers = turns.offers(crate, queue)
     spaced = space_out(crate, queue, pieces_on_offer(crate, queue, offers))

@@ -6,8 +6,14 @@ pub fn song(depth: Size, title: Str, artist: Str = "", minutes: Int = 1) -> Fili
   Filing { depth, item: :track(Track { title, artist, seconds: minutes * 60 }) }
 }
 
-pub fn folder(depth: Size, name: Str, way: Way = :shuffle, picks: Int = 2) -> Filing {
-  Filing { depth, item: :folder(Folder { name, way, picks }) }
+pub fn folder(
+  depth: Size,
+  name: Str,
+  way: Way = :shuffle,
+  picks: Int = 2,
+  resumes: Bool = false,
+) -> Filing {
+  Filing { depth, item: :folder(Folder { name, way, picks, resumes }) }
 }
 
 pub fn outline_of(way: Way, contents: [Filing]) -> Outline {
@@ -34,7 +40,11 @@ pub fn small_outline() -> Outline {
 
 // Few titles, artists and lengths, so that tracks are often filed twice and works often overlap.
 pub type Few = Int where 0 <= it <= 3
-pub type Line = track(title: Few, artist: Few, minutes: Few) | open(way: Way, picks: Few) | close
+
+pub type Line =
+  | track(title: Few, artist: Few, minutes: Few)
+  | open(way: Way, picks: Few, resumes: Bool)
+  | close
 
 pub fn generated_outline(way: Way, lines: [Line]) -> Outline {
   var contents = List<Filing>(), depth = 0
@@ -43,8 +53,8 @@ pub fn generated_outline(way: Way, lines: [Line]) -> Outline {
       :track(title, artist, minutes) => {
         contents.push(song(depth, "t{title}", "a{artist}", minutes + 1))
       }
-      :open(inner, picks) => {
-        contents.push(folder(depth, "f{contents.size}", inner, picks + 1))
+      :open(inner, picks, resumes) => {
+        contents.push(folder(depth, "f{contents.size}", inner, picks + 1, resumes))
         depth += 1
       }
       :close => depth = max(depth - 1, 0)

@@ -15,12 +15,17 @@ pub Way is Json
 
 pub type PickCount = Int where it >= 1, "Pick at least 1."
 
-// `picks` only matters to a folder that picks. The others keep it in case they're switched back.
-pub data Folder { name: Text, way: Way = :shuffle, picks: PickCount = 2 }
+// `picks` only matters to a folder that picks, and `resumes` to one that's in order. The others
+// keep them in case they're switched back.
+pub data Folder { name: Text, way: Way = :shuffle, picks: PickCount = 2, resumes: Bool = false }
 pub Folder is Json
 
 pub fn Folder.way_label(self) -> Text {
-  if @way == :pick { "Pick {@picks}" } else { @way.label }
+  match @way {
+    :pick => "Pick {@picks}"
+    :in_order if @resumes => "In order, resuming"
+    else => @way.label
+  }
 }
 
 pub type Item = track(Track) | folder(Folder)

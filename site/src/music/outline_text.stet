@@ -49,6 +49,7 @@ fn read_folder(line: Str) -> Folder? {
 fn with_way(untidy_name: Str, words: Str) -> Folder? {
   name = tidy(untidy_name)
   if name.is_empty() { return none }
+  if words == "in order, resuming" { return Folder { name, way: :in_order, resumes: true } }
   if words.strip_prefix("pick ") is some(count) {
     return Folder { name, way: :pick, picks: try PickCount.of(try count.to_int()) }
   }

@@ -17,6 +17,7 @@ pub fn describe_step(outline: Outline, step: Step, is_last: Bool) -> Text {
   child = if is_last { "it" } else { outline.rows[step.child_at].item.name() }
   match step.choice {
     :in_order(number, of) => "{folder} reached {child} in order, number {number} of {of}"
+    :resumed(number, of) => "{folder} resumed at {child}, number {number} of {of}"
     :drawn(1) => "{folder} had only {child} to offer"
     :drawn(among) => "{folder} drew {child} from {among} on offer"
     :took_turn => "{folder} gave {child} its turn"

@@ -3,6 +3,7 @@ import ./forecast { Tally, forecast_queues }
 import ./lengths { clock }
 import ./outline { Outline }
 import ./pieces { Crate, Obstacle, Slot }
+import ./resuming { is_resuming }
 import ./track { TrackKey }
 
 // A row that's in fewer of the forecast's queues than this seldom gets a turn.
@@ -119,8 +120,8 @@ fn blame_a_folder(crate: Crate, standings: [Standing], at: Size) -> Text {
   (name, siblings) =
     (if child == at { "it" } else { name_at(crate, child) }, crate.outline.children_of(parent).size)
   match folder.way {
-    :in_order | :unbroken =>
-      "{folder.name} plays in order, and the commute tends to end before {name} comes up."
+    :in_order if not is_resuming(crate.outline, parent) => "{folder.name} plays in order, and the commute tends to end before {name} comes up. Turn on its Resume to get further."
+    :in_order | :unbroken => "{folder.name} takes many queues to come round to {name}."
     :alternate => "{folder.name} alternates, and the commute tends to end before {name} comes up."
     :pick => "{folder.name} picks {min(folder.picks, siblings)} of its {siblings} at a time."
     :shuffle => "{folder.name} has a lot of other music to shuffle {name} with."

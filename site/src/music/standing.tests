@@ -23,7 +23,7 @@ test "a folder counts each queue once, however many of its tracks are in it" {
   expect neglected_in(found.crate.outline, found.standings, 0) == [4]
   expect found.about(1) == "Gets a turn in about 100 of the next 100 queues."
   expect found.about(5)
-    == "Got a turn in none of 100 trial queues. Top plays in order, and the commute tends to end before Late comes up."
+    == "Got a turn in none of 100 trial queues. Top plays in order, and the commute tends to end before Late comes up. Turn on its Resume to get further."
 }
 
 // By luck alone, twenty tracks' counts would nearly always spread wider than this.

@@ -3,13 +3,16 @@
 // A folder passes its share of the next draw down to its children: all of it to one child if it
 // plays in order or alternates, and a part to each if it shuffles or picks. The pieces that end up
 // with a share are the ones on offer.
+import ./history { Waits }
 import ./outline { Folder, Outline }
 import ./pieces { Crate }
 import ./queue { Queue }
+import ./resuming { is_resuming, resume_at }
 
 // What a folder did to let a piece through. Numbers count from 1.
 pub type Choice =
   | in_order(number: Int, of: Int)
+  | resumed(number: Int, of: Int)
   | drawn(among: Int)
   | took_turn
   | picked(number: Int, of: Int, among: Int)
@@ -20,6 +23,8 @@ pub data Step { folder_at: Size, child_at: Size, choice: Choice }
 type Progress {
   folder: Folder,
   children: List<Size>,
+  // The child that it begins at, if it's resuming.
+  start: Size?,
   // The children that have played, in the order in which they began.
   begun: List<Size> = [],
   latest: Size? = none,
@@ -32,11 +37,12 @@ pub type Turns { folders: Map<Size, Progress> }
 // and its share is its part of the next draw.
 pub data Offers { stocks: List<F64>, shares: List<F64> }
 
-pub fn Turns.new(crate: Crate) -> Turns {
+pub fn Turns.new(crate: Crate, limit: Size, waits: Waits) -> Turns {
   var folders = Map<Size, Progress>()
   for at, row in crate.outline.rows {
     if crate.slots[at] is :folder and row.item is :folder(folder) {
-      folders[at] = Progress { folder, children: crate.outline.children_of(at) }
+      start = if is_resuming(crate.outline, at) { resume_at(crate, limit, waits, at) } else { none }
+      folders[at] = Progress { folder, children: crate.outline.children_of(at), start }
     }
   }
 
@@ -78,7 +84,8 @@ pub fn Turns.take_turn(edit self, outline: Outline, at: Size, offers: Offers) ->
 }
 
 fn Progress.stock(self, stocks: [F64]) -> F64 {
-  if @folder.way == :pick { @pick_pulls(stocks).sum() } else { @children.sum(it => stocks[it]) }
+  if @folder.way == :pick { return @pick_pulls(stocks).sum() }
+  @children.sum(child => if child >= (@start else 0) { stocks[child] } else { 0.0 })
 }
 
 // How strongly each child pulls on the folder's share.
@@ -86,7 +93,7 @@ fn Progress.pulls(self, stocks: [F64]) -> List<F64> {
   match @folder.way {
     :shuffle => @children.map(child => stocks[child])
     :pick => @pick_pulls(stocks)
-    :in_order | :unbroken => @only(@first_in_stock(stocks))
+    :in_order | :unbroken => @only(@first_in_stock(stocks, @start else 0))
     :alternate => {
       after_latest = @latest.map(latest => latest + 1) else 0
       next = @first_in_stock(stocks, after_latest)
@@ -116,9 +123,11 @@ fn Progress.pick_pulls(self, stocks: [F64]) -> List<F64> {
 }
 
 fn Progress.choose(edit self, child: Size, offers: Offers) -> Choice {
+  has_skipped_ahead = @latest is none and @start == child and child != @children[0]
   @begun.push_unique(child)
   @latest = child
   match @folder.way {
+    :in_order if has_skipped_ahead => :resumed(number_in(@children, child), @children.size)
     :in_order | :unbroken => :in_order(number_in(@children, child), @children.size)
     :shuffle => :drawn(@children.count(it => offers.shares[it] > 0.0))
     :alternate => :took_turn

@@ -21,6 +21,17 @@ pub view WayChooser(folder: Folder, on.change: Folder) {
   </div>
   <div class="meaning">
     <p>{meaning(folder)}</p>
+    if folder.way == :in_order {
+      <label data-tip="Begin where earlier queues left off, here and in the in-order folders inside">
+        <input
+          type="checkbox"
+          role="switch"
+          checked={folder.resumes}
+          on.change={on.change(Folder { ..folder, resumes: checked })}
+        />
+        "Resume"
+      </label>
+    }
     if folder.way == :pick {
       <button
         type="button"
@@ -45,6 +56,7 @@ pub view WayChooser(folder: Folder, on.change: Folder) {
 
 fn meaning(folder: Folder) -> Text {
   match folder.way {
+    :in_order if folder.resumes => "Goes on in order from whatever has waited longest."
     :in_order => "Plays from top to bottom. Other music may come in between."
     :shuffle => "Mixes all that it holds, favoring whatever has waited longest."
     :alternate => "Takes one track or work from each thing in it, turn by turn."
