@@ -56,8 +56,6 @@ body { background: var(--paper) }
 }
 
 .scrolls { flex: 1; min-height: 0; overflow-y: auto; padding: 12px 20px 20px }
-.pane-header { display: flex; flex-wrap: wrap; align-items: center; gap: 8px; padding: 16px 20px 8px }
-.pane-header h2 { flex: 1; font-size: 1.25rem; font-weight: 400 }
 
 dialog.roomy { width: min(46rem, 100vw - 1.5rem); max-width: none }
 dialog form { grid-template-columns: minmax(0, 1fr); max-width: none }

@@ -1,3 +1,4 @@
+import widgets/dialog
 import widgets/shortcuts { Command }
 import widgets/toasts
 import widgets/tooltips
@@ -27,6 +28,7 @@ view Page() {
   <div class="app" on.keydown={press(event)}>
     <Masthead/>
     <main><OutlinePane/><QueuePane/></main>
+    <dialog.ConfirmDialog/>
     <toasts.ToastList/>
     <tooltips.Tooltips/>
   </div>

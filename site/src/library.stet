@@ -20,6 +20,7 @@ pub Library is Json
 data Trip { minutes: Minutes = 45 }
 Trip is Json
 
+live sample = sample_outline()
 var steps = undo.History<Library>.new(max_steps: 100)
 
 // Undoing past another tab's change would erase it.
@@ -32,6 +33,9 @@ pub live outline = @saved.value.outline
 pub live earlier = @saved.value.earlier
 pub live minutes = @trip.value.minutes
 pub live limit: Size = @minutes * 60
+
+pub live is_sample = @outline == @sample
+pub live is_unreadable = @saved.is_unreadable
 
 pub live crate = Crate(@outline)
 pub live waits = Waits(@earlier)
@@ -55,6 +59,10 @@ pub fn deal_next() {
 }
 
 pub fn forget_earlier() { change(it => it.earlier.clear()) }
+
+pub fn replace_outline(replacement: Outline) { change(it => it.outline = replacement) }
+
+pub fn start_over(fresh: Outline) { change(it => it = Library { outline: fresh }) }
 
 // Saves a change, as one step that can be undone.
 pub fn change<R: Owned>(make_change: pure fn(edit Library) -> R) -> R {

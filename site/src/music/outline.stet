@@ -58,6 +58,7 @@ pub data Outline { rows: List<Row> } where is_well_formed(rows)
 pub Outline is Json
 
 pub const top_id: RowId = 0
+pub const usual_top = Folder { name: "My music" }
 
 fn is_well_formed(rows: [Row]) -> Bool {
   top = rows.first() else return false

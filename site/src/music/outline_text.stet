@@ -2,7 +2,7 @@
 //
 //     Jazz [pick 2]
 //       So What - Miles Davis - 9:22
-import ./outline { Filing, Folder, Outline, PickCount, Way }
+import ./outline { Filing, Folder, Outline, PickCount, Way, usual_top }
 import ./track { tidy }
 import ./track_line { NameOrder, read_track, write_track }
 
@@ -55,6 +55,15 @@ fn with_way(untidy_name: Str, words: Str) -> Folder? {
   }
 
   Folder { name, way: try Way.from_name(words.replace(" ", "_")) }
+}
+
+// If one folder holds all the filings, it's the top folder.
+pub fn as_outline(filings: [Filing]) -> Outline {
+  if filings.first()?.item is some(:folder(top)) and filings[1..].all(it => it.depth > 0) {
+    return Outline(top, filings[1..].map(it => Filing { ..it, depth: it.depth - 1 }))
+  }
+
+  Outline(usual_top, filings)
 }
 
 pub fn write_outline(outline: Outline) -> Text {

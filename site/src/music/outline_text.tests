@@ -42,6 +42,12 @@ test "an outline that's written reads back" (way: Way, lines: [Line]) {
   }
 }
 
+test "a whole outline gets a top folder unless it has one" {
+  expect shape(as_outline(read_outline("Mine:\n  Pop:\n    a 1:00").filings)) == "Pop .a"
+  expect shape(as_outline(read_outline("Pop:\n  a 1:00\nb 1:00").filings)) == "Pop .a b"
+  expect as_outline([]) == Outline(usual_top)
+}
+
 test "any indenting makes a well-formed outline" (lines: [(u8, Bool?)]) {
   text = lines.map(((indent, is_folder)) => match is_folder {
     none => ""

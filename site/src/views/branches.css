@@ -18,7 +18,4 @@
 .name { margin-right: 4px }
 .way { color: var(--line); font-size: 0.8rem }
 .length { color: var(--muted-foreground); font-size: 0.8rem; font-variant-numeric: tabular-nums }
-.branches, .legend { --meter-width: 6.5rem }
 .stale :global(.meter) { opacity: 0.45; transition: opacity 0.2s 0.3s }
-.legend { padding: 0 16px 2px; color: var(--muted-foreground); font-size: 0.75rem }
-.legend span { display: block; width: var(--meter-width); margin-left: auto; cursor: help }

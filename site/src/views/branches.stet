@@ -54,11 +54,6 @@ pub view Branches() {
     on.select: selection.select(row_id(value)),
   )
 
-  <p class="legend">
-    <span data-tip="How many of the next 100 queues have something from this row, in a trial run">
-      "Gets a turn"
-    </span>
-  </p>
   <movable.Movable
     tree={@tree}
     label="Outline"

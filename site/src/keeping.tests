@@ -1,0 +1,74 @@
+import test_tabs { css, open_tab }
+import ./helpers { evening, listed, open_with, queued }
+
+with test_tabs
+
+const edit_as_text = "Edit as text, or open a file"
+
+test "a downloaded outline opens in another browser" {
+  tab = open_with(:alternate, evening)
+  tab.click("More")
+  tab.click("Download the outline")
+  file = tab.downloads()[0]
+  expect file.text().starts_with("All [alternate]\n  Songs [in order]\n    Kiss\tPrince\t3:00\n")
+
+  other = open_tab("/", browser: "laptop")
+  other.click("More")
+  other.click(edit_as_text)
+  other.add_file(file.name, "text/plain", file.body)
+  other.type(css("input[type=file]"), file.name)
+  other.click("Replace the outline")
+  expect queued(other) == queued(tab) and other.texts(css(".way")) == tab.texts(css(".way"))
+}
+
+test "text with a bad line can't be saved, and isn't thrown away without asking" {
+  tab = open_with(:in_order, "a 1:00")
+  tab.click("More")
+  tab.click(edit_as_text)
+  tab.type("Outline text", "All [in order]\n  a 1:00\n  b")
+  expect tab.is_disabled("Replace the outline")
+  tab.press("escape")
+  tab.click("Keep editing")
+  expect tab.value("Outline text").ends_with("  b")
+  tab.click("Cancel")
+  tab.click("Discard")
+  expect listed(tab) == ["All", "a"] and not tab.is_visible("Replace the outline")
+}
+
+test "the sample is cleared at once, but one's own music only after a question" {
+  sample = open_tab("/", browser: "new")
+  sample.click("Start your own")
+  expect listed(sample) == ["My music"] and not sample.is_visible("Start your own")
+
+  tab = open_with(:in_order, "a 1:00")
+  for answer in ["Cancel", "Start over"] {
+    expect listed(tab) == ["All", "a"]
+    tab.click("More")
+    tab.click("Start over with the sample")
+    tab.click(answer)
+  }
+
+  expect tab.is_visible("Start your own")
+  tab.click("Undo")
+  expect listed(tab) == ["All", "a"]
+}
+
+test "saved text that's damaged is reported, and set aside" {
+  tab = open_tab("/")
+  damaged = `{"outline":{"rows":[]}}`
+  tab.store(:local, "library", damaged)
+  tab.reload()
+  expect tab.is_visible("What was saved in this browser can't be read, so this is the sample.")
+  tab.click("Reshuffle")
+  expect tab.stored(:local, "library.unread") == damaged
+}
+
+test "the page goes on working when the browser's storage is full" {
+  tab = open_with(:in_order, "a 1:00")
+  tab.set_storage_full(true)
+  tab.click("Paste tracks")
+  tab.type("Tracks", "b 1:00")
+  tab.click("Add 1 track")
+  tab.click("Reshuffle")
+  expect queued(tab) == ["a", "b"]
+}

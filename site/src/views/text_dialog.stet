@@ -1,0 +1,72 @@
+// The whole outline as text, to rearrange in bulk or to bring back from a file.
+import icons { Icon }
+import uploads
+import widgets/dialog
+import ../library
+import ../music/outline_text { as_outline, read_outline, write_outline }
+import ./preview { Preview }
+
+pub view TextDialog(on.close) {
+  var original = write_outline(library.outline)
+  var text = write_outline(library.outline)
+  var is_file_unreadable = false
+  live reading = read_outline(@text)
+
+  action open_file(file: File) {
+    restart if running
+
+    contents = await Files.read_text(file)
+    @is_file_unreadable = contents is none
+    if contents is some(opened) { @text = opened }
+  }
+
+  action close() {
+    skip if running
+
+    if @text == @original
+        or await dialog.confirm(
+          "Discard your changes?",
+          accept: "Discard",
+          decline: "Keep editing",
+          is_destructive: true,
+        ) {
+      await on.close()
+    }
+  }
+
+  // Saving with a line unread would drop a track from the outline.
+  fn save() {
+    if not @reading.unread.is_empty() { return }
+    if @text != @original { library.replace_outline(as_outline(@reading.filings)) }
+    on.close()
+  }
+
+  <dialog.Dialog class="roomy" aria-label="Edit as text" on.close={close()}>
+    <form on.submit={save()}>
+      <h2>"Edit as text"</h2>
+      <textarea
+        class="outline-text"
+        aria-label="Outline text"
+        spellcheck="false"
+        value={edit @text}
+      ></textarea>
+      if @is_file_unreadable {
+        <p class="danger" role="alert">"That file isn't plain text in UTF-8."</p>
+      }
+      <Preview reading={@reading}/>
+      <footer>
+        <uploads.FileButton
+          class="ghost"
+          multiple={false}
+          on.files={for file in value { open_file(file) }}
+        >
+          <Icon name={icons.folder_open}/>"Open a file"
+        </uploads.FileButton>
+        <button type="button" on.click={close()}>"Cancel"</button>
+        <button class="primary" disabled={not @reading.unread.is_empty()}>
+          "Replace the outline"
+        </button>
+      </footer>
+    </form>
+  </dialog.Dialog>
+}
