@@ -38,6 +38,7 @@ body { background: var(--paper) }
 .masthead hgroup { display: flex; flex: 1; flex-wrap: wrap; align-items: baseline; gap: 0 14px }
 .masthead h1 { font-size: 1.6rem }
 .masthead p { margin: 0 }
+:is(.pane, dialog) p { margin-block: 0 }
 
 .app > main {
   display: grid;
@@ -56,6 +57,17 @@ body { background: var(--paper) }
 }
 
 .scrolls { flex: 1; min-height: 0; overflow-y: auto; padding: 12px 20px 20px }
+
+.side-switch { display: none }
+
+@media (max-width: 60rem) {
+  .app { grid-template-rows: auto auto minmax(0, 1fr); gap: 8px; padding: 8px }
+  .app > main { grid-template-columns: minmax(0, 1fr) }
+  .masthead h1 { font-size: 1.3rem }
+  .masthead p, .shows-queue .outline-pane, .shows-outline .queue-pane { display: none }
+  .side-switch { display: flex; width: 100% }
+  .side-switch button { flex: 1 }
+}
 
 dialog.roomy { width: min(46rem, 100vw - 1.5rem); max-width: none }
 dialog form { grid-template-columns: minmax(0, 1fr); max-width: none }

@@ -6,6 +6,7 @@ import ./library
 import ./views/masthead { Masthead }
 import ./views/outline_pane { OutlinePane }
 import ./views/queue_pane { QueuePane }
+import ./views/sides
 
 type Shortcut = undo | redo
 
@@ -27,7 +28,8 @@ view Page() {
 
   <div class="app" on.keydown={press(event)}>
     <Masthead/>
-    <main><OutlinePane/><QueuePane/></main>
+    <sides.SideSwitch/>
+    <main class="shows-{sides.shown.name}"><OutlinePane/><QueuePane/></main>
     <dialog.ConfirmDialog/>
     <toasts.ToastList/>
     <tooltips.Tooltips/>

@@ -10,11 +10,14 @@ import ./music/sample { sample_outline }
 
 pub const longest_trip = 600
 
+// With this seed, the sample's first queue has an unbroken work near its top.
+const first_seed = 28
+
 pub type Minutes = Int where 1 <= it <= longest_trip
 
 // The queue itself isn't saved. It's dealt from these each time, so the one on the screen always
 // keeps the rules of the outline on the screen.
-pub data Library { outline: Outline, earlier: List<EarlierQueue> = [], seed: u32 = 1 }
+pub data Library { outline: Outline, earlier: List<EarlierQueue> = [], seed: u32 = first_seed }
 pub Library is Json
 
 data Trip { minutes: Minutes = 45 }

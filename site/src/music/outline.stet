@@ -132,6 +132,17 @@ pub fn Outline.work_above(self, at: Size) -> Size? {
   @folders_above(at).filter(folder => @rows[folder].is_work()).first()
 }
 
+// The other rows that have the same track as this one.
+pub fn Outline.other_filings(self, at: Size) -> List<Size> {
+  key = @rows[at].track()?.key() else return []
+  var others = List<Size>()
+  for other, row in @rows {
+    if other != at and row.track()?.key() == key { others.push(other) }
+  }
+
+  others
+}
+
 // Such as "Jazz and soul › Jazz". The top folder is only named in its own path.
 pub fn Outline.path_to(self, at: Size) -> Text {
   path = @folders_above(at).filter(folder => folder > 0) + [at]

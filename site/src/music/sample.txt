@@ -21,8 +21,8 @@ Jazz and soul [alternate]
     What's Going On - Marvin Gaye - 3:53
     Lovely Day - Bill Withers - 4:15
     Superstition - Stevie Wonder - 4:26
-One classical work [pick 1]
-  Spring, from The Four Seasons [unbroken]
+Classical [pick 1]
+  Vivaldi's Spring [unbroken]
     Spring I. Allegro - Vivaldi - 3:31
     Spring II. Largo - Vivaldi - 2:33
     Spring III. Danza pastorale - Vivaldi - 4:05

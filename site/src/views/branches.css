@@ -19,3 +19,8 @@
 .way { color: var(--line); font-size: 0.8rem }
 .length { color: var(--muted-foreground); font-size: 0.8rem; font-variant-numeric: tabular-nums }
 .stale :global(.meter) { opacity: 0.45; transition: opacity 0.2s 0.3s }
+.queued { flex: none; box-sizing: border-box; width: 14px; height: 14px; margin: 4px; border: 4px solid var(--line); border-radius: 50% }
+
+@media (max-width: 32rem) {
+  .length, .way { display: none }
+}

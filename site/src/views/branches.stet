@@ -68,11 +68,20 @@ pub view Branches() {
   </movable.Movable>
 }
 
+// Whether the queue has the track from this very row, and not from another filing of it.
+fn is_queued(at: Size) -> Bool {
+  library.deal.queue.pieces.any(piece => piece.at <= at < library.outline.end_of(piece.at))
+}
+
 view Branch(at: Size, row: Row, line: Int) {
   <span class="branch line-{line}">
     match row.item {
       :track(track) => {
-        <Icon name={icons.music}/>
+        if is_queued(at) {
+          <span class="queued" role="img" aria-label="In the queue" data-tip="In the queue"></span>
+        } else {
+          <Icon name={icons.music}/>
+        }
         <span class="label">
           <span class="name">{track.title}</span>" "<span class="muted">{track.artist}</span>
         </span>

@@ -4,7 +4,8 @@
   grid-template-columns: minmax(0, 1fr);
   align-content: start;
   gap: 8px;
-  height: 13rem;
+  min-height: 12rem;
+  max-height: 50%;
   overflow-y: auto;
   padding: 12px 20px;
   border-top: 3px solid var(--line);
@@ -18,3 +19,7 @@ h3 { font-size: 1.15rem; overflow-wrap: anywhere }
 .finding { overflow-wrap: anywhere }
 .neglected { display: flex; flex-wrap: wrap; align-items: center; gap: 6px }
 .neglected button { display: block; max-width: 14rem; overflow: hidden; text-overflow: ellipsis }
+
+@media (max-width: 32rem) {
+  .inspector { padding-inline: 12px }
+}

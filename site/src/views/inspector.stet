@@ -37,11 +37,19 @@ pub view Inspector() {
 const neglected_shown = 6
 
 view Findings() {
+  live also_in = library.outline.other_filings(selection.at)
+    .filter_map(at => library.outline.parent_of(at))
+    .map(at => library.outline.path_to(at))
   live neglected = neglected_in(library.outline, outlook.standings, selection.at)
 
   // The top folder is in every queue, which goes without saying.
   if selection.at > 0 {
     <p class="finding">{explain(library.crate, library.limit, outlook.standings, selection.at)}</p>
+  }
+  if not @also_in.is_empty() {
+    <p class="also-in muted">
+      "It's also filed in {@also_in.join(" and in ")}. No queue has it twice."
+    </p>
   }
   if not @neglected.is_empty() {
     <div class="neglected">

@@ -15,3 +15,11 @@ h2 { flex: 1; margin: 0; font: 1.25rem var(--font-heading) }
 .hint { flex: 1 }
 .hint button { font-size: inherit }
 .meter-title { flex: none; width: var(--meter-width); cursor: help }
+
+@media (max-width: 32rem) {
+  .outline-pane { --meter-width: 5.75rem }
+  header { padding: 10px 8px 6px 12px }
+  header > :last-child { margin-left: auto }
+  h2 { display: none }
+  .legend { padding-left: 12px }
+}

@@ -50,7 +50,13 @@ pub view Preview(reading: Reading) {
     </div>
   }
   if not @lines.is_empty() {
-    <data_table.Table table={@table} label="Preview" cards={false} style.max-height="13rem">
+    <data_table.Table
+      table={@table}
+      label="Preview"
+      class="preview"
+      cards={false}
+      style.max-height="13rem"
+    >
       view cell(line, field) {
         if field == "name" {
           <div class.heading={line.is_folder} style.padding-left="{min(line.depth, 8)}rem">

@@ -1,6 +1,6 @@
 .route, .terminus { --rail: 4.1rem; --indent: 5.5rem }
 .route { margin: 0; padding: 0; list-style: none }
-.entry { position: relative; padding: 0 0 12px var(--indent); animation: arrive 0.3s }
+.entry { position: relative; padding: 0 0 10px var(--indent); animation: arrive 0.3s }
 
 /* The rail runs from an entry's first stop down to the next entry's. */
 .entry::before {
@@ -56,7 +56,8 @@
 }
 
 .why { margin: 0; padding: 0; border: 0; color: var(--muted-foreground); font-size: 0.8rem }
-.why summary { width: fit-content; padding: 0; font-weight: 400; overflow-wrap: anywhere }
+.why button { margin: 6px 12px 0; font-size: inherit }
+.why summary { width: fit-content; min-height: 0; padding: 0; font-weight: 400; overflow-wrap: anywhere }
 .why summary:hover { color: var(--foreground) }
 
 .why ul {

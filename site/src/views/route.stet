@@ -8,6 +8,7 @@ import ../music/pieces { Piece }
 import ../music/reasons { describe_draw, describe_step, in_short }
 import ../music/track { Track }
 import ./marks { WayIcon, lines_of }
+import ./sides
 
 pub view Route() {
   live queue = library.deal.queue
@@ -22,7 +23,7 @@ pub view Route() {
     for i, piece in @queue.pieces key library.outline.rows[piece.at].id {
       <li class="entry line-{@lines[piece.at]}">
         <Stops piece={piece} start={@queue.pieces[..i].sum(it => it.seconds)}/>
-        <Why outline={library.outline} reason={library.deal.reasons[i]}/>
+        <Why outline={library.outline} at={piece.at} reason={library.deal.reasons[i]}/>
       </li>
     }
   </ol>
@@ -66,7 +67,7 @@ view Stop(track: Track, start: Int) {
   </div>
 }
 
-view Why(outline: Outline, reason: Reason) {
+view Why(outline: Outline, at: Size, reason: Reason) {
   <details class="why">
     <summary>{in_short(outline, reason)}</summary>
     <ul>
@@ -80,5 +81,8 @@ view Why(outline: Outline, reason: Reason) {
         <li><Icon name={icons.corner_down_right}/>{line}</li>
       }
     </ul>
+    <button class="link" on.click={sides.show_in_outline(outline.rows[at].id)}>
+      "Show in the outline"
+    </button>
   </details>
 }

@@ -3,9 +3,11 @@
 .trip-length label input { width: 3.75rem; font: inherit; font-weight: 700; text-align: center }
 .trip-length input[type="range"] { flex: 1 1 9rem; width: auto }
 
-.trip-bar {
-  display: flex;
-  height: 22px;
+.trip-bar { display: flex; height: 22px }
+
+.trip-bar::after {
+  content: "";
+  flex: 1;
   border-radius: 11px;
   background: repeating-linear-gradient(120deg, var(--border) 0 2px, transparent 2px 7px);
 }
