@@ -19,7 +19,7 @@ test "a queue that's heard is kept as it was, and one that's reshuffled isn't" {
   tab.click(css(".earlier strong", text: "Queue 1"))
   expect tab.texts(css(".earlier[open] li")) == ["Kiss Prince", "Prelude Bach", "Gigue Bach"]
   tab.click("Copy queue 1")
-  expect tab.copied() == "Kiss\tPrince\t3:00\nPrelude\tBach\t2:00\nGigue\tBach\t1:15"
+  expect tab.copied() == "Kiss - Prince - 3:00\nPrelude - Bach - 2:00\nGigue - Bach - 1:15"
 }
 
 test "each entry says how many queues have left it out" {
@@ -54,7 +54,7 @@ test "hearing and forgetting can both be undone" {
 test "the queue can be copied, unless it's empty" {
   tab = open_with(:in_order, "a - Ann - 2:00\nb - Bo - 50:00")
   tab.click("Copy")
-  expect tab.copied() == "a\tAnn\t2:00"
+  expect tab.copied() == "a - Ann - 2:00"
   set_minutes(tab, "1")
   expect tab.is_disabled("Copy") and tab.is_disabled(heard_it)
 }

@@ -10,7 +10,7 @@ test "a downloaded outline opens in another browser" {
   tab.click("More")
   tab.click("Download the outline")
   file = tab.downloads()[0]
-  expect file.text().starts_with("All [alternate]\n  Songs [in order]\n    Kiss\tPrince\t3:00\n")
+  expect file.text().starts_with("All [alternate]\n  Songs [in order]\n    Kiss - Prince - 3:00\n")
 
   other = open_tab("/", browser: "laptop")
   other.click("More")

@@ -25,8 +25,12 @@ pub fn read_track(line: Str, order: NameOrder) -> Track? {
   }
 }
 
-// Tabs keep the names apart whatever is in them, and suit a spreadsheet too.
-pub fn write_track(track: Track) -> Text { "{track.title}\t{track.artist}\t{clock(track.seconds)}" }
+// Dashes are easier to read, but only tabs keep the names apart whatever is in them.
+pub fn write_track(track: Track) -> Text {
+  cells = [track.title, track.artist, clock(track.seconds)].filter(cell => not cell.is_empty())
+  dashed = cells.join(" - ")
+  if read_track(dashed, :title_first) == track { dashed } else { cells.join("\t") }
+}
 
 // Returns none unless the line is from a table, with tabs or with CSV's quotes.
 fn cells_of(line: Str) -> List<Text>? {

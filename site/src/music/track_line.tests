@@ -39,3 +39,17 @@ test "any line is read or refused, and a track always has a title" (line: Text) 
     expect not track.title.is_blank()
   }
 }
+
+test "a track that's written reads back, whatever its names" (
+  title: Text,
+  artist: Text,
+  seconds: Seconds,
+) {
+  track = Track {
+    title: tidy("{each("1. a", "a - b", "5:15")}{title}"),
+    artist: tidy(artist),
+    seconds,
+  }
+
+  expect read_track(write_track(track), :title_first) == track
+}
