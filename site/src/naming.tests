@@ -44,3 +44,15 @@ test "an edit that's canceled changes nothing, and isn't there next time" {
   tab.press("enter")
   expect listed(tab) == ["Mornings", "a"]
 }
+
+test "movements that share a name can be told apart, and then their work plays" {
+  tab = open_with(
+    :in_order,
+    "Sonata [unbroken]\n  1. Allegro - Mozart - 5:00\n  2. Allegro - Mozart - 4:00",
+  )
+  expect queued(tab).is_empty()
+  tab.click(branch("Sonata"))
+  tab.click("Tell them apart by their lengths")
+  expect queued(tab) == ["Allegro (5:00)", "Allegro (4:00)"]
+  expect not tab.is_visible("Tell them apart by their lengths")
+}

@@ -1,6 +1,7 @@
 // The row that's selected in the outline, and what can be done to it.
 import ./library
 import ./music/editing
+import ./music/namesakes
 import ./music/outline { Filing, Item, RowId, top_id }
 
 var id = top_id
@@ -35,6 +36,11 @@ pub fn move(target: RowId, folder_id: RowId, before_id: RowId?) {
 pub fn duplicate() {
   target = copy @row.id
   if library.change(it => editing.duplicate(edit it.outline, target)) is some(made) { @id = made }
+}
+
+pub fn tell_namesakes_apart() {
+  target = copy @row.id
+  library.change(it => namesakes.tell_apart(edit it.outline, target))
 }
 
 pub fn remove() {

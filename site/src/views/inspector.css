@@ -16,9 +16,6 @@ header { display: flex; align-items: start; gap: 2px }
 hgroup { display: flex; flex: 1; flex-wrap: wrap; align-items: baseline; gap: 0 10px; min-width: 0 }
 hgroup p { margin: 0 }
 h3 { font-size: 1.15rem; overflow-wrap: anywhere }
-.finding { overflow-wrap: anywhere }
-.neglected { display: flex; flex-wrap: wrap; align-items: center; gap: 6px }
-.neglected button { display: block; max-width: 14rem; overflow: hidden; text-overflow: ellipsis }
 
 @media (max-width: 32rem) {
   .inspector { padding-inline: 12px }

@@ -6,10 +6,9 @@ import widgets/toasts
 import ../library
 import ../music/lengths { clock }
 import ../music/outline { Row, top_id }
-import ../music/standing { explain, neglected_in }
-import ../outlook
 import ../selection
 import ./branches { make_move }
+import ./findings { Findings }
 import ./item_dialogs { EditDialog }
 import ./marks { lines_of }
 import ./way_chooser { WayChooser }
@@ -32,37 +31,6 @@ pub view Inspector() {
     <Findings/>
   </section>
   if @edited is some(edited) { <EditDialog row={edited} on.close={@edited = none}/> }
-}
-
-const neglected_shown = 6
-
-view Findings() {
-  live also_in = library.outline.other_filings(selection.at)
-    .filter_map(at => library.outline.parent_of(at))
-    .map(at => library.outline.path_to(at))
-  live neglected = neglected_in(library.outline, outlook.standings, selection.at)
-
-  // The top folder is in every queue, which goes without saying.
-  if selection.at > 0 {
-    <p class="finding">{explain(library.crate, library.limit, outlook.standings, selection.at)}</p>
-  }
-  if not @also_in.is_empty() {
-    <p class="also-in muted">
-      "It's also filed in {@also_in.join(" and in ")}. No queue has it twice."
-    </p>
-  }
-  if not @neglected.is_empty() {
-    <div class="neglected">
-      <span>"Seldom or never gets a turn:"</span>
-      for at in @neglected.first_items(neglected_shown) {
-        row = library.outline.rows[at]
-        <button class="small" on.click={selection.select(row.id)}>{row.item.name()}</button>
-      }
-      if @neglected.size > neglected_shown {
-        <span>"and {@neglected.size - neglected_shown} more"</span>
-      }
-    </div>
-  }
 }
 
 fn contents() -> Text {
