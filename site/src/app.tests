@@ -1,5 +1,6 @@
 import test_tabs { css, open_tab, wait }
 import ./helpers { evening, open_with, queued, set_minutes }
+import ./music/lengths { read_length }
 
 with test_tabs
 
@@ -65,4 +66,30 @@ test "a reload keeps the queue, and reshuffling deals another" {
   second = queued(tab)
   tab.reload()
   expect second != first and queued(tab) == second
+}
+
+test "an outline that's all one work says so, and has nothing to reshuffle" {
+  tab = open_with(:unbroken, "a 1:00\nb 1:00")
+  expect tab.texts(css(".why summary")) == ["The whole outline is one unbroken work"]
+  tab.click("Reshuffle")
+  expect tab.is_visible("That dealt the same queue. Folders that shuffle or pick give more choice.")
+}
+
+test "the sample's queues keep the three rules on the screen, day after day" {
+  set_time_limit(120s)
+  tab = open_tab("/")
+  for _ in 0..12 {
+    titles = queued(tab)
+    lengths = tab.texts(css(".route .length")).filter_map(text => read_length(text))
+    expect 40 * 60 <= lengths.sum(it => Int(it)) <= 45 * 60 and Set.of(titles).size == titles.size
+    all = titles.join(", ")
+    expect all.contains("Gymnopédie")
+      == all.contains("Gymnopédie No. 1, Gymnopédie No. 2, Gymnopédie No. 3")
+    tab.click("Heard it, deal the next")
+  }
+}
+
+test "random clicking and typing never breaks the page" {
+  set_time_limit(120s)
+  open_tab("/").run_random_steps(80)
 }

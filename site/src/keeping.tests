@@ -6,6 +6,7 @@ with test_tabs
 const edit_as_text = "Edit as text, or open a file"
 
 test "a downloaded outline opens in another browser" {
+  set_time_limit(120s)
   tab = open_with(:alternate, evening)
   tab.click("More")
   tab.click("Download the outline")

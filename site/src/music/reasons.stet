@@ -8,6 +8,7 @@ import ./turns { Step }
 // What the piece's own folder did, and how long the piece had waited.
 pub fn in_short(outline: Outline, reason: Reason) -> Text {
   var parts = reason.steps.last_items(1).map(step => describe_step(outline, step, is_last: true))
+  if parts.is_empty() { parts.push("The whole outline is one unbroken work") }
   if describe_wait(reason.wait) is some(wait) { parts.push(wait) }
   parts.join(" · ")
 }

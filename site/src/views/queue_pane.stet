@@ -1,6 +1,7 @@
 // The half of the page that has the commute and its queues.
 import icons { Icon }
 import widgets/tabs
+import widgets/toasts
 import ../library
 import ../music/history { next_number }
 import ./earlier { EarlierQueues }
@@ -49,6 +50,15 @@ pub view QueuePane() {
   </section>
 }
 
+// Without a word, the same queue again would look like a button that doesn't work.
+fn reshuffle() {
+  before = copy library.deal.queue.tracks
+  library.reshuffle()
+  if library.deal.queue.tracks == before {
+    toasts.show("That dealt the same queue. Folders that shuffle or pick give more choice.")
+  }
+}
+
 view QueueButtons(on.deal) {
   live tracks = library.deal.queue.tracks
 
@@ -67,7 +77,7 @@ view QueueButtons(on.deal) {
       disabled={@tracks.is_empty()}
       data-tip="Deal again, without counting this queue as heard"
       on.click={
-        library.reshuffle()
+        reshuffle()
         on.deal()
       }
     >

@@ -3,7 +3,9 @@ import icons { Icon }
 import uploads
 import widgets/dialog
 import ../library
+import ../music/outline { top_id }
 import ../music/outline_text { as_outline, read_outline, write_outline }
+import ../selection
 import ./preview { Preview }
 
 pub view TextDialog(on.close) {
@@ -37,7 +39,11 @@ pub view TextDialog(on.close) {
   // Saving with a line unread would drop a track from the outline.
   fn save() {
     if not @reading.unread.is_empty() { return }
-    if @text != @original { library.replace_outline(as_outline(@reading.filings)) }
+    if @text != @original {
+      selection.select(top_id)
+      library.replace_outline(as_outline(@reading.filings))
+    }
+
     on.close()
   }
 

@@ -46,7 +46,7 @@ pub view WayChooser(folder: Folder, on.change: Folder) {
         type="button"
         class="icon small"
         aria-label="Pick more"
-        on.click={pick(folder.picks + 1)}
+        on.click={pick(folder.picks.checked_add(1) else folder.picks)}
       >
         <Icon name={icons.plus}/>
       </button>
