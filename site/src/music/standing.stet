@@ -13,6 +13,7 @@ pub type Standing =
   | regular(turns: Int)
   | seldom(turns: Int)
   | cannot_play
+  | empty
   | part_of_work
   // The row is newer than the forecast.
   | unknown
@@ -23,7 +24,9 @@ pub fn standings(crate: Crate, limit: Size, tally: Tally) -> List<Standing> {
   playable = crate.slots.map(slot => slot is :piece(piece) and piece.seconds <= limit)
   List.filled_by(crate.slots.size, at => {
     if crate.slots[at] is :inside_work { return :part_of_work }
-    if not playable[at..crate.outline.end_of(at)].has(true) { return :cannot_play }
+    end = crate.outline.end_of(at)
+    if crate.outline.rows[at..end].all(row => row.item is :folder(_)) { return :empty }
+    if not playable[at..end].has(true) { return :cannot_play }
     turns = tally.turns.get(crate.outline.rows[at].id) else return :unknown
     if turns < seldom_below { :seldom(turns) } else { :regular(turns) }
   })
@@ -55,6 +58,7 @@ pub fn explain(crate: Crate, limit: Size, standings: [Standing], at: Size) -> Te
       "Got a turn in {count} of {forecast_queues} trial queues. {why_seldom(crate, limit, standings, at)}"
     }
     :cannot_play => why_never(crate, limit, at)
+    :empty => "It has no tracks yet."
     :part_of_work => {
       work = crate.outline.work_above(at) else panic("the row is inside a work")
       "Plays only as part of {name_at(crate, work)}, which is unbroken."
@@ -67,11 +71,7 @@ fn why_never(crate: Crate, limit: Size, at: Size) -> Text {
   match crate.slots[at] {
     :piece(piece) => "It lasts {clock(piece.seconds)}, and the commute is only {clock(limit)}."
     :barred(obstacle) => describe_obstacle(crate, obstacle)
-    else => if crate.outline.tracks_in(at).is_empty() {
-      "It has no tracks yet."
-    } else {
-      "Nothing in it can play."
-    }
+    else => "Nothing in it can play."
   }
 }
 

@@ -57,13 +57,13 @@ test "what can never play says why" {
     d 3:00
     """
   found = survey(:shuffle, 3, text)
-  expect neglected_in(found.crate.outline, found.standings, 0) == [1, 4, 6, 9]
+  expect neglected_in(found.crate.outline, found.standings, 0) == [1, 4, 6]
   expect found.about(1) == "It lasts 3:01, and the commute is only 3:00."
   expect found.about(2) == "Plays only as part of Long, which is unbroken."
   expect found.about(4) == "Nothing in it can play."
   expect found.about(5).starts_with("Playing it from here would break up Long,")
   expect found.about(6).starts_with("It lists c twice,")
-  expect found.about(9) == "It has no tracks yet."
+  expect found.standings[9] == :empty and found.about(9) == "It has no tracks yet."
   expect found.standings[10] == :regular(100)
 }
 

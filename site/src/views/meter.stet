@@ -11,6 +11,7 @@ pub view Meter(standing: Standing, is_folder: Bool) {
         <Bar turns={turns}/>
       }
       :cannot_play => <span class="flag never">"can't play"</span>
+      :empty => <span class="muted">"empty"</span>
       :part_of_work | :unknown => {}
     }
   </span>

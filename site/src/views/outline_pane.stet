@@ -23,7 +23,7 @@ pub view OutlinePane() {
   <section class="pane outline-pane" aria-label="Your music">
     <header>
       <h2>"Outline"</h2>
-      <button on.click={@opened = :paste}>
+      <button class.primary={library.outline.rows.size == 1} on.click={@opened = :paste}>
         <Icon name={icons.clipboard_paste}/>"Paste tracks"
       </button>
       <button on.click={@opened = :new_folder}><Icon name={icons.folder_plus}/>"New folder"</button>

@@ -32,7 +32,7 @@ pub view Preview(reading: Reading) {
   live columns = [
     data_table.column("name", "Title", sortable: false, cell_class: "wrap"),
     data_table.column("artist", "Artist or way", sortable: false, cell_class: "wrap"),
-    data_table.column("length", "Length", sortable: false, numeric: true),
+    data_table.column("length", "Length", sortable: false, width: 72, numeric: true),
   ]
   live table = data_table.table(@lines, line => "{line.number}", @columns, is_paged: false)
 
