@@ -54,10 +54,7 @@ proof fn joining_keeps_a_work_whole(work: [TrackKey], first: [TrackKey], second:
   require is_whole_or_absent(work, first) and is_whole_or_absent(work, second)
   claim is_whole_or_absent(work, first + second)
 
-  prove every start in 0..=first.size - work.size {
-    if is_played_from(start, work, first) { is_played_from(start, work, first + second) }
-  }
-
+  // A work that was whole in the second part now starts that much later.
   prove every start in 0..=second.size - work.size {
     if is_played_from(start, work, second) {
       is_played_from(first.size + start, work, first + second)
