@@ -26,3 +26,12 @@ test "on a phone, each pane fits, and an entry leads to its row" {
   expect tab.is_visible("Paste tracks") and not tab.overflows_horizontally(css(".outline-pane"))
   expect not tab.overflows_horizontally(css("html"))
 }
+
+test "an entry and its part of the bar have the color of its folder in the outline" {
+  tab = open_with(:in_order, "One:\n  a 1:00\nb 1:00\nTwo:\n  Inner:\n    c 1:00")
+  for (line, folder, title) in [(1, "One", "a"), (0, "All", "b"), (2, "Two", "c")] {
+    expect tab.texts(css(".branch.line-{line} .name")).first() == folder
+    expect tab.texts(css(".entry.line-{line} .title")) == [title]
+    expect tab.attribute(css(".leg.line-{line} span"), "data-tip") == title
+  }
+}

@@ -59,3 +59,13 @@ test "the sample has a branch of each neglected kind" {
   tab.click(branch("Beethoven's Ninth"))
   expect tab.texts(css(".finding")) == ["It lasts 1:06:50, and the commute is only 45:00."]
 }
+
+test "the forecast goes on from the queues that were heard" {
+  tab = open_with(:in_order, "a 45:00\nb 45:00\nc 45:00")
+  tab.click("Resume")
+  wait(1s)
+  expect tab.texts(css(".figure")) == ["100%", "34%", "33%", "33%"]
+  tab.click("Heard it, deal the next")
+  wait(1s)
+  expect tab.texts(css(".figure")) == ["100%", "33%", "34%", "33%"]
+}
