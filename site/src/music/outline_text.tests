@@ -1,4 +1,4 @@
-import ./fixtures { Line, generated_outline, outline_of, shape }
+import ./fixtures { Line, folder, generated_outline, outline_of, shape, song }
 
 fn shape_of(text: Str) -> Text { shape(outline_of(:shuffle, read_outline(text).filings)) }
 
@@ -57,4 +57,9 @@ test "any indenting makes a well-formed outline" (lines: [(u8, Bool?)]) {
 
   outline = outline_of(:shuffle, read_outline(text.join("\n")).filings)
   expect outline.rows.size == 1 + text.count(line => not line.is_empty())
+}
+
+test "a folder whose name looks like a table's row comes back as a folder" {
+  outline = outline_of(:shuffle, [folder(0, `"Live", 3:00, encore`, :unbroken), song(1, "a")])
+  expect as_outline(read_outline(write_outline(outline)).filings) == outline
 }
