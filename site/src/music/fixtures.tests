@@ -1,6 +1,6 @@
 // Small outlines for the tests.
 import ./outline { Filing, Folder, Outline, Way }
-import ./track { Track }
+import ./track { Track, tidy }
 
 pub fn song(depth: Size, title: Str, artist: Str = "", minutes: Int = 1) -> Filing {
   Filing { depth, item: :track(Track { title, artist, seconds: minutes * 60 }) }
@@ -62,4 +62,33 @@ pub fn generated_outline(way: Way, lines: [Line]) -> Outline {
   }
 
   outline_of(way, contents)
+}
+
+// The bits of text that mean something to the reader of pasted lines.
+pub table Scrap | text: Str {
+  word        | "é"
+  space       | " "
+  comma       | ","
+  pause       | ", "
+  quote       | `"`
+  quoted      | `"q", `
+  length      | "3:00"
+  column      | "3:00, "
+  bare_column | ",3:00,"
+  digits      | "22"
+  number      | "2."
+  dash        | " - "
+  bar         | " | "
+  semicolon   | ";"
+  colon       | ":"
+  way         | "[unbroken]"
+  bracket     | ")"
+}
+
+// Up to three scraps, so that a name is often one alone.
+pub type Name = (Scrap, Scrap?, Scrap?)
+
+pub fn spelled(name: Name) -> Text {
+  text = tidy("{name.0.text}{name.1?.text else ""}{name.2?.text else ""}")
+  if text.is_empty() { "a" } else { text }
 }

@@ -1,4 +1,4 @@
-import ./fixtures { Line, folder, generated_outline, outline_of, shape, song }
+import ./fixtures { Line, Name, folder, generated_outline, outline_of, shape, song, spelled }
 
 fn shape_of(text: Str) -> Text { shape(outline_of(:shuffle, read_outline(text).filings)) }
 
@@ -61,5 +61,21 @@ test "any indenting makes a well-formed outline" (lines: [(u8, Bool?)]) {
 
 test "a folder whose name looks like a table's row comes back as a folder" {
   outline = outline_of(:shuffle, [folder(0, `"Live", 3:00, encore`, :unbroken), song(1, "a")])
+  expect as_outline(read_outline(write_outline(outline)).filings) == outline
+}
+
+test "a saved outline comes back the same, whatever its names" (
+  top: Name,
+  groups: [(Name, Way, [(Name, Name?)])],
+) {
+  var contents = List<Filing>()
+  for (name, way, tracks) in groups {
+    contents.push(folder(0, spelled(name), way))
+    for (title, artist) in tracks {
+      contents.push(song(1, spelled(title), artist.map(it => spelled(it)) else ""))
+    }
+  }
+
+  outline = Outline(Folder { name: spelled(top), way: :in_order, resumes: true }, contents)
   expect as_outline(read_outline(write_outline(outline)).filings) == outline
 }
