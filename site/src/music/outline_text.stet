@@ -73,7 +73,7 @@ pub fn write_outline(outline: Outline) -> Text {
     match row.item {
       :track(track) => text.add("{write_track(track)}\n")
       :folder(folder) => {
-        text.add("{folder.name} [{folder.way_label().lower_ascii()}]\n")
+        text.add("{write_folder(folder)}\n")
 
         // Without a blank line, an empty folder would take in the tracks after it.
         if outline.end_of(at) == at + 1 { text.add("\n") }
@@ -82,4 +82,11 @@ pub fn write_outline(outline: Outline) -> Text {
   }
 
   text
+}
+
+// If the name has commas that would be taken to divide columns, a tab shows that they don't.
+fn write_folder(folder: Folder) -> Text {
+  way = "[{folder.way_label().lower_ascii()}]"
+  spaced = "{folder.name} {way}"
+  if read_track(spaced, :title_first) is none { spaced } else { "{folder.name}\t{way}" }
 }
