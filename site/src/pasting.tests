@@ -65,3 +65,15 @@ test "a paste isn't lost if another tab deletes its folder" {
   tab.click("Add 1 track")
   expect queued(tab) == ["a"]
 }
+
+test "a song that's typed, and pasted again from a spreadsheet, plays once" {
+  tab = open_with(:in_order, "")
+  for text in ["Dreams - Fleetwood Mac - 4:17", "Dreams,Fleetwood Mac,Rumours,4:17"] {
+    tab.click("Paste tracks")
+    tab.type("Tracks", text)
+    expect tab.texts(css("dialog td")) == ["Dreams", "Fleetwood Mac", "4:17"]
+    tab.click("Add 1 track")
+  }
+
+  expect listed(tab) == ["All", "Dreams", "Dreams"] and queued(tab) == ["Dreams"]
+}

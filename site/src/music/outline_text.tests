@@ -79,3 +79,53 @@ test "a saved outline comes back the same, whatever its names" (
   outline = Outline(Folder { name: spelled(top), way: :in_order, resumes: true }, contents)
   expect as_outline(read_outline(write_outline(outline)).filings) == outline
 }
+
+// Each track as "title/artist/seconds" and each folder as "name/way", with a dot for each level,
+// and then the numbers of the lines that were skipped.
+fn read(text: Str, order: NameOrder = :title_first) -> List<Text> {
+  reading = read_outline(text, order)
+  filed = reading.filings.map(
+    filing => ".".repeat(filing.depth) + match filing.item {
+      :track(track) => "{track.title}/{track.artist}/{track.seconds}"
+      :folder(folder) => "{folder.name}/{folder.way_label()}"
+    }
+  )
+
+  filed + reading.unread.map(line => "skipped {line.number}")
+}
+
+test "a row saved with commas may have other columns, and its length anywhere" {
+  expect read("Dreams,Fleetwood Mac,Rumours,4:17") == ["Dreams/Fleetwood Mac/257"]
+  expect read(each("Kiss,Prince,3:46,1986", "7,Kiss,Prince,Parade,3:46")) == ["Kiss/Prince/226"]
+  expect read("Prince,Kiss,Parade,3:46", :artist_first) == ["Kiss/Prince/226"]
+}
+
+test "a heading may have empty columns, which indent a row or leave it blank as tabs would" {
+  suite: List<Text> = ["Suite/Unbroken", ".Prelude/Bach/151", ".Gigue/Bach/91"]
+  expect read("Suite [unbroken],,\nPrelude,Bach,2:31\nGigue,Bach,1:31") == suite
+  expect read("Suite [unbroken],,\nPrelude,Bach,2:31\nGigue,Bach,1:31\n,,\nKiss,Prince,3:46")
+    == suite + ["Kiss/Prince/226"]
+  expect read("\u{feff}\"A [in order, resuming]\",,\r\n,B:,\r\n,,b,1:00\r\n,a,1:00\r\nc,1:00,")
+    == ["A/In order, resuming", ".B/Shuffle", "..b//60", ".a//60", "c//60"]
+}
+
+test "a comma stays in a name if a space follows it, it's in quotes, or the line isn't a row" {
+  hello = each(
+    "Hello, Goodbye, The Beatles, 3:27",
+    "Hello,\u{a0}Goodbye,\u{a0}The Beatles,\u{a0}3:27",
+    "Hello, Goodbye,The Beatles,Magical Mystery Tour,3:27",
+    `"Hello, Goodbye",The Beatles,Magical Mystery Tour,3:27`,
+    `"Hello, Goodbye", The Beatles, 3:27`,
+  )
+  expect read(hello) == ["Hello, Goodbye/The Beatles/207"]
+  expect read("Trouble Me - 10,000 Maniacs - 3:13") == ["Trouble Me/10,000 Maniacs/193"]
+  expect read(`Trouble Me,"10,000 Maniacs",3:13`) == ["Trouble Me/10,000 Maniacs/193"]
+  expect read("10,000 Maniacs [pick 1]") == ["10,000 Maniacs/Pick 1"]
+}
+
+test "a quote that doesn't enclose a whole column is part of its name" {
+  expect read(`Kiss (12" mix),Prince,Parade,7:16`) == [`Kiss (12" mix)/Prince/436`]
+  expect read(`"Heroes" (live),David Bowie,Stage,6:19`) == [`"Heroes" (live)/David Bowie/379`]
+  expect read(`"Heroes,David Bowie,Stage,6:19`) == [`"Heroes/David Bowie/379`]
+  expect read(`"""Heroes""",David Bowie,Stage,6:19`) == [`"Heroes"/David Bowie/379`]
+}
