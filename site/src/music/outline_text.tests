@@ -1,4 +1,5 @@
-import ./fixtures { Line, Name, folder, generated_outline, outline_of, shape, song, spelled }
+import csv
+import ./fixtures { Few, Line, Name, folder, generated_outline, outline_of, shape, song, spelled }
 
 fn shape_of(text: Str) -> Text { shape(outline_of(:shuffle, read_outline(text).filings)) }
 
@@ -128,4 +129,39 @@ test "a quote that doesn't enclose a whole column is part of its name" {
   expect read(`"Heroes" (live),David Bowie,Stage,6:19`) == [`"Heroes" (live)/David Bowie/379`]
   expect read(`"Heroes,David Bowie,Stage,6:19`) == [`"Heroes/David Bowie/379`]
   expect read(`"""Heroes""",David Bowie,Stage,6:19`) == [`"Heroes"/David Bowie/379`]
+}
+
+type SheetRow =
+  | track(before: [Name?], after: [Name?])
+  | heading(name: Name, way: Way)
+  | notes(cells: [Name?])
+  | typed(title: Name)
+
+fn cells_in(names: [Name?]) -> List<Text> {
+  names.first_items(3).map(name => name.map(it => spelled(it)) else "")
+}
+
+// A row with no length is narrower than the sheet, so it ends with an empty column.
+fn SheetRow.cells(self) -> List<Text> {
+  match self {
+    :track(before, after) => cells_in(before) + ["4:17"] + cells_in(after)
+    :heading(name, way) => ["{spelled(name)} [{way.label}]", ""]
+    :notes(cells) => cells_in(cells) + ["", ""]
+    :typed(title) => ["{spelled(title)} - Band - 4:17", ""]
+  }
+}
+
+test "a spreadsheet reads the same with tabs as with commas" (
+  rows: [(Few, Few, SheetRow)],
+  order: NameOrder,
+) {
+  var tabbed = "", saved = csv.Writer.for_programs(',')
+  for (spaces, empty_columns, row) in rows {
+    var cells = List.filled(empty_columns, Text("")) + row.cells()
+    if empty_columns == 0 { cells[0] = "{" ".repeat(spaces)}{cells[0]}" }
+    tabbed.add("{cells.join("\t")}\n")
+    saved.write_row(cells)
+  }
+
+  expect read(saved.take_text(), order) == read(tabbed, order)
 }
