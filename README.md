@@ -35,7 +35,30 @@ its first track.
 **Gets a turn** comes from dealing 100 trial queues, one after another. A folder that's in fewer
 than 10 is marked *seldom*, and a row that no queue could hold is marked *can't play*. Select either
 to see why. Changes to the outline and the queues can be undone, and the ⋯ menu saves the outline
-as a text file.
+as a text file, which comes back the same whatever its names.
+
+## Pasting a table
+
+A spreadsheet gives the same tracks and folders whether it's pasted with tabs or saved with commas.
+In a row, the length may be in any column, and the first two names are the title and the artist.
+
+**Commas.** A line with no tabs between its columns is cut at each comma that has no space after it.
+If that gives several columns, and one is just a length, or the only one that isn't empty is a
+folder's heading, the line is a row, and is read as those columns would be with tabs between them.
+So is a line that ends with a comma and can't be read otherwise, which makes `,,` a blank line.
+Quotes keep a column together. Any other line, such as `Hello, Goodbye, The Beatles, 3:27`, is read
+as a typed one.
+
+**Where a folder ends.** A folder holds the lines that are indented under it, and empty columns at
+the start of a row indent it. If its tracks aren't indented, it ends at the next blank line or blank
+row, or at the next heading that isn't indented under it.
+
+These limits remain:
+
+- Empty columns are skipped, so if a row's artist is empty, the next name is taken for the artist.
+- With commas, a column that begins with a space is joined to the one before it.
+- With commas, a row that has no column of just a length, and fills its last column, looks like a
+  typed line. So `Bach,Suite [unbroken]` is a folder called "Bach,Suite".
 
 ## The rules
 

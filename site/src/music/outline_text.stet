@@ -3,6 +3,7 @@
 //     Jazz [pick 2]
 //       So What - Miles Davis - 9:22
 import ./outline { Filing, Folder, Outline, PickCount, Way, usual_top }
+import ./spreadsheet { with_tabs }
 import ./track { tidy }
 import ./track_line { NameOrder, read_track, write_track }
 
@@ -16,7 +17,8 @@ type OpenFolder { indent: Int, is_flush: Bool = false }
 pub fn read_outline(text: Str, order: NameOrder = :title_first) -> Reading {
   var filings = List<Filing>(), unread = List<UnreadLine>()
   var open = List<OpenFolder>(), follows_folder = false
-  for index, line in text.lines() {
+  for index, pasted in text.lines() {
+    line = with_tabs(pasted)
     indent = line.size - line.trim_start().size
     if tidy(line).is_empty() {
       open.retain(folder => not folder.is_flush)
@@ -32,7 +34,7 @@ pub fn read_outline(text: Str, order: NameOrder = :title_first) -> Reading {
       open.push(OpenFolder { indent })
       follows_folder = true
     } else {
-      unread.push(UnreadLine { number: index + 1, text: tidy(line) })
+      unread.push(UnreadLine { number: index + 1, text: tidy(pasted) })
     }
   }
 
@@ -40,7 +42,7 @@ pub fn read_outline(text: Str, order: NameOrder = :title_first) -> Reading {
 }
 
 // Reads "Name [way]", or "Name:" for a folder that shuffles.
-fn read_folder(line: Str) -> Folder? {
+pub fn read_folder(line: Str) -> Folder? {
   if line.strip_suffix(":") is some(name) { return with_way(name, "shuffle") }
   (name, some(way)) = (try line.strip_suffix("]")).cut_last('[') else return none
   with_way(name, way.trim().lower_ascii())
@@ -88,5 +90,6 @@ pub fn write_outline(outline: Outline) -> Text {
 fn write_folder(folder: Folder) -> Text {
   way = "[{folder.way_label().lower_ascii()}]"
   spaced = "{folder.name} {way}"
-  if read_track(spaced, :title_first) is none { spaced } else { "{folder.name}\t{way}" }
+  reads_back = with_tabs(spaced) == spaced and read_track(spaced, :title_first) is none
+  if reads_back { spaced } else { "{folder.name}\t{way}" }
 }

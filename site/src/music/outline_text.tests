@@ -117,6 +117,7 @@ test "a comma stays in a name if a space follows it, it's in quotes, or the line
     "Hello, Goodbye,The Beatles,Magical Mystery Tour,3:27",
     `"Hello, Goodbye",The Beatles,Magical Mystery Tour,3:27`,
     `"Hello, Goodbye", The Beatles, 3:27`,
+    `"Hello, Goodbye",The Beatles, 3:27,`,
   )
   expect read(hello) == ["Hello, Goodbye/The Beatles/207"]
   expect read("Trouble Me - 10,000 Maniacs - 3:13") == ["Trouble Me/10,000 Maniacs/193"]
@@ -164,4 +165,9 @@ test "a spreadsheet reads the same with tabs as with commas" (
   }
 
   expect read(saved.take_text(), order) == read(tabbed, order)
+}
+
+test "a line that's skipped is shown as it was pasted" {
+  expect read_outline("Title,Artist,Time,\n,4:17,").unread.map(line => line.text)
+    == ["Title,Artist,Time,", ",4:17,"]
 }

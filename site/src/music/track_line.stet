@@ -2,6 +2,7 @@
 import csv
 import unicode
 import ./lengths { clock, read_length }
+import ./spreadsheet { with_tabs }
 import ./track { Seconds, Track, tidy }
 
 pub type NameOrder = title_first | artist_first
@@ -9,7 +10,8 @@ pub type NameOrder = title_first | artist_first
 // In the order of trust. A title may well have a comma or a dash in it, but seldom a bar.
 const separators: List<Text> = [" | ", " — ", " – ", " - ", ";", ","]
 
-// Returns none if the line has no length, or nothing but a length.
+// Returns none if the line has no length, or nothing but a length. A row that was saved with commas
+// has to go through `with_tabs` first.
 pub fn read_track(line: Str, order: NameOrder) -> Track? {
   (names, seconds) = try if cells_of(line) is some(cells) {
     read_cells(cells)
@@ -29,10 +31,10 @@ pub fn read_track(line: Str, order: NameOrder) -> Track? {
 pub fn write_track(track: Track) -> Text {
   cells = [track.title, track.artist, clock(track.seconds)].filter(cell => not cell.is_empty())
   dashed = cells.join(" - ")
-  if read_track(dashed, :title_first) == track { dashed } else { cells.join("\t") }
+  if read_track(with_tabs(dashed), :title_first) == track { dashed } else { cells.join("\t") }
 }
 
-// Returns none unless the line is from a table, with tabs or with CSV's quotes.
+// Returns none unless the line has tabs, or is typed with CSV's quotes around a name.
 fn cells_of(line: Str) -> List<Text>? {
   if line.trim().has('\t') { return line.split('\t').list().map(cell => Text(cell)) }
   if not line.contains(`",`) and not line.contains(`,"`) { return none }
