@@ -171,3 +171,22 @@ test "a line that's skipped is shown as it was pasted" {
   expect read_outline("Title,Artist,Time,\n,4:17,").unread.map(line => line.text)
     == ["Title,Artist,Time,", ",4:17,"]
 }
+
+test "a numbered listing keeps its titles" {
+  dreams = each("2.\tDreams\tFleetwood Mac\t4:17", "2.,Dreams,Fleetwood Mac,4:17")
+  expect read(dreams) == ["Dreams/Fleetwood Mac/257"]
+  expect read(dreams, :artist_first) == ["Fleetwood Mac/Dreams/257"]
+  expect read("6.\tSongbird\t3:20") == ["Songbird//200"]
+}
+
+test "a title that only looks like a track number is kept" {
+  expect read("22\tTaylor Swift\t3:52") == ["22/Taylor Swift/232"]
+  expect read("2.\t\t3:20") == ["2.//200"]
+  title = each("1999.", ".", "2..", "2.5", "a.")
+  expect read("{title}\tBand\tAlbum\t3:20") == ["{title}/Band/200"]
+}
+
+test "a track that really is called 2. comes back from a saved outline" {
+  outline = outline_of(:shuffle, [song(0, "2.", each("", "Band", "3."))])
+  expect as_outline(read_outline(write_outline(outline)).filings) == outline
+}
