@@ -190,3 +190,19 @@ test "a track that really is called 2. comes back from a saved outline" {
   outline = outline_of(:shuffle, [song(0, "2.", each("", "Band", "3."))])
   expect as_outline(read_outline(write_outline(outline)).filings) == outline
 }
+
+type TrackNumber = Int where 0 <= it <= 999
+
+test "a row with a track number gives the names that follow it, whatever they are" (
+  number: TrackNumber,
+  title: Name,
+  artist: Name?,
+) {
+  names = [spelled(title), artist.map(it => spelled(it)) else ""]
+  cells = ["{number.zero_pad(each(1, 3))}."].list() + names.list() + ["4:17"]
+  var saved = csv.Writer.for_programs(',')
+  saved.write_row(cells)
+  for row in [cells.join("\t"), saved.take_text()] {
+    expect read(row) == ["{names[0]}/{names[1]}/257"]
+  }
+}
