@@ -49,12 +49,18 @@ So is a line that ends with a comma and can't be read otherwise, which makes `,,
 Quotes keep a column together. Any other line, such as `Hello, Goodbye, The Beatles, 3:27`, is read
 as a typed one.
 
+**Track numbers.** A row's first column of one to three digits and a full stop, such as `2.`, is a
+track number, and is dropped whenever a name follows it. So a track that really is called "2." needs
+a number before it, and is saved with one.
+
 **Where a folder ends.** A folder holds the lines that are indented under it, and empty columns at
 the start of a row indent it. If its tracks aren't indented, it ends at the next blank line or blank
 row, or at the next heading that isn't indented under it.
 
 These limits remain:
 
+- A title of digits alone, up to three, is taken for a track number when two more names follow. So
+  `22,Taylor Swift,3:52` is "22", but `22,Taylor Swift,Red,3:52` is "Taylor Swift" by "Red".
 - Empty columns are skipped, so if a row's artist is empty, the next name is taken for the artist.
 - With commas, a column that begins with a space is joined to the one before it.
 - With commas, a row that has no column of just a length, and fills its last column, looks like a

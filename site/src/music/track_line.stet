@@ -31,7 +31,11 @@ pub fn read_track(line: Str, order: NameOrder) -> Track? {
 pub fn write_track(track: Track) -> Text {
   cells = [track.title, track.artist, clock(track.seconds)].filter(cell => not cell.is_empty())
   dashed = cells.join(" - ")
-  if read_track(with_tabs(dashed), :title_first) == track { dashed } else { cells.join("\t") }
+  if read_track(with_tabs(dashed), :title_first) == track { return dashed }
+
+  // Only one track number is dropped, so a title that looks like one is safe behind another.
+  number = if is_dotted_number(track.title) { "1.\t" } else { "" }
+  "{number}{cells.join("\t")}"
 }
 
 // Returns none unless the line has tabs, or is typed with CSV's quotes around a name.
@@ -48,7 +52,13 @@ fn read_cells(row: [Text]) -> (List<Text>, Seconds)? {
   var cells = row.map(cell => tidy(cell)).filter(cell => not cell.is_empty())
   length_at = try cells.find_last_where(cell => read_length(cell) is not none)
   seconds = try read_length(cells.remove(length_at))
-  if cells.size > 2 and is_track_number(cells[0]) { cells.remove(0) }
+
+  // Bare digits may well be a title, so it takes two more names to show that they aren't.
+  if (cells.size > 1 and is_dotted_number(cells[0]))
+      or (cells.size > 2 and is_track_number(cells[0])) {
+    cells.remove(0)
+  }
+
   (cells, seconds)
 }
 
@@ -80,3 +90,7 @@ fn without_number(names: Str) -> Str {
 }
 
 fn is_track_number(text: Str) -> Bool { text.size <= 3 and text.parse_digits(10) is not none }
+
+fn is_dotted_number(text: Str) -> Bool {
+  text.strip_suffix(".") is some(number) and is_track_number(number)
+}
