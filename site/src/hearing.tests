@@ -70,3 +70,18 @@ test "a folder that's told to resume goes on from the last queue" {
     "All reached it in order, number 4 of 4 · left out of the last queue",
   ]
 }
+
+test "a resuming folder fills the commute by going on from its top" {
+  tab = open_with(:in_order, "a 4:00\nb 4:00\nc 4:00\nd 4:00\ne 4:00\nf 4:00")
+  set_minutes(tab, "20")
+  tab.click("Resume")
+  tab.click(heard_it)
+  expect queued(tab) == ["f", "a", "b", "c", "d"]
+  expect tab.texts(css(".trip-total")) == ["5 tracks, 20:00 0:00 to spare"]
+  expect tab.texts(css(".why summary")).first_items(2) == [
+    "All resumed at it, number 6 of 6 · left out of the last queue",
+    "All reached it in order, number 1 of 6 · also in the last queue",
+  ]
+  tab.click(heard_it)
+  expect queued(tab) == ["e", "f", "a", "b", "c"]
+}
