@@ -1,4 +1,4 @@
-import ./fixtures { Line, folder, generated_outline, outline_of, song }
+import ./fixtures { Heard, Line, folder, generated_outline, generated_waits, outline_of, song }
 import ./outline { Filing, Outline, Way }
 
 fn titles(outline: Outline, minutes: Int, seed: Int) -> Text {
@@ -125,13 +125,32 @@ test "any outline's queue keeps the rules" (way: Way, lines: [Line], minutes: Mi
   }
 }
 
-test "only a pick leaves out a piece that would have fit" (lines: [Line], minutes: Minutes) {
-  crate = Crate(generated_outline(each(Way.all), lines))
-  queue = deal(crate, minutes * 60, Waits(), 1).queue
+// Whether a folder above the row has spent all its picks on other children.
+fn is_unpicked(outline: Outline, queue: Queue, at: Size) -> Bool {
+  outline.folders_above(at).any(above => {
+    picker = outline.rows[above].folder() else panic("only a folder holds a row")
+    picked = outline.children_of(above).filter(child => {
+      queue.pieces.any(piece => child <= piece.at < outline.end_of(child))
+    })
+
+    picker.way == :pick
+      and picked.size == picker.picks
+      and not picked.any(child => child <= at < outline.end_of(child))
+  })
+}
+
+test "whatever was heard, only a pick leaves out a piece that would have fit" (
+  lines: [Line],
+  minutes: Minutes,
+  heard: Heard,
+  seed: u8,
+) {
+  in_a_round: List<Line> = if each(false, true) { [:open(:in_order, 0, true)] } else { [] }
+  crate = Crate(generated_outline(each(Way.all), in_a_round + lines.list()))
+  queue = deal(crate, minutes * 60, generated_waits(heard), seed).queue
   for at, slot in crate.slots {
     if slot is :piece(piece) and queue.accepts(piece) {
-      expect crate.outline.folders_above(at)
-        .any(it => crate.outline.rows[it].folder()?.way == Way.pick)
+      expect is_unpicked(crate.outline, queue, at)
     }
   }
 }

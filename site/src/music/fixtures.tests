@@ -1,4 +1,5 @@
 // Small outlines for the tests.
+import ./history { Waits }
 import ./outline { Filing, Folder, Outline, Way }
 import ./track { Track, tidy }
 
@@ -64,25 +65,41 @@ pub fn generated_outline(way: Way, lines: [Line]) -> Outline {
   outline_of(way, contents)
 }
 
+// The title and artist of each track in each queue.
+pub type Heard = List<List<(Few, Few)>>
+
+pub fn generated_waits(heard: Heard) -> Waits {
+  var waits = Waits()
+  for queue in heard {
+    waits.hear(
+      queue.map(
+        ((title, artist)) => Track { title: "t{title}", artist: "a{artist}", seconds: 60 }.key()
+      )
+    )
+  }
+
+  waits
+}
+
 // The bits of text that mean something to the reader of pasted lines.
 pub table Scrap | text: Str {
-  word        | "é"
-  space       | " "
-  comma       | ","
-  pause       | ", "
-  quote       | `"`
-  quoted      | `"q", `
-  length      | "3:00"
-  column      | "3:00, "
-  bare_column | ",3:00,"
-  digits      | "22"
-  number      | "2."
-  dash        | " - "
-  bar         | " | "
-  semicolon   | ";"
-  colon       | ":"
-  way         | "[unbroken]"
-  bracket     | ")"
+  word          | "é"
+  space         | " "
+  comma         | ","
+  pause         | ", "
+  quote         | `"`
+  quoted        | `"q", `
+  length        | "3:00"
+  column        | "3:00, "
+  bare_column   | ",3:00,"
+  digits        | "22"
+  number        | "2."
+  dash          | " - "
+  bar           | " | "
+  semicolon     | ";"
+  colon         | ":"
+  way           | "[unbroken]"
+  bracket       | ")"
 }
 
 // Up to three scraps, so that a name is often one alone.

@@ -1,5 +1,5 @@
 import ./dealer { deal }
-import ./fixtures { outline_of }
+import ./fixtures { Few, Heard, Line, generated_outline, generated_waits, outline_of }
 import ./outline_text { read_outline }
 import ./queue { Queue }
 import ./reasons { describe_step }
@@ -105,5 +105,80 @@ test "in a shuffle, a resuming folder's chance follows all that it has to give" 
     // The folder has six to give, and f counts fourfold for having waited.
     expect dealt.reasons[0].chance
       == if titles(dealt.queue) == "f" { 24.0 / 26.0 } else { 1.0 / 26.0 }
+  }
+}
+
+// The pieces in a row, in the order in which its folders come to them if all play in order. Each is
+// marked true if it's come to on the way from where a resuming folder began to its end.
+fn running_order(crate: Crate, limit: Size, waits: Waits, at: Size) -> List<(Size, Bool)> {
+  outline = crate.outline
+  if crate.slots[at] is not :folder {
+    return if crate.slots[at] is :piece(_) { [(at, false)] } else { [] }
+  }
+
+  if outline.rows[at].folder()?.resumes != true {
+    return outline.children_of(at).flat_map(child => running_order(crate, limit, waits, child))
+  }
+
+  pieces = crate.slots[at..outline.end_of(at)].filter_map(slot => if slot is :piece(it) {
+    it.at
+  } else {
+    none
+  })
+
+  ahead = pieces.filter(piece => outline.folders_above(piece).all(above => {
+    above < at or piece >= (resume_at(crate, limit, waits, above) else 0)
+  }))
+
+  ahead.map(piece => (piece, true)) + pieces.map(piece => (piece, false))
+}
+
+test "folders in order play one round, and only say they resumed where they did" (
+  lines: [Line],
+  fives: Few,
+  heard: Heard,
+) {
+  ordered = lines.map(line => {
+    if line is :open(way, picks, resumes) and way != :unbroken {
+      Line.open(:in_order, picks, resumes)
+    } else {
+      line
+    }
+  })
+
+  outer: List<Line> = [:open(:in_order, 0, each(false, true))]
+  crate = Crate(generated_outline(:in_order, outer + ordered))
+  (limit, waits) = ((fives + 1) * 5 * 60, generated_waits(heard))
+  var expected = List<(Size, Bool)>(), keys = List<Text>(), seconds = 0
+  for (at, is_ahead) in running_order(crate, limit, waits, 0) {
+    piece = crate.piece_at(at)
+    if seconds + piece.seconds <= limit and not piece.keys.any(key => keys.has(key)) {
+      expected.push((at, is_ahead))
+      keys.extend(piece.keys)
+      seconds += piece.seconds
+    }
+  }
+
+  dealt = deal(crate, limit, waits, 0)
+  expect dealt.queue.pieces.map(piece => piece.at) == expected.map(it => it.0)
+
+  var begun = Set<Size>()
+  for i, reason in dealt.reasons {
+    for step in reason.steps {
+      children = crate.outline.children_of(step.folder_at)
+      number = 1 + children.count(child => child < step.child_at)
+      is_start = expected[i].1
+        and is_resuming(crate.outline, step.folder_at)
+        and resume_at(crate, limit, waits, step.folder_at) == step.child_at
+      has_resumed = is_start and number > 1 and not begun.has(step.folder_at)
+      expect step.choice
+        == if has_resumed {
+          :resumed(number, children.size)
+        } else {
+          :in_order(number, children.size)
+        }
+
+      begun.add(step.folder_at)
+    }
   }
 }
