@@ -22,11 +22,15 @@ It's written in Stet, whose pages are experimental. It has only been tried in Ch
 
 | Way | What the folder does |
 |-|-|
-| In order | Plays from top to bottom, passing over what has played or no longer fits. Music from other folders may come in between. With **Resume,** it begins at whatever has waited longest |
+| In order | Plays from top to bottom, passing over what has played or no longer fits. Music from other folders may come in between. With **Resume,** it begins at whatever has waited longest, and once nothing more below that can play, goes on from its top |
 | Shuffle | Mixes all that it holds. The folders inside keep their own ways |
 | Alternate | Takes one track or work from each child in turn |
 | Pick | Chooses that many of its children. A chosen folder plays in its own way |
 | Unbroken | Plays all that it holds as one piece, whatever the folders inside say |
+
+The folders inside a resuming folder are part of its round, so a side doesn't start again before the
+album does. A queue doesn't end while a track or work that can play would still fit, unless a Pick
+folder leaves it out.
 
 Wherever the folders leave a choice, the dealer first tries to put three tracks between two by one
 artist, and then favors what the last 50 heard queues left out. A work is spaced by the artist of

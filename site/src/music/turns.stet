@@ -3,6 +3,9 @@
 // A folder passes its share of the next draw down to its children: all of it to one child if it
 // plays in order or alternates, and a part to each if it shuffles or picks. The pieces that end up
 // with a share are the ones on offer.
+//
+// A resuming folder and all the folders inside it play one round. At first they only offer what's
+// ahead of where each began. Once nothing is, they all go on from their tops.
 import ./history { Waits }
 import ./outline { Folder, Outline }
 import ./pieces { Crate }
@@ -25,6 +28,8 @@ type Progress {
   children: List<Size>,
   // The child that it begins at, if it's resuming.
   start: Size?,
+  // The outermost resuming folder that holds it, which may be itself.
+  round: Size?,
   // The children that have played, in the order in which they began.
   begun: List<Size> = [],
   latest: Size? = none,
@@ -33,16 +38,23 @@ type Progress {
 // `folders` is keyed by position, and lists a folder before the ones inside it.
 pub type Turns { folders: Map<Size, Progress> }
 
-// Both lists have a number for each row. Its stock is how many more pieces it's expected to give,
-// and its share is its part of the next draw.
-pub data Offers { stocks: List<F64>, shares: List<F64> }
+// Each list has a number for each row. Its stock is how many more pieces it's expected to give, and
+// its share is its part of the next draw. For a row in a round, `ahead` is the stock that comes
+// before the round goes back to the top.
+pub data Offers { stocks: List<F64>, ahead: List<F64>, shares: List<F64> }
 
 pub fn Turns.new(crate: Crate, limit: Size, waits: Waits) -> Turns {
-  var folders = Map<Size, Progress>()
+  var folders = Map<Size, Progress>(), round_at = 0, round_end = 0
   for at, row in crate.outline.rows {
     if crate.slots[at] is :folder and row.item is :folder(folder) {
-      start = if is_resuming(crate.outline, at) { resume_at(crate, limit, waits, at) } else { none }
-      folders[at] = Progress { folder, children: crate.outline.children_of(at), start }
+      resumes = is_resuming(crate.outline, at)
+      if resumes and at >= round_end { (round_at, round_end) = (at, crate.outline.end_of(at)) }
+      folders[at] = Progress {
+        folder,
+        children: crate.outline.children_of(at),
+        start: if resumes { resume_at(crate, limit, waits, at) } else { none },
+        round: if at < round_end { round_at } else { none },
+      }
     }
   }
 
@@ -54,20 +66,28 @@ pub fn Turns.offers(self, crate: Crate, queue: Queue) -> Offers {
     if slot is :piece(piece) and queue.accepts(piece) { 1.0 } else { 0.0 }
   })
 
+  var ahead = copy stocks
   for at in reverse 0..stocks.size {
-    if @folders.get(at) is some(progress) { stocks[at] = progress.stock(stocks) }
+    progress = @folders.get(at) else continue
+    stocks[at] = progress.stock(stocks)
+    if progress.round is not none { ahead[at] = progress.stock(ahead, progress.start else 0) }
   }
 
   var shares = List.filled(stocks.size, 0.0)
   if stocks[0] > 0.0 { shares[0] = 1.0 }
   for at, progress in @folders {
     if shares[at] == 0.0 { continue }
-    pulls = progress.pulls(stocks)
+    pulls = if progress.is_on_first_pass(ahead) {
+      progress.pulls(ahead, progress.start else 0)
+    } else {
+      progress.pulls(stocks)
+    }
+
     total = pulls.sum()
     for i, child in progress.children { shares[child] = shares[at] * pulls[i] / total }
   }
 
-  Offers { stocks, shares }
+  Offers { stocks, ahead, shares }
 }
 
 // Moves on each folder above the piece at `at`, and returns what they did, from the outermost in.
@@ -83,17 +103,20 @@ pub fn Turns.take_turn(edit self, outline: Outline, at: Size, offers: Offers) ->
   steps
 }
 
-fn Progress.stock(self, stocks: [F64]) -> F64 {
+// Whether it's in a round that has yet to go back to the top.
+fn Progress.is_on_first_pass(self, ahead: [F64]) -> Bool { @round is some(at) and ahead[at] > 0.0 }
+
+fn Progress.stock(self, stocks: [F64], from: Int = 0) -> F64 {
   if @folder.way == :pick { return @pick_pulls(stocks).sum() }
-  @children.sum(child => if child >= (@start else 0) { stocks[child] } else { 0.0 })
+  @children.sum(child => if child >= from { stocks[child] } else { 0.0 })
 }
 
 // How strongly each child pulls on the folder's share.
-fn Progress.pulls(self, stocks: [F64]) -> List<F64> {
+fn Progress.pulls(self, stocks: [F64], from: Int = 0) -> List<F64> {
   match @folder.way {
     :shuffle => @children.map(child => stocks[child])
     :pick => @pick_pulls(stocks)
-    :in_order | :unbroken => @only(@first_in_stock(stocks, @start else 0))
+    :in_order | :unbroken => @only(@first_in_stock(stocks, from))
     :alternate => {
       after_latest = @latest.map(latest => latest + 1) else 0
       next = @first_in_stock(stocks, after_latest)
@@ -123,7 +146,8 @@ fn Progress.pick_pulls(self, stocks: [F64]) -> List<F64> {
 }
 
 fn Progress.choose(edit self, child: Size, offers: Offers) -> Choice {
-  has_skipped_ahead = @latest is none and @start == child and child != @children[0]
+  is_at_start = @latest is none and @start == child and @is_on_first_pass(offers.ahead)
+  has_skipped_ahead = is_at_start and child != @children[0]
   @begun.push_unique(child)
   @latest = child
   match @folder.way {
