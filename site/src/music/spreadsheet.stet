@@ -21,7 +21,7 @@ fn is_row(line: Str, columns: [Text]) -> Bool {
   if filled.any(column => read_length(column) is not none) { return true }
   if filled is [only] and read_folder(only) is not none { return true }
 
-  // A blank row is only commas. Like any row that ends with one, it would be skipped as a typed line.
+  // A line that ends with a comma, as a blank row does, would otherwise be skipped.
   last.is_empty() and read_track(line, :title_first) is none
 }
 
