@@ -43,8 +43,9 @@ as a text file, which comes back the same whatever its names.
 
 ## Pasting a table
 
-A spreadsheet gives the same tracks and folders whether it's pasted with tabs or saved with commas.
-In a row, the length may be in any column, and the first two names are the title and the artist.
+A spreadsheet gives the same tracks and folders whether it's pasted with tabs or saved with commas,
+within the limits below. In a row, the length may be in any column, and the first two names are the
+title and the artist. A file that you open is read by the same rules.
 
 **Commas.** A line with no tabs between its columns is cut at each comma that has no space after it.
 If that gives several columns, and one is just a length, or the only one that isn't empty is a
@@ -59,7 +60,7 @@ a number before it, and is saved with one.
 
 **Where a folder ends.** A folder holds the lines that are indented under it, and empty columns at
 the start of a row indent it. If its tracks aren't indented, it ends at the next blank line or blank
-row, or at the next heading that isn't indented under it.
+row, at the next heading that isn't indented under it, or at a line that's indented less than it is.
 
 These limits remain:
 
