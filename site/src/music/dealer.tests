@@ -1,5 +1,6 @@
 import ./fixtures { Heard, Line, folder, generated_outline, generated_waits, outline_of, song }
 import ./outline { Filing, Outline, Way }
+import ./trees { drawn_commutes }
 
 fn titles(outline: Outline, minutes: Int, seed: Int) -> Text {
   deal(Crate(outline), minutes * 60, Waits(), seed).queue.tracks.map(track => track.title).join("")
@@ -120,8 +121,24 @@ test "any outline's queue keeps the rules" (way: Way, lines: [Line], minutes: Mi
   expect Set.of(names).size == names.size
   for at, row in outline.rows {
     if not row.is_work() { continue }
-    work = outline.tracks_in(at).map(track => "<{track.title}{track.artist}>")
+    var work = List<Text>()
+    for inner in outline.rows[at + 1..] {
+      if inner.depth <= row.depth { break }
+      if inner.item is :track(track) { work.push("<{track.title}{track.artist}>") }
+    }
+
     expect not work.any(name => names.has(name)) or names.join("").contains(work.join(""))
+  }
+}
+
+test "a nested outline's queue keeps the rules, however its copies are spelled" (seed: Int) {
+  for commute in drawn_commutes(seed, 9) {
+    queue = deal(Crate(commute.top.outline()), commute.limit, Waits(commute.earlier), seed).queue
+    expect commute.top.allows(queue.tracks, commute.limit)
+    entries = commute.top.entries()
+    for piece in queue.pieces {
+      expect entries.first_where(entry => entry.id == piece.at)?.tracks() == piece.tracks
+    }
   }
 }
 
