@@ -61,6 +61,12 @@ test "a resuming folder that reaches its end goes on from its top" {
   expect queues(six, 20, 3) == ["abcde", "fabcd", "efabc"]
 }
 
+test "among tracks that have waited too long to remember, it goes on after the last one heard" {
+  crate = in_order(six)
+  waits = after_hearing(crate, List.filled(49, Text("f")) + ["ac"])
+  expect titles(deal(crate, 4 * 60, waits, 0).queue) == "d"
+}
+
 test "a side doesn't start again before its album does" {
   text = album
     .replace("    long 9:00\n", "")
