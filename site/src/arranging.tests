@@ -47,6 +47,18 @@ test "a track that's dragged into a work plays with it" {
   expect queued(tab) == ["c", "a", "b"] and tab.texts(css(".work .title")) == ["a", "b"]
 }
 
+test "a row that's dragged above the top folder goes first, even if it was first already" {
+  tab = open_with(:in_order, "a 1:00\nb 1:00\nc 1:00")
+  for _ in 0..2 {
+    tab.point_at(branch("b"), 2.0, 2.0)
+    tab.pointer_down()
+    tab.point_at(branch("All"), 2.0, 8.0)
+    tab.point_at(branch("All"), 2.0, -4.0)
+    tab.pointer_up()
+    expect listed(tab) == ["All", "b", "a", "c"]
+  }
+}
+
 test "a copy is filed twice and played once" {
   tab = open_with(:in_order, "a 1:00\nb 1:00")
   tab.click(branch("a"))

@@ -49,6 +49,9 @@ pub fn replace_item(edit outline: Outline, id: RowId, item: Item) {
 pub fn move(edit outline: Outline, id: RowId, folder_id: RowId, before_id: RowId?) {
   if id == top_id { return }
   at = outline.find(id) else return
+
+  // A row that's to go just before itself is there already.
+  if before_id == id and outline.parent_of(at) == outline.find(folder_id) { return }
   var rest = copy outline
   remove(edit rest, id)
 
