@@ -61,6 +61,18 @@ pub const top_id: RowId = 0
 pub const usual_top = Folder { name: "My music" }
 
 fn is_well_formed(rows: [Row]) -> Bool {
+  claim if result {
+    rows.size > 0 and rows[0].id == top_id and rows[0].depth == 0 and rows[0].item is :folder(_)
+  }
+
+  claim if result {
+    every at in 1..rows.size {
+      1 <= rows[at].depth <= rows[at - 1].depth + Int(rows[at - 1].item is :folder(_))
+    }
+  }
+
+  claim if result { rows.all_distinct(row => row.id) }
+
   top = rows.first() else return false
   if top.id != top_id or top.depth != 0 or top.item is not :folder(_) { return false }
   for at in 1..rows.size {
@@ -86,12 +98,24 @@ pub fn Outline.new(top: Folder, contents: [Filing] = []) -> Outline {
 
 pub fn Outline.find(self, id: RowId) -> Size? { @rows.find_where(row => row.id == id) }
 
+// A row holds itself, and each row after it until one is indented no further than it is.
+pub spec fn Outline.holds(self, outer: Int, inner: Int) -> Bool {
+  0 <= outer <= inner < @rows.size
+    and every at in outer + 1..=inner { @rows[at].depth > @rows[outer].depth }
+}
+
+// Whether a row is filed straight in a folder.
+pub spec fn Outline.is_parent(self, folder: Int, child: Int) -> Bool {
+  @holds(folder, child) and @rows[child].depth == @rows[folder].depth + 1
+}
+
 // The position just after the last thing that a row holds.
 pub fn Outline.end_of(self, at: Size) -> Size {
   require at < @rows.size
   claim at < result <= @rows.size
   claim every inner in at + 1..result { @rows[inner].depth > @rows[at].depth }
   claim result == @rows.size or @rows[result].depth <= @rows[at].depth
+  claim every inner in 0..@rows.size { @holds(at, inner) == (at <= inner < result) }
 
   var end = at + 1
   while end < @rows.size and @rows[end].depth > @rows[at].depth { end += 1 }
@@ -100,10 +124,25 @@ pub fn Outline.end_of(self, at: Size) -> Size {
 
 // The row's own track, or all the tracks that it holds at any depth, from top to bottom.
 pub fn Outline.tracks_in(self, at: Size) -> List<Track> {
+  require at < @rows.size
+  spec held = range_list(0, @rows.size).filter(inner => @holds(at, inner))
+  claim result
+    == held.flat_map(inner => if @rows[inner].item is :track(track) { [track] } else { [] })
+
   @rows[at..@end_of(at)].filter_map(row => row.track())
 }
 
 pub fn Outline.children_of(self, at: Size) -> List<Size> {
+  require at < @rows.size
+  claim every child in result { @is_parent(at, child) }
+  claim every child in 0..@rows.size {
+    if @is_parent(at, child) { result.has(child) }
+  }
+
+  claim every j in 0..result.size {
+    every i in 0..j { result[i] < result[j] }
+  }
+
   var children = List<Size>()
   for inner in at + 1..@end_of(at) {
     if @rows[inner].depth == @rows[at].depth + 1 { children.push(inner) }
@@ -113,6 +152,9 @@ pub fn Outline.children_of(self, at: Size) -> List<Size> {
 }
 
 pub fn Outline.parent_of(self, at: Size) -> Size? {
+  require at < @rows.size
+  claim if result is some(folder) { @is_parent(folder, at) } else { at == 0 }
+
   @rows[..at].find_last_where(row => row.depth < @rows[at].depth)
 }
 

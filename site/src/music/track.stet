@@ -14,7 +14,18 @@ pub Track is Json
 // on it to the second.
 pub type TrackKey = Text
 
-pub fn Track.key(self) -> TrackKey { "{name_key(@title)}\t{name_key(@artist)}" }
+// The title's size says where it ends and the artist begins. A key of two fields would be plainer,
+// but makes dealing take nearly twice as long.
+pub fn Track.key(self) -> TrackKey { joined(name_key(@title), name_key(@artist)) }
+
+fn joined(title: Str, artist: Str) -> Text { "{title.size} {title}{artist}" }
+
+// Two tracks are the same exactly when both their titles and their artists match.
+pub proof fn only_names_make_a_key(a: Track, b: Track) {
+  spec names_match =
+    name_key(a.title) == name_key(b.title) and name_key(a.artist) == name_key(b.artist)
+  claim (a.key() == b.key()) == names_match
+}
 
 // Names match whatever their case, their spacing and the curl of their apostrophes.
 pub fn name_key(name: Str) -> Text { unicode.name_key(tidy(name).replace("’", "'")) }
