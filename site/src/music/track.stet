@@ -28,7 +28,9 @@ pub proof fn only_names_make_a_key(a: Track, b: Track) {
 }
 
 // Names match whatever their case, their spacing and the curl of their apostrophes.
-pub fn name_key(name: Str) -> Text { unicode.name_key(tidy(name).replace("’", "'")) }
+pub fn name_key(name: Str) -> Text {
+  unicode.name_key(tidy(name).replace("’", "'").replace("‘", "'"))
+}
 
 // Puts a name on one line, with single spaces between its words.
 pub fn tidy(name: Str) -> Text { unicode.words(name).map(word => Text(word)).join(" ") }

@@ -14,3 +14,13 @@ test "another title or another artist makes another track" {
   expect key_of("a b", "c") != key_of("a", "b c")
   expect key_of("a\tb", "c") != key_of("a", "b\tc")
 }
+
+test "an apostrophe may curl either way, as a word processor's does before a word" {
+  expect key_of("Rock ‘n’ Roll", "") == key_of("Rock 'n' Roll", "")
+  expect key_of("‘Round Midnight", "") == key_of("’Round Midnight", "")
+}
+
+test "names that differ by only an accent, a mark or a letter of another script stay apart" {
+  titles = ["Resume", "Résumé", "Resume?", "Re sume", "Resume (live)", "春", "秋", "Весна", "Осень"]
+  expect Set.of(titles.map(title => key_of(title, ""))).size == titles.size
+}
