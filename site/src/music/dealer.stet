@@ -1,7 +1,7 @@
 // Deals a queue, one piece at a time, until the folders offer nothing more that fits.
 import random
 import ./history { Wait, Waits }
-import ./pieces { Crate, Piece, is_whole_or_absent, keys_of }
+import ./pieces { Crate, Piece, can_play, is_whole_or_absent, keys_of, pieces_can_play }
 import ./queue { Queue }
 import ./spacing { space_out }
 import ./turns { Offers, Step, Turns }
@@ -39,13 +39,14 @@ pub fn deal(crate: Crate, limit: Size, waits: Waits, seed: Int) -> Deal {
   // The queue never runs past the chosen length.
   claim played.sum(track => Int(track.seconds)) <= limit
 
-  // Each piece is all that's filed at some row.
+  // Each piece is all that's filed at some row, which is a track or a work that can play.
   claim every piece in result.queue.pieces {
-    piece.at < outline.rows.size and piece.tracks == outline.tracks_in(piece.at)
+    can_play(outline, piece.at, limit) and piece.tracks == outline.tracks_in(piece.at)
   }
 
   claim result.reasons.size == result.queue.pieces.size
 
+  proof pieces_can_play(crate, limit)
   var queue = Queue(limit, crate.works), reasons = List<Reason>()
   var turns = Turns(crate, limit, waits), rng = random.new(seed)
   loop {

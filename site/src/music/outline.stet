@@ -128,6 +128,7 @@ pub fn Outline.tracks_in(self, at: Size) -> List<Track> {
   spec held = range_list(0, @rows.size).filter(inner => @holds(at, inner))
   claim result
     == held.flat_map(inner => if @rows[inner].item is :track(track) { [track] } else { [] })
+  claim result.is_empty() == every row in @rows[at..@end_of(at)] { row.item is :folder(_) }
 
   @rows[at..@end_of(at)].filter_map(row => row.track())
 }

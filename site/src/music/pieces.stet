@@ -16,6 +16,31 @@ pub spec fn is_played_from(start: Int, work: [TrackKey], played: [TrackKey]) -> 
 
 pub spec fn keys_of(tracks: [Track]) -> List<TrackKey> { tracks.map(track => track.key()) }
 
+pub spec fn is_inside_work(outline: Outline, at: Int) -> Bool {
+  any outer in 0..at { outline.holds(outer, at) and outline.rows[outer].is_work() }
+}
+
+// Whether a row would be one entry of a queue: it's a track or a work, and isn't part of a work.
+pub spec fn is_entry(outline: Outline, at: Size) -> Bool {
+  at < outline.rows.size
+    and (outline.rows[at].is_work() or outline.rows[at].item is :track(_))
+    and not is_inside_work(outline, at)
+}
+
+// Whether some tracks, played by themselves, would break no work and repeat no track.
+pub spec fn is_sound(outline: Outline, tracks: [Track]) -> Bool {
+  keys_of(tracks).all_distinct(key => key) and every at, row in outline.rows {
+    not row.is_work() or is_whole_or_absent(keys_of(outline.tracks_in(at)), keys_of(tracks))
+  }
+}
+
+// Whether a row is an entry that would make a queue by itself, within the three rules.
+pub spec fn can_play(outline: Outline, at: Size, limit: Int) -> Bool {
+  is_entry(outline, at)
+    and 0 < outline.tracks_in(at).sum(track => Int(track.seconds)) <= limit
+    and is_sound(outline, outline.tracks_in(at))
+}
+
 // `at` is the work's position in the outline.
 pub data Work { at: Size, keys: List<TrackKey> }
 
@@ -58,6 +83,25 @@ pub type Crate {
         and every work in @works { is_whole_or_absent(work.keys, piece.keys) }
     }
   }
+  // Nothing is set aside without cause.
+  claim every at, slot in @slots { is_slot_for(@outline, at, slot) }
+
+spec fn is_slot_for(outline: Outline, at: Size, slot: Slot) -> Bool {
+  match slot {
+    :inside_work => is_inside_work(outline, at)
+    :folder => not is_inside_work(outline, at) and not is_entry(outline, at)
+    :piece(_) => is_entry(outline, at) and is_sound(outline, outline.tracks_in(at))
+    :barred(_) => is_entry(outline, at)
+      and (outline.tracks_in(at).is_empty() or not is_sound(outline, outline.tracks_in(at)))
+  }
+}
+
+// The pieces that fit the commute are just the rows that can play.
+pub proof fn pieces_can_play(crate: Crate, limit: Size) {
+  claim every at, slot in crate.slots {
+    can_play(crate.outline, at, limit) == (slot is :piece(piece) and piece.seconds <= limit)
+  }
+}
 
 pub fn Crate.new(outline: Outline) -> Crate {
   claim identical(result.outline, outline)
@@ -65,6 +109,15 @@ pub fn Crate.new(outline: Outline) -> Crate {
   works = works_in(outline)
   var slots = List<Slot>(), work_end = 0
   for at, row in outline.rows {
+    invariant work_end <= outline.rows.size and every inner in at..outline.rows.size {
+      (inner < work_end) == any outer in 0..at {
+        outline.holds(outer, inner) and outline.rows[outer].is_work()
+      }
+    }
+
+    invariant slots.size == at and every i, slot in slots { is_slot_for(outline, i, slot) }
+
+    prove (at < work_end) == is_inside_work(outline, at)
     if at < work_end {
       slots.push(:inside_work)
     } else if row.is_work() or row.item is :track(_) {
@@ -84,6 +137,18 @@ pub fn Crate.piece_at(self, at: Size) -> read Piece {
 }
 
 fn works_in(outline: Outline) -> List<Work> {
+  claim every at, row in outline.rows {
+    if row.is_work() {
+      any work in result { work.keys == keys_of(outline.tracks_in(at)) }
+    }
+  }
+
+  claim every work in result {
+    work.at < outline.rows.size
+      and outline.rows[work.at].is_work()
+      and work.keys == keys_of(outline.tracks_in(work.at))
+  }
+
   var works = List<Work>()
   for at, row in outline.rows {
     if row.is_work() {

@@ -1,8 +1,10 @@
 // Whether each row of the outline gets its turn, and if it doesn't, why not.
+import ./dealer
 import ./forecast { Tally, forecast_queues }
+import ./history { Waits }
 import ./lengths { clock }
 import ./outline { Outline }
-import ./pieces { Crate, Obstacle, Slot }
+import ./pieces { Crate, Obstacle, Slot, can_play, is_inside_work, pieces_can_play }
 import ./resuming { is_resuming }
 import ./track { TrackKey }
 
@@ -18,18 +20,57 @@ pub type Standing =
   // The row is newer than the forecast.
   | unknown
 
+// Whether a row has tracks, but nothing that it holds would make a queue. A row inside a work has
+// no mark of its own.
+pub spec fn is_shut_out(outline: Outline, at: Size, limit: Size) -> Bool {
+  at < outline.rows.size
+    and not is_inside_work(outline, at)
+    and not outline.tracks_in(at).is_empty()
+    and every inner in 0..outline.rows.size {
+      not outline.holds(at, inner) or not can_play(outline, inner, limit)
+    }
+}
+
 // A standing for each row. `cannot_play` follows from the rules, and isn't left to the forecast's
 // luck.
 pub fn standings(crate: Crate, limit: Size, tally: Tally) -> List<Standing> {
+  claim result.size == crate.outline.rows.size
+  claim every at, standing in result {
+    (standing is :cannot_play) == is_shut_out(crate.outline, at, limit)
+  }
+
+  proof pieces_can_play(crate, limit)
   playable = crate.slots.map(slot => slot is :piece(piece) and piece.seconds <= limit)
   List.filled_by(crate.slots.size, at => {
     if crate.slots[at] is :inside_work { return :part_of_work }
     end = crate.outline.end_of(at)
     if crate.outline.rows[at..end].all(row => row.item is :folder(_)) { return :empty }
+    prove every inner in at..end {
+      playable[at..end][inner - at] == can_play(crate.outline, inner, limit)
+    }
+
+    prove is_shut_out(crate.outline, at, limit) == not playable[at..end].has(true)
     if not playable[at..end].has(true) { return :cannot_play }
     turns = tally.turns.get(crate.outline.rows[at].id) else return :unknown
     if turns < seldom_below { :seldom(turns) } else { :regular(turns) }
   })
+}
+
+// The mark is never a false alarm: no queue takes an entry from a row that has it.
+pub proof fn a_marked_row_is_never_dealt(
+  crate: Crate,
+  limit: Size,
+  tally: Tally,
+  waits: Waits,
+  seed: Int,
+) {
+  claim if dealer.deal(crate, limit, waits, seed) returns dealt {
+    every at, standing in standings(crate, limit, tally) {
+      every piece in dealt.queue.pieces {
+        not (standing is :cannot_play and crate.outline.holds(at, piece.at))
+      }
+    }
+  }
 }
 
 // The rows inside a folder that need a look, leaving out those inside another that does. A single

@@ -1,8 +1,9 @@
 import ./fixtures { outline_of }
 import ./forecast { Forecast }
-import ./history { Waits }
-import ./outline { Way }
+import ./history
+import ./outline { RowId, Way }
 import ./outline_text { read_outline }
+import ./trees { drawn_commutes }
 
 data Survey { crate: Crate, limit: Size, standings: List<Standing> }
 
@@ -71,4 +72,37 @@ test "a second filing that's always beaten to it says so" {
   found = survey(:in_order, 9, "a 1:00\nAgain:\n  a 1:00")
   expect found.about(each(2, 3))
     .ends_with("What it has is filed elsewhere too, and may play from there first.")
+}
+
+test "a drawn outline's rows are marked, and their turns counted, as its tree says" (seed: Int) {
+  for commute in drawn_commutes(seed, 3) {
+    (top, limit, crate) = (commute.top, commute.limit, Crate(commute.top.outline()))
+    var forecast = Forecast(crate, Waits(commute.earlier)), earlier = copy commute.earlier
+    var queues = List<List<Size>>()
+    for trial in 0..12 {
+      forecast.deal_one(crate, limit)
+      queue = dealer.deal(crate, limit, Waits(earlier), trial).queue
+      history.remember(edit earlier, queue.tracks)
+      queues.push(queue.pieces.map(piece => piece.at))
+    }
+
+    (found, entries) = (standings(crate, limit, forecast.tally), top.entries())
+    for at, node in top.all() {
+      turns = queues.count(queue => queue.any(entry => node.holds(RowId(entry))))
+      expected: Standing = if entries.any(it => it.id != node.id and it.holds(node.id)) {
+        :part_of_work
+      } else if node.tracks().is_empty() {
+        :empty
+      } else if not node.entries().any(it => it.seconds() > 0 and top.allows(it.tracks(), limit)) {
+        :cannot_play
+      } else if turns < 10 {
+        :seldom(turns)
+      } else {
+        :regular(turns)
+      }
+
+      expect found[at] == expected
+      expect explain(crate, limit, found, at).trim().ends_with(".")
+    }
+  }
 }
