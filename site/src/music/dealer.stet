@@ -1,10 +1,11 @@
 // Deals a queue, one piece at a time, until the folders offer nothing more that fits.
 import random
 import ./history { Wait, Waits }
+import ./picking { is_within_picks }
 import ./pieces { Crate, Piece, can_play, is_whole_or_absent, keys_of, pieces_can_play }
 import ./queue { Queue }
 import ./spacing { space_out }
-import ./turns { Offers, Step, Turns }
+import ./turns { Offers, Step, Turns, can_come_next }
 
 // Why a piece was chosen.
 pub data Reason {
@@ -39,6 +40,22 @@ pub fn deal(crate: Crate, limit: Size, waits: Waits, seed: Int) -> Deal {
   // The queue never runs past the chosen length.
   claim played.sum(track => Int(track.seconds)) <= limit
 
+  // It doesn't end while a track or a work would still fit, unless a Pick folder has left that out.
+  spec seconds_left = limit - played.sum(track => Int(track.seconds))
+  claim every at in 0..outline.rows.size {
+    is_new = every key in keys_of(outline.tracks_in(at)) { not keys_of(played).has(key) }
+    if can_play(outline, at, seconds_left) and is_new {
+      picking.is_unpicked(outline, result.queue.pieces, at)
+    }
+  }
+
+  // Whatever the folders say, the commute is only silent if nothing can play.
+  claim result.queue.pieces.is_empty()
+    == every at in 0..outline.rows.size { not can_play(outline, at, limit) }
+
+  // No Pick folder plays more of its children than it was told to.
+  claim is_within_picks(outline, result.queue.pieces)
+
   // Each piece is all that's filed at some row, which is a track or a work that can play.
   claim every piece in result.queue.pieces {
     can_play(outline, piece.at, limit) and piece.tracks == outline.tracks_in(piece.at)
@@ -49,15 +66,22 @@ pub fn deal(crate: Crate, limit: Size, waits: Waits, seed: Int) -> Deal {
   proof pieces_can_play(crate, limit)
   var queue = Queue(limit, crate.works), reasons = List<Reason>()
   var turns = Turns(crate, limit, waits), rng = random.new(seed)
+  proof picking.picking_none(outline)
   loop {
+    invariant turns.follows(crate, queue.pieces) and is_within_picks(outline, queue.pieces)
+    invariant every piece in queue.pieces {
+      can_play(outline, piece.at, limit) and piece.tracks == outline.tracks_in(piece.at)
+    }
+
     offers = turns.offers(crate, queue)
-    spaced = space_out(crate, queue, pieces_on_offer(crate, queue, offers))
+    spaced = space_out(crate, queue, pieces_on_offer(crate, offers))
+    if spaced.kept.is_empty() { break }
     weights = spaced.kept.map(at => offers.shares[at] * waits.of(crate.piece_at(at).keys).weight())
-    drawn = rng.weighted(weights) else break
+    drawn = rng.weighted(weights) else panic("each piece on offer has a weight above zero")
     at = spaced.kept[drawn]
 
     reasons.push(Reason {
-      steps: turns.take_turn(crate.outline, at, offers),
+      steps: turns.take_turn(crate, queue, at, offers),
       wait: waits.of(crate.piece_at(at).keys),
       artist_gap: spaced.gap,
       held_back: spaced.held_back,
@@ -65,23 +89,27 @@ pub fn deal(crate: Crate, limit: Size, waits: Waits, seed: Int) -> Deal {
       chance: weights[drawn] / weights.sum(),
     })
 
+    proof picking.picking_one_more(outline, queue.pieces, crate.piece_at(at))
     queue.add(crate.piece_at(at))
   }
 
+  prove every at in 0..outline.rows.size { not can_come_next(crate, queue, at) }
+  proof pieces_can_play(crate, queue.seconds_left())
+  prove queue.pieces.first() is not some(first) or can_play(outline, first.at, limit)
   Deal { queue, reasons }
 }
 
 // The positions of the pieces that could come next.
-fn pieces_on_offer(crate: Crate, queue: Queue, offers: Offers) -> List<Size> {
-  claim every at in result {
-    at < crate.slots.size and crate.slots[at] is :piece(piece) and queue.accepts(piece)
+fn pieces_on_offer(crate: Crate, offers: Offers) -> List<Size> {
+  proved require offers.shares.size == crate.slots.size
+  claim every at in result { at < crate.slots.size }
+  claim every at, slot in crate.slots {
+    result.has(at) == (offers.shares[at] > 0.0 and slot is :piece(_))
   }
 
   var offered = List<Size>()
   for at, slot in crate.slots {
-    if offers.shares[at] > 0.0 and slot is :piece(piece) and queue.accepts(piece) {
-      offered.push(at)
-    }
+    if offers.shares[at] > 0.0 and slot is :piece(_) { offered.push(at) }
   }
 
   offered

@@ -52,6 +52,17 @@ test "a pick isn't spent on a track that's too long or has played" {
   expect outcomes(:in_order, contents, minutes: 5) == ["ab"]
 }
 
+// Each level halves the share of the next, until it's too small for a float.
+test "the only track that spacing allows is drawn, however small its share" {
+  var contents: List<Filing> = [song(0, "first", "Ann")]
+  for depth in 0..1100 {
+    contents += [folder(depth, "P", :pick, 1), song(depth + 1, "t{depth}", "Ann")]
+  }
+
+  contents.push(song(1100, "last", "Bo"))
+  expect titles(outline_of(:in_order, contents), 60, 0) == "firstlast"
+}
+
 test "a work that doesn't fit is left out, and not cut short" {
   expect outcomes(:in_order, letters(:unbroken, "abc") + [song(0, "x")], minutes: 2) == ["x"]
   expect outcomes(:in_order, letters(:unbroken, "abc") + [song(0, "x")], minutes: 3) == ["abc"]

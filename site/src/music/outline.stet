@@ -161,8 +161,18 @@ pub fn Outline.parent_of(self, at: Size) -> Size? {
 
 // The folders that hold a row, from the outermost in.
 pub fn Outline.folders_above(self, at: Size) -> List<Size> {
+  require at < @rows.size
+  claim every outer in 0..at { @holds(outer, at) == result.has(outer) }
+  claim every i, folder in result { @is_parent(folder, result.get(i + 1) else at) }
+
   var folders = List<Size>(), inner = at
   while @parent_of(inner) is some(parent) {
+    invariant @holds(inner, at) and inner == (folders.last() else at)
+    invariant every outer in 0..at { (outer >= inner and @holds(outer, at)) == folders.has(outer) }
+    invariant every i, folder in folders {
+      @is_parent(folder, if i == 0 { at } else { folders[i - 1] })
+    }
+
     folders.push(parent)
     inner = parent
   }

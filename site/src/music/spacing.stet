@@ -12,6 +12,7 @@ pub data Spaced { kept: List<Size>, gap: Int, held_back: List<Text> }
 
 pub fn space_out(crate: Crate, queue: Queue, offered: [Size]) -> Spaced {
   claim every at in result.kept { offered.has(at) }
+  claim result.kept.is_empty() == offered.is_empty()
 
   recent = queue.tracks.last_items(wanted_gap).reversed()
   recent_keys = recent.map(track => name_key(track.artist))
@@ -20,6 +21,8 @@ pub fn space_out(crate: Crate, queue: Queue, offered: [Size]) -> Spaced {
 
   var kept = List<Size>(), held_back = List<Text>()
   for i, at in offered {
+    invariant kept.is_empty() == not gaps[..i].has(gap)
+
     if gaps[i] == gap { kept.push(at) } else { held_back.push_unique(recent[gaps[i]].artist) }
   }
 

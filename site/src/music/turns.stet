@@ -8,9 +8,12 @@
 // ahead of where each began. Once nothing is, they all go on from their tops.
 import ./history { Waits }
 import ./outline { Folder, Outline }
-import ./pieces { Crate }
+import ./picking { children_played, has_played, is_passed_over, is_unpicked, playing_one_more }
+import ./pieces { Crate, Piece, is_inside_work }
 import ./queue { Queue }
 import ./resuming { is_resuming, resume_at }
+
+part proofs/turns
 
 // What a folder did to let a piece through. Numbers count from 1.
 pub type Choice =
@@ -34,9 +37,15 @@ type Progress {
   begun: List<Size> = [],
   latest: Size? = none,
 }
+  claim @begun.all_distinct(child => child)
 
-// `folders` is keyed by position, and lists a folder before the ones inside it.
-pub type Turns { folders: Map<Size, Progress> }
+// `folders` has a place for each row, which is filled if the dealer sees a folder there.
+pub type Turns { folders: List<Progress?> }
+
+// Whether these are the turns that a crate's folders have taken in playing some pieces.
+pub spec fn Turns.follows(self, crate: Crate, pieces: [Piece]) -> Bool {
+  @fits(crate) and @is_nested() and @remembers(crate.outline, pieces)
+}
 
 // Each list has a number for each row. Its stock is how many more pieces it's expected to give, and
 // its share is its part of the next draw. For a row in a round, `ahead` is the stock that comes
@@ -44,17 +53,34 @@ pub type Turns { folders: Map<Size, Progress> }
 pub data Offers { stocks: List<F64>, ahead: List<F64>, shares: List<F64> }
 
 pub fn Turns.new(crate: Crate, limit: Size, waits: Waits) -> Turns {
-  var folders = Map<Size, Progress>(), round_at = 0, round_end = 0
+  claim result.follows(crate, [])
+
+  var folders = List<Progress?>(), rounds = List<Size?>.filled(crate.slots.size, none)
   for at, row in crate.outline.rows {
+    invariant folders.size == at and are_for(folders, crate) and rounds.size == crate.slots.size
+    invariant every i, it in folders {
+      it is not some(progress) or (progress.begun.is_empty() and progress.hands_down(rounds, i))
+    }
+
+    invariant every i, round in rounds { (round else 0) <= i }
+
     if crate.slots[at] is :folder and row.item is :folder(folder) {
-      resumes = is_resuming(crate.outline, at)
-      if resumes and at >= round_end { (round_at, round_end) = (at, crate.outline.end_of(at)) }
-      folders[at] = Progress {
-        folder,
-        children: crate.outline.children_of(at),
-        start: if resumes { resume_at(crate, limit, waits, at) } else { none },
-        round: if at < round_end { round_at } else { none },
+      (resumes, children) = (is_resuming(crate.outline, at), crate.outline.children_of(at))
+      round: Size? = if resumes and rounds[at] is none { at } else { rounds[at] }
+      spec handed = rounds
+      for child in children { rounds[child] = round }
+      prove every i, it in rounds {
+        it == if children.has(i) { round } else { handed[i] }
       }
+
+      prove every it in folders {
+        it is not some(progress) or every child in progress.children { not children.has(child) }
+      }
+
+      start = if resumes { resume_at(crate, limit, waits, at) } else { none }
+      folders.push(Progress { folder, children, start, round })
+    } else {
+      folders.push(none)
     }
   }
 
@@ -62,44 +88,186 @@ pub fn Turns.new(crate: Crate, limit: Size, waits: Waits) -> Turns {
 }
 
 pub fn Turns.offers(self, crate: Crate, queue: Queue) -> Offers {
-  var stocks = crate.slots.map(slot => {
-    if slot is :piece(piece) and queue.accepts(piece) { 1.0 } else { 0.0 }
-  })
+  proved require @follows(crate, queue.pieces)
+  claim result.shares.size == crate.slots.size
 
-  var ahead = copy stocks
-  for at in reverse 0..stocks.size {
-    progress = @folders.get(at) else continue
-    stocks[at] = progress.stock(stocks)
-    if progress.round is not none { ahead[at] = progress.stock(ahead, progress.start else 0) }
+  // A piece is only offered if it can come next, and if any can, one is.
+  claim every at, share in result.shares {
+    if share > 0.0 and crate.slots[at] is :piece(_) { can_come_next(crate, queue, at) }
   }
 
-  var shares = List.filled(stocks.size, 0.0)
-  if stocks[0] > 0.0 { shares[0] = 1.0 }
-  for at, progress in @folders {
-    if shares[at] == 0.0 { continue }
-    pulls = if progress.is_on_first_pass(ahead) {
-      progress.pulls(ahead, progress.start else 0)
-    } else {
-      progress.pulls(stocks)
-    }
+  claim if any at in 0..crate.slots.size { can_come_next(crate, queue, at) } {
+    any at, share in result.shares { share > 0.0 and crate.slots[at] is :piece(_) }
+  }
 
-    total = pulls.sum()
-    for i, child in progress.children { shares[child] = shares[at] * pulls[i] / total }
+  (stocks, ahead) = @take_stock(crate, queue)
+  shares = @share_out(stocks, ahead)
+  prove every at in 0..shares.size {
+    if can_come_next(crate, queue, at) { stocks[0] > 0.0 }
+  } by {
+    @stock_reaches_the_top(crate, queue.pieces, stocks, ahead, at, at)
+  }
+
+  prove every at in 0..shares.size {
+    if shares[at] > 0.0 { not is_unpicked(crate.outline, queue.pieces, at) }
+  } by {
+    @a_share_is_picked(crate, queue.pieces, shares, at)
   }
 
   Offers { stocks, ahead, shares }
 }
 
-// Moves on each folder above the piece at `at`, and returns what they did, from the outermost in.
-pub fn Turns.take_turn(edit self, outline: Outline, at: Size, offers: Offers) -> List<Step> {
-  path = outline.folders_above(at) + [at]
+// Whether there's a piece at this row that the queue has room for, and that no pick has left out.
+pub spec fn can_come_next(crate: Crate, queue: Queue, at: Size) -> Bool {
+  at < crate.slots.size
+    and crate.slots[at] is :piece(piece)
+    and queue.accepts(piece)
+    and not is_unpicked(crate.outline, queue.pieces, at)
+}
+
+// Works out `stocks` and `ahead`, from the pieces up.
+fn Turns.take_stock(self, crate: Crate, queue: Queue) -> (List<F64>, List<F64>) {
+  proved require @is_nested() and @folders.size == crate.slots.size
+  claim result.0.size == result.1.size == @folders.size
+  claim every at in 0..@folders.size { @is_counted(result.0, result.1, at) }
+  claim every at, slot in crate.slots {
+    if @folders[at] is none {
+      (result.0[at] > 0.0) == (slot is :piece(piece) and queue.accepts(piece))
+    }
+  }
+
+  var stocks = crate.slots.map(slot => {
+    if slot is :piece(piece) and queue.accepts(piece) { 1.0 } else { 0.0 }
+  })
+
+  var ahead = copy stocks
+  spec first = stocks
+  for at in reverse 0..stocks.size {
+    invariant stocks.size == ahead.size == @folders.size
+    invariant every row in at..stocks.size { @is_counted(stocks, ahead, row) }
+    invariant every row in 0..stocks.size {
+      if @folders[row] is none {
+        (stocks[row] > 0.0) == (first[row] > 0.0) and (ahead[row] > 0.0) == (first[row] > 0.0)
+      }
+    }
+
+    progress = @folders[at] else continue
+    stocks[at] = progress.stock(stocks)
+    ahead[at] = if progress.round is none {
+      0.0
+    } else {
+      progress.stock(ahead, progress.start else 0)
+    }
+  }
+
+  (stocks, ahead)
+}
+
+// Works out `shares`, from the top folder down.
+fn Turns.share_out(self, stocks: [F64], ahead: [F64]) -> List<F64> {
+  proved require @is_nested() and stocks.size == ahead.size == @folders.size and stocks.size > 0
+  proved require every at in 0..@folders.size { @is_counted(stocks, ahead, at) }
+  claim result.size == stocks.size
+  claim every at, share in result {
+    if share > 0.0 { @can_give(stocks, ahead, at) }
+  }
+
+  claim every at in 1..result.size {
+    if result[at] > 0.0 { @is_admitted(result, at) }
+  }
+
+  claim if stocks[0] > 0.0 {
+    any at, share in result { share > 0.0 and @folders[at] is none }
+  }
+
+  var shares = List.filled(stocks.size, 0.0)
+  if stocks[0] > 0.0 { shares[0] = 1.0 }
+  for at in 0..stocks.size {
+    invariant shares.size == stocks.size
+    invariant every row, share in shares {
+      if share > 0.0 { @can_give(stocks, ahead, row) }
+    }
+
+    invariant every row in 1..shares.size {
+      if shares[row] > 0.0 { @is_admitted(shares, row) }
+    }
+
+    invariant if stocks[0] > 0.0 {
+      any row, share in shares { share > 0.0 and (row >= at or @folders[row] is none) }
+    }
+
+    if shares[at] > 0.0 and @folders[at] is some(progress) {
+      pulls = if progress.is_on_first_pass(ahead) {
+        progress.pulls(ahead, progress.start else 0)
+      } else {
+        progress.pulls(stocks)
+      }
+
+      prove @is_counted(stocks, ahead, at) and @can_give(stocks, ahead, at)
+      prove any pull in pulls { pull > 0.0 }
+      prove every i, child in progress.children {
+        if pulls[i] > 0.0 {
+          @is_counted(stocks, ahead, child) and @can_give(stocks, ahead, child)
+        }
+      }
+
+      divide(edit shares, at, progress.children, pulls)
+    }
+  }
+
+  shares
+}
+
+// Divides a folder's share among its children, as hard as they pull.
+fn divide(edit shares: List<F64>, at: Size, children: [Size], pulls: [F64]) {
+  spec before = old shares
+  proved require at < shares.size
+    and children.size == pulls.size
+    and every child in children { child < shares.size }
+  claim shares.size == before.size
+  claim every row, share in shares {
+    (share > 0.0)
+      == (before[row] > 0.0 or any i, child in children { child == row and pulls[i] > 0.0 })
+  }
+
+  (whole, total) = (copy shares[at], total_of(pulls))
+  for i, child in children {
+    if pulls[i] > 0.0 { shares[child] = above_zero(whole * pulls[i] / total) }
+  }
+}
+
+// Moves on each folder above a piece, and returns what they did, from the outermost in.
+pub fn Turns.take_turn(
+  edit self,
+  crate: Crate,
+  queue: Queue,
+  at: Size,
+  offers: Offers,
+) -> List<Step> {
+  proved require @follows(crate, queue.pieces)
+    and at < crate.slots.size
+    and crate.slots[at] is :piece(_)
+  claim crate.slots[at] is :piece(piece) and @follows(crate, queue.pieces + [piece])
+
+  path = crate.outline.folders_above(at) + [at]
   var steps = List<Step>()
   for level in 1..path.size {
+    invariant @fits(crate) and @is_nested()
+    invariant every folder_at in 0..@folders.size {
+      every child: Size {
+        @has_begun(folder_at, child)
+          == ((old self).has_begun(folder_at, child)
+            or any done in 1..level { path[done - 1] == folder_at and path[done] == child })
+      }
+    }
+
     (folder_at, child_at) = (path[level - 1], path[level])
-    edit progress = @folders.get(folder_at) else panic("no piece is inside a work")
+    edit progress = @folders[folder_at] else panic("no piece is inside a work")
     steps.push(Step { folder_at, child_at, choice: progress.choose(child_at, offers) })
   }
 
+  proof path_has_each_step(crate.outline, path, at)
+  proof @remembers_one_more(old self, crate.outline, queue.pieces, crate.piece_at(at))
   steps
 }
 
@@ -107,12 +275,25 @@ pub fn Turns.take_turn(edit self, outline: Outline, at: Size, offers: Offers) ->
 fn Progress.is_on_first_pass(self, ahead: [F64]) -> Bool { @round is some(at) and ahead[at] > 0.0 }
 
 fn Progress.stock(self, stocks: [F64], from: Int = 0) -> F64 {
-  if @folder.way == :pick { return @pick_pulls(stocks).sum() }
-  @children.sum(child => if child >= from { stocks[child] } else { 0.0 })
+  proved require @is_within(stocks.size)
+  claim (result > 0.0) == @has_stock(stocks, from)
+
+  if @folder.way == :pick { return total_of(@pick_pulls(stocks)) }
+  total_of(@children.map(child => if child >= from { stocks[child] } else { 0.0 }))
 }
 
 // How strongly each child pulls on the folder's share.
 fn Progress.pulls(self, stocks: [F64], from: Int = 0) -> List<F64> {
+  proved require @is_within(stocks.size)
+  claim result.size == @children.size
+  claim every i, child in @children {
+    if result[i] > 0.0 { stocks[child] > 0.0 and @admits(child) }
+  }
+
+  claim if @has_stock(stocks, from) {
+    any pull in result { pull > 0.0 }
+  }
+
   match @folder.way {
     :shuffle => @children.map(child => stocks[child])
     :pick => @pick_pulls(stocks)
@@ -136,16 +317,48 @@ fn Progress.only(self, chosen: Size?) -> List<F64> {
 // A child that has been picked plays on. The rest have equal chances of the picks that are left,
 // and between them they pull as hard as those picks are expected to.
 fn Progress.pick_pulls(self, stocks: [F64]) -> List<F64> {
+  proved require @is_within(stocks.size) and @folder.way == :pick
+  claim result.size == @children.size
+  claim every i, child in @children {
+    (result[i] > 0.0) == (stocks[child] > 0.0 and @admits(child))
+  }
+
   waiting = @children.filter(child => stocks[child] > 0.0 and not @begun.has(child))
   picks_left = min(@folder.picks - @begun.size, waiting.size)
   count = F64(max(waiting.size, 1))
   expected = waiting.sum(child => stocks[child]) / count * F64(picks_left)
-  @children.map(child => {
-    if stocks[child] == 0.0 or @begun.has(child) { stocks[child] } else { expected / count }
+  pull = if @begun.size < @folder.picks { above_zero(expected / count) } else { 0.0 }
+  @children.map(child => if stocks[child] > 0.0 and not @begun.has(child) {
+    pull
+  } else {
+    stocks[child]
   })
 }
 
+fn total_of(weights: [F64]) -> F64 {
+  claim (result > 0.0) == any weight in weights { weight > 0.0 }
+
+  var total = 0.0
+  for at, weight in weights {
+    invariant total >= 0.0 and (total > 0.0) == any it in weights[..at] { it > 0.0 }
+
+    if weight > 0.0 { total += weight }
+  }
+
+  total
+}
+
+// Zero means that there's nothing to give, so a division mustn't round down to it.
+fn above_zero(weight: F64) -> F64 {
+  claim result > 0.0
+
+  if weight > 1e-300 { weight } else { 1e-300 }
+}
+
 fn Progress.choose(edit self, child: Size, offers: Offers) -> Choice {
+  claim @folder == old @folder and @children == old @children and @round == old @round
+  claim every it: Size { @begun.has(it) == (it == child or (old @begun).has(it)) }
+
   is_at_start = @latest is none and @start == child and @is_on_first_pass(offers.ahead)
   has_skipped_ahead = is_at_start and child != @children[0]
   @begun.push_unique(child)
