@@ -62,12 +62,14 @@ pub fn deal(crate: Crate, limit: Size, waits: Waits, seed: Int) -> Deal {
   }
 
   claim result.reasons.size == result.queue.pieces.size
+  claim terminates
 
   proof pieces_can_play(crate, limit)
   var queue = Queue(limit, crate.works), reasons = List<Reason>()
   var turns = Turns(crate, limit, waits), rng = random.new(seed)
   proof picking.picking_none(outline)
   loop {
+    decreases queue.seconds_left()
     invariant turns.follows(crate, queue.pieces) and is_within_picks(outline, queue.pieces)
     invariant every piece in queue.pieces {
       can_play(outline, piece.at, limit) and piece.tracks == outline.tracks_in(piece.at)
