@@ -13,11 +13,25 @@ pub fn namesakes_in(outline: Outline, at: Size) -> List<Track> {
   })
 }
 
+pub spec fn differs_only_in_titles(before: Outline, after: Outline) -> Bool {
+  after.rows.size == before.rows.size and every at, was in before.rows {
+    row = after.rows[at]
+    row.id == was.id and row.depth == was.depth and match (was.item, row.item) {
+      (:track(a), :track(b)) => a.artist == b.artist and a.seconds == b.seconds
+      else => row.item == was.item
+    }
+  }
+}
+
 // Puts their lengths in their titles, wherever they're filed, so that true copies stay copies.
 pub fn tell_apart(edit outline: Outline, id: RowId) {
+  claim differs_only_in_titles(old outline, outline)
+
   at = outline.find(id) else return
   namesakes = Set.of(namesakes_in(outline, at).map(track => (track.key(), track.seconds)))
   for row in copy outline.rows {
+    invariant differs_only_in_titles(old outline, outline)
+
     if row.item is :track(track) and namesakes.has((track.key(), track.seconds)) {
       title = "{track.title} ({clock(track.seconds)})"
       editing.replace_item(edit outline, row.id, :track(Track { ..track, title }))
