@@ -1,6 +1,10 @@
+import json
 import test_tabs { css, open_tab, wait }
 import ./helpers { evening, open_with, queued, set_minutes }
+import ./library { Library }
 import ./music/lengths { read_length }
+import ./music/track { Track }
+import ./music/trees { drawn_commutes }
 
 with test_tabs
 
@@ -86,6 +90,33 @@ test "the sample's queues keep the three rules on the screen, day after day" {
     expect all.contains("Gymnopédie")
       == all.contains("Gymnopédie No. 1, Gymnopédie No. 2, Gymnopédie No. 3")
     tab.click("Heard it, deal the next")
+  }
+}
+
+// No claim reaches what the page hands the dealer, or what it draws of the answer.
+test "a drawn outline's queue keeps the three rules on the screen, and is only empty if it must be" {
+  set_time_limit(120s)
+  tab = open_tab("/")
+  for commute in drawn_commutes(1, 12) {
+    (top, minutes) = (commute.top, max(commute.limit / 60, 1))
+    tab.store(:local, "library", json.encode(Library {
+      outline: top.outline(),
+      earlier: commute.earlier,
+    }))
+
+    tab.reload()
+    set_minutes(tab, "{minutes}")
+    (titles, artists) = (queued(tab), tab.texts(css(".route .artist")))
+    lengths = tab.texts(css(".route .length")).filter_map(text => read_length(text))
+    shown = List.filled_by(titles.size, i => Track {
+      title: titles[i],
+      artist: artists[i],
+      seconds: lengths[i],
+    })
+
+    expect top.allows(shown, minutes * 60)
+    expect shown.is_empty()
+      != top.entries().any(it => it.seconds() > 0 and top.allows(it.tracks(), minutes * 60))
   }
 }
 
