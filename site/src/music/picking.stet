@@ -36,9 +36,6 @@ pub proof fn playing_one_more(outline: Outline, pieces: [Piece], piece: Piece) {
     has_played(outline, pieces + [piece], at)
       == (has_played(outline, pieces, at) or outline.holds(at, piece.at))
   }
-
-  prove (pieces + [piece])[pieces.size] == piece
-  prove every i, it in pieces { (pieces + [piece])[i] == it }
 }
 
 // Whether no Pick folder has played more of its children than it was told to.
@@ -53,8 +50,6 @@ pub spec fn is_within_picks(outline: Outline, pieces: [Piece]) -> Bool {
 pub proof fn picking_none(outline: Outline) {
   claim is_within_picks(outline, [])
   claim every at in 0..outline.rows.size { not is_unpicked(outline, [], at) }
-
-  prove every at in 0..outline.rows.size { children_played(outline, [], at) == 0 }
 }
 
 pub proof fn picking_one_more(outline: Outline, pieces: [Piece], piece: Piece) {
@@ -68,25 +63,12 @@ pub proof fn picking_one_more(outline: Outline, pieces: [Piece], piece: Piece) {
       children_played(outline, more, at) <= folder.picks
     }
   } by {
+    // The piece is in one of the folder's children at most, so the count grows by one at most.
     if rows.find_where(child => outline.is_parent(at, child) and outline.holds(child, piece.at))
         is some(taken) {
-      prove not is_passed_over(outline, pieces, at, taken)
       prove every child in rows {
         if outline.is_parent(at, child) and outline.holds(child, piece.at) { child == taken }
       }
-
-      count_differs_at(
-        rows,
-        taken,
-        child => outline.is_parent(at, child) and has_played(outline, more, child),
-        child => outline.is_parent(at, child) and has_played(outline, pieces, child),
-      )
-    } else {
-      count_same(
-        rows,
-        child => outline.is_parent(at, child) and has_played(outline, more, child),
-        child => outline.is_parent(at, child) and has_played(outline, pieces, child),
-      )
     }
   }
 }

@@ -55,6 +55,7 @@ pub data Offers { stocks: List<F64>, ahead: List<F64>, shares: List<F64> }
 pub fn Turns.new(crate: Crate, limit: Size, waits: Waits) -> Turns {
   claim result.follows(crate, [])
 
+  // `rounds` has the round that each row's folder has handed down to it.
   var folders = List<Progress?>(), rounds = List<Size?>.filled(crate.slots.size, none)
   for at, row in crate.outline.rows {
     invariant folders.size == at and are_for(folders, crate) and rounds.size == crate.slots.size
@@ -71,10 +72,6 @@ pub fn Turns.new(crate: Crate, limit: Size, waits: Waits) -> Turns {
       for child in children { rounds[child] = round }
       prove every i, it in rounds {
         it == if children.has(i) { round } else { handed[i] }
-      }
-
-      prove every it in folders {
-        it is not some(progress) or every child in progress.children { not children.has(child) }
       }
 
       start = if resumes { resume_at(crate, limit, waits, at) } else { none }
@@ -143,7 +140,6 @@ fn Turns.take_stock(self, crate: Crate, queue: Queue) -> (List<F64>, List<F64>) 
   var ahead = copy stocks
   spec first = stocks
   for at in reverse 0..stocks.size {
-    invariant stocks.size == ahead.size == @folders.size
     invariant every row in at..stocks.size { @is_counted(stocks, ahead, row) }
     invariant every row in 0..stocks.size {
       if @folders[row] is none {
@@ -183,15 +179,11 @@ fn Turns.share_out(self, stocks: [F64], ahead: [F64]) -> List<F64> {
   var shares = List.filled(stocks.size, 0.0)
   if stocks[0] > 0.0 { shares[0] = 1.0 }
   for at in 0..stocks.size {
-    invariant shares.size == stocks.size
     invariant every row, share in shares {
       if share > 0.0 { @can_give(stocks, ahead, row) }
     }
 
-    invariant every row in 1..shares.size {
-      if shares[row] > 0.0 { @is_admitted(shares, row) }
-    }
-
+    // Some of the top folder's share has reached a piece, or is still on its way down.
     invariant if stocks[0] > 0.0 {
       any row, share in shares { share > 0.0 and (row >= at or @folders[row] is none) }
     }
@@ -203,14 +195,8 @@ fn Turns.share_out(self, stocks: [F64], ahead: [F64]) -> List<F64> {
         progress.pulls(stocks)
       }
 
-      prove @is_counted(stocks, ahead, at) and @can_give(stocks, ahead, at)
+      // A folder only gets a share if it has a child to pass it to.
       prove any pull in pulls { pull > 0.0 }
-      prove every i, child in progress.children {
-        if pulls[i] > 0.0 {
-          @is_counted(stocks, ahead, child) and @can_give(stocks, ahead, child)
-        }
-      }
-
       divide(edit shares, at, progress.children, pulls)
     }
   }
@@ -252,7 +238,6 @@ pub fn Turns.take_turn(
   path = crate.outline.folders_above(at) + [at]
   var steps = List<Step>()
   for level in 1..path.size {
-    invariant @fits(crate) and @is_nested()
     invariant every folder_at in 0..@folders.size {
       every child: Size {
         @has_begun(folder_at, child)
@@ -335,6 +320,7 @@ fn Progress.pick_pulls(self, stocks: [F64]) -> List<F64> {
   })
 }
 
+// It skips the zeros, so that a proof can tell when the total is above zero.
 fn total_of(weights: [F64]) -> F64 {
   claim (result > 0.0) == any weight in weights { weight > 0.0 }
 

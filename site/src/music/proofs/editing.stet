@@ -1,3 +1,4 @@
+// Why an edit keeps the other rows. Each is one splice, but for a move, which is two.
 part of editing
 
 // Whether `after` is `before` with `added` in place of its rows from `from` to `to`.
@@ -31,47 +32,11 @@ proof fn splicing_keeps(
   prove every at in to..before.rows.size {
     after.rows[at + shift] == before.rows[at] and place_of(after, before.rows[at].id) == at + shift
   }
-
-  prove every at in 0..from { keeps_row(before, after, edited, at) }
-  prove every at in to..before.rows.size { keeps_row(before, after, edited, at) } by {
-    prove every above in 0..at {
-      if before.is_parent(above, at) {
-        after.is_parent(place_of(after, before.rows[above].id), at + shift)
-      }
-    } by {
-      prove not before.holds(edited, at)
-      prove not before.holds(edited, above)
-      splicing_keeps_a_parent(before, after, from, to, added, above, at)
-    }
-  }
-}
-
-proof fn splicing_keeps_a_parent(
-  before: Outline,
-  after: Outline,
-  from: Int,
-  to: Int,
-  added: [Row],
-  above: Int,
-  at: Int,
-) {
-  require is_spliced(before, after, from, to, added) and leaves_next_alone(before, to, added)
-  require before.is_parent(above, at) and at >= to and not from <= above < to
-
-  spec shift = added.size - (to - from)
-  claim after.is_parent(if above < from { above } else { above + shift }, at + shift)
 }
 
 proof fn keeping_twice(first: Outline, second: Outline, third: Outline, edited: Int) {
   require keeps_all_but(first, second, edited) and keeps_all(second, third)
   claim keeps_all_but(first, third, edited)
-
-  prove every at in 0..first.rows.size {
-    if not first.holds(edited, at) { keeps_row(first, third, edited, at) }
-  } by {
-    prove keeps_row(first, second, edited, at)
-    prove keeps_row(second, third, -1, place_of(second, first.rows[at].id))
-  }
 }
 
 proof fn removing_keeps_children(

@@ -1,3 +1,5 @@
+// Why the dealer stops neither too soon nor too late. A stock above zero reaches the top folder
+// from each piece that can come next, and a share above zero gets back down to such pieces alone.
 part of turns
 
 // Whether the folder would let a child play, if the child had something to give.
@@ -9,6 +11,7 @@ spec fn Progress.is_within(self, size: Int) -> Bool {
   every child in @children { child < size } and (@round is not some(at) or at < size)
 }
 
+// Whether a child that it would let play has something to give.
 spec fn Progress.has_stock(self, stocks: [F64], from: Int) -> Bool {
   any child in @children {
     child < stocks.size
@@ -103,6 +106,7 @@ spec fn Turns.is_admitted(self, shares: [F64], at: Size) -> Bool {
   }
 }
 
+// Whether each folder has begun just those of its children that the pieces came from.
 spec fn Turns.remembers(self, outline: Outline, pieces: [Piece]) -> Bool {
   every at, it in @folders {
     it is none or every child: Size {
@@ -131,7 +135,6 @@ proof fn Turns.admits_unless_passed_over(
       outline.rows.size,
       it => outline.is_parent(at, it) and has_played(outline, pieces, it),
     )
-    prove progress.begun.size == children_played(outline, pieces, at)
   }
 }
 
@@ -155,9 +158,6 @@ proof fn Turns.stock_reaches_the_top(
 
   if crate.outline.parent_of(at) is some(parent) {
     prove crate.outline.holds(parent, piece_at)
-    prove crate.outline.rows[parent].item is :folder(_)
-    prove not is_inside_work(crate.outline, parent)
-    prove crate.slots[parent] is :folder
     @admits_unless_passed_over(crate, pieces, parent, at)
     prove @is_counted(stocks, ahead, parent)
     @stock_reaches_the_top(crate, pieces, stocks, ahead, piece_at, parent)
@@ -175,13 +175,6 @@ proof fn Turns.a_share_is_picked(self, crate: Crate, pieces: [Piece], shares: [F
   outline = crate.outline
   if outline.parent_of(at) is some(parent) {
     prove @is_admitted(shares, at)
-    prove every other in 0..at {
-      if outline.is_parent(other, at) { other == parent }
-    }
-
-    prove every outer in 0..at {
-      if outline.holds(outer, at) { outline.holds(outer, parent) }
-    }
 
     @admits_unless_passed_over(crate, pieces, parent, at)
     @a_share_is_picked(crate, pieces, shares, parent)
@@ -197,12 +190,10 @@ proof fn listing_counts(listed: [Size], size: Size, passes: fn(Int) -> Bool) {
   passing = range_list(0, size).filter(passes)
   numbers = listed.map(it => Int(it))
   prove passing.all_distinct(it => it)
-  prove numbers.all_distinct(it => it)
   prove every it in numbers { passing.has(it) } by {
     prove range_list(0, size)[it] == it and passes(it)
   }
 
-  prove every it in passing { numbers.has(it) }
   pigeonhole(numbers, it => it, passing)
   pigeonhole(passing, it => it, numbers)
 }
@@ -225,8 +216,6 @@ proof fn Turns.remembers_one_more(
   }
 
   claim @remembers(outline, pieces + [piece])
-
-  playing_one_more(outline, pieces, piece)
 }
 
 proof fn path_has_each_step(outline: Outline, path: [Size], at: Size) {
@@ -248,8 +237,5 @@ proof fn path_has_each_step(outline: Outline, path: [Size], at: Size) {
         path[level] == child and outline.is_parent(path[level - 1], child)
       }
     }
-  } by {
-    prove outline.holds(0, at) and path.has(0) and path[0] == 0
-    prove path.has(child)
   }
 }
