@@ -33,13 +33,14 @@ album does. A queue doesn't end while a track or work that can play would still 
 folder leaves it out.
 
 Wherever the folders leave a choice, the dealer first tries to put three tracks between two by one
-artist, and then favors what the last 50 heard queues left out. A work is spaced by the artist of
+artist, and then favors what the last 50 heard queues left out. A track that one queue left out
+counts four times over, one that two did nine times, and so on. A work is spaced by the artist of
 its first track.
 
 **Gets a turn** comes from dealing 100 trial queues, one after another. A folder that's in fewer
-than 10 is marked *seldom*, and a row that no queue could hold is marked *can't play*. Select either
-to see why. Changes to the outline and the queues can be undone, and the ⋯ menu saves the outline
-as a text file, which comes back the same whatever its names.
+than 10 is marked *seldom*, and a row in which nothing can play is marked *can't play*. Select
+either to see why. Changes to the outline and the queues can be undone, and the ⋯ menu saves the
+outline as a text file, which comes back the same whatever its names.
 
 ## Pasting a table
 
@@ -73,36 +74,78 @@ These limits remain:
 
 ## The rules
 
-These are proved of the dealer (`deal` in site/src/music/dealer.stet), for every outline, length,
-history and shuffle:
+A track or an unbroken work *can play* if it isn't empty or inside a work, and a queue of it alone
+would keep the first three rules below.
+
+### What's proved
+
+**Of the dealer** (`deal` in dealer.stet), for every outline, length, history and shuffle:
 
 - **An unbroken work appears whole and in order, with nothing in between, or none of its tracks
   appears.** That holds even if its tracks are filed elsewhere too.
 - **No track occurs twice in a queue,** however often it's filed.
 - **The queue never runs past the length that it's dealt for.**
-- Each entry is a track from the outline, or all the tracks of one folder.
+- **The queue is filled.** If something can play, would still fit and shares no track with the
+  queue, then a Pick folder above it has spent all its picks on other children. A queue is empty
+  only if nothing can play.
+- A Pick folder never plays more of its children than it's told to.
+- Each entry is a track or a work that can play, with just the tracks that are filed there.
+- Dealing always comes to an end.
 
-The proofs assume that the dealer returns, and they would hold of an empty queue. They take two
-helpers as given, which are only tested: the one that says when two tracks are the same, and the one
-that lists a folder's tracks.
+**Of the mark *can't play*** (`standings` in standing.stet):
 
-The rest is only tested: that the queue is filled, each way of playing, the spacing of artists, the
-favoring of left-out tracks, the reasons, the forecast, reading pasted text, editing, saving, and
-all that the page draws. An outline's shape is checked on every edit and when it's loaded.
+- A row has it exactly when it has tracks, isn't inside a work, and neither it nor anything in it
+  can play. So the rows inside a work never have it, even if the work does.
+- The dealer never takes an entry from a row that has it.
+
+**Of edits** (editing.stet and namesakes.stet):
+
+- **Adding, copying, deleting or moving keeps every other row, in its order and in its folder.**
+- Added rows go at the end of their folder, and a copy goes just after its original, with all that
+  it holds. A move puts the row where it was asked for, with all that it holds, unless that's inside
+  itself or a track. A deleted row goes with all that it holds.
+- Changing a track or a folder changes no other row, and telling namesakes apart changes only titles.
+
+**Of what those rest on** (outline.stet and track.stet):
+
+- A folder's tracks are those in the rows that are indented under it, from top to bottom.
+- Two tracks are the same exactly when their titles match and their artists match.
+
+### Where the proofs stop
+
+- They cover calls that return, and don't rule out a panic. That the draw finds a winner among what's
+  on offer is checked on every draw. An outline's shape is checked on every edit and when it's loaded.
+- Which names match, whatever their case, spacing and apostrophes, is only tested. So is the one line
+  that says whether a folder is unbroken (`Row.is_work`), which the claims share with the code.
+- A row that isn't marked *can't play* may still never be dealt, as at the end of a long folder that
+  plays in order. Only the forecast shows that.
+- **Edit as text** replaces the whole outline, so the rules for edits don't cover it.
+- No claim covers what the page passes to these functions, or what it draws.
+
+### What's only tested
+
+- **Against a slow model,** on drawn, nested outlines with a history (referee.tests): the order of
+  each way of playing, Resume, the spacing of artists, the favoring of left-out tracks, and each
+  entry's reason and chance. The model works on plain trees, and shares no helper with the dealer.
+  The forecast's counts, the marks, the edits and the three rules are compared with such trees too.
+- **On drawn text:** reading what's pasted, and saving as text.
+- **On examples:** the wording of the reasons, why a row is said to get few turns, undo, storage,
+  and what the page draws. The three rules are also read back from the page, for a few drawn outlines.
 
 ## Where the brief was silent
 
-- **Two tracks are the same if their title and artist match,** ignoring case and spacing. Lengths
-  don't count, since sources differ by a second or two. If two movements are both "Allegro", the
-  outline flags their work and offers to tell them apart.
+- **Two tracks are the same if their title and artist match,** ignoring case, spacing and the curl
+  of apostrophes. Lengths don't count, since sources differ by a second or two. If two movements are
+  both "Allegro", the outline flags their work and offers to tell them apart.
 - **A loose copy of a movement never plays by itself,** since its work would then appear in part.
   For the same reason, two unbroken works that partly overlap both stay out. The outline flags them.
 - **Only a queue that you say you've heard** counts as an earlier one.
 
 ## The code
 
-site/src/music has the rules, with no vars or views. library.stet, selection.stet and outlook.stet
-have the page's state, and site/src/views draws it. The page tests are in site/src.
+site/src/music has the rules and their claims, with no vars or views, and the longer proofs are in
+site/src/music/proofs. library.stet, selection.stet and outlook.stet have the page's state, and
+site/src/views draws it. The page tests are in site/src.
 
 It uses Stet's look, tree_view, data_table, undo, uploads, icons, dialog, menus, tabs, toasts,
 tooltips and shortcuts. It leaves extra/panes, since the two halves need no resizing and a phone
