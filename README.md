@@ -103,8 +103,9 @@ would keep the first three rules below.
 - **Adding, copying, deleting or moving keeps every other row, in its order and in its folder.**
 - Added rows go at the end of their folder, and a copy goes just after its original, with all that
   it holds. A move puts the row where it was asked for, with all that it holds, unless that's inside
-  itself or a track. A deleted row goes with all that it holds.
-- Changing a track or a folder changes no other row, and telling namesakes apart changes only titles.
+  itself or a track. A deleted row goes with all that it holds. The top folder stays put.
+- Changing a track or a folder changes no other row, and telling namesakes apart changes only
+  titles.
 
 **Of what those rest on** (outline.stet and track.stet):
 
@@ -113,10 +114,11 @@ would keep the first three rules below.
 
 ### Where the proofs stop
 
-- They cover calls that return, and don't rule out a panic. That the draw finds a winner among what's
-  on offer is checked on every draw. An outline's shape is checked on every edit and when it's loaded.
-- Which names match, whatever their case, spacing and apostrophes, is only tested. So is the one line
-  that says whether a folder is unbroken (`Row.is_work`), which the claims share with the code.
+- They cover calls that return, and don't rule out a panic. That the draw finds a winner among
+  what's on offer is checked on every draw. An outline's shape is checked on every edit and when
+  it's loaded.
+- Which names match, whatever their case, spacing and apostrophes, is only tested. So is the one
+  line that says whether a folder is unbroken (`Row.is_work`), which the claims share with the code.
 - A row that isn't marked *can't play* may still never be dealt, as at the end of a long folder that
   plays in order. Only the forecast shows that.
 - **Edit as text** replaces the whole outline, so the rules for edits don't cover it.
@@ -130,7 +132,8 @@ would keep the first three rules below.
   The forecast's counts, the marks, the edits and the three rules are compared with such trees too.
 - **On drawn text:** reading what's pasted, and saving as text.
 - **On examples:** the wording of the reasons, why a row is said to get few turns, undo, storage,
-  and what the page draws. The three rules are also read back from the page, for a few drawn outlines.
+  and what the page draws. The three rules are also read back from the page, for a few drawn
+  outlines.
 
 ## Where the brief was silent
 
