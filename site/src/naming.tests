@@ -56,3 +56,18 @@ test "movements that share a name can be told apart, and then their work plays" 
   expect queued(tab) == ["Allegro (5:00)", "Allegro (4:00)"]
   expect not tab.is_visible("Tell them apart by their lengths")
 }
+
+test "telling two movements apart doesn't let copies of the movements play by themselves" {
+  text = """
+    Sonata [unbroken]
+      Allegro - Mozart - 5:00
+      Adagio - Mozart - 6:00
+      Allegro - Mozart - 4:00
+    Adagio - Mozart - 6:05
+    Allegro - Mozart - 5:01
+    """
+  tab = open_with(:in_order, text)
+  tab.click(branch("Sonata"))
+  tab.click("Tell them apart by their lengths")
+  expect queued(tab) == ["Allegro (5:00)", "Adagio", "Allegro (4:00)"]
+}
