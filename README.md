@@ -139,7 +139,9 @@ would keep the first three rules below.
 
 - **Two tracks are the same if their title and artist match,** ignoring case, spacing and the curl
   of apostrophes. Lengths don't count, since sources differ by a second or two. If two movements are
-  both "Allegro", the outline flags their work and offers to tell them apart.
+  both "Allegro", the outline flags their work and offers to tell them apart. That puts the length
+  in the titles of just the tracks that keep the work from playing, and of their copies, which are
+  the filings within two seconds of them.
 - **A loose copy of a movement never plays by itself,** since its work would then appear in part.
   For the same reason, two unbroken works that partly overlap both stay out. The outline flags them.
 - **Only a queue that you say you've heard** counts as an earlier one.

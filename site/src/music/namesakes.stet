@@ -3,14 +3,35 @@
 import ./editing
 import ./lengths { clock }
 import ./outline { Outline, RowId }
+import ./pieces { Crate }
 import ./track { Track }
 
-// The tracks in a row that share their title and artist with a track of another length.
-pub fn namesakes_in(outline: Outline, at: Size) -> List<Track> {
-  by_key = outline.tracks_in(0).group_by(track => track.key())
-  outline.tracks_in(at).filter(track => {
+// Two sources may differ by this many seconds on the length of one recording.
+const leeway = 2
+
+// The tracks that keep a row from playing: its own if it repeats one, or else those of the work
+// that it would break.
+fn rivals_of(crate: Crate, at: Size) -> List<Track> {
+  match crate.slots[at] {
+    :barred(:repeats(_)) => crate.outline.tracks_in(at)
+    :barred(:would_break(work)) => crate.outline.tracks_in(work)
+    else => []
+  }
+}
+
+// The tracks in a row that share their title and artist with a rival of another length.
+pub fn namesakes_in(crate: Crate, at: Size) -> List<Track> {
+  by_key = rivals_of(crate, at).group_by(track => track.key())
+  crate.outline.tracks_in(at).filter(track => {
     by_key.get(track.key()) is some(others) and others.any(other => other.seconds != track.seconds)
   })
+}
+
+// The recording that a track is a copy of, going by its length. A tie goes to the first.
+fn original_of(track: Track, recordings: [Track]) -> Track? {
+  recordings
+    .filter(it => (it.seconds - track.seconds).abs() <= leeway and it.key() == track.key())
+    .min_by(it => (it.seconds - track.seconds).abs())
 }
 
 pub spec fn differs_only_in_titles(before: Outline, after: Outline) -> Bool {
@@ -23,17 +44,21 @@ pub spec fn differs_only_in_titles(before: Outline, after: Outline) -> Bool {
   }
 }
 
-// Puts their lengths in their titles, wherever they're filed, so that true copies stay copies.
+// Puts their lengths in their titles, and in those of their copies, so that these stay copies.
 pub fn tell_apart(edit outline: Outline, id: RowId) {
   claim differs_only_in_titles(old outline, outline)
 
   at = outline.find(id) else return
-  namesakes = Set.of(namesakes_in(outline, at).map(track => (track.key(), track.seconds)))
+  crate = Crate(outline)
+  namesakes = namesakes_in(crate, at)
+  recordings = namesakes + rivals_of(crate, at)
   for row in copy outline.rows {
     invariant differs_only_in_titles(old outline, outline)
 
-    if row.item is :track(track) and namesakes.has((track.key(), track.seconds)) {
-      title = "{track.title} ({clock(track.seconds)})"
+    if row.item is :track(track)
+        and original_of(track, recordings) is some(original)
+        and namesakes.has(original) {
+      title = "{track.title} ({clock(original.seconds)})"
       editing.replace_item(edit outline, row.id, :track(Track { ..track, title }))
     }
   }

@@ -3,11 +3,23 @@ import ./outline { Filing }
 import ./outline_text { read_outline }
 
 test "only the namesakes in the chosen row are retitled, along with their true copies" {
-  text = "One:\n  a 1:00\n  b 1:00\nTwo:\n  a 2:00\n  b 1:00\nA 1:00"
+  text = "One [unbroken]\n  a 1:00\n  b 1:00\nTwo [unbroken]\n  a 2:00\n  b 1:00\n  c 1:00\nA 1:00"
   var outline = outline_of(:shuffle, read_outline(text).filings)
   tell_apart(edit outline, 1)
-  expect shape(outline) == "One .a (1:00) .b Two .a .b A (1:00)"
-  expect namesakes_in(outline, 0).is_empty()
+  expect shape(outline) == "One .a (1:00) .b Two .a .b .c A (1:00)"
+  expect every_namesake(outline).is_empty()
+}
+
+fn every_namesake(outline: Outline) -> List<Track> {
+  crate = Crate(outline)
+  List.filled_by(outline.rows.size, at => namesakes_in(crate, at)).flatten()
+}
+
+test "namesakes that are a second apart can be told apart, and each copy goes with the nearer" {
+  text = "One [unbroken]\n  a 1:00\n  b 1:00\nTwo [unbroken]\n  a 1:01\na 0:59\na 1:02\nb 1:09"
+  var outline = outline_of(:shuffle, read_outline(text).filings)
+  tell_apart(edit outline, 4)
+  expect shape(outline) == "One .a .b Two .a (1:01) a a (1:01) b"
 }
 
 // There are six recordings, two to a title, and a source may make one a second or two longer.

@@ -8,13 +8,11 @@ import ../selection
 const neglected_shown = 6
 
 pub view Findings() {
-  live is_barred = library.crate.slots[selection.at] is :barred(_)
-
   // That the top folder gets a turn in every queue goes without saying.
   if selection.at > 0 or outlook.standings[0] is :cannot_play {
     <p class="finding">{explain(library.crate, library.limit, outlook.standings, selection.at)}</p>
   }
-  if @is_barred and not namesakes_in(library.outline, selection.at).is_empty() {
+  if not namesakes_in(library.crate, selection.at).is_empty() {
     <div>
       <button class="small" on.click={selection.tell_namesakes_apart()}>
         "Tell them apart by their lengths"
