@@ -22,6 +22,10 @@ test "a heading names its way of playing" {
   expect read_folder(each("Jazz [pick 0]", "Jazz [loud]", "[shuffle]", ":", "Jazz")) is none
 }
 
+test "a work's heading may end with a colon too" {
+  expect read("Suite [unbroken]:\n  a 1:00") == ["Suite/Unbroken", ".a//60"]
+}
+
 test "lines that can't be read are listed by number, and the rest are kept" {
   reading = read_outline("Title\tArtist\tTime\na 1:00\n\n  b - Band")
   expect reading.filings.size == 1
