@@ -26,6 +26,13 @@ test "a work's heading may end with a colon too" {
   expect read("Suite [unbroken]:\n  a 1:00") == ["Suite/Unbroken", ".a//60"]
 }
 
+test "a heading plays in the way that it names, however that's typed" (name: Name, way: Way) {
+  meant = Folder { name: spelled(name), way }
+  label = meant.way_label()
+  words = each(label, " {label.upper_ascii()} ")
+  expect read_folder("{meant.name} [{words}]{each("", ":", " :")}") == meant
+}
+
 test "lines that can't be read are listed by number, and the rest are kept" {
   reading = read_outline("Title\tArtist\tTime\na 1:00\n\n  b - Band")
   expect reading.filings.size == 1
