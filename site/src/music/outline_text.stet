@@ -41,9 +41,13 @@ pub fn read_outline(text: Str, order: NameOrder = :title_first) -> Reading {
   Reading { filings, unread }
 }
 
-// Reads "Name [way]", or "Name:" for a folder that shuffles.
+// Reads "Name [way]", with or without a colon after it, or "Name:" for a folder that shuffles.
 pub fn read_folder(line: Str) -> Folder? {
-  if line.strip_suffix(":") is some(name) { return with_way(name, "shuffle") }
+  heading = line.strip_suffix(":") else return with_named_way(line)
+  if with_named_way(heading.trim()) is some(folder) { folder } else { with_way(heading, "shuffle") }
+}
+
+fn with_named_way(line: Str) -> Folder? {
   (name, some(way)) = (try line.strip_suffix("]")).cut_last('[') else return none
   with_way(name, way.trim().lower_ascii())
 }
