@@ -10,6 +10,15 @@ test "indenting nests tracks and folders, by any number of spaces or tabs" {
   expect shape_of("a 1:00\n    b 1:00") == "a b"
 }
 
+test "no-break spaces, as a web page or an e-mail has, indent a work's movements" {
+  text = "Suite [unbroken]\n\u{a0} Act 1:\n\u{a0} \u{a0} a 1:00\n\n\u{a0} b 1:00\nKiss 3:00"
+  expect shape_of(text) == "Suite .Act 1 ..a .b Kiss"
+}
+
+test "a file whose lines end with a carriage return alone keeps all its tracks" {
+  expect read("a,Ann,1:00\rb,Bo,2:00\rc,Cy,3:00\r") == ["a/Ann/60", "b/Bo/120", "c/Cy/180"]
+}
+
 test "tracks straight under a heading belong to it, up to a blank line or the next heading" {
   text = "Suite [unbroken]\na 1:00\nb 1:00\nPop:\nc 1:00\n\nd 1:00"
   expect shape_of(text) == "Suite .a .b Pop .c d"
