@@ -1,5 +1,8 @@
 import csv
+import random
 import ./fixtures { Few, Line, Name, folder, generated_outline, outline_of, shape, song, spelled }
+import ./lengths { clock }
+import ./trees { drawn_commutes }
 
 fn shape_of(text: Str) -> Text { shape(outline_of(:shuffle, read_outline(text).filings)) }
 
@@ -61,6 +64,40 @@ test "an outline that's written reads back" (way: Way, lines: [Line]) {
       :folder(folder) => expect row.folder()?.way_label() == folder.way_label()
     }
   }
+}
+
+// All that Unicode counts as a line break, and as a space within a line.
+const line_ends: List<Text> = [
+  "\n",
+  "\r\n",
+  "\r",
+  "\u{b}",
+  "\u{c}",
+  "\u{85}",
+  "\u{2028}",
+  "\u{2029}",
+]
+
+const blanks = " \t\u{a0}\u{1680}\u{2000}\u{2001}\u{2002}\u{2003}\u{2004}\u{2005}\u{2006}\u{2007}\u{2008}\u{2009}\u{200a}\u{202f}\u{205f}\u{3000}"
+
+test "an outline reads the same, whatever ends its lines and whatever indents them" (seed: Int) {
+  (outline, line_end) = (drawn_commutes(seed, 1)[0].top.outline(), each(line_ends))
+  spaces = blanks.chars.list()
+  var rng = random.new(seed), plain = "", odd = ""
+  for row in outline.rows {
+    line = match row.item {
+      :track(track) =>
+        "t{row.id}{[" - Band - ", ",Band,", "\tBand\t"][rng.below(3)]}{clock(track.seconds)}"
+      :folder(folder) => "{folder.name} [{folder.way_label()}]"
+    }
+
+    for _ in 0..row.depth { odd.push_char(spaces[rng.below(spaces.size)]) }
+    odd.add("{line}{line_end}")
+    plain.add("{" ".repeat(row.depth)}{line}\n")
+  }
+
+  expect read_outline(plain).filings.size == outline.rows.size
+  expect read(odd) == read(plain)
 }
 
 test "a whole outline gets a top folder unless it has one" {
