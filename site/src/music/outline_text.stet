@@ -2,6 +2,7 @@
 //
 //     Jazz [pick 2]
 //       So What - Miles Davis - 9:22
+import unicode
 import ./outline { Filing, Folder, Outline, PickCount, Way, usual_top }
 import ./spreadsheet { with_tabs }
 import ./track { tidy }
@@ -17,7 +18,7 @@ type OpenFolder { indent: Int, is_flush: Bool = false }
 pub fn read_outline(text: Str, order: NameOrder = :title_first) -> Reading {
   var filings = List<Filing>(), unread = List<UnreadLine>()
   var open = List<OpenFolder>(), follows_folder = false
-  for index, pasted in text.lines() {
+  for index, pasted in plain_lines(text) {
     line = with_tabs(pasted)
     indent = line.size - line.trim_start().size
     if tidy(line).is_empty() {
@@ -39,6 +40,19 @@ pub fn read_outline(text: Str, order: NameOrder = :title_first) -> Reading {
   }
 
   Reading { filings, unread }
+}
+
+// Besides a line feed, these end a line in text from some spreadsheets and word processors.
+const line_breaks: List<Text> = ["\r\n", "\r", "\u{b}", "\u{c}", "\u{85}", "\u{2028}", "\u{2029}"]
+
+// The text's lines, indented by plain spaces. A web page indents with no-break ones.
+fn plain_lines(text: Str) -> List<Text> {
+  var with_feeds = Text(text)
+  for line_break in line_breaks { with_feeds = with_feeds.replace(line_break, "\n") }
+  with_feeds.lines().map(line => {
+    (indent, rest) = unicode.split_prefix_where(line, c => c.is_space())
+    "{" ".repeat(indent.char_count())}{rest}"
+  })
 }
 
 // Reads "Name [way]", with or without a colon after it, or "Name:" for a folder that shuffles.
