@@ -29,6 +29,10 @@ test "punctuation and numbers inside a name are left there" {
   expect read("Mr. Blue Sky - ELO (1977) 5:03") == "Mr. Blue Sky/ELO (1977)/303"
 }
 
+test "a typed title may begin with words in quotes and a comma" {
+  expect read(`"Eroica", I. Allegro - Beethoven - 14:46`) == `"Eroica", I. Allegro/Beethoven/886`
+}
+
 test "a track may have no artist, but needs a title and a length" {
   expect read(each("Birdsong 1:00", "Birdsong\t\t1:00"), :artist_first) == "Birdsong//60"
   expect read(each("", "3:45", "- 3:45", "Song - Band", "Song - Band - 3:75", "A\tB")) == "no track"
