@@ -1,3 +1,5 @@
+import ./fixtures { Name, spelled }
+
 fn read(line: Str, order: NameOrder = :title_first) -> Text {
   track = read_track(line, order) else return "no track"
   "{track.title}/{track.artist}/{track.seconds}"
@@ -31,6 +33,17 @@ test "punctuation and numbers inside a name are left there" {
 
 test "a typed title may begin with words in quotes and a comma" {
   expect read(`"Eroica", I. Allegro - Beethoven - 14:46`) == `"Eroica", I. Allegro/Beethoven/886`
+}
+
+test "a line that's typed with dashes is never skipped, whatever its names" (
+  title: Name,
+  artist: Name,
+) {
+  line = "{spelled(title)} x - {spelled(artist)} x - 4:17"
+  seconds = read_track(with_tabs(line), :title_first)?.seconds
+
+  // A length between commas makes the line a spreadsheet's row.
+  expect seconds == 257 or (seconds == 180 and line.contains("3:00,"))
 }
 
 test "a track may have no artist, but needs a title and a length" {
