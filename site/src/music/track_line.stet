@@ -38,12 +38,13 @@ pub fn write_track(track: Track) -> Text {
   "{number}{cells.join("\t")}"
 }
 
-// Returns none unless the line has tabs, or is typed with CSV's quotes around a name.
+// Returns none unless the line has tabs, or is typed as CSV, with quotes around a name.
 fn cells_of(line: Str) -> List<Text>? {
   if line.trim().has('\t') { return line.split('\t').list().map(cell => Text(cell)) }
   if not line.contains(`",`) and not line.contains(`,"`) { return none }
   rows = csv.rows(line.trim(), ',') catch _ { return none }
-  rows.flatten()
+  cells = rows.flatten()
+  if cells.any(cell => read_length(tidy(cell)) is not none) { cells } else { none }
 }
 
 // A row from a spreadsheet or a music player may have a track number first, the length anywhere,
