@@ -77,3 +77,14 @@ test "a song that's typed, and pasted again from a spreadsheet, plays once" {
 
   expect listed(tab) == ["All", "Dreams", "Dreams"] and queued(tab) == ["Dreams"]
 }
+
+test "a song that's pasted again with a publisher's punctuation, or a hidden mark, plays once" {
+  tab = open_with(:in_order, "\"Heroes\" - David Bowie - 6:11\nTake On Me - a-ha - 3:45")
+  tab.click("Paste tracks")
+  tab.type(
+    "Tracks",
+    "“Heroes” - David Bowie - 6:11\nTake On Me - a\u{2010}ha - 3:45\nTake On Me\u{200e} - a-ha - 3:45",
+  )
+  tab.click("Add 3 tracks")
+  expect queued(tab) == [`"Heroes"`, "Take On Me"]
+}
