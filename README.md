@@ -117,7 +117,7 @@ would keep the first three rules below.
 - They cover calls that return, and don't rule out a panic. That the draw finds a winner among
   what's on offer is checked on every draw. An outline's shape is checked on every edit and when
   it's loaded.
-- Which names match, whatever their case, spacing and apostrophes, is only tested. So is the one
+- Which names match, whatever their case, spacing and punctuation, is only tested. So is the one
   line that says whether a folder is unbroken (`Row.is_work`), which the claims share with the code.
 - A row that isn't marked *can't play* may still never be dealt, as at the end of a long folder that
   plays in order. Only the forecast shows that.
@@ -137,11 +137,11 @@ would keep the first three rules below.
 
 ## Where the brief was silent
 
-- **Two tracks are the same if their title and artist match,** ignoring case, spacing and the curl
-  of apostrophes. Lengths don't count, since sources differ by a second or two. If two movements are
-  both "Allegro", the outline flags their work and offers to tell them apart. That puts the length
-  in the titles of just the tracks that keep the work from playing, and of their copies, which are
-  the filings within two seconds of them.
+- **Two tracks are the same if their title and artist match,** ignoring case, spacing, invisible
+  characters, and whether quotes, dashes and dots are typed or typeset. Lengths don't count, since
+  sources differ by a second or two. If two movements are both "Allegro", the outline flags their
+  work and offers to tell them apart. That puts the length in the titles of just the tracks that
+  keep the work from playing, and of their copies, which are the filings within two seconds of them.
 - **A loose copy of a movement never plays by itself,** since its work would then appear in part.
   For the same reason, two unbroken works that partly overlap both stay out. The outline flags them.
 - **Only a queue that you say you've heard** counts as an earlier one.

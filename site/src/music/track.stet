@@ -27,9 +27,27 @@ pub proof fn only_names_make_a_key(a: Track, b: Track) {
   claim (a.key() == b.key()) == names_match
 }
 
-// Names match whatever their case, their spacing and the curl of their apostrophes.
+// Names match whatever their case, their spacing and the way that their punctuation is set.
 pub fn name_key(name: Str) -> Text {
-  unicode.name_key(tidy(name).replace("’", "'").replace("‘", "'"))
+  var typed = ""
+  for c in name.chars {
+    if as_typed(c) is some(mark) {
+      typed.add(mark)
+    } else if not unicode.is_default_ignorable(c) {
+      typed.push_char(c)
+    }
+  }
+
+  unicode.name_key(tidy(typed))
+}
+
+// What a keyboard has for a printer's mark.
+table as_typed(c: Char) -> Str? {
+  '\u{2018}'..='\u{201b}' or '\u{2bc}'  => "'"
+  '\u{201c}'..='\u{201f}'               => `"`
+  '\u{2010}'..='\u{2015}' or '\u{2212}' => "-"
+  '…'                                   => "..."
+  else                                  => none
 }
 
 // Puts a name on one line, with single spaces between its words.
