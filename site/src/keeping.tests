@@ -1,5 +1,5 @@
 import test_tabs { css, open_tab }
-import ./helpers { evening, listed, open_with, queued }
+import ./helpers { branch, evening, listed, open_with, queued }
 
 with test_tabs
 
@@ -72,4 +72,40 @@ test "the page goes on working when the browser's storage is full" {
   tab.click("Add 1 track")
   tab.click("Reshuffle")
   expect queued(tab) == ["a", "b"]
+}
+
+test "a track's edit isn't saved over another track, which another tab has put in its place" {
+  tab = open_with(:in_order, "a 1:00")
+  tab.click(branch("a"))
+  tab.click("Edit")
+  tab.type("Artist", "Ann")
+  other = open_tab("/")
+  other.click(branch("a"))
+  other.click("Delete")
+  other.click("Paste tracks")
+  other.type("Tracks", "b 1:00")
+  other.click("Add 1 track")
+  tab.press("enter")
+  expect listed(other) == ["All", "b"] and tab.value("Artist") == "Ann"
+  expect tab.is_visible("This has been changed or deleted in another tab, so it can't be saved.")
+}
+
+test "edited text only replaces what another tab has added after a question" {
+  tab = open_with(:in_order, "a 1:00")
+  tab.click("More")
+  tab.click(edit_as_text)
+  tab.type("Outline text", "All [in order]\n  c 1:00")
+  other = open_tab("/")
+  other.click("Paste tracks")
+  other.type("Tracks", "b 1:00")
+  other.click("Add 1 track")
+  for answer in ["Keep editing", "Replace them"] {
+    tab.click("Replace the outline")
+    expect listed(other) == ["All", "a", "b"]
+    tab.click(answer)
+  }
+
+  expect listed(other) == ["All", "c"] and not tab.is_visible("Replace the outline")
+  tab.click("Undo")
+  expect listed(other) == ["All", "a", "b"]
 }
