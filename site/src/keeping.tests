@@ -1,5 +1,8 @@
+import json
 import test_tabs { css, open_tab }
 import ./helpers { branch, evening, listed, open_with, queued }
+import ./library { Library }
+import ./music/outline_text { as_outline, read_outline, write_outline }
 
 with test_tabs
 
@@ -108,4 +111,41 @@ test "edited text only replaces what another tab has added after a question" {
   expect listed(other) == ["All", "c"] and not tab.is_visible("Replace the outline")
   tab.click("Undo")
   expect listed(other) == ["All", "a", "b"]
+}
+
+// Each is the row to select, the buttons that open the dialog, its field, and what's typed there.
+const dialogs: List<(Text, List<Text>, Text, Text)> = [
+  ("a", ["Edit"], "Title", "mine"),
+  ("All", ["Edit"], "Name", "mine"),
+  ("All", ["New folder"], "Name", "mine"),
+  ("All", ["Paste tracks"], "Tracks", "mine 1:00"),
+  ("All", ["More", edit_as_text], "Outline text", "All [in order]\n  mine 1:00"),
+]
+
+test "whatever another tab does while a dialog is open, neither tab's work is lost" {
+  set_time_limit(120s)
+  (row, buttons, field, typed) = each(dialogs)
+  theirs = each(
+    "All [in order]\n  a - Ann - 1:00\n",
+    "All [in order]\n  b - 2:00\n  a - 1:00\n",
+    "Ours [unbroken]\n  a - 1:00\n",
+    "Ours [in order]\n",
+  )
+
+  tab = open_with(:in_order, "a 1:00")
+  tab.click(branch(row))
+  for button in buttons { tab.click(button) }
+  tab.type(field, typed)
+  outline = as_outline(read_outline(theirs).filings)
+  tab.store(:local, "library", json.encode(Library { outline }))
+  if tab.is_enabled(css("dialog .primary")) { tab.click(css("dialog .primary")) }
+
+  text = tab.stored(:local, "library") else panic("the library is saved")
+  saved = write_outline(json.decode<Library>(text).outline)
+  for line in theirs.lines() {
+    is_theirs = line != "All [in order]" and line != "  a - 1:00"
+    expect not is_theirs or saved.lines().has(line)
+  }
+
+  expect saved.contains("mine") or tab.value(field) == typed
 }

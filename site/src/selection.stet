@@ -2,7 +2,7 @@
 import ./library
 import ./music/editing
 import ./music/namesakes
-import ./music/outline { Filing, Item, RowId, top_id }
+import ./music/outline { Filing, Item, Row, RowId, top_id }
 
 var id = top_id
 
@@ -25,8 +25,8 @@ pub fn add(folder_id: RowId, filings: [Filing]) -> Bool {
   true
 }
 
-pub fn replace_item(target: RowId, item: Item) {
-  library.change(it => editing.replace_item(edit it.outline, target, item))
+pub fn replace_item(seen: Row, item: Item) {
+  library.change(it => editing.replace_item(edit it.outline, seen, item))
 }
 
 pub fn move(target: RowId, folder_id: RowId, before_id: RowId?) {

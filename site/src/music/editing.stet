@@ -131,16 +131,20 @@ pub fn remove(edit outline: Outline, id: RowId) {
   proof splicing_keeps(before, outline, at, before.end_of(at), [], at)
 }
 
-// A track can only be replaced by a track, and a folder by a folder.
-pub fn replace_item(edit outline: Outline, id: RowId, item: Item) {
+// Replaces a row's item, unless it's no longer the one that was seen there. Another tab may have
+// changed it, or given its id to another row. A track can only be replaced by a track, and a folder
+// by a folder.
+pub fn replace_item(edit outline: Outline, seen: Row, item: Item) {
   spec before = old outline
   claim outline.rows.size == before.rows.size
   claim every at, was in before.rows {
-    is_replaced = was.id == id and (was.item is :folder(_)) == (item is :folder(_))
+    is_replaced = was.id == seen.id
+      and was.item == seen.item
+      and (was.item is :folder(_)) == (item is :folder(_))
     outline.rows[at] == Row { ..was, item: if is_replaced { item } else { was.item } }
   }
 
-  at = outline.find(id) else return
+  at = outline.find(seen.id) else return
   if (outline.rows[at].item is :folder(_)) != (item is :folder(_)) { return }
   splice(edit outline, at, at + 1, [Row { ..outline.rows[at], item }])
 }

@@ -23,12 +23,12 @@ pub view EditDialog(row: Row, on.close) {
     :folder(folder) => <FolderDialog
       title="Edit folder"
       folder={folder}
-      on.save={selection.replace_item(row.id, :folder(value))}
+      on.save={selection.replace_item(row, :folder(value))}
       on.close={on.close()}
     />
     :track(track) => <TrackDialog
       track={track}
-      on.save={selection.replace_item(row.id, :track(value))}
+      on.save={selection.replace_item(row, :track(value))}
       on.close={on.close()}
     />
   }
