@@ -42,6 +42,9 @@ than 10 is marked *seldom*, and a row in which nothing can play is marked *can't
 either to see why. Changes to the outline and the queues can be undone, and the ⋯ menu saves the
 outline as a text file, which comes back the same whatever its names.
 
+Tabs share one outline. If another tab changes it while a dialog is open, **Edit** won't save over a
+row that has changed, and **Edit as text** asks first.
+
 ## Pasting a table
 
 A spreadsheet gives the same tracks and folders whether it's pasted with tabs or saved with commas,
@@ -104,8 +107,8 @@ would keep the first three rules below.
 - Added rows go at the end of their folder, and a copy goes just after its original, with all that
   it holds. A move puts the row where it was asked for, with all that it holds, unless that's inside
   itself or a track. A deleted row goes with all that it holds. The top folder stays put.
-- Changing a track or a folder changes no other row, and telling namesakes apart changes only
-  titles.
+- Changing a track or a folder changes no other row, and takes effect exactly when its row still has
+  what the listener saw there. Telling namesakes apart changes only titles.
 
 **Of what those rest on** (outline.stet and track.stet):
 

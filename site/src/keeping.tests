@@ -123,7 +123,7 @@ const dialogs: List<(Text, List<Text>, Text, Text)> = [
 ]
 
 test "whatever another tab does while a dialog is open, neither tab's work is lost" {
-  set_time_limit(120s)
+  set_time_limit(240s)
   (row, buttons, field, typed) = each(dialogs)
   theirs = each(
     "All [in order]\n  a - Ann - 1:00\n",

@@ -63,7 +63,14 @@ pub fn deal_next() {
 
 pub fn forget_earlier() { change(it => it.earlier.clear()) }
 
-pub fn replace_outline(replacement: Outline) { change(it => it.outline = replacement) }
+// Returns false, and changes nothing, if another tab has changed the outline since it was seen.
+pub fn replace_outline(seen: Outline, replacement: Outline) -> Bool {
+  change(it => {
+    if it.outline != seen { return false }
+    it.outline = replacement
+    true
+  })
+}
 
 pub fn start_over(fresh: Outline) { change(it => it = Library { outline: fresh }) }
 

@@ -25,7 +25,7 @@ pub fn add(folder_id: RowId, filings: [Filing]) -> Bool {
   true
 }
 
-pub fn replace_item(seen: Row, item: Item) {
+pub fn replace_item(seen: Row, item: Item) -> Bool {
   library.change(it => editing.replace_item(edit it.outline, seen, item))
 }
 

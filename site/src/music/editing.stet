@@ -133,20 +133,22 @@ pub fn remove(edit outline: Outline, id: RowId) {
 
 // Replaces a row's item, unless it's no longer the one that was seen there. Another tab may have
 // changed it, or given its id to another row. A track can only be replaced by a track, and a folder
-// by a folder.
-pub fn replace_item(edit outline: Outline, seen: Row, item: Item) {
+// by a folder. Returns whether it was replaced.
+pub fn replace_item(edit outline: Outline, seen: Row, item: Item) -> Bool {
   spec before = old outline
+  spec is_as_seen = any was in before.rows { was.id == seen.id and was.item == seen.item }
+  claim result == (is_as_seen and (seen.item is :folder(_)) == (item is :folder(_)))
   claim outline.rows.size == before.rows.size
   claim every at, was in before.rows {
-    is_replaced = was.id == seen.id
-      and was.item == seen.item
-      and (was.item is :folder(_)) == (item is :folder(_))
-    outline.rows[at] == Row { ..was, item: if is_replaced { item } else { was.item } }
+    outline.rows[at]
+      == Row { ..was, item: if result and was.id == seen.id { item } else { was.item } }
   }
 
-  at = outline.find(seen.id) else return
-  if (outline.rows[at].item is :folder(_)) != (item is :folder(_)) { return }
+  at = outline.find(seen.id) else return false
+  if outline.rows[at].item != seen.item { return false }
+  if (seen.item is :folder(_)) != (item is :folder(_)) { return false }
   splice(edit outline, at, at + 1, [Row { ..outline.rows[at], item }])
+  true
 }
 
 // Moves a row, with all that it holds, into a folder. It goes just before that folder's child

@@ -25,9 +25,9 @@ test "a row is copied or removed with all that it holds, but the top one isn't" 
 
 test "an item is only replaced by one of its kind" {
   rows = small_outline().rows
-  expect after(it => replace_item(edit it, rows[7], song(0, "z").item))
+  expect after(it => _ = replace_item(edit it, rows[7], song(0, "z").item))
     == unchanged.replace("d", "z")
-  expect after(it => replace_item(edit it, rows[1], song(0, "z").item)) == unchanged
+  expect after(it => _ = replace_item(edit it, rows[1], song(0, "z").item)) == unchanged
 }
 
 test "a row moves with all that it holds, but not into itself or a track" {
@@ -132,8 +132,9 @@ test "any run of edits does to an outline what it would to a plain tree" (seed: 
         if node.id != top_id { top = changed(top, node.id, _ => [])[0] }
       }
       :replace => {
-        replace_item(edit outline, node.rows()[0], other.item)
-        if (node.way() is none) == (other.way() is none) {
+        is_same_kind = (node.way() is none) == (other.way() is none)
+        expect replace_item(edit outline, node.rows()[0], other.item) == is_same_kind
+        if is_same_kind {
           top = changed(top, node.id, it => [Node { ..it, item: other.item }])[0]
         }
       }
@@ -153,7 +154,7 @@ test "an edit of a row that has gone, or a paste of nothing, changes nothing" {
   expect after(it => _ = duplicate(edit it, 99)) == unchanged
   expect after(it => remove(edit it, 99)) == unchanged
   gone = Row { ..small_outline().rows[7], id: 99 }
-  expect after(it => replace_item(edit it, gone, song(0, "z").item)) == unchanged
+  expect after(it => _ = replace_item(edit it, gone, song(0, "z").item)) == unchanged
   expect after(it => move(edit it, 99, top_id, none)) == unchanged
   expect after(it => move(edit it, 2, 99, none)) == unchanged
   expect after(it => _ = add(edit it, 1, [])) == unchanged

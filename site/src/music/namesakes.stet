@@ -59,7 +59,7 @@ pub fn tell_apart(edit outline: Outline, id: RowId) {
         and original_of(track, recordings) is some(original)
         and namesakes.has(original) {
       title = "{track.title} ({clock(original.seconds)})"
-      editing.replace_item(edit outline, row, :track(Track { ..track, title }))
+      _ = editing.replace_item(edit outline, row, :track(Track { ..track, title }))
     }
   }
 }

@@ -26,7 +26,7 @@ pub view Inspector() {
       if @row.id != top_id { <RowMenu/> }
     </header>
     if @row.folder() is some(folder) {
-      <WayChooser folder={folder} on.change={selection.replace_item(@row, :folder(value))}/>
+      <WayChooser folder={folder} on.change={_ = selection.replace_item(@row, :folder(value))}/>
     }
     <Findings/>
   </section>

@@ -2,7 +2,7 @@
 import widgets/dialog
 import ../library
 import ../music/lengths { clock, read_length }
-import ../music/outline { Filing, Folder, Row }
+import ../music/outline { Filing, Folder, Item, Row }
 import ../music/track { Track, tidy }
 import ../selection
 import ./way_chooser { WayChooser }
@@ -13,34 +13,46 @@ pub view NewFolderDialog(on.close) {
   <FolderDialog
     title="New folder in {@parent.item.name()}"
     folder={Folder { name: "" }}
-    on.save={_ = selection.add(@parent.id, [Filing { depth: 0, item: :folder(value) }])}
+    on.save={
+      if selection.add(@parent.id, [Filing { depth: 0, item: :folder(value) }]) { on.close() }
+    }
     on.close={on.close()}
   />
 }
 
 pub view EditDialog(row: Row, on.close) {
+  var is_refused = false
+
+  // A dialog that can't be saved stays open, so that what was typed isn't lost.
+  fn save(item: Item) {
+    if selection.replace_item(row, item) { on.close() } else { @is_refused = true }
+  }
+
   match row.item {
     :folder(folder) => <FolderDialog
       title="Edit folder"
       folder={folder}
-      on.save={selection.replace_item(row, :folder(value))}
+      is_refused={@is_refused}
+      on.save={save(:folder(value))}
       on.close={on.close()}
     />
     :track(track) => <TrackDialog
       track={track}
-      on.save={selection.replace_item(row, :track(value))}
+      is_refused={@is_refused}
+      on.save={save(:track(value))}
       on.close={on.close()}
     />
   }
 }
 
-view FolderDialog(title: Str, folder: Folder, on.save: Folder, on.close) {
+view FolderDialog(title: Str, folder: Folder, is_refused: Bool = false, on.save: Folder, on.close) {
   var draft = copy folder
   live name = tidy(@draft.name)
 
   <FormDialog
     title={title}
     can_save={not @name.is_empty()}
+    is_refused={is_refused}
     on.save={on.save(Folder { ..@draft, name: @name })}
     on.close={on.close()}
   >
@@ -49,7 +61,7 @@ view FolderDialog(title: Str, folder: Folder, on.save: Folder, on.close) {
   </FormDialog>
 }
 
-view TrackDialog(track: Track, on.save: Track, on.close) {
+view TrackDialog(track: Track, is_refused: Bool, on.save: Track, on.close) {
   var title = copy track.title
   var artist = copy track.artist
   var length = clock(track.seconds)
@@ -62,6 +74,7 @@ view TrackDialog(track: Track, on.save: Track, on.close) {
   <FormDialog
     title="Edit track"
     can_save={not tidy(@title).is_empty() and @seconds is not none}
+    is_refused={is_refused}
     on.save={save()}
     on.close={on.close()}
   >
@@ -75,17 +88,16 @@ view TrackDialog(track: Track, on.save: Track, on.close) {
   </FormDialog>
 }
 
-view FormDialog(title: Str, can_save: Bool, on.save, on.close, children: view()) {
-  fn submit() {
-    if not can_save { return }
-    on.save()
-    on.close()
-  }
-
+view FormDialog(title: Str, can_save: Bool, is_refused: Bool, on.save, on.close, children: view()) {
   <dialog.Dialog class="item-dialog" aria-label={title} on.close={on.close()}>
-    <form on.submit={submit()}>
+    <form on.submit={if can_save { on.save() }}>
       <h2>{title}</h2>
       children()
+      if is_refused {
+        <p class="danger" role="alert">
+          "This has been changed or deleted in another tab, so it can't be saved."
+        </p>
+      }
       <footer>
         <button type="button" on.click={on.close()}>"Cancel"</button>
         <button class="primary" disabled={not can_save}>"Save"</button>

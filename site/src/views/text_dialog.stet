@@ -9,6 +9,7 @@ import ../selection
 import ./preview { Preview }
 
 pub view TextDialog(on.close) {
+  var opened = copy library.outline
   var original = write_outline(library.outline)
   var text = write_outline(library.outline)
   var is_file_unreadable = false
@@ -37,14 +38,21 @@ pub view TextDialog(on.close) {
   }
 
   // Saving with a line unread would drop a track from the outline.
-  fn save() {
+  action save() {
+    skip if running
+
     if not @reading.unread.is_empty() { return }
     if @text != @original {
+      var seen = copy @opened
+      while not library.replace_outline(seen, as_outline(@reading.filings)) {
+        seen = copy library.outline
+        if not await may_replace_changes() { return }
+      }
+
       selection.select(top_id)
-      library.replace_outline(as_outline(@reading.filings))
     }
 
-    on.close()
+    await on.close()
   }
 
   <dialog.Dialog class="roomy" aria-label="Edit as text" on.close={close()}>
@@ -75,4 +83,14 @@ pub view TextDialog(on.close) {
       </footer>
     </form>
   </dialog.Dialog>
+}
+
+fn may_replace_changes() -> Bool {
+  await dialog.confirm(
+    "Replace another tab's changes?",
+    "The outline has changed since you opened this text, which doesn't have those changes.",
+    accept: "Replace them",
+    decline: "Keep editing",
+    is_destructive: true,
+  )
 }
