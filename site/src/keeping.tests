@@ -39,6 +39,21 @@ test "text with a bad line can't be saved, and isn't thrown away without asking"
   expect listed(tab) == ["All", "a"] and not tab.is_visible("Replace the outline")
 }
 
+test "a file only replaces what was typed after a question" {
+  tab = open_with(:in_order, "a 1:00")
+  tab.click("More")
+  tab.click(edit_as_text)
+  tab.type("Outline text", "typed 1:00")
+  tab.add_file("saved.txt", "text/plain", "saved 1:00".bytes)
+  for answer in ["Keep editing", "Discard"] {
+    tab.type(css("input[type=file]"), "saved.txt")
+    expect tab.value("Outline text") == "typed 1:00"
+    tab.click(answer)
+  }
+
+  expect tab.value("Outline text") == "saved 1:00"
+}
+
 test "the sample is cleared at once, but one's own music only after a question" {
   sample = open_tab("/", browser: "new")
   sample.click("Start your own")
