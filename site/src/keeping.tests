@@ -54,6 +54,27 @@ test "a file only replaces what was typed after a question" {
   expect tab.value("Outline text") == "saved 1:00"
 }
 
+test "no button but Replace the outline gives up typed text without a question" {
+  set_time_limit(120s)
+  tab = open_with(:in_order, "a 1:00")
+  tab.add_file("saved.txt", "text/plain", "saved 1:00".bytes)
+  tab.click("More")
+  tab.click(edit_as_text)
+  tab.type("Outline text", "typed 1:00")
+
+  // The buttons are read from the page, so that a new one is tried too.
+  for label in tab.texts(css("dialog button")).filter(it => it != "Replace the outline") {
+    if label == "Open a file" {
+      tab.type(css("input[type=file]"), "saved.txt")
+    } else {
+      tab.click(label)
+    }
+
+    if tab.is_visible("Keep editing") { tab.click("Keep editing") }
+    expect tab.value("Outline text") == "typed 1:00"
+  }
+}
+
 test "the sample is cleared at once, but one's own music only after a question" {
   sample = open_tab("/", browser: "new")
   sample.click("Start your own")
