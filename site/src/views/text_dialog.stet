@@ -9,32 +9,33 @@ import ../selection
 import ./preview { Preview }
 
 pub view TextDialog(on.close) {
-  var opened = copy library.outline
+  var shown = copy library.outline
   var original = write_outline(library.outline)
   var text = write_outline(library.outline)
   var is_file_unreadable = false
   live reading = read_outline(@text)
+
+  fn may_discard() -> Bool {
+    @text == @original or await dialog.confirm(
+      "Discard your changes?",
+      accept: "Discard",
+      decline: "Keep editing",
+      is_destructive: true,
+    )
+  }
 
   action open_file(file: File) {
     restart if running
 
     contents = await Files.read_text(file)
     @is_file_unreadable = contents is none
-    if contents is some(opened) { @text = opened }
+    if contents is some(opened) and await may_discard() { @text = opened }
   }
 
   action close() {
     skip if running
 
-    if @text == @original
-        or await dialog.confirm(
-          "Discard your changes?",
-          accept: "Discard",
-          decline: "Keep editing",
-          is_destructive: true,
-        ) {
-      await on.close()
-    }
+    if await may_discard() { await on.close() }
   }
 
   // Saving with a line unread would drop a track from the outline.
@@ -43,7 +44,7 @@ pub view TextDialog(on.close) {
 
     if not @reading.unread.is_empty() { return }
     if @text != @original {
-      var seen = copy @opened
+      var seen = copy @shown
       while not library.replace_outline(seen, as_outline(@reading.filings)) {
         seen = copy library.outline
         if not await may_replace_changes() { return }
