@@ -22,6 +22,16 @@ test "a queue that's heard is kept as it was, and one that's reshuffled isn't" {
   expect tab.copied() == "Kiss - Prince - 3:00\nPrelude - Bach - 2:00\nGigue - Bach - 1:15"
 }
 
+test "a length that's typed just before Heard it is for the next queue" {
+  tab = open_with(:in_order, "a 20:00\nb 20:00\nc 20:00")
+  tab.type("Minutes", "60")
+  expect queued(tab) == ["a", "b"]
+  tab.click(heard_it)
+  expect queued(tab) == ["a", "b", "c"] and tab.value("Minutes") == "60"
+  tab.click("Earlier (1)")
+  expect tab.texts(css(".earlier summary")) == ["Queue 1 2 tracks, 40:00"]
+}
+
 test "each entry says how many queues have left it out" {
   tab = open_with(:in_order, "a 1:00\nb 1:00\nc 1:00")
   for minutes in ["2", "1"] {
