@@ -32,6 +32,28 @@ test "a length that's typed just before Heard it is for the next queue" {
   expect tab.texts(css(".earlier summary")) == ["Queue 1 2 tracks, 40:00"]
 }
 
+type Press = mouse | finger | key
+
+test "however Heard it is pressed, it keeps the queue that showed, and deals to the typed length" {
+  set_time_limit(120s)
+  (press, minutes) = (each(Press.all), each(20, 45, 80))
+  tab = open_with(:shuffle, "a 20:00\nb 20:00\nc 20:00\nd 20:00")
+  if press == :finger { tab.add_touch_screen() }
+  tab.type("Minutes", "{minutes}")
+  if press == :key { tab.focus(heard_it) }
+  heard = queued(tab)
+  match press {
+    :mouse => tab.click(heard_it)
+    :finger => tab.tap(heard_it)
+    :key => tab.press("enter")
+  }
+
+  expect queued(tab).size == minutes / 20
+  tab.click("Earlier (1)")
+  tab.click(css(".earlier summary"))
+  expect tab.texts(css(".earlier li")) == heard
+}
+
 test "each entry says how many queues have left it out" {
   tab = open_with(:in_order, "a 1:00\nb 1:00\nc 1:00")
   for minutes in ["2", "1"] {
