@@ -1,4 +1,4 @@
-import test_tabs { css }
+import test_tabs { css, open_blank_tab }
 import ./helpers { evening, open_with, queued, set_minutes }
 
 with test_tabs
@@ -37,8 +37,10 @@ type Press = mouse | finger | key
 test "however Heard it is pressed, it keeps the queue that showed, and deals to the typed length" {
   set_time_limit(120s)
   (press, minutes) = (each(Press.all), each(20, 45, 80))
-  tab = open_with(:shuffle, "a 20:00\nb 20:00\nc 20:00\nd 20:00")
+  open_with(:shuffle, "a 20:00\nb 20:00\nc 20:00\nd 20:00").close()
+  tab = open_blank_tab()
   if press == :finger { tab.add_touch_screen() }
+  tab.visit("/")
   tab.type("Minutes", "{minutes}")
   if press == :key { tab.focus(heard_it) }
   heard = queued(tab)

@@ -63,11 +63,16 @@ view QueueButtons(on.deal) {
   live tracks = library.deal.queue.tracks
 
   <div class="row">
+    // A length that's being typed takes effect when its field loses the focus. That has to wait until
+    // the queue on the screen has been kept.
     <button
+      id="heard-it"
       class="primary"
       disabled={@tracks.is_empty()}
+      on.mousedown={event.prevent_default()}
       on.click={
         library.deal_next()
+        Window.focus("heard-it")
         on.deal()
       }
     >
