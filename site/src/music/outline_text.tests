@@ -224,6 +224,11 @@ test "a spreadsheet reads the same with tabs as with commas" (
   expect read(saved.take_text(), order) == read(tabbed, order)
 }
 
+test "a name that can't be seen is no name" {
+  expect read("\u{200d} 1:00\n\u{200b}:\n\u{200e}\tKiss\tPrince\t3:46")
+    == ["Kiss/Prince/226", "skipped 1", "skipped 2"]
+}
+
 test "a line that's skipped is shown as it was pasted" {
   expect read_outline("Title,Artist,Time,\n,4:17,").unread.map(line => line.text)
     == ["Title,Artist,Time,", ",4:17,"]
