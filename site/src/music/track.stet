@@ -50,5 +50,8 @@ table as_typed(c: Char) -> Str? {
   else                                  => none
 }
 
-// Puts a name on one line, with single spaces between its words.
-pub fn tidy(name: Str) -> Text { unicode.words(name).map(word => Text(word)).join(" ") }
+// Puts a name on one line, with single spaces between its words. One that can't be seen is empty.
+pub fn tidy(name: Str) -> Text {
+  if name.chars.all(c => c.is_space() or unicode.is_default_ignorable(c)) { return "" }
+  unicode.words(name).map(word => Text(word)).join(" ")
+}
