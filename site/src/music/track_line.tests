@@ -42,8 +42,9 @@ test "a line that's typed with dashes is never skipped, whatever its names" (
   line = "{spelled(title)} x - {spelled(artist)} x - 4:17"
   seconds = read_track(with_tabs(line), :title_first)?.seconds
 
-  // A length between commas makes the line a spreadsheet's row.
-  expect seconds == 257 or (seconds == 180 and line.contains("3:00,"))
+  // A column that's just a length makes the line a spreadsheet's row.
+  in_columns = line.split(',').list().filter_map(column => read_length(column))
+  expect seconds is some(found) and (found == 257 or in_columns.has(found))
 }
 
 test "a track may have no artist, but needs a title and a length" {
