@@ -63,8 +63,8 @@ view QueueButtons(on.deal) {
   live tracks = library.deal.queue.tracks
 
   <div class="row">
-    // A length that's being typed takes effect when its field loses the focus. That has to wait until
-    // the queue on the screen has been kept.
+    // A length that's being typed takes effect when its field loses the focus. That has to wait
+    // until the queue on the screen has been kept.
     <button
       id="heard-it"
       class="primary"

@@ -9,19 +9,20 @@ import ../selection
 import ./preview { Preview }
 
 pub view TextDialog(on.close) {
-  var shown = copy library.outline
+  var outline_at_start = copy library.outline
   var original = write_outline(library.outline)
   var text = write_outline(library.outline)
   var is_file_unreadable = false
   live reading = read_outline(@text)
 
   fn may_discard() -> Bool {
-    @text == @original or await dialog.confirm(
-      "Discard your changes?",
-      accept: "Discard",
-      decline: "Keep editing",
-      is_destructive: true,
-    )
+    @text == @original
+      or await dialog.confirm(
+        "Discard your changes?",
+        accept: "Discard",
+        decline: "Keep editing",
+        is_destructive: true,
+      )
   }
 
   action open_file(file: File) {
@@ -44,7 +45,7 @@ pub view TextDialog(on.close) {
 
     if not @reading.unread.is_empty() { return }
     if @text != @original {
-      var seen = copy @shown
+      var seen = copy @outline_at_start
       while not library.replace_outline(seen, as_outline(@reading.filings)) {
         seen = copy library.outline
         if not await may_replace_changes() { return }
