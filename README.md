@@ -10,6 +10,26 @@ It's written in Stet, whose pages are experimental. It has only been tried in Ch
     stet prove && stet test           # the page tests need Chromium
     stet release                      # writes the site to site/dist
 
+## Open questions
+
+The brief doesn't settle these. Each says what the page does today, and then the alternative.
+
+- **Should a queue be kept from when it's copied until it's heard?** It's dealt again at every
+  change, so if you edit the outline or the length between the trip and **Heard it,** a queue that
+  you didn't hear is counted. The page could hold on to the copied one.
+- **Should Resume go past something that never gets its turn?** It begins at whatever has waited
+  longest. If that's a long work that fits the commute, but never the room that other folders leave,
+  the tracks just after it come up in 50 queues running. It could go on from the last one heard.
+- **Should the page ask which column is which?** It guesses, within the limits under
+  [Pasting a table](#pasting-a-table). A wrong guess makes a copy look like another track, so a song
+  can then come twice, or a movement play outside its work. Only the preview shows it.
+- **Should two works that partly overlap both stay out?** They do, since playing one would play part
+  of the other. One of them could be allowed in each queue.
+- **Should a work be spaced by all its artists?** Only its first track's artist is kept apart from
+  what came before.
+- **Should more outlast a reload?** Undo and a dialog's unsaved text don't, and a browser that's
+  killed can lose its last minute of saves. They could be kept in storage that's slower but surer.
+
 ## Using it
 
 1. **Paste tracks,** one to a line, as `Heroes - David Bowie - 6:11`. Commas and spreadsheet rows
@@ -40,7 +60,8 @@ its first track.
 **Gets a turn** comes from dealing 100 trial queues, one after another. A folder that's in fewer
 than 10 is marked *seldom*, and a row in which nothing can play is marked *can't play*. Select
 either to see why. Changes to the outline and the queues can be undone, and the ⋯ menu saves the
-outline as a text file, which comes back the same whatever its names.
+outline as a text file, which comes back the same whatever its names. The text leaves out a count of
+picks or a Resume that a folder's present way doesn't use.
 
 Tabs share one outline. If another tab changes it while a dialog is open, **Edit** won't save over a
 row that has changed, and **Edit as text** asks first.
@@ -69,11 +90,17 @@ row, at the next heading that isn't indented under it, or at a line that's inden
 These limits remain:
 
 - A title of digits alone, up to three, is taken for a track number when two more names follow. So
-  `22,Taylor Swift,3:52` is "22", but `22,Taylor Swift,Red,3:52` is "Taylor Swift" by "Red".
+  `22,Taylor Swift,3:52` is "22", but `22,Taylor Swift,Red,3:52` is "Taylor Swift" by "Red". And
+  `1,Dreams,4:17` is "1" by "Dreams".
 - Empty columns are skipped, so if a row's artist is empty, the next name is taken for the artist.
 - With commas, a column that begins with a space is joined to the one before it.
 - With commas, a row that has no column of just a length, and fills its last column, looks like a
   typed line. So `Bach,Suite [unbroken]` is a folder called "Bach,Suite".
+- Semicolons and bars don't divide a row into columns, so in `Dreams;Fleetwood Mac;Rumours;4:17` the
+  artist is "Rumours".
+- A line with a length is a track, so `Suite [unbroken] 12:00` doesn't start a work.
+- Each tab or space indents by one, so a line can leave its folder if the two are mixed, or if track
+  numbers are lined up on the right.
 
 ## The rules
 
@@ -125,6 +152,7 @@ would keep the first three rules below.
 - A row that isn't marked *can't play* may still never be dealt, as at the end of a long folder that
   plays in order. Only the forecast shows that.
 - **Edit as text** replaces the whole outline, so the rules for edits don't cover it.
+- Which titles change when namesakes are told apart is only tested.
 - No claim covers what the page passes to these functions, or what it draws.
 
 ### What's only tested
@@ -133,10 +161,10 @@ would keep the first three rules below.
   each way of playing, Resume, the spacing of artists, the favoring of left-out tracks, and each
   entry's reason and chance. The model works on plain trees, and shares no helper with the dealer.
   The forecast's counts, the marks, the edits and the three rules are compared with such trees too.
-- **On drawn text:** reading what's pasted, and saving as text.
+- **On drawn text:** reading what's pasted, saving as text, and which names match.
 - **On examples:** the wording of the reasons, why a row is said to get few turns, undo, storage,
-  and what the page draws. The three rules are also read back from the page, for a few drawn
-  outlines.
+  two tabs at once, and what the page draws. The three rules are also read back from the page, for a
+  few drawn outlines.
 
 ## Where the brief was silent
 
