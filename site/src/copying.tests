@@ -1,4 +1,5 @@
-import test_tabs { BrowserTab, css }
+import random
+import test_tabs { BrowserTab, css, open_tab }
 import ./helpers { branch, open_with, queued, set_minutes }
 
 with test_tabs
@@ -80,4 +81,91 @@ test "a copied queue can be counted when its tracks have gone, and the screen ha
   expect tab.is_disabled(the_screen)
   tab.click(the_copy)
   expect heard(tab) == ["ab"] and tab.is_disabled(heard_it)
+}
+
+type Deed =
+  | press_copy
+  | copy_earlier
+  | set_length
+  | delete
+  | reshuffle
+  | undo
+  | redo
+  | reload
+  | hear
+
+// It's what the listener knows: what she last copied, and which earlier queue used that up.
+data Listener { copied: Text? = none, heard_as: Int? = none }
+
+fn earlier_count(tab: BrowserTab) -> Int {
+  label = tab.texts(css("[role=tab]"))[1]
+  label.replace("Earlier (", "").replace(")", "").to_int() else panic("the label has a count")
+}
+
+fn Listener.unheard_copy(self, tab: BrowserTab) -> Text? {
+  if @heard_as is some(number) and number <= earlier_count(tab) { none } else { @copied }
+}
+
+fn Listener.has_another_queue(self, tab: BrowserTab) -> Bool {
+  @unheard_copy(tab) is some(copied) and copied != queued(tab).join("")
+}
+
+fn Listener.hear(edit self, tab: BrowserTab, answer: Str) {
+  (shown, count) = (queued(tab).join(""), earlier_count(tab))
+  (copied, differs) = (@unheard_copy(tab), @has_another_queue(tab))
+  tab.click(heard_it)
+  expect is_asking(tab) == differs
+  if differs { tab.click(answer) }
+  if differs and answer == "Cancel" {
+    expect earlier_count(tab) == count
+    return
+  }
+
+  tab.click("Earlier ({count + 1})")
+  tab.click(css(".earlier:first-of-type summary"))
+  counted = tab.texts(css(".earlier[open] li")).join("")
+  expect counted == if differs and answer == the_copy { copied } else { shown }
+  tab.click("Queue {count + 2}")
+  if copied is not none { @heard_as = count + 1 }
+}
+
+fn click_if_enabled(tab: BrowserTab, label: Str) {
+  if tab.is_enabled(label) { tab.click(label) }
+}
+
+test "whatever is done in two tabs, a queue that wasn't copied is only counted by choice" {
+  set_time_limit(240s)
+  var rng = random.new(each(1, 2)), listener = Listener {}
+  tabs = [open_with(:shuffle, List.filled_by(12, i => "t{i} 10:00").join("\n")), open_tab("/")]
+  var at = 0
+  for _ in 0..50 {
+    if rng.chance(0.2) { at = 1 - at }
+    tab = tabs[at]
+    match (Deed.all.list() + [:press_copy, :undo, :hear, :hear])[rng.below(Deed.all.size + 4)] {
+      :press_copy => {
+        tab.click("Copy")
+        listener = Listener { copied: queued(tab).join("") }
+      }
+      :copy_earlier => if earlier_count(tab) > 0 {
+        tab.click(css("[role=tab]:last-child"))
+        tab.click(css(".earlier:first-of-type summary"))
+        tab.click(css(".earlier[open] button"))
+        tab.click(css("[role=tab]:first-child"))
+      }
+      :set_length => set_minutes(tab, "{10 * rng.between(1, 3)}")
+      :delete => {
+        tab.click(branch(queued(tab)[0]))
+        tab.click("Delete")
+      }
+      :reshuffle => tab.click("Reshuffle")
+      :undo => click_if_enabled(tab, "Undo")
+      :redo => click_if_enabled(tab, "Redo")
+      :reload => tab.reload()
+      :hear => listener.hear(tab, [the_copy, the_screen, "Cancel"][rng.below(3)])
+    }
+
+    for it in tabs {
+      expect (it.count(css(".copy-notice")) == 1) == listener.has_another_queue(it)
+    }
+  }
 }
