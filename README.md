@@ -14,9 +14,6 @@ It's written in Stet, whose pages are experimental. It has only been tried in Ch
 
 The brief doesn't settle these. Each says what the page does today, and then the alternative.
 
-- **Should a queue be kept from when it's copied until it's heard?** It's dealt again at every
-  change, so if you edit the outline or the length between the trip and **Heard it,** a queue that
-  you didn't hear is counted. The page could hold on to the copied one.
 - **Should Resume go past something that never gets its turn?** It begins at whatever has waited
   longest. If that's a long work that fits the commute, but never the room that other folders leave,
   the tracks just after it come up in 50 queues running. It could go on from the last one heard.
@@ -37,8 +34,8 @@ The brief doesn't settle these. Each says what the page does today, and then the
 2. **Drag rows** to nest them, and select a folder to choose how it plays.
 3. **Set your commute,** from 1 to 600 minutes. The queue is dealt again at every change. Open the
    line under an entry to see why it was chosen.
-4. Press **Heard it, deal the next** after the trip. **Reshuffle** deals again without counting the
-   queue as heard.
+4. **Copy** the queue to take it with you, and press **Heard it, deal the next** after the trip.
+   **Reshuffle** deals again without counting the queue as heard.
 
 | Way | What the folder does |
 |-|-|
@@ -65,6 +62,17 @@ picks or a Resume that a folder's present way doesn't use.
 
 Tabs share one outline. If another tab changes it while a dialog is open, **Edit** won't save over a
 row that has changed, and **Edit as text** asks first.
+
+## The copied queue
+
+The page remembers the queue that you last took with **Copy,** through edits, Reshuffle and reloads,
+and in every tab. Copying an earlier queue doesn't count, and nor does a copy that fails. While its
+tracks differ from those on the screen, the page says so, and **Heard it** asks which you heard. The
+copied one counts as it would have when you copied it, whatever has become of its tracks.
+
+Hearing either queue forgets the copy, and so does starting over. Undoing those brings it back,
+unless you've copied another since, for Undo never takes back a copy. If another tab hears, forgets
+or replaces the copy while the question is open, your answer counts nothing, and the page says so.
 
 ## Pasting a table
 
@@ -128,6 +136,13 @@ would keep the first three rules below.
   can play. So the rows inside a work never have it, even if the work does.
 - The dealer never takes an entry from a row that has it.
 
+**Of the copied queue** (copying.stet and app.stet):
+
+- Given a copy, `heard_for_sure` settles on no other queue. It leaves the choice to the listener
+  exactly when the copy's tracks differ from those shown. That the page keeps the copy, and acts on
+  that answer, is only tested.
+- The page only remembers a copy after the browser has written to the clipboard.
+
 **Of edits** (editing.stet and namesakes.stet):
 
 - **Adding, copying, deleting or moving keeps every other row, in its order and in its folder.**
@@ -161,6 +176,7 @@ would keep the first three rules below.
   each way of playing, Resume, the spacing of artists, the favoring of left-out tracks, and each
   entry's reason and chance. The model works on plain trees, and shares no helper with the dealer.
   The forecast's counts, the marks, the edits and the three rules are compared with such trees too.
+- **On drawn deeds in two tabs:** when the copied queue is remembered, asked about and counted.
 - **On drawn text:** reading what's pasted, saving as text, and which names match.
 - **On examples:** the wording of the reasons, why a row is said to get few turns, undo, storage,
   two tabs at once, and what the page draws. The three rules are also read back from the page, for a

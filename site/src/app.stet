@@ -8,6 +8,9 @@ import ./views/outline_pane { OutlinePane }
 import ./views/queue_pane { QueuePane }
 import ./views/sides
 
+// A copy that fails isn't remembered.
+claim before library.keep_copy(_) { Clipboard.write returned true }
+
 type Shortcut = undo | redo
 
 const commands: List<Command<Shortcut>> = [

@@ -83,6 +83,79 @@ test "a copied queue can be counted when its tracks have gone, and the screen ha
   expect heard(tab) == ["ab"] and tab.is_disabled(heard_it)
 }
 
+test "Undo takes back an edit or a hearing, but never a copy that was made since" {
+  tab = copy_ab()
+  tab.click(heard_it)
+  tab.click(branch("a"))
+  tab.click("Delete")
+  tab.click("Copy")
+  for button in ["Undo", "Undo", "Redo"] {
+    tab.click(button)
+    tab.click(heard_it)
+    expect tab.texts(css("dialog ol")) == ["b c", "a b"]
+    tab.press("escape")
+  }
+}
+
+test "starting over forgets the copy, but forgetting the earlier queues doesn't" {
+  tab = copy_ab()
+  tab.click(heard_it)
+  tab.click("Copy")
+  set_minutes(tab, "40")
+  tab.click("Earlier (1)")
+  tab.click("Forget them")
+  expect tab.count(css(".copy-notice")) == 1
+  tab.click("More")
+  tab.click("Start over, empty")
+  tab.click("Start over")
+  expect tab.count(css(".copy-notice")) == 0 and tab.is_disabled(heard_it)
+  tab.click("Undo")
+  expect tab.count(css(".copy-notice")) == 1
+}
+
+test "the question is about the queue that showed, and a typed length is for the next" {
+  tab = copy_ab()
+  set_minutes(tab, "30")
+  tab.type("Minutes", "40")
+  tab.click(heard_it)
+  expect tab.is_focused("Cancel")
+  tab.click(the_screen)
+  expect heard(tab) == ["abc"] and queued(tab) == ["a", "b", "c", "d"]
+}
+
+test "an answer isn't counted if another tab has answered, or copied again" {
+  tab = copy_ab()
+  set_minutes(tab, "40")
+  tab.click(heard_it)
+  (other, (buttons, counted)) =
+    (open_tab("/"), each(([heard_it, the_copy].list(), "ab"), (["Copy"].list(), "")))
+  for button in buttons { other.click(button) }
+  tab.click(the_copy)
+  expect tab.is_visible("The copy has changed in another tab, so nothing was counted.")
+  expect not is_asking(tab) and heard(tab).join(" ") == counted
+}
+
+test "a tab that slept through a copy still asks" {
+  tab = copy_ab()
+  saved = tab.stored(:local, "copied")
+  tab.store(:local, "copied", none)
+  set_minutes(tab, "40")
+  tab.store(:local, "copied", saved, is_heard: false)
+  expect tab.count(css(".copy-notice")) == 0
+  tab.click(heard_it)
+  expect is_asking(tab)
+}
+
+test "a copy is remembered until a reload when the browser's storage is full" {
+  tab = open_with(:in_order, "a 20:00\nb 20:00")
+  tab.set_storage_full(true)
+  tab.click("Copy")
+  set_minutes(tab, "20")
+  tab.click(heard_it)
+  tab.click(the_copy)
+  expect heard(tab) == ["ab"]
+}
+
 type Deed =
   | press_copy
   | copy_earlier

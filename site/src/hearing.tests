@@ -87,10 +87,11 @@ test "hearing and forgetting can both be undone" {
 
 test "the queue can be copied, unless it's empty" {
   tab = open_with(:in_order, "a - Ann - 2:00\nb - Bo - 50:00")
-  tab.click("Copy")
-  expect tab.copied() == "a - Ann - 2:00"
   set_minutes(tab, "1")
   expect tab.is_disabled("Copy") and tab.is_disabled(heard_it)
+  set_minutes(tab, "45")
+  tab.click("Copy")
+  expect tab.copied() == "a - Ann - 2:00"
 }
 
 test "a folder that's told to resume goes on from the last queue" {

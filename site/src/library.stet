@@ -2,8 +2,9 @@
 import json { Json }
 import storage
 import extra/undo
+import ./music/copying { CopiedQueue, heard_for_sure }
 import ./music/dealer
-import ./music/history { EarlierQueue, Waits }
+import ./music/history { EarlierQueue, Hearing, Waits }
 import ./music/outline { Outline }
 import ./music/pieces { Crate }
 import ./music/sample { sample_outline }
@@ -17,7 +18,14 @@ pub type Minutes = Int where 1 <= it <= longest_trip
 
 // The queue itself isn't saved. It's dealt from these each time, so the one on the screen always
 // keeps the rules of the outline on the screen.
-pub data Library { outline: Outline, earlier: List<EarlierQueue> = [], seed: u32 = first_seed }
+pub data Library {
+  outline: Outline,
+  earlier: List<EarlierQueue> = [],
+  seed: u32 = first_seed,
+  // The copy that has this number no longer counts, and nor do those before it.
+  forgotten_copy: u32 = 0,
+}
+
 pub Library is Json
 
 data Trip { minutes: Minutes = 45 }
@@ -32,6 +40,11 @@ live saved =
 
 live trip = storage.slot("trip", Trip {})
 
+// It's kept apart from the library, so that Undo can take back the forgetting of a copy, but never
+// the copy itself.
+live last_copy = storage.slot<CopiedQueue?>("copied", none)
+live copy_number = @last_copy.value?.number else 0
+
 pub live outline = @saved.value.outline
 pub live earlier = @saved.value.earlier
 pub live minutes = @trip.value.minutes
@@ -43,6 +56,10 @@ pub live is_unreadable = @saved.is_unreadable
 pub live crate = Crate(@outline)
 pub live waits = Waits(@earlier)
 pub live deal = dealer.deal(@crate, @limit, @waits, @saved.value.seed)
+pub live shown = Hearing { tracks: @deal.queue.tracks }
+
+live copied = if @copy_number > @saved.value.forgotten_copy { @last_copy.value } else { none }
+pub live has_different_copy = heard_for_sure(@copied, @shown) is none
 
 pub fn set_minutes(chosen: Minutes) { @trip.set(Trip { minutes: chosen }) }
 
@@ -51,14 +68,44 @@ pub fn reshuffle() {
   change(it => it.seed = seed)
 }
 
-// Counts the queue on the screen as heard, and deals the one after it.
-pub fn deal_next() {
-  (tracks, seed) = (copy @deal.queue.tracks, new_seed())
-  if tracks.is_empty() { return }
+pub fn keep_copy(queue: Hearing) {
+  forgotten = copy @saved.value.forgotten_copy
+  @last_copy.change(it => it = CopiedQueue { number: max(it?.number else 0, forgotten) + 1, queue })
+}
+
+// The two queues that the listener may have heard.
+pub data Question { copied: CopiedQueue, shown: Hearing }
+
+// Counts a queue as heard, and deals the one after it. If there's a question, it changes nothing.
+pub fn deal_next() -> Question? {
+  seen = copy @shown
+  read_again()
+  heard = heard_for_sure(@copied, seen) else return Question { copied: try @copied, shown: seen }
+  if not heard.tracks.is_empty() { hear(heard) }
+  none
+}
+
+// Returns false, and changes nothing, if another tab has since heard, forgotten or replaced the copy.
+pub fn answer(question: Question, heard: Hearing) -> Bool {
+  read_again()
+  if @copied != question.copied { return false }
+  hear(heard)
+  true
+}
+
+fn hear(queue: Hearing) {
+  (forgotten, seed) = (copy @copy_number, new_seed())
   change(it => {
-    history.remember(edit it.earlier, tracks)
+    history.remember(edit it.earlier, queue.tracks)
+    it.forgotten_copy = forgotten
     it.seed = seed
   })
+}
+
+// A tab that was asleep may not have heard what another has saved.
+fn read_again() {
+  @saved.read_again()
+  @last_copy.read_again()
 }
 
 pub fn forget_earlier() { change(it => it.earlier.clear()) }
@@ -72,7 +119,11 @@ pub fn replace_outline(seen: Outline, replacement: Outline) -> Bool {
   })
 }
 
-pub fn start_over(fresh: Outline) { change(it => it = Library { outline: fresh }) }
+pub fn start_over(fresh: Outline) {
+  read_again()
+  forgotten_copy = copy @copy_number
+  change(it => it = Library { outline: fresh, forgotten_copy })
+}
 
 // Saves a change, as one step that can be undone.
 pub fn change<R: Owned>(make_change: pure fn(edit Library) -> R) -> R {

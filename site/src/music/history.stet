@@ -5,6 +5,10 @@ import ./track { Track, TrackKey }
 // Older queues are forgotten.
 pub const remembered_queues = 50
 
+// All that it takes to count a queue as heard, whatever has become of the outline.
+pub data Hearing { tracks: List<Track> }
+pub Hearing is Json
+
 // It has its own copy of the tracks, so later changes to the outline don't rewrite it. Queues are
 // numbered from 1.
 pub data EarlierQueue { key number: u32, tracks: List<Track> }

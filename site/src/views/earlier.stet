@@ -7,14 +7,29 @@ import ../music/lengths { clock }
 import ../music/track { Track }
 import ../music/track_line { write_track }
 
-pub action copy_tracks(tracks: List<Track>) {
-  skip if running
-
-  if await Clipboard.write(tracks.map(track => write_track(track)).join("\n")) {
+// Returns false if the browser refused.
+pub fn copy_tracks(tracks: [Track]) -> Bool {
+  is_copied = await Clipboard.write(tracks.map(track => write_track(track)).join("\n"))
+  if is_copied {
     toasts.show("Copied {tracks.size.with_noun("track", "tracks")}.", kind: :success)
   } else {
     toasts.show("This browser wouldn't copy the queue.", kind: :error)
   }
+
+  is_copied
+}
+
+// Such as "2 tracks, 20:00".
+pub fn count_and_length(tracks: [Track]) -> Text {
+  "{tracks.size.with_noun("track", "tracks")}, {clock(tracks.sum(it => Int(it.seconds)))}"
+}
+
+pub view TrackList(tracks: [Track]) {
+  <ol>
+    for i, track in tracks key i {
+      <li>{track.title}" "<span class="muted">{track.artist}</span></li>
+    }
+  </ol>
 }
 
 pub view EarlierQueues() {
@@ -30,16 +45,10 @@ pub view EarlierQueues() {
       <summary>
         <strong>"Queue {queue.number}"</strong>
         " "
-        <span class="muted">
-          "{queue.tracks.size.with_noun("track", "tracks")}, {clock(queue.tracks.sum(it => Int(it.seconds)))}"
-        </span>
+        <span class="muted">{count_and_length(queue.tracks)}</span>
       </summary>
-      <ol>
-        for i, track in queue.tracks key i {
-          <li>{track.title}" "<span class="muted">{track.artist}</span></li>
-        }
-      </ol>
-      <button class="small" on.click={copy_tracks(queue.tracks)}>
+      <TrackList tracks={queue.tracks}/>
+      <button class="small" on.click={_ = await copy_tracks(queue.tracks)}>
         <Icon name={icons.clipboard_copy}/>"Copy queue {queue.number}"
       </button>
     </details>

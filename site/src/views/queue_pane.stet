@@ -2,9 +2,10 @@
 import icons { Icon }
 import widgets/tabs
 import widgets/toasts
-import ../library
+import ../library { Question }
 import ../music/history { next_number }
 import ./earlier { EarlierQueues }
+import ./heard_dialog { HeardDialog }
 import ./route { Route }
 import ./trip { TripBar, TripLength }
 
@@ -59,7 +60,15 @@ fn reshuffle() {
   }
 }
 
+action copy_queue() {
+  skip if running
+
+  queue = copy library.shown
+  if await earlier.copy_tracks(queue.tracks) { library.keep_copy(queue) }
+}
+
 view QueueButtons(on.deal) {
+  var question: Question? = none
   live tracks = library.deal.queue.tracks
 
   <div class="row">
@@ -68,12 +77,12 @@ view QueueButtons(on.deal) {
     <button
       id="heard-it"
       class="primary"
-      disabled={@tracks.is_empty()}
+      disabled={@tracks.is_empty() and not library.has_different_copy}
       on.mousedown={event.prevent_default()}
       on.click={
-        library.deal_next()
+        @question = library.deal_next()
         Window.focus("heard-it")
-        on.deal()
+        if @question is none { on.deal() }
       }
     >
       <Icon name={icons.skip_forward}/>"Heard it, deal the next"
@@ -88,8 +97,16 @@ view QueueButtons(on.deal) {
     >
       <Icon name={icons.refresh_cw}/>"Reshuffle"
     </button>
-    <button class="ghost end" disabled={@tracks.is_empty()} on.click={earlier.copy_tracks(@tracks)}>
+    <button class="ghost end" disabled={@tracks.is_empty()} on.click={copy_queue()}>
       <Icon name={icons.clipboard_copy}/>"Copy"
     </button>
   </div>
+  if library.has_different_copy {
+    <p class="alert copy-notice" role="status">
+      "You copied a different queue, so Heard it will ask which you heard."
+    </p>
+  }
+  if @question is some(question) {
+    <HeardDialog question={question} on.deal={on.deal()} on.close={@question = none}/>
+  }
 }
