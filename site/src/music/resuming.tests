@@ -4,17 +4,20 @@ import ./outline_text { read_outline }
 import ./queue { Queue }
 import ./reasons { describe_step }
 
-// The titles in each of several queues that are heard one after another.
-fn queues(text: Str, minutes: Int, count: Int) -> List<Text> {
-  crate = Crate(outline_of(:shuffle, read_outline(text).filings))
+// The titles in each of several queues that are heard one after another, each with its own minutes.
+fn trips(crate: Crate, lengths: [Int]) -> List<Text> {
   var waits = Waits(), heard = List<Text>()
-  for seed in 0..count {
+  for seed, minutes in lengths {
     queue = deal(crate, minutes * 60, waits, seed).queue
     waits.hear(queue.keys)
     heard.push(titles(queue))
   }
 
   heard
+}
+
+fn queues(text: Str, minutes: Int, count: Int) -> List<Text> {
+  trips(Crate(outline_of(:shuffle, read_outline(text).filings)), List.filled(count, minutes))
 }
 
 const album = """
@@ -59,6 +62,18 @@ const six = "Six [in order, resuming]\na 4:00\nb 4:00\nc 4:00\nd 4:00\ne 4:00\nf
 
 test "a resuming folder that reaches its end goes on from its top" {
   expect queues(six, 20, 3) == ["abcde", "fabcd", "efabc"]
+}
+
+test "of the tracks that were last heard in one queue, the first has waited longest" {
+  expect trips(in_order(six), [20, 12, 12, 12, 12]) == ["abcde", "fab", "cde", "fab", "cde"]
+}
+
+test "a folder that was all heard in one queue begins at its top" {
+  expect trips(in_order(six), [8, 24, 24]) == ["ab", "cdefab", "abcdef"]
+}
+
+test "a track that's passed over later in a queue keeps its claim" {
+  expect trips(in_order(six.replace("c 4:00", "c 6:00")), [12, 14]) == ["abd", "cde"]
 }
 
 test "among tracks that have waited too long to remember, it goes on after the last one heard" {
