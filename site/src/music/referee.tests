@@ -36,15 +36,33 @@ fn Referee.turns(self, folder: Node) -> List<Size> {
   @played.filter_map(entry => folder.children.find_where(child => child.holds(entry.id)))
 }
 
-// The child that holds whatever has waited longest. If that's too long ago to remember, it's the
-// next such entry after the one that was heard last.
+// How many queues ago an entry was last heard, and how far into that queue.
+fn Referee.last_turn(self, entry: Node) -> (Int, Int) {
+  wait = @wait(entry)
+  if not wait.was_heard { return (wait.queues, 0) }
+  tracks = @commute.earlier.reversed()[wait.queues].tracks
+  (
+    wait.queues,
+    tracks.find_last_where(it => entry.songs().has(song_of(it))) else panic("it's there"),
+  )
+}
+
+// The child that holds whatever has waited longest, unless it was all heard in one queue. If that's
+// too long ago to remember, it's the next such entry after the one that was heard last.
 fn Referee.start(self, folder: Node) -> Size {
   if folder.way() != :in_order { return 0 }
-  waiting = @playable.filter(it => folder.holds(it.id)).map(it => (it.id, @wait(it).queues))
-  longest = waiting.map(it => it.1).max() else return 0
-  due = waiting.filter(it => it.1 == longest).map(it => it.0)
-  latest = waiting.reversed().min_by(it => it.1)?.0 else panic("something is waiting")
-  first = if longest < 50 { due[0] } else { due.first_where(id => id > latest) else due[0] }
+  waiting = @playable.filter(it => folder.holds(it.id)).map(it => (it.id, @last_turn(it)))
+  longest = waiting.map(it => it.1.0).max() else return 0
+  due = waiting.filter(it => it.1.0 == longest)
+  latest = waiting.reversed().min_by(it => it.1.0)?.0 else panic("something is waiting")
+  first = if due.size == waiting.size {
+    due[0].0
+  } else if longest < 50 {
+    due.sorted_by(it => it.1.1)[0].0
+  } else {
+    due.first_where(it => it.0 > latest)?.0 else due[0].0
+  }
+
   folder.children.find_where(child => child.holds(first)) else panic("the folder holds it")
 }
 

@@ -1,5 +1,6 @@
+import random
 import ./dealer { deal }
-import ./fixtures { Few, Heard, Line, generated_outline, generated_waits, outline_of }
+import ./fixtures { Few, Heard, Line, folder, generated_outline, generated_waits, outline_of, song }
 import ./outline_text { read_outline }
 import ./queue { Queue }
 import ./reasons { describe_step }
@@ -66,6 +67,29 @@ test "a resuming folder that reaches its end goes on from its top" {
 
 test "of the tracks that were last heard in one queue, the first has waited longest" {
   expect trips(in_order(six), [20, 12, 12, 12, 12]) == ["abcde", "fab", "cde", "fab", "cde"]
+}
+
+// The slow model restates which track has waited longest. This says what that rule is for.
+test "however an album is cut into sides and trips, each queue goes on where the last one ended" (
+  seed: Int,
+) {
+  var rng = random.new(seed), contents = [folder(0, "Album", :in_order, resumes: true)].list()
+  var depth = 1
+  size = rng.between(2, 12)
+  for i in 0..size {
+    depth = rng.between(1, depth)
+    if rng.chance(0.4) {
+      contents.push(folder(depth, "Side", :in_order, resumes: rng.chance(0.5)))
+      depth += 1
+    }
+
+    contents.push(song(depth, "{i} "))
+  }
+
+  // A trip that held the whole album would send it back to its top.
+  lengths = List.filled_by(12, _ => rng.between(1, size - 1))
+  expect trips(Crate(outline_of(:in_order, contents)), lengths).join("")
+    == List.filled_by(lengths.sum(), i => "{i % size} ").join("")
 }
 
 test "a folder that was all heard in one queue begins at its top" {

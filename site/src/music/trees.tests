@@ -99,7 +99,7 @@ fn Drawing.node(edit self, depth: Int) -> Node {
   Node { id, item: :folder(folder), children }
 }
 
-// Each earlier queue has some of the tracks. Now and then there are more than are remembered.
+// Each earlier queue has some of the tracks, in any order. Now and then there are more than are remembered.
 fn Drawing.earlier(edit self, tracks: [Track]) -> List<EarlierQueue> {
   (count, chance) = if @rng.below(8) == 0 {
     (@rng.between(48, 54), 0.02)
@@ -114,6 +114,7 @@ fn Drawing.earlier(edit self, tracks: [Track]) -> List<EarlierQueue> {
       if @rng.chance(chance) { heard.push(track) }
     }
 
+    @rng.shuffle(edit heard)
     earlier.push(EarlierQueue { number: u32(number), tracks: heard })
   }
 
