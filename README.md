@@ -63,6 +63,12 @@ picks or a Resume that a folder's present way doesn't use.
 Tabs share one outline. If another tab changes it while a dialog is open, **Edit** won't save over a
 row that has changed, and **Edit as text** asks first.
 
+## Where Resume begins
+
+It begins at whatever has waited longest. Of the tracks that were last heard in the same queue,
+that's the one that was heard first. If all of the folder that can play was last heard in one queue,
+it begins at its top.
+
 ## The copied queue
 
 The page remembers the queue that you last took with **Copy,** through edits, Reshuffle and reloads,

@@ -27,8 +27,11 @@ pub data Wait { queues: Int, was_heard: Bool }
 // A longer wait counts for much more, so that a shuffle gets round to everything.
 pub fn Wait.weight(self) -> F64 { F64((1 + @queues) * (1 + @queues)) }
 
-// `last_heard` has the count of queues as it was just after each track was last in one.
-pub type Waits { queues: Int = 0, last_heard: Map<TrackKey, Int> = Map() }
+// A point in the heard queues, which count from 1, and in that queue's tracks, which count from 0.
+pub data Turn { queue: Int = 0, track: Int = 0 }
+pub Turn is Ordered
+
+pub type Waits { queues: Int = 0, last_heard: Map<TrackKey, Turn> = Map() }
 
 pub fn Waits.new(earlier: [EarlierQueue] = []) -> Waits {
   var waits = Waits {}
@@ -38,12 +41,18 @@ pub fn Waits.new(earlier: [EarlierQueue] = []) -> Waits {
 
 pub fn Waits.hear(edit self, keys: [TrackKey]) {
   @queues += 1
-  for key in keys { @last_heard[key] = @queues }
+  for track, key in keys { @last_heard[key] = Turn { queue: @queues, track } }
 }
 
 // Several tracks have waited since any of them was last heard.
+pub fn Waits.last_heard_of(self, keys: [TrackKey]) -> Turn {
+  keys.filter_map(key => @last_heard.get(key)).max() else Turn {}
+}
+
+pub fn Waits.queues_since(self, turn: Turn) -> Int { min(@queues - turn.queue, remembered_queues) }
+
 pub fn Waits.of(self, keys: [TrackKey]) -> Wait {
-  latest = keys.map(key => @last_heard.get(key) else 0).max() else 0
-  queues = min(@queues - latest, remembered_queues)
-  Wait { queues, was_heard: latest > 0 and queues < remembered_queues }
+  latest = @last_heard_of(keys)
+  queues = @queues_since(latest)
+  Wait { queues, was_heard: latest.queue > 0 and queues < remembered_queues }
 }

@@ -1,6 +1,6 @@
 // Where a folder that plays in order begins. Left alone it begins at the top, so the end of a long
 // one is never reached. If it resumes, it begins at whatever has waited longest.
-import ./history { Waits, remembered_queues }
+import ./history { Turn, Waits, remembered_queues }
 import ./outline { Outline }
 import ./pieces { Crate }
 
@@ -16,24 +16,27 @@ pub fn is_resuming(outline: Outline, at: Size) -> Bool {
 pub fn resume_at(crate: Crate, limit: Size, waits: Waits, folder_at: Size) -> Size? {
   waiting = crate.slots[folder_at..crate.outline.end_of(folder_at)].filter_map(slot => {
     if slot is :piece(it) and it.seconds <= limit {
-      (it.at, waits.of(it.keys).queues)
+      (it.at, waits.last_heard_of(it.keys))
     } else {
       none
     }
   })
 
-  longest = try waiting.map(it => it.1).max()
-  shortest = try waiting.map(it => it.1).min()
+  piece_at = try longest_waiting(waits, waiting)
+  crate.outline.children_of(folder_at).filter(child => child <= piece_at).last()
+}
+
+// It's given the position of each piece, from the top down, and when that last had a turn.
+fn longest_waiting(waits: Waits, waiting: [(Size, Turn)]) -> Size? {
+  (oldest_at, oldest) = try waiting.min_by(it => it.1)
+  longest = waits.queues_since(oldest)
+  shortest = try waiting.map(it => waits.queues_since(it.1)).min()
+  if longest == shortest { return waiting[0].0 }
+  if longest < remembered_queues { return oldest_at }
 
   // A track from before the remembered queues looks like one that was never heard, so among those
   // it goes on from the latest.
-  latest = if longest == remembered_queues {
-    try waiting.last_where(it => it.1 == shortest)?.0
-  } else {
-    0
-  }
-
-  due = waiting.filter(it => it.1 == longest).map(it => it.0)
-  piece_at = due.first_where(at => at > latest) else due[0]
-  crate.outline.children_of(folder_at).filter(child => child <= piece_at).last()
+  latest = try waiting.last_where(it => waits.queues_since(it.1) == shortest)?.0
+  due = waiting.filter(it => waits.queues_since(it.1) == longest).map(it => it.0)
+  due.first_where(at => at > latest) else due[0]
 }

@@ -99,7 +99,8 @@ fn Drawing.node(edit self, depth: Int) -> Node {
   Node { id, item: :folder(folder), children }
 }
 
-// Each earlier queue has some of the tracks, in any order. Now and then there are more than are remembered.
+// Each earlier queue has some of the tracks, in any order. Now and then there are more than are
+// remembered.
 fn Drawing.earlier(edit self, tracks: [Track]) -> List<EarlierQueue> {
   (count, chance) = if @rng.below(8) == 0 {
     (@rng.between(48, 54), 0.02)
