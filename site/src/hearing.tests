@@ -1,5 +1,5 @@
-import test_tabs { css, open_blank_tab }
-import ./helpers { evening, open_with, queued, set_minutes }
+import test_tabs { css, open_blank_tab, wait }
+import ./helpers { branch, evening, open_with, queued, set_minutes }
 
 with test_tabs
 
@@ -119,4 +119,45 @@ test "a resuming folder fills the commute by going on from its top" {
   ]
   tab.click(heard_it)
   expect queued(tab) == ["e", "f", "a", "b", "c"]
+}
+
+const news_and_album = """
+  News 20:00
+  Album [in order, resuming]
+    a 5:00
+    b 5:00
+    W [unbroken]
+      W1 12:30
+      W2 12:30
+    c 5:00
+    d 5:00
+    e 5:00
+    f 5:00
+  """
+
+test "a work that missed its turn comes round again, and has still been left out all along" {
+  tab = open_with(:in_order, news_and_album)
+  set_minutes(tab, "30")
+  for letters in ["ab", "cd", "ef", "ab"] {
+    expect queued(tab).join("") == "News{letters}"
+    tab.click(heard_it)
+    tab.reload()
+  }
+
+  set_minutes(tab, "45")
+  expect queued(tab) == ["News", "W1", "W2"]
+  expect tab.texts(css(".why summary"))[1]
+    == "Album resumed at it, number 3 of 7 · left out of the last 4 queues"
+  tab.click(heard_it)
+  set_minutes(tab, "30")
+  expect queued(tab) == ["News", "c", "d"]
+}
+
+test "Gets a turn goes round an album whose work never gets room" {
+  tab = open_with(:in_order, news_and_album)
+  set_minutes(tab, "30")
+  tab.click(branch("Album"))
+  tab.press("right")
+  wait(1s)
+  expect tab.texts(css(".figure"))[3..] == ["34%", "34%", "0%", "33%", "33%", "33%", "33%"]
 }

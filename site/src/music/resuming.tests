@@ -100,6 +100,36 @@ test "a track that's passed over later in a queue keeps its claim" {
   expect trips(in_order(six.replace("c 4:00", "c 6:00")), [12, 14]) == ["abd", "cde"]
 }
 
+// The news leaves ten minutes of thirty, so the work that's put between b and c never gets room.
+fn news_and_album(between: Str) -> Crate {
+  after = "\n c 5:00\n d 5:00\n e 5:00\n f 5:00"
+  in_order("News 20:00\nAlbum [in order, resuming]\n a 5:00\n b 5:00\n{between}{after}")
+}
+
+const work = " W [unbroken]\n  W1 12:30\n  W2 12:30"
+
+fn after_news(crate: Crate, lengths: [Int]) -> List<Text> {
+  trips(crate, lengths).map(queue => Text(queue.strip_prefix("News") else panic("it comes first")))
+}
+
+test "a work that never gets room doesn't keep its album from going round" {
+  crate = news_and_album(each(work, "{work}\n{work.replace("W", "X")}"))
+  expect after_news(crate, List.filled(6, 30)) == ["ab", "cd", "ef", "ab", "cd", "ef"]
+}
+
+test "a work that was passed over comes up again with the next round" {
+  expect after_news(news_and_album(work), [30, 30, 30, 30, 45, 30])
+    == ["ab", "cd", "ef", "ab", "W1W2", "cd"]
+}
+
+test "what a pick didn't choose doesn't keep its album from going round" {
+  eight = List.filled_by(8, i => "  {i} 4:00\n").join("")
+  crate = in_order(six.replace("c 4:00", "P [pick 1]\n{eight}c 4:00").replace("\n", "\n "))
+  heard = trips(crate, List.filled(5, 12))
+  expect heard.map(queue => queue.chars.map(c => if c.is_digit() { "?" } else { "{c}" }).join(""))
+    == ["ab?", "cde", "fab", "?cd", "efa"]
+}
+
 test "among tracks that have waited too long to remember, it goes on after the last one heard" {
   crate = in_order(six)
   waits = after_hearing(crate, List.filled(49, Text("f")) + ["ac"])
