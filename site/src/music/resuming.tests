@@ -1,6 +1,7 @@
 import random
 import ./dealer { deal }
 import ./fixtures { Few, Heard, Line, folder, generated_outline, generated_waits, outline_of, song }
+import ./outline { Way }
 import ./outline_text { read_outline }
 import ./queue { Queue }
 import ./reasons { describe_step }
@@ -128,6 +129,43 @@ test "what a pick didn't choose doesn't keep its album from going round" {
   heard = trips(crate, List.filled(5, 12))
   expect heard.map(queue => queue.chars.map(c => if c.is_digit() { "?" } else { "{c}" }).join(""))
     == ["ab?", "cde", "fab", "?cd", "efa"]
+}
+
+// An album with folders of every way inside it, to follow Ann's news. Its short tracks always have
+// room to open it. The others never have, or only have if they aren't held back for being Ann's.
+fn drawn_album(seed: Int) -> Outline {
+  var rng = random.new(seed), depth = 1
+  var contents = [song(0, "News", "Ann", 20), folder(0, "Album", :in_order, resumes: true)].list()
+  for i in 0..rng.between(4, 12) {
+    if rng.chance(0.4) { depth = rng.between(1, depth) }
+    while rng.chance(0.3) {
+      way = [Way.in_order, :in_order, :shuffle, :alternate, :pick][rng.below(5)]
+      contents.push(folder(depth, "F{contents.size}", way, rng.between(1, 2), rng.chance(0.5)))
+      depth += 1
+    }
+
+    contents.push(match rng.below(5) {
+      0 => song(depth, "long {i};", minutes: 25)
+      1 => song(depth, "late {i};", "Ann", 8)
+      else => song(depth, "short {i};", minutes: 5)
+    })
+  }
+
+  outline_of(:in_order, contents)
+}
+
+// An Alternate folder always starts with its first child, so there may never be room for the rest.
+// The seeds are fixed, since luck alone could keep a pick from choosing a track.
+test "whatever never gets room, each track that has room keeps coming round" {
+  set_time_limit(120s)
+  outline = drawn_album(each(0..150))
+  lately = trips(Crate(outline), List.filled(160, 30))[60..].join("")
+  for at, row in outline.rows {
+    alternates = outline.folders_above(at).any(it => outline.rows[it].folder()?.way == :alternate)
+    if row.item.name().starts_with("short") and not alternates {
+      expect lately.contains(row.item.name())
+    }
+  }
 }
 
 test "among tracks that have waited too long to remember, it goes on after the last one heard" {
