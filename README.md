@@ -14,9 +14,6 @@ It's written in Stet, whose pages are experimental. It has only been tried in Ch
 
 The brief doesn't settle these. Each says what the page does today, and then the alternative.
 
-- **Should Resume go past something that never gets its turn?** It begins at whatever has waited
-  longest. If that's a long work that fits the commute, but never the room that other folders leave,
-  the tracks just after it come up in 50 queues running. It could go on from the last one heard.
 - **Should the page ask which column is which?** It guesses, within the limits under
   [Pasting a table](#pasting-a-table). A wrong guess makes a copy look like another track, so a song
   can then come twice, or a movement play outside its work. Only the preview shows it.
@@ -66,8 +63,25 @@ row that has changed, and **Edit as text** asks first.
 ## Where Resume begins
 
 It begins at whatever has waited longest. Of the tracks that were last heard in the same queue,
-that's the one that was heard first. If all of the folder that can play was last heard in one queue,
-it begins at its top.
+that's the one that was heard first. For this purpose, these have had their turn in a heard queue,
+though they didn't play, and come up again with the next round:
+
+- Whatever the folder passed over between where it began and its first entry, as if heard just
+  before that entry, in the order it was passed. In a Shuffle, Alternate or Pick folder that's on the
+  way, each child passes over what has no room.
+- The children that a Pick folder inside it didn't choose, if that Pick played, as if heard with the
+  Pick's first entry. An in-order folder among them keeps its own place, unless nothing from there
+  on had room.
+- The very thing that it began for, if that was never in a draw, as when an Alternate folder or the
+  spacing of artists always puts something else first.
+
+Anything else that's passed over keeps its claim, and a queue with nothing from the folder moves
+nothing. If all of the folder that can play last had its turn in one queue, it begins at its top.
+
+Missing a turn isn't being heard: a shuffle still favors such a track, and its reason still counts
+the queues that left it out. A turn is missed only in the folder where it happened, and only if
+Resume was on when the queue was dealt. The page knows that folder again after it's moved or renamed,
+and by its name after **Edit as text.**
 
 ## The copied queue
 

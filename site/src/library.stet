@@ -56,7 +56,7 @@ pub live is_unreadable = @saved.is_unreadable
 pub live crate = Crate(@outline)
 pub live waits = Waits(@earlier)
 pub live deal = dealer.deal(@crate, @limit, @waits, @saved.value.seed)
-pub live shown = Hearing { tracks: @deal.queue.tracks }
+pub live shown = Hearing { tracks: @deal.queue.tracks, missed: @deal.missed }
 
 live copied = if @copy_number > @saved.value.forgotten_copy { @last_copy.value } else { none }
 pub live has_different_copy = heard_for_sure(@copied, @shown) is none
@@ -96,7 +96,7 @@ pub fn answer(question: Question, heard: Hearing) -> Bool {
 fn hear(queue: Hearing) {
   (forgotten, seed) = (copy @copy_number, new_seed())
   change(it => {
-    history.remember(edit it.earlier, queue.tracks)
+    history.remember(edit it.earlier, queue.tracks, queue.missed)
     it.forgotten_copy = forgotten
     it.seed = seed
   })

@@ -1,9 +1,11 @@
 // Deals a queue, one piece at a time, until the folders offer nothing more that fits.
 import random
-import ./history { Wait, Waits }
+import ./history { Missed, Wait, Waits }
+import ./missing { Misses }
 import ./picking { is_within_picks }
 import ./pieces { Crate, Piece, can_play, is_whole_or_absent, keys_of, pieces_can_play }
 import ./queue { Queue }
+import ./resuming { resume_places }
 import ./spacing { space_out }
 import ./turns { Offers, Step, Turns, can_come_next }
 
@@ -20,7 +22,7 @@ pub data Reason {
 }
 
 // There's a reason for each of the queue's pieces.
-pub data Deal { queue: Queue, reasons: List<Reason> }
+pub data Deal { queue: Queue, reasons: List<Reason>, missed: List<Missed> }
 
 // The same seed deals the same queue.
 pub fn deal(crate: Crate, limit: Size, waits: Waits, seed: Int) -> Deal {
@@ -66,7 +68,8 @@ pub fn deal(crate: Crate, limit: Size, waits: Waits, seed: Int) -> Deal {
 
   proof pieces_can_play(crate, limit)
   var queue = Queue(limit, crate.works), reasons = List<Reason>()
-  var turns = Turns(crate, limit, waits), rng = random.new(seed)
+  places = resume_places(crate, limit, waits)
+  var turns = Turns(crate, places), misses = Misses(places), rng = random.new(seed)
   proof picking.picking_none(outline)
   loop {
     decreases queue.seconds_left()
@@ -81,6 +84,7 @@ pub fn deal(crate: Crate, limit: Size, waits: Waits, seed: Int) -> Deal {
     weights = spaced.kept.map(at => offers.shares[at] * waits.of(crate.piece_at(at).keys).weight())
     drawn = rng.weighted(weights) else panic("each piece on offer has a weight above zero")
     at = spaced.kept[drawn]
+    misses.note(crate, queue, offers, spaced.kept, at)
 
     reasons.push(Reason {
       steps: turns.take_turn(crate, queue, at, offers),
@@ -98,7 +102,8 @@ pub fn deal(crate: Crate, limit: Size, waits: Waits, seed: Int) -> Deal {
   prove every at in 0..outline.rows.size { not can_come_next(crate, queue, at) }
   proof pieces_can_play(crate, queue.seconds_left())
   prove queue.pieces.first() is not some(first) or can_play(outline, first.at, limit)
-  Deal { queue, reasons }
+  missed = misses.list(crate, queue)
+  Deal { queue, reasons, missed }
 }
 
 // The positions of the pieces that could come next.

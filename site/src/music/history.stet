@@ -1,23 +1,61 @@
 // The earlier queues, and how long each track has waited since it was in one.
 import json { Json }
+import ./outline { Outline, Row, RowId }
 import ./track { Track, TrackKey }
 
 // Older queues are forgotten.
 pub const remembered_queues = 50
 
+// A folder keeps its id when it's renamed, and its name when the outline is edited as text.
+pub data FolderTag { id: RowId, name: Text }
+pub FolderTag is Json
+
+pub fn tag_of(row: Row) -> FolderTag { FolderTag { id: row.id, name: row.item.name() } }
+
+pub fn FolderTag.find_in(self, outline: Outline) -> Size? {
+  by_id = outline.find(@id)
+  if by_id is some(at) and outline.rows[at].item.name() == @name { return at }
+  by_name = outline.rows.find_where(row => row.item is :folder(it) and it.name == @name)
+  if by_name is none { by_id } else { by_name }
+}
+
+pub type Miss = passed_over | unpicked
+pub Miss is Json
+
+// Tracks in a folder that had their turn without playing, which only Resume counts. It's as if
+// they'd been heard with this track of the queue, or if they were passed over, just before it.
+pub data Missed { folder: FolderTag, how: Miss, track: Size, keys: List<TrackKey> }
+pub Missed is Json
+
 // All that it takes to count a queue as heard, whatever has become of the outline.
-pub data Hearing { tracks: List<Track> }
+pub data Hearing { tracks: List<Track>, missed: List<Missed> }
 pub Hearing is Json
 
 // It has its own copy of the tracks, so later changes to the outline don't rewrite it. Queues are
 // numbered from 1.
-pub data EarlierQueue { key number: u32, tracks: List<Track> }
+pub data EarlierQueue { key number: u32, tracks: List<Track>, missed: List<Missed> = [] }
 pub EarlierQueue is Json
 
 pub fn next_number(earlier: [EarlierQueue]) -> u32 { (earlier.last()?.number else 0) + 1 }
 
-pub fn remember(edit earlier: List<EarlierQueue>, tracks: [Track]) {
-  earlier.push(EarlierQueue { number: next_number(earlier), tracks: tracks.list() })
+pub fn remember(edit earlier: List<EarlierQueue>, tracks: [Track], missed: [Missed] = []) {
+  // Only a track's latest miss counts, and fifty lists of a large Pick folder would fill the
+  // storage.
+  for latest in missed {
+    keys = Set.of(latest.keys)
+    for edit queue in earlier {
+      for edit it in queue.missed {
+        if it.folder == latest.folder and it.how == latest.how {
+          it.keys.retain(key => not keys.has(key))
+        }
+      }
+
+      queue.missed.retain(it => not it.keys.is_empty())
+    }
+  }
+
+  number = next_number(earlier)
+  earlier.push(EarlierQueue { number, tracks: tracks.list(), missed: missed.list() })
   earlier = earlier.last_items(remembered_queues).list()
 }
 
@@ -28,20 +66,35 @@ pub data Wait { queues: Int, was_heard: Bool }
 pub fn Wait.weight(self) -> F64 { F64((1 + @queues) * (1 + @queues)) }
 
 // A point in the heard queues, which count from 1, and in that queue's tracks, which count from 0.
-pub data Turn { queue: Int = 0, track: Int = 0 }
+// What was passed over on the way to that track counts up to it, from a `step` below zero.
+pub data Turn { queue: Int = 0, track: Int = 0, step: Int = 0 }
 pub Turn is Ordered
 
-pub type Waits { queues: Int = 0, last_heard: Map<TrackKey, Turn> = Map() }
+pub type Waits {
+  queues: Int = 0,
+  last_heard: Map<TrackKey, Turn> = Map(),
+  pub readonly last_missed: Map<(FolderTag, Miss), Map<TrackKey, Turn>> = Map(),
+}
 
 pub fn Waits.new(earlier: [EarlierQueue] = []) -> Waits {
   var waits = Waits {}
-  for queue in earlier { waits.hear(queue.tracks.map(track => track.key())) }
+  for queue in earlier {
+    waits.hear(queue.tracks.map(track => track.key()), queue.missed)
+  }
+
   waits
 }
 
-pub fn Waits.hear(edit self, keys: [TrackKey]) {
+pub fn Waits.hear(edit self, keys: [TrackKey], missed: [Missed] = []) {
   @queues += 1
   for track, key in keys { @last_heard[key] = Turn { queue: @queues, track } }
+  for it in missed {
+    edit turns = @last_missed.get_or_insert((it.folder, it.how), Map())
+    for i, key in it.keys {
+      step = if it.how == :passed_over { i - it.keys.size } else { 0 }
+      turns[key] = Turn { queue: @queues, track: it.track, step }
+    }
+  }
 }
 
 // Several tracks have waited since any of them was last heard.

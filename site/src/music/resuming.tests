@@ -10,9 +10,9 @@ import ./reasons { describe_step }
 fn trips(crate: Crate, lengths: [Int]) -> List<Text> {
   var waits = Waits(), heard = List<Text>()
   for seed, minutes in lengths {
-    queue = deal(crate, minutes * 60, waits, seed).queue
-    waits.hear(queue.keys)
-    heard.push(titles(queue))
+    dealt = deal(crate, minutes * 60, waits, seed)
+    waits.hear(dealt.queue.keys, dealt.missed)
+    heard.push(titles(dealt.queue))
   }
 
   heard
@@ -155,14 +155,23 @@ fn drawn_album(seed: Int) -> Outline {
 }
 
 // An Alternate folder always starts with its first child, so there may never be room for the rest.
+// And a Pick folder may never choose a side whose next track is held back for its artist.
+fn may_never_be_reached(outline: Outline, at: Size) -> Bool {
+  above = outline.folders_above(at).map(it => (it, outline.rows[it].folder()?.way))
+  above.any(it => it.1 == :alternate) or above.any(((side, way)) => {
+    way == :in_order
+      and outline.tracks_in(side).any(track => track.artist == "Ann")
+      and above.any(it => it.0 < side and it.1 == :pick)
+  })
+}
+
 // The seeds are fixed, since luck alone could keep a pick from choosing a track.
 test "whatever never gets room, each track that has room keeps coming round" {
   set_time_limit(120s)
   outline = drawn_album(each(0..150))
   lately = trips(Crate(outline), List.filled(160, 30))[60..].join("")
   for at, row in outline.rows {
-    alternates = outline.folders_above(at).any(it => outline.rows[it].folder()?.way == :alternate)
-    if row.item.name().starts_with("short") and not alternates {
+    if row.item.name().starts_with("short") and not may_never_be_reached(outline, at) {
       expect lately.contains(row.item.name())
     }
   }
@@ -223,14 +232,14 @@ test "in a shuffle, a resuming folder's chance follows all that it has to give" 
 
 // The pieces in a row, in the order in which its folders come to them if all play in order. Each is
 // marked true if it's come to on the way from where a resuming folder began to its end.
-fn running_order(crate: Crate, limit: Size, waits: Waits, at: Size) -> List<(Size, Bool)> {
+fn running_order(crate: Crate, places: [Place?], at: Size) -> List<(Size, Bool)> {
   outline = crate.outline
   if crate.slots[at] is not :folder {
     return if crate.slots[at] is :piece(_) { [(at, false)] } else { [] }
   }
 
   if outline.rows[at].folder()?.resumes != true {
-    return outline.children_of(at).flat_map(child => running_order(crate, limit, waits, child))
+    return outline.children_of(at).flat_map(child => running_order(crate, places, child))
   }
 
   pieces = crate.slots[at..outline.end_of(at)].filter_map(slot => if slot is :piece(it) {
@@ -239,9 +248,8 @@ fn running_order(crate: Crate, limit: Size, waits: Waits, at: Size) -> List<(Siz
     none
   })
 
-  ahead = pieces.filter(piece => outline.folders_above(piece).all(above => {
-    above < at or piece >= (resume_at(crate, limit, waits, above) else 0)
-  }))
+  ahead = pieces.filter(piece => outline.folders_above(piece)
+    .all(above => { above < at or piece >= (places[above]?.child_at else 0) }))
 
   ahead.map(piece => (piece, true)) + pieces.map(piece => (piece, false))
 }
@@ -263,7 +271,8 @@ test "folders in order play one round, and only say they resumed where they did"
   crate = Crate(generated_outline(:in_order, outer + ordered))
   (limit, waits) = ((fives + 1) * 5 * 60, generated_waits(heard))
   var expected = List<(Size, Bool)>(), keys = List<Text>(), seconds = 0
-  for (at, is_ahead) in running_order(crate, limit, waits, 0) {
+  places = resume_places(crate, limit, waits)
+  for (at, is_ahead) in running_order(crate, places, 0) {
     piece = crate.piece_at(at)
     if seconds + piece.seconds <= limit and not piece.keys.any(key => keys.has(key)) {
       expected.push((at, is_ahead))
@@ -282,7 +291,7 @@ test "folders in order play one round, and only say they resumed where they did"
       number = 1 + children.count(child => child < step.child_at)
       is_start = expected[i].1
         and is_resuming(crate.outline, step.folder_at)
-        and resume_at(crate, limit, waits, step.folder_at) == step.child_at
+        and places[step.folder_at]?.child_at == step.child_at
       has_resumed = is_start and number > 1 and not begun.has(step.folder_at)
       expect step.choice
         == if has_resumed {

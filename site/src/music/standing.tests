@@ -81,9 +81,9 @@ test "a drawn outline's rows are marked, and their turns counted, as its tree sa
     var queues = List<List<Size>>()
     for trial in 0..12 {
       forecast.deal_one(crate, limit)
-      queue = dealer.deal(crate, limit, Waits(earlier), trial).queue
-      history.remember(edit earlier, queue.tracks)
-      queues.push(queue.pieces.map(piece => piece.at))
+      dealt = dealer.deal(crate, limit, Waits(earlier), trial)
+      history.remember(edit earlier, dealt.queue.tracks, dealt.missed)
+      queues.push(dealt.queue.pieces.map(piece => piece.at))
     }
 
     (found, entries) = (standings(crate, limit, forecast.tally), top.entries())

@@ -6,12 +6,11 @@
 //
 // A resuming folder and all the folders inside it play one round. At first they only offer what's
 // ahead of where each began. Once nothing is, they all go on from their tops.
-import ./history { Waits }
 import ./outline { Folder, Outline }
 import ./picking { children_played, has_played, is_passed_over, is_unpicked, playing_one_more }
 import ./pieces { Crate, Piece, is_inside_work }
 import ./queue { Queue }
-import ./resuming { is_resuming, resume_at }
+import ./resuming { Place }
 
 part proofs/turns
 
@@ -52,7 +51,7 @@ pub spec fn Turns.follows(self, crate: Crate, pieces: [Piece]) -> Bool {
 // before the round goes back to the top.
 pub data Offers { stocks: List<F64>, ahead: List<F64>, shares: List<F64> }
 
-pub fn Turns.new(crate: Crate, limit: Size, waits: Waits) -> Turns {
+pub fn Turns.new(crate: Crate, places: [Place?]) -> Turns {
   claim result.follows(crate, [])
 
   // `rounds` has the round that each row's folder has handed down to it.
@@ -66,15 +65,14 @@ pub fn Turns.new(crate: Crate, limit: Size, waits: Waits) -> Turns {
     invariant every i, round in rounds { (round else 0) <= i }
 
     if crate.slots[at] is :folder and row.item is :folder(folder) {
-      (resumes, children) = (is_resuming(crate.outline, at), crate.outline.children_of(at))
-      round: Size? = if resumes and rounds[at] is none { at } else { rounds[at] }
+      (start, children) = (places[at]?.child_at, crate.outline.children_of(at))
+      round: Size? = if start is not none and rounds[at] is none { at } else { rounds[at] }
       spec handed = rounds
       for child in children { rounds[child] = round }
       prove every i, it in rounds {
         it == if children.has(i) { round } else { handed[i] }
       }
 
-      start = if resumes { resume_at(crate, limit, waits, at) } else { none }
       folders.push(Progress { folder, children, start, round })
     } else {
       folders.push(none)
