@@ -1,20 +1,34 @@
 // A slow model of the ways of playing, which follows a dealt queue entry by entry. It works on
-// plain trees, and remembers nothing but the entries so far.
+// plain trees, and remembers nothing but the entries so far and the turns that were missed.
+import random
 import ./dealer { Deal, Reason, deal }
-import ./history { Wait, Waits }
+import ./history { EarlierQueue, Wait, Waits }
 import ./pieces { Crate }
-import ./trees { Commute, Node, drawn_commutes, number_of, song_of }
+import ./trees { Commute, Node, after_the_news, drawn_commutes, number_of, song_of }
 import ./turns { Choice, Step }
 
-// `playable` has the entries that would make a queue by themselves.
-data Referee { commute: Commute, playable: List<Node>, played: List<Node> = [] }
+// When something had its turn: in which queue, counting from 1, how many tracks into it, and how
+// many things were passed over from it to that track, as a number below zero.
+type When = (Int, Int, Int)
 
-fn Referee.new(commute: Commute) -> Referee {
+// An entry that had its turn in a folder without playing.
+data Skip { folder: Node, entry: Node, when: When, is_unpicked: Bool = false }
+
+// `playable` has the entries that would make a queue by themselves, and `skips` are from the
+// earlier queues.
+data Referee {
+  commute: Commute,
+  playable: List<Node>,
+  played: List<Node> = [],
+  skips: List<Skip> = [],
+}
+
+fn Referee.new(commute: Commute, skips: [Skip] = []) -> Referee {
   playable = commute.top.entries().filter(entry => {
     entry.seconds() > 0 and commute.top.allows(entry.tracks(), commute.limit)
   })
 
-  Referee { commute, playable }
+  Referee { commute, playable, skips: skips.list() }
 }
 
 fn Referee.fits(self, entry: Node) -> Bool {
@@ -36,34 +50,42 @@ fn Referee.turns(self, folder: Node) -> List<Size> {
   @played.filter_map(entry => folder.children.find_where(child => child.holds(entry.id)))
 }
 
-// How many queues ago an entry was last heard, and how far into that queue.
-fn Referee.last_turn(self, entry: Node) -> (Int, Int) {
-  wait = @wait(entry)
-  if not wait.was_heard { return (wait.queues, 0) }
-  tracks = @commute.earlier.reversed()[wait.queues].tracks
-  (
-    wait.queues,
-    tracks.find_last_where(it => entry.songs().has(song_of(it))) else panic("it's there"),
-  )
-}
-
-// The child that holds whatever has waited longest, unless it was all heard in one queue. If that's
-// too long ago to remember, it's the next such entry after the one that was heard last.
-fn Referee.start(self, folder: Node) -> Size {
-  if folder.way() != :in_order { return 0 }
-  waiting = @playable.filter(it => folder.holds(it.id)).map(it => (it.id, @last_turn(it)))
-  longest = waiting.map(it => it.1.0).max() else return 0
-  due = waiting.filter(it => it.1.0 == longest)
-  latest = waiting.reversed().min_by(it => it.1.0)?.0 else panic("something is waiting")
-  first = if due.size == waiting.size {
-    due[0].0
-  } else if longest < 50 {
-    due.sorted_by(it => it.1.1)[0].0
-  } else {
-    due.first_where(it => it.0 > latest)?.0 else due[0].0
+// When an entry last had its turn, by the count of a folder that holds it.
+fn Referee.last_turn(self, folder: Node, entry: Node) -> When {
+  var turns: List<When> = [(0, 0, 0)]
+  for number, queue in @commute.earlier {
+    for i, track in queue.tracks {
+      if entry.songs().has(song_of(track)) { turns.push((number + 1, i, 0)) }
+    }
   }
 
-  folder.children.find_where(child => child.holds(first)) else panic("the folder holds it")
+  for skip in @skips {
+    is_same = skip.folder.holds(entry.id) and skip.entry.songs().any(it => entry.songs().has(it))
+    if is_same and (folder.holds(skip.folder.id) or not skip.is_unpicked) { turns.push(skip.when) }
+  }
+
+  turns.max() else panic("there's at least one")
+}
+
+// Whatever has waited longest, unless it all had its turn in one queue. If that's too long ago to
+// remember, it's the next such entry after the one that was heard last.
+fn Referee.due(self, folder: Node) -> Node? {
+  waiting = @playable.filter(it => folder.holds(it.id)).map(entry => {
+    (entry, min(@commute.earlier.size - @last_turn(folder, entry).0, 50))
+  })
+
+  longest = try waiting.map(it => it.1).max()
+  due = waiting.filter(it => it.1 == longest).map(it => it.0)
+  if due.size == waiting.size { return due[0] }
+  if longest < 50 { return due.sorted_by(entry => @last_turn(folder, entry))[0] }
+  latest = try waiting.reversed().min_by(it => it.1)?.0.id
+  due.first_where(entry => entry.id > latest) else due[0]
+}
+
+fn Referee.start(self, folder: Node) -> Size {
+  if folder.way() != :in_order { return 0 }
+  first = @due(folder) else return 0
+  folder.children.find_where(child => child.holds(first.id)) else panic("the folder holds it")
 }
 
 // Where a folder stands in the round of a resuming folder, if it's in one.
@@ -158,34 +180,128 @@ fn Referee.draw(self, offers: [Offer]) -> List<Offer> {
   weighed.map(offer => Offer { ..offer, share: offer.share / weighed.sum(it => it.share) })
 }
 
+// The entries in it that could play in a long enough commute.
+fn Referee.sound_in(self, node: Node) -> List<Node> {
+  node.entries().filter(it => it.seconds() > 0 and @commute.top.allows(it.tracks(), it.seconds()))
+}
+
+// What a row comes to and has no room for, before it finds something to offer.
+fn Referee.passes(self, node: Node, lap: Lap) -> List<Node> {
+  if node.is_entry() {
+    return if @fits(node) { [] } else { @sound_in(node) }
+  }
+
+  from = if lap == :ahead { @start(node) } else { 0 }
+  first = @stocks(node, lap).find_where(stock => stock > 0.0)
+  to = if node.way() == :in_order and first is some(i) { i + 1 } else { node.children.size }
+  node.children[from..to].flat_map(child => @passes(child, lap))
+}
+
+// The referee as it was just before a folder's first entry, if that had one.
+fn Referee.before(self, folder: Node) -> Referee? {
+  first = try @played.find_where(entry => folder.holds(entry.id))
+  Referee { ..self, played: @played[..first].list() }
+}
+
+fn Referee.skip(self, folder: Node, entry: Node, step: Int) -> Skip {
+  track = @played.sum(it => it.tracks().size)
+  Skip { folder, entry, when: (@commute.earlier.size + 1, track, step), is_unpicked: step == 0 }
+}
+
+fn Referee.skip_past(self, folder: Node, passed: [Node]) -> List<Skip> {
+  List.filled_by(passed.size, i => @skip(folder, passed[i], i - passed.size))
+}
+
+// The entry at which a row begins, if it's the one that holds `due`.
+fn Referee.begins_for(self, node: Node, due: Node) -> Node {
+  if node.is_entry() { return node }
+  own = if node.way() == :in_order { @due(node) else due } else { due }
+  @begins_for(node.children.first_where(it => it.holds(own.id)) else panic("one holds it"), own)
+}
+
+// The turns that the finished queue has missed in a row. `drawn` is all that was in its draws.
+fn Referee.skips_in(self, node: Node, drawn: [Node]) -> List<Skip> {
+  if node.is_entry() { return [] }
+  if not (node.item is :folder(it) and it.way == :in_order and it.resumes) {
+    return node.children.flat_map(child => @skips_in(child, drawn))
+  }
+
+  opening = @before(node) else return []
+  var skips = List<Skip>()
+  for pick in node.all().filter(it => it.way() == :pick) {
+    picking = @before(pick) else continue
+    for child in pick.children.filter(it => @before(it) is none) {
+      skips += @sound_in(child).map(entry => picking.skip(pick, entry, 0))
+    }
+
+    if picking.stocks(node, :ahead).sum() == 0.0 { continue }
+    stalled =
+      pick.children.filter(it => not it.is_entry() and picking.stocks(it, :ahead).sum() == 0.0)
+    skips += picking.skip_past(pick, stalled.flat_map(side => picking.passes(side, :ahead)))
+  }
+
+  var passed = opening.passes(node, :ahead)
+  if opening.stocks(node, :ahead).sum() == 0.0 { passed += opening.passes(node, :from_the_top) }
+  due = @begins_for(node, node)
+  if not (drawn.has(due) or passed.has(due) or skips.any(it => it.entry == due)) {
+    passed.insert(0, due)
+  }
+
+  skips + opening.skip_past(node, passed)
+}
+
 fn dealt_for(commute: Commute, seed: Int) -> Deal {
   deal(Crate(commute.top.outline()), commute.limit, Waits(commute.earlier), seed)
 }
 
+// Checks each entry and its reason, and returns the turns that the queue has missed.
+fn follow(take referee: Referee, dealt: Deal) -> List<Skip> {
+  top = copy referee.commute.top
+  var drawn = List<Node>()
+  for i, piece in dealt.queue.pieces {
+    offers = referee.offers(top)
+    draw = referee.draw(offers)
+    expect draw.map(offer => Size(offer.entry.id)).has(piece.at)
+
+    winner = draw.first_where(offer => offer.entry.id == piece.at) else panic("it was found")
+    (reason, rest) = (dealt.reasons[i], referee.rest(winner.entry))
+    held_back = offers.map(it => it.entry).filter(it => referee.rest(it) < rest)
+    expect reason.steps == winner.steps
+    expect reason.wait == referee.wait(winner.entry)
+    expect reason.artist_gap == rest
+    expect reason.held_back.map(name => number_of(name))
+      == Set.of(held_back.map(entry => artist_of(entry))).into_list()
+    expect reason.drawn_among == draw.size
+    expect (reason.chance - winner.share).abs() < 1e-12
+    drawn += draw.map(offer => offer.entry)
+    referee.played.push(copy winner.entry)
+  }
+
+  expect referee.offers(top).is_empty()
+  referee.skips_in(top, drawn)
+}
+
 test "each entry is one that its folders offered, and its reason is true" (seed: Int) {
   set_time_limit(120s)
-  for commute in drawn_commutes(seed, 6) {
-    dealt = dealt_for(commute, seed)
-    var referee = Referee(commute)
-    for i, piece in dealt.queue.pieces {
-      offers = referee.offers(commute.top)
-      draw = referee.draw(offers)
-      expect draw.map(offer => Size(offer.entry.id)).has(piece.at)
+  for commute in drawn_commutes(seed, 6) { _ = follow(Referee(commute), dealt_for(commute, seed)) }
+}
 
-      winner = draw.first_where(offer => offer.entry.id == piece.at) else panic("it was found")
-      (reason, rest) = (dealt.reasons[i], referee.rest(winner.entry))
-      held_back = offers.map(it => it.entry).filter(it => referee.rest(it) < rest)
-      expect reason.steps == winner.steps
-      expect reason.wait == referee.wait(winner.entry)
-      expect reason.artist_gap == rest
-      expect reason.held_back.map(name => number_of(name))
-        == Set.of(held_back.map(entry => artist_of(entry))).into_list()
-      expect reason.drawn_among == draw.size
-      expect (reason.chance - winner.share).abs() < 1e-12
-      referee.played.push(copy winner.entry)
+test "queue after queue, Resume begins where the turns that were had and missed put it" (
+  seed: Int,
+) {
+  set_time_limit(120s)
+  var rng = random.new(seed)
+  for drawn in drawn_commutes(seed, 3) {
+    var commute = Commute { ..drawn, top: after_the_news(drawn.top) }, skips = List<Skip>()
+    var earlier = copy commute.earlier
+    crate = Crate(commute.top.outline())
+    for number in 0..6 {
+      commute.limit = 60 * rng.between(4, 16)
+      dealt = deal(crate, commute.limit, Waits(earlier), number)
+      skips += follow(Referee(commute, skips), dealt)
+      history.remember(edit earlier, dealt.queue.tracks, dealt.missed)
+      commute.earlier.push(EarlierQueue { number: u32(number), tracks: dealt.queue.tracks })
     }
-
-    expect referee.offers(commute.top).is_empty()
   }
 }
 

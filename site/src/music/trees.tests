@@ -131,3 +131,21 @@ pub fn drawn_commutes(seed: Int, count: Size) -> List<Commute> {
     Commute { top, limit, earlier: drawing.earlier(top.tracks()) }
   })
 }
+
+fn Node.moved_down(self, rows: RowId) -> Node {
+  Node { id: @id + rows, item: @item, children: @children.map(child => child.moved_down(rows)) }
+}
+
+// An outline that plays four minutes of news, and then a resuming folder with this node in it.
+pub fn after_the_news(node: Node) -> Node {
+  news = Track { title: "News #1000", artist: "{artists[0]} #1", seconds: 240 }
+  round = Folder { name: "Round", way: :in_order, resumes: true }
+  Node {
+    id: 0,
+    item: :folder(Folder { name: "Top", way: :in_order }),
+    children: [
+      Node { id: 1, item: :track(news) },
+      Node { id: 2, item: :folder(round), children: [node.moved_down(3)] },
+    ],
+  }
+}
