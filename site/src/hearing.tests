@@ -161,3 +161,33 @@ test "Gets a turn goes round an album whose work never gets room" {
   wait(1s)
   expect tab.texts(css(".figure"))[3..] == ["34%", "34%", "0%", "33%", "33%", "33%", "33%"]
 }
+
+test "a copied queue's missed turns count, whatever is then done to its album" {
+  set_time_limit(120s)
+  tab = open_with(:in_order, news_and_album)
+  set_minutes(tab, "30")
+  tab.click(heard_it)
+  tab.click("Copy")
+  if each(false, true) {
+    tab.click(branch("Album"))
+    tab.press("right")
+    tab.click("Edit")
+    tab.type("Name", "Record")
+    tab.click("Save")
+    tab.click(branch("c"))
+    tab.click("Delete")
+  } else {
+    // A line above the album gives it another id.
+    tab.click("More")
+    tab.click("Edit as text, or open a file")
+    text = tab.value("Outline text").replace("    c - 5:00\n", "")
+    tab.type("Outline text", text.replace("  Album", "  Empty [shuffle]\n  Album"))
+    tab.click("Replace the outline")
+  }
+
+  tab.reload()
+  expect queued(tab) == ["News", "d", "e"]
+  tab.click(heard_it)
+  tab.click("I heard the copied one")
+  expect queued(tab) == ["News", "e", "f"]
+}

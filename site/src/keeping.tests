@@ -93,6 +93,27 @@ test "the sample is cleared at once, but one's own music only after a question" 
   expect listed(tab) == ["All", "a"]
 }
 
+test "a library that was saved before copies and missed turns were kept still opens" {
+  top = `{"folder":{"name":"All","way":"in_order","picks":2,"resumes":true}}`
+  (a, b) = (`{"title":"a","artist":"","seconds":2700}`, `{"title":"b","artist":"","seconds":2700}`)
+  saved = [
+    `{"outline":{"rows":[{"id":0,"depth":0,"item":` + top + `},`,
+    `{"id":1,"depth":1,"item":{"track":`
+      + a
+      + `}},{"id":2,"depth":1,"item":{"track":`
+      + b
+      + `}}]},`,
+    `"earlier":[{"number":1,"tracks":[` + a + `]}],"seed":2736563870}`,
+  ]
+
+  tab = open_tab("/")
+  tab.store(:local, "library", saved.join(""))
+  tab.reload()
+  expect queued(tab) == ["b"] and tab.is_visible("Earlier (1)")
+  tab.click("Heard it, deal the next")
+  expect queued(tab) == ["a"] and tab.is_visible("Earlier (2)")
+}
+
 test "saved text that's damaged is reported, and set aside" {
   tab = open_tab("/")
   damaged = `{"outline":{"rows":[]}}`

@@ -23,3 +23,23 @@ test "only the last fifty queues are remembered, and their numbers go on" {
   expect wait_of(["1"], earlier) == Wait { queues: 50, was_heard: false }
   expect wait_of(["2"], earlier) == Wait { queues: 49, was_heard: true }
 }
+
+fn missing(folder: Str, titles: [Str]) -> Missed {
+  keys = titles.map(title => track(title).key())
+  Missed { folder: FolderTag { id: 1, name: folder }, how: :unpicked, track: 0, keys }
+}
+
+test "missing a turn isn't being heard" {
+  var earlier = List<EarlierQueue>()
+  remember(edit earlier, [track("a")], [missing("P", ["b"])])
+  expect wait_of(["b"], earlier) == Wait { queues: 1, was_heard: false }
+}
+
+test "only a track's latest miss in each folder is kept" {
+  var earlier = List<EarlierQueue>()
+  remember(edit earlier, [track("a")], [missing("P", ["b", "c"]), missing("Q", ["c"])])
+  remember(edit earlier, [track("b")], [missing("P", ["a", "c"])])
+  remember(edit earlier, [track("b")], [missing("P", ["a", "c"])])
+  expect earlier.map(queue => queue.missed)
+    == [[missing("P", ["b"]), missing("Q", ["c"])], [], [missing("P", ["a", "c"])]]
+}

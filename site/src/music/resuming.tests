@@ -131,6 +131,42 @@ test "what a pick didn't choose doesn't keep its album from going round" {
     == ["ab?", "cde", "fab", "?cd", "efa"]
 }
 
+test "nor does such a work hold it up from inside a folder of any way" {
+  way = each("in order", "shuffle", "alternate", "pick 1")
+  crate = news_and_album(" Box [{way}]\n  long 25:00")
+  expect after_news(crate, List.filled(6, 30)) == ["ab", "cd", "ef", "ab", "cd", "ef"]
+}
+
+test "a track that fits, but is always put second, doesn't keep its album from going round" {
+  crate = news_and_album(" Box [alternate]\n  x 10:00\n  y 10:00")
+  expect after_news(crate, List.filled(6, 30)) == ["ab", "x", "x", "cd", "ef", "ab"]
+}
+
+test "a shuffle in an album is still played out before the album goes on" {
+  crate = news_and_album(" Box [shuffle]\n  x 10:00\n  y 10:00\n  z 10:00")
+  heard = after_news(crate, List.filled(12, 30))
+  before_cd = heard[..heard.find("cd") else panic("the album goes on")]
+  expect Set.of(before_cd).into_list().sorted() == ["ab", "x", "y", "z"]
+}
+
+test "a side keeps its own place while a pick chooses another" {
+  side = "One [in order]\n   a 1:00\n   b 1:00\n   c 1:00\n   d 1:00"
+  crate = in_order("All [in order, resuming]\n P [pick 1]\n  {side}\n  x 1:00")
+  heard = trips(crate, List.filled(20, 1)).join("")
+  expect heard.contains("x") and heard.replace("x", "").starts_with("abcdab")
+}
+
+test "a side that has come to a work with no room can still be picked" {
+  side = "One [in order]\n   p 5:00\n   long 25:00"
+  crate = in_order("News 20:00\nAll [in order, resuming]\n P [pick 1]\n  {side}\n  x 5:00\n z 5:00")
+  expect after_news(crate, List.filled(20, 30))[10..].has("pz")
+}
+
+test "a turn that's missed in one folder isn't missed where else the track is filed" {
+  best = "Best [in order, resuming]\n P [pick 1]\n  x 4:00\n  a 9:00\n"
+  expect trips(in_order("{best}\n{six}"), [4, 8]) == ["x", "xa"]
+}
+
 // An album with folders of every way inside it, to follow Ann's news. Its short tracks always have
 // room to open it. The others never have, or only have if they aren't held back for being Ann's.
 fn drawn_album(seed: Int) -> Outline {
