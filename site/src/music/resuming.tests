@@ -162,6 +162,31 @@ test "a side that has come to a work with no room can still be picked" {
   expect after_news(crate, List.filled(20, 30))[10..].has("pz")
 }
 
+// The work fits until the first pop song has played. The outer folder always begins for one of
+// those, since they're the first that have never been heard.
+test "an album that alternates with something long goes round by itself" {
+  pop = List.filled_by(40, i => "   -{i}- 10:00\n").join("")
+  names = each(["a", "W", "b", "c"], ["a", "b", "c", "W"])
+  record = names.map(it => "   {it} {if it == "W" { 25 } else { 10 }}:00\n").join("")
+  crate = in_order(
+    "All [in order, resuming]\n Mix [alternate]\n  Pop [in order]\n{pop}  Album [in order]\n{record}"
+  )
+
+  letters = trips(crate, List.filled(12, 30)).join("").chars.filter(c => c is 'a'..='z')
+  expect letters.map(c => "{c}").join("").starts_with("abcabcabc")
+}
+
+test "a side keeps its place if a pick comes up when there's no room for any of it" {
+  side = "One [in order]\n   a 5:00\n   b 5:00\n   c 5:00"
+  crate = in_order("All [in order, resuming]\n P [pick 1]\n  {side}\n  x 1:00")
+  var waits = after_hearing(crate, ["a", "x"])
+  for minutes in [1, 5] {
+    dealt = deal(crate, minutes * 60, waits, 0)
+    waits.hear(dealt.queue.keys, dealt.missed)
+    expect titles(dealt.queue) == if minutes == 1 { "x" } else { "b" }
+  }
+}
+
 test "a turn that's missed in one folder isn't missed where else the track is filed" {
   best = "Best [in order, resuming]\n P [pick 1]\n  x 4:00\n  a 9:00\n"
   expect trips(in_order("{best}\n{six}"), [4, 8]) == ["x", "xa"]
