@@ -68,15 +68,18 @@ though they didn't play, and come up again with the next round:
 
 - Whatever the folder passed over between where it began and its first entry, as if heard just
   before that entry, in the order it was passed. In a Shuffle, Alternate or Pick folder that's on the
-  way, each child passes over what has no room.
+  way, that's whatever had no room.
 - The children that a Pick folder inside it didn't choose, if that Pick played, as if heard with the
-  Pick's first entry. An in-order folder among them keeps its own place, unless nothing from there
-  on had room.
+  Pick's first entry. An in-order folder among them keeps its own place.
 - The very thing that it began for, if that was never in a draw, as when an Alternate folder or the
   spacing of artists always puts something else first.
 
 Anything else that's passed over keeps its claim, and a queue with nothing from the folder moves
 nothing. If all of the folder that can play last had its turn in one queue, it begins at its top.
+
+An album's sides carry on from one another, so only the album has a first entry. An in-order folder
+that's filed in a Shuffle, Alternate or Pick has its own too. If a Pick or an Alternate comes to such
+a folder, and only what's behind its place has room, it passes over the rest.
 
 Missing a turn isn't being heard: a shuffle still favors such a track, and its reason still counts
 the queues that left it out. A turn is missed only in the folder where it happened, and only if

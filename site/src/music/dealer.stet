@@ -102,8 +102,7 @@ pub fn deal(crate: Crate, limit: Size, waits: Waits, seed: Int) -> Deal {
   prove every at in 0..outline.rows.size { not can_come_next(crate, queue, at) }
   proof pieces_can_play(crate, queue.seconds_left())
   prove queue.pieces.first() is not some(first) or can_play(outline, first.at, limit)
-  missed = misses.list(crate, queue)
-  Deal { queue, reasons, missed }
+  Deal { queue, reasons, missed: misses.list(crate) }
 }
 
 // The positions of the pieces that could come next.

@@ -7,15 +7,17 @@ import ./queue { Queue }
 import ./resuming { Place }
 import ./turns { Offers }
 
-// A folder's first entry began at this track of the queue, after it had passed over these pieces.
-data Opening { track: Size, passed: List<Size> }
+// A folder passed over these pieces, just before this track of the queue.
+data Pass { track: Size, pieces: List<Size> }
 
-// Follows a queue as it's dealt. `openings` are those of each outermost resuming folder, which is
-// called a round, and of the Pick folders inside it.
+// Follows a queue as it's dealt. `rounds` are the outermost resuming folders that have played, and
+// `first_tracks` says where in the queue each row in them had its first entry.
 pub type Misses {
   places: List<Place?>,
   was_in_a_draw: List<Bool>,
-  openings: Map<Size, Opening> = Map(),
+  rounds: List<Size> = [],
+  first_tracks: Map<Size, Size> = Map(),
+  passes: Map<Size, Pass> = Map(),
 }
 
 pub fn Misses.new(places: [Place?]) -> Misses {
@@ -33,28 +35,47 @@ pub fn Misses.note(
 ) {
   for at in draw { @was_in_a_draw[at] = true }
   above = crate.outline.folders_above(winner)
-  round = above.first_where(at => @places[at] is not none) else return
-  (track, has_wrapped) = (queue.tracks.size, offers.ahead[round] == 0.0)
-  if not @openings.has(round) {
-    var passed = @passed_over(crate, round, offers.ahead)
+  outermost = above.find_where(at => @places[at] is not none) else return
+  path = above[outermost..] + [winner]
+  (round, track) = (path[0], queue.tracks.size)
+  has_wrapped = offers.ahead[round] == 0.0
+  if not @first_tracks.has(round) {
+    @rounds.push(round)
+    var pieces = @passed_over(crate, round, offers.ahead)
     if has_wrapped {
-      passed += @passed_over(crate, round, offers.stocks, is_from_the_top: true)
+      pieces += @passed_over(crate, round, offers.stocks, is_from_the_top: true)
     }
 
-    @openings[round] = Opening { track, passed }
+    @passes[round] = Pass { track, pieces }
   }
 
-  for at in above {
-    if at < round or way_at(crate.outline, at) != :pick or @openings.has(at) { continue }
-
-    // A folder with no room for anything ahead of its place would never be picked again.
-    stalled = crate.outline.children_of(at).filter(child => {
-      not has_wrapped and crate.slots[child] is :folder and offers.ahead[child] == 0.0
-    })
-
-    passed = stalled.flat_map(child => @passed_over(crate, child, offers.ahead))
-    @openings[at] = Opening { track, passed }
+  for level in 1..path.size {
+    if has_wrapped { break }
+    for child in @beginning_in(crate, offers, path[level - 1], path[level]) {
+      @passes[child] = Pass { track, pieces: @passed_over(crate, child, offers.ahead) }
+    }
   }
+
+  for at in path { _ = @first_tracks.get_or_insert(at, track) }
+}
+
+// The children that begin by themselves, as a folder takes an entry from the chosen one. Those of
+// an in-order folder don't, since they only carry on from the one before.
+fn Misses.beginning_in(self, crate: Crate, offers: Offers, at: Size, chosen: Size) -> List<Size> {
+  way = way_at(crate.outline, at)
+  if way == :in_order { return [] }
+  crate.outline.children_of(at).filter(child => {
+    if @first_tracks.has(child) or @passes.has(child) { return false }
+    if child == chosen { return @places[child] is not none }
+
+    // If a child only has room for what's behind its place, it would be left out for good.
+    is_stalled = offers.ahead[child] == 0.0 and offers.stocks[child] > 0.0
+    is_stalled and match way {
+      some(:pick) => not @first_tracks.has(at)
+      some(:alternate) => child < chosen or @first_tracks.has(chosen)
+      else => false
+    }
+  })
 }
 
 // The pieces that a folder comes to and has no room for, on its way to those that it can offer.
@@ -71,35 +92,44 @@ fn Misses.passed_over(
     if crate.slots[at] is :piece(_) and stocks[at] == 0.0 { passed.push(at) }
     if crate.slots[at] is not :folder { continue }
     start = if is_from_the_top { 0 } else { @places[at]?.child_at else 0 }
+    is_in_order = way_at(crate.outline, at) == :in_order
     for child in crate.outline.children_of(at).filter(child => child >= start) {
+      // Unless the whole folder is passed over, a child that begins by itself keeps its place.
+      if not is_in_order and stocks[at] > 0.0 and way_at(crate.outline, child) == :in_order {
+        continue
+      }
+
       reached.add(child)
-      if way_at(crate.outline, at) == :in_order and stocks[child] > 0.0 { break }
+      if is_in_order and stocks[child] > 0.0 { break }
     }
   }
 
   passed
 }
 
-// The turns that were missed in a finished queue.
-pub fn Misses.list(self, crate: Crate, queue: Queue) -> List<Missed> {
-  var missed = List<Missed>(), all_unpicked = Set<Size>()
-  for at, opening in @openings {
+// The turns that were missed in the finished queue.
+pub fn Misses.list(self, crate: Crate) -> List<Missed> {
+  var missed = List<Missed>(), had_a_turn = Set<Size>()
+  for at, track in @first_tracks {
     if way_at(crate.outline, at) != :pick { continue }
-    unpicked = unpicked_in(crate, queue, at)
-    missed.push(missed_in(crate, at, :passed_over, opening.track, opening.passed))
-    missed.push(missed_in(crate, at, :unpicked, opening.track, unpicked))
-    all_unpicked.extend(unpicked)
+    unchosen = crate.outline.children_of(at).filter(child => not @first_tracks.has(child))
+    pieces = unchosen.flat_map(child => pieces_in(crate, child))
+    missed.push(missed_in(crate, at, :unpicked, track, pieces))
+    had_a_turn.extend(pieces)
   }
 
-  for round, opening in @openings {
-    if way_at(crate.outline, round) == :pick { continue }
+  for _, pass in @passes { had_a_turn.extend(pass.pieces) }
+  for at, pass in @passes {
+    var pieces = copy pass.pieces
 
     // What a round began for may fit, and still never get room. An Alternate folder may always put
     // something first, and so may the spacing of artists.
-    due = @began_for(crate.outline, round)
-    is_stranded = not (@was_in_a_draw[due] or opening.passed.has(due) or all_unpicked.has(due))
-    passed = if is_stranded { [due].list() + opening.passed } else { opening.passed }
-    missed.push(missed_in(crate, round, :passed_over, opening.track, passed))
+    if @rounds.has(at) {
+      due = @began_for(crate.outline, at)
+      if not @was_in_a_draw[due] and not had_a_turn.has(due) { pieces.insert(0, due) }
+    }
+
+    missed.push(missed_in(crate, at, :passed_over, pass.track, pieces))
   }
 
   missed.filter(it => not it.keys.is_empty())
@@ -115,18 +145,12 @@ fn Misses.began_for(self, outline: Outline, round: Size) -> Size {
   due
 }
 
-// The pieces in those of a folder's children that gave the queue nothing.
-fn unpicked_in(crate: Crate, queue: Queue, folder_at: Size) -> List<Size> {
-  var unpicked = List<Size>()
-  for child in crate.outline.children_of(folder_at) {
-    end = crate.outline.end_of(child)
-    if queue.pieces.any(piece => child <= piece.at < end) { continue }
-    for at in child..end {
-      if crate.slots[at] is :piece(_) { unpicked.push(at) }
-    }
-  }
-
-  unpicked
+fn pieces_in(crate: Crate, at: Size) -> List<Size> {
+  crate.slots[at..crate.outline.end_of(at)].filter_map(slot => if slot is :piece(it) {
+    it.at
+  } else {
+    none
+  })
 }
 
 fn missed_in(crate: Crate, folder_at: Size, how: Miss, track: Size, pieces: [Size]) -> Missed {

@@ -194,7 +194,10 @@ fn Referee.passes(self, node: Node, lap: Lap) -> List<Node> {
   from = if lap == :ahead { @start(node) } else { 0 }
   first = @stocks(node, lap).find_where(stock => stock > 0.0)
   to = if node.way() == :in_order and first is some(i) { i + 1 } else { node.children.size }
-  node.children[from..to].flat_map(child => @passes(child, lap))
+  has_own_sides = node.way() != :in_order and first is not none
+  node.children[from..to]
+    .filter(child => not has_own_sides or child.way() != :in_order)
+    .flat_map(child => @passes(child, lap))
 }
 
 // The referee as it was just before a folder's first entry, if that had one.
@@ -210,6 +213,32 @@ fn Referee.skip(self, folder: Node, entry: Node, step: Int) -> Skip {
 
 fn Referee.skip_past(self, folder: Node, passed: [Node]) -> List<Skip> {
   List.filled_by(passed.size, i => @skip(folder, passed[i], i - passed.size))
+}
+
+// The referee as it was when a child of a folder that isn't in order began: with its first entry,
+// or when a Pick or an Alternate came to it, and it only had room for what was behind its place.
+fn Referee.beginning_of(self, folder: Node, number: Size) -> Referee? {
+  child = folder.children[number]
+  if child.is_entry() { return none }
+  for count, entry in @played {
+    chosen = folder.children.find_where(it => it.holds(entry.id)) else continue
+    then = Referee { ..self, played: @played[..count].list() }
+    if chosen == number {
+      return if child.way() == :in_order { then } else { none }
+    }
+
+    has_come = if folder.way() == :alternate {
+      number < chosen or then.turns(folder).has(chosen)
+    } else {
+      folder.way() == :pick and then.turns(folder).is_empty()
+    }
+
+    is_stalled =
+      then.stocks(child, :ahead).sum() == 0.0 and then.stocks(child, :from_the_top).sum() > 0.0
+    if has_come and is_stalled { return then }
+  }
+
+  none
 }
 
 // The entry at which a row begins, if it's the one that holds `due`.
@@ -233,11 +262,16 @@ fn Referee.skips_in(self, node: Node, drawn: [Node]) -> List<Skip> {
     for child in pick.children.filter(it => @before(it) is none) {
       skips += @sound_in(child).map(entry => picking.skip(pick, entry, 0))
     }
+  }
 
-    if picking.stocks(node, :ahead).sum() == 0.0 { continue }
-    stalled =
-      pick.children.filter(it => not it.is_entry() and picking.stocks(it, :ahead).sum() == 0.0)
-    skips += picking.skip_past(pick, stalled.flat_map(side => picking.passes(side, :ahead)))
+  for folder in node.all().filter(it => not it.is_entry() and it.way() != :in_order) {
+    if @commute.top.entries().any(work => work.holds(folder.id)) { continue }
+    for i, child in folder.children {
+      beginning = @beginning_of(folder, i) else continue
+      if beginning.stocks(node, :ahead).sum() > 0.0 {
+        skips += beginning.skip_past(child, beginning.passes(child, :ahead))
+      }
+    }
   }
 
   var passed = opening.passes(node, :ahead)
