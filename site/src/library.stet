@@ -97,6 +97,7 @@ fn hear(queue: Hearing) {
   (forgotten, seed) = (copy @copy_number, new_seed())
   change(it => {
     history.remember(edit it.earlier, queue.tracks, queue.missed)
+    history.forget_repeated_misses(edit it.earlier, it.outline)
     it.forgotten_copy = forgotten
     it.seed = seed
   })

@@ -39,24 +39,24 @@ pub EarlierQueue is Json
 pub fn next_number(earlier: [EarlierQueue]) -> u32 { (earlier.last()?.number else 0) + 1 }
 
 pub fn remember(edit earlier: List<EarlierQueue>, tracks: [Track], missed: [Missed] = []) {
-  // Only a track's latest miss counts, and fifty lists of a large Pick folder would fill the
-  // storage.
-  for latest in missed {
-    keys = Set.of(latest.keys)
-    for edit queue in earlier {
-      for edit it in queue.missed {
-        if it.folder == latest.folder and it.how == latest.how {
-          it.keys.retain(key => not keys.has(key))
-        }
-      }
-
-      queue.missed.retain(it => not it.keys.is_empty())
-    }
-  }
-
   number = next_number(earlier)
   earlier.push(EarlierQueue { number, tracks: tracks.list(), missed: missed.list() })
   earlier = earlier.last_items(remembered_queues).list()
+}
+
+// Only a track's latest miss in a folder counts, and fifty lists of a large Pick folder would fill
+// the browser's storage.
+pub fn forget_repeated_misses(edit earlier: List<EarlierQueue>, outline: Outline) {
+  var later = Set<(Size?, Miss, TrackKey)>()
+  for i in reverse 0..earlier.size {
+    for edit it in earlier[i].missed {
+      (at, how) = (it.folder.find_in(outline), copy it.how)
+      it.keys.retain(key => not later.has((at, how, key)))
+      later.extend(it.keys.map(key => (at, how, key)))
+    }
+
+    earlier[i].missed.retain(it => not it.keys.is_empty())
+  }
 }
 
 // How many queues in a row have left a piece out. If `was_heard`, the one before those had it.

@@ -1,3 +1,5 @@
+import ./fixtures { folder, outline_of }
+
 fn track(title: Str) -> Track { Track { title, artist: "", seconds: 60 } }
 
 fn wait_of(titles: [Str], earlier: [EarlierQueue]) -> Wait {
@@ -24,9 +26,9 @@ test "only the last fifty queues are remembered, and their numbers go on" {
   expect wait_of(["2"], earlier) == Wait { queues: 49, was_heard: true }
 }
 
-fn missing(folder: Str, titles: [Str]) -> Missed {
+fn missing(name: Str, titles: [Str], id: RowId = 1) -> Missed {
   keys = titles.map(title => track(title).key())
-  Missed { folder: FolderTag { id: 1, name: folder }, how: :unpicked, track: 0, keys }
+  Missed { folder: FolderTag { id, name }, how: :unpicked, track: 0, keys }
 }
 
 test "missing a turn isn't being heard" {
@@ -35,11 +37,12 @@ test "missing a turn isn't being heard" {
   expect wait_of(["b"], earlier) == Wait { queues: 1, was_heard: false }
 }
 
-test "only a track's latest miss in each folder is kept" {
+test "only a track's latest miss in each folder is kept, though the folder's id has changed" {
   var earlier = List<EarlierQueue>()
-  remember(edit earlier, [track("a")], [missing("P", ["b", "c"]), missing("Q", ["c"])])
+  remember(edit earlier, [track("a")], [missing("P", ["b", "c"]), missing("Q", ["c"], id: 2)])
+  remember(edit earlier, [track("b")], [missing("P", ["a", "c"], id: 7)])
   remember(edit earlier, [track("b")], [missing("P", ["a", "c"])])
-  remember(edit earlier, [track("b")], [missing("P", ["a", "c"])])
+  forget_repeated_misses(edit earlier, outline_of(:shuffle, [folder(0, "P"), folder(0, "Q")]))
   expect earlier.map(queue => queue.missed)
-    == [[missing("P", ["b"]), missing("Q", ["c"])], [], [missing("P", ["a", "c"])]]
+    == [[missing("P", ["b"]), missing("Q", ["c"], id: 2)], [], [missing("P", ["a", "c"])]]
 }

@@ -334,6 +334,7 @@ test "queue after queue, Resume begins where the turns that were had and missed 
       dealt = deal(crate, commute.limit, Waits(earlier), number)
       skips += follow(Referee(commute, skips), dealt)
       history.remember(edit earlier, dealt.queue.tracks, dealt.missed)
+      history.forget_repeated_misses(edit earlier, crate.outline)
       commute.earlier.push(EarlierQueue { number: u32(number), tracks: dealt.queue.tracks })
     }
   }
