@@ -10,20 +10,6 @@ It's written in Stet, whose pages are experimental. It has only been tried in Ch
     stet prove && stet test           # the page tests need Chromium
     stet release                      # writes the site to site/dist
 
-## Open questions
-
-The brief doesn't settle these. Each says what the page does today, and then the alternative.
-
-- **Should the page ask which column is which?** It guesses, within the limits under
-  [Pasting a table](#pasting-a-table). A wrong guess makes a copy look like another track, so a song
-  can then come twice, or a movement play outside its work. Only the preview shows it.
-- **Should two works that partly overlap both stay out?** They do, since playing one would play part
-  of the other. One of them could be allowed in each queue.
-- **Should a work be spaced by all its artists?** Only its first track's artist is kept apart from
-  what came before.
-- **Should more outlast a reload?** Undo and a dialog's unsaved text don't, and a browser that's
-  killed can lose its last minute of saves. They could be kept in storage that's slower but surer.
-
 ## Using it
 
 1. **Paste tracks,** one to a line, as `Heroes - David Bowie - 6:11`. Commas and spreadsheet rows
@@ -36,7 +22,7 @@ The brief doesn't settle these. Each says what the page does today, and then the
 
 | Way | What the folder does |
 |-|-|
-| In order | Plays from top to bottom, passing over what has played or no longer fits. Music from other folders may come in between. With **Resume,** it begins at whatever has waited longest, and once nothing more below that can play, goes on from its top |
+| In order | Plays from top to bottom, passing over what has played or no longer fits. Music from other folders may come in between. With **Resume,** it begins at [whatever has waited longest](#where-resume-begins), and once nothing more below that can play, goes on from its top |
 | Shuffle | Mixes all that it holds. The folders inside keep their own ways |
 | Alternate | Takes one track or work from each child in turn |
 | Pick | Chooses that many of its children. A chosen folder plays in its own way |
@@ -51,11 +37,11 @@ artist, and then favors what the last 50 heard queues left out. A track that one
 counts four times over, one that two did nine times, and so on. A work is spaced by the artist of
 its first track.
 
-**Gets a turn** comes from dealing 100 trial queues, one after another. A folder that's in fewer
-than 10 is marked *seldom*, and a row in which nothing can play is marked *can't play*. Select
-either to see why. Changes to the outline and the queues can be undone, and the ⋯ menu saves the
-outline as a text file, which comes back the same whatever its names. The text leaves out a count of
-picks or a Resume that a folder's present way doesn't use.
+**Gets a turn** comes from dealing 100 trial queues, as if each were heard in turn. A folder that's
+in fewer than 10 is marked *seldom*, and a row in which nothing can play is marked *can't play*.
+Select either to see why. Changes to the outline and the queues can be undone, and the ⋯ menu saves
+the outline as a text file, which comes back the same whatever its names. The text leaves out a
+count of picks or a Resume that a folder's present way doesn't use.
 
 Tabs share one outline. If another tab changes it while a dialog is open, **Edit** won't save over a
 row that has changed, and **Edit as text** asks first.
@@ -67,8 +53,8 @@ that's the one that was heard first. For this purpose, these have had their turn
 though they didn't play, and come up again with the next round:
 
 - Whatever the folder passed over between where it began and its first entry, as if heard just
-  before that entry, in the order it was passed. In a Shuffle, Alternate or Pick folder that's on the
-  way, that's whatever had no room.
+  before that entry, in the order it was passed. In a Shuffle, Alternate or Pick folder that's on
+  the way, that's whatever had no room.
 - The children that a Pick folder inside it didn't choose, if that Pick played, as if heard with the
   Pick's first entry. An in-order folder among them keeps its own place.
 - The very thing that it began for, if that was never in a draw, as when an Alternate folder or the
@@ -76,15 +62,16 @@ though they didn't play, and come up again with the next round:
 
 Anything else that's passed over keeps its claim, and a queue with nothing from the folder moves
 nothing. If all of the folder that can play last had its turn in one queue, it begins at its top.
+Among tracks that have had no turn in the 50 remembered queues, it goes on after the latest queue's.
 
 An album's sides carry on from one another, so only the album has a first entry. An in-order folder
-that's filed in a Shuffle, Alternate or Pick has its own too. If a Pick or an Alternate comes to such
-a folder, and only what's behind its place has room, it passes over the rest.
+that's filed in a Shuffle, Alternate or Pick has its own too. If a Pick or an Alternate comes to
+such a folder, and only what's behind its place has room, it passes over the rest.
 
 Missing a turn isn't being heard: a shuffle still favors such a track, and its reason still counts
 the queues that left it out. A turn is missed only in the folder where it happened, and only if
-Resume was on when the queue was dealt. The page knows that folder again after it's moved or renamed,
-and by its name after **Edit as text.**
+Resume was on when the queue was dealt. The page knows that folder again after it's moved or
+renamed, and by its name after **Edit as text.**
 
 ## The copied queue
 
@@ -196,16 +183,21 @@ would keep the first three rules below.
 ### What's only tested
 
 - **Against a slow model,** on drawn, nested outlines with a history (referee.tests): the order of
-  each way of playing, Resume, the spacing of artists, the favoring of left-out tracks, and each
-  entry's reason and chance. The model works on plain trees, and shares no helper with the dealer.
-  The forecast's counts, the marks, the edits and the three rules are compared with such trees too.
+  each way of playing, Resume and its missed turns from queue to queue, the spacing of artists, the
+  favoring of left-out tracks, and each entry's reason and chance. The model works on plain trees,
+  and shares no helper with the dealer. The forecast's counts, the marks, the edits and the three
+  rules are compared with such trees too.
+- **On drawn albums** (resuming.tests): that Resume skips and repeats nothing, and that a track or a
+  work that never gets room doesn't keep the others from coming round. That leaves out the tracks in
+  an Alternate folder, which always starts with its first child, and a side that a Pick never
+  chooses because its next track is always held back for its artist.
 - **On drawn deeds in two tabs:** when the copied queue is remembered, asked about and counted.
 - **On drawn text:** reading what's pasted, saving as text, and which names match.
 - **On examples:** the wording of the reasons, why a row is said to get few turns, undo, storage,
   two tabs at once, and what the page draws. The three rules are also read back from the page, for a
   few drawn outlines.
 
-## Where the brief was silent
+## Decisions where the brief was silent
 
 - **Two tracks are the same if their title and artist match,** ignoring case, spacing, invisible
   characters, and whether quotes, dashes and dots are typed or typeset. Lengths don't count, since
@@ -213,8 +205,16 @@ would keep the first three rules below.
   work and offers to tell them apart. That puts the length in the titles of just the tracks that
   keep the work from playing, and of their copies, which are the filings within two seconds of them.
 - **A loose copy of a movement never plays by itself,** since its work would then appear in part.
-  For the same reason, two unbroken works that partly overlap both stay out. The outline flags them.
+- **Two unbroken works that partly overlap both stay out,** since playing one would play part of the
+  other. The outline flags them.
+- **A work is spaced by its first artist.** Only its first track's artist is kept apart from what
+  came before.
+- **Columns are guessed,** within the limits under [Pasting a table](#pasting-a-table). A wrong
+  guess makes a copy look like another track, so a song can then come twice, or a movement play
+  outside its work. Only the preview shows it.
 - **Only a queue that you say you've heard** counts as an earlier one.
+- **Undo and a dialog's unsaved text don't outlast a reload,** and a browser that's killed can lose
+  its last minute of saves.
 
 ## The code
 

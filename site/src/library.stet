@@ -85,7 +85,7 @@ pub fn deal_next() -> Question? {
   none
 }
 
-// Returns false, and changes nothing, if another tab has since heard, forgotten or replaced the copy.
+// Returns false, and changes nothing, if another tab has since forgotten or replaced the copy.
 pub fn answer(question: Question, heard: Hearing) -> Bool {
   read_again()
   if @copied != question.copied { return false }
