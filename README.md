@@ -13,12 +13,14 @@ It's written in Stet, whose pages are experimental. It has only been tried in Ch
 ## Using it
 
 1. **Paste tracks,** one to a line, as `Heroes - David Bowie - 6:11`. Commas and spreadsheet rows
-   work too, and a line such as `Cello Suite [unbroken]` starts a folder.
+   work too, and a line such as `Cello Suite [unbroken]` starts a folder. Or paste or open
+   [your player's playlists](#playlists-from-your-player).
 2. **Drag rows** to nest them, and select a folder to choose how it plays.
 3. **Set your commute,** from 1 to 600 minutes. The queue is dealt again at every change. Open the
    line under an entry to see why it was chosen.
-4. **Copy** the queue to take it with you, and press **Heard it, deal the next** after the trip.
-   **Reshuffle** deals again without counting the queue as heard.
+4. **Copy** the queue or [**Save playlist**](#saving-a-playlist) to take it with you, and press
+   **Heard it, deal the next** after the trip. **Reshuffle** deals again without counting the queue
+   as heard.
 
 | Way | What the folder does |
 |-|-|
@@ -75,14 +77,61 @@ renamed, and by its name after **Edit as text.**
 
 ## The copied queue
 
-The page remembers the queue that you last took with **Copy,** through edits, Reshuffle and reloads,
-and in every tab. Copying an earlier queue doesn't count, and nor does a copy that fails. While its
-tracks differ from those on the screen, the page says so, and **Heard it** asks which you heard. The
-copied one counts as it would have when you copied it, whatever has become of its tracks.
+The page remembers the queue that you last took with **Copy** or **Save playlist,** through edits,
+Reshuffle and reloads, and in every tab. Copying an earlier queue doesn't count, and nor does a copy
+that fails. While its tracks differ from those on the screen, the page says so, and **Heard it**
+asks which you heard. The copied one counts as it would have when you copied it, whatever has become
+of its tracks.
 
 Hearing either queue forgets the copy, and so does starting over. Undoing those brings it back,
 unless you've copied another since, for Undo never takes back a copy. If another tab hears, forgets
 or replaces the copy while the question is open, your answer counts nothing, and the page says so.
+
+## Locations
+
+A track may have a location, which is the path or address that your player knows it by. It's one
+line that doesn't begin with #, and is kept exactly but for spaces at its ends. **Locations aren't
+checked or adjusted, so relative ones only work from the original playlist's folder.** They never
+affect which queue is dealt, which tracks are the same, whether the queue differs from the copied
+one, or Copy's text.
+
+**Edit** sets or clears one. In the outline's text it ends its track's line, after two spaces:
+
+    Heroes - David Bowie - 6:11  at <Bowie/03 Heroes.mp3>
+
+One with a character that would end a line there, such as a form feed, is percent-encoded in `%<…>`.
+
+## Playlists from your player
+
+**Paste tracks** reads text as an M3U playlist if a line begins with `#EXTM3U` or `#EXTINF:`, even
+after spaces. **Open playlists** takes several files in place of the text, and each becomes an
+in-order folder that's named after it. One Undo takes it all back.
+
+- An entry is `#EXTINF:371,David Bowie - Heroes` and then its location. Blank lines and other #
+  lines are ignored. Lines end with LF, CRLF or CR.
+- The length is in seconds, up to a day's, and fractions round up.
+- The artist comes before the first " - ". With **The title comes first,** it follows the last.
+- An entry without a usable length, title or location is listed as unread, with its file and line.
+  A file that isn't UTF-8, or has no readable entry, is named and skipped.
+- An entry whose location is already in the outline, or in an earlier entry that was read, takes the
+  title and artist of the first track that has it. It keeps its own length.
+
+With **Only fill in locations,** no rows are added. Each track in the whole outline that has no
+location takes that of the entry that's the same track: of several, the nearest in length, and then
+the first. Entries are renamed as above before they're matched.
+
+## Saving a playlist
+
+**Save playlist** downloads the queue as `Queue 1.m3u8`, in UTF-8, with the artists first. A track
+can't be saved if the row that it was dealt from has no location, or if another track in the queue
+has the same one, in which case neither is. An unbroken work with such a track is left out whole.
+The page first lists what would be left out, and why, and you cancel or save the rest of the queue
+that it listed, whatever another tab does meanwhile. If nothing would remain, nothing is saved.
+
+Only what was saved counts as copied. Once you've heard it, what was left out still hasn't been
+heard, so a shuffle favors it and its reason counts that queue. But Resume goes on just as if the
+whole queue had been heard, in every folder where those tracks are filed. The page can't tell if you
+cancel the download in the browser's own dialog, so that still counts as a copy.
 
 ## Pasting a table
 
