@@ -39,3 +39,17 @@ pub const evening = """
 pub fn listed(tab: BrowserTab) -> List<Text> { tab.texts(css(".branch .name")) }
 
 pub fn branch(name: Str) -> Text { css(".branch .name", text: name) }
+
+// The location of each track in the saved outline, from the top down, or "" if it has none.
+pub fn locations(tab: BrowserTab) -> List<Text> {
+  text = tab.stored(:local, "library") else panic("the library is saved")
+  saved = json.try_decode<Library>(text) else panic("it can be read")
+  saved.outline.tracks_in(0).map(track => Text(track.location else ""))
+}
+
+pub fn set_location(tab: BrowserTab, title: Str, location: Str) {
+  tab.click(branch(title))
+  tab.click("Edit")
+  tab.type("Location", location)
+  tab.click("Save")
+}

@@ -56,7 +56,7 @@ pub live is_unreadable = @saved.is_unreadable
 pub live crate = Crate(@outline)
 pub live waits = Waits(@earlier)
 pub live deal = dealer.deal(@crate, @limit, @waits, @saved.value.seed)
-pub live shown = Hearing { tracks: @deal.queue.tracks, missed: @deal.missed }
+pub live shown = Hearing(@deal.queue.tracks, @deal.missed)
 
 live copied = if @copy_number > @saved.value.forgotten_copy { @last_copy.value } else { none }
 pub live has_different_copy = heard_for_sure(@copied, @shown) is none

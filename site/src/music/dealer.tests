@@ -182,3 +182,13 @@ test "whatever was heard, only a pick leaves out a piece that would have fit" (
     }
   }
 }
+
+test "locations never affect which queue is dealt" (seed: Int) {
+  for commute in drawn_commutes(seed, 3) {
+    (waits, located) = (Waits(commute.earlier), commute.top.located(seed))
+    plain = deal(Crate(commute.top.outline()), commute.limit, waits, seed)
+    dealt = deal(Crate(located.outline()), commute.limit, waits, seed)
+    expect dealt.queue.pieces.map(it => it.at) == plain.queue.pieces.map(it => it.at)
+    expect dealt.missed == plain.missed
+  }
+}

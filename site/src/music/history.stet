@@ -31,6 +31,11 @@ pub Missed is Json
 pub data Hearing { tracks: List<Track>, missed: List<Missed> }
 pub Hearing is Json
 
+// It has no locations, so that they can't make one queue differ from another.
+pub fn Hearing.new(tracks: [Track], missed: [Missed]) -> Hearing {
+  Hearing { tracks: tracks.map(track => track.without_location()), missed: missed.list() }
+}
+
 // It has its own copy of the tracks, so later changes to the outline don't rewrite it. Queues are
 // numbered from 1.
 pub data EarlierQueue { key number: u32, tracks: List<Track>, missed: List<Missed> = [] }

@@ -6,9 +6,18 @@ pub const longest_track = 24 * 60 * 60
 
 pub type Seconds = Int where 1 <= it <= longest_track
 
+// The path or address that a player knows a track by. A playlist gives it a line of its own, which
+// would be a comment if it began with #.
+pub type Location = Text
+  where not it.is_empty() and not it.starts_with("#") and not it.has('\n') and not it.has('\r')
+
+pub fn read_location(text: Str) -> Location? { Location.of(Text(unicode.trim(text))) }
+
 // The artist is empty if it isn't known.
-pub data Track { title: Text, artist: Text, seconds: Seconds }
+pub data Track { title: Text, artist: Text, seconds: Seconds, location: Location? = none }
 pub Track is Json
+
+pub fn Track.without_location(self) -> Track { Track { ..self, location: none } }
 
 // Two tracks are the same if their keys are. The length is left out, since two sources seldom agree
 // on it to the second.

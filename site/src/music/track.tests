@@ -71,3 +71,8 @@ test "two names match just when they have the same marks, however those are set"
   expect name_key(printed(one, edit rng)) == key
   expect (name_key(printed(other, edit rng)) == key) == (other == one)
 }
+
+test "a location is one line that isn't a comment, and only loses the spaces at its ends" {
+  expect read_location(" \tBjörk\\a  #1\t.ogg\u{a0}") == "Björk\\a  #1\t.ogg"
+  expect read_location(each("", " ", "#a", " #a", "a\nb", "a\rb")) is none
+}

@@ -31,7 +31,7 @@ pub fn read_track(line: Str, order: NameOrder) -> Track? {
 pub fn write_track(track: Track) -> Text {
   cells = [track.title, track.artist, clock(track.seconds)].filter(cell => not cell.is_empty())
   dashed = cells.join(" - ")
-  if read_track(with_tabs(dashed), :title_first) == track { return dashed }
+  if read_track(with_tabs(dashed), :title_first) == track.without_location() { return dashed }
 
   // Only one track number is dropped, so a title that looks like one is safe behind another.
   number = if is_dotted_number(track.title) { "1.\t" } else { "" }

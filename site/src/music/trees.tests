@@ -149,3 +149,13 @@ pub fn after_the_news(node: Node) -> Node {
     ],
   }
 }
+
+// The same outline, in which most tracks have a location, and a few share theirs.
+pub fn Node.located(self, seed: Int) -> Node {
+  var rng = random.stream(seed, @id), item = copy @item
+  if edit item is :track(track) and rng.chance(0.8) {
+    track.location = if rng.chance(0.2) { "shared {rng.below(2)}.mp3" } else { "{@id}.mp3" }
+  }
+
+  Node { id: @id, item, children: @children.map(child => child.located(seed)) }
+}

@@ -1,9 +1,10 @@
 // The dialogs that make a folder, and change a folder or a track.
+import unicode
 import widgets/dialog
 import ../library
 import ../music/lengths { clock, read_length }
 import ../music/outline { Filing, Folder, Item, Row }
-import ../music/track { Track, tidy }
+import ../music/track { Track, read_location, tidy }
 import ../selection
 import ./way_chooser { WayChooser }
 
@@ -65,15 +66,23 @@ view TrackDialog(track: Track, is_refused: Bool, on.save: Track, on.close) {
   var title = copy track.title
   var artist = copy track.artist
   var length = clock(track.seconds)
+  var location: Text = track.location else ""
   live seconds = read_length(@length)
+  live is_location_wrong =
+    read_location(@location) is none and not unicode.trim(@location).is_empty()
 
   fn save() {
-    on.save(Track { title: tidy(@title), artist: tidy(@artist), seconds: @seconds else return })
+    on.save(Track {
+      title: tidy(@title),
+      artist: tidy(@artist),
+      seconds: @seconds else return,
+      location: read_location(@location),
+    })
   }
 
   <FormDialog
     title="Edit track"
-    can_save={not tidy(@title).is_empty() and @seconds is not none}
+    can_save={not tidy(@title).is_empty() and @seconds is not none and not @is_location_wrong}
     is_refused={is_refused}
     on.save={save()}
     on.close={on.close()}
@@ -84,6 +93,19 @@ view TrackDialog(track: Track, is_refused: Bool, on.save: Track, on.close) {
       "Length"
       <input aria-label="Length" aria-invalid={@seconds is none} value={edit @length}/>
       <small class.danger={@seconds is none}>"Write it as 3:45, or as 1:02:03 with hours."</small>
+    </label>
+    <label>
+      "Location"
+      <input
+        aria-label="Location"
+        aria-invalid={@is_location_wrong}
+        spellcheck="false"
+        autocapitalize="off"
+        value={edit @location}
+      />
+      <small class.danger={@is_location_wrong}>
+        "The path or address that your player knows it by, if any. It can't begin with #."
+      </small>
     </label>
   </FormDialog>
 }

@@ -53,9 +53,9 @@ pub view QueuePane() {
 
 // Without a word, the same queue again would look like a button that doesn't work.
 fn reshuffle() {
-  before = copy library.deal.queue.tracks
+  before = copy library.shown.tracks
   library.reshuffle()
-  if library.deal.queue.tracks == before {
+  if library.shown.tracks == before {
     toasts.show("That dealt the same queue. Folders that shuffle or pick give more choice.")
   }
 }

@@ -1,0 +1,40 @@
+import test_tabs { css }
+import ./helpers { branch, locations, open_with, set_location }
+
+with test_tabs
+
+test "Edit sets and clears a location, which outlasts a new title and goes with a copy" {
+  tab = open_with(:in_order, "a 1:00\nb 1:00")
+  set_location(tab, "a", `  Music\A  #1.mp3 `)
+  tab.click("Edit")
+  expect tab.value("Location") == `Music\A  #1.mp3`
+  tab.type("Title", "c")
+  tab.click("Save")
+  tab.click("File a copy")
+  expect locations(tab) == [`Music\A  #1.mp3`, `Music\A  #1.mp3`, ""]
+  tab.click("Edit")
+  tab.type("Location", " ")
+  tab.click("Save")
+  expect locations(tab) == [`Music\A  #1.mp3`, "", ""]
+}
+
+test "a location that a playlist would take for a comment is refused" {
+  tab = open_with(:in_order, "a 1:00")
+  tab.click(branch("a"))
+  tab.click("Edit")
+  tab.type("Location", " #1.mp3")
+  expect tab.is_disabled("Save")
+  tab.press("enter")
+  expect locations(tab) == [""]
+}
+
+test "a location changes neither Copy's text nor whether the queue is the copied one" {
+  tab = open_with(:in_order, "a - Ann - 1:00")
+  set_location(tab, "a", "old.mp3")
+  tab.click("Copy")
+  expect tab.copied() == "a - Ann - 1:00"
+  set_location(tab, "a", each("new.mp3", ""))
+  expect tab.count(css(".copy-notice")) == 0
+  tab.click("Heard it, deal the next")
+  expect tab.is_visible("Earlier (1)")
+}
