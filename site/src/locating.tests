@@ -38,3 +38,13 @@ test "a location changes neither Copy's text nor whether the queue is the copied
   tab.click("Heard it, deal the next")
   expect tab.is_visible("Earlier (1)")
 }
+
+test "Edit as text keeps the locations of the tracks that it keeps" {
+  tab = open_with(:in_order, "a 1:00  at <a.mp3>\nb 1:00\nc 1:00  at <c.mp3>\nd 1:00  at <d.mp3>")
+  tab.click("More")
+  tab.click("Edit as text, or open a file")
+  lines = tab.value("Outline text").lines().map(line => Text(line))
+  tab.type("Outline text", lines.filter(line => not line.starts_with("  c")).join("\n"))
+  tab.click("Replace the outline")
+  expect locations(tab) == ["a.mp3", "", "d.mp3"]
+}

@@ -2,10 +2,11 @@
 //
 //     Jazz [pick 2]
 //       So What - Miles Davis - 9:22
+//       Naima - John Coltrane - 4:21  at <Jazz/Naima.mp3>
 import unicode
 import ./outline { Filing, Folder, Outline, PickCount, Way, usual_top }
 import ./spreadsheet { with_tabs }
-import ./track { tidy }
+import ./track { Location, Track, read_location, tidy }
 import ./track_line { NameOrder, read_track, write_track }
 
 pub data UnreadLine { key number: Int, text: Text }
@@ -19,7 +20,8 @@ pub fn read_outline(text: Str, order: NameOrder = :title_first) -> Reading {
   var filings = List<Filing>(), unread = List<UnreadLine>()
   var open = List<OpenFolder>(), follows_folder = false
   for index, pasted in plain_lines(text) {
-    line = with_tabs(pasted)
+    (unlocated, location) = cut_location(pasted) else (pasted, none)
+    line = with_tabs(unlocated)
     indent = line.size - line.trim_start().size
     if tidy(line).is_empty() {
       open.retain(folder => not folder.is_flush)
@@ -27,7 +29,7 @@ pub fn read_outline(text: Str, order: NameOrder = :title_first) -> Reading {
     } else if read_track(line, order) is some(track) {
       if follows_folder and edit open.last() is some(last) { last.is_flush = last.indent == indent }
       open.retain(folder => folder.indent < indent or (folder.is_flush and folder.indent == indent))
-      filings.push(Filing { depth: open.size, item: :track(track) })
+      filings.push(Filing { depth: open.size, item: :track(Track { ..track, location }) })
       follows_folder = false
     } else if read_folder(tidy(line)) is some(heading) {
       open.retain(folder => folder.indent < indent)
@@ -53,6 +55,30 @@ fn plain_lines(text: Str) -> List<Text> {
     (indent, rest) = unicode.split_prefix_where(line, c => c.is_space())
     "{" ".repeat(indent.char_count())}{rest}"
   })
+}
+
+// No name has two spaces in a row, so the first of these is the end of the track, whatever is in
+// its location.
+const location_mark = "  at "
+
+// Returns none unless the line is a track and then its location.
+fn cut_location(line: Str) -> (Str, Location?)? {
+  (_, some(written)) = line.trim_start().cut_text(location_mark) else return none
+  track = line[..line.size - written.size - location_mark.size]
+  if read_track(with_tabs(track), :title_first) is none { return none }
+  text = match (try unicode.trim(written).strip_suffix(">")).cut('<') {
+    ("", some(plain)) => Text(plain)
+    ("%", some(encoded)) => try encoded.percent_decode()
+    else => return none
+  }
+
+  (track, try read_location(text))
+}
+
+// A location may have one of the rarer line breaks, since they don't end a playlist's lines.
+fn write_location(location: Location) -> Text {
+  if not line_breaks.any(it => location.contains(it)) { return "{location_mark}<{location}>" }
+  "{location_mark}%<{location.percent_encode()}>"
 }
 
 // Reads "Name [way]", with or without a colon after it, or "Name:" for a folder that shuffles.
@@ -91,7 +117,8 @@ pub fn write_outline(outline: Outline) -> Text {
   for at, row in outline.rows {
     text.add("  ".repeat(row.depth))
     match row.item {
-      :track(track) => text.add("{write_track(track)}\n")
+      :track(track) =>
+        text.add("{write_track(track)}{track.location.map(it => write_location(it)) else ""}\n")
       :folder(folder) => {
         text.add("{write_folder(folder)}\n")
 

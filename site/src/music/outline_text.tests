@@ -1,6 +1,8 @@
 import csv
 import random
-import ./fixtures { Few, Line, Name, folder, generated_outline, outline_of, shape, song, spelled }
+import ./fixtures {
+  Few, Line, Name, Scrap, folder, generated_outline, outline_of, shape, song, spelled,
+}
 import ./lengths { clock }
 import ./trees { drawn_commutes }
 
@@ -267,4 +269,65 @@ test "a row with a track number gives the names that follow it, whatever they ar
   for row in [cells.join("\t"), saved.take_text()] {
     expect read(row) == ["{names[0]}/{names[1]}/257"]
   }
+}
+
+test "a location ends its track's line" {
+  text = "All [in order]\n  a - Ann - 1:00  at <A/a.mp3>\n  b - 1:00\n  c - 1:00  at %<c%0C.mp3>\n"
+  outline = as_outline(read_outline(text).filings)
+  expect outline.tracks_in(0).map(it => Text(it.location else "")) == ["A/a.mp3", "", "c\u{c}.mp3"]
+  expect write_outline(outline) == text
+}
+
+test "a location isn't dropped or taken for a name if it's wrong, or has no track" {
+  line = each(
+    "a 1:00  at <#1>",
+    "a 1:00  at <>",
+    "a 1:00  at <x",
+    "a 1:00 at <x>",
+    "A:  at <x>",
+    "at <x>",
+  )
+  expect read(line) == ["skipped 1"]
+}
+
+test "a title that only looks as if it had a location is kept" {
+  expect read("Live  at <Leeds> - The Who - 3:00") == ["Live at <Leeds>/The Who/180"]
+}
+
+// With the scraps, these are the bits of text that could mislead the reader of a location.
+table Trap    | text: Str {
+  mark        | "  at <"
+  spaced_mark | " at %<"
+  close       | ">"
+  tab         | "\t"
+  percent     | "%41"
+  feed        | "\u{c}"
+  next_line   | "\u{85}"
+  separator   | "\u{2028}"
+  hidden      | "\u{200b}"
+}
+
+fn trapped(bits: [(Scrap?, Trap?)]) -> Text {
+  bits.map(((scrap, trap)) => "{scrap?.text else ""}{trap?.text else ""}").join("")
+}
+
+test "a saved outline comes back with its locations, whatever is in them or in its names" (
+  tracks: [([(Scrap?, Trap?)], Name?, [(Scrap?, Trap?)])],
+) {
+  var contents = List<Filing>()
+  for (bits, artist, location) in tracks {
+    title = tidy(trapped(bits))
+    if title.is_empty() { continue }
+    track = Track {
+      title,
+      artist: artist.map(it => spelled(it)) else "",
+      seconds: 60,
+      location: read_location(trapped(location)),
+    }
+
+    contents += [folder(0, title), Filing { depth: 1, item: :track(track) }]
+  }
+
+  outline = outline_of(:in_order, contents)
+  expect as_outline(read_outline(write_outline(outline)).filings) == outline
 }
