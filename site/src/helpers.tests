@@ -53,3 +53,29 @@ pub fn set_location(tab: BrowserTab, title: Str, location: Str) {
   tab.type("Location", location)
   tab.click("Save")
 }
+
+// Pastes some text into Paste tracks, and leaves the dialog open.
+pub fn paste(tab: BrowserTab, text: Str) {
+  tab.click("Paste tracks")
+  tab.paste("Tracks", text)
+}
+
+pub const mix = """
+  #EXTM3U
+  #PLAYLIST:Mix
+  #EXTINF:371,David Bowie - Heroes
+  Bowie/03 Heroes.mp3
+  #EXTINF:206.2,The Beatles - Hello, Goodbye - Remastered
+  Beatles\\Hello,  Goodbye - 3:27 [shuffle].flac
+  #EXTINF:-1,Radio
+  streams/radio
+  #EXTINF:95,Intro
+  #EXTGRP:Odds
+  Björk/intro #1.ogg
+  lost.mp3
+  """
+
+pub fn add_mix(tab: BrowserTab) {
+  paste(tab, mix)
+  tab.click("Add 3 tracks, and skip 2 entries")
+}

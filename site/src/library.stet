@@ -104,7 +104,7 @@ fn hear(queue: Hearing) {
 }
 
 // A tab that was asleep may not have heard what another has saved.
-fn read_again() {
+pub fn read_again() {
   @saved.read_again()
   @last_copy.read_again()
 }

@@ -4,6 +4,7 @@ import extra/data_table
 import ../music/lengths { clock }
 import ../music/outline { Filing }
 import ../music/outline_text { Reading }
+import ../music/playlist { Playlists }
 
 const unread_lines_shown = 4
 
@@ -68,4 +69,28 @@ pub view Preview(reading: Reading) {
       }
     </data_table.Table>
   }
+}
+
+// The files and the entries that couldn't be read.
+pub view Unread(playlists: Playlists) {
+  if playlists.skipped.is_empty() and playlists.unread.is_empty() { return }
+  <div class="alert warning unread">
+    <div class="unread-entries" tabindex="0" role="group" aria-label="What can't be read">
+      for i, file in playlists.skipped key i {
+        <div class="skipped-file">
+          <strong>"Skipped {file.name}"</strong>
+          if file.is_utf8 { ", which has no readable entry." } else { ", which isn't in UTF-8." }
+        </div>
+      }
+      if not playlists.unread.is_empty() {
+        <strong>"An entry needs a length, a title and a location. These can't be read:"</strong>
+      }
+      for i, entry in playlists.unread key i {
+        <div class="unread-entry">
+          if entry.file is some(name) { "{name}, line" } else { "Line" }
+          " {entry.line}: {entry.text}"
+        </div>
+      }
+    </div>
+  </div>
 }
