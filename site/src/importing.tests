@@ -91,3 +91,49 @@ test "nor does it if the tab slept through the renaming" {
   tab.click("Add 1 track")
   expect listed(tab) == ["All", "b", "b"]
 }
+
+test "a playlist can only fill in locations, which leaves the queue as it was copied" {
+  typed = "Kiss - Prince - 3:46\nAllegro - Beethoven - 5:09\nDreams - Fleetwood Mac - 4:17"
+  tab = open_with(:in_order, "{typed}\nSOS - ABBA - 3:22  at <old/sos.mp3>")
+  tab.click("Copy")
+  paste(tab, """
+    #EXTINF:226,PRINCE - kiss
+    k.mp3
+    #EXTINF:442,Beethoven - Allegro
+    1.mp3
+    #EXTINF:310,Beethoven - Allegro
+    3.mp3
+    #EXTINF:202,ABBA - SOS
+    new/sos.mp3
+    #EXTINF:166,ABBA - Waterloo
+    w.mp3
+    """)
+  tab.click("Only fill in locations")
+  expect tab.texts(css(".filling"))
+    == ["2 tracks will be filled in, and 1 will still have no location."]
+  tab.click("Fill in 2 locations")
+  expect locations(tab) == ["k.mp3", "3.mp3", "", "old/sos.mp3"]
+  expect listed(tab) == ["All", "Kiss", "Allegro", "Dreams", "SOS"]
+  expect tab.texts(css(".route .length")) == ["3:46", "5:09", "4:17", "3:22"]
+  tab.click("Heard it, deal the next")
+  expect tab.is_visible("Earlier (1)")
+  for _ in 0..2 { tab.click("Undo") }
+  expect locations(tab) == ["", "", "", "old/sos.mp3"]
+}
+
+test "files fill in every folder, under the names that their entries have in the outline" {
+  tab = open_with(:in_order, "New 1:00  at <x>\nOld 1:00\nBox:\n  New 1:00\n  b 1:00")
+  tab.click(branch("Old"))
+  paste(tab, "typed 1:00")
+  tab.click("Only fill in locations")
+  expect tab.is_visible("Paste or open a playlist to take locations from.")
+  expect tab.is_disabled(css("dialog .primary"))
+  open_files(tab, [
+    ("1.m3u", "#EXTINF:60,Old\nx".bytes.list()),
+    ("2.m3u", "#EXTINF:9,b\ny".bytes.list()),
+  ])
+  tab.click("Fill in 2 locations")
+  expect locations(tab) == ["x", "", "x", "y"] and listed(tab) == ["All", "New", "Old", "Box"]
+  tab.click("Paste tracks")
+  expect tab.is_enabled("Add 1 track")
+}

@@ -4,8 +4,9 @@ import storage
 import extra/undo
 import ./music/copying { CopiedQueue, heard_for_sure }
 import ./music/dealer
+import ./music/filling
 import ./music/history { EarlierQueue, Hearing, Waits }
-import ./music/outline { Outline }
+import ./music/outline { Filing, Outline }
 import ./music/pieces { Crate }
 import ./music/sample { sample_outline }
 
@@ -117,6 +118,15 @@ pub fn replace_outline(seen: Outline, replacement: Outline) -> Bool {
     if it.outline != seen { return false }
     it.outline = replacement
     true
+  })
+}
+
+// Returns how many tracks got a location.
+pub fn fill_in(entries: [Filing]) -> Int {
+  change(it => {
+    filled = filling.fill_in(it.outline, entries)
+    it.outline = filled.outline
+    filled.count
   })
 }
 

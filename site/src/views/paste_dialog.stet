@@ -4,6 +4,7 @@ import uploads
 import widgets/dialog
 import widgets/toasts
 import ../library
+import ../music/filling { fill_in }
 import ../music/outline { Outline, RowId, top_id }
 import ../music/outline_text { Reading, read_outline }
 import ../music/playlist { PlaylistFile, Playlists, is_playlist, read_files, read_pasted }
@@ -21,6 +22,7 @@ const example = """
 // These outlast the dialog, so that a stray click outside it loses nothing.
 var text = ""
 var is_artist_first = false
+var is_filling_in = false
 
 // A playlist has a switch of its own, since it usually has the artist first.
 var is_title_first = false
@@ -49,6 +51,8 @@ pub view PasteDialog(on.close) {
     read_outline(@text, if @is_artist_first { :artist_first } else { :title_first })
   }
 
+  live filled = fill_in(library.outline, @playlists?.filings else [])
+
   action open_files(chosen: List<File>) {
     restart if running
 
@@ -63,6 +67,11 @@ pub view PasteDialog(on.close) {
   fn add() {
     // The names that entries take from the outline have to be its latest.
     library.read_again()
+    if @is_filling_in {
+      count = library.fill_in(@playlists?.filings else [])
+      return finish("Filled in {count.with_noun("location", "locations")}.")
+    }
+
     if not selection.add(@folder_id, @reading.filings) { return }
 
     // The next paste belongs beside a folder that was just pasted, and not in it.
@@ -77,6 +86,7 @@ pub view PasteDialog(on.close) {
     }
 
     if @files.is_empty() { @text = "" }
+    @is_filling_in = false
     on.close()
   }
 
@@ -107,7 +117,7 @@ pub view PasteDialog(on.close) {
       <div class="row">
         <label class="destination">
           "Into"
-          <select aria-label="Into" value={@folder_id} on.change={@chosen_id = value}>
+          <select aria-label="Into" disabled={@is_filling_in} value={@folder_id} on.change={@chosen_id = value}>
             for (id, path) in @paths key id { <option value={id}>{path}</option> }
           </select>
         </label>
@@ -120,9 +130,18 @@ pub view PasteDialog(on.close) {
             <input type="checkbox" checked={edit @is_title_first}/>"The title comes first"
           </label>
         }
+        <label><input type="checkbox" checked={edit @is_filling_in}/>"Only fill in locations"</label>
       </div>
       if @playlists is some(found) { <Unread playlists={found}/> }
-      <Preview reading={@reading}/>
+      if not @is_filling_in {
+        <Preview reading={@reading}/>
+      } else if @playlists is none {
+        <p class="alert filling" role="status">"Paste or open a playlist to take locations from."</p>
+      } else {
+        <p class="alert filling" role="status">
+          "{@filled.count.with_noun("track", "tracks")} will be filled in, and {@filled.missing} will still have no location."
+        </p>
+      }
       <footer>
         // Around the text field, this would take the picture that a spreadsheet pastes with its rows.
         <uploads.DropZone on.files={open_files(value)}>
@@ -131,15 +150,21 @@ pub view PasteDialog(on.close) {
           </uploads.FileButton>
         </uploads.DropZone>
         <button type="button" on.click={on.close()}>"Cancel"</button>
-        <button class="primary" disabled={@reading.filings.is_empty()}>
-          if @reading.filings.is_empty() { "Add" } else { "Add {count_of(@reading.filings)}" }
-          if not @reading.unread.is_empty() {
-            ", and skip {@reading.unread.size.with_noun("line", "lines")}"
-          }
-          if @playlists is some(found) and not found.unread.is_empty() {
-            ", and skip {found.unread.size.with_noun("entry", "entries")}"
-          }
-        </button>
+        if @is_filling_in {
+          <button class="primary" disabled={@filled.count == 0}>
+            "Fill in {@filled.count.with_noun("location", "locations")}"
+          </button>
+        } else {
+          <button class="primary" disabled={@reading.filings.is_empty()}>
+            if @reading.filings.is_empty() { "Add" } else { "Add {count_of(@reading.filings)}" }
+            if not @reading.unread.is_empty() {
+              ", and skip {@reading.unread.size.with_noun("line", "lines")}"
+            }
+            if @playlists is some(found) and not found.unread.is_empty() {
+              ", and skip {found.unread.size.with_noun("entry", "entries")}"
+            }
+          </button>
+        }
       </footer>
     </form>
   </dialog.Dialog>
