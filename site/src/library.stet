@@ -97,7 +97,7 @@ pub fn answer(question: Question, heard: Hearing) -> Bool {
 fn hear(queue: Hearing) {
   (forgotten, seed) = (copy @copy_number, new_seed())
   change(it => {
-    history.remember(edit it.earlier, queue.tracks, queue.missed)
+    history.remember(edit it.earlier, queue.tracks, queue.missed, queue.unsaved)
     history.forget_repeated_misses(edit it.earlier, it.outline)
     it.forgotten_copy = forgotten
     it.seed = seed

@@ -27,25 +27,51 @@ pub Miss is Json
 pub data Missed { folder: FolderTag, how: Miss, track: Size, keys: List<TrackKey> }
 pub Missed is Json
 
+// A track that was dealt, but left out of the saved playlist. Only Resume counts it as heard.
+// `track` is where it stood. Like a miss's, that counts all the tracks that were dealt.
+pub data Unsaved { track: Size, key: TrackKey }
+pub Unsaved is Json
+
 // All that it takes to count a queue as heard, whatever has become of the outline.
-pub data Hearing { tracks: List<Track>, missed: List<Missed> }
+pub data Hearing { tracks: List<Track>, missed: List<Missed>, unsaved: List<Unsaved> = [] }
 pub Hearing is Json
 
 // It has no locations, so that they can't make one queue differ from another.
-pub fn Hearing.new(tracks: [Track], missed: [Missed]) -> Hearing {
-  Hearing { tracks: tracks.map(track => track.without_location()), missed: missed.list() }
+pub fn Hearing.new(tracks: [Track], missed: [Missed], unsaved: [Unsaved] = []) -> Hearing {
+  Hearing {
+    tracks: tracks.map(track => track.without_location()),
+    missed: missed.list(),
+    unsaved: unsaved.list(),
+  }
 }
 
 // It has its own copy of the tracks, so later changes to the outline don't rewrite it. Queues are
 // numbered from 1.
-pub data EarlierQueue { key number: u32, tracks: List<Track>, missed: List<Missed> = [] }
+pub data EarlierQueue {
+  key number: u32,
+  tracks: List<Track>,
+  missed: List<Missed> = [],
+  unsaved: List<Unsaved> = [],
+}
+
 pub EarlierQueue is Json
 
 pub fn next_number(earlier: [EarlierQueue]) -> u32 { (earlier.last()?.number else 0) + 1 }
 
-pub fn remember(edit earlier: List<EarlierQueue>, tracks: [Track], missed: [Missed] = []) {
+pub fn remember(
+  edit earlier: List<EarlierQueue>,
+  tracks: [Track],
+  missed: [Missed] = [],
+  unsaved: [Unsaved] = [],
+) {
   number = next_number(earlier)
-  earlier.push(EarlierQueue { number, tracks: tracks.list(), missed: missed.list() })
+  earlier.push(EarlierQueue {
+    number,
+    tracks: tracks.list(),
+    missed: missed.list(),
+    unsaved: unsaved.list(),
+  })
+
   earlier = earlier.last_items(remembered_queues).list()
 }
 
@@ -70,7 +96,7 @@ pub data Wait { queues: Int, was_heard: Bool }
 // A longer wait counts for much more, so that a shuffle gets round to everything.
 pub fn Wait.weight(self) -> F64 { F64((1 + @queues) * (1 + @queues)) }
 
-// A point in the heard queues, which count from 1, and in that queue's tracks, which count from 0.
+// A point in the heard queues, which count from 1, and in its dealt tracks, which count from 0.
 // What was passed over on the way to that track counts up to it, from a `step` below zero.
 pub data Turn { queue: Int = 0, track: Int = 0, step: Int = 0 }
 pub Turn is Ordered
@@ -78,21 +104,33 @@ pub Turn is Ordered
 pub type Waits {
   queues: Int = 0,
   last_heard: Map<TrackKey, Turn> = Map(),
+  last_unsaved: Map<TrackKey, Turn> = Map(),
   pub readonly last_missed: Map<(FolderTag, Miss), Map<TrackKey, Turn>> = Map(),
 }
 
 pub fn Waits.new(earlier: [EarlierQueue] = []) -> Waits {
   var waits = Waits {}
   for queue in earlier {
-    waits.hear(queue.tracks.map(track => track.key()), queue.missed)
+    waits.hear(queue.tracks.map(track => track.key()), queue.missed, queue.unsaved)
   }
 
   waits
 }
 
-pub fn Waits.hear(edit self, keys: [TrackKey], missed: [Missed] = []) {
+pub fn Waits.hear(edit self, keys: [TrackKey], missed: [Missed] = [], unsaved: [Unsaved] = []) {
   @queues += 1
-  for track, key in keys { @last_heard[key] = Turn { queue: @queues, track } }
+  for it in unsaved {
+    @last_unsaved[it.key] = Turn { queue: @queues, track: it.track }
+  }
+
+  gaps = Set.of(unsaved.map(it => it.track))
+  var place: Size = 0
+  for key in keys {
+    while gaps.has(place) { place += 1 }
+    @last_heard[key] = Turn { queue: @queues, track: place }
+    place += 1
+  }
+
   for it in missed {
     edit turns = @last_missed.get_or_insert((it.folder, it.how), Map())
     for i, key in it.keys {
@@ -103,8 +141,15 @@ pub fn Waits.hear(edit self, keys: [TrackKey], missed: [Missed] = []) {
 }
 
 // Several tracks have waited since any of them was last heard.
-pub fn Waits.last_heard_of(self, keys: [TrackKey]) -> Turn {
+fn Waits.last_heard_of(self, keys: [TrackKey]) -> Turn {
   keys.filter_map(key => @last_heard.get(key)).max() else Turn {}
+}
+
+// The same for Resume, which doesn't mind whether they were saved.
+pub fn Waits.last_dealt_of(self, keys: [TrackKey]) -> Turn {
+  heard = @last_heard_of(keys)
+  unsaved = keys.filter_map(key => @last_unsaved.get(key)).max() else return heard
+  if unsaved > heard { unsaved } else { heard }
 }
 
 pub fn Waits.queues_since(self, turn: Turn) -> Int { min(@queues - turn.queue, remembered_queues) }

@@ -2,25 +2,28 @@
 // plain trees, and remembers nothing but the entries so far and the turns that were missed.
 import random
 import ./dealer { Deal, Reason, deal }
-import ./history { EarlierQueue, Wait, Waits }
+import ./history { EarlierQueue, Unsaved, Wait, Waits }
 import ./pieces { Crate }
-import ./trees { Commute, Node, after_the_news, drawn_commutes, number_of, song_of }
+import ./track { Track }
+import ./trees { Commute, Node, Song, after_the_news, drawn_commutes, number_of, song_of }
 import ./turns { Choice, Step }
 
 // When something had its turn: in which queue, counting from 1, how many tracks into it, and how
-// many things were passed over from it to that track, as a number below zero.
+// many tracks were passed over from its last to that one, as a number below zero.
 type When = (Int, Int, Int)
 
 // An entry that had its turn in a folder without playing.
 data Skip { folder: Node, entry: Node, when: When, is_unpicked: Bool = false }
 
 // `playable` has the entries that would make a queue by themselves, and `skips` are from the
-// earlier queues.
+// earlier queues. Those are in the commute as they were dealt, and `unheard` has the number of the
+// queue and the song for each track that wasn't saved.
 data Referee {
   commute: Commute,
   playable: List<Node>,
   played: List<Node> = [],
   skips: List<Skip> = [],
+  unheard: List<(u32, Song)> = [],
 }
 
 fn Referee.new(commute: Commute, skips: [Skip] = []) -> Referee {
@@ -41,7 +44,10 @@ fn Referee.fits(self, entry: Node) -> Bool {
 fn Referee.wait(self, entry: Node) -> Wait {
   songs = entry.songs()
   latest_first = @commute.earlier.reversed().first_items(50).list()
-  since = latest_first.find_where(queue => queue.tracks.any(track => songs.has(song_of(track))))
+  since = latest_first.find_where(queue => queue.tracks.any(track => {
+    songs.has(song_of(track)) and not @unheard.has((queue.number, song_of(track)))
+  }))
+
   Wait { queues: since else latest_first.size, was_heard: since is not none }
 }
 
@@ -212,7 +218,10 @@ fn Referee.skip(self, folder: Node, entry: Node, step: Int) -> Skip {
 }
 
 fn Referee.skip_past(self, folder: Node, passed: [Node]) -> List<Skip> {
-  List.filled_by(passed.size, i => @skip(folder, passed[i], i - passed.size))
+  List.filled_by(
+    passed.size,
+    i => @skip(folder, passed[i], -1 - passed[i + 1..].sum(it => it.tracks().size)),
+  )
 }
 
 // The referee as it was when a child of a folder that isn't in order began: with its first entry,
@@ -338,6 +347,45 @@ test "queue after queue, Resume begins where the turns that were had and missed 
       commute.earlier.push(EarlierQueue { number: u32(number), tracks: dealt.queue.tracks })
     }
   }
+}
+
+fn follow_saved_queues(seed: Int) {
+  var rng = random.new(seed)
+  for drawn in drawn_commutes(seed, 3) {
+    var commute = Commute { ..drawn, top: after_the_news(drawn.top) }, skips = List<Skip>()
+    var earlier = copy commute.earlier, unheard = List<(u32, Song)>()
+    crate = Crate(commute.top.outline())
+    for day in 0..6 {
+      commute.limit = 60 * rng.between(4, 16)
+      (dealt, number) = (deal(crate, commute.limit, Waits(earlier), day), u32(100 + day))
+      skips += follow(Referee { ..Referee(commute, skips), unheard }, dealt)
+      commute.earlier.push(EarlierQueue { number, tracks: dealt.queue.tracks })
+
+      var saved = List<Track>(), unsaved = List<Unsaved>()
+      for i, track in dealt.queue.tracks {
+        if rng.chance(0.6) {
+          saved.push(track)
+        } else {
+          unsaved.push(Unsaved { track: i, key: track.key() })
+          unheard.push((number, song_of(track)))
+        }
+      }
+
+      history.remember(edit earlier, saved, dealt.missed, unsaved)
+      history.forget_repeated_misses(edit earlier, crate.outline)
+    }
+  }
+}
+
+test "what wasn't saved has been left out, but Resume counts it as heard where it stood" (
+  seed: Int,
+) {
+  set_time_limit(120s)
+  follow_saved_queues(seed)
+}
+
+test "two folders that pass things over before one entry both count back from it in tracks" {
+  follow_saved_queues(-18)
 }
 
 // A reason could give the right chance, and the draw ignore it. The seeds are fixed, since luck

@@ -22,7 +22,7 @@ pub fn resume_places(crate: Crate, limit: Size, waits: Waits) -> List<Place?> {
   var places = List<Place?>.filled(crate.slots.size, none)
   if not outline.rows.any(row => row.item is :folder(it) and it.resumes) { return places }
   var turns = crate.slots.map(slot => {
-    if slot is :piece(it) { waits.last_heard_of(it.keys) } else { Turn {} }
+    if slot is :piece(it) { waits.last_dealt_of(it.keys) } else { Turn {} }
   })
 
   var unpicked = Map<Size, List<FolderTag>>()
