@@ -54,6 +54,17 @@ pub fn read_files(files: [PlaylistFile], order: NameOrder, outline: Outline) -> 
   Playlists { ..found, filings: with_known_names(found.filings, outline) }
 }
 
+pub fn write_playlist(tracks: [Track]) -> Text {
+  var text = "{header}\n"
+  for track in tracks {
+    names = if track.artist.is_empty() { track.title } else { "{track.artist} - {track.title}" }
+    location = track.location else panic("only a track with a location is saved")
+    text.add("{entry_mark}{track.seconds},{names}\n{location}\n")
+  }
+
+  text
+}
+
 fn folder_name(file_name: Str) -> Text {
   name = tidy(file_name.cut_last('.').0)
   if name.is_empty() { "Playlist" } else { name }

@@ -132,3 +132,16 @@ test "whatever is around an entry, it's read with its own location, or else list
 
   expect read(lines.join(each("\n", "\r\n", "\r"))) == tracks + unread
 }
+
+test "a written playlist reads back as its tracks" (drawn: [(Name, Bool, Seconds, Text)]) {
+  var tracks = List<Track>()
+  for i, (title, has_artist, seconds, place) in drawn {
+    location = read_location("{place}/{i}.mp3") else continue
+    artist = if has_artist or spelled(title).contains(" - ") { "Björk" } else { "" }
+    tracks.push(Track { title: spelled(title), artist, seconds, location })
+  }
+
+  found = read_pasted(write_playlist(tracks), :artist_first, outline_of(:in_order, []))
+  expect found
+    == Playlists { filings: tracks.map(track => Filing { depth: 0, item: :track(track) }) }
+}

@@ -1,0 +1,57 @@
+import ./dealer { deal }
+import ./fixtures { outline_of }
+import ./history { Waits }
+import ./outline_text { read_outline }
+import ./pieces { Crate }
+import ./trees { drawn_commutes }
+
+fn saving_of(text: Str) -> Saving {
+  sort_out(
+    deal(Crate(outline_of(:in_order, read_outline(text).filings)), 3600, Waits(), 0).queue.pieces
+  )
+}
+
+fn faults(saving: Saving) -> List<Text> {
+  saving.omissions.map(omission => {
+    "{omission.at}: {omission.faults.map(it => "{it.track.title}={it.sharer?.title else ""}").join(" ")}"
+  })
+}
+
+test "a work is left out whole, and each track that's at fault is named" {
+  saving = saving_of(
+    "a 1:00  at <a>\nW:\n V [unbroken]\n  v 1:00\n  w 1:00  at <w>\n  x 1:00  at <b>\nb 1:00  at <b>\nc 1:00  at <B>"
+  )
+  expect saving.tracks.map(it => it.title) == ["a", "c"]
+  expect faults(saving) == ["3: v= x=b", "7: b=x"]
+  expect saving.unsaved.map(it => Int(it.track)) == [1, 2, 3, 4]
+}
+
+test "a location is only shared with what's in the queue" {
+  saving = saving_of("a 1:00  at <a>\na 1:00  at <a>\nlong 2:00:00  at <a>")
+  expect saving.tracks.size == 1 and saving.omissions.is_empty()
+}
+
+test "what's saved keeps the three rules, and with what isn't, it makes up the queue" (seed: Int) {
+  for commute in drawn_commutes(seed, 6) {
+    top = commute.top.located(seed)
+    queue = deal(Crate(top.outline()), commute.limit, Waits(commute.earlier), seed).queue
+    saving = sort_out(queue.pieces)
+    expect top.allows(saving.tracks, commute.limit)
+
+    var keys = saving.tracks.map(track => track.key())
+    for it in saving.unsaved { keys.insert(it.track, it.key) }
+    expect keys == queue.keys
+
+    for piece in queue.pieces {
+      wrong = piece.tracks.filter(track => {
+        track.location is none
+          or queue.tracks.any(it => it != track and it.location == track.location)
+      })
+
+      listed = saving.omissions.filter(it => it.at == piece.at).flat_map(it => it.faults)
+      expect listed.map(it => it.track) == wrong
+      expect listed.all(it => it.sharer != it.track and it.sharer?.location == it.track.location)
+      expect piece.tracks.all(track => saving.tracks.has(track) == wrong.is_empty())
+    }
+  }
+}
