@@ -8,8 +8,8 @@ import ./views/outline_pane { OutlinePane }
 import ./views/queue_pane { QueuePane }
 import ./views/sides
 
-// A copy that fails isn't remembered.
-claim before library.keep_copy(_) { Clipboard.write returned true }
+// A copy that fails isn't remembered, and nor is a playlist that wasn't handed to the browser.
+claim before library.keep_copy(_) { Clipboard.write returned true or Files.download called }
 
 type Shortcut = undo | redo
 

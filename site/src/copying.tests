@@ -1,6 +1,6 @@
 import random
 import test_tabs { BrowserTab, css, open_tab }
-import ./helpers { branch, open_with, queued, set_minutes }
+import ./helpers { branch, heard, open_with, queued, set_minutes }
 
 with test_tabs
 
@@ -14,18 +14,6 @@ fn copy_ab() -> BrowserTab {
   set_minutes(tab, "20")
   tab.click("Copy")
   tab
-}
-
-// The titles in each earlier queue, from the latest back.
-fn heard(tab: BrowserTab) -> List<Text> {
-  tab.click(css("[role=tab]:last-child"))
-  queues = List.filled_by(tab.count(css(".earlier")), i => {
-    tab.click(css(".earlier:nth-of-type({i + 1}) summary"))
-    tab.texts(css(".earlier[open] li")).join("")
-  })
-
-  tab.click(css("[role=tab]:first-child"))
-  queues
 }
 
 fn is_asking(tab: BrowserTab) -> Bool { tab.is_visible("Which queue did you hear?") }

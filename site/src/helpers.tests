@@ -79,3 +79,15 @@ pub fn add_mix(tab: BrowserTab) {
   paste(tab, mix)
   tab.click("Add 3 tracks, and skip 2 entries")
 }
+
+// The titles in each earlier queue, from the latest back.
+pub fn heard(tab: BrowserTab) -> List<Text> {
+  tab.click(css("[role=tab]:last-child"))
+  queues = List.filled_by(tab.count(css(".earlier")), i => {
+    tab.click(css(".earlier:nth-of-type({i + 1}) summary"))
+    tab.texts(css(".earlier[open] li")).join("")
+  })
+
+  tab.click(css("[role=tab]:first-child"))
+  queues
+}

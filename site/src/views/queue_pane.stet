@@ -7,6 +7,7 @@ import ../music/history { next_number }
 import ./earlier { EarlierQueues }
 import ./heard_dialog { HeardDialog }
 import ./route { Route }
+import ./save_dialog { Draft, SaveDialog, save_queue }
 import ./trip { TripBar, TripLength }
 
 type Shown = current | earlier
@@ -69,6 +70,7 @@ action copy_queue() {
 
 view QueueButtons(on.deal) {
   var question: Question? = none
+  var draft: Draft? = none
   live tracks = library.deal.queue.tracks
 
   <div class="row">
@@ -100,6 +102,9 @@ view QueueButtons(on.deal) {
     <button class="ghost end" disabled={@tracks.is_empty()} on.click={copy_queue()}>
       <Icon name={icons.clipboard_copy}/>"Copy"
     </button>
+    <button class="ghost" disabled={@tracks.is_empty()} on.click={@draft = save_queue()}>
+      <Icon name={icons.download}/>"Save playlist"
+    </button>
   </div>
   if library.has_different_copy {
     <p class="alert copy-notice" role="status">
@@ -109,4 +114,5 @@ view QueueButtons(on.deal) {
   if @question is some(question) {
     <HeardDialog question={question} on.deal={on.deal()} on.close={@question = none}/>
   }
+  if @draft is some(draft) { <SaveDialog draft={draft} on.close={@draft = none}/> }
 }
