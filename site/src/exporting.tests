@@ -1,5 +1,5 @@
 import test_tabs { BrowserTab, css, open_tab }
-import ./helpers { add_mix, branch, heard, open_with, queued, set_location, set_minutes }
+import ./helpers { add_mix, branch, heard, locations, open_with, queued, set_location, set_minutes }
 
 with test_tabs
 
@@ -150,4 +150,52 @@ test "it has had its turn even if nothing from its folder was saved" {
   }
 
   expect heard(tab) == ["Newsc", "News", "Newsa"]
+}
+
+test "a playlist of 5,000 entries with long locations outlasts a reload, and its queue saves" {
+  set_time_limit(240s)
+  places = List.filled_by(5000, i => "Björk/{i}.flac".pad_start(150, fill: 'x'))
+  entries = List.filled_by(5000, i => "#EXTINF:240,Artist {i % 300} - Track {i}\n{places[i]}\n")
+  tab = open_with(:in_order, "")
+  tab.click("Paste tracks")
+  tab.add_file("All.m3u8", "audio/x-mpegurl", "#EXTM3U\n{entries.join("")}".bytes)
+  tab.type(css("input[type=file]"), "All.m3u8")
+  tab.click("Add 5,000 tracks and 1 folder")
+  tab.reload()
+  expect locations(tab) == places
+  tab.click("Save playlist")
+  expect tab.downloads()[0].text() == "#EXTM3U\n{entries[..11].join("")}"
+}
+
+fn expect_to_fit(tab: BrowserTab, target: Str) {
+  box = tab.bounding_box(css(target))
+  expect box.x >= 0.0 and box.x + box.width <= 390.0
+  expect not tab.overflows_horizontally(css(target)) and not tab.overflows_horizontally(css("html"))
+}
+
+test "the queue's buttons and the dialogs fit a phone, however long a location is" {
+  set_time_limit(120s)
+  long = "x".repeat(2000)
+  tab = open_with(:in_order, "a 1:00  at <{long}>\nb 1:00  at <{long}>\nc 1:00  at <c>\nd 1:00")
+  tab.resize(390, 800)
+  expect_to_fit(tab, ".trip")
+  tab.click("Save playlist")
+  for target in ["dialog", ".omissions"] { expect_to_fit(tab, target) }
+  for button in ["Save the rest", heard_it] { tab.click(button) }
+  expect_to_fit(tab, "dialog")
+  for button in ["Cancel", "Outline", branch("a"), "Edit"] { tab.click(button) }
+  expect_to_fit(tab, "dialog")
+  for button in ["Cancel", "More", "Edit as text, or open a file"] { tab.click(button) }
+  expect_to_fit(tab, "dialog")
+  for button in ["Cancel", "Paste tracks"] { tab.click(button) }
+  name = "{long[..200]}.m3u"
+  tab.add_file(name, "audio/x-mpegurl", "{long}\n{"lost\n#EXTINF:60,d\nd\n".repeat(1000)}".bytes)
+  tab.type(css("input[type=file]"), name)
+  for _ in 0..2 {
+    for target in ["dialog", "dialog .primary", ".files", ".unread-entries"] {
+      expect_to_fit(tab, target)
+    }
+
+    tab.click("Only fill in locations")
+  }
 }

@@ -139,7 +139,7 @@ pub view PasteDialog(on.close) {
         <p class="alert filling" role="status">"Paste or open a playlist to take locations from."</p>
       } else {
         <p class="alert filling" role="status">
-          "{@filled.count.with_noun("track", "tracks")} will be filled in, and {@filled.missing} will still have no location."
+          "{@filled.count.with_noun("track", "tracks")} will be filled in, and {@filled.missing.with_commas()} will still have no location."
         </p>
       }
       <footer>
