@@ -104,8 +104,8 @@ One with a character that would end a line there, such as a form feed, is percen
 ## Playlists from your player
 
 **Paste tracks** reads text as an M3U playlist if a line begins with `#EXTM3U` or `#EXTINF:`, even
-after spaces. **Open playlists** takes several files in place of the text, and each becomes an
-in-order folder that's named after it. One Undo takes it all back.
+after spaces. **Open playlists** takes several files in place of the text, chosen or dropped on the
+button, and each becomes an in-order folder that's named after it. One Undo takes it all back.
 
 - An entry is `#EXTINF:371,David Bowie - Heroes` and then its location. Blank lines and other #
   lines are ignored. Lines end with LF, CRLF or CR.
@@ -200,7 +200,22 @@ would keep the first three rules below.
 - Given a copy, `heard_for_sure` settles on no other queue. It leaves the choice to the listener
   exactly when the copy's tracks differ from those shown. That the page keeps the copy, and acts on
   that answer, is only tested.
-- The page only remembers a copy after the browser has written to the clipboard.
+- The page only remembers a copy after the browser has written to the clipboard, or has been given
+  a file to download.
+
+**Of the tracks that are chosen for a playlist** (`sort_out` in saving.stet):
+
+- **They're just the queue's tracks and works in which each track has a location of its own, in
+  order. No location comes twice.**
+- **An unbroken work is among them whole and in order, or not at all.**
+- Every other entry of the queue is on the list of what's left out, and if that's empty, nothing is
+  missing. The reasons on that list, that the page shows it and waits for your answer, and the text
+  of the file are only tested.
+
+**Of filling in locations** (filling.stet):
+
+- It changes nothing but the locations of tracks that had none, and takes each from an entry that's
+  the same track. That it fills all that it can, from the nearest entry, is only tested.
 
 **Of edits** (editing.stet and namesakes.stet):
 
@@ -232,18 +247,21 @@ would keep the first three rules below.
 ### What's only tested
 
 - **Against a slow model,** on drawn, nested outlines with a history (referee.tests): the order of
-  each way of playing, Resume and its missed turns from queue to queue, the spacing of artists, the
-  favoring of left-out tracks, and each entry's reason and chance. The model works on plain trees,
-  and shares no helper with the dealer. The forecast's counts, the marks, the edits and the three
-  rules are compared with such trees too.
+  each way of playing, Resume with its missed turns and unsaved tracks from queue to queue, the
+  spacing of artists, the favoring of left-out tracks, and each entry's reason and chance. The model
+  works on plain trees, and shares no helper with the dealer. The forecast's counts, the marks, the
+  edits and the three rules are compared with such trees too, and so are deals with and without
+  locations.
 - **On drawn albums** (resuming.tests): that Resume skips and repeats nothing, and that a track or a
   work that never gets room doesn't keep the others from coming round. That leaves out the tracks in
   an Alternate folder, which always starts with its first child, and a side that a Pick never
   chooses because its next track is always held back for its artist.
 - **On drawn deeds in two tabs:** when the copied queue is remembered, asked about and counted.
-- **On drawn text:** reading what's pasted, saving as text, and which names match.
+- **On drawn text:** reading what's pasted, saving as text with locations, reading and writing
+  playlists, and which names match.
 - **On examples:** the wording of the reasons, why a row is said to get few turns, undo, storage,
-  two tabs at once, and what the page draws. The three rules are also read back from the page, for a
+  two tabs at once, the names that entries take from the outline, a playlist of 5,000 entries, a
+  phone's width, and what the page draws. The three rules are also read back from the page, for a
   few drawn outlines.
 
 ## Decisions where the brief was silent
@@ -261,6 +279,8 @@ would keep the first three rules below.
 - **Columns are guessed,** within the limits under [Pasting a table](#pasting-a-table). A wrong
   guess makes a copy look like another track, so a song can then come twice, or a movement play
   outside its work. Only the preview shows it.
+- **A location belongs to its row.** If a track is filed twice and dealt from the row that has none,
+  it can't be saved. Filling in gives every such row one.
 - **Only a queue that you say you've heard** counts as an earlier one.
 - **Undo and a dialog's unsaved text don't outlast a reload,** and a browser that's killed can lose
   its last minute of saves.

@@ -88,7 +88,7 @@ fn with_known_names(filings: [Filing], outline: Outline) -> List<Filing> {
 // The lines lose the spaces at their starts. Those at the end of "Artist - " show that it has no
 // title.
 fn lines_of(text: Str) -> List<Text> {
-  text.trim_prefix("\u{feff}")
+  text
     .replace("\r\n", "\n")
     .replace("\r", "\n")
     .lines()

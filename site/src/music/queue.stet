@@ -50,7 +50,7 @@ pub fn Queue.add(edit self, piece: Piece) {
   @used.extend(piece.keys)
 }
 
-proof fn joining_keeps_a_work_whole(work: [TrackKey], first: [TrackKey], second: [TrackKey]) {
+pub proof fn joining_keeps_a_work_whole(work: [TrackKey], first: [TrackKey], second: [TrackKey]) {
   require is_whole_or_absent(work, first) and is_whole_or_absent(work, second)
   claim is_whole_or_absent(work, first + second)
 

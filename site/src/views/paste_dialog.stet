@@ -117,7 +117,12 @@ pub view PasteDialog(on.close) {
       <div class="row">
         <label class="destination">
           "Into"
-          <select aria-label="Into" disabled={@is_filling_in} value={@folder_id} on.change={@chosen_id = value}>
+          <select
+            aria-label="Into"
+            disabled={@is_filling_in}
+            value={@folder_id}
+            on.change={@chosen_id = value}
+          >
             for (id, path) in @paths key id { <option value={id}>{path}</option> }
           </select>
         </label>
@@ -130,20 +135,25 @@ pub view PasteDialog(on.close) {
             <input type="checkbox" checked={edit @is_title_first}/>"The title comes first"
           </label>
         }
-        <label><input type="checkbox" checked={edit @is_filling_in}/>"Only fill in locations"</label>
+        <label>
+          <input type="checkbox" checked={edit @is_filling_in}/>"Only fill in locations"
+        </label>
       </div>
       if @playlists is some(found) { <Unread playlists={found}/> }
       if not @is_filling_in {
         <Preview reading={@reading}/>
       } else if @playlists is none {
-        <p class="alert filling" role="status">"Paste or open a playlist to take locations from."</p>
+        <p class="alert filling" role="status">
+          "Paste or open a playlist to take locations from."
+        </p>
       } else {
         <p class="alert filling" role="status">
           "{@filled.count.with_noun("track", "tracks")} will be filled in, and {@filled.missing.with_commas()} will still have no location."
         </p>
       }
       <footer>
-        // Around the text field, this would take the picture that a spreadsheet pastes with its rows.
+        // Around the text field, this would take the picture that a spreadsheet pastes with its
+        // rows.
         <uploads.DropZone on.files={open_files(value)}>
           <uploads.FileButton class="ghost" accept=".m3u,.m3u8" on.files={open_files(value)}>
             <Icon name={icons.folder_open}/>"Open playlists"

@@ -27,7 +27,9 @@ pub fn save_queue() -> Draft? {
 
 fn save(draft: Draft) {
   tracks = draft.saving.tracks
-  Files.download(Files.from_bytes("Queue {draft.number}.m3u8", "audio/x-mpegurl", write_playlist(tracks).bytes))
+  Files.download(
+    Files.from_bytes("Queue {draft.number}.m3u8", "audio/x-mpegurl", write_playlist(tracks).bytes)
+  )
   library.keep_copy(Hearing(tracks, draft.missed, draft.saving.unsaved))
   toasts.show("Saved {tracks.size.with_noun("track", "tracks")}.", kind: :success)
 }
@@ -39,12 +41,16 @@ pub view SaveDialog(draft: Draft, on.close) {
   <dialog.Dialog class="roomy" aria-label={@title} on.close={on.close()}>
     <div class="stack">
       <h2>{@title}</h2>
-      <p>"A track needs a location of its own, which Edit or Paste tracks can give it. These would be left out:"</p>
+      <p>
+        "A track needs a location of its own, which Edit or Paste tracks can give it. These would be left out:"
+      </p>
       <ul class="omissions" tabindex="0" aria-label="Left out">
         for omission in draft.saving.omissions key omission.at {
           row = draft.outline.rows[omission.at]
           <li>
-            if row.is_work() { <p><strong>{row.item.name()}</strong>" is unbroken, so all of it is left out."</p> }
+            if row.is_work() {
+              <p><strong>{row.item.name()}</strong>" is unbroken, so all of it is left out."</p>
+            }
             for i, fault in omission.faults key i { <Reason fault={fault}/> }
           </li>
         }
@@ -53,12 +59,19 @@ pub view SaveDialog(draft: Draft, on.close) {
     </div>
     <footer>
       // A second press of Enter mustn't agree to it.
-      <button autofocus on.click={on.close()}>if @rest.is_empty() { "Close" } else { "Cancel" }</button>
+      <button autofocus on.click={on.close()}>
+        if @rest.is_empty() { "Close" } else { "Cancel" }
+      </button>
       if not @rest.is_empty() {
-        <button class="primary" on.click={
-          save(draft)
-          on.close()
-        }>"Save the rest"</button>
+        <button
+          class="primary"
+          on.click={
+            save(draft)
+            on.close()
+          }
+        >
+          "Save the rest"
+        </button>
       }
     </footer>
   </dialog.Dialog>
