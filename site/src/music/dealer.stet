@@ -96,7 +96,9 @@ pub fn deal(crate: Crate, limit: Size, waits: Waits, seed: Int) -> Deal {
     })
 
     proof picking.picking_one_more(outline, queue.pieces, crate.piece_at(at))
+    spec seconds_before = queue.seconds_left()
     queue.add(crate.piece_at(at))
+    prove 0 <= queue.seconds_left() < seconds_before
   }
 
   prove every at in 0..outline.rows.size { not can_come_next(crate, queue, at) }
