@@ -75,6 +75,9 @@ the queues that left it out. A turn is missed only in the folder where it happen
 Resume was on when the queue was dealt. The page knows that folder again after it's moved or
 renamed, and by its name after **Edit as text.**
 
+In all of this, a track that was [left out of a saved playlist](#saving-a-playlist) counts as heard
+where it stood in its queue.
+
 ## The copied queue
 
 The page remembers the queue that you last took with **Copy** or **Save playlist,** through edits,
