@@ -17,7 +17,8 @@ It's written in Stet, whose pages are experimental. It has only been tried in Ch
    [your player's playlists](#playlists-from-your-player).
 2. **Drag rows** to nest them, and select a folder to choose how it plays.
 3. **Set your commute,** from 1 to 600 minutes. The queue is dealt again at every change. Open the
-   line under an entry to see why it was chosen.
+   line under an entry to see why it was chosen. To choose how it opens, select a track and press
+   [**Play first**](#asking-for-a-track).
 4. **Copy** the queue or [**Save playlist**](#saving-a-playlist) to take it with you, and press
    **Heard it, deal the next** after the trip. **Reshuffle** deals again without counting the queue
    as heard.
@@ -77,6 +78,45 @@ renamed, and by its name after **Edit as text.**
 
 In all of this, a track that was [left out of a saved playlist](#saving-a-playlist) counts as heard
 where it stood in its queue.
+
+## Asking for a track
+
+**Play first** puts the selected track at the start of the queue, however lately you heard it. The
+page names it above the queue, where **Never mind** takes it back. Asking for another replaces it,
+and asking changes nothing in the outline, the earlier queues or the copied queue.
+
+The three rules come before a request, and the page says when they get in its way:
+
+- A track in an unbroken work brings the whole work, from its first track. So does a loose copy of
+  one. If that work is filed twice, the track's own filing comes first, and then the topmost.
+- If the track or its work is too long for the commute, or can't play at all, the request waits, and
+  the queue is dealt as if nothing were asked for.
+
+The rest is dealt as usual, with artists spaced from it, and **Gets a turn** takes no notice of it.
+
+| A folder that holds it | What it does |
+|-|-|
+| In order | Begins where it would have, and passes over the track on reaching it |
+| Alternate | Counts it as its child's turn, so the next child follows |
+| Pick | Counts its child as one of the picks |
+
+Resume counts it as heard, and nothing as passed over on the way to it. So what a folder began for
+keeps its claim if the request took or jumped its turn in an Alternate folder. A folder's *first
+entry* is then the first that it deals after the request, and what it passes over on the way to that
+has had its turn as usual. A Pick folder has played, though, so the children that it didn't choose
+have had theirs, as if heard with the request.
+
+The request belongs to the row, and follows it when it's renamed or moved. It lasts through
+Reshuffle, a change of length and a reload, and is the same in every tab. It ends when you:
+
+- hear a queue that has the track, from any of its filings. That includes a copy made before you
+  renamed it, unless another row still has the old name. It doesn't include a saved playlist that
+  left the track out.
+- delete its row, or a folder that holds it.
+- replace the outline with **Edit as text.** Text that you haven't changed replaces nothing.
+- start over.
+
+Undo takes back asking and Never mind, and brings back a request along with whatever ended it.
 
 ## The copied queue
 
