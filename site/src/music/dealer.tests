@@ -1,6 +1,9 @@
+import codec
+import json
+import sha256
 import ./fixtures { Heard, Line, folder, generated_outline, generated_waits, outline_of, song }
 import ./outline { Filing, Outline, Way }
-import ./trees { drawn_commutes }
+import ./trees { after_the_news, drawn_commutes }
 
 fn titles(outline: Outline, minutes: Int, seed: Int) -> Text {
   deal(Crate(outline), minutes * 60, Waits(), seed).queue.tracks.map(track => track.title).join("")
@@ -191,4 +194,24 @@ test "locations never affect which queue is dealt" (seed: Int) {
     expect dealt.queue.pieces.map(it => it.at) == plain.queue.pieces.map(it => it.at)
     expect dealt.missed == plain.missed
   }
+}
+
+// The digest was taken before a track could be asked for. Only a change to the rules may change it.
+test "with nothing asked for, these queues and their missed turns are what they have always been" {
+  set_time_limit(120s)
+  var record = ""
+  for commute in drawn_commutes(1, 90) {
+    for top in [commute.top, after_the_news(commute.top)] {
+      crate = Crate(top.outline())
+      var waits = Waits(commute.earlier)
+      for seed in 0..4 {
+        dealt = deal(crate, commute.limit, waits, seed)
+        record.add(dealt.queue.pieces.map(piece => "{piece.at} ").join(""))
+        record.add(json.encode(dealt.missed))
+        waits.hear(dealt.queue.keys, dealt.missed)
+      }
+    }
+  }
+
+  expect codec.hex(sha256.sha256(record))[..16] == "e19862f258a6a2f6"
 }
