@@ -2,11 +2,13 @@
 import random
 import ./history { Missed, Wait, Waits }
 import ./missing { Misses }
+import ./opening { Opener, opener_for }
+import ./outline { RowId }
 import ./picking { is_within_picks }
 import ./pieces { Crate, Piece, can_play, is_whole_or_absent, keys_of, pieces_can_play }
 import ./queue { Queue }
 import ./resuming { resume_places }
-import ./spacing { space_out }
+import ./spacing { space_out, wanted_gap }
 import ./turns { Offers, Step, Turns, can_come_next }
 
 // Why a piece was chosen.
@@ -19,13 +21,15 @@ pub data Reason {
   // How many pieces were in its draw, and the chance that it had.
   drawn_among: Int,
   chance: F64,
+  // If it was asked for, there were no steps and no draw.
+  opener: Opener? = none,
 }
 
 // There's a reason for each of the queue's pieces.
 pub data Deal { queue: Queue, reasons: List<Reason>, missed: List<Missed> }
 
-// The same seed deals the same queue.
-pub fn deal(crate: Crate, limit: Size, waits: Waits, seed: Int) -> Deal {
+// The same seed deals the same queue. `asked` is the row of a track that's to open it.
+pub fn deal(crate: Crate, limit: Size, waits: Waits, seed: Int, asked: RowId? = none) -> Deal {
   spec outline = crate.outline
   spec played = result.queue.pieces.flat_map(piece => piece.tracks)
 
@@ -71,6 +75,22 @@ pub fn deal(crate: Crate, limit: Size, waits: Waits, seed: Int) -> Deal {
   places = resume_places(crate, limit, waits)
   var turns = Turns(crate, places), misses = Misses(places), rng = random.new(seed)
   proof picking.picking_none(outline)
+  if opener_for(crate, limit, asked) is some(opener) {
+    piece = crate.piece_at(opener.piece_at)
+    turns.open_with(crate, opener.piece_at)
+    reasons.push(Reason {
+      steps: [],
+      wait: waits.of(piece.keys),
+      artist_gap: wanted_gap,
+      held_back: [],
+      drawn_among: 0,
+      chance: 1.0,
+      opener,
+    })
+
+    queue.add(piece)
+  }
+
   loop {
     decreases queue.seconds_left()
     invariant turns.follows(crate, queue.pieces) and is_within_picks(outline, queue.pieces)

@@ -1,16 +1,23 @@
 // Puts into words why the dealer chose a piece.
 import ./dealer { Reason }
 import ./history { Wait }
+import ./opening { Opener }
 import ./outline { Outline }
 import ./spacing { wanted_gap }
 import ./turns { Step }
 
-// What the piece's own folder did, and how long the piece had waited.
+// What the piece's own folder did, or that it was asked for, and how long the piece had waited.
 pub fn in_short(outline: Outline, reason: Reason) -> Text {
   var parts = reason.steps.last_items(1).map(step => describe_step(outline, step, is_last: true))
+  if reason.opener is some(opener) { parts.push(describe_request(outline, opener)) }
   if parts.is_empty() { parts.push("The whole outline is one unbroken work") }
   if describe_wait(reason.wait) is some(wait) { parts.push(wait) }
   parts.join(" · ")
+}
+
+fn describe_request(outline: Outline, opener: Opener) -> Text {
+  if opener.asked_at == opener.piece_at { return "You asked for it" }
+  "You asked for {outline.rows[opener.asked_at].item.name()}, which is part of it"
 }
 
 pub fn describe_step(outline: Outline, step: Step, is_last: Bool) -> Text {
@@ -38,6 +45,7 @@ pub fn describe_wait(wait: Wait) -> Text? {
 
 // How the spacing of artists bore on the choice, and what chance the piece had in the end.
 pub fn describe_draw(reason: Reason) -> List<Text> {
+  if reason.opener is not none { return ["It opens the queue without a draw"] }
   var lines = List<Text>()
   if not reason.held_back.is_empty() {
     lines.push("Held back, to space out the artists: {reason.held_back.join(" · ")}")

@@ -1,6 +1,6 @@
 // A slow model of the ways of playing, which follows a dealt queue entry by entry. It works on
 // plain trees, and remembers nothing but the entries so far and the turns that were missed.
-import random
+import random { Rng }
 import ./dealer { Deal, Reason, deal }
 import ./history { EarlierQueue, Unsaved, Wait, Waits }
 import ./pieces { Crate }
@@ -17,13 +17,15 @@ data Skip { folder: Node, entry: Node, when: When, is_unpicked: Bool = false }
 
 // `playable` has the entries that would make a queue by themselves, and `skips` are from the
 // earlier queues. Those are in the commute as they were dealt, and `unheard` has the number of the
-// queue and the song for each track that wasn't saved.
+// queue and the song for each track that wasn't saved. `opener` is the entry that was asked for,
+// which is the first of `played`.
 data Referee {
   commute: Commute,
   playable: List<Node>,
   played: List<Node> = [],
   skips: List<Skip> = [],
   unheard: List<(u32, Song)> = [],
+  opener: Node? = none,
 }
 
 fn Referee.new(commute: Commute, skips: [Skip] = []) -> Referee {
@@ -32,6 +34,13 @@ fn Referee.new(commute: Commute, skips: [Skip] = []) -> Referee {
   })
 
   Referee { commute, playable, skips: skips.list() }
+}
+
+// Puts a track first, or the work that it's part of, unless that can't play.
+fn Referee.ask_for(edit self, track: Node) {
+  works = @playable.filter(it => it.way() == :unbroken and it.songs().has(track.songs()[0]))
+  @opener = (@playable.filter(it => it.holds(track.id)) + works).first()
+  if @opener is some(entry) { @played.push(copy entry) }
 }
 
 fn Referee.fits(self, entry: Node) -> Bool {
@@ -54,6 +63,11 @@ fn Referee.wait(self, entry: Node) -> Wait {
 // The number, from 0, of the child that each of a folder's entries so far came from.
 fn Referee.turns(self, folder: Node) -> List<Size> {
   @played.filter_map(entry => folder.children.find_where(child => child.holds(entry.id)))
+}
+
+// Whether a folder has dealt anything itself, which a request doesn't count for.
+fn Referee.has_dealt(self, folder: Node) -> Bool {
+  @played.any(entry => folder.holds(entry.id) and @opener != entry)
 }
 
 // When an entry last had its turn, by the count of a folder that holds it.
@@ -146,7 +160,7 @@ fn Referee.offers(self, node: Node, outer_lap: Lap = :outside) -> List<Offer> {
 
   chosen.flat_map(i => {
     choice: Choice = match folder.way {
-      :in_order if lap == :ahead and turns.is_empty() and 0 < i == @start(node) =>
+      :in_order if lap == :ahead and not @has_dealt(node) and 0 < i == @start(node) =>
         :resumed(i + 1, count)
       :in_order | :unbroken => :in_order(i + 1, count)
       :shuffle => :drawn(chosen.size)
@@ -301,7 +315,13 @@ fn dealt_for(commute: Commute, seed: Int) -> Deal {
 fn follow(take referee: Referee, dealt: Deal) -> List<Skip> {
   top = copy referee.commute.top
   var drawn = List<Node>()
+  expect dealt.reasons.first()?.opener?.piece_at == referee.opener.map(it => Size(it.id))
   for i, piece in dealt.queue.pieces {
+    if i == 0 and referee.opener is some(opener) {
+      expect piece.at == opener.id and dealt.reasons[0].wait == referee.wait(opener)
+      continue
+    }
+
     offers = referee.offers(top)
     draw = referee.draw(offers)
     expect draw.map(offer => Size(offer.entry.id)).has(piece.at)
@@ -309,7 +329,7 @@ fn follow(take referee: Referee, dealt: Deal) -> List<Skip> {
     winner = draw.first_where(offer => offer.entry.id == piece.at) else panic("it was found")
     (reason, rest) = (dealt.reasons[i], referee.rest(winner.entry))
     held_back = offers.map(it => it.entry).filter(it => referee.rest(it) < rest)
-    expect reason.steps == winner.steps
+    expect reason.steps == winner.steps and reason.opener is none
     expect reason.wait == referee.wait(winner.entry)
     expect reason.artist_gap == rest
     expect reason.held_back.map(name => number_of(name))
@@ -327,6 +347,26 @@ fn follow(take referee: Referee, dealt: Deal) -> List<Skip> {
 test "each entry is one that its folders offered, and its reason is true" (seed: Int) {
   set_time_limit(120s)
   for commute in drawn_commutes(seed, 6) { _ = follow(Referee(commute), dealt_for(commute, seed)) }
+}
+
+fn any_track(edit rng: Rng, top: Node) -> Node? {
+  tracks = top.all().filter(node => node.way() is none)
+  if tracks.is_empty() { none } else { tracks[rng.below(tracks.size)] }
+}
+
+test "what's asked for comes first if it can, and the folders offer the rest as usual" (seed: Int) {
+  set_time_limit(120s)
+  var rng = random.new(seed)
+  for commute in drawn_commutes(seed, 6) {
+    track = any_track(edit rng, commute.top) else continue
+    var referee = Referee(commute)
+    referee.ask_for(track)
+    (crate, waits) = (Crate(commute.top.outline()), Waits(commute.earlier))
+    dealt = deal(crate, commute.limit, waits, seed, asked: track.id)
+    expect commute.top.allows(dealt.queue.tracks, commute.limit)
+    if referee.opener is none { expect dealt == dealt_for(commute, seed) }
+    _ = follow(referee, dealt)
+  }
 }
 
 test "queue after queue, Resume begins where the turns that were had and missed put it" (

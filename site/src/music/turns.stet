@@ -254,6 +254,17 @@ pub fn Turns.take_turn(
   steps
 }
 
+// Lets a piece go first, though no folder offered it. That uses up a pick, or its child's turn in an
+// Alternate folder. A folder that plays in order has yet to begin.
+pub fn Turns.open_with(edit self, crate: Crate, at: Size) {
+  path = crate.outline.folders_above(at) + [at]
+  for level in 1..path.size {
+    edit progress = @folders[path[level - 1]] else panic("no piece is inside a work")
+    progress.begun.push_unique(path[level])
+    if progress.folder.way == :alternate { progress.latest = path[level] }
+  }
+}
+
 // Whether it's in a round that has yet to go back to the top.
 fn Progress.is_on_first_pass(self, ahead: [F64]) -> Bool { @round is some(at) and ahead[at] > 0.0 }
 

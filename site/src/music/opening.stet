@@ -1,0 +1,31 @@
+// Which piece opens the queue when the listener has asked for a track. The three rules come first,
+// so a movement brings its whole work, and a track that can't play has to wait.
+import ./outline { RowId }
+import ./pieces { Crate }
+
+// The row of the track that was asked for, and that of the piece that has it.
+pub data Opener { asked_at: Size, piece_at: Size }
+
+pub fn opener_for(crate: Crate, limit: Size, asked: RowId?) -> Opener? {
+  asked_at = try crate.outline.find(try asked)
+  piece_at = try bearers_of(crate, asked_at).first_where(at => crate.piece_at(at).seconds <= limit)
+  Opener { asked_at, piece_at }
+}
+
+// The pieces that could bring a track: the one that has its row, and then the works that have it
+// from another filing.
+fn bearers_of(crate: Crate, asked_at: Size) -> List<Size> {
+  outline = crate.outline
+  key = outline.rows[asked_at].track()?.key() else return []
+  var own = List<Size>(), works = List<Size>()
+  for at, slot in crate.slots {
+    :piece(piece) = slot else continue
+    if at <= asked_at < outline.end_of(at) {
+      own.push(at)
+    } else if outline.rows[at].is_work() and piece.keys.has(key) {
+      works.push(at)
+    }
+  }
+
+  own + works
+}

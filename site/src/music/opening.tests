@@ -1,0 +1,86 @@
+import ./dealer { Deal, deal }
+import ./fixtures { outline_of }
+import ./history { Waits }
+import ./outline { Way }
+import ./outline_text { read_outline }
+import ./reasons { describe_draw, in_short }
+
+fn crate_of(way: Way, text: Str) -> Crate { Crate(outline_of(way, read_outline(text).filings)) }
+
+// The last row that has this name.
+fn named(crate: Crate, name: Str) -> RowId? {
+  crate.outline.rows.last_where(row => row.item.name() == name)?.id
+}
+
+fn titles(dealt: Deal) -> Text { dealt.queue.tracks.map(track => track.title).join("") }
+
+// Every queue that 60 seeds deal, in alphabetical order.
+fn outcomes(crate: Crate, minutes: Int, name: Str) -> List<Text> {
+  queues = List.filled_by(60, seed => {
+    titles(deal(crate, minutes * 60, Waits(), seed, asked: named(crate, name)))
+  })
+
+  Set.of(queues).into_list().sorted()
+}
+
+const six = "a 4:00\nb 4:00\nc 4:00\nd 4:00\ne 4:00\nf 4:00"
+
+test "a folder in order begins where it would have, and passes over what was asked for" {
+  crate = crate_of(:in_order, six)
+  expect outcomes(crate, 12, "e") == ["eab"] and outcomes(crate, 12, "b") == ["bac"]
+  expect outcomes(crate, 24, "e") == ["eabcdf"] and outcomes(crate, 4, "e") == ["e"]
+}
+
+test "in an Alternate folder it takes its child's turn, however deep it is" {
+  sides = "One [in order]\n a 4:00\n b 4:00\n c 4:00\nTwo [in order]\n d 4:00\n e 4:00\n f 4:00"
+  crate = crate_of(:alternate, sides)
+  expect outcomes(crate, 16, "b") == ["bdae"] and outcomes(crate, 16, "f") == ["fadb"]
+  inside = crate_of(:in_order, "x 4:00\nMix [alternate]\n {sides.replace("\n", "\n ")}")
+  expect outcomes(inside, 16, "b") == ["bxda"]
+}
+
+test "in a Pick folder its child is one of the picks" {
+  expect outcomes(crate_of(:pick, "a 1:00\nb 1:00\nc 1:00"), 9, "c") == ["ca", "cb"]
+  albums = "P [pick 1]\n One [in order]\n  a 1:00\n  b 1:00\n x 1:00\nz 1:00"
+  expect outcomes(crate_of(:in_order, albums), 9, "b") == ["baz"]
+}
+
+test "artists are spaced from it, and no other filing of it plays" {
+  songs = "k - Prince - 1:00\np - Prince - 1:00\nx 1:00\nx 1:00\nk - PRINCE - 1:00"
+  expect outcomes(crate_of(:shuffle, songs), 9, "k") == ["kxp"]
+}
+
+const suite = "a 1:00\nSuite [unbroken]\n m 2:00\n Inner [shuffle]\n  n 2:00\n"
+
+test "a movement brings its whole work, and so does a loose copy of it" {
+  crate = crate_of(:in_order, "{suite}{each("", "n 2:00")}")
+  expect outcomes(crate, 9, each("m", "n")) == ["mna"]
+}
+
+test "of two filings of a work, a movement brings its own" {
+  crate = crate_of(:in_order, "{suite}{suite}")
+  expect opener_for(crate, 600, named(crate, "n")) == Opener { asked_at: 10, piece_at: 7 }
+}
+
+test "nothing opens the queue for what's too long or can't play, or for a folder or a lost row" {
+  expect outcomes(crate_of(:in_order, suite), 3, "n") == ["a"]
+  expect outcomes(crate_of(:in_order, "a 1:00\nb 1:00\nb 9:00"), 3, "b") == ["ab"]
+  overlapping = "{suite}Other [unbroken]\n n 2:00\n o 2:00"
+  expect outcomes(crate_of(:in_order, overlapping), 60, "n") == ["a"]
+  expect outcomes(crate_of(:in_order, suite), 9, "Suite") == ["amn"]
+  expect opener_for(crate_of(:in_order, suite), 600, 99) is none
+}
+
+test "its reason says that it was asked for, however lately it was heard" {
+  crate = crate_of(:in_order, suite)
+  var waits = Waits()
+  waits.hear(crate.piece_at(1).keys)
+  (name, words) = each(
+    ("a", "You asked for it · also in the last queue"),
+    ("n", "You asked for n, which is part of it · left out of the last queue"),
+  )
+
+  reason = deal(crate, 600, waits, 0, asked: named(crate, name)).reasons[0]
+  expect in_short(crate.outline, reason) == words
+  expect describe_draw(reason) == ["It opens the queue without a draw"]
+}
