@@ -78,6 +78,7 @@ pub fn deal(crate: Crate, limit: Size, waits: Waits, seed: Int, asked: RowId? = 
   if opener_for(crate, limit, asked) is some(opener) {
     piece = crate.piece_at(opener.piece_at)
     turns.open_with(crate, opener.piece_at)
+    misses.open_with(crate, opener.piece_at)
     reasons.push(Reason {
       steps: [],
       wait: waits.of(piece.keys),

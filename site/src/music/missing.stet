@@ -11,10 +11,12 @@ import ./turns { Offers }
 data Pass { track: Size, pieces: List<Size> }
 
 // Follows a queue as it's dealt. `rounds` are the outermost resuming folders that have played, and
-// `first_tracks` says where in the queue each row in them had its first entry.
+// `first_tracks` says where in the queue each row in them had its first entry. Neither counts a
+// piece that was asked for, whose rows in its round are in `opened`.
 pub type Misses {
   places: List<Place?>,
   was_in_a_draw: List<Bool>,
+  opened: List<Size> = [],
   rounds: List<Size> = [],
   first_tracks: Map<Size, Size> = Map(),
   passes: Map<Size, Pass> = Map(),
@@ -22,6 +24,28 @@ pub type Misses {
 
 pub fn Misses.new(places: [Place?]) -> Misses {
   Misses { places: places.list(), was_in_a_draw: List.filled(places.size, false) }
+}
+
+// The rows from the outermost resuming folder above a piece, if there is one, down to the piece.
+fn Misses.path_in_round(self, outline: Outline, piece_at: Size) -> List<Size>? {
+  above = outline.folders_above(piece_at)
+  outermost = try above.find_where(at => @places[at] is not none)
+  above[outermost..] + [piece_at]
+}
+
+// Takes note of a piece that was asked for. Nothing is passed over on the way to it.
+pub fn Misses.open_with(edit self, crate: Crate, piece_at: Size) {
+  @opened = @path_in_round(crate.outline, piece_at) else return
+}
+
+// Whether a request took a row's turn in an Alternate folder, or jumped it.
+fn Misses.gave_way(self, outline: Outline, at: Size) -> Bool {
+  for level in 1..@opened.size {
+    (folder, child) = (@opened[level - 1], @opened[level])
+    if way_at(outline, folder) == :alternate and folder < at < outline.end_of(child) { return true }
+  }
+
+  false
 }
 
 // Takes note of a draw, before its winner joins the queue.
@@ -34,9 +58,7 @@ pub fn Misses.note(
   winner: Size,
 ) {
   for at in draw { @was_in_a_draw[at] = true }
-  above = crate.outline.folders_above(winner)
-  outermost = above.find_where(at => @places[at] is not none) else return
-  path = above[outermost..] + [winner]
+  path = @path_in_round(crate.outline, winner) else return
   (round, track) = (path[0], queue.tracks.size)
   has_wrapped = offers.ahead[round] == 0.0
   if not @first_tracks.has(round) {
@@ -64,6 +86,9 @@ pub fn Misses.note(
 fn Misses.beginning_in(self, crate: Crate, offers: Offers, at: Size, chosen: Size) -> List<Size> {
   way = way_at(crate.outline, at)
   if way == :in_order { return [] }
+
+  // An Alternate folder starts after the child that had the request, and so comes to that one last.
+  asked = @opened.find(at).map(level => @opened[level + 1]) else at
   crate.outline.children_of(at).filter(child => {
     if @first_tracks.has(child) or @passes.has(child) { return false }
     if child == chosen { return @places[child] is not none }
@@ -71,8 +96,9 @@ fn Misses.beginning_in(self, crate: Crate, offers: Offers, at: Size, chosen: Siz
     // If a child only has room for what's behind its place, it would be left out for good.
     is_stalled = offers.ahead[child] == 0.0 and offers.stocks[child] > 0.0
     is_stalled and match way {
-      some(:pick) => not @first_tracks.has(at)
-      some(:alternate) => child < chosen or @first_tracks.has(chosen)
+      some(:pick) => not @first_tracks.has(at) and not @opened.has(at)
+      some(:alternate) =>
+        (child <= asked, child) < (chosen <= asked, chosen) or @first_tracks.has(chosen)
       else => false
     }
   })
@@ -93,9 +119,12 @@ fn Misses.passed_over(
     if crate.slots[at] is not :folder { continue }
     start = if is_from_the_top { 0 } else { @places[at]?.child_at else 0 }
     is_in_order = way_at(crate.outline, at) == :in_order
+    has_picked = way_at(crate.outline, at) == :pick and @opened.has(at)
     for child in crate.outline.children_of(at).filter(child => child >= start) {
       // Unless the whole folder is passed over, a child that begins by itself keeps its place.
-      if not is_in_order and stocks[at] > 0.0 and way_at(crate.outline, child) == :in_order {
+      // So does one that a Pick folder left out for a request.
+      keeps_its_place = stocks[at] > 0.0 or (has_picked and not @opened.has(child))
+      if not is_in_order and keeps_its_place and way_at(crate.outline, child) == :in_order {
         continue
       }
 
@@ -110,9 +139,11 @@ fn Misses.passed_over(
 // The turns that were missed in the finished queue.
 pub fn Misses.list(self, crate: Crate) -> List<Missed> {
   var missed = List<Missed>(), had_a_turn = Set<Size>()
-  for at, track in @first_tracks {
+  var played = copy @first_tracks
+  for at in @opened { played[at] = 0 }
+  for at, track in played {
     if way_at(crate.outline, at) != :pick { continue }
-    unchosen = crate.outline.children_of(at).filter(child => not @first_tracks.has(child))
+    unchosen = crate.outline.children_of(at).filter(child => not played.has(child))
     pieces = unchosen.flat_map(child => pieces_in(crate, child))
     missed.push(missed_in(crate, at, :unpicked, track, pieces))
     had_a_turn.extend(pieces)
@@ -123,10 +154,11 @@ pub fn Misses.list(self, crate: Crate) -> List<Missed> {
     var pieces = copy pass.pieces
 
     // What a round began for may fit, and still never get room. An Alternate folder may always put
-    // something first, and so may the spacing of artists.
+    // something first, and so may the spacing of artists. A request doesn't do that day after day.
     if @rounds.has(at) {
       due = @began_for(crate.outline, at)
-      if not @was_in_a_draw[due] and not had_a_turn.has(due) { pieces.insert(0, due) }
+      is_excused = @opened.has(due) or @gave_way(crate.outline, due)
+      if not (@was_in_a_draw[due] or had_a_turn.has(due) or is_excused) { pieces.insert(0, due) }
     }
 
     missed.push(missed_in(crate, at, :passed_over, pass.track, pieces))

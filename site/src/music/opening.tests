@@ -84,3 +84,52 @@ test "its reason says that it was asked for, however lately it was heard" {
   expect in_short(crate.outline, reason) == words
   expect describe_draw(reason) == ["It opens the queue without a draw"]
 }
+
+// The queues that are heard one after another. Each trip has its minutes, and a name to ask for.
+fn trips(text: Str, asked: [(Int, Text)]) -> List<Text> {
+  crate = crate_of(:in_order, "Album [in order, resuming]\n {text.replace("\n", "\n ")}")
+  var waits = Waits(), heard = List<Text>()
+  for seed, (minutes, name) in asked {
+    dealt = deal(crate, minutes * 60, waits, seed, asked: named(crate, name))
+    waits.hear(dealt.queue.keys, dealt.missed)
+    heard.push(titles(dealt))
+  }
+
+  heard
+}
+
+test "Resume counts it as heard, and nothing as passed over on the way to it" {
+  expect trips(six, [(12, ""), (12, "a"), (12, "")]) == ["abc", "ade", "fab"]
+  expect trips(six, [(12, "e"), (16, "")]) == ["eab", "cdef"]
+  expect trips(six, [(12, ""), (4, "f"), (8, "")]) == ["abc", "f", "de"]
+}
+
+test "what has no room on the way to the folder's own first entry has had its turn, as usual" {
+  long = six.replace("a 4:00", "a 8:00").replace("e 4:00", "e 8:00")
+  expect trips(long, [(12, "e"), (8, "")]) == ["eb", "cd"]
+}
+
+test "what a folder began for keeps its claim if a request takes or jumps its turn" {
+  mix = "Mix [alternate]\n a 4:00\n b 4:00\n c 4:00\nd 4:00"
+  expect trips(mix, [(8, "b"), (4, "")]) == ["bc", "a"]
+  sides = "Mix [alternate]\n One [in order]\n  a 4:00\n  b 4:00\n  c 4:00\n x 4:00"
+  expect trips(sides, [(8, "b"), (4, "")]) == ["bx", "a"]
+}
+
+test "a Pick folder that played a request has had its turn, and its sides keep their places" {
+  album = "P [pick 1]\n One [in order]\n  p 8:00\n  q 8:00\n  r 1:00\n x 9:00\na 4:00\nb 4:00"
+  expect trips(album, [(13, "x"), (4, ""), (8, "")]) == ["xa", "b", "p"]
+}
+
+test "an Alternate folder doesn't pass over the rest of a side that a request has jumped" {
+  side = "One [in order]\n  a 1:00\n  b 4:00"
+  album = "Mix [alternate]\n {side}\n x 1:00\n y 1:00"
+  expect trips(album, [(1, ""), (2, "x"), (4, "")]) == ["a", "xy", "b"]
+}
+
+// This says what the rule is for, without the slow model.
+test "a request that fills the queue doesn't move an album on, or back" {
+  heard = each(1..5)
+  expect trips(six, [(4 * heard, ""), (4, each("a", "f")), (4, "")])[2]
+    == "abcdef"[heard..heard + 1]
+}

@@ -215,8 +215,10 @@ fn Referee.passes(self, node: Node, lap: Lap) -> List<Node> {
   first = @stocks(node, lap).find_where(stock => stock > 0.0)
   to = if node.way() == :in_order and first is some(i) { i + 1 } else { node.children.size }
   has_own_sides = node.way() != :in_order and first is not none
+  picked = if node.way() == :pick { @turns(node) } else { [] }
+  unpicked = node.children.filter(it => not picked.is_empty() and @before(it) is none)
   node.children[from..to]
-    .filter(child => not has_own_sides or child.way() != :in_order)
+    .filter(child => not (has_own_sides or unpicked.has(child)) or child.way() != :in_order)
     .flat_map(child => @passes(child, lap))
 }
 
@@ -224,6 +226,19 @@ fn Referee.passes(self, node: Node, lap: Lap) -> List<Node> {
 fn Referee.before(self, folder: Node) -> Referee? {
   first = try @played.find_where(entry => folder.holds(entry.id))
   Referee { ..self, played: @played[..first].list() }
+}
+
+// The same for the first entry that it dealt itself.
+fn Referee.before_dealing(self, folder: Node) -> Referee? {
+  first = try @played.find_where(entry => folder.holds(entry.id) and @opener != entry)
+  Referee { ..self, played: @played[..first].list() }
+}
+
+// A folder's children up to and including the one that has the opener, and those after it.
+fn Referee.cut_at_opener(self, folder: Node) -> (List<Node>, List<Node>) {
+  asked = folder.children.find_where(child => @opener is some(it) and child.holds(it.id))
+  count = asked.map(i => i + 1) else 0
+  (folder.children[..count].list(), folder.children[count..].list())
 }
 
 fn Referee.skip(self, folder: Node, entry: Node, step: Int) -> Skip {
@@ -243,7 +258,9 @@ fn Referee.skip_past(self, folder: Node, passed: [Node]) -> List<Skip> {
 fn Referee.beginning_of(self, folder: Node, number: Size) -> Referee? {
   child = folder.children[number]
   if child.is_entry() { return none }
+  (jumped, next) = @cut_at_opener(folder)
   for count, entry in @played {
+    if @opener == entry { continue }
     chosen = folder.children.find_where(it => it.holds(entry.id)) else continue
     then = Referee { ..self, played: @played[..count].list() }
     if chosen == number {
@@ -251,7 +268,8 @@ fn Referee.beginning_of(self, folder: Node, number: Size) -> Referee? {
     }
 
     has_come = if folder.way() == :alternate {
-      number < chosen or then.turns(folder).has(chosen)
+      first = (next + jumped).first_where(it => it == child or it.holds(entry.id))
+      first == child or then.has_dealt(folder.children[chosen])
     } else {
       folder.way() == :pick and then.turns(folder).is_empty()
     }
@@ -278,7 +296,6 @@ fn Referee.skips_in(self, node: Node, drawn: [Node]) -> List<Skip> {
     return node.children.flat_map(child => @skips_in(child, drawn))
   }
 
-  opening = @before(node) else return []
   var skips = List<Skip>()
   for pick in node.all().filter(it => it.way() == :pick) {
     picking = @before(pick) else continue
@@ -297,10 +314,13 @@ fn Referee.skips_in(self, node: Node, drawn: [Node]) -> List<Skip> {
     }
   }
 
+  opening = @before_dealing(node) else return skips
   var passed = opening.passes(node, :ahead)
   if opening.stocks(node, :ahead).sum() == 0.0 { passed += opening.passes(node, :from_the_top) }
   due = @begins_for(node, node)
-  if not (drawn.has(due) or passed.has(due) or skips.any(it => it.entry == due)) {
+  jumped = node.all().filter(it => it.way() == :alternate).flat_map(it => @cut_at_opener(it).0)
+  is_excused = @opener == due or jumped.any(it => it.holds(due.id))
+  if not (drawn.has(due) or passed.has(due) or skips.any(it => it.entry == due) or is_excused) {
     passed.insert(0, due)
   }
 
@@ -387,6 +407,39 @@ test "queue after queue, Resume begins where the turns that were had and missed 
       commute.earlier.push(EarlierQueue { number: u32(number), tracks: dealt.queue.tracks })
     }
   }
+}
+
+// A wrong miss seldom changes the next few queues, so the misses themselves are compared too.
+fn follow_requests(seed: Int) {
+  var rng = random.new(seed)
+  for drawn in drawn_commutes(seed, 3) {
+    var commute = Commute { ..drawn, top: after_the_news(drawn.top) }, skips = List<Skip>()
+    var earlier = copy commute.earlier
+    crate = Crate(commute.top.outline())
+    for number in 0..6 {
+      commute.limit = 60 * rng.between(4, 16)
+      var referee = Referee(commute, skips)
+      track = if rng.chance(0.7) { any_track(edit rng, commute.top) } else { none }
+      if track is some(it) { referee.ask_for(it) }
+      dealt = deal(crate, commute.limit, Waits(earlier), number, asked: track?.id)
+      missed = follow(referee, dealt)
+      expect dealt.missed
+          .flat_map(it => it.keys.map(key => (it.folder.id, Int(it.track), key)))
+          .sorted()
+        == missed
+          .flat_map(it => it.entry.tracks().map(one => (it.folder.id, it.when.1, one.key())))
+          .sorted()
+      skips += missed
+      history.remember(edit earlier, dealt.queue.tracks, dealt.missed)
+      history.forget_repeated_misses(edit earlier, crate.outline)
+      commute.earlier.push(EarlierQueue { number: u32(number), tracks: dealt.queue.tracks })
+    }
+  }
+}
+
+test "Resume counts what was asked for as heard, and nothing on the way to it" (seed: Int) {
+  set_time_limit(120s)
+  follow_requests(seed)
 }
 
 fn follow_saved_queues(seed: Int) {

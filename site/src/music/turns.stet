@@ -254,8 +254,8 @@ pub fn Turns.take_turn(
   steps
 }
 
-// Lets a piece go first, though no folder offered it. That uses up a pick, or its child's turn in an
-// Alternate folder. A folder that plays in order has yet to begin.
+// Lets a piece go first, though no folder offered it. That uses up a pick, or its child's turn in
+// an Alternate folder. A folder that plays in order has yet to begin.
 pub fn Turns.open_with(edit self, crate: Crate, at: Size) {
   path = crate.outline.folders_above(at) + [at]
   for level in 1..path.size {
