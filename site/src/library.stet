@@ -6,8 +6,9 @@ import ./music/copying { CopiedQueue, heard_for_sure }
 import ./music/dealer
 import ./music/filling
 import ./music/history { EarlierQueue, Hearing, Waits }
-import ./music/outline { Filing, Outline }
+import ./music/outline { Filing, Outline, RowId }
 import ./music/pieces { Crate }
+import ./music/request { Request }
 import ./music/sample { sample_outline }
 
 pub const longest_trip = 600
@@ -25,6 +26,7 @@ pub data Library {
   seed: u32 = first_seed,
   // The copy that has this number no longer counts, and nor do those before it.
   forgotten_copy: u32 = 0,
+  request: Request? = none,
 }
 
 pub Library is Json
@@ -51,12 +53,15 @@ pub live earlier = @saved.value.earlier
 pub live minutes = @trip.value.minutes
 pub live limit: Size = @minutes * 60
 
+live asked = @saved.value.request?.row
+pub live asked_at = if @asked is some(id) { @outline.find(id) } else { none }
+
 pub live is_sample = @outline == @sample
 pub live is_unreadable = @saved.is_unreadable
 
 pub live crate = Crate(@outline)
 pub live waits = Waits(@earlier)
-pub live deal = dealer.deal(@crate, @limit, @waits, @saved.value.seed)
+pub live deal = dealer.deal(@crate, @limit, @waits, @saved.value.seed, asked: @asked)
 pub live shown = Hearing(@deal.queue.tracks, @deal.missed)
 
 live copied = if @copy_number > @saved.value.forgotten_copy { @last_copy.value } else { none }
@@ -68,6 +73,12 @@ pub fn reshuffle() {
   seed = new_seed()
   change(it => it.seed = seed)
 }
+
+pub fn ask_for(row: RowId) {
+  change(it => if it.request?.row != row { it.request = Request { row } })
+}
+
+pub fn drop_request() { change(it => it.request = none) }
 
 pub fn keep_copy(queue: Hearing) {
   forgotten = copy @saved.value.forgotten_copy
@@ -99,6 +110,7 @@ fn hear(queue: Hearing) {
   change(it => {
     history.remember(edit it.earlier, queue.tracks, queue.missed, queue.unsaved)
     history.forget_repeated_misses(edit it.earlier, it.outline)
+    if it.request?.is_met_by(queue.tracks, it.outline) == true { it.request = none }
     it.forgotten_copy = forgotten
     it.seed = seed
   })
@@ -117,6 +129,7 @@ pub fn replace_outline(seen: Outline, replacement: Outline) -> Bool {
   change(it => {
     if it.outline != seen { return false }
     it.outline = replacement
+    it.request = none
     true
   })
 }
@@ -136,11 +149,16 @@ pub fn start_over(fresh: Outline) {
   change(it => it = Library { outline: fresh, forgotten_copy })
 }
 
-// Saves a change, as one step that can be undone.
+// Saves a change, as one step that can be undone. What it does to the request is part of that step.
 pub fn change<R: Owned>(make_change: pure fn(edit Library) -> R) -> R {
   @saved.read_again()
   before = copy @saved.value
-  answer = @saved.change(make_change)
+  answer = @saved.change(it => {
+    made = make_change(edit it)
+    it.request = it.request?.follow(it.outline)
+    made
+  })
+
   if @saved.value != before { @steps.record(before) }
   answer
 }

@@ -1,5 +1,6 @@
 // Which piece opens the queue when the listener has asked for a track. The three rules come first,
 // so a movement brings its whole work, and a track that can't play has to wait.
+import ./lengths { clock }
 import ./outline { RowId }
 import ./pieces { Crate }
 
@@ -28,4 +29,18 @@ fn bearers_of(crate: Crate, asked_at: Size) -> List<Size> {
   }
 
   own + works
+}
+
+// Why a track that was asked for can't open the queue by itself, or none if it can.
+pub fn describe_hitch(crate: Crate, limit: Size, asked_at: Size) -> Text? {
+  if opener_for(crate, limit, crate.outline.rows[asked_at].id) is some(opener) {
+    if opener.piece_at == asked_at { return none }
+    return "It's part of an unbroken work, so the whole work opens the queue."
+  }
+
+  at = bearers_of(crate, asked_at).first()
+    else return "It has to wait, since playing it would break a work or repeat a track."
+  subject = if at == asked_at { "it" } else { "its unbroken work" }
+  length = clock(crate.piece_at(at).seconds)
+  "It has to wait, since {subject} lasts {length}, and the commute is only {clock(limit)}."
 }

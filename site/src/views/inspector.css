@@ -14,9 +14,13 @@
 
 header { display: flex; align-items: start; gap: 2px }
 hgroup { display: flex; flex: 1; flex-wrap: wrap; align-items: baseline; gap: 0 10px; min-width: 0 }
-hgroup p { margin: 0 }
+hgroup p { margin: 0; overflow-wrap: anywhere }
 h3 { font-size: 1.15rem; overflow-wrap: anywhere }
 
 @media (max-width: 32rem) {
   .inspector { padding-inline: 12px }
+
+  /* Squeezed in beside the buttons, a long title would push Play first out of sight. */
+  header { flex-wrap: wrap; justify-content: end }
+  hgroup { flex-basis: auto }
 }

@@ -27,6 +27,8 @@ pub view Inspector() {
     </header>
     if @row.folder() is some(folder) {
       <WayChooser folder={folder} on.change={_ = selection.replace_item(@row, :folder(value))}/>
+    } else {
+      <PlayFirst/>
     }
     <Findings/>
   </section>
@@ -43,6 +45,16 @@ fn contents() -> Text {
 fn delete() {
   toasts.show("Deleted {selection.row.item.name()}. Undo brings it back.")
   selection.remove()
+}
+
+// A phone doesn't show the queue beside the outline, so this says that the press took.
+view PlayFirst() {
+  <div class="row">
+    <button class="small" on.click={library.ask_for(selection.row.id)}>
+      <Icon name={icons.list_start}/>"Play first"
+    </button>
+    if library.asked_at == selection.at { <span class="muted">"You've asked for this one."</span> }
+  </div>
 }
 
 view RowMenu() {

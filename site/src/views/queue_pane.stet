@@ -6,6 +6,7 @@ import ../library { Question }
 import ../music/history { next_number }
 import ./earlier { EarlierQueues }
 import ./heard_dialog { HeardDialog }
+import ./request_notice { RequestNotice }
 import ./route { Route }
 import ./save_dialog { Draft, SaveDialog, save_queue }
 import ./trip { TripBar, TripLength }
@@ -25,6 +26,7 @@ pub view QueuePane() {
       <TripLength/>
       <TripBar/>
       <QueueButtons on.deal={show_current()}/>
+      <RequestNotice/>
     </div>
     <tabs.Tabs
       id="queues"
