@@ -1,5 +1,8 @@
+import json
+import random
 import test_tabs { BrowserTab, css, open_tab, wait }
-import ./helpers { branch, heard, listed, open_with, queued, set_minutes }
+import ./helpers { branch, heard, listed, open_with, paste, queued, set_minutes }
+import ./library { Library }
 import ./music/outline { Way }
 
 with test_tabs
@@ -170,4 +173,151 @@ test "a phone can ask and take it back without scrolling sideways, however long 
 
   tab.click("Queue")
   expect state(tab) == ("abc", "")
+}
+
+fn hitch(tab: BrowserTab) -> Text { tab.texts(css(".hitch")).join("") }
+
+test "a request that's too long waits, and says why, until a commute has room for it" {
+  tab = open_for("12", "{six}\nz 16:00")
+  ask_for(tab, "z")
+  tab.click(heard_it)
+  expect state(tab) == ("abc", "z")
+  expect hitch(tab) == "It has to wait, since it lasts 16:00, and the commute is only 12:00."
+  set_minutes(tab, "20")
+  expect state(tab) == ("za", "z") and hitch(tab) == ""
+}
+
+test "a movement brings its whole work, or waits for it, and the page says which" {
+  tab = open_for("12", "{six}\nSuite [unbroken]\n m 4:00\n n 4:00")
+  unfold(tab, "Suite")
+  ask_for(tab, "n")
+  expect state(tab) == ("mna", "n")
+  expect hitch(tab) == "It's part of an unbroken work, so the whole work opens the queue."
+  set_minutes(tab, "4")
+  expect state(tab) == ("a", "n")
+  expect hitch(tab)
+    == "It has to wait, since its unbroken work lasts 8:00, and the commute is only 4:00."
+  rename(tab, "m", "n")
+  expect hitch(tab) == "It has to wait, since playing it would break a work or repeat a track."
+}
+
+test "Edit as text and starting over end a request, and Undo brings it back" {
+  set_time_limit(120s)
+  tab = open_for("12")
+  ask_for(tab, "e")
+  for button in ["More", "Edit as text, or open a file", "Replace the outline"] {
+    tab.click(button)
+  }
+
+  expect state(tab) == ("eab", "e")
+  for button in ["More", "Edit as text, or open a file"] { tab.click(button) }
+  tab.type("Outline text", "{tab.value("Outline text")}  g 4:00")
+  tab.click("Replace the outline")
+  expect state(tab) == ("abc", "")
+  tab.click("Undo")
+  expect state(tab) == ("eab", "e")
+  for button in ["More", "Start over with the sample", "Start over"] { tab.click(button) }
+  expect asked(tab) == ""
+  tab.click("Undo")
+  expect state(tab) == ("eab", "e")
+}
+
+test "a request goes with its folder, and doesn't pass to the next row that gets its id" {
+  tab = open_for("12", "a 4:00\nBox [in order]\n b 4:00")
+  unfold(tab, "Box")
+  ask_for(tab, "b")
+  for button in [branch("Box"), "Delete"] { tab.click(button) }
+  paste(tab, "x 4:00\ny 4:00")
+  tab.click("Add 2 tracks")
+  expect state(tab) == ("axy", "")
+}
+
+test "a copy that has the track ends the request, though the track has since been renamed" {
+  tab = open_for("12")
+  ask_for(tab, "e")
+  tab.click("Copy")
+  rename(tab, "e", "z")
+  for button in [heard_it, "I heard the copied one"] { tab.click(button) }
+  expect heard(tab) == ["eab"] and state(tab) == ("abc", "")
+}
+
+test "a saved playlist that left the track out doesn't end the request" {
+  tab = open_for("8", "a 4:00  at <a>\nb 4:00")
+  ask_for(tab, "b")
+  for button in ["Save playlist", "Save the rest", heard_it, "I heard the copied one"] {
+    tab.click(button)
+  }
+
+  expect heard(tab) == ["a"] and state(tab) == ("ba", "b")
+}
+
+fn stored_library(tab: BrowserTab) -> Library {
+  text = tab.stored(:local, "library") else panic("the library is saved")
+  json.try_decode<Library>(text) else panic("it can be read")
+}
+
+test "asking and taking it back change nothing else that's stored" {
+  tab = open_for("12")
+  for button in ["Resume", heard_it, "Copy"] { tab.click(button) }
+  (before, copied) = (stored_library(tab), tab.stored(:local, "copied"))
+  ask_for(tab, "a")
+  expect Library { ..stored_library(tab), request: none } == before
+  expect tab.stored(:local, "copied") == copied
+  tab.click("Never mind")
+  expect stored_library(tab) == before and tab.stored(:local, "copied") == copied
+}
+
+type Deed = ask | never_mind | hear | delete | rename | reshuffle | undo | reload
+
+test "whatever is done in two tabs, both open with what was last asked for, until it ends" {
+  set_time_limit(240s)
+  var rng = random.new(each(1, 2)), wanted = "", at = 0, undos = List<Text>()
+  tracks = List.filled_by(12, i => "t{i}; 4:00").join("\n")
+  tabs = [open_for("12", tracks, :shuffle), open_tab("/")]
+  for step in 0..40 {
+    if rng.chance(0.2) {
+      at = 1 - at
+      undos.clear()
+    }
+
+    (tab, was) = (tabs[at], copy wanted)
+    (before, title) = (stored_library(tab), queued(tab)[rng.below(2)])
+    deed = (Deed.all.list() + [:ask, :ask, :undo])[rng.below(Deed.all.size + 3)]
+    match deed {
+      :ask => {
+        ask_for(tab, title)
+        wanted = title
+      }
+      :never_mind => if not wanted.is_empty() {
+        tab.click("Never mind")
+        wanted = ""
+      }
+      :hear => {
+        tab.click(heard_it)
+        wanted = ""
+      }
+      :delete => {
+        for button in [branch(title), "Delete"] { tab.click(button) }
+        if wanted == title { wanted = "" }
+      }
+      :rename => {
+        rename(tab, title, "r{step};")
+        if wanted == title { wanted = "r{step};" }
+      }
+      :reshuffle => tab.click("Reshuffle")
+      :undo => if undos.pop() is some(earlier) {
+        tab.click("Undo")
+        wanted = earlier
+      }
+      :reload => {
+        tab.reload()
+        undos.clear()
+      }
+    }
+
+    if deed != :undo and stored_library(tab) != before { undos.push(was) }
+    for it in tabs {
+      expect asked(it) == wanted and letters(it).starts_with(wanted)
+    }
+  }
 }

@@ -109,7 +109,7 @@ test "a library that was saved before copies and missed turns were kept still op
   tab = open_tab("/")
   tab.store(:local, "library", saved.join(""))
   tab.reload()
-  expect queued(tab) == ["b"] and tab.is_visible("Earlier (1)")
+  expect queued(tab) == ["b"] and tab.is_visible("Earlier (1)") and not tab.is_visible("Never mind")
   tab.click("Heard it, deal the next")
   expect queued(tab) == ["a"] and tab.is_visible("Earlier (2)")
 }
