@@ -219,7 +219,7 @@ would keep the first three rules below.
 
 ### What's proved
 
-**Of the dealer** (`deal` in dealer.stet), for every outline, length, history and shuffle:
+**Of the dealer** (`deal` in dealer.stet), for every outline, length, history, shuffle and request:
 
 - **An unbroken work appears whole and in order, with nothing in between, or none of its tracks
   appears.** That holds even if its tracks are filed elsewhere too.
@@ -230,6 +230,10 @@ would keep the first three rules below.
   only if nothing can play.
 - A Pick folder never plays more of its children than it's told to.
 - Each entry is a track or a work that can play, with just the tracks that are filed there.
+- **A track that's asked for opens the queue,** by itself or in its work, if that can play. Failing
+  that, a work that has the same track does, if one can play. The first entry's reason then records
+  the request, and no other reason ever does. What the folders do after it is only tested, beyond
+  the rules above.
 - Dealing always comes to an end.
 
 **Of the mark *can't play*** (`standings` in standing.stet):
@@ -245,6 +249,14 @@ would keep the first three rules below.
   that answer, is only tested.
 - The page only remembers a copy after the browser has written to the clipboard, or has been given
   a file to download.
+
+**Of a request** (request.stet):
+
+- Checked against an outline, it stays with its row if that's still there as a track, and otherwise
+  ends.
+- A queue meets it exactly when it has the row's track, or has a track by one of the request's old
+  names that no row has now. That the page checks it at every change, and ends it when a heard queue
+  meets it, is only tested.
 
 **Of the tracks that are chosen for a playlist** (`sort_out` in saving.stet):
 
@@ -291,21 +303,24 @@ would keep the first three rules below.
 
 - **Against a slow model,** on drawn, nested outlines with a history (referee.tests): the order of
   each way of playing, Resume with its missed turns and unsaved tracks from queue to queue, the
-  spacing of artists, the favoring of left-out tracks, and each entry's reason and chance. The model
-  works on plain trees, and shares no helper with the dealer. The forecast's counts, the marks, the
-  edits and the three rules are compared with such trees too, and so are deals with and without
-  locations.
+  spacing of artists, the favoring of left-out tracks, each entry's reason and chance, and how a
+  request bears on those. The model works on plain trees, and shares no helper with the dealer. The
+  forecast's counts, the marks, the edits and the three rules are compared with such trees too, and
+  so are deals with and without locations.
+- **Against the dealer as it was before requests** (dealer.tests): 720 drawn queues with nothing
+  asked for, by a digest of their entries and missed turns.
 - **On drawn albums** (resuming.tests): that Resume skips and repeats nothing, and that a track or a
   work that never gets room doesn't keep the others from coming round. That leaves out the tracks in
   an Alternate folder, which always starts with its first child, and a side that a Pick never
   chooses because its next track is always held back for its artist.
-- **On drawn deeds in two tabs:** when the copied queue is remembered, asked about and counted.
+- **On drawn deeds in two tabs:** when the copied queue is remembered, asked about and counted, and
+  how long a request lasts.
 - **On drawn text:** reading what's pasted, saving as text with locations, reading and writing
   playlists, and which names match.
 - **On examples:** the wording of the reasons, why a row is said to get few turns, undo, storage,
-  two tabs at once, the names that entries take from the outline, a playlist of 5,000 entries, a
-  phone's width, and what the page draws. The three rules are also read back from the page, for a
-  few drawn outlines.
+  two tabs at once, the names that entries take from the outline, a playlist of 5,000 entries, that
+  asking for a track changes nothing else that's stored, a phone's width, and what the page draws.
+  The three rules are also read back from the page, for a few drawn outlines.
 
 ## Decisions where the brief was silent
 

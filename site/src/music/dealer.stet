@@ -2,7 +2,7 @@
 import random
 import ./history { Missed, Wait, Waits }
 import ./missing { Misses }
-import ./opening { Opener, opener_for }
+import ./opening { Opener, can_bring, opener_for }
 import ./outline { RowId }
 import ./picking { is_within_picks }
 import ./pieces { Crate, Piece, can_play, is_whole_or_absent, keys_of, pieces_can_play }
@@ -67,6 +67,29 @@ pub fn deal(crate: Crate, limit: Size, waits: Waits, seed: Int, asked: RowId? = 
     can_play(outline, piece.at, limit) and piece.tracks == outline.tracks_in(piece.at)
   }
 
+  // A track that's asked for opens the queue whenever it can, by itself or in a work. Its own
+  // filing comes before any other.
+  spec first = result.queue.pieces.first()
+  claim every at, row in outline.rows {
+    every entry in 0..outline.rows.size {
+      if asked == row.id and can_bring(outline, entry, at, limit) {
+        first is some(piece)
+          and can_bring(outline, piece.at, at, limit)
+          and (piece.at == entry or not outline.holds(entry, at))
+          and result.reasons[0].opener == Opener { asked_at: at, piece_at: piece.at }
+      }
+    }
+  }
+
+  // No other entry is said to have been asked for.
+  claim every i, reason in result.reasons {
+    if reason.opener is some(it) {
+      i == 0
+        and can_bring(outline, it.piece_at, it.asked_at, limit)
+        and asked == outline.rows[it.asked_at].id
+    }
+  }
+
   claim result.reasons.size == result.queue.pieces.size
   claim terminates
 
@@ -75,26 +98,28 @@ pub fn deal(crate: Crate, limit: Size, waits: Waits, seed: Int, asked: RowId? = 
   places = resume_places(crate, limit, waits)
   var turns = Turns(crate, places), misses = Misses(places), rng = random.new(seed)
   proof picking.picking_none(outline)
-  if opener_for(crate, limit, asked) is some(opener) {
+  opening = opener_for(crate, limit, asked)
+  if opening is some(opener) {
     piece = crate.piece_at(opener.piece_at)
-    turns.open_with(crate, opener.piece_at)
+    turns.open_with(crate, queue, opener.piece_at)
     misses.open_with(crate, opener.piece_at)
-    reasons.push(Reason {
-      steps: [],
-      wait: waits.of(piece.keys),
-      artist_gap: wanted_gap,
-      held_back: [],
-      drawn_among: 0,
-      chance: 1.0,
-      opener,
-    })
-
+    reasons.push(reason_for(opener, waits.of(piece.keys)))
+    proof picking.picking_one_more(outline, queue.pieces, piece)
     queue.add(piece)
   }
 
   loop {
     decreases queue.seconds_left()
     invariant turns.follows(crate, queue.pieces) and is_within_picks(outline, queue.pieces)
+    invariant queue.limit == limit and queue.works == crate.works
+    invariant queue.tracks == queue.pieces.flat_map(piece => piece.tracks)
+    invariant queue.keys == keys_of(queue.tracks) and queue.keys.all_distinct(key => key)
+    invariant reasons.size == queue.pieces.size
+    invariant opening is not some(it) or queue.pieces.first()?.at == it.piece_at
+    invariant every i, reason in reasons {
+      reason.opener == if i == 0 { opening } else { none }
+    }
+
     invariant every piece in queue.pieces {
       can_play(outline, piece.at, limit) and piece.tracks == outline.tracks_in(piece.at)
     }
@@ -118,14 +143,29 @@ pub fn deal(crate: Crate, limit: Size, waits: Waits, seed: Int, asked: RowId? = 
 
     proof picking.picking_one_more(outline, queue.pieces, crate.piece_at(at))
     spec seconds_before = queue.seconds_left()
+    prove crate.piece_at(at).seconds > 0
+    prove crate.piece_at(at).at == at and crate.piece_at(at).tracks == outline.tracks_in(at)
+    prove can_play(outline, at, limit)
     queue.add(crate.piece_at(at))
     prove 0 <= queue.seconds_left() < seconds_before
   }
 
   prove every at in 0..outline.rows.size { not can_come_next(crate, queue, at) }
   proof pieces_can_play(crate, queue.seconds_left())
-  prove queue.pieces.first() is not some(first) or can_play(outline, first.at, limit)
+  prove queue.pieces.first() is not some(it) or can_play(outline, it.at, limit)
   Deal { queue, reasons, missed: misses.list(crate) }
+}
+
+fn reason_for(opener: Opener, wait: Wait) -> Reason {
+  Reason {
+    steps: [],
+    wait,
+    artist_gap: wanted_gap,
+    held_back: [],
+    drawn_among: 0,
+    chance: 1.0,
+    opener,
+  }
 }
 
 // The positions of the pieces that could come next.

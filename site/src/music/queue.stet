@@ -36,7 +36,7 @@ pub fn Queue.accepts(self, piece: Piece) -> Bool {
 pub fn Queue.add(edit self, piece: Piece) {
   proved require @accepts(piece)
   proved require every work in @works { is_whole_or_absent(work.keys, piece.keys) }
-  claim @pieces == old @pieces + [piece]
+  claim @pieces == old @pieces + [piece] and @seconds == old @seconds + piece.seconds
   claim @limit == old @limit and @works == old @works
 
   prove every work in @works { is_whole_or_absent(work.keys, @keys + piece.keys) } by {

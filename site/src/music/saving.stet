@@ -1,6 +1,7 @@
 // Which of a queue's tracks can go in a playlist, and why the others can't.
 import ./dealer
 import ./history { Unsaved, Waits }
+import ./outline { RowId }
 import ./pieces { Crate, Piece, is_whole_or_absent, keys_of }
 import ./queue { joining_keeps_a_work_whole }
 import ./track { Location, Track, TrackKey }
@@ -104,8 +105,14 @@ fn fault_of(track: Track, sharing: [Track]) -> Fault? {
 }
 
 // An unbroken work is saved whole and in order, or not at all.
-pub proof fn no_work_is_saved_in_part(crate: Crate, limit: Size, waits: Waits, seed: Int) {
-  claim if dealer.deal(crate, limit, waits, seed) returns dealt
+pub proof fn no_work_is_saved_in_part(
+  crate: Crate,
+  limit: Size,
+  waits: Waits,
+  seed: Int,
+  asked: RowId?,
+) {
+  claim if dealer.deal(crate, limit, waits, seed, asked: asked) returns dealt
       and sort_out(dealt.queue.pieces) returns saving {
     every at, row in crate.outline.rows {
       if row.is_work() {
@@ -114,7 +121,7 @@ pub proof fn no_work_is_saved_in_part(crate: Crate, limit: Size, waits: Waits, s
     }
   }
 
-  if dealer.deal(crate, limit, waits, seed) returns dealt {
+  if dealer.deal(crate, limit, waits, seed, asked: asked) returns dealt {
     pieces = dealt.queue.pieces
     prove every at, row in crate.outline.rows {
       if row.is_work() {

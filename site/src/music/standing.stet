@@ -3,7 +3,7 @@ import ./dealer
 import ./forecast { Tally, forecast_queues }
 import ./history { Waits }
 import ./lengths { clock }
-import ./outline { Outline }
+import ./outline { Outline, RowId }
 import ./pieces { Crate, Obstacle, Slot, can_play, is_inside_work, pieces_can_play }
 import ./resuming { is_resuming }
 import ./track { TrackKey }
@@ -63,8 +63,9 @@ pub proof fn a_marked_row_is_never_dealt(
   tally: Tally,
   waits: Waits,
   seed: Int,
+  asked: RowId?,
 ) {
-  claim if dealer.deal(crate, limit, waits, seed) returns dealt {
+  claim if dealer.deal(crate, limit, waits, seed, asked: asked) returns dealt {
     every at, standing in standings(crate, limit, tally) {
       every piece in dealt.queue.pieces {
         not (standing is :cannot_play and crate.outline.holds(at, piece.at))

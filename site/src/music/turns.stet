@@ -256,13 +256,28 @@ pub fn Turns.take_turn(
 
 // Lets a piece go first, though no folder offered it. That uses up a pick, or its child's turn in
 // an Alternate folder. A folder that plays in order has yet to begin.
-pub fn Turns.open_with(edit self, crate: Crate, at: Size) {
+pub fn Turns.open_with(edit self, crate: Crate, queue: Queue, at: Size) {
+  proved require @follows(crate, queue.pieces)
+    and at < crate.slots.size
+    and crate.slots[at] is :piece(_)
+  claim crate.slots[at] is :piece(piece) and @follows(crate, queue.pieces + [piece])
+
   path = crate.outline.folders_above(at) + [at]
   for level in 1..path.size {
+    invariant every folder_at in 0..@folders.size {
+      every child: Size {
+        @has_begun(folder_at, child)
+          == ((old self).has_begun(folder_at, child)
+            or any done in 1..level { path[done - 1] == folder_at and path[done] == child })
+      }
+    }
+
     edit progress = @folders[path[level - 1]] else panic("no piece is inside a work")
-    progress.begun.push_unique(path[level])
-    if progress.folder.way == :alternate { progress.latest = path[level] }
+    progress.let_in(path[level])
   }
+
+  proof path_has_each_step(crate.outline, path, at)
+  proof @remembers_one_more(old self, crate.outline, queue.pieces, crate.piece_at(at))
 }
 
 // Whether it's in a round that has yet to go back to the top.
@@ -348,6 +363,14 @@ fn above_zero(weight: F64) -> F64 {
   claim result > 0.0
 
   if weight > 1e-300 { weight } else { 1e-300 }
+}
+
+fn Progress.let_in(edit self, child: Size) {
+  claim @folder == old @folder and @children == old @children and @round == old @round
+  claim every it: Size { @begun.has(it) == (it == child or (old @begun).has(it)) }
+
+  @begun.push_unique(child)
+  if @folder.way == :alternate { @latest = child }
 }
 
 fn Progress.choose(edit self, child: Size, offers: Offers) -> Choice {

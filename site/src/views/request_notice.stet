@@ -5,6 +5,7 @@ import ../music/opening { describe_hitch }
 pub view RequestNotice() {
   at = library.asked_at else return
   track = library.outline.rows[at].track() else return
+
   <div class="alert request">
     <div role="status">
       <p class="asked">
