@@ -110,16 +110,12 @@ pub fn deal(crate: Crate, limit: Size, waits: Waits, seed: Int, asked: RowId? = 
 
   loop {
     decreases queue.seconds_left()
-    invariant turns.follows(crate, queue.pieces) and is_within_picks(outline, queue.pieces)
-    invariant queue.limit == limit and queue.works == crate.works
     invariant queue.tracks == queue.pieces.flat_map(piece => piece.tracks)
     invariant queue.keys == keys_of(queue.tracks) and queue.keys.all_distinct(key => key)
-    invariant reasons.size == queue.pieces.size
     invariant opening is not some(it) or queue.pieces.first()?.at == it.piece_at
-    invariant every i, reason in reasons {
-      reason.opener == if i == 0 { opening } else { none }
-    }
 
+    // The prover can find these two, but they say why the claims hold.
+    invariant turns.follows(crate, queue.pieces) and is_within_picks(outline, queue.pieces)
     invariant every piece in queue.pieces {
       can_play(outline, piece.at, limit) and piece.tracks == outline.tracks_in(piece.at)
     }

@@ -77,8 +77,6 @@ proof fn a_row_has_one_entry(outline: Outline, one: Size, other: Size, at: Size)
   require is_entry(outline, one) and outline.holds(one, at)
   require is_entry(outline, other) and outline.holds(other, at)
   claim one == other
-
-  prove outline.holds(min(one, other), max(one, other))
 }
 
 // Why a track that was asked for can't open the queue by itself, or none if it can.
