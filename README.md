@@ -225,15 +225,14 @@ would keep the first three rules below.
   appears.** That holds even if its tracks are filed elsewhere too.
 - **No track occurs twice in a queue,** however often it's filed.
 - **The queue never runs past the length that it's dealt for.**
-- **The queue is filled.** If something can play, would still fit and shares no track with the
-  queue, then a Pick folder above it has spent all its picks on other children. A queue is empty
-  only if nothing can play.
+- **The queue is filled.** It doesn't end while something that can play would still fit without
+  repeating a track, unless a Pick folder has spent its picks on other children. It's empty only if
+  nothing can play.
 - A Pick folder never plays more of its children than it's told to.
 - Each entry is a track or a work that can play, with just the tracks that are filed there.
-- **A track that's asked for opens the queue,** by itself or in its work, if that can play. Failing
-  that, a work that has the same track does, if one can play. The first entry's reason then records
-  the request, and no other reason ever does. What the folders do after it is only tested, beyond
-  the rules above.
+- **A track that you ask for opens the queue,** by itself or in its work, if that can play. If not,
+  another work that has the track does, if one can play. That entry, and no other, is marked as
+  asked for. The order of the rest is only tested.
 - Dealing always comes to an end.
 
 **Of the mark *can't play*** (`standings` in standing.stet):
@@ -244,24 +243,23 @@ would keep the first three rules below.
 
 **Of the copied queue** (copying.stet and app.stet):
 
-- Given a copy, `heard_for_sure` settles on no other queue. It leaves the choice to the listener
-  exactly when the copy's tracks differ from those shown. That the page keeps the copy, and acts on
-  that answer, is only tested.
+- Once you've copied a queue, **Heard it** counts no other unless you choose it. It asks exactly
+  when the copy's tracks differ from those on the screen. The decision is proved, but that the page
+  keeps the copy and follows that decision is only tested.
 - The page only remembers a copy after the browser has written to the clipboard, or has been given
-  a file to download.
+  a file to download. That it remembers the same tracks as it gave is only tested.
 
 **Of a request** (request.stet):
 
-- Checked against an outline, it stays with its row if that's still there as a track, and otherwise
-  ends.
-- A queue meets it exactly when it has the row's track, or has a track by one of the request's old
-  names that no row has now. That the page checks it at every change, and ends it when a heard queue
-  meets it, is only tested.
+- When the outline is edited, the request stays with its row, and ends only if that row has gone.
+- A heard queue ends it exactly when that queue has the track. A name that the track has had since
+  you asked for it counts too, unless another row has that name now.
+- Both decisions are proved, but that the page makes them at every change and hearing is only tested.
 
 **Of the tracks that are chosen for a playlist** (`sort_out` in saving.stet):
 
-- **They're just the queue's tracks and works in which each track has a location of its own, in
-  order. No location comes twice.**
+- **They're the queue's entries, in order, leaving out just those in which a track has no location
+  or shares one. No location comes twice.**
 - **An unbroken work is among them whole and in order, or not at all.**
 - Every other entry of the queue is on the list of what's left out, and if that's empty, nothing is
   missing. The reasons on that list, that the page shows it and waits for your answer, and the text
@@ -279,7 +277,9 @@ would keep the first three rules below.
   it holds. A move puts the row where it was asked for, with all that it holds, unless that's inside
   itself or a track. A deleted row goes with all that it holds. The top folder stays put.
 - Changing a track or a folder changes no other row, and takes effect exactly when its row still has
-  what the listener saw there. Telling namesakes apart changes only titles.
+  what you saw there.
+- **Tell them apart by their lengths** moves no row, and changes no folder, artist or length. Which
+  titles it changes is only tested. It keeps locations too, but no claim or test checks that.
 
 **Of what those rest on** (outline.stet and track.stet):
 
@@ -296,8 +296,10 @@ would keep the first three rules below.
 - A row that isn't marked *can't play* may still never be dealt, as at the end of a long folder that
   plays in order. Only the forecast shows that.
 - **Edit as text** replaces the whole outline, so the rules for edits don't cover it.
-- Which titles change when namesakes are told apart is only tested.
-- No claim covers what the page passes to these functions, or what it draws.
+- No claim covers how pasted text is read. If a title or an artist is misread, the rules take it for
+  another track, so a song can come twice, or a movement play outside its work.
+- No claim covers what the page passes to these functions, such as which row to delete, or what it
+  draws.
 
 ### What's only tested
 
@@ -309,10 +311,12 @@ would keep the first three rules below.
   so are deals with and without locations.
 - **Against the dealer as it was before requests** (dealer.tests): 720 drawn queues with nothing
   asked for, by a digest of their entries and missed turns.
-- **On drawn albums** (resuming.tests): that Resume skips and repeats nothing, and that a track or a
-  work that never gets room doesn't keep the others from coming round. That leaves out the tracks in
-  an Alternate folder, which always starts with its first child, and a side that a Pick never
-  chooses because its next track is always held back for its artist.
+- **On drawn albums** (resuming.tests): that Resume skips and repeats nothing, if the tracks are of
+  one length and nothing is asked for or edited. After a request or a renaming it can do both, as
+  REVIEWS.md shows. It's also tested that a track or a work that never gets room doesn't keep the
+  others from coming round. That leaves out the tracks in an Alternate folder, which always starts
+  with its first child, and a side that a Pick never chooses because its next track is always held
+  back for its artist.
 - **On drawn deeds in two tabs:** when the copied queue is remembered, asked about and counted, and
   how long a request lasts.
 - **On drawn text:** reading what's pasted, saving as text with locations, reading and writing
