@@ -142,6 +142,31 @@ test "Resume begins where it would have, and counts a request as heard" {
   expect letters(tab) == "fab"
 }
 
+const twelve = "{six}\ng 4:00\nh 4:00\ni 4:00\nj 4:00\nk 4:00\nl 4:00"
+
+// Hears this many queues, and returns them.
+fn hear_on(tab: BrowserTab, count: Int) -> Text {
+  List.filled_by(count, _ => {
+    shown = letters(tab)
+    tab.click(heard_it)
+    shown
+  }).join(" ")
+}
+
+test "a new album takes a request just the same after 50 queues of other music" {
+  set_time_limit(240s)
+  tab = open_tab("/")
+  for _ in 0..50 { tab.click(heard_it) }
+  for button in ["More", "Edit as text, or open a file"] { tab.click(button) }
+  tab.type("Outline text", "All [in order, resuming]\n {twelve.replace("\n", "\n ")}")
+  tab.click("Replace the outline")
+  set_minutes(tab, "12")
+  ask_for(tab, "j")
+  expect hear_on(tab, 5) == "jab cde fgh ijk lab"
+  tab.click("Earlier (50)")
+  expect tab.count(css(".earlier")) == 50
+}
+
 test "Copy and Save playlist have a request first" {
   tab = open_for("12", six.lines().map(line => "{line}  at <{line[..1]}.mp3>").join("\n"))
   ask_for(tab, "e")

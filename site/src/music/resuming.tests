@@ -1,10 +1,12 @@
 import random
 import ./dealer { deal }
 import ./fixtures { Few, Heard, Line, folder, generated_outline, generated_waits, outline_of, song }
-import ./outline { Way }
+import ./history { EarlierQueue }
+import ./outline { Filing, Folder, Way }
 import ./outline_text { read_outline }
 import ./queue { Queue }
 import ./reasons { describe_step }
+import ./track { Track }
 
 // The titles in each of several queues that are heard one after another, each with its own minutes.
 fn trips(crate: Crate, lengths: [Int]) -> List<Text> {
@@ -43,6 +45,53 @@ test "a folder that outlasts the remembered queues still gets to its end" {
   tracks = List.filled_by(60, i => "  t{i} 1:00").join("\n")
   expect queues("Long [in order, resuming]\n{tracks}", 1, 62)
     == List.filled_by(62, i => "t{i % 60}")
+}
+
+// The same as `trips`, but by way of the earlier queues as the page keeps them.
+fn kept_trips(crate: Crate, lengths: [Int], edit earlier: List<EarlierQueue>) -> List<Text> {
+  var heard = List<Text>()
+  for seed, minutes in lengths {
+    dealt = deal(crate, minutes * 60, Waits(earlier), seed)
+    history.remember(edit earlier, dealt.queue.tracks, dealt.missed)
+    history.forget_repeated_misses(edit earlier, crate.outline)
+    heard.push(titles(dealt.queue))
+  }
+
+  heard
+}
+
+// A resuming folder of "t1 ", "t2 " and so on, each with its length in seconds.
+fn numbered(lengths: [Int]) -> Crate {
+  Crate(
+    Outline(
+      Folder { name: "All", way: :in_order, resumes: true },
+      List.filled_by(lengths.size, i => {
+        Filing {
+          depth: 0,
+          item: :track(Track { title: "t{i + 1} ", artist: "", seconds: lengths[i] }),
+        }
+      }),
+    )
+  )
+}
+
+fn count_played(heard: [Text]) -> Int { Set.of(heard.join("").words().list()).size }
+
+test "a short track far down a long folder doesn't make it skip what's before that" {
+  set_time_limit(120s)
+  var earlier = List<EarlierQueue>()
+  crate = numbered(List.filled_by(500, i => if i + 1 == 250 { 60 } else { 240 }))
+  heard = kept_trips(crate, List.filled(167, 13), edit earlier)
+  expect heard[49..51] == ["t148 t149 t150 t250 ", "t151 t152 t153 t250 "]
+  expect count_played(heard) == 500
+}
+
+test "2,000 tracks of mixed lengths have all played within 250 queues" {
+  set_time_limit(240s)
+  var rng = random.new(1), earlier = List<EarlierQueue>()
+  var lengths = List.filled_by(2000, i => 150 + i * 181 / 2000)
+  rng.shuffle(edit lengths)
+  expect count_played(kept_trips(numbered(lengths), List.filled(250, 45), edit earlier)) == 2000
 }
 
 fn titles(queue: Queue) -> Text { queue.tracks.map(track => track.title).join("") }
