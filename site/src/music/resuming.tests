@@ -94,6 +94,29 @@ test "2,000 tracks of mixed lengths have all played within 250 queues" {
   expect count_played(kept_trips(numbered(lengths), List.filled(250, 45), edit earlier)) == 2000
 }
 
+// `line` is the whole rule: whatever plays goes to its back. It's never cut short, and since each
+// queue takes the track at its front, every track comes round.
+test "however long a folder is and whatever was heard, it begins at what has waited longest" (
+  seed: Int,
+) {
+  set_time_limit(120s)
+  var rng = random.new(seed), earlier = List<EarlierQueue>()
+  size = rng.between(60, 150)
+  crate = numbered(List.filled_by(size, _ => rng.between(60, 300)))
+  var line = List.filled_by(size, i => "t{i + 1}")
+  for day in 0..2 * size {
+    if day % 100 == 0 {
+      for _ in 0..rng.below(60) {
+        history.remember(edit earlier, [Track { title: "Other", artist: "", seconds: 60 }])
+      }
+    }
+
+    heard = kept_trips(crate, [rng.between(5, 8)], edit earlier)[0].words().map(it => Text(it))
+    expect heard[0] == line[0]
+    line = line.filter(it => not heard.has(it)) + heard
+  }
+}
+
 fn titles(queue: Queue) -> Text { queue.tracks.map(track => track.title).join("") }
 
 fn in_order(text: Str) -> Crate { Crate(outline_of(:in_order, read_outline(text).filings)) }
