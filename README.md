@@ -51,9 +51,10 @@ row that has changed, and **Edit as text** asks first.
 
 ## Where Resume begins
 
-It begins at whatever has waited longest. Of the tracks that were last heard in the same queue,
-that's the one that was heard first. For this purpose, these have had their turn in a heard queue,
-though they didn't play, and come up again with the next round:
+It begins at whatever has waited longest, however many queues you've heard. What has never had a
+turn has waited longest of all, and of those the topmost comes first. Of the tracks that were last
+heard in the same queue, it's the one that was heard first. For this purpose, these have had their
+turn in a heard queue, though they didn't play, and come up again with the next round:
 
 - Whatever the folder passed over between where it began and its first entry, as if heard just
   before that entry, in the order it was passed. In a Shuffle, Alternate or Pick folder that's on
@@ -65,7 +66,9 @@ though they didn't play, and come up again with the next round:
 
 Anything else that's passed over keeps its claim, and a queue with nothing from the folder moves
 nothing. If all of the folder that can play last had its turn in one queue, it begins at its top.
-Among tracks that have had no turn in the 50 remembered queues, it goes on after the latest queue's.
+
+Earlier lists 50 queues, but each track's latest turn is kept until you press **Forget them** or
+start over. A library from when the page kept just 50 has no turns from before those.
 
 An album's sides carry on from one another, so only the album has a first entry. An in-order folder
 that's filed in a Shuffle, Alternate or Pick has its own too. If a Pick or an Alternate comes to

@@ -146,11 +146,13 @@ const twelve = "{six}\ng 4:00\nh 4:00\ni 4:00\nj 4:00\nk 4:00\nl 4:00"
 
 // Hears this many queues, and returns them.
 fn hear_on(tab: BrowserTab, count: Int) -> Text {
-  List.filled_by(count, _ => {
-    shown = letters(tab)
-    tab.click(heard_it)
-    shown
-  }).join(" ")
+  List
+    .filled_by(count, _ => {
+      shown = letters(tab)
+      tab.click(heard_it)
+      shown
+    })
+    .join(" ")
 }
 
 test "a new album takes a request just the same after 50 queues of other music" {

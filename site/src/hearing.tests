@@ -121,6 +121,21 @@ test "a resuming folder fills the commute by going on from its top" {
   expect queued(tab) == ["e", "f", "a", "b", "c"]
 }
 
+test "Resume keeps its place from before the 50 listed queues, until they're forgotten" {
+  set_time_limit(240s)
+  tab = open_with(:in_order, List.filled_by(60, i => "t{i + 1} 45:00").join("\n"))
+  tab.click("Resume")
+  for _ in 0..55 { tab.click(heard_it) }
+  tab.reload()
+  expect queued(tab) == ["t56"]
+  wait(1s)
+  expect tab.texts(css(".figure"))[1..3] == ["2%", "2%"]
+  tab.click("Earlier (50)")
+  expect tab.texts(css(".earlier strong")) == List.filled_by(50, i => "Queue {55 - i}")
+  for button in ["Forget them", "Queue 1"] { tab.click(button) }
+  expect queued(tab) == ["t1"]
+}
+
 const news_and_album = """
   News 20:00
   Album [in order, resuming]

@@ -5,7 +5,7 @@ import extra/undo
 import ./music/copying { CopiedQueue, heard_for_sure }
 import ./music/dealer
 import ./music/filling
-import ./music/history { EarlierQueue, Hearing, Waits }
+import ./music/history { EarlierQueue, Hearing, Waits, remembered_queues }
 import ./music/outline { Filing, Outline, RowId }
 import ./music/pieces { Crate }
 import ./music/request { Request }
@@ -49,7 +49,7 @@ live last_copy = storage.slot<CopiedQueue?>("copied", none)
 live copy_number = @last_copy.value?.number else 0
 
 pub live outline = @saved.value.outline
-pub live earlier = @saved.value.earlier
+pub live earlier = @saved.value.earlier.last_items(remembered_queues).list()
 pub live minutes = @trip.value.minutes
 pub live limit: Size = @minutes * 60
 
@@ -60,7 +60,7 @@ pub live is_sample = @outline == @sample
 pub live is_unreadable = @saved.is_unreadable
 
 pub live crate = Crate(@outline)
-pub live waits = Waits(@earlier)
+pub live waits = Waits(@saved.value.earlier)
 pub live deal = dealer.deal(@crate, @limit, @waits, @saved.value.seed, asked: @asked)
 pub live shown = Hearing(@deal.queue.tracks, @deal.missed)
 

@@ -3,7 +3,7 @@ import json { Json }
 import ./outline { Outline, Row, RowId }
 import ./track { Track, TrackKey }
 
-// Older queues are forgotten.
+// Earlier lists this many queues, and a shuffle looks back this far. Resume has no such limit.
 pub const remembered_queues = 50
 
 // A folder keeps its id when it's renamed, and its name when the outline is edited as text.
@@ -46,7 +46,8 @@ pub fn Hearing.new(tracks: [Track], missed: [Missed], unsaved: [Unsaved] = []) -
 }
 
 // It has its own copy of the tracks, so later changes to the outline don't rewrite it. Queues are
-// numbered from 1.
+// numbered from 1. Once it's too old to be listed, it has no `tracks`, and those whose turns still
+// matter are in `unsaved`.
 pub data EarlierQueue {
   key number: u32,
   tracks: List<Track>,
@@ -72,7 +73,40 @@ pub fn remember(
     unsaved: unsaved.list(),
   })
 
-  earlier = earlier.last_items(remembered_queues).list()
+  listed = earlier.split_off(max(earlier.size - remembered_queues, 0))
+  keep_latest_turns(edit earlier)
+  earlier.append(listed)
+}
+
+// Resume only needs each track's latest turn, so what's kept of old queues grows with the music,
+// and not with the trips.
+fn keep_latest_turns(edit queues: List<EarlierQueue>) {
+  var later = Set<TrackKey>()
+  for i in reverse 0..queues.size {
+    edit queue = queues[i]
+    for place, key in places_of(queue.tracks.map(track => track.key()), queue.unsaved) {
+      queue.unsaved.push(Unsaved { track: place, key })
+    }
+
+    queue.tracks.clear()
+    queue.unsaved.retain(it => not later.has(it.key))
+    later.extend(queue.unsaved.map(it => it.key))
+  }
+
+  queues.retain(queue => not queue.unsaved.is_empty() or not queue.missed.is_empty())
+}
+
+// Where each of the heard tracks stood among all that were dealt.
+fn places_of(heard: [TrackKey], unsaved: [Unsaved]) -> Map<Size, TrackKey> {
+  gaps = Set.of(unsaved.map(it => it.track))
+  var places = Map<Size, TrackKey>(), place: Size = 0
+  for key in heard {
+    while gaps.has(place) { place += 1 }
+    places[place] = key
+    place += 1
+  }
+
+  places
 }
 
 // Only a track's latest miss in a folder counts, and fifty lists of a large Pick folder would fill
@@ -123,12 +157,8 @@ pub fn Waits.hear(edit self, keys: [TrackKey], missed: [Missed] = [], unsaved: [
     @last_unsaved[it.key] = Turn { queue: @queues, track: it.track }
   }
 
-  gaps = Set.of(unsaved.map(it => it.track))
-  var place: Size = 0
-  for key in keys {
-    while gaps.has(place) { place += 1 }
+  for place, key in places_of(keys, unsaved) {
     @last_heard[key] = Turn { queue: @queues, track: place }
-    place += 1
   }
 
   for it in missed {
@@ -152,7 +182,7 @@ pub fn Waits.last_dealt_of(self, keys: [TrackKey]) -> Turn {
   if unsaved > heard { unsaved } else { heard }
 }
 
-pub fn Waits.queues_since(self, turn: Turn) -> Int { min(@queues - turn.queue, remembered_queues) }
+fn Waits.queues_since(self, turn: Turn) -> Int { min(@queues - turn.queue, remembered_queues) }
 
 pub fn Waits.of(self, keys: [TrackKey]) -> Wait {
   latest = @last_heard_of(keys)

@@ -18,12 +18,23 @@ test "a wait counts the queues since a track was last in one" {
   expect wait_of(["a", "c", "d"], earlier) == Wait { queues: 1, was_heard: true }
 }
 
-test "only the last fifty queues are remembered, and their numbers go on" {
+test "only the last fifty queues keep their tracks, and their numbers go on" {
   var earlier = List<EarlierQueue>()
   for number in 1..=51 { remember(edit earlier, [track("{number}")]) }
-  expect earlier.size == 50 and earlier[0].number == 2 and next_number(earlier) == 52
+  listed = earlier.filter(queue => not queue.tracks.is_empty())
+  expect listed.size == 50 and listed[0].number == 2 and next_number(earlier) == 52
   expect wait_of(["1"], earlier) == Wait { queues: 50, was_heard: false }
   expect wait_of(["2"], earlier) == Wait { queues: 49, was_heard: true }
+}
+
+test "of older queues, only each track's latest turn is kept, where it stood" {
+  var earlier = List<EarlierQueue>()
+  (a, b, c) = (track("a").key(), track("b").key(), track("c").key())
+  remember(edit earlier, [track("a"), track("c")], [], [Unsaved { track: 1, key: b }])
+  for _ in 0..300 { remember(edit earlier, [track("a")]) }
+  expect earlier.size == 52
+  expect earlier[..2].map(queue => queue.unsaved.map(it => (Int(it.track), it.key)))
+    == [[(1, b), (2, c)], [(0, a)]]
 }
 
 fn missing(name: Str, titles: [Str], id: RowId = 1) -> Missed {

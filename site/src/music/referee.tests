@@ -87,19 +87,11 @@ fn Referee.last_turn(self, folder: Node, entry: Node) -> When {
   turns.max() else panic("there's at least one")
 }
 
-// Whatever has waited longest, unless it all had its turn in one queue. If that's too long ago to
-// remember, it's the next such entry after the one that was heard last.
+// Whatever has waited longest, and of those the topmost, unless it all had its turn in one queue.
 fn Referee.due(self, folder: Node) -> Node? {
-  waiting = @playable.filter(it => folder.holds(it.id)).map(entry => {
-    (entry, min(@commute.earlier.size - @last_turn(folder, entry).0, 50))
-  })
-
-  longest = try waiting.map(it => it.1).max()
-  due = waiting.filter(it => it.1 == longest).map(it => it.0)
-  if due.size == waiting.size { return due[0] }
-  if longest < 50 { return due.sorted_by(entry => @last_turn(folder, entry))[0] }
-  latest = try waiting.reversed().min_by(it => it.1)?.0.id
-  due.first_where(entry => entry.id > latest) else due[0]
+  waiting = @playable.filter(it => folder.holds(it.id))
+  if Set.of(waiting.map(it => @last_turn(folder, it).0)).size == 1 { return waiting[0] }
+  waiting.sorted_by(it => (@last_turn(folder, it), it.id)).first()
 }
 
 fn Referee.start(self, folder: Node) -> Size {

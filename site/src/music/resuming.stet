@@ -1,6 +1,6 @@
 // Where a folder that plays in order begins. Left alone it begins at the top, so the end of a long
 // one is never reached. If it resumes, it begins at whatever has waited longest.
-import ./history { FolderTag, Turn, Waits, remembered_queues }
+import ./history { FolderTag, Turn, Waits }
 import ./outline { Outline }
 import ./pieces { Crate }
 import ./track { TrackKey }
@@ -46,7 +46,7 @@ pub fn resume_places(crate: Crate, limit: Size, waits: Waits) -> List<Place?> {
       if slot is :piece(it) and it.seconds <= limit { (it.at, turns[it.at]) } else { none }
     })
 
-    piece_at = longest_waiting(waits, waiting) else continue
+    piece_at = longest_waiting(waiting) else continue
     child_at = outline.children_of(at).last_where(it => it <= piece_at) else panic("one holds it")
     places[at] = Place { piece_at, child_at }
   }
@@ -68,17 +68,9 @@ fn count_missed(
   }
 }
 
-// It's given the position of each piece, from the top down, and when that last had a turn.
-fn longest_waiting(waits: Waits, waiting: [(Size, Turn)]) -> Size? {
+// It's given the position of each piece, from the top down, and when that last had a turn. Of those
+// that have never had one, the topmost comes first.
+fn longest_waiting(waiting: [(Size, Turn)]) -> Size? {
   (oldest_at, oldest) = try waiting.min_by(it => it.1)
-  longest = waits.queues_since(oldest)
-  shortest = try waiting.map(it => waits.queues_since(it.1)).min()
-  if longest == shortest { return waiting[0].0 }
-  if longest < remembered_queues { return oldest_at }
-
-  // A track from before the remembered queues looks like one that was never heard, so among those
-  // it goes on from the latest.
-  latest = try waiting.last_where(it => waits.queues_since(it.1) == shortest)?.0
-  due = waiting.filter(it => waits.queues_since(it.1) == longest).map(it => it.0)
-  due.first_where(at => at > latest) else due[0]
+  if waiting.all(it => it.1.queue == oldest.queue) { waiting[0].0 } else { oldest_at }
 }

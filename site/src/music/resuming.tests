@@ -310,10 +310,19 @@ test "whatever never gets room, each track that has room keeps coming round" {
   }
 }
 
-test "among tracks that have waited too long to remember, it goes on after the last one heard" {
+test "of the tracks that have never had a turn, the topmost comes first" {
   crate = in_order(six)
-  waits = after_hearing(crate, List.filled(49, Text("f")) + ["ac"])
-  expect titles(deal(crate, 4 * 60, waits, 0).queue) == "d"
+  waits = after_hearing(crate, List.filled(each(1, 49, 200), Text("f")) + ["ac"])
+  expect titles(deal(crate, 4 * 60, waits, 0).queue) == "b"
+}
+
+test "an album keeps its place and its missed turns through any number of other queues" {
+  crate = news_and_album(work)
+  var earlier = List<EarlierQueue>()
+  for letters in ["ab", "cd", "ef", "ab", "cd", "ef"] {
+    expect kept_trips(crate, [30], edit earlier) == ["News{letters}"]
+    expect kept_trips(crate, List.filled(60, 20), edit earlier).all(it => it == "News")
+  }
 }
 
 test "a side doesn't start again before its album does" {
