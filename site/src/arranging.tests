@@ -79,6 +79,24 @@ test "deleting can be undone and redone, and the top folder can't be deleted" {
   expect listed(tab) == ["All", "Songs", "Again"]
 }
 
+test "a double click on Delete takes just the track, and others can go one after another" {
+  tab = open_tab("/")
+  tab.resize(1300, 900)
+  tab.click(branch("Pop"))
+  before = listed(tab)
+  tab.click(branch("Waterloo"))
+  tab.double_click("Delete")
+  expect listed(tab) == before.filter(name => name != "Waterloo")
+  tab.click("Undo")
+  expect listed(tab) == before and tab.is_disabled("Undo")
+  for name in ["SOS", "Kiss"] {
+    tab.click(branch(name))
+    tab.click("Delete")
+  }
+
+  expect listed(tab) == before.filter(name => name != "SOS" and name != "Kiss")
+}
+
 test "two tabs keep each other's changes, and neither can undo the other's" {
   first = open_with(:in_order, "a 1:00\nb 1:00\nc 1:00")
   second = open_tab("/")
