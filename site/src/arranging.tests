@@ -1,5 +1,5 @@
-import test_tabs { css, open_tab }
-import ./helpers { branch, evening, listed, open_with, queued }
+import test_tabs { css, open_tab, wait }
+import ./helpers { branch, evening, listed, open_with, queued, stored_library }
 
 with test_tabs
 
@@ -95,6 +95,40 @@ test "a double click on Delete takes just the track, and others can go one after
   }
 
   expect listed(tab) == before.filter(name => name != "SOS" and name != "Kiss")
+}
+
+type Twice = double_click | slow_clicks | keys
+
+const boxes = "A [shuffle]\n a 1:00\n B [in order]\n  b 1:00\n  c 1:00\n d 1:00\ne 1:00"
+
+test "however Delete is pressed twice, only the selected row goes, with what it holds" {
+  set_time_limit(240s)
+  (name, left) = each(("b", "acde"), ("B", "ade"), ("a", "bcde"), ("e", "abcd"))
+  (twice, is_phone) = (each(Twice.all), each(false, true))
+  tab = open_with(:in_order, boxes)
+  if is_phone {
+    tab.resize(390, 800)
+    tab.click("Outline")
+  }
+
+  for it in ["B", name] { tab.click(branch(it)) }
+  match twice {
+    :double_click => tab.double_click("Delete")
+    :slow_clicks => {
+      tab.hover("Delete")
+      for _ in 0..2 {
+        tab.pointer_down()
+        tab.pointer_up()
+        wait(600ms)
+      }
+    }
+    :keys => {
+      tab.press_in("Delete", "enter")
+      tab.press("enter")
+    }
+  }
+
+  expect stored_library(tab).outline.tracks_in(0).map(track => track.title).join("") == left
 }
 
 test "two tabs keep each other's changes, and neither can undo the other's" {

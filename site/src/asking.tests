@@ -1,7 +1,6 @@
-import json
 import random
 import test_tabs { BrowserTab, css, open_tab, wait }
-import ./helpers { branch, heard, listed, open_with, paste, queued, set_minutes }
+import ./helpers { branch, heard, listed, open_with, paste, queued, set_minutes, stored_library }
 import ./library { Library }
 import ./music/outline { Way }
 
@@ -276,11 +275,6 @@ test "a saved playlist that left the track out doesn't end the request" {
   }
 
   expect heard(tab) == ["a"] and state(tab) == ("ba", "b")
-}
-
-fn stored_library(tab: BrowserTab) -> Library {
-  text = tab.stored(:local, "library") else panic("the library is saved")
-  json.try_decode<Library>(text) else panic("it can be read")
 }
 
 test "asking and taking it back change nothing else that's stored" {

@@ -40,11 +40,14 @@ pub fn listed(tab: BrowserTab) -> List<Text> { tab.texts(css(".branch .name")) }
 
 pub fn branch(name: Str) -> Text { css(".branch .name", text: name) }
 
+pub fn stored_library(tab: BrowserTab) -> Library {
+  text = tab.stored(:local, "library") else panic("the library is saved")
+  json.try_decode<Library>(text) else panic("it can be read")
+}
+
 // The location of each track in the saved outline, from the top down, or "" if it has none.
 pub fn locations(tab: BrowserTab) -> List<Text> {
-  text = tab.stored(:local, "library") else panic("the library is saved")
-  saved = json.try_decode<Library>(text) else panic("it can be read")
-  saved.outline.tracks_in(0).map(track => Text(track.location else ""))
+  stored_library(tab).outline.tracks_in(0).map(track => Text(track.location else ""))
 }
 
 pub fn set_location(tab: BrowserTab, title: Str, location: Str) {
