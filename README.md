@@ -46,6 +46,9 @@ Select either to see why. Changes to the outline and the queues can be undone, a
 the outline as a text file, which comes back the same whatever its names. The text leaves out a
 count of picks or a Resume that a folder's present way doesn't use.
 
+After **Delete,** the row's folder is shown in its place, but can't be deleted until you select it.
+So a double click takes just one row.
+
 Tabs share one outline. If another tab changes it while a dialog is open, **Edit** won't save over a
 row that has changed, and **Edit as text** asks first.
 

@@ -97,6 +97,14 @@ test "a double click on Delete takes just the track, and others can go one after
   expect listed(tab) == before.filter(name => name != "SOS" and name != "Kiss")
 }
 
+test "a deleted row's folder is shown in its place, and can be deleted once it's selected" {
+  tab = open_with(:in_order, boxes)
+  for button in [branch("B"), branch("b"), "Delete"] { tab.click(button) }
+  expect tab.texts(css(".inspector h3")) == ["B"] and tab.is_disabled("Delete")
+  for button in [branch("B"), "Delete"] { tab.click(button) }
+  expect queued(tab).sorted() == ["a", "d", "e"]
+}
+
 type Twice = double_click | slow_clicks | keys
 
 const boxes = "A [shuffle]\n a 1:00\n B [in order]\n  b 1:00\n  c 1:00\n d 1:00\ne 1:00"
