@@ -154,6 +154,22 @@ fn hear_on(tab: BrowserTab, count: Int) -> Text {
     .join(" ")
 }
 
+test "after a request, a resuming album carries on and goes round in order" {
+  set_time_limit(240s)
+  (album, before, title, expected) = each(
+    (six, 0, "b", "bac def abc def abc def"),
+    (twelve, 0, "c", "cab def ghi jkl abc def ghi jkl"),
+    (twelve, 0, "f", "fab cde ghi jkl abc def ghi"),
+    (twelve, 2, "c", "cgh ijk lab def ghi jkl abc"),
+  )
+
+  tab = open_for("12", album)
+  tab.click("Resume")
+  _ = hear_on(tab, before)
+  ask_for(tab, title)
+  expect hear_on(tab, expected.words().list().size) == expected
+}
+
 test "a new album takes a request just the same after 50 queues of other music" {
   set_time_limit(240s)
   tab = open_tab("/")
