@@ -1,7 +1,8 @@
+import random
 import ./dealer { Deal, deal }
-import ./fixtures { outline_of }
-import ./history { Waits }
-import ./outline { Way }
+import ./fixtures { folder, outline_of, song }
+import ./history { EarlierQueue, Waits }
+import ./outline { Filing, Way }
 import ./outline_text { read_outline }
 import ./reasons { describe_draw, in_short }
 
@@ -132,4 +133,83 @@ test "a request that fills the queue doesn't move an album on, or back" {
   heard = each(1..5)
   expect trips(six, [(4 * heard, ""), (4, each("a", "f")), (4, "")])[2]
     == "abcdef"[heard..heard + 1]
+}
+
+// An album that only knows its place, and which tracks it has yet to come to since they were asked
+// for. Its entries are numbered from 0.
+data Needle { size: Int, place: Int = 0, early: List<Int> = [] }
+
+fn Needle.move_on(edit self) {
+  place = copy @place
+  @early.retain(it => it != place)
+  @place = (place + 1) % @size
+}
+
+fn Needle.play(edit self, count: Int, asked: Int?) -> List<Int> {
+  var played = List<Int>()
+  before = copy @early
+  if asked is some(it) {
+    played.push(it)
+    @early.push_unique(it)
+  }
+
+  while before.has(@place) { @move_on() }
+
+  while played.size < count or @place == asked {
+    if @place != asked { played.push(@place) }
+    @move_on()
+  }
+
+  played
+}
+
+// Each entry takes two minutes, and is a track or a work. It may be in a side, and have a copy
+// after the album. A Pick folder stands for one entry too, whichever of its tracks it plays.
+fn drawn_album(edit rng: random.Rng, size: Int) -> Crate {
+  var contents = [folder(0, "Album", :in_order, resumes: true)].list(), copies = List<Filing>()
+  var depth = 1
+  for i in 0..size {
+    depth = rng.between(1, depth)
+    if rng.chance(0.3) {
+      contents.push(folder(depth, "Side {i}", :in_order, resumes: rng.chance(0.5)))
+      depth += 1
+    }
+
+    contents += match rng.below(6) {
+      0 => [folder(depth, "W{i}", :unbroken), song(depth + 1, "{i}a"), song(depth + 1, "{i}b")]
+      1 => [
+        folder(depth, "P{i}", :pick, 1),
+        song(depth + 1, "{i}a", minutes: 2),
+        song(depth + 1, "{i}b", minutes: 2),
+      ]
+      2 => {
+        copies.push(song(0, "{i}a", minutes: 2))
+        [song(depth, "{i}a", minutes: 2)]
+      }
+      else => [song(depth, "{i}a", minutes: 2)]
+    }
+  }
+
+  Crate(outline_of(:in_order, contents + copies))
+}
+
+// The slow model restates what has waited longest. This says what that's for.
+test "whatever is asked for, an album goes round in order, and only skips a request once" (
+  seed: Int,
+) {
+  set_time_limit(120s)
+  var rng = random.new(seed), earlier = List<EarlierQueue>()
+  var needle = Needle { size: rng.between(2, 9) }
+  crate = drawn_album(edit rng, needle.size)
+  for day in 0..rng.between(10, 70) {
+    // A trip that held the whole album would send it back to its top.
+    count = rng.between(1, needle.size - 1)
+    asked: Int? = if day < 20 and rng.chance(0.3) { rng.below(needle.size) } else { none }
+    row = if asked is some(it) { named(crate, "{it}a") } else { none }
+    dealt = deal(crate, count * 120, Waits(earlier), day, asked: row)
+    expect dealt.queue.pieces.filter_map(it => it.tracks[0].title[..1].to_int())
+      == needle.play(count, asked)
+    history.remember(edit earlier, dealt.queue.tracks, dealt.missed)
+    history.forget_repeated_misses(edit earlier, crate.outline)
+  }
 }
