@@ -106,11 +106,24 @@ The rest is dealt as usual, with artists spaced from it, and **Gets a turn** tak
 | Alternate | Counts it as its child's turn, so the next child follows |
 | Pick | Counts its child as one of the picks |
 
-Resume counts it as heard, and nothing as passed over on the way to it. So what a folder began for
-keeps its claim if the request took or jumped its turn in an Alternate folder. A folder's *first
-entry* is then the first that it deals after the request, and what it passes over on the way to that
-has had its turn as usual. A Pick folder has played, though, so the children that it didn't choose
-have had theirs, as if heard with the request.
+**A request doesn't change a resuming album's order.** The album carries on from where it had got
+to, and the track keeps its place until the album next comes to it:
+
+- If that's in the request's own queue, the track has its turn there. With a to f, asking for b
+  gives bac, def, abc.
+- If it's where a later queue would begin, the album begins at the one after. That happens just
+  once. With a to l, asking for f gives fab, cde, ghi, jkl, abc, def.
+- Otherwise it plays in its place.
+
+That holds in every folder that plays in order and has the track, even if its Resume is only turned
+on afterwards. If the request is all that a Pick folder played, the children that it didn't choose
+are treated along with it. An album that a request put out of order before this rule stays so until
+you press **Forget them.**
+
+Nothing counts as passed over on the way to a request. So what a folder began for keeps its claim if
+the request took or jumped its turn in an Alternate folder. A folder's *first entry* is then the
+first that it deals after the request, and what it passes over on the way to that has had its turn
+as usual.
 
 The request belongs to the row, and follows it when it's renamed or moved. It lasts through
 Reshuffle, a change of length and a reload, and is the same in every tab. It ends when you:

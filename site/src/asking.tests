@@ -170,6 +170,28 @@ test "after a request, a resuming album carries on and goes round in order" {
   expect hear_on(tab, expected.words().list().size) == expected
 }
 
+test "a request that's heard from a copy or a saved playlist keeps the album in order too" {
+  set_time_limit(120s)
+  tab = open_for("12", twelve.lines().map(line => "{line}  at <{line[..1]}.mp3>").join("\n"))
+  tab.click("Resume")
+  ask_for(tab, "f")
+  for button in [each("Copy", "Save playlist"), "Never mind", heard_it, "I heard the copied one"] {
+    tab.click(button)
+  }
+
+  tab.reload()
+  expect hear_on(tab, 6) == "cde ghi jkl abc def ghi"
+}
+
+test "Gets a turn skips a request that has been heard, as Resume will" {
+  tab = open_for("4")
+  tab.click("Resume")
+  ask_for(tab, "b")
+  tab.click(heard_it)
+  wait(1s)
+  expect tab.texts(css(".figure")) == ["100%", "17%", "16%", "17%", "17%", "17%", "16%"]
+}
+
 test "a new album takes a request just the same after 50 queues of other music" {
   set_time_limit(240s)
   tab = open_tab("/")

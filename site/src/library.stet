@@ -62,7 +62,7 @@ pub live is_unreadable = @saved.is_unreadable
 pub live crate = Crate(@outline)
 pub live waits = Waits(@saved.value.earlier)
 pub live deal = dealer.deal(@crate, @limit, @waits, @saved.value.seed, asked: @asked)
-pub live shown = Hearing(@deal.queue.tracks, @deal.missed)
+pub live shown = Hearing(@deal.queue.tracks, @deal.missed, requested: @deal.requested())
 
 live copied = if @copy_number > @saved.value.forgotten_copy { @last_copy.value } else { none }
 pub live has_different_copy = heard_for_sure(@copied, @shown) is none
@@ -108,7 +108,7 @@ pub fn answer(question: Question, heard: Hearing) -> Bool {
 fn hear(queue: Hearing) {
   (forgotten, seed) = (copy @copy_number, new_seed())
   change(it => {
-    history.remember(edit it.earlier, queue.tracks, queue.missed, queue.unsaved)
+    history.remember(edit it.earlier, queue.tracks, queue.missed, queue.unsaved, queue.requested)
     history.forget_repeated_misses(edit it.earlier, it.outline)
     if it.request?.is_met_by(queue.tracks, it.outline) == true { it.request = none }
     it.forgotten_copy = forgotten

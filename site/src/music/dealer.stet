@@ -1,5 +1,6 @@
 // Deals a queue, one piece at a time, until the folders offer nothing more that fits.
 import random
+import ./early { requested_turns, skipped_turns }
 import ./history { Missed, Wait, Waits }
 import ./missing { Misses }
 import ./opening { Opener, can_bring, opener_for }
@@ -27,6 +28,11 @@ pub data Reason {
 
 // There's a reason for each of the queue's pieces.
 pub data Deal { queue: Queue, reasons: List<Reason>, missed: List<Missed> }
+
+// How many of the queue's tracks, from the first, are there by request.
+pub fn Deal.requested(self) -> Size {
+  if @reasons.first()?.opener is none { 0 } else { @queue.pieces[0].tracks.size }
+}
 
 // The same seed deals the same queue. `asked` is the row of a track that's to open it.
 pub fn deal(crate: Crate, limit: Size, waits: Waits, seed: Int, asked: RowId? = none) -> Deal {
@@ -149,7 +155,12 @@ pub fn deal(crate: Crate, limit: Size, waits: Waits, seed: Int, asked: RowId? = 
   prove every at in 0..outline.rows.size { not can_come_next(crate, queue, at) }
   proof pieces_can_play(crate, queue.seconds_left())
   prove queue.pieces.first() is not some(it) or can_play(outline, it.at, limit)
-  Deal { queue, reasons, missed: misses.list(crate) }
+  var missed = misses.list(crate) + skipped_turns(crate, places, queue)
+  if opening is not none {
+    missed += requested_turns(crate, waits, places, queue, missed)
+  }
+
+  Deal { queue, reasons, missed }
 }
 
 fn reason_for(opener: Opener, wait: Wait) -> Reason {

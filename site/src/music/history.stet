@@ -19,11 +19,22 @@ pub fn FolderTag.find_in(self, outline: Outline) -> Size? {
   if by_name is none { by_id } else { by_name }
 }
 
-pub type Miss = passed_over | unpicked
+pub type Miss =
+  // It's as if they'd been heard just before the track.
+  | passed_over
+  // It's as if they'd been heard with the track.
+  | unpicked
+  // A request took them before the album had come to them, so their turn is still to come.
+  | early
+  // A request took them, and the album came to them just after the track.
+  | reached
+  // They were early, so the album began after them. That's between this queue and the last.
+  | skipped
+
 pub Miss is Json
 
-// Tracks in a folder that had their turn without playing, which only Resume counts. It's as if
-// they'd been heard with this track of the queue, or if they were passed over, just before it.
+// Tracks in a folder that didn't play in their turn, which only Resume counts. `track` is a place
+// in the queue.
 pub data Missed { folder: FolderTag, how: Miss, track: Size, keys: List<TrackKey> }
 pub Missed is Json
 
@@ -32,16 +43,29 @@ pub Missed is Json
 pub data Unsaved { track: Size, key: TrackKey }
 pub Unsaved is Json
 
-// All that it takes to count a queue as heard, whatever has become of the outline.
-pub data Hearing { tracks: List<Track>, missed: List<Missed>, unsaved: List<Unsaved> = [] }
+// All that it takes to count a queue as heard, whatever has become of the outline. `requested` is
+// how many of the dealt tracks, from the first, were there by request.
+pub data Hearing {
+  tracks: List<Track>,
+  missed: List<Missed>,
+  unsaved: List<Unsaved> = [],
+  requested: Size = 0,
+}
+
 pub Hearing is Json
 
 // It has no locations, so that they can't make one queue differ from another.
-pub fn Hearing.new(tracks: [Track], missed: [Missed], unsaved: [Unsaved] = []) -> Hearing {
+pub fn Hearing.new(
+  tracks: [Track],
+  missed: [Missed],
+  unsaved: [Unsaved] = [],
+  requested: Size = 0,
+) -> Hearing {
   Hearing {
     tracks: tracks.map(track => track.without_location()),
     missed: missed.list(),
     unsaved: unsaved.list(),
+    requested,
   }
 }
 
@@ -53,6 +77,7 @@ pub data EarlierQueue {
   tracks: List<Track>,
   missed: List<Missed> = [],
   unsaved: List<Unsaved> = [],
+  requested: Size = 0,
 }
 
 pub EarlierQueue is Json
@@ -64,6 +89,7 @@ pub fn remember(
   tracks: [Track],
   missed: [Missed] = [],
   unsaved: [Unsaved] = [],
+  requested: Size = 0,
 ) {
   number = next_number(earlier)
   earlier.push(EarlierQueue {
@@ -71,6 +97,7 @@ pub fn remember(
     tracks: tracks.list(),
     missed: missed.list(),
     unsaved: unsaved.list(),
+    requested,
   })
 
   listed = earlier.split_off(max(earlier.size - remembered_queues, 0))
@@ -89,7 +116,7 @@ fn keep_latest_turns(edit queues: List<EarlierQueue>) {
     }
 
     queue.tracks.clear()
-    queue.unsaved.retain(it => not later.has(it.key))
+    queue.unsaved.retain(it => it.track >= queue.requested and not later.has(it.key))
     later.extend(queue.unsaved.map(it => it.key))
   }
 
@@ -99,11 +126,9 @@ fn keep_latest_turns(edit queues: List<EarlierQueue>) {
 // Where each of the heard tracks stood among all that were dealt.
 fn places_of(heard: [TrackKey], unsaved: [Unsaved]) -> Map<Size, TrackKey> {
   gaps = Set.of(unsaved.map(it => it.track))
-  var places = Map<Size, TrackKey>(), place: Size = 0
-  for key in heard {
-    while gaps.has(place) { place += 1 }
-    places[place] = key
-    place += 1
+  var places = Map<Size, TrackKey>()
+  for place in 0..heard.size + gaps.size {
+    if not gaps.has(place) and heard.get(places.size) is some(key) { places[place] = key }
   }
 
   places
@@ -131,61 +156,72 @@ pub data Wait { queues: Int, was_heard: Bool }
 pub fn Wait.weight(self) -> F64 { F64((1 + @queues) * (1 + @queues)) }
 
 // A point in the heard queues, which count from 1, and in its dealt tracks, which count from 0.
-// What was passed over on the way to that track counts up to it, from a `step` below zero.
+// What was passed over on the way to that track counts up to it, from a `step` below zero, and what
+// was reached after it counts on.
 pub data Turn { queue: Int = 0, track: Int = 0, step: Int = 0 }
 pub Turn is Ordered
 
+// The `track` of a turn that came before its queue began.
+pub const before_the_queue = -1
+
 pub type Waits {
-  queues: Int = 0,
-  last_heard: Map<TrackKey, Turn> = Map(),
-  last_unsaved: Map<TrackKey, Turn> = Map(),
+  pub readonly queues: Int = 0,
+  last_heard: Map<TrackKey, Int> = Map(),
+  last_in_turn: Map<TrackKey, Turn> = Map(),
   pub readonly last_missed: Map<(FolderTag, Miss), Map<TrackKey, Turn>> = Map(),
 }
 
 pub fn Waits.new(earlier: [EarlierQueue] = []) -> Waits {
   var waits = Waits {}
   for queue in earlier {
-    waits.hear(queue.tracks.map(track => track.key()), queue.missed, queue.unsaved)
+    waits.hear(queue.tracks.map(track => track.key()), queue.missed, queue.unsaved, queue.requested)
   }
 
   waits
 }
 
-pub fn Waits.hear(edit self, keys: [TrackKey], missed: [Missed] = [], unsaved: [Unsaved] = []) {
+pub fn Waits.hear(
+  edit self,
+  keys: [TrackKey],
+  missed: [Missed] = [],
+  unsaved: [Unsaved] = [],
+  requested: Size = 0,
+) {
   @queues += 1
   for it in unsaved {
-    @last_unsaved[it.key] = Turn { queue: @queues, track: it.track }
+    if it.track >= requested {
+      @last_in_turn[it.key] = Turn { queue: @queues, track: it.track }
+    }
   }
 
   for place, key in places_of(keys, unsaved) {
-    @last_heard[key] = Turn { queue: @queues, track: place }
+    @last_heard[key] = @queues
+    if place >= requested { @last_in_turn[key] = Turn { queue: @queues, track: place } }
   }
 
   for it in missed {
     edit turns = @last_missed.get_or_insert((it.folder, it.how), Map())
     for i, key in it.keys {
-      step = if it.how == :passed_over { i - it.keys.size } else { 0 }
-      turns[key] = Turn { queue: @queues, track: it.track, step }
+      (track, step): (Int, Int) = match it.how {
+        :passed_over => (it.track, i - it.keys.size)
+        :unpicked | :early => (it.track, 0)
+        :reached => (it.track, i + 1)
+        :skipped => (before_the_queue, i)
+      }
+
+      turns[key] = Turn { queue: @queues, track, step }
     }
   }
 }
 
+// When any of these was last dealt, and not by request. Resume doesn't mind whether it was saved.
+pub fn Waits.last_turn_of(self, keys: [TrackKey]) -> Turn {
+  keys.filter_map(key => @last_in_turn.get(key)).max() else Turn {}
+}
+
 // Several tracks have waited since any of them was last heard.
-fn Waits.last_heard_of(self, keys: [TrackKey]) -> Turn {
-  keys.filter_map(key => @last_heard.get(key)).max() else Turn {}
-}
-
-// The same for Resume, which doesn't mind whether they were saved.
-pub fn Waits.last_dealt_of(self, keys: [TrackKey]) -> Turn {
-  heard = @last_heard_of(keys)
-  unsaved = keys.filter_map(key => @last_unsaved.get(key)).max() else return heard
-  if unsaved > heard { unsaved } else { heard }
-}
-
-fn Waits.queues_since(self, turn: Turn) -> Int { min(@queues - turn.queue, remembered_queues) }
-
 pub fn Waits.of(self, keys: [TrackKey]) -> Wait {
-  latest = @last_heard_of(keys)
-  queues = @queues_since(latest)
-  Wait { queues, was_heard: latest.queue > 0 and queues < remembered_queues }
+  latest = keys.filter_map(key => @last_heard.get(key)).max() else 0
+  queues = min(@queues - latest, remembered_queues)
+  Wait { queues, was_heard: latest > 0 and queues < remembered_queues }
 }

@@ -140,13 +140,15 @@ fn Misses.passed_over(
 pub fn Misses.list(self, crate: Crate) -> List<Missed> {
   var missed = List<Missed>(), had_a_turn = Set<Size>()
   var played = copy @first_tracks
-  for at in @opened { played[at] = 0 }
+  for at in @opened { _ = played.get_or_insert(at, 0) }
   for at, track in played {
     if way_at(crate.outline, at) != :pick { continue }
     unchosen = crate.outline.children_of(at).filter(child => not played.has(child))
     pieces = unchosen.flat_map(child => pieces_in(crate, child))
-    missed.push(missed_in(crate, at, :unpicked, track, pieces))
     had_a_turn.extend(pieces)
+
+    // If it only played a request, they have their turn along with that, which early.stet places.
+    if @first_tracks.has(at) { missed.push(missed_in(crate, at, :unpicked, track, pieces)) }
   }
 
   for _, pass in @passes { had_a_turn.extend(pass.pieces) }
@@ -177,7 +179,7 @@ fn Misses.began_for(self, outline: Outline, round: Size) -> Size {
   due
 }
 
-fn pieces_in(crate: Crate, at: Size) -> List<Size> {
+pub fn pieces_in(crate: Crate, at: Size) -> List<Size> {
   crate.slots[at..crate.outline.end_of(at)].filter_map(slot => if slot is :piece(it) {
     it.at
   } else {
@@ -185,7 +187,7 @@ fn pieces_in(crate: Crate, at: Size) -> List<Size> {
   })
 }
 
-fn missed_in(crate: Crate, folder_at: Size, how: Miss, track: Size, pieces: [Size]) -> Missed {
+pub fn missed_in(crate: Crate, folder_at: Size, how: Miss, track: Size, pieces: [Size]) -> Missed {
   keys = pieces.flat_map(at => crate.piece_at(at).keys)
   Missed { folder: tag_of(crate.outline.rows[folder_at]), how, track, keys }
 }

@@ -92,7 +92,7 @@ fn trips(text: Str, asked: [(Int, Text)]) -> List<Text> {
   var waits = Waits(), heard = List<Text>()
   for seed, (minutes, name) in asked {
     dealt = deal(crate, minutes * 60, waits, seed, asked: named(crate, name))
-    waits.hear(dealt.queue.keys, dealt.missed)
+    waits.hear(dealt.queue.keys, dealt.missed, requested: dealt.requested())
     heard.push(titles(dealt))
   }
 
@@ -135,6 +135,66 @@ test "a request that fills the queue doesn't move an album on, or back" {
     == "abcdef"[heard..heard + 1]
 }
 
+// Hears a queue of some minutes, as the page keeps it. The name may be that of a track to ask for.
+fn hear(edit earlier: List<EarlierQueue>, crate: Crate, minutes: Int, name: Str = "") -> Text {
+  dealt = deal(crate, minutes * 60, Waits(earlier), earlier.size, asked: named(crate, name))
+  history.remember(edit earlier, dealt.queue.tracks, dealt.missed, requested: dealt.requested())
+  history.forget_repeated_misses(edit earlier, crate.outline)
+  titles(dealt)
+}
+
+fn one_by_one(edit earlier: List<EarlierQueue>, crate: Crate, count: Int) -> Text {
+  List.filled_by(count, _ => hear(edit earlier, crate, 4)).join("")
+}
+
+test "a request stays in order if Resume is turned on later, for its album or the folder above" {
+  (name, first) = each(("a", "abc"), ("b", "bac"), ("c", "cab"))
+  plain = "All [in order]\n Album [in order]\n  {six.replace("\n", "\n  ")}"
+  resuming = plain.replace("Album [in order", "Album [in order, resuming")
+  (before, after) = each(
+    (plain, resuming),
+    (resuming, resuming.replace("All [in order", "All [in order, resuming")),
+    (plain, plain.replace("All [in order", "All [in order, resuming")),
+  )
+
+  var earlier = List<EarlierQueue>()
+  expect hear(edit earlier, crate_of(:in_order, before), 12, name) == first
+  expect one_by_one(edit earlier, crate_of(:in_order, after), 12) == "defabcdefabc"
+}
+
+test "an album that comes to a request more than 50 queues later still skips it just once" {
+  names = List.filled_by(60, i => "t{i}x")
+  crate =
+    crate_of(:in_order, "All [in order, resuming]\n{names.map(it => " {it} 4:00\n").join("")}")
+  var earlier = List<EarlierQueue>()
+  expect hear(edit earlier, crate, 4, "t55x") == "t55x"
+  expect one_by_one(edit earlier, crate, 119) == (names.filter(it => it != "t55x") + names).join("")
+}
+
+test "an album that skips one request puts the next in its place, though it comes round to both" {
+  crate = crate_of(:in_order, "All [in order, resuming]\n {six.replace("\n", "\n ")}")
+  var earlier = List<EarlierQueue>()
+  for (minutes, name, heard) in [(4, "b", "b"), (4, "c", "c"), (4, "", "a"), (20, "e", "edfab")] {
+    expect hear(edit earlier, crate, minutes, name) == heard
+  }
+
+  expect one_by_one(edit earlier, crate, 7) == "cdefabc"
+}
+
+test "a request from a shuffle in an album doesn't bring the album back to it out of turn" {
+  box = "Box [shuffle]\n  x 4:00\n  y 4:00\n c 4:00"
+  crate = crate_of(
+    :in_order,
+    "All [in order, resuming]\n {six.replace("\n", "\n ").replace("c 4:00", box)}",
+  )
+  var earlier = List<EarlierQueue>()
+  _ = hear(edit earlier, crate, 24)
+  expect hear(edit earlier, crate, 4, each("x", "y")).size == 1
+  heard = one_by_one(edit earlier, crate, 30).replace("y", "x")
+  expect heard.split('x').list().filter(it => not it.is_empty())[..3]
+    == ["efab", "cdefab", "cdefab"]
+}
+
 // An album that only knows its place, and which tracks it has yet to come to since they were asked
 // for. Its entries are numbered from 0.
 data Needle { size: Int, place: Int = 0, early: List<Int> = [] }
@@ -155,7 +215,7 @@ fn Needle.play(edit self, count: Int, asked: Int?) -> List<Int> {
 
   while before.has(@place) { @move_on() }
 
-  while played.size < count or @place == asked {
+  while played.size < count or (@place == asked and @early.has(@place)) {
     if @place != asked { played.push(@place) }
     @move_on()
   }
@@ -209,7 +269,7 @@ test "whatever is asked for, an album goes round in order, and only skips a requ
     dealt = deal(crate, count * 120, Waits(earlier), day, asked: row)
     expect dealt.queue.pieces.filter_map(it => it.tracks[0].title[..1].to_int())
       == needle.play(count, asked)
-    history.remember(edit earlier, dealt.queue.tracks, dealt.missed)
+    history.remember(edit earlier, dealt.queue.tracks, dealt.missed, requested: dealt.requested())
     history.forget_repeated_misses(edit earlier, crate.outline)
   }
 }

@@ -12,8 +12,29 @@ import ./turns { Choice, Step }
 // many tracks were passed over from its last to that one, as a number below zero.
 type When = (Int, Int, Int)
 
-// An entry that had its turn in a folder without playing.
-data Skip { folder: Node, entry: Node, when: When, is_unpicked: Bool = false }
+// A turn that every folder counts, that those above a Pick do, or that one album gave to a request.
+// The last is no turn, but a request that the album has yet to come to.
+type Kind = passed | unpicked | in_album | early
+
+// An entry that didn't play in its turn in a folder. `behind` is what was passed over after it.
+data Skip { folder: Node, entry: Node, when: When, kind: Kind, behind: List<Song> = [] }
+
+// Only a track's latest pass in a folder is counted. That can only matter if two folders passed
+// things over before one entry.
+fn recounted(skips: [Skip]) -> List<Skip> {
+  skips.map(skip => {
+    if skip.behind.is_empty() { return skip }
+    again = skips
+      .filter(
+        it => it.kind == :passed and it.folder.id == skip.folder.id and it.when.0 > skip.when.0
+      )
+      .flat_map(it => it.entry.songs())
+    Skip {
+      ..skip,
+      when: (skip.when.0, skip.when.1, -1 - skip.behind.count(it => not again.has(it))),
+    }
+  })
+}
 
 // `playable` has the entries that would make a queue by themselves, and `skips` are from the
 // earlier queues. Those are in the commute as they were dealt, and `unheard` has the number of the
@@ -33,7 +54,7 @@ fn Referee.new(commute: Commute, skips: [Skip] = []) -> Referee {
     entry.seconds() > 0 and commute.top.allows(entry.tracks(), commute.limit)
   })
 
-  Referee { commute, playable, skips: skips.list() }
+  Referee { commute, playable, skips: recounted(skips) }
 }
 
 // Puts a track first, or the work that it's part of, unless that can't play.
@@ -70,28 +91,91 @@ fn Referee.has_dealt(self, folder: Node) -> Bool {
   @played.any(entry => folder.holds(entry.id) and @opener != entry)
 }
 
-// When an entry last had its turn, by the count of a folder that holds it.
-fn Referee.last_turn(self, folder: Node, entry: Node) -> When {
+// The folders from the top down to a node, and the node.
+fn path_to(node: Node, id: u32) -> List<Node> {
+  below = node.children.first_where(child => child.holds(id)) else return [node]
+  [node].list() + path_to(below, id)
+}
+
+fn Referee.resumes(self, folder: Node) -> Bool {
+  folder.way() == :in_order
+    and path_to(@commute.top, folder.id)
+      .any(it => it.item is :folder(outer) and outer.way == :in_order and outer.resumes)
+}
+
+// The album that a folder in order is a side of, or else the folder itself.
+fn Referee.album_of(self, folder: Node) -> Node {
+  path = path_to(@commute.top, folder.id)
+  if path.size > 1 and @resumes(path[path.size - 2]) {
+    @album_of(path[path.size - 2])
+  } else {
+    folder
+  }
+}
+
+fn is_about(skip: Skip, entry: Node) -> Bool {
+  skip.folder.holds(entry.id) and skip.entry.songs().any(it => entry.songs().has(it))
+}
+
+// When an entry last had its turn, by the count of an album that holds it. A request isn't one.
+fn Referee.last_turn(self, album: Node, entry: Node) -> When {
   var turns: List<When> = [(0, 0, 0)]
   for number, queue in @commute.earlier {
     for i, track in queue.tracks {
-      if entry.songs().has(song_of(track)) { turns.push((number + 1, i, 0)) }
+      if i >= queue.requested and entry.songs().has(song_of(track)) {
+        turns.push((number + 1, i, 0))
+      }
     }
   }
 
   for skip in @skips {
-    is_same = skip.folder.holds(entry.id) and skip.entry.songs().any(it => entry.songs().has(it))
-    if is_same and (folder.holds(skip.folder.id) or not skip.is_unpicked) { turns.push(skip.when) }
+    counts = match skip.kind {
+      :passed => true
+      :unpicked => album.holds(skip.folder.id)
+      :in_album => album.id == skip.folder.id
+      :early => false
+    }
+
+    if counts and is_about(skip, entry) { turns.push(skip.when) }
   }
 
   turns.max() else panic("there's at least one")
 }
 
-// Whatever has waited longest, and of those the topmost, unless it all had its turn in one queue.
+// What has waited longest comes first, and of those the topmost, unless it all had its turn in one
+// queue. A turn between two queues is in neither.
+fn Referee.line(self, folder: Node, album: Node) -> List<Node> {
+  waiting = @playable.filter(it => folder.holds(it.id)).map(it => (it, @last_turn(album, it)))
+  is_from_one = Set.of(waiting.map(it => it.1.0)).size == 1 and waiting.all(it => it.1.1 >= 0)
+  waiting
+    .sorted_by(((it, when)) => (if is_from_one { (0, 0, 0) } else { when }, it.id))
+    .map(it => it.0)
+}
+
+// The requests that an album would begin at. They have their turns just before this queue.
+fn Referee.begun_after(self, album: Node) -> List<Skip> {
+  asked = @skips.filter(skip => skip.kind == :early and skip.folder.id == album.id)
+  if asked.is_empty() { return [] }
+  line = @line(album, album)
+  count = line.find_where(entry => {
+    not asked.any(skip => is_about(skip, entry) and skip.when.0 > @last_turn(album, entry).0)
+  }) else line.size
+
+  List.filled_by(count, i => {
+    Skip {
+      folder: album,
+      entry: line[i],
+      when: (@commute.earlier.size + 1, -1, i),
+      kind: :in_album,
+    }
+  })
+}
+
 fn Referee.due(self, folder: Node) -> Node? {
-  waiting = @playable.filter(it => folder.holds(it.id))
-  if Set.of(waiting.map(it => @last_turn(folder, it).0)).size == 1 { return waiting[0] }
-  waiting.sorted_by(it => (@last_turn(folder, it), it.id)).first()
+  album = @album_of(folder)
+  begun_after = @begun_after(album)
+  if begun_after.is_empty() { return @line(folder, album).first() }
+  Referee { ..self, skips: @skips + begun_after }.line(folder, album).first()
 }
 
 fn Referee.start(self, folder: Node) -> Size {
@@ -235,14 +319,19 @@ fn Referee.cut_at_opener(self, folder: Node) -> (List<Node>, List<Node>) {
 
 fn Referee.skip(self, folder: Node, entry: Node, step: Int) -> Skip {
   track = @played.sum(it => it.tracks().size)
-  Skip { folder, entry, when: (@commute.earlier.size + 1, track, step), is_unpicked: step == 0 }
+  Skip {
+    folder,
+    entry,
+    when: (@commute.earlier.size + 1, track, step),
+    kind: if step == 0 { :unpicked } else { :passed },
+  }
 }
 
 fn Referee.skip_past(self, folder: Node, passed: [Node]) -> List<Skip> {
-  List.filled_by(
-    passed.size,
-    i => @skip(folder, passed[i], -1 - passed[i + 1..].sum(it => it.tracks().size)),
-  )
+  List.filled_by(passed.size, i => {
+    behind = passed[i + 1..].flat_map(it => it.songs())
+    Skip { ..@skip(folder, passed[i], -1 - behind.size), behind }
+  })
 }
 
 // The referee as it was when a child of a folder that isn't in order began: with its first entry,
@@ -281,6 +370,46 @@ fn Referee.begins_for(self, node: Node, due: Node) -> Node {
   @begins_for(node.children.first_where(it => it.holds(own.id)) else panic("one holds it"), own)
 }
 
+// What the Pick folders in a row left out, where the request was all that they played.
+fn Referee.left_for_request(self, node: Node) -> List<Node> {
+  picks =
+    node.all().filter(it => it.way() == :pick and not @turns(it).is_empty() and not @has_dealt(it))
+  picks.flat_map(it => it.children).filter(it => @before(it) is none).flat_map(it => @sound_in(it))
+}
+
+// What requests did in an album, given the finished queue's other `skips`. What this one took has
+// its turn straight after all that had waited longer, or else it's early.
+fn Referee.requests_in(self, album: Node, skips: [Skip]) -> List<Skip> {
+  opener = @opener else return []
+  number = @commute.earlier.size + 1
+  var taken = album.entries().filter(it => it.songs() == opener.songs())
+  if taken.is_empty() { return [] }
+  var line = @playable.filter(it => album.holds(it.id))
+  if @resumes(album) {
+    line = @line(album, album)[@begun_after(album).size..].list()
+    taken += @left_for_request(album)
+  }
+
+  var after = Referee { ..self, skips: @skips + skips.list() }
+  after.commute.earlier.push(EarlierQueue {
+    number: 0,
+    tracks: @played.flat_map(it => it.tracks()),
+    requested: opener.tracks().size,
+  })
+
+  owed = line.filter(it => after.last_turn(album, it).0 < number)
+  owed.filter(it => taken.has(it)).map(entry => {
+    ahead = line[..line.find(entry) else panic("it's in line")]
+    if ahead.any(it => owed.has(it) and not taken.has(it)) {
+      return Skip { folder: album, entry, when: (number, 0, 0), kind: :early }
+    }
+
+    turns = ahead.filter(it => not owed.has(it)).map(it => after.last_turn(album, it))
+    track = (turns.map(it => it.1 - Int(it.2 < 0)) + [0]).max() else panic("there's at least one")
+    Skip { folder: album, entry, when: (number, track, ahead.size + 1), kind: :in_album }
+  })
+}
+
 // The turns that the finished queue has missed in a row. `drawn` is all that was in its draws.
 fn Referee.skips_in(self, node: Node, drawn: [Node]) -> List<Skip> {
   if node.is_entry() { return [] }
@@ -290,7 +419,7 @@ fn Referee.skips_in(self, node: Node, drawn: [Node]) -> List<Skip> {
 
   var skips = List<Skip>()
   for pick in node.all().filter(it => it.way() == :pick) {
-    picking = @before(pick) else continue
+    picking = @before_dealing(pick) else continue
     for child in pick.children.filter(it => @before(it) is none) {
       skips += @sound_in(child).map(entry => picking.skip(pick, entry, 0))
     }
@@ -312,7 +441,8 @@ fn Referee.skips_in(self, node: Node, drawn: [Node]) -> List<Skip> {
   due = @begins_for(node, node)
   jumped = node.all().filter(it => it.way() == :alternate).flat_map(it => @cut_at_opener(it).0)
   is_excused = @opener == due or jumped.any(it => it.holds(due.id))
-  if not (drawn.has(due) or passed.has(due) or skips.any(it => it.entry == due) or is_excused) {
+  has_had_its_turn = skips.any(it => it.entry == due) or @left_for_request(node).has(due)
+  if not (drawn.has(due) or passed.has(due) or has_had_its_turn or is_excused) {
     passed.insert(0, due)
   }
 
@@ -353,7 +483,14 @@ fn follow(take referee: Referee, dealt: Deal) -> List<Skip> {
   }
 
   expect referee.offers(top).is_empty()
-  referee.skips_in(top, drawn)
+  albums = top.all().filter(it => it.way() == :in_order and referee.album_of(it) == it)
+  songs = referee.played.flat_map(it => it.songs())
+  moved = albums.filter(album => {
+    referee.resumes(album) and referee.sound_in(album).any(it => songs.has(it.songs()[0]))
+  })
+
+  skips = referee.skips_in(top, drawn) + moved.flat_map(album => referee.begun_after(album))
+  skips + albums.flat_map(album => referee.requests_in(album, skips))
 }
 
 test "each entry is one that its folders offered, and its reason is true" (seed: Int) {
@@ -414,24 +551,37 @@ fn follow_requests(seed: Int) {
       track = if rng.chance(0.7) { any_track(edit rng, commute.top) } else { none }
       if track is some(it) { referee.ask_for(it) }
       dealt = deal(crate, commute.limit, Waits(earlier), number, asked: track?.id)
-      missed = follow(referee, dealt)
+      missed = follow(copy referee, dealt)
       expect dealt.missed
           .flat_map(it => it.keys.map(key => (it.folder.id, Int(it.track), key)))
           .sorted()
         == missed
-          .flat_map(it => it.entry.tracks().map(one => (it.folder.id, it.when.1, one.key())))
+          .flat_map(
+            it => it.entry.tracks().map(one => (it.folder.id, max(it.when.1, 0), one.key()))
+          )
           .sorted()
       skips += missed
-      history.remember(edit earlier, dealt.queue.tracks, dealt.missed)
+      history.remember(edit earlier, dealt.queue.tracks, dealt.missed, requested: dealt.requested())
       history.forget_repeated_misses(edit earlier, crate.outline)
-      commute.earlier.push(EarlierQueue { number: u32(number), tracks: dealt.queue.tracks })
+      requested = referee.opener?.tracks().size else 0
+      commute.earlier.push(EarlierQueue {
+        number: u32(number),
+        tracks: dealt.queue.tracks,
+        requested,
+      })
     }
   }
 }
 
-test "Resume counts what was asked for as heard, and nothing on the way to it" (seed: Int) {
+test "what was asked for has its turn once its album comes to it, and nothing on the way to it has" (
+  seed: Int,
+) {
   set_time_limit(120s)
   follow_requests(seed)
+}
+
+test "a track that's passed over again no longer counts in the order of its earlier pass" {
+  follow_requests(4294967304216)
 }
 
 fn follow_saved_queues(seed: Int) {

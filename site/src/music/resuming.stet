@@ -1,6 +1,6 @@
 // Where a folder that plays in order begins. Left alone it begins at the top, so the end of a long
 // one is never reached. If it resumes, it begins at whatever has waited longest.
-import ./history { FolderTag, Turn, Waits }
+import ./history { FolderTag, Miss, Turn, Waits, before_the_queue }
 import ./outline { Outline }
 import ./pieces { Crate }
 import ./track { TrackKey }
@@ -13,45 +13,121 @@ pub fn is_resuming(outline: Outline, at: Size) -> Bool {
   })
 }
 
-// The piece that has waited longest in a resuming folder, and the folder's child that holds it.
-pub data Place { piece_at: Size, child_at: Size }
+// An album is a folder that plays in order, and begins by itself. Those that are straight inside a
+// resuming one are its sides, which only carry on from one another.
+pub fn is_album(outline: Outline, at: Size) -> Bool {
+  outline.rows[at].folder()?.way == :in_order
+    and not (outline.parent_of(at) is some(parent) and is_resuming(outline, parent))
+}
+
+// A resuming album, and its sides at any depth.
+fn with_sides(outline: Outline, album: Size) -> Set<Size> {
+  var folders = Set.of([album])
+  for at in album..outline.end_of(album) {
+    if not folders.has(at) { continue }
+    folders.extend(
+      outline.children_of(at).filter(it => outline.rows[it].folder()?.way == :in_order)
+    )
+  }
+
+  folders
+}
+
+// The piece that has waited longest in a resuming folder, and the folder's child that holds it. An
+// album would have begun at the `skipped` pieces, if a request hadn't taken them early.
+pub data Place { piece_at: Size, child_at: Size, skipped: List<Size> }
 
 // There's a place at the row of each resuming folder in which something can play.
 pub fn resume_places(crate: Crate, limit: Size, waits: Waits) -> List<Place?> {
   outline = crate.outline
   var places = List<Place?>.filled(crate.slots.size, none)
   if not outline.rows.any(row => row.item is :folder(it) and it.resumes) { return places }
+  var albums = Set<Size>()
+  for at in 0..places.size {
+    if is_album(outline, at) and is_resuming(outline, at) { albums.add(at) }
+  }
+
+  var all_waiting = waiting_in(crate, limit, waits, albums)
+  for album in albums {
+    edit waiting = all_waiting[album]
+    skipped = skip_early(edit waiting, waits.queues + 1)
+    for at in with_sides(outline, album) {
+      end = outline.end_of(at)
+      (from, to) =
+        (waiting.partition_point(it => it.at < at), waiting.partition_point(it => it.at < end))
+      piece_at = longest_waiting(waiting[from..to]) else continue
+      child_at = outline.children_of(at).last_where(it => it <= piece_at) else panic("one holds it")
+      places[at] = Place {
+        piece_at,
+        child_at,
+        skipped: if at == album { copy skipped } else { [] },
+      }
+    }
+  }
+
+  places
+}
+
+// A piece that can play, and when it last had its turn. It's early if a request has taken it since.
+pub data Waiting { at: Size, turn: Turn, is_early: Bool }
+
+// What's waiting in each of the albums, from the top down.
+pub fn waiting_in(
+  crate: Crate,
+  limit: Size,
+  waits: Waits,
+  albums: Set<Size>,
+) -> Map<Size, List<Waiting>> {
+  outline = crate.outline
   var turns = crate.slots.map(slot => {
-    if slot is :piece(it) { waits.last_dealt_of(it.keys) } else { Turn {} }
+    if slot is :piece(it) { waits.last_turn_of(it.keys) } else { Turn {} }
   })
 
-  var unpicked = Map<Size, List<FolderTag>>()
+  var tags = Map<(Size, Miss), List<FolderTag>>()
   for (folder, how), missed in waits.last_missed {
     at = folder.find_in(outline) else continue
     match how {
       :passed_over => count_missed(edit turns, crate, at, missed)
-      :unpicked => unpicked.get_or_insert(at, []).push(folder)
+      :unpicked => tags.get_or_insert((at, how), []).push(folder)
+      else => tags.get_or_insert((heir_of(outline, at), how), []).push(folder)
     }
   }
 
   // What a Pick folder didn't choose has only had its turn in the folders above it, so this goes
   // from the inside out. A side that wasn't picked keeps its own place.
-  for at in reverse 0..places.size {
-    for folder in unpicked.get(at) else [] {
+  var found = Map<Size, List<Waiting>>()
+  for at in reverse 0..turns.size {
+    if crate.slots[at] is :piece(_) { continue }
+    for folder in tags.get((at, :unpicked)) else [] {
       count_missed(edit turns, crate, at, waits.last_missed[(folder, :unpicked)])
     }
 
-    if not is_resuming(outline, at) { continue }
-    waiting = crate.slots[at..outline.end_of(at)].filter_map(slot => {
-      if slot is :piece(it) and it.seconds <= limit { (it.at, turns[it.at]) } else { none }
+    if not albums.has(at) { continue }
+    var waiting = crate.slots[at..outline.end_of(at)].filter_map(slot => {
+      if slot is :piece(it) and it.seconds <= limit {
+        Waiting { at: it.at, turn: turns[it.at], is_early: false }
+      } else {
+        none
+      }
     })
 
-    piece_at = longest_waiting(waiting) else continue
-    child_at = outline.children_of(at).last_where(it => it <= piece_at) else panic("one holds it")
-    places[at] = Place { piece_at, child_at }
+    // Each album comes to a request by itself, so no other folder counts these.
+    for how in [Miss.reached, :skipped, :early] {
+      for folder in tags.get((at, how)) else [] {
+        count_request(edit waiting, crate, how, waits.last_missed[(folder, how)])
+      }
+    }
+
+    found[at] = waiting
   }
 
-  places
+  found
+}
+
+// If a resuming album has become a side of another, that one takes over its requests.
+fn heir_of(outline: Outline, at: Size) -> Size {
+  if outline.rows[at].folder()?.resumes != true or is_album(outline, at) { return at }
+  outline.folders_above(at).last_where(it => is_album(outline, it)) else at
 }
 
 // A track that's filed outside the folder too hasn't had its turn there.
@@ -68,9 +144,48 @@ fn count_missed(
   }
 }
 
-// It's given the position of each piece, from the top down, and when that last had a turn. Of those
-// that have never had one, the topmost comes first.
-fn longest_waiting(waiting: [(Size, Turn)]) -> Size? {
-  (oldest_at, oldest) = try waiting.min_by(it => it.1)
-  if waiting.all(it => it.1.queue == oldest.queue) { waiting[0].0 } else { oldest_at }
+// Being early isn't a turn, and ends with any turn in the request's queue or a later one.
+fn count_request(
+  edit waiting: List<Waiting>,
+  crate: Crate,
+  how: Miss,
+  missed: Map<TrackKey, Turn>,
+) {
+  for edit it in waiting {
+    latest = crate.piece_at(it.at).keys.filter_map(key => missed.get(key)).max() else continue
+    if how == :early {
+      if latest.queue > it.turn.queue { it.is_early = true }
+    } else if latest > it.turn {
+      it.turn = latest
+    }
+  }
+}
+
+// Gives their turns to the early pieces at the front of an album's line, and returns them.
+fn skip_early(edit waiting: List<Waiting>, queue: Int) -> List<Size> {
+  var skipped = List<Size>()
+  if not waiting.any(it => it.is_early) { return skipped }
+  for it in in_line(waiting) {
+    if not it.is_early { break }
+    turn = Turn { queue, track: before_the_queue, step: skipped.size }
+    waiting[waiting.partition_point(other => other.at < it.at)].turn = turn
+    skipped.push(it.at)
+  }
+
+  skipped
+}
+
+// From what has waited longest on. Of those that have never had a turn, the topmost comes first.
+pub fn in_line(waiting: [Waiting]) -> List<Waiting> {
+  if is_from_one_queue(waiting) { waiting.list() } else { waiting.sorted_by(it => it.turn) }
+}
+
+// The first in line, without the sorting.
+fn longest_waiting(waiting: [Waiting]) -> Size? {
+  if is_from_one_queue(waiting) { waiting.first()?.at } else { waiting.min_by(it => it.turn)?.at }
+}
+
+// A folder that had all its turns in one queue begins at its top.
+fn is_from_one_queue(waiting: [Waiting]) -> Bool {
+  waiting.all(it => it.turn.queue == waiting[0].turn.queue and it.turn.track != before_the_queue)
 }

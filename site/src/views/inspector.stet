@@ -73,7 +73,13 @@ view RowMenu() {
   >
     <Icon name={icons.copy_plus}/>
   </button>
-  <button class="ghost icon small" aria-label="Delete" data-tip="Delete" disabled={selection.is_stand_in} on.click={delete()}>
+  <button
+    class="ghost icon small"
+    aria-label="Delete"
+    data-tip="Delete"
+    disabled={selection.is_stand_in}
+    on.click={delete()}
+  >
     <Icon name={icons.trash_2}/>
   </button>
 }

@@ -9,7 +9,13 @@ import ../music/saving { Fault, Saving, sort_out }
 import ./earlier { count_and_length }
 
 // It has all that it needs, so that what's saved is what was agreed to, whatever another tab does.
-pub data Draft { number: u32, outline: Outline, saving: Saving, missed: List<Missed> }
+pub data Draft {
+  number: u32,
+  outline: Outline,
+  saving: Saving,
+  missed: List<Missed>,
+  requested: Size,
+}
 
 // Saves the queue if all of it can be saved. Otherwise it returns a draft to ask about.
 pub fn save_queue() -> Draft? {
@@ -18,6 +24,7 @@ pub fn save_queue() -> Draft? {
     outline: library.outline,
     saving: sort_out(library.deal.queue.pieces),
     missed: library.deal.missed,
+    requested: library.deal.requested(),
   }
 
   if not draft.saving.omissions.is_empty() { return draft }
@@ -30,7 +37,7 @@ fn save(draft: Draft) {
   Files.download(
     Files.from_bytes("Queue {draft.number}.m3u8", "audio/x-mpegurl", write_playlist(tracks).bytes)
   )
-  library.keep_copy(Hearing(tracks, draft.missed, draft.saving.unsaved))
+  library.keep_copy(Hearing(tracks, draft.missed, draft.saving.unsaved, draft.requested))
   toasts.show("Saved {tracks.size.with_noun("track", "tracks")}.", kind: :success)
 }
 
