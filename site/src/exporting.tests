@@ -1,5 +1,7 @@
 import test_tabs { BrowserTab, css, open_tab }
-import ./helpers { add_mix, branch, heard, locations, open_with, queued, set_location, set_minutes }
+import ./helpers {
+  add_mix, branch, heard, locations, open_with, queued, set_location, set_minutes, stored_library,
+}
 
 with test_tabs
 
@@ -150,6 +152,49 @@ test "it has had its turn even if nothing from its folder was saved" {
   }
 
   expect heard(tab) == ["Newsc", "News", "Newsa"]
+}
+
+test "tracks with no location don't crowd out a shuffle's playlists, and are never in Earlier" {
+  set_time_limit(240s)
+  tracks = List.filled_by(100, i => if i < 12 { "lost{i} 4:00" } else { "t{i} 4:00  at <{i}>" })
+  tab = open_with(:shuffle, tracks.join("\n"))
+  for _ in 0..60 { save_and_hear(tab) }
+  earlier = stored_library(tab).earlier
+  expect earlier.last_items(30).sum(queue => queue.tracks.size) >= 30 * 9
+  expect earlier.all(queue => queue.tracks.all(track => track.title.starts_with("t")))
+}
+
+test "a request that wasn't saved has had its turn in a shuffle, but hasn't been heard" {
+  set_time_limit(120s)
+  tab = open_with(:shuffle, "a 4:00\nb 4:00  at <b>\nc 4:00  at <c>\nd 4:00  at <d>")
+  set_minutes(tab, "8")
+  for button in [branch("a"), "Play first"] { tab.click(button) }
+  other = queued(tab)[1]
+  save_and_hear(tab)
+  expect heard(tab) == [other] and tab.texts(css(".request strong")) == ["a"]
+  tab.click("Never mind")
+
+  // Of a weight of ten, a and the one that was heard have one each, and the others four.
+  var openers = Set<Text>()
+  for _ in 0..200 {
+    if openers.size == 4 { break }
+    first = queued(tab)[0]
+    if not openers.has(first) {
+      tab.click(css(".entry:first-child summary"))
+      chance = if first == "a" or first == other { 10 } else { 40 }
+      expect tab.texts(css(".entry:first-child .why li")).last()
+        == "It won a draw of 4, with a chance of {chance}%"
+      expect tab.texts(css(".why summary"))[0].ends_with(
+        if first == other { "also in the last queue" } else { "left out of the last queue" }
+      )
+      tab.click(css(".entry:first-child summary"))
+    }
+
+    openers.add(first)
+    tab.click("Reshuffle")
+  }
+
+  expect openers.size == 4
 }
 
 test "a playlist of 5,000 entries with long locations outlasts a reload, and its queue saves" {
