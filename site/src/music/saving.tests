@@ -55,3 +55,24 @@ test "what's saved keeps the three rules, and with what isn't, it makes up the q
     }
   }
 }
+
+test "whatever a playlist left out, later queues are dealt as if the whole queue had been heard" (
+  seed: Int,
+) {
+  set_time_limit(120s)
+  for commute in drawn_commutes(seed, 3) {
+    crate = Crate(commute.top.located(seed).outline())
+    var whole = copy commute.earlier, saved = copy commute.earlier
+    for day in 0..6 {
+      asked = if day % 2 == 0 { none } else { crate.outline.rows.last()?.id }
+      dealt = deal(crate, commute.limit, Waits(saved), day, asked: asked)
+      expected = deal(crate, commute.limit, Waits(whole), day, asked: asked)
+      expect dealt.queue == expected.queue
+      expect dealt.reasons.map(it => it.chance) == expected.reasons.map(it => it.chance)
+
+      saving = sort_out(dealt.queue.pieces)
+      history.remember(edit whole, dealt.queue.tracks, dealt.missed, [], dealt.requested())
+      history.remember(edit saved, saving.tracks, dealt.missed, saving.unsaved, dealt.requested())
+    }
+  }
+}
