@@ -37,8 +37,9 @@ folder leaves it out.
 
 Wherever the folders leave a choice, the dealer first tries to put three tracks between two by one
 artist, and then favors what the last 50 heard queues left out. A track that one queue left out
-counts four times over, one that two did nine times, and so on. A work is spaced by the artist of
-its first track.
+counts four times over, one that two did nine times, and so on. One that was dealt, and only
+[left out of the saved playlist,](#saving-a-playlist) has had its turn. A work is spaced by the
+artist of its first track.
 
 **Gets a turn** comes from dealing 100 trial queues, as if each were heard in turn. A folder that's
 in fewer than 10 is marked *seldom*, and a row in which nothing can play is marked *can't play*.
@@ -190,10 +191,11 @@ has the same one, in which case neither is. An unbroken work with such a track i
 The page first lists what would be left out, and why, and you cancel or save the rest of the queue
 that it listed, whatever another tab does meanwhile. If nothing would remain, nothing is saved.
 
-Only what was saved counts as copied. Once you've heard it, what was left out still hasn't been
-heard, so a shuffle favors it and its reason counts that queue. But Resume goes on just as if the
-whole queue had been heard, in every folder where those tracks are filed. The page can't tell if you
-cancel the download in the browser's own dialog, so that still counts as a copy.
+Only what was saved counts as copied. Once you've heard it, what was left out has had its turn: a
+shuffle, a pick and Resume go on just as if the whole queue had been heard, in every folder where
+those tracks are filed. But it hasn't been heard, so it isn't in Earlier, it doesn't end a request,
+and its reason counts that queue as having left it out. The page can't tell if you cancel the
+download in the browser's own dialog, so that still counts as a copy.
 
 ## Pasting a table
 

@@ -129,7 +129,7 @@ pub fn deal(crate: Crate, limit: Size, waits: Waits, seed: Int, asked: RowId? = 
     offers = turns.offers(crate, queue)
     spaced = space_out(crate, queue, pieces_on_offer(crate, offers))
     if spaced.kept.is_empty() { break }
-    weights = spaced.kept.map(at => offers.shares[at] * waits.of(crate.piece_at(at).keys).weight())
+    weights = spaced.kept.map(at => offers.shares[at] * waits.weight_of(crate.piece_at(at).keys))
     drawn = rng.weighted(weights) else panic("each piece on offer has a weight above zero")
     at = spaced.kept[drawn]
     misses.note(crate, queue, offers, spaced.kept, at)

@@ -38,7 +38,7 @@ pub Miss is Json
 pub data Missed { folder: FolderTag, how: Miss, track: Size, keys: List<TrackKey> }
 pub Missed is Json
 
-// A track that was dealt, but left out of the saved playlist. Only Resume counts it as heard.
+// A track that was dealt, but left out of the saved playlist. It has had its turn, unheard.
 // `track` is where it stood. Like a miss's, that counts all the tracks that were dealt.
 pub data Unsaved { track: Size, key: TrackKey }
 pub Unsaved is Json
@@ -152,9 +152,6 @@ pub fn forget_repeated_misses(edit earlier: List<EarlierQueue>, outline: Outline
 // How many queues in a row have left a piece out. If `was_heard`, the one before those had it.
 pub data Wait { queues: Int, was_heard: Bool }
 
-// A longer wait counts for much more, so that a shuffle gets round to everything.
-pub fn Wait.weight(self) -> F64 { F64((1 + @queues) * (1 + @queues)) }
-
 // A point in the heard queues, which count from 1, and in its dealt tracks, which count from 0.
 // What was passed over on the way to that track counts up to it, from a `step` below zero, and what
 // was reached after it counts on.
@@ -167,6 +164,7 @@ pub const before_the_queue = -1
 pub type Waits {
   pub readonly queues: Int = 0,
   last_heard: Map<TrackKey, Int> = Map(),
+  last_dealt: Map<TrackKey, Int> = Map(),
   last_in_turn: Map<TrackKey, Turn> = Map(),
   pub readonly last_missed: Map<(FolderTag, Miss), Map<TrackKey, Turn>> = Map(),
 }
@@ -189,6 +187,7 @@ pub fn Waits.hear(
 ) {
   @queues += 1
   for it in unsaved {
+    @last_dealt[it.key] = @queues
     if it.track >= requested {
       @last_in_turn[it.key] = Turn { queue: @queues, track: it.track }
     }
@@ -196,6 +195,7 @@ pub fn Waits.hear(
 
   for place, key in places_of(keys, unsaved) {
     @last_heard[key] = @queues
+    @last_dealt[key] = @queues
     if place >= requested { @last_in_turn[key] = Turn { queue: @queues, track: place } }
   }
 
@@ -217,6 +217,14 @@ pub fn Waits.hear(
 // When any of these was last dealt, and not by request. Resume doesn't mind whether it was saved.
 pub fn Waits.last_turn_of(self, keys: [TrackKey]) -> Turn {
   keys.filter_map(key => @last_in_turn.get(key)).max() else Turn {}
+}
+
+// How much a draw favors these. A longer wait counts for much more, so that a shuffle gets round to
+// everything. It's counted from when any was last dealt, or what can't be saved would take over.
+pub fn Waits.weight_of(self, keys: [TrackKey]) -> F64 {
+  latest = keys.filter_map(key => @last_dealt.get(key)).max() else 0
+  queues = min(@queues - latest, remembered_queues)
+  F64((1 + queues) * (1 + queues))
 }
 
 // Several tracks have waited since any of them was last heard.

@@ -81,6 +81,13 @@ fn Referee.wait(self, entry: Node) -> Wait {
   Wait { queues: since else latest_first.size, was_heard: since is not none }
 }
 
+fn Referee.queues_since_dealt(self, entry: Node) -> Int {
+  songs = entry.songs()
+  latest_first = @commute.earlier.reversed().first_items(50).list()
+  latest_first.find_where(queue => queue.tracks.any(track => songs.has(song_of(track))))
+    else latest_first.size
+}
+
 // The number, from 0, of the child that each of a folder's entries so far came from.
 fn Referee.turns(self, folder: Node) -> List<Size> {
   @played.filter_map(entry => folder.children.find_where(child => child.holds(entry.id)))
@@ -270,7 +277,7 @@ fn Referee.draw(self, offers: [Offer]) -> List<Offer> {
   longest = offers.map(offer => @rest(offer.entry)).max()
   weighed = offers.filter(offer => @rest(offer.entry) == longest).map(offer => Offer {
     ..offer,
-    share: offer.share * F64((1 + @wait(offer.entry).queues).pow(2)),
+    share: offer.share * F64((1 + @queues_since_dealt(offer.entry)).pow(2)),
   })
 
   weighed.map(offer => Offer { ..offer, share: offer.share / weighed.sum(it => it.share) })
@@ -612,7 +619,7 @@ fn follow_saved_queues(seed: Int) {
   }
 }
 
-test "what wasn't saved has been left out, but Resume counts it as heard where it stood" (
+test "what wasn't saved hasn't been heard, but has had its turn where it stood" (
   seed: Int,
 ) {
   set_time_limit(120s)
