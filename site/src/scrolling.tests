@@ -1,5 +1,5 @@
 import test_tabs { BrowserTab, css, open_tab, wait }
-import ./helpers { branch }
+import ./helpers { branch, open_with }
 
 with test_tabs
 
@@ -54,5 +54,43 @@ test "on a small phone, the queue can be read under the notices for a copy and a
 
   for target in ["html", ".queue-pane", "#queue-scroller"] {
     expect not tab.overflows_horizontally(css(target))
+  }
+}
+
+test "in any window and under any notices, every track and button can be scrolled to" {
+  set_time_limit(240s)
+  (width, height) = each((320, 480), (568, 320), (932, 430), (1000, 400), (1300, 700))
+  title = "Long words ".repeat(18).trim()
+  tracks = List.filled_by(11, i => "t{i} 4:00").join("\n")
+  tab = open_with(:in_order, "Work [unbroken]\n {title} - {title} - 1:00\n{tracks}")
+  for _ in 0..10 { tab.click(heard_it) }
+  if each(false, true) {
+    for button in [
+      branch("t0"),
+      "Play first",
+      "Copy",
+      branch("Work"),
+      branch(title),
+      "Play first",
+    ] {
+      tab.click(button)
+    }
+
+    expect tab.count(css(".trip .alert")) == 2
+  }
+
+  tab.resize(width, height)
+  wait(10s)
+  for (side, last) in [("Queue 11", css(".terminus")), ("Earlier (10)", "Forget them")] {
+    tab.click(side)
+    expect can_scroll_to(tab, "Minutes", height)
+    expect can_scroll_to(tab, css("#queue-scroller"), height, wanted: F64(height) / 2.0)
+
+    // The buttons are read from the page, so that a new one is tried too.
+    for target in [Text(last)].list() + tab.texts(css(".trip button")) {
+      expect can_scroll_to(tab, target, height)
+    }
+
+    expect not tab.overflows_horizontally(css("html, .queue-pane, #queue-scroller"))
   }
 }
