@@ -50,6 +50,9 @@ count of picks or a Resume that a folder's present way doesn't use.
 After **Delete,** the row's folder is shown in its place, but can't be deleted until you select it.
 So a double click takes just one row.
 
+However many notices stand above it, you can scroll until the queue, or Earlier, has at least half
+of the window. On a phone, the whole page scrolls.
+
 Tabs share one outline. If another tab changes it while a dialog is open, **Edit** won't save over a
 row that has changed, and **Edit as text** asks first.
 

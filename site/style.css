@@ -67,6 +67,9 @@ body { background: var(--paper) }
   .masthead p, .shows-queue .outline-pane, .shows-outline .queue-pane { display: none }
   .side-switch { display: flex; width: 100% }
   .side-switch button { flex: 1 }
+
+  /* The whole page scrolls, so that the queue can have all of a phone's screen. */
+  .app:has(> .shows-queue) { height: auto; min-height: 100dvh }
 }
 
 dialog.roomy { width: min(46rem, 100vw - 1.5rem); max-width: none }

@@ -1,3 +1,7 @@
+/* Notices can be of any height, so the pane scrolls sooner than squeeze the queue. */
+.queue-pane { overflow-y: auto }
+.scrolls { min-height: 55dvh }
+
 .trip { display: grid; gap: 10px; padding: 16px 20px 8px }
 .queue-tabs { flex: none; padding-inline: 20px }
 .scrolls > :global([role="tabpanel"]) { margin: 0; padding: 0 }
