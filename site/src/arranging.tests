@@ -103,6 +103,8 @@ test "a deleted row's folder is shown in its place, and can be deleted once it's
   expect tab.texts(css(".inspector h3")) == ["B"] and tab.is_disabled("Delete")
   for button in [branch("B"), "Delete"] { tab.click(button) }
   expect queued(tab).sorted() == ["a", "d", "e"]
+  tab.press("control+z")
+  expect queued(tab).sorted() == ["a", "c", "d", "e"]
 }
 
 type Twice = double_click | slow_clicks | keys
