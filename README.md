@@ -75,7 +75,8 @@ Anything else that's passed over keeps its claim, and a queue with nothing from 
 nothing. If all of the folder that can play last had its turn in one queue, it begins at its top.
 
 Earlier lists 50 queues, but each track's latest turn is kept until you press **Forget them** or
-start over. A library from when the page kept just 50 has no turns from before those.
+start over. That takes about 55 characters of the browser's storage for each track that you've
+heard. A library from when the page kept just 50 has no turns from before those.
 
 An album's sides carry on from one another, so only the album has a first entry. An in-order folder
 that's filed in a Shuffle, Alternate or Pick has its own too. If a Pick or an Alternate comes to
@@ -335,20 +336,23 @@ would keep the first three rules below.
   so are deals with and without locations.
 - **Against the dealer as it was before requests** (dealer.tests): 720 drawn queues with nothing
   asked for, by a digest of their entries and missed turns.
-- **On drawn albums** (resuming.tests): that Resume skips and repeats nothing, if the tracks are of
-  one length and nothing is asked for or edited. After a request or a renaming it can do both, as
-  REVIEWS.md shows. It's also tested that a track or a work that never gets room doesn't keep the
-  others from coming round. That leaves out the tracks in an Alternate folder, which always starts
-  with its first child, and a side that a Pick never chooses because its next track is always held
-  back for its artist.
+- **On drawn albums** (resuming.tests and opening.tests): that Resume goes round in order whatever is
+  asked for, if the entries are of one length, no trip holds them all and nothing is edited. After a
+  renaming it can skip and repeat, as REVIEWS.md shows. In a long folder of plain tracks of any
+  lengths that fit, each queue begins at what has waited longest, so every track comes round. It's
+  also tested that a track or a work that never gets room doesn't keep the others from coming round.
+  That leaves out the tracks in an Alternate folder, which always starts with its first child, and a
+  side that a Pick never chooses because its next track is always held back for its artist.
+- **On drawn outlines** (saving.tests): that what a playlist left out changes no later queue.
 - **On drawn deeds in two tabs:** when the copied queue is remembered, asked about and counted, and
   how long a request lasts.
 - **On drawn text:** reading what's pasted, saving as text with locations, reading and writing
   playlists, and which names match.
 - **On examples:** the wording of the reasons, why a row is said to get few turns, undo, storage,
   two tabs at once, the names that entries take from the outline, a playlist of 5,000 entries, that
-  asking for a track changes nothing else that's stored, a phone's width, and what the page draws.
-  The three rules are also read back from the page, for a few drawn outlines.
+  asking for a track changes nothing else that's stored, pressing Delete twice, a phone's width,
+  scrolling in small windows, and what the page draws. The three rules are also read back from the
+  page, for a few drawn outlines.
 
 ## Decisions where the brief was silent
 

@@ -1,5 +1,8 @@
 # Reviews
 
+These have since been fixed: bugs 1 and 2 of the first review, bugs 1 to 3 of the second, and tracks
+with no location crowding out the saved playlist. The rest are open.
+
 ## 2027-01-09, of 0693d57
 
 **Tried,** in page tests and on the built site in Chromium: requests and edits during Resume, folders

@@ -619,9 +619,7 @@ fn follow_saved_queues(seed: Int) {
   }
 }
 
-test "what wasn't saved hasn't been heard, but has had its turn where it stood" (
-  seed: Int,
-) {
+test "what wasn't saved hasn't been heard, but has had its turn where it stood" (seed: Int) {
   set_time_limit(120s)
   follow_saved_queues(seed)
 }
