@@ -1,0 +1,65 @@
+// A resuming album goes round in order, from trip to trip.
+import test_tabs { BrowserTab }
+import ./helpers { branch, open_with, queued, set_minutes }
+
+with test_tabs
+
+// A line for each letter. Those in `longer` last 6:00, and the others 4:00.
+fn tracks(letters: Str, longer: Str = "", indent: Str = "") -> Text {
+  letters.chars
+    .map(it => "{indent}{it} {if longer.contains("{it}") { 6 } else { 4 }}:00\n")
+    .join("")
+}
+
+// The tracks a to j, by themselves or on two sides.
+fn ten_tracks(has_sides: Bool, longer: Str = "") -> Text {
+  if not has_sides { return tracks("abcdefghij", longer) }
+  "One [in order]\n{tracks("abcde", longer, " ")}Two [in order]\n{tracks("fghij", longer, " ")}"
+}
+
+fn open_album(text: Str) -> BrowserTab {
+  tab = open_with(:in_order, text)
+  tab.click("Resume")
+  tab
+}
+
+// Hears a queue for each word of `expected`, which has its titles.
+fn hear(tab: BrowserTab, minutes: Int, expected: Str, reloads: Bool = false) {
+  set_minutes(tab, "{minutes}")
+  shown = expected.words().map(_ => {
+    if reloads { tab.reload() }
+    titles = queued(tab).join("")
+    tab.click("Heard it, deal the next")
+    titles
+  })
+
+  expect shown.join(" ") == expected
+}
+
+test "after a trip that held the whole album, it goes round in order from its top" {
+  set_time_limit(240s)
+  (has_sides, reloads) = each((false, false), (false, true), (true, false))
+  tab = open_album(ten_tracks(has_sides))
+  hear(tab, 20, "abcde")
+  hear(tab, 45, "fghijabcde")
+  hear(tab, 12, "abc def ghi jab cde fgh ija bcd", reloads: reloads)
+}
+
+test "so it does in trips of one track, and another long trip begins at the top too" {
+  set_time_limit(120s)
+  tab = open_album(tracks("abcdef"))
+  hear(tab, 8, "ab")
+  hear(tab, 24, "cdefab")
+  (minutes, expected) = each((4, "a b c d e f a"), (24, "abcdef"))
+  hear(tab, minutes, expected)
+}
+
+test "so it does if a request opened the long trip" {
+  set_time_limit(120s)
+  tab = open_album(tracks("abcdef"))
+  hear(tab, 12, "abc")
+  tab.click(branch("b"))
+  tab.click("Play first")
+  hear(tab, 24, "bdefac")
+  hear(tab, 8, "ab cd ef ab cd ef")
+}
