@@ -1,0 +1,125 @@
+// The slow model restates what has waited longest. This says what that's for: an album of plain
+// tracks and works goes round as a record does under a needle.
+import random { Rng }
+import ./dealer { deal }
+import ./fixtures { folder, outline_of, song }
+import ./history { EarlierQueue, Unsaved, Waits }
+import ./outline { Filing, Way }
+import ./pieces { Crate }
+import ./track { Track }
+
+// It only knows its place, and which entries have played before it came to them. The entries are
+// numbered from 0, and each has its minutes.
+data Needle { lengths: List<Int>, place: Int = 0, early: List<Int> = [] }
+
+fn Needle.move_on(edit self) {
+  place = copy @place
+  @early.retain(it => it != place)
+  @place = (place + 1) % @lengths.size
+}
+
+// `rooms` has the minutes that were left each time that the album took a turn, after any request.
+fn Needle.play(edit self, asked: Int?, rooms: [Int]) -> List<Int> {
+  if asked is none and rooms.is_empty() { return [] }
+  var to_skip = copy @early
+  if asked is some(it) { @early.push_unique(it) }
+  while to_skip.has(@place) {
+    to_skip.retain(it => it != @place)
+    @move_on()
+  }
+
+  round = List.filled_by(@lengths.size, i => (@place + i) % @lengths.size)
+  var played = List<Int>()
+  for room in rooms {
+    left = round.filter(it => it != asked and not played.has(it))
+    played.push(left.first_where(it => @lengths[it] <= room) else panic("something has room"))
+  }
+
+  // It gets as far as the first thing that it leaves out after its first entry.
+  first = round.find_where(it => it == played.first()) else 0
+  stop = round[first..].find_where(it => it != asked and not played.has(it))
+  reach = stop.map(it => first + it) else round.size
+  for _ in 0..reach { @move_on() }
+  if reach == round.size { @place = 0 }
+  played
+}
+
+// An entry's tracks are named after its number, and other music isn't.
+fn entry_of(track: Track) -> Int? { track.title.cut('.').0.to_int() }
+
+// Each entry is a track or a work, and may be in a side. So may what can't play.
+fn drawn_album(edit rng: Rng, lengths: [Int]) -> List<Filing> {
+  var contents = [folder(0, "Album", :in_order, resumes: true)].list(), depth = 1
+  for i, minutes in lengths {
+    depth = rng.between(1, depth)
+    if rng.chance(0.3) {
+      contents.push(folder(depth, "Side {i}", :in_order, resumes: rng.chance(0.5)))
+      depth += 1
+    }
+
+    contents += match rng.below(12) {
+      0 => [song(depth, "long {i}", minutes: 999)]
+      1 => [folder(depth, "X{i}", :unbroken), song(depth + 1, "x{i}"), song(depth + 1, "x{i}")]
+      else => []
+    }
+
+    contents += if minutes > 1 and rng.chance(0.2) {
+      [
+        folder(depth, "W{i}", :unbroken),
+        song(depth + 1, "{i}.1"),
+        song(depth + 1, "{i}.2", minutes: minutes - 1),
+      ]
+    } else {
+      [song(depth, "{i}.1", minutes: minutes)]
+    }
+  }
+
+  contents
+}
+
+// The album may share its trips with other music, in a folder of any way. Some trips hold all of
+// it, some open with a request, and some tracks are left out of the saved playlist.
+fn follow_album(edit rng: Rng, lengths: [Int]) {
+  others = List.filled_by(rng.below(3), i => song(0, "News {i}", minutes: lengths[0]))
+  way = [Way.in_order, :shuffle, :alternate, :pick][rng.below(4)]
+  crate = Crate(outline_of(way, others + drawn_album(edit rng, lengths)))
+  (longest, asking) = (lengths.max() else panic("it has entries"), [0.0, 0.2, 0.6][rng.below(3)])
+  var needle = Needle { lengths: lengths.list() }, earlier = List<EarlierQueue>()
+  for day in 0..rng.between(10, 70) {
+    minutes = rng.between(longest, if rng.chance(0.3) { lengths.sum() + 9 } else { 3 * longest })
+    asked: Int? = if rng.chance(asking) { rng.below(lengths.size) } else { none }
+    row = crate.outline.rows.first_where(row => asked is some(it) and row.item.name() == "{it}.1")
+    dealt = deal(crate, minutes * 60, Waits(earlier), day, asked: row?.id)
+
+    var entries = List<Int>(), rooms = List<Int>(), room = minutes
+    for piece in dealt.queue.pieces {
+      if entry_of(piece.tracks[0]) is some(entry) and entry != asked {
+        entries.push(entry)
+        rooms.push(room)
+      }
+
+      room -= piece.seconds / 60
+    }
+
+    expect entries == needle.play(asked, rooms)
+
+    var saved = List<Track>(), unsaved = List<Unsaved>()
+    for i, track in dealt.queue.tracks {
+      if rng.chance(0.9) {
+        saved.push(track)
+      } else {
+        unsaved.push(Unsaved { track: i, key: track.key() })
+      }
+    }
+
+    history.remember(edit earlier, saved, dealt.missed, unsaved, dealt.requested())
+    history.forget_repeated_misses(edit earlier, crate.outline)
+  }
+}
+
+test "whatever the lengths of its trips, an album carries on from where it had got to" (seed: Int) {
+  set_time_limit(120s)
+  var rng = random.new(seed)
+  lengths = List.filled(rng.between(1, 9), 4)
+  follow_album(edit rng, lengths)
+}
