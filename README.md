@@ -73,6 +73,8 @@ turn in a heard queue, though they didn't play, and come up again with the next 
 
 Anything else that's passed over keeps its claim, and a queue with nothing from the folder moves
 nothing. If all of the folder that can play last had its turn in one queue, it begins at its top.
+An album that holds no Shuffle, Alternate or Pick goes round in order from there, wherever that queue
+began, and whether or not a request opened it.
 
 Earlier lists 50 queues, but each track's latest turn is kept until you press **Forget them** or
 start over. That takes about 55 characters of the browser's storage for each track that you've

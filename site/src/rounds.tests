@@ -1,5 +1,5 @@
 // A resuming album goes round in order, from trip to trip.
-import test_tabs { BrowserTab }
+import test_tabs { BrowserTab, open_tab }
 import ./helpers { branch, open_with, queued, set_minutes }
 
 with test_tabs
@@ -52,6 +52,27 @@ test "so it does in trips of one track, and another long trip begins at the top 
   hear(tab, 24, "cdefab")
   (minutes, expected) = each((4, "a b c d e f a"), (24, "abcdef"))
   hear(tab, minutes, expected)
+}
+
+// The library has heard ab and cdefab, and nothing in it says that the album was rewound.
+test "so it does if the long trip is in what the page had already saved" {
+  set_time_limit(120s)
+  track = List.filled_by(6, i => `{"title":"` + "abcdef"[i..i + 1] + `","artist":"","seconds":240}`)
+  rows =
+    List.filled_by(6, i => `{"id":` + "{i + 1}" + `,"depth":1,"item":{"track":` + track[i] + `}}`)
+  saved = [
+    `{"outline":{"rows":[{"id":0,"depth":0,"item":`,
+    `{"folder":{"name":"All","way":"in_order","picks":2,"resumes":true}}},` + rows.join(","),
+    `]},"earlier":[{"number":1,"tracks":[` + track[..2].join(","),
+    `],"missed":[],"unsaved":[],"requested":0},{"number":2,"tracks":[`,
+    (track[2..] + track[..2]).join(","),
+    `],"missed":[],"unsaved":[],"requested":0}],"seed":7,"forgotten_copy":0}`,
+  ]
+
+  tab = open_tab("/")
+  tab.store(:local, "library", saved.join(""))
+  tab.reload()
+  hear(tab, 4, "a b c d e f a")
 }
 
 test "so it does if a request opened the long trip" {

@@ -1,6 +1,6 @@
 // Deals a queue, one piece at a time, until the folders offer nothing more that fits.
 import random
-import ./early { requested_turns, skipped_turns }
+import ./early { requested_turns, turns_before }
 import ./history { Missed, Wait, Waits }
 import ./missing { Misses }
 import ./opening { Opener, can_bring, opener_for }
@@ -155,11 +155,12 @@ pub fn deal(crate: Crate, limit: Size, waits: Waits, seed: Int, asked: RowId? = 
   prove every at in 0..outline.rows.size { not can_come_next(crate, queue, at) }
   proof pieces_can_play(crate, queue.seconds_left())
   prove queue.pieces.first() is not some(it) or can_play(outline, it.at, limit)
-  var missed = misses.list(crate) + skipped_turns(crate, places, queue)
+  var missed = misses.list(crate)
   if opening is not none {
     missed += requested_turns(crate, waits, places, queue, missed)
   }
 
+  missed += turns_before(crate, places, queue)
   Deal { queue, reasons, missed }
 }
 

@@ -6,24 +6,25 @@ import ./pieces { Crate }
 import ./queue { Queue }
 import ./resuming { Place, Waiting, in_line, is_album, waiting_in }
 
-// What the albums began after, since an earlier request had taken it. An album that has nothing in
-// the queue doesn't move.
-pub fn skipped_turns(crate: Crate, places: [Place?], queue: Queue) -> List<Missed> {
+// What the albums rewound, and what they began after since an earlier request had taken it. An
+// album that has nothing in the queue doesn't move.
+pub fn turns_before(crate: Crate, places: [Place?], queue: Queue) -> List<Missed> {
   var missed = List<Missed>()
   for at, place in places {
-    if place is not some(it) or it.skipped.is_empty() { continue }
+    if place is not some(it) or (it.rewound.is_empty() and it.skipped.is_empty()) { continue }
     dealt = Set.of(queue.keys)
     if pieces_in(crate, at).any(piece => dealt.has(crate.piece_at(piece).keys[0])) {
+      missed.push(missed_in(crate, at, :rewound, 0, it.rewound))
       missed.push(missed_in(crate, at, :skipped, 0, it.skipped))
     }
   }
 
-  missed
+  missed.filter(it => not it.keys.is_empty())
 }
 
 // Whether each album that has the request came to it in the queue that it opens, and if so where.
-// `missed` has the queue's other turns. An album that doesn't resume counts too, since it may
-// later.
+// `missed` has the other turns that were had in it. An album that doesn't resume counts too, since
+// it may later.
 pub fn requested_turns(
   crate: Crate,
   waits: Waits,
@@ -41,13 +42,14 @@ pub fn requested_turns(
   turns = waiting_in(crate, queue.limit, alone, albums)
   var found = List<Missed>()
   for album, waiting in waiting_in(crate, queue.limit, waits, albums) {
-    var line = waiting, taken = Set.of(filings)
+    var line = copy waiting, skipped = List<Size>(), taken = Set.of(filings)
     if places[album] is some(place) {
-      line = in_line(waiting)[place.skipped.size..].list()
+      (line, skipped) = (in_line(waiting), copy place.skipped)
+      line.rotate_left(skipped.size)
       taken.extend(unpicked_for_request(crate, queue, album))
     }
 
-    for (how, track), pieces in go_down(line, taken, turns[album]) {
+    for (how, track), pieces in go_down(line, taken, skipped, turns[album]) {
       found.push(missed_in(crate, album, how, track, pieces))
     }
   }
@@ -56,10 +58,12 @@ pub fn requested_turns(
 }
 
 // An album comes to what a request took once all that's before it in line has had its turn.
-// `in_queue` has the turns that were had in this queue.
+// `in_queue` has the turns that were had in this queue. What was `skipped` is at the back of the
+// line, and the album may come round to it, but it isn't early a second time.
 fn go_down(
   line: [Waiting],
   taken: Set<Size>,
+  skipped: [Size],
   in_queue: [Waiting],
 ) -> Map<(Miss, Size), List<Size>> {
   turns = Map.of(in_queue.filter(it => it.turn.queue > 0), it => (it.at, it.turn))
@@ -68,10 +72,12 @@ fn go_down(
     if turns.get(it.at) is some(turn) {
       latest = if turn.step < 0 { turn.track - 1 } else { turn.track }
       if latest > track { track = Size(latest) }
-    } else if taken.has(it.at) {
-      found.get_or_insert(if has_come { (:reached, track) } else { (:early, 0) }, []).push(it.at)
-    } else {
+    } else if not taken.has(it.at) {
       has_come = false
+    } else if has_come {
+      found.get_or_insert((:reached, track), []).push(it.at)
+    } else if not skipped.has(it.at) {
+      found.get_or_insert((:early, 0), []).push(it.at)
     }
   }
 

@@ -30,6 +30,9 @@ pub type Miss =
   | reached
   // They were early, so the album began after them. That's between this queue and the last.
   | skipped
+  // They all had their turns in one queue, so the album lined them up from its top. That's between
+  // this queue and the last too, and before any were skipped.
+  | rewound
 
 pub Miss is Json
 
@@ -207,6 +210,7 @@ pub fn Waits.hear(
         :unpicked | :early => (it.track, 0)
         :reached => (it.track, i + 1)
         :skipped => (before_the_queue, i)
+        :rewound => (before_the_queue, i - it.keys.size)
       }
 
       turns[key] = Turn { queue: @queues, track, step }

@@ -181,6 +181,16 @@ test "an album that skips one request puts the next in its place, though it come
   expect one_by_one(edit earlier, crate, 7) == "cdefabc"
 }
 
+test "an album that skips what's asked for again, and comes round to it, goes on past it" {
+  crate = crate_of(:in_order, "All [in order, resuming]\n {six.replace("\n", "\n ")}")
+  var earlier = List<EarlierQueue>()
+  for name in ["b", "c", "d", ""] { _ = hear(edit earlier, crate, 4, name) }
+  (minutes, heard, then) =
+    each((16, "befa", "cdefabc"), (20, "befac", "defabcd"), (24, "befacd", "abcdefa"))
+  expect hear(edit earlier, crate, minutes, "b") == heard
+  expect one_by_one(edit earlier, crate, 7) == then
+}
+
 test "a request from a shuffle in an album doesn't bring the album back to it out of turn" {
   box = "Box [shuffle]\n  x 4:00\n  y 4:00\n c 4:00"
   crate = crate_of(
@@ -215,7 +225,7 @@ fn Needle.play(edit self, count: Int, asked: Int?) -> List<Int> {
 
   while before.has(@place) { @move_on() }
 
-  while played.size < count or (@place == asked and @early.has(@place)) {
+  while played.size < count or @place == asked {
     if @place != asked { played.push(@place) }
     @move_on()
   }
@@ -262,7 +272,7 @@ test "whatever is asked for, an album goes round in order, and only skips a requ
   var needle = Needle { size: rng.between(2, 9) }
   crate = drawn_album(edit rng, needle.size)
   for day in 0..rng.between(10, 70) {
-    // A trip that held the whole album would send it back to its top.
+    // Trips that hold the whole album are in needle.tests.
     count = rng.between(1, needle.size - 1)
     asked: Int? = if day < 20 and rng.chance(0.3) { rng.below(needle.size) } else { none }
     row = if asked is some(it) { named(crate, "{it}a") } else { none }

@@ -12,9 +12,10 @@ import ./turns { Choice, Step }
 // many tracks were passed over from its last to that one, as a number below zero.
 type When = (Int, Int, Int)
 
-// A turn that every folder counts, that those above a Pick do, or that one album gave to a request.
-// The last is no turn, but a request that the album has yet to come to.
-type Kind = passed | unpicked | in_album | early
+// A turn that every folder counts, that those above a Pick do, that one album gave to a request, or
+// that it gave on going back to its top. The last is no turn, but a request that the album has yet
+// to come to.
+type Kind = passed | unpicked | in_album | rewound | early
 
 // An entry that didn't play in its turn in a folder. `behind` is what was passed over after it.
 data Skip { folder: Node, entry: Node, when: When, kind: Kind, behind: List<Song> = [] }
@@ -125,7 +126,7 @@ fn is_about(skip: Skip, entry: Node) -> Bool {
 }
 
 // When an entry last had its turn, by the count of an album that holds it. A request isn't one.
-fn Referee.last_turn(self, album: Node, entry: Node) -> When {
+fn Referee.last_turn(self, album: Node, entry: Node, counts_rewinding: Bool = true) -> When {
   var turns: List<When> = [(0, 0, 0)]
   for number, queue in @commute.earlier {
     for i, track in queue.tracks {
@@ -140,6 +141,7 @@ fn Referee.last_turn(self, album: Node, entry: Node) -> When {
       :passed => true
       :unpicked => album.holds(skip.folder.id)
       :in_album => album.id == skip.folder.id
+      :rewound => album.id == skip.folder.id and counts_rewinding
       :early => false
     }
 
@@ -159,13 +161,29 @@ fn Referee.line(self, folder: Node, album: Node) -> List<Node> {
     .map(it => it.0)
 }
 
+// Whether a Shuffle, Alternate or Pick is at work anywhere in it.
+fn is_mixed(node: Node) -> Bool {
+  not node.is_entry() and (node.way() != :in_order or node.children.any(it => is_mixed(it)))
+}
+
+// An album that begins at its top goes round in order from there, however it last played.
+fn Referee.rewinding(self, album: Node) -> List<Skip> {
+  line = @line(album, album)
+  if is_mixed(album) or line.map(it => @last_turn(album, it)).is_sorted() { return [] }
+  List.filled_by(line.size, i => {
+    when = (@commute.earlier.size + 1, -1, i - line.size)
+    Skip { folder: album, entry: line[i], when, kind: :rewound }
+  })
+}
+
 // The requests that an album would begin at. They have their turns just before this queue.
 fn Referee.begun_after(self, album: Node) -> List<Skip> {
   asked = @skips.filter(skip => skip.kind == :early and skip.folder.id == album.id)
   if asked.is_empty() { return [] }
   line = @line(album, album)
   count = line.find_where(entry => {
-    not asked.any(skip => is_about(skip, entry) and skip.when.0 > @last_turn(album, entry).0)
+    last = @last_turn(album, entry, counts_rewinding: false)
+    not asked.any(skip => is_about(skip, entry) and skip.when.0 > last.0)
   }) else line.size
 
   List.filled_by(count, i => {
@@ -182,7 +200,7 @@ fn Referee.due(self, folder: Node) -> Node? {
   album = @album_of(folder)
   begun_after = @begun_after(album)
   if begun_after.is_empty() { return @line(folder, album).first() }
-  Referee { ..self, skips: @skips + begun_after }.line(folder, album).first()
+  Referee { ..self, skips: @skips + @rewinding(album) + begun_after }.line(folder, album).first()
 }
 
 fn Referee.start(self, folder: Node) -> Size {
@@ -391,9 +409,10 @@ fn Referee.requests_in(self, album: Node, skips: [Skip]) -> List<Skip> {
   number = @commute.earlier.size + 1
   var taken = album.entries().filter(it => it.songs() == opener.songs())
   if taken.is_empty() { return [] }
-  var line = @playable.filter(it => album.holds(it.id))
+  var line = @playable.filter(it => album.holds(it.id)), skipped = List<Node>()
   if @resumes(album) {
-    line = @line(album, album)[@begun_after(album).size..].list()
+    skipped = @begun_after(album).map(it => it.entry)
+    line = @line(album, album).filter(it => not skipped.has(it)) + skipped
     taken += @left_for_request(album)
   }
 
@@ -405,9 +424,10 @@ fn Referee.requests_in(self, album: Node, skips: [Skip]) -> List<Skip> {
   })
 
   owed = line.filter(it => after.last_turn(album, it).0 < number)
-  owed.filter(it => taken.has(it)).map(entry => {
+  owed.filter(it => taken.has(it)).filter_map(entry => {
     ahead = line[..line.find(entry) else panic("it's in line")]
     if ahead.any(it => owed.has(it) and not taken.has(it)) {
+      if skipped.has(entry) { return none }
       return Skip { folder: album, entry, when: (number, 0, 0), kind: :early }
     }
 
@@ -496,8 +516,10 @@ fn follow(take referee: Referee, dealt: Deal) -> List<Skip> {
     referee.resumes(album) and referee.sound_in(album).any(it => songs.has(it.songs()[0]))
   })
 
-  skips = referee.skips_in(top, drawn) + moved.flat_map(album => referee.begun_after(album))
-  skips + albums.flat_map(album => referee.requests_in(album, skips))
+  skips = referee.skips_in(top, drawn)
+  skips
+    + albums.flat_map(album => referee.requests_in(album, skips))
+    + moved.flat_map(album => referee.rewinding(album) + referee.begun_after(album))
 }
 
 test "each entry is one that its folders offered, and its reason is true" (seed: Int) {

@@ -33,9 +33,21 @@ fn with_sides(outline: Outline, album: Size) -> Set<Size> {
   folders
 }
 
+// Whether an album has one order, since it holds no Shuffle, Alternate or Pick.
+pub fn is_plain(crate: Crate, album: Size) -> Bool {
+  for at in album..crate.outline.end_of(album) {
+    if crate.slots[at] is :folder and crate.outline.rows[at].folder()?.way != :in_order {
+      return false
+    }
+  }
+
+  true
+}
+
 // The piece that has waited longest in a resuming folder, and the folder's child that holds it. An
-// album would have begun at the `skipped` pieces, if a request hadn't taken them early.
-pub data Place { piece_at: Size, child_at: Size, skipped: List<Size> }
+// album has put the `rewound` pieces back in order, and would have begun at the `skipped` ones, if
+// a request hadn't taken them early.
+pub data Place { piece_at: Size, child_at: Size, rewound: List<Size>, skipped: List<Size> }
 
 // There's a place at the row of each resuming folder in which something can play.
 pub fn resume_places(crate: Crate, limit: Size, waits: Waits) -> List<Place?> {
@@ -50,6 +62,7 @@ pub fn resume_places(crate: Crate, limit: Size, waits: Waits) -> List<Place?> {
   var all_waiting = waiting_in(crate, limit, waits, albums)
   for album in albums {
     edit waiting = all_waiting[album]
+    rewound = if is_plain(crate, album) { rewind(edit waiting, waits.queues + 1) } else { [] }
     skipped = skip_early(edit waiting, waits.queues + 1)
     for at in with_sides(outline, album) {
       end = outline.end_of(at)
@@ -60,6 +73,7 @@ pub fn resume_places(crate: Crate, limit: Size, waits: Waits) -> List<Place?> {
       places[at] = Place {
         piece_at,
         child_at,
+        rewound: if at == album { copy rewound } else { [] },
         skipped: if at == album { copy skipped } else { [] },
       }
     }
@@ -111,10 +125,11 @@ pub fn waiting_in(
       }
     })
 
-    // Each album comes to a request by itself, so no other folder counts these.
-    for how in [Miss.reached, :skipped, :early] {
+    // Each album goes round by itself, so no other folder counts these. Rewinding comes to nothing,
+    // so what was early before it still is.
+    for how in [Miss.reached, :skipped, :early, :rewound] {
       for folder in tags.get((at, how)) else [] {
-        count_request(edit waiting, crate, how, waits.last_missed[(folder, how)])
+        count_in_album(edit waiting, crate, how, waits.last_missed[(folder, how)])
       }
     }
 
@@ -145,7 +160,7 @@ fn count_missed(
 }
 
 // Being early isn't a turn, and ends with any turn in the request's queue or a later one.
-fn count_request(
+fn count_in_album(
   edit waiting: List<Waiting>,
   crate: Crate,
   how: Miss,
@@ -159,6 +174,17 @@ fn count_request(
       it.turn = latest
     }
   }
+}
+
+// An album that begins at its top has to go on from there, and not from where its last queue began.
+// This gives its pieces new turns in its own order if they need them, and returns them.
+fn rewind(edit waiting: List<Waiting>, queue: Int) -> List<Size> {
+  if not is_from_one_queue(waiting) or waiting.is_sorted_by(it => it.turn) { return [] }
+  for i in 0..waiting.size {
+    waiting[i].turn = Turn { queue, track: before_the_queue, step: i - waiting.size }
+  }
+
+  waiting.map(it => it.at)
 }
 
 // Gives their turns to the early pieces at the front of an album's line, and returns them.

@@ -159,7 +159,7 @@ test "however an album is cut into sides and trips, each queue goes on where the
     contents.push(song(depth, "{i} "))
   }
 
-  // A trip that held the whole album would send it back to its top.
+  // Trips that hold the whole album are in needle.tests.
   lengths = List.filled_by(12, _ => rng.between(1, size - 1))
   expect trips(Crate(outline_of(:in_order, contents)), lengths).join("")
     == List.filled_by(lengths.sum(), i => "{i % size} ").join("")
