@@ -1,6 +1,6 @@
 // A resuming album goes round in order, from trip to trip.
-import test_tabs { BrowserTab, open_tab }
-import ./helpers { branch, open_with, queued, set_minutes }
+import test_tabs { BrowserTab, css, open_tab, wait }
+import ./helpers { branch, heard, open_with, queued, set_minutes }
 
 with test_tabs
 
@@ -83,4 +83,50 @@ test "so it does if a request opened the long trip" {
   tab.click("Play first")
   hear(tab, 24, "bdefac")
   hear(tab, 8, "ab cd ef ab cd ef")
+}
+
+test "a track that fills the end of a trip keeps its place in the album, and has been heard" {
+  set_time_limit(240s)
+  (has_sides, reloads) = each((false, false), (false, true), (true, false))
+  tab = open_album(ten_tracks(has_sides, longer: "cd"))
+  hear(tab, 12, "abe cd fgh ija bc de fgh ija bc de", reloads: reloads)
+  expect heard(tab).last() == "abe"
+}
+
+test "it's skipped just once if the album would begin at it" {
+  set_time_limit(120s)
+  hear(open_album(tracks("abcdefg", longer: "fg")), 12, "abc dea fg bcd ef ga bcd ef ga")
+}
+
+test "otherwise it plays in its place, and its reason says when it was heard" {
+  set_time_limit(120s)
+  tab = open_album(tracks("abcdef", longer: "c"))
+  hear(tab, 12, "abd")
+  set_minutes(tab, "14")
+  expect tab.texts(css(".why summary"))[1].ends_with("also in the last queue")
+  hear(tab, 14, "cde fab cde")
+}
+
+test "it keeps its place if it's heard from a copy, or before Resume is turned on" {
+  set_time_limit(120s)
+  tab = open_with(:in_order, ten_tracks(false, longer: "cd"))
+  set_minutes(tab, "12")
+  if each(false, true) {
+    for button in ["Resume", "Copy"] { tab.click(button) }
+    set_minutes(tab, "20")
+    for button in ["Heard it, deal the next", "I heard the copied one"] { tab.click(button) }
+  } else {
+    hear(tab, 12, "abe abe")
+    tab.click("Resume")
+  }
+
+  hear(tab, 12, "cd fgh ija bc de fgh")
+}
+
+// After abe and cd come 24 rounds of fgh, ija, bc and de, and then fgh and ija.
+test "Gets a turn goes round in order after a track has filled a trip" {
+  tab = open_album(ten_tracks(false, longer: "cd"))
+  set_minutes(tab, "12")
+  wait(1s)
+  expect tab.texts(css(".figure"))[1..].join(" ") == "26% 25% 25% 25% 25% 25% 25% 25% 25% 25%"
 }
