@@ -35,11 +35,13 @@ fn Needle.play(edit self, asked: Int?, rooms: [Int]) -> List<Int> {
     played.push(left.first_where(it => @lengths[it] <= room) else panic("something has room"))
   }
 
-  // It gets as far as the first thing that it leaves out after its first entry.
+  // It gets as far as the first thing that it leaves out after its first entry. What it plays
+  // beyond that is early.
   first = round.find_where(it => it == played.first()) else 0
   stop = round[first..].find_where(it => it != asked and not played.has(it))
   reach = stop.map(it => first + it) else round.size
   for _ in 0..reach { @move_on() }
+  for it in round[reach..].filter(it => played.has(it)) { @early.push_unique(it) }
   if reach == round.size { @place = 0 }
   played
 }
@@ -121,5 +123,12 @@ test "whatever the lengths of its trips, an album carries on from where it had g
   set_time_limit(120s)
   var rng = random.new(seed)
   lengths = List.filled(rng.between(1, 9), 4)
+  follow_album(edit rng, lengths)
+}
+
+test "whatever the lengths of its tracks, it does too" (seed: Int) {
+  set_time_limit(120s)
+  var rng = random.new(seed)
+  lengths = List.filled_by(rng.between(2, 14), _ => rng.between(1, 7))
   follow_album(edit rng, lengths)
 }
