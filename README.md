@@ -25,7 +25,7 @@ It's written in Stet, whose pages are experimental. It has only been tried in Ch
 
 | Way | What the folder does |
 |-|-|
-| In order | Plays from top to bottom, passing over what has played or no longer fits. Music from other folders may come in between. With **Resume,** it begins at [whatever has waited longest](#where-resume-begins), and once nothing more below that can play, goes on from its top |
+| In order | Plays from top to bottom, passing over what has played or no longer fits. Music from other folders may come in between. With **Resume,** it [carries on from where it had got to](#where-resume-begins), and once nothing more below that can play, goes on from its top |
 | Shuffle | Mixes all that it holds. The folders inside keep their own ways |
 | Alternate | Takes one track or work from each child in turn |
 | Pick | Chooses that many of its children. A chosen folder plays in its own way |
@@ -58,10 +58,32 @@ row that has changed, and **Edit as text** asks first.
 
 ## Where Resume begins
 
-It begins at whatever has waited longest, however many queues you've heard. What has never had a
-turn has waited longest of all, and of those the topmost comes first. Of the tracks that were last
-heard in the same queue, it's the one that was heard first. For this purpose, these have had their
-turn in a heard queue, though they didn't play, and come up again with the next round:
+**A plain album carries on from where it had got to, and goes round in order,** whatever the lengths
+of its tracks and your trips. An album is a folder that plays in order, along with the in-order
+folders straight inside it, which are its sides. It's plain if it holds only tracks, works and
+sides.
+
+It has got as far as the first track or work that it passes over for lack of room, after its first
+entry in the queue. What's too long for the whole commute, or can't play at all, doesn't stop it.
+Whatever it plays after that only fills the trip, and keeps its place, as
+[a request](#asking-for-a-track) does:
+
+- If the album next comes to it where a queue would begin, it begins at the one after. That happens
+  once at most, until it fills a trip again. With a to j at 12 minutes, where c and d last 6:00 and
+  the rest 4:00, the queues are abe, cd, fgh, ija, bc, de.
+- Otherwise it plays in its place.
+
+That holds even if Resume is only turned on afterwards. A track that fills a trip has still been
+heard: it's in Earlier, and counts for a shuffle and in every other folder.
+
+If all of a folder that can play last had its turn in one queue, it begins at its top. A plain album
+goes round in order from there, wherever that queue began, and whether or not a request opened it.
+
+Apart from those rules, a folder begins at whatever has waited longest, however many queues you've
+heard. What has never had a turn has waited longest of all, and of those the topmost comes first. Of
+the tracks that were last heard in the same queue, it's the one that was heard first. For this
+purpose, these have had their turn in a heard queue, though they didn't play, and come up again with
+the next round:
 
 - Whatever the folder passed over between where it began and its first entry, as if heard just
   before that entry, in the order it was passed. In a Shuffle, Alternate or Pick folder that's on
@@ -72,9 +94,7 @@ turn in a heard queue, though they didn't play, and come up again with the next 
   spacing of artists always puts something else first.
 
 Anything else that's passed over keeps its claim, and a queue with nothing from the folder moves
-nothing. If all of the folder that can play last had its turn in one queue, it begins at its top.
-An album that holds no Shuffle, Alternate or Pick goes round in order from there, wherever that queue
-began, and whether or not a request opened it.
+nothing.
 
 Earlier lists 50 queues, but each track's latest turn is kept until you press **Forget them** or
 start over. That takes about 55 characters of the browser's storage for each track that you've
@@ -91,6 +111,15 @@ renamed, and by its name after **Edit as text.**
 
 In all of this, a track that was [left out of a saved playlist](#saving-a-playlist) counts as heard
 where it stood in its queue.
+
+These limits remain. An album can lose its order, and then stays jumbled until you press **Forget
+them,** if:
+
+- it holds a Shuffle, Alternate or Pick, or is filed in one that's inside a resuming folder.
+- it's edited, or its tracks are heard from another filing.
+- something in it is too long for some of your trips, but not for all.
+- it was heard with Resume off, as on a long trip and then a short one.
+- it was already jumbled before these rules.
 
 ## Asking for a track
 
@@ -119,7 +148,8 @@ to, and the track keeps its place until the album next comes to it:
 - If that's in the request's own queue, the track has its turn there. With a to f, asking for b
   gives bac, def, abc.
 - If it's where a later queue would begin, the album begins at the one after. That happens just
-  once. With a to l, asking for f gives fab, cde, ghi, jkl, abc, def.
+  once. With a to l, asking for f gives fab, cde, ghi, jkl, abc, def. Asking for it again just
+  then earns no second skip.
 - Otherwise it plays in its place.
 
 That holds in every folder that plays in order and has the track, even if its Resume is only turned

@@ -1,6 +1,6 @@
 // Deals a queue, one piece at a time, until the folders offer nothing more that fits.
 import random
-import ./early { requested_turns, turns_before }
+import ./early { filler_turns, requested_turns, turns_before }
 import ./history { Missed, Wait, Waits }
 import ./missing { Misses }
 import ./opening { Opener, can_bring, opener_for }
@@ -160,7 +160,7 @@ pub fn deal(crate: Crate, limit: Size, waits: Waits, seed: Int, asked: RowId? = 
     missed += requested_turns(crate, waits, places, queue, missed)
   }
 
-  missed += turns_before(crate, places, queue)
+  missed += turns_before(crate, places, queue) + filler_turns(crate, queue, opening is not none)
   Deal { queue, reasons, missed }
 }
 

@@ -213,5 +213,5 @@ test "with nothing asked for, these queues and their missed turns stay as they a
     }
   }
 
-  expect codec.hex(sha256.sha256(record))[..16] == "2427e57cf0624346"
+  expect codec.hex(sha256.sha256(record))[..16] == "9410ef2f6bae9023"
 }

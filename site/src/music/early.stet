@@ -1,13 +1,13 @@
-// Keeps a request from changing an album's order. What's asked for stays where it is in the album's
-// line, and only has its turn once the album comes to it.
+// Keeps what plays early from changing an album's order. What's asked for, or only fills a trip,
+// stays where it is in the album's line, and only has its turn once the album comes to it.
 import ./history { Miss, Missed, Waits }
 import ./missing { missed_in, pieces_in }
-import ./pieces { Crate }
+import ./pieces { Crate, Slot }
 import ./queue { Queue }
-import ./resuming { Place, Waiting, in_line, is_album, waiting_in }
+import ./resuming { Place, Waiting, in_line, is_album, is_plain, waiting_in }
 
-// What the albums rewound, and what they began after since an earlier request had taken it. An
-// album that has nothing in the queue doesn't move.
+// What the albums rewound, and what they began after since it had played early. An album that
+// has nothing in the queue doesn't move.
 pub fn turns_before(crate: Crate, places: [Place?], queue: Queue) -> List<Missed> {
   var missed = List<Missed>()
   for at, place in places {
@@ -20,6 +20,50 @@ pub fn turns_before(crate: Crate, places: [Place?], queue: Queue) -> List<Missed
   }
 
   missed.filter(it => not it.keys.is_empty())
+}
+
+// A piece that a folder dealt, and the seconds that were left for it.
+data Entry { at: Size, room: Int }
+
+// What each plain album played after it had passed something over for lack of room. A request isn't
+// an album's first entry. An album that doesn't resume counts too, since it may later.
+pub fn filler_turns(crate: Crate, queue: Queue, has_request: Bool) -> List<Missed> {
+  var dealt = Map<Size, List<Entry>>(), room: Int = queue.limit
+  for i, piece in queue.pieces {
+    if i > 0 or not has_request {
+      for folder in crate.outline.folders_above(piece.at) {
+        dealt.get_or_insert(folder, []).push(Entry { at: piece.at, room })
+      }
+    }
+
+    room -= piece.seconds
+  }
+
+  keys = Set.of(queue.keys)
+  var missed = List<Missed>()
+  for album, entries in dealt {
+    if not (is_plain(crate, album) and is_album(crate.outline, album)) { continue }
+    for i in 1..entries.size {
+      (from, to) = (entries[i - 1], entries[i])
+      has_stopped = goes_by(crate, album, from.at, to.at, slot => {
+        slot is :piece(it) and to.room < it.seconds <= queue.limit and not keys.has(it.keys[0])
+      })
+
+      if has_stopped {
+        missed.push(missed_in(crate, album, :filled, 0, entries[i..].map(it => it.at)))
+        break
+      }
+    }
+  }
+
+  missed
+}
+
+// Whether an album goes by such a slot from one piece to another, which may be by way of its top.
+fn goes_by(crate: Crate, album: Size, from: Size, to: Size, is_such: fn(Slot) -> Bool) -> Bool {
+  if from < to { return crate.slots[from + 1..to].any(is_such) }
+  crate.slots[from + 1..crate.outline.end_of(album)].any(is_such)
+    or crate.slots[album..to].any(is_such)
 }
 
 // Whether each album that has the request came to it in the queue that it opens, and if so where.

@@ -33,6 +33,8 @@ pub type Miss =
   // They all had their turns in one queue, so the album lined them up from its top. That's between
   // this queue and the last too, and before any were skipped.
   | rewound
+  // They only filled the trip, beyond where the album had got to, so they're early too.
+  | filled
 
 pub Miss is Json
 
@@ -207,7 +209,7 @@ pub fn Waits.hear(
     for i, key in it.keys {
       (track, step): (Int, Int) = match it.how {
         :passed_over => (it.track, i - it.keys.size)
-        :unpicked | :early => (it.track, 0)
+        :unpicked | :early | :filled => (it.track, 0)
         :reached => (it.track, i + 1)
         :skipped => (before_the_queue, i)
         :rewound => (before_the_queue, i - it.keys.size)

@@ -9,8 +9,8 @@ import ./pieces { Crate }
 import ./track { Track }
 
 // It only knows its place, and which entries have played before it came to them. The entries are
-// numbered from 0, and each has its minutes.
-data Needle { lengths: List<Int>, place: Int = 0, early: List<Int> = [] }
+// numbered from 0, and each has its length.
+pub data Needle { lengths: List<Int>, place: Int = 0, early: List<Int> = [] }
 
 fn Needle.move_on(edit self) {
   place = copy @place
@@ -18,8 +18,8 @@ fn Needle.move_on(edit self) {
   @place = (place + 1) % @lengths.size
 }
 
-// `rooms` has the minutes that were left each time that the album took a turn, after any request.
-fn Needle.play(edit self, asked: Int?, rooms: [Int]) -> List<Int> {
+// `rooms` has the time that was left each time that the album took a turn, after any request.
+pub fn Needle.play(edit self, asked: Int?, rooms: [Int]) -> List<Int> {
   if asked is none and rooms.is_empty() { return [] }
   var to_skip = copy @early
   if asked is some(it) { @early.push_unique(it) }

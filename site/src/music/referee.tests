@@ -13,9 +13,9 @@ import ./turns { Choice, Step }
 type When = (Int, Int, Int)
 
 // A turn that every folder counts, that those above a Pick do, that one album gave to a request, or
-// that it gave on going back to its top. The last is no turn, but a request that the album has yet
-// to come to.
-type Kind = passed | unpicked | in_album | rewound | early
+// that it gave on going back to its top. The last two are no turns, but a request and what filled a
+// trip, which the album has yet to come to.
+type Kind = passed | unpicked | in_album | rewound | early | filled
 
 // An entry that didn't play in its turn in a folder. `behind` is what was passed over after it.
 data Skip { folder: Node, entry: Node, when: When, kind: Kind, behind: List<Song> = [] }
@@ -142,7 +142,7 @@ fn Referee.last_turn(self, album: Node, entry: Node, counts_rewinding: Bool = tr
       :unpicked => album.holds(skip.folder.id)
       :in_album => album.id == skip.folder.id
       :rewound => album.id == skip.folder.id and counts_rewinding
-      :early => false
+      :early | :filled => false
     }
 
     if counts and is_about(skip, entry) { turns.push(skip.when) }
@@ -151,11 +151,32 @@ fn Referee.last_turn(self, album: Node, entry: Node, counts_rewinding: Bool = tr
   turns.max() else panic("there's at least one")
 }
 
+// Whether an entry filled a trip in an album, and has had no turn in a later queue.
+fn Referee.is_filler(self, album: Node, entry: Node) -> Bool {
+  @skips.any(skip => {
+    skip.kind == :filled
+      and skip.folder.id == album.id
+      and is_about(skip, entry)
+      and skip.when.0 >= @last_turn(album, entry).0
+  })
+}
+
+// What filled a trip has waited just longer than the next entry round the album that didn't.
+fn Referee.waiting_since(self, album: Node, entry: Node) -> When {
+  if not @is_filler(album, entry) { return @last_turn(album, entry) }
+  others = @playable.filter(it => album.holds(it.id) and not @is_filler(album, it))
+  if others.first_where(it => it.id > entry.id) is some(next) { return @last_turn(album, next) }
+  top = others.first() else return @last_turn(album, entry)
+  (queue, track, step) = @last_turn(album, top)
+  (queue, track, step - 1)
+}
+
 // What has waited longest comes first, and of those the topmost, unless it all had its turn in one
-// queue. A turn between two queues is in neither.
+// queue. A turn between two queues is in neither, and filling a trip is none.
 fn Referee.line(self, folder: Node, album: Node) -> List<Node> {
-  waiting = @playable.filter(it => folder.holds(it.id)).map(it => (it, @last_turn(album, it)))
-  is_from_one = Set.of(waiting.map(it => it.1.0)).size == 1 and waiting.all(it => it.1.1 >= 0)
+  waiting = @playable.filter(it => folder.holds(it.id)).map(it => (it, @waiting_since(album, it)))
+  is_from_one = Set.of(waiting.map(it => it.1.0)).size == 1
+    and waiting.all(it => it.1.1 >= 0 and not @is_filler(album, it.0))
   waiting
     .sorted_by(((it, when)) => (if is_from_one { (0, 0, 0) } else { when }, it.id))
     .map(it => it.0)
@@ -168,22 +189,25 @@ fn is_mixed(node: Node) -> Bool {
 
 // An album that begins at its top goes round in order from there, however it last played.
 fn Referee.rewinding(self, album: Node) -> List<Skip> {
+  if is_mixed(album) { return [] }
   line = @line(album, album)
-  if is_mixed(album) or line.map(it => @last_turn(album, it)).is_sorted() { return [] }
+  if line.map(it => @waiting_since(album, it)).is_sorted() { return [] }
   List.filled_by(line.size, i => {
     when = (@commute.earlier.size + 1, -1, i - line.size)
     Skip { folder: album, entry: line[i], when, kind: :rewound }
   })
 }
 
-// The requests that an album would begin at. They have their turns just before this queue.
+// What has played early, where an album would begin. It has its turn just before this queue.
 fn Referee.begun_after(self, album: Node) -> List<Skip> {
-  asked = @skips.filter(skip => skip.kind == :early and skip.folder.id == album.id)
-  if asked.is_empty() { return [] }
+  early = @skips.filter(skip => skip.kind is :early | :filled and skip.folder.id == album.id)
+  if early.is_empty() { return [] }
+  asked = early.filter(skip => skip.kind == :early)
   line = @line(album, album)
   count = line.find_where(entry => {
     last = @last_turn(album, entry, counts_rewinding: false)
-    not asked.any(skip => is_about(skip, entry) and skip.when.0 > last.0)
+    is_asked = asked.any(skip => is_about(skip, entry) and skip.when.0 > last.0)
+    not (is_asked or @is_filler(album, entry))
   }) else line.size
 
   List.filled_by(count, i => {
@@ -437,6 +461,41 @@ fn Referee.requests_in(self, album: Node, skips: [Skip]) -> List<Skip> {
   })
 }
 
+// What an album played in the finished queue once it had gone by something that had no room, after
+// its first entry. Only an album that plays in one order gets that far and no further.
+fn Referee.fillers_in(self, album: Node) -> List<Skip> {
+  if is_mixed(album) or (resumes_anywhere(album) and not @resumes(album)) { return [] }
+  songs = @played.flat_map(it => it.songs())
+  var fillers = List<Skip>(), latest: Node? = none
+  for count, entry in @played {
+    if not album.holds(entry.id) or @opener == entry { continue }
+    then = Referee { ..self, played: @played[..count].list() }
+    if latest is some(last) {
+      round = @playable.filter(it => album.holds(it.id)).sorted_by(it => it.id <= last.id)
+      gone_by = round[..round.find(entry) else panic("it can play")]
+      has_stopped = gone_by.any(it => not then.fits(it) and not songs.has(it.songs()[0]))
+      if has_stopped or not fillers.is_empty() {
+        fillers.push(Skip {
+          folder: album,
+          entry,
+          when: (@commute.earlier.size + 1, 0, 0),
+          kind: :filled,
+        })
+      }
+    }
+
+    latest = entry
+  }
+
+  fillers
+}
+
+fn resumes_anywhere(node: Node) -> Bool {
+  not node.is_entry()
+    and ((node.item is :folder(it) and it.resumes)
+      or node.children.any(child => resumes_anywhere(child)))
+}
+
 // The turns that the finished queue has missed in a row. `drawn` is all that was in its draws.
 fn Referee.skips_in(self, node: Node, drawn: [Node]) -> List<Skip> {
   if node.is_entry() { return [] }
@@ -518,7 +577,7 @@ fn follow(take referee: Referee, dealt: Deal) -> List<Skip> {
 
   skips = referee.skips_in(top, drawn)
   skips
-    + albums.flat_map(album => referee.requests_in(album, skips))
+    + albums.flat_map(album => referee.requests_in(album, skips) + referee.fillers_in(album))
     + moved.flat_map(album => referee.rewinding(album) + referee.begun_after(album))
 }
 
@@ -568,9 +627,9 @@ test "queue after queue, Resume begins where the turns that were had and missed 
 }
 
 // A wrong miss seldom changes the next few queues, so the misses themselves are compared too.
-fn follow_requests(seed: Int) {
+fn follow_requests(seed: Int, commutes: [Commute]) {
   var rng = random.new(seed)
-  for drawn in drawn_commutes(seed, 3) {
+  for drawn in commutes {
     var commute = Commute { ..drawn, top: after_the_news(drawn.top) }, skips = List<Skip>()
     var earlier = copy commute.earlier
     crate = Crate(commute.top.outline())
@@ -606,11 +665,29 @@ test "what was asked for has its turn once its album comes to it, and nothing on
   seed: Int,
 ) {
   set_time_limit(120s)
-  follow_requests(seed)
+  follow_requests(seed, drawn_commutes(seed, 3))
+}
+
+// The same tree, with every folder but a work in order.
+fn in_order(node: Node) -> Node {
+  if node.is_entry() { return node }
+  var item = copy node.item
+  if edit item is :folder(folder) { folder.way = :in_order }
+  Node { id: node.id, item, children: node.children.map(child => in_order(child)) }
+}
+
+// Unlike the needle's, these albums have copies, a history in any order, and tracks that are too
+// long for some trips.
+test "a plain album is rewound after a whole round, and keeps the places of what fills a trip" (
+  seed: Int,
+) {
+  set_time_limit(120s)
+  drawn = drawn_commutes(seed, 3)[seed.floor_mod(3)]
+  follow_requests(seed, [Commute { ..drawn, top: in_order(drawn.top) }])
 }
 
 test "a track that's passed over again no longer counts in the order of its earlier pass" {
-  follow_requests(4294967304216)
+  follow_requests(4294967304216, drawn_commutes(4294967304216, 3))
 }
 
 fn follow_saved_queues(seed: Int) {

@@ -1,5 +1,6 @@
 // Where a folder that plays in order begins. Left alone it begins at the top, so the end of a long
-// one is never reached. If it resumes, it begins at whatever has waited longest.
+// one is never reached. If it resumes, it begins at whatever has waited longest. A plain album's
+// turns are kept in its own order, so that's where it had got to.
 import ./history { FolderTag, Miss, Turn, Waits, before_the_queue }
 import ./outline { Outline }
 import ./pieces { Crate }
@@ -33,11 +34,13 @@ fn with_sides(outline: Outline, album: Size) -> Set<Size> {
   folders
 }
 
-// Whether an album has one order, since it holds no Shuffle, Alternate or Pick.
+// Whether an album plays in one order. It holds no Shuffle, Alternate or Pick, and no folder that
+// goes round without it.
 pub fn is_plain(crate: Crate, album: Size) -> Bool {
+  resumes = is_resuming(crate.outline, album)
   for at in album..crate.outline.end_of(album) {
-    if crate.slots[at] is :folder and crate.outline.rows[at].folder()?.way != :in_order {
-      return false
+    if crate.slots[at] is :folder and crate.outline.rows[at].item is :folder(it) {
+      if it.way != :in_order or (it.resumes and not resumes) { return false }
     }
   }
 
@@ -46,7 +49,7 @@ pub fn is_plain(crate: Crate, album: Size) -> Bool {
 
 // The piece that has waited longest in a resuming folder, and the folder's child that holds it. An
 // album has put the `rewound` pieces back in order, and would have begun at the `skipped` ones, if
-// a request hadn't taken them early.
+// they hadn't played early.
 pub data Place { piece_at: Size, child_at: Size, rewound: List<Size>, skipped: List<Size> }
 
 // There's a place at the row of each resuming folder in which something can play.
@@ -62,7 +65,7 @@ pub fn resume_places(crate: Crate, limit: Size, waits: Waits) -> List<Place?> {
   var all_waiting = waiting_in(crate, limit, waits, albums)
   for album in albums {
     edit waiting = all_waiting[album]
-    rewound = if is_plain(crate, album) { rewind(edit waiting, waits.queues + 1) } else { [] }
+    rewound = rewind(edit waiting, crate, album, waits.queues + 1)
     skipped = skip_early(edit waiting, waits.queues + 1)
     for at in with_sides(outline, album) {
       end = outline.end_of(at)
@@ -82,8 +85,9 @@ pub fn resume_places(crate: Crate, limit: Size, waits: Waits) -> List<Place?> {
   places
 }
 
-// A piece that can play, and when it last had its turn. It's early if a request has taken it since.
-pub data Waiting { at: Size, turn: Turn, is_early: Bool }
+// A piece that can play, and when it last had its turn. It's early if a request has taken it since,
+// or if it's a filler, whose `turn` only stands for its place in line.
+pub data Waiting { at: Size, turn: Turn, is_early: Bool = false, is_filler: Bool = false }
 
 // What's waiting in each of the albums, from the top down.
 pub fn waiting_in(
@@ -119,20 +123,21 @@ pub fn waiting_in(
     if not albums.has(at) { continue }
     var waiting = crate.slots[at..outline.end_of(at)].filter_map(slot => {
       if slot is :piece(it) and it.seconds <= limit {
-        Waiting { at: it.at, turn: turns[it.at], is_early: false }
+        Waiting { at: it.at, turn: turns[it.at] }
       } else {
         none
       }
     })
 
-    // Each album goes round by itself, so no other folder counts these. Rewinding comes to nothing,
-    // so what was early before it still is.
-    for how in [Miss.reached, :skipped, :early, :rewound] {
+    // Each album goes round by itself, so no other folder counts these. Rewinding is last, since
+    // what was early before it still is.
+    for how in [Miss.reached, :skipped, :early, :filled, :rewound] {
       for folder in tags.get((at, how)) else [] {
         count_in_album(edit waiting, crate, how, waits.last_missed[(folder, how)])
       }
     }
 
+    put_fillers_back(edit waiting)
     found[at] = waiting
   }
 
@@ -159,7 +164,8 @@ fn count_missed(
   }
 }
 
-// Being early isn't a turn, and ends with any turn in the request's queue or a later one.
+// Being early isn't a turn, and ends with any turn in the request's queue or a later one. Other
+// folders count a filler as heard in its queue, so only a later one ends that.
 fn count_in_album(
   edit waiting: List<Waiting>,
   crate: Crate,
@@ -168,18 +174,29 @@ fn count_in_album(
 ) {
   for edit it in waiting {
     latest = crate.piece_at(it.at).keys.filter_map(key => missed.get(key)).max() else continue
-    if how == :early {
-      if latest.queue > it.turn.queue { it.is_early = true }
-    } else if latest > it.turn {
-      it.turn = latest
+    match how {
+      :early => if latest.queue > it.turn.queue { it.is_early = true }
+      :filled => if latest.queue >= it.turn.queue { (it.is_early, it.is_filler) = (true, true) }
+      else => if latest > it.turn { it.turn = latest }
     }
   }
 }
 
-// An album that begins at its top has to go on from there, and not from where its last queue began.
-// This gives its pieces new turns in its own order if they need them, and returns them.
-fn rewind(edit waiting: List<Waiting>, queue: Int) -> List<Size> {
+// A filler stands in line just before what follows it in the album. Of equal turns the topmost
+// comes first, so it can share that one's, unless it's at the end and the top follows it.
+fn put_fillers_back(edit waiting: List<Waiting>) {
+  top = waiting.first_where(it => not it.is_filler)?.turn else return
+  var next = Turn { ..top, step: top.step - 1 }
+  for i in reverse 0..waiting.size {
+    if waiting[i].is_filler { waiting[i].turn = next } else { next = waiting[i].turn }
+  }
+}
+
+// A plain album that begins at its top has to go on from there, and not from where its last queue
+// began. This gives its pieces new turns in its own order if they need them, and returns them.
+fn rewind(edit waiting: List<Waiting>, crate: Crate, album: Size, queue: Int) -> List<Size> {
   if not is_from_one_queue(waiting) or waiting.is_sorted_by(it => it.turn) { return [] }
+  if not is_plain(crate, album) { return [] }
   for i in 0..waiting.size {
     waiting[i].turn = Turn { queue, track: before_the_queue, step: i - waiting.size }
   }
@@ -213,5 +230,9 @@ fn longest_waiting(waiting: [Waiting]) -> Size? {
 
 // A folder that had all its turns in one queue begins at its top.
 fn is_from_one_queue(waiting: [Waiting]) -> Bool {
-  waiting.all(it => it.turn.queue == waiting[0].turn.queue and it.turn.track != before_the_queue)
+  waiting.all(it => {
+    it.turn.queue == waiting[0].turn.queue
+      and it.turn.track != before_the_queue
+      and not it.is_filler
+  })
 }

@@ -2,6 +2,7 @@ import random
 import ./dealer { deal }
 import ./fixtures { Few, Heard, Line, folder, generated_outline, generated_waits, outline_of, song }
 import ./history { EarlierQueue }
+import ./needle { Needle }
 import ./outline { Filing, Folder, Way }
 import ./outline_text { read_outline }
 import ./queue { Queue }
@@ -94,16 +95,13 @@ test "2,000 tracks of mixed lengths have all played within 250 queues" {
   expect count_played(kept_trips(numbered(lengths), List.filled(250, 45), edit earlier)) == 2000
 }
 
-// `line` is the whole rule: whatever plays goes to its back. It's never cut short, and since each
-// queue takes the track at its front, every track comes round.
-test "however long a folder is and whatever was heard, it begins at what has waited longest" (
-  seed: Int,
-) {
+test "however long a folder is and whatever was heard, it begins where it had got to" (seed: Int) {
   set_time_limit(120s)
   var rng = random.new(seed), earlier = List<EarlierQueue>()
   size = rng.between(60, 150)
-  crate = numbered(List.filled_by(size, _ => rng.between(60, 300)))
-  var line = List.filled_by(size, i => "t{i + 1}")
+  lengths = List.filled_by(size, _ => rng.between(60, 300))
+  crate = numbered(lengths)
+  var needle = Needle { lengths }
   for day in 0..2 * size {
     if day % 100 == 0 {
       for _ in 0..rng.below(60) {
@@ -111,9 +109,26 @@ test "however long a folder is and whatever was heard, it begins at what has wai
       }
     }
 
-    heard = kept_trips(crate, [rng.between(5, 8)], edit earlier)[0].words().map(it => Text(it))
-    expect heard[0] == line[0]
-    line = line.filter(it => not heard.has(it)) + heard
+    minutes = rng.between(5, 8)
+    heard = kept_trips(crate, [minutes], edit earlier)[0].words().filter_map(it => it[1..].to_int())
+    rooms = List.filled_by(heard.size, i => minutes * 60 - heard[..i].sum(it => lengths[it - 1]))
+    expect heard == needle.play(none, rooms).map(it => it + 1)
+  }
+}
+
+// This needs no needle. Each queue moves an album on, and a track is only skipped just after it has
+// played, so none waits for as many queues as two rounds have tracks.
+test "whatever the lengths of the tracks and the trips, every track keeps coming round" (
+  seed: Int,
+) {
+  set_time_limit(120s)
+  var rng = random.new(seed), earlier = List<EarlierQueue>()
+  size = rng.between(2, 12)
+  crate = numbered(List.filled_by(size, _ => rng.between(30, 300)))
+  longest_trip = rng.between(5, 40)
+  heard = kept_trips(crate, List.filled_by(80, _ => rng.between(5, longest_trip)), edit earlier)
+  for from in 0..=heard.size - 2 * size {
+    expect count_played(heard[from..from + 2 * size]) == size
   }
 }
 

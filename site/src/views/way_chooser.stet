@@ -56,7 +56,7 @@ pub view WayChooser(folder: Folder, on.change: Folder) {
 
 fn meaning(folder: Folder) -> Text {
   match folder.way {
-    :in_order if folder.resumes => "Goes on in order from whatever has waited longest."
+    :in_order if folder.resumes => "Goes on in order from where it had got to."
     :in_order => "Plays from top to bottom. Other music may come in between."
     :shuffle => "Mixes all that it holds, favoring whatever has waited longest."
     :alternate => "Takes one track or work from each thing in it, turn by turn."
