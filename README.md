@@ -361,17 +361,20 @@ would keep the first three rules below.
 ### What's only tested
 
 - **Against a slow model,** on drawn, nested outlines with a history (referee.tests): the order of
-  each way of playing, Resume with its missed turns and unsaved tracks from queue to queue, the
-  spacing of artists, the favoring of left-out tracks, each entry's reason and chance, and how a
-  request bears on those. The model works on plain trees, and shares no helper with the dealer. The
-  forecast's counts, the marks, the edits and the three rules are compared with such trees too, and
-  so are deals with and without locations.
-- **Against the dealer as it was before requests** (dealer.tests): 720 drawn queues with nothing
-  asked for, by a digest of their entries and missed turns.
-- **On drawn albums** (resuming.tests and opening.tests): that Resume goes round in order whatever is
-  asked for, if the entries are of one length, no trip holds them all and nothing is edited. After a
-  renaming it can skip and repeat, as REVIEWS.md shows. In a long folder of plain tracks of any
-  lengths that fit, each queue begins at what has waited longest, so every track comes round. It's
+  each way of playing, Resume with its missed turns, whole rounds, tracks that fill a trip and
+  unsaved tracks from queue to queue, the spacing of artists, the favoring of left-out tracks, each
+  entry's reason and chance, and how a request bears on those. The model works on plain trees, and
+  shares no helper with the dealer. The forecast's counts, the marks, the edits and the three rules
+  are compared with such trees too, and so are deals with and without locations.
+- **Against a digest** (dealer.tests): the entries and missed turns of 720 drawn queues with nothing
+  asked for, so that they only change when a rule does.
+- **Against a needle** that only knows its place and what has played early (needle.tests,
+  resuming.tests and opening.tests): that a plain album carries on from where it had got to,
+  whatever the lengths of its tracks and trips, with sides, works, requests, unsaved tracks and
+  other music around it, and beyond 50 queues. Requests are also tried on albums with Pick folders,
+  if the entries are of one length and no trip holds them all. After a renaming an album can skip
+  and repeat, as REVIEWS.md shows.
+- **On drawn albums** (resuming.tests): that every track of a plain album keeps coming round. It's
   also tested that a track or a work that never gets room doesn't keep the others from coming round.
   That leaves out the tracks in an Alternate folder, which always starts with its first child, and a
   side that a Pick never chooses because its next track is always held back for its artist.

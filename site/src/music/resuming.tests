@@ -188,6 +188,17 @@ test "a track that's passed over later in a queue keeps its claim" {
   expect trips(in_order(six.replace("c 4:00", "c 6:00")), [12, 14]) == ["abd", "cde"]
 }
 
+test "a trip doesn't hold a whole round if the rest of the album had only filled trips" {
+  crate = in_order("Three [in order, resuming]\na 1:00\nb 4:00\nc 3:00")
+  expect trips(crate, [4, 5, 4, 4]) == ["ac", "ba", "b", "ca"]
+}
+
+test "a folder doesn't stop at what a resuming album inside it began after" {
+  crate = in_order("News 6:00\n{six.replace("a 4:00", "a 10:00")}")
+  dealt = deal(crate, 14 * 60, after_hearing(crate, ["a"]), 0)
+  expect titles(dealt.queue) == "Newsbc" and dealt.missed.is_empty()
+}
+
 // The news leaves ten minutes of thirty, so the work that's put between b and c never gets room.
 fn news_and_album(between: Str) -> Crate {
   after = "\n c 5:00\n d 5:00\n e 5:00\n f 5:00"
