@@ -1,6 +1,6 @@
 import json
 import test_tabs { css, open_tab, wait }
-import ./helpers { evening, open_with, queued, set_minutes }
+import ./helpers { evening, heard_it, open_with, queued, set_minutes }
 import ./library { Library }
 import ./music/lengths { read_length }
 import ./music/track { Track }
@@ -89,7 +89,7 @@ test "the sample's queues keep the three rules on the screen, day after day" {
     all = titles.join(", ")
     expect all.contains("Gymnopédie")
       == all.contains("Gymnopédie No. 1, Gymnopédie No. 2, Gymnopédie No. 3")
-    tab.click("Heard it, deal the next")
+    tab.click(heard_it)
   }
 }
 

@@ -1,12 +1,14 @@
 import random
 import test_tabs { BrowserTab, css, open_tab, wait }
-import ./helpers { branch, heard, listed, open_with, paste, queued, set_minutes, stored_library }
+import ./helpers {
+  branch, hear, heard, heard_it, listed, open_with, paste, queued, rename, set_minutes,
+  stored_library,
+}
 import ./library { Library }
 import ./music/outline { Way }
 
 with test_tabs
 
-const heard_it = "Heard it, deal the next"
 const six = "a 4:00\nb 4:00\nc 4:00\nd 4:00\ne 4:00\nf 4:00"
 
 fn open_for(minutes: Str, text: Str = six, way: Way = :in_order) -> BrowserTab {
@@ -30,13 +32,6 @@ fn ask_for(tab: BrowserTab, title: Str) {
 fn unfold(tab: BrowserTab, name: Str) {
   tab.click(branch(name))
   tab.press("right")
-}
-
-fn rename(tab: BrowserTab, title: Str, new_title: Str) {
-  tab.click(branch(title))
-  tab.click("Edit")
-  tab.type("Title", new_title)
-  tab.click("Save")
 }
 
 test "a request opens the queue, another replaces it, and Never mind can be undone" {
@@ -130,7 +125,7 @@ test "in an Alternate folder, the next child follows a request" {
   }
 }
 
-test "Resume begins where it would have, and counts a request as heard" {
+test "Resume begins where it would have, and comes round to a request in its place" {
   tab = open_for("12")
   for button in ["Resume", heard_it] { tab.click(button) }
   expect letters(tab) == "def"
@@ -143,31 +138,20 @@ test "Resume begins where it would have, and counts a request as heard" {
 
 const twelve = "{six}\ng 4:00\nh 4:00\ni 4:00\nj 4:00\nk 4:00\nl 4:00"
 
-// Hears this many queues, and returns them.
-fn hear_on(tab: BrowserTab, count: Int) -> Text {
-  List
-    .filled_by(count, _ => {
-      shown = letters(tab)
-      tab.click(heard_it)
-      shown
-    })
-    .join(" ")
-}
-
 test "after a request, a resuming album carries on and goes round in order" {
   set_time_limit(240s)
   (album, before, title, expected) = each(
-    (six, 0, "b", "bac def abc def abc def"),
-    (twelve, 0, "c", "cab def ghi jkl abc def ghi jkl"),
-    (twelve, 0, "f", "fab cde ghi jkl abc def ghi"),
-    (twelve, 2, "c", "cgh ijk lab def ghi jkl abc"),
+    (six, "", "b", "bac def abc def abc def"),
+    (twelve, "", "c", "cab def ghi jkl abc def ghi jkl"),
+    (twelve, "", "f", "fab cde ghi jkl abc def ghi"),
+    (twelve, "abc def", "c", "cgh ijk lab def ghi jkl abc"),
   )
 
   tab = open_for("12", album)
   tab.click("Resume")
-  _ = hear_on(tab, before)
+  hear(tab, before)
   ask_for(tab, title)
-  expect hear_on(tab, expected.words().list().size) == expected
+  hear(tab, expected)
 }
 
 test "a request that's heard from a copy or a saved playlist keeps the album in order too" {
@@ -180,7 +164,7 @@ test "a request that's heard from a copy or a saved playlist keeps the album in 
   }
 
   tab.reload()
-  expect hear_on(tab, 6) == "cde ghi jkl abc def ghi"
+  hear(tab, "cde ghi jkl abc def ghi")
 }
 
 test "Gets a turn skips a request that has been heard, as Resume will" {
@@ -201,7 +185,7 @@ test "a new album takes a request just the same after 50 queues of other music" 
   tab.click("Replace the outline")
   set_minutes(tab, "12")
   ask_for(tab, "j")
-  expect hear_on(tab, 5) == "jab cde fgh ijk lab"
+  hear(tab, "jab cde fgh ijk lab")
   tab.click("Earlier (50)")
   expect tab.count(css(".earlier")) == 50
 }

@@ -1,10 +1,9 @@
 import random
 import test_tabs { BrowserTab, css, open_tab }
-import ./helpers { branch, heard, open_with, queued, set_minutes }
+import ./helpers { branch, heard, heard_it, open_with, queued, set_minutes }
 
 with test_tabs
 
-const heard_it = "Heard it, deal the next"
 const the_copy = "I heard the copied one"
 const the_screen = "I heard the one on the screen"
 

@@ -1,11 +1,10 @@
 import test_tabs { BrowserTab, css, open_tab }
 import ./helpers {
-  add_mix, branch, heard, locations, open_with, queued, set_location, set_minutes, stored_library,
+  add_mix, branch, heard, heard_it, locations, open_with, queued, set_location, set_minutes,
+  stored_library,
 }
 
 with test_tabs
-
-const heard_it = "Heard it, deal the next"
 
 // The locations in the latest download.
 fn saved(tab: BrowserTab) -> Text {

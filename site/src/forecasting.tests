@@ -1,5 +1,5 @@
 import test_tabs { css, open_tab, wait }
-import ./helpers { branch, listed, open_with, set_minutes }
+import ./helpers { branch, heard_it, listed, open_with, set_minutes }
 
 with test_tabs
 
@@ -65,7 +65,7 @@ test "the forecast goes on from the queues that were heard" {
   tab.click("Resume")
   wait(1s)
   expect tab.texts(css(".figure")) == ["100%", "34%", "33%", "33%"]
-  tab.click("Heard it, deal the next")
+  tab.click(heard_it)
   wait(1s)
   expect tab.texts(css(".figure")) == ["100%", "33%", "34%", "33%"]
 }

@@ -1,9 +1,7 @@
 import test_tabs { css, open_blank_tab, wait }
-import ./helpers { branch, evening, open_with, queued, set_minutes }
+import ./helpers { branch, evening, heard_it, open_with, queued, set_minutes }
 
 with test_tabs
-
-const heard_it = "Heard it, deal the next"
 
 test "a queue that's heard is kept as it was, and one that's reshuffled isn't" {
   tab = open_with(:alternate, evening)

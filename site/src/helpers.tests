@@ -5,6 +5,8 @@ import ./library { Library }
 import ./music/outline { Folder, Outline, Way }
 import ./music/outline_text { read_outline }
 
+pub const heard_it = "Heard it, deal the next"
+
 // Opens the page on an outline whose top folder is "All".
 pub fn open_with(way: Way, text: Str) -> BrowserTab {
   tab = open_tab("/")
@@ -20,6 +22,18 @@ pub fn set_minutes(tab: BrowserTab, minutes: Str) {
 }
 
 pub fn queued(tab: BrowserTab) -> List<Text> { tab.texts(css(".route .title")) }
+
+// Hears a queue for each word of `expected`, which has its titles.
+pub fn hear(tab: BrowserTab, expected: Str, reloads: Bool = false) {
+  shown = expected.words().map(_ => {
+    if reloads { tab.reload() }
+    titles = queued(tab).join("")
+    tab.click(heard_it)
+    titles
+  })
+
+  expect shown.join(" ") == expected
+}
 
 // It deals one queue only, since every folder's way leaves no choice.
 pub const evening = """
@@ -48,6 +62,13 @@ pub fn stored_library(tab: BrowserTab) -> Library {
 // The location of each track in the saved outline, from the top down, or "" if it has none.
 pub fn locations(tab: BrowserTab) -> List<Text> {
   stored_library(tab).outline.tracks_in(0).map(track => Text(track.location else ""))
+}
+
+pub fn rename(tab: BrowserTab, title: Str, new_title: Str) {
+  tab.click(branch(title))
+  tab.click("Edit")
+  tab.type("Title", new_title)
+  tab.click("Save")
 }
 
 pub fn set_location(tab: BrowserTab, title: Str, location: Str) {

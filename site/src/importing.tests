@@ -1,14 +1,9 @@
 import test_tabs { BrowserTab, css }
-import ./helpers { add_mix, branch, listed, locations, mix, open_with, paste, queued }
+import ./helpers {
+  add_mix, branch, heard_it, listed, locations, mix, open_with, paste, queued, rename,
+}
 
 with test_tabs
-
-fn rename(tab: BrowserTab, title: Str, new_title: Str) {
-  tab.click(branch(title))
-  tab.click("Edit")
-  tab.type("Title", new_title)
-  tab.click("Save")
-}
 
 fn open_files(tab: BrowserTab, files: [(Text, List<u8>)]) {
   for (name, contents) in files { tab.add_file(name, "audio/x-mpegurl", contents) }
@@ -115,7 +110,7 @@ test "a playlist can only fill in locations, which leaves the queue as it was co
   expect locations(tab) == ["k.mp3", "3.mp3", "", "old/sos.mp3"]
   expect listed(tab) == ["All", "Kiss", "Allegro", "Dreams", "SOS"]
   expect tab.texts(css(".route .length")) == ["3:46", "5:09", "4:17", "3:22"]
-  tab.click("Heard it, deal the next")
+  tab.click(heard_it)
   expect tab.is_visible("Earlier (1)")
   for _ in 0..2 { tab.click("Undo") }
   expect locations(tab) == ["", "", "", "old/sos.mp3"]

@@ -1,6 +1,6 @@
 import json
 import test_tabs { css, open_tab }
-import ./helpers { branch, evening, listed, open_with, queued }
+import ./helpers { branch, evening, heard_it, listed, open_with, queued }
 import ./library { Library }
 import ./music/outline_text { as_outline, read_outline, write_outline }
 
@@ -110,7 +110,7 @@ test "a library that was saved before copies and missed turns were kept still op
   tab.store(:local, "library", saved.join(""))
   tab.reload()
   expect queued(tab) == ["b"] and tab.is_visible("Earlier (1)") and not tab.is_visible("Never mind")
-  tab.click("Heard it, deal the next")
+  tab.click(heard_it)
   expect queued(tab) == ["a"] and tab.is_visible("Earlier (2)")
 }
 

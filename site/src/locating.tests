@@ -1,5 +1,5 @@
 import test_tabs { css }
-import ./helpers { branch, locations, open_with, set_location }
+import ./helpers { branch, heard_it, locations, open_with, set_location }
 
 with test_tabs
 
@@ -35,7 +35,7 @@ test "a location changes neither Copy's text nor whether the queue is the copied
   expect tab.copied() == "a - Ann - 1:00"
   set_location(tab, "a", each("new.mp3", ""))
   expect tab.count(css(".copy-notice")) == 0
-  tab.click("Heard it, deal the next")
+  tab.click(heard_it)
   expect tab.is_visible("Earlier (1)")
 }
 

@@ -1,6 +1,6 @@
 // A resuming album goes round in order, from trip to trip.
 import test_tabs { BrowserTab, css, open_tab, wait }
-import ./helpers { branch, heard, open_with, queued, set_minutes }
+import ./helpers { branch, hear, heard, heard_it, open_with, set_minutes }
 
 with test_tabs
 
@@ -23,39 +23,31 @@ fn open_album(text: Str) -> BrowserTab {
   tab
 }
 
-// Hears a queue for each word of `expected`, which has its titles.
-fn hear(tab: BrowserTab, minutes: Int, expected: Str, reloads: Bool = false) {
+fn hear_trips(tab: BrowserTab, minutes: Int, expected: Str, reloads: Bool = false) {
   set_minutes(tab, "{minutes}")
-  shown = expected.words().map(_ => {
-    if reloads { tab.reload() }
-    titles = queued(tab).join("")
-    tab.click("Heard it, deal the next")
-    titles
-  })
-
-  expect shown.join(" ") == expected
+  hear(tab, expected, reloads: reloads)
 }
 
 test "after a trip that held the whole album, it goes round in order from its top" {
   set_time_limit(240s)
   (has_sides, reloads) = each((false, false), (false, true), (true, false))
   tab = open_album(ten_tracks(has_sides))
-  hear(tab, 20, "abcde")
-  hear(tab, 45, "fghijabcde")
-  hear(tab, 12, "abc def ghi jab cde fgh ija bcd", reloads: reloads)
+  hear_trips(tab, 20, "abcde")
+  hear_trips(tab, 45, "fghijabcde")
+  hear_trips(tab, 12, "abc def ghi jab cde fgh ija bcd", reloads: reloads)
 }
 
-test "so it does in trips of one track, and another long trip begins at the top too" {
+test "after a whole round, trips of one track go in order, and a long one begins at the top" {
   set_time_limit(120s)
   tab = open_album(tracks("abcdef"))
-  hear(tab, 8, "ab")
-  hear(tab, 24, "cdefab")
+  hear_trips(tab, 8, "ab")
+  hear_trips(tab, 24, "cdefab")
   (minutes, expected) = each((4, "a b c d e f a"), (24, "abcdef"))
-  hear(tab, minutes, expected)
+  hear_trips(tab, minutes, expected)
 }
 
 // The library has heard ab and cdefab, and nothing in it says that the album was rewound.
-test "so it does if the long trip is in what the page had already saved" {
+test "an album goes on in order from its top after a whole round that an earlier page saved" {
   set_time_limit(120s)
   track = List.filled_by(6, i => `{"title":"` + "abcdef"[i..i + 1] + `","artist":"","seconds":240}`)
   rows =
@@ -72,55 +64,55 @@ test "so it does if the long trip is in what the page had already saved" {
   tab = open_tab("/")
   tab.store(:local, "library", saved.join(""))
   tab.reload()
-  hear(tab, 4, "a b c d e f a")
+  hear_trips(tab, 4, "a b c d e f a")
 }
 
-test "so it does if a request opened the long trip" {
+test "an album goes on in order from its top after a whole round that a request opened" {
   set_time_limit(120s)
   tab = open_album(tracks("abcdef"))
-  hear(tab, 12, "abc")
+  hear_trips(tab, 12, "abc")
   tab.click(branch("b"))
   tab.click("Play first")
-  hear(tab, 24, "bdefac")
-  hear(tab, 8, "ab cd ef ab cd ef")
+  hear_trips(tab, 24, "bdefac")
+  hear_trips(tab, 8, "ab cd ef ab cd ef")
 }
 
 test "a track that fills the end of a trip keeps its place in the album, and has been heard" {
   set_time_limit(240s)
   (has_sides, reloads) = each((false, false), (false, true), (true, false))
   tab = open_album(ten_tracks(has_sides, longer: "cd"))
-  hear(tab, 12, "abe cd fgh ija bc de fgh ija bc de", reloads: reloads)
+  hear_trips(tab, 12, "abe cd fgh ija bc de fgh ija bc de", reloads: reloads)
   expect heard(tab).last() == "abe"
 }
 
-test "it's skipped just once if the album would begin at it" {
+test "a track that filled a trip is skipped just once if the album would begin at it" {
   set_time_limit(120s)
-  hear(open_album(tracks("abcdefg", longer: "fg")), 12, "abc dea fg bcd ef ga bcd ef ga")
+  hear_trips(open_album(tracks("abcdefg", longer: "fg")), 12, "abc dea fg bcd ef ga bcd ef ga")
 }
 
-test "otherwise it plays in its place, and its reason says when it was heard" {
+test "a track that filled a trip plays in its place mid-queue, and says when it was heard" {
   set_time_limit(120s)
   tab = open_album(tracks("abcdef", longer: "c"))
-  hear(tab, 12, "abd")
+  hear_trips(tab, 12, "abd")
   set_minutes(tab, "14")
   expect tab.texts(css(".why summary"))[1].ends_with("also in the last queue")
-  hear(tab, 14, "cde fab cde")
+  hear_trips(tab, 14, "cde fab cde")
 }
 
-test "it keeps its place if it's heard from a copy, or before Resume is turned on" {
+test "a track that fills a trip keeps its place if heard from a copy, or before Resume is on" {
   set_time_limit(120s)
   tab = open_with(:in_order, ten_tracks(false, longer: "cd"))
   set_minutes(tab, "12")
   if each(false, true) {
     for button in ["Resume", "Copy"] { tab.click(button) }
     set_minutes(tab, "20")
-    for button in ["Heard it, deal the next", "I heard the copied one"] { tab.click(button) }
+    for button in [heard_it, "I heard the copied one"] { tab.click(button) }
   } else {
-    hear(tab, 12, "abe abe")
+    hear_trips(tab, 12, "abe abe")
     tab.click("Resume")
   }
 
-  hear(tab, 12, "cd fgh ija bc de fgh")
+  hear_trips(tab, 12, "cd fgh ija bc de fgh")
 }
 
 // After abe and cd come 24 rounds of fgh, ija, bc and de, and then fgh and ija.

@@ -1,9 +1,7 @@
 import test_tabs { BrowserTab, css, open_tab, wait }
-import ./helpers { branch, open_with }
+import ./helpers { branch, heard_it, open_with }
 
 with test_tabs
-
-const heard_it = "Heard it, deal the next"
 
 // How much of an element's height is inside both the window and the queue's pane.
 fn height_in_sight(tab: BrowserTab, target: Str, window: Int) -> F64 {
