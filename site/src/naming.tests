@@ -1,5 +1,5 @@
 import test_tabs { css }
-import ./helpers { branch, listed, open_with, queued }
+import ./helpers { branch, listed, locations, open_with, queued }
 
 with test_tabs
 
@@ -70,4 +70,26 @@ test "telling two movements apart doesn't let copies of the movements play by th
   tab.click(branch("Sonata"))
   tab.click("Tell them apart by their lengths")
   expect queued(tab) == ["Allegro (5:00)", "Adagio", "Allegro (4:00)"]
+}
+
+test "movements that are told apart keep their locations, and can all be saved" {
+  text = """
+    Sonata [unbroken]
+      Allegro - Mozart - 5:09  at <1.mp3>
+      Adagio - Mozart - 4:00  at <2.mp3>
+      Allegro - Mozart - 7:22  at <3.mp3>
+    """
+  tab = open_with(:in_order, text)
+  tab.click("Resume")
+  expect queued(tab).is_empty()
+  for button in [branch("Sonata"), "Tell them apart by their lengths"] { tab.click(button) }
+  expect queued(tab) == ["Allegro (5:09)", "Adagio", "Allegro (7:22)"]
+  expect locations(tab) == ["1.mp3", "2.mp3", "3.mp3"]
+  tab.click("Save playlist")
+  expect tab.count(css("dialog")) == 0
+  expect tab.downloads()[0].text().lines()[1..] == [
+    "#EXTINF:309,Mozart - Allegro (5:09)", "1.mp3",
+    "#EXTINF:240,Mozart - Adagio", "2.mp3",
+    "#EXTINF:442,Mozart - Allegro (7:22)", "3.mp3",
+  ]
 }

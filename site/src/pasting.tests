@@ -1,5 +1,5 @@
 import test_tabs { css, open_tab }
-import ./helpers { branch, listed, open_with, queued }
+import ./helpers { branch, listed, open_with, paste, queued }
 
 with test_tabs
 
@@ -87,4 +87,19 @@ test "a song that's pasted again with a publisher's punctuation, or a hidden mar
   )
   tab.click("Add 3 tracks")
   expect queued(tab) == [`"Heroes"`, "Take On Me"]
+}
+
+test "typed lines and playlists each remember which name comes first" {
+  typed = "Prince - Kiss - 3:46"
+  kiss: List<Text> = ["Kiss", "Prince", "3:46"]
+  tab = open_with(:in_order, "")
+  paste(tab, typed)
+  for button in ["The artist comes first", "Cancel", "Paste tracks"] { tab.click(button) }
+  expect tab.texts(css("dialog td")) == kiss
+  tab.type("Tracks", "#EXTINF:371,David Bowie - Heroes\nh.mp3")
+  expect tab.texts(css("dialog td")) == ["Heroes", "David Bowie", "6:11"]
+  tab.click("The title comes first")
+  expect tab.texts(css("dialog td")) == ["David Bowie", "Heroes", "6:11"]
+  tab.type("Tracks", typed)
+  expect tab.texts(css("dialog td")) == kiss and tab.is_checked("The artist comes first")
 }

@@ -1,6 +1,6 @@
 // A resuming album goes round in order, from trip to trip.
 import test_tabs { BrowserTab, css, open_tab, wait }
-import ./helpers { branch, hear, heard, heard_it, open_with, set_minutes }
+import ./helpers { branch, hear, heard, heard_it, open_with, queued, set_minutes }
 
 with test_tabs
 
@@ -121,4 +121,43 @@ test "Gets a turn goes round in order after a track has filled a trip" {
   set_minutes(tab, "12")
   wait(1s)
   expect tab.texts(css(".figure"))[1..].join(" ") == "26% 25% 25% 25% 25% 25% 25% 25% 25% 25%"
+}
+
+test "Forget them takes an album back to its top, and Undo brings back its place" {
+  set_time_limit(120s)
+  tab = open_album(ten_tracks(false, longer: "cd"))
+  hear_trips(tab, 12, "abe")
+  for button in ["Earlier (1)", "Forget them", "Queue 1"] { tab.click(button) }
+  expect queued(tab) == ["a", "b", "e"]
+  tab.click("Undo")
+  hear(tab, "cd fgh ija bc")
+}
+
+test "a track that fills a trip keeps its place, though the saved playlist left it out" {
+  set_time_limit(120s)
+  located = ten_tracks(false, longer: "cd").lines().map(line => {
+    if line.starts_with("e") { Text(line) } else { "{line}  at <{line[..1]}.mp3>" }
+  })
+
+  tab = open_album(located.join("\n"))
+  set_minutes(tab, "12")
+  for button in ["Save playlist", "Save the rest"] { tab.click(button) }
+  tab.reload()
+  for button in [heard_it, "I heard the copied one"] { tab.click(button) }
+  expect heard(tab) == ["ab"]
+  hear(tab, "cd fgh ija bc de")
+}
+
+test "a work that fills a trip is skipped whole where a queue would begin" {
+  set_time_limit(120s)
+  work = "Work [unbroken]\n v 2:00\n w 2:00\n"
+  tab = open_album("{tracks("abcd", longer: "cd")}{work}{tracks("fgh")}")
+  hear_trips(tab, 12, "abvw cd fgh abvw cd fgh")
+}
+
+test "a track that filled a trip plays in its place if the album begins at one with no room" {
+  set_time_limit(120s)
+  album = tracks("abcdef", indent: " ").replace("b 4:00", "b 10:00")
+  tab = open_with(:in_order, "News 4:00\nAlbum [in order, resuming]\n{album}")
+  hear_trips(tab, 12, "Newsac Newscd Newsef Newsac Newscd Newsef")
 }
