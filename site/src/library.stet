@@ -5,11 +5,12 @@ import extra/undo
 import ./music/copying { CopiedQueue, heard_for_sure }
 import ./music/dealer
 import ./music/filling
-import ./music/history { EarlierQueue, Hearing, Waits, remembered_queues }
+import ./music/history { EarlierQueue, Hearing, remembered_queues }
 import ./music/outline { Filing, Outline, RowId }
 import ./music/pieces { Crate }
 import ./music/request { Request }
 import ./music/sample { sample_outline }
+import ./music/waits { Waits }
 
 pub const longest_trip = 600
 

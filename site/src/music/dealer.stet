@@ -1,16 +1,17 @@
 // Deals a queue, one piece at a time, until the folders offer nothing more that fits.
 import random
 import ./early { filler_turns, requested_turns, turns_before }
-import ./history { Missed, Wait, Waits }
+import ./history { Missed }
 import ./missing { Misses }
 import ./opening { Opener, can_bring, opener_for }
 import ./outline { RowId }
 import ./picking { is_within_picks }
-import ./pieces { Crate, Piece, can_play, is_whole_or_absent, keys_of, pieces_can_play }
+import ./pieces { Crate, can_play, is_whole_or_absent, keys_of, pieces_can_play }
 import ./queue { Queue }
 import ./resuming { resume_places }
 import ./spacing { space_out, wanted_gap }
 import ./turns { Offers, Step, Turns, can_come_next }
+import ./waits { Wait, Waits }
 
 // Why a piece was chosen.
 pub data Reason {

@@ -1,10 +1,11 @@
 // Keeps what plays early from changing an album's order. What's asked for, or only fills a trip,
 // stays where it is in the album's line, and only has its turn once the album comes to it.
-import ./history { Miss, Missed, Waits }
+import ./history { Miss, Missed }
 import ./missing { missed_in, pieces_in }
 import ./pieces { Crate, Slot }
 import ./queue { Queue }
 import ./resuming { Place, Waiting, in_line, is_album, is_plain, waiting_in }
+import ./waits { Waits }
 
 // What the albums rewound, and what they began after since it had played early. An album that
 // has nothing in the queue doesn't move.

@@ -1,7 +1,7 @@
 // Small outlines for the tests.
-import ./history { Waits }
 import ./outline { Filing, Folder, Outline, Way }
 import ./track { Track, tidy }
+import ./waits { Waits }
 
 pub fn song(depth: Size, title: Str, artist: Str = "", minutes: Int = 1) -> Filing {
   Filing { depth, item: :track(Track { title, artist, seconds: minutes * 60 }) }

@@ -1,9 +1,9 @@
 // Finds out how often each row gets a turn, by dealing the coming queues one after another, as if
 // each had been heard.
 import ./dealer
-import ./history { Waits }
 import ./outline { RowId }
 import ./pieces { Crate }
+import ./waits { Waits }
 
 // With a hundred, a count is also a percentage.
 pub const forecast_queues = 100

@@ -1,4 +1,4 @@
-// The earlier queues, and how long each track has waited since it was in one.
+// The heard queues, as the page stores them.
 import json { Json }
 import ./outline { Outline, Row, RowId }
 import ./track { Track, TrackKey }
@@ -129,7 +129,7 @@ fn keep_latest_turns(edit queues: List<EarlierQueue>) {
 }
 
 // Where each of the heard tracks stood among all that were dealt.
-fn places_of(heard: [TrackKey], unsaved: [Unsaved]) -> Map<Size, TrackKey> {
+pub fn places_of(heard: [TrackKey], unsaved: [Unsaved]) -> Map<Size, TrackKey> {
   gaps = Set.of(unsaved.map(it => it.track))
   var places = Map<Size, TrackKey>()
   for place in 0..heard.size + gaps.size {
@@ -152,90 +152,4 @@ pub fn forget_repeated_misses(edit earlier: List<EarlierQueue>, outline: Outline
 
     earlier[i].missed.retain(it => not it.keys.is_empty())
   }
-}
-
-// How many queues in a row have left a piece out. If `was_heard`, the one before those had it.
-pub data Wait { queues: Int, was_heard: Bool }
-
-// A point in the heard queues, which count from 1, and in its dealt tracks, which count from 0.
-// What was passed over on the way to that track counts up to it, from a `step` below zero, and what
-// was reached after it counts on.
-pub data Turn { queue: Int = 0, track: Int = 0, step: Int = 0 }
-pub Turn is Ordered
-
-// The `track` of a turn that came before its queue began.
-pub const before_the_queue = -1
-
-pub type Waits {
-  pub readonly queues: Int = 0,
-  last_heard: Map<TrackKey, Int> = Map(),
-  last_dealt: Map<TrackKey, Int> = Map(),
-  last_in_turn: Map<TrackKey, Turn> = Map(),
-  pub readonly last_missed: Map<(FolderTag, Miss), Map<TrackKey, Turn>> = Map(),
-}
-
-pub fn Waits.new(earlier: [EarlierQueue] = []) -> Waits {
-  var waits = Waits {}
-  for queue in earlier {
-    waits.hear(queue.tracks.map(track => track.key()), queue.missed, queue.unsaved, queue.requested)
-  }
-
-  waits
-}
-
-pub fn Waits.hear(
-  edit self,
-  keys: [TrackKey],
-  missed: [Missed] = [],
-  unsaved: [Unsaved] = [],
-  requested: Size = 0,
-) {
-  @queues += 1
-  for it in unsaved {
-    @last_dealt[it.key] = @queues
-    if it.track >= requested {
-      @last_in_turn[it.key] = Turn { queue: @queues, track: it.track }
-    }
-  }
-
-  for place, key in places_of(keys, unsaved) {
-    @last_heard[key] = @queues
-    @last_dealt[key] = @queues
-    if place >= requested { @last_in_turn[key] = Turn { queue: @queues, track: place } }
-  }
-
-  for it in missed {
-    edit turns = @last_missed.get_or_insert((it.folder, it.how), Map())
-    for i, key in it.keys {
-      (track, step): (Int, Int) = match it.how {
-        :passed_over => (it.track, i - it.keys.size)
-        :unpicked | :early | :filled => (it.track, 0)
-        :reached => (it.track, i + 1)
-        :skipped => (before_the_queue, i)
-        :rewound => (before_the_queue, i - it.keys.size)
-      }
-
-      turns[key] = Turn { queue: @queues, track, step }
-    }
-  }
-}
-
-// When any of these was last dealt, and not by request. Resume doesn't mind whether it was saved.
-pub fn Waits.last_turn_of(self, keys: [TrackKey]) -> Turn {
-  keys.filter_map(key => @last_in_turn.get(key)).max() else Turn {}
-}
-
-// How much a draw favors these. A longer wait counts for much more, so that a shuffle gets round to
-// everything. It's counted from when any was last dealt, or what can't be saved would take over.
-pub fn Waits.weight_of(self, keys: [TrackKey]) -> F64 {
-  latest = keys.filter_map(key => @last_dealt.get(key)).max() else 0
-  queues = min(@queues - latest, remembered_queues)
-  F64((1 + queues) * (1 + queues))
-}
-
-// Several tracks have waited since any of them was last heard.
-pub fn Waits.of(self, keys: [TrackKey]) -> Wait {
-  latest = keys.filter_map(key => @last_heard.get(key)).max() else 0
-  queues = min(@queues - latest, remembered_queues)
-  Wait { queues, was_heard: latest > 0 and queues < remembered_queues }
 }

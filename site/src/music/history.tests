@@ -1,4 +1,5 @@
 import ./fixtures { folder, outline_of }
+import ./waits { Wait, Waits }
 
 fn track(title: Str) -> Track { Track { title, artist: "", seconds: 60 } }
 

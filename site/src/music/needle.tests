@@ -3,10 +3,11 @@
 import random { Rng }
 import ./dealer { deal }
 import ./fixtures { folder, outline_of, song }
-import ./history { EarlierQueue, Unsaved, Waits }
+import ./history { EarlierQueue, Unsaved }
 import ./outline { Filing, Way }
 import ./pieces { Crate }
 import ./track { Track }
+import ./waits { Waits }
 
 // It only knows its place, and which entries have played before it came to them. The entries are
 // numbered from 0, and each has its length.

@@ -1,10 +1,11 @@
 import random
 import ./dealer { Deal, deal }
 import ./fixtures { folder, outline_of, song }
-import ./history { EarlierQueue, Waits }
+import ./history { EarlierQueue }
 import ./outline { Filing, Way }
 import ./outline_text { read_outline }
 import ./reasons { describe_draw, in_short }
+import ./waits { Waits }
 
 fn crate_of(way: Way, text: Str) -> Crate { Crate(outline_of(way, read_outline(text).filings)) }
 

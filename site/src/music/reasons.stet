@@ -1,10 +1,10 @@
 // Puts into words why the dealer chose a piece.
 import ./dealer { Reason }
-import ./history { Wait }
 import ./opening { Opener }
 import ./outline { Outline }
 import ./spacing { wanted_gap }
 import ./turns { Step }
+import ./waits { Wait }
 
 // What the piece's own folder did, or that it was asked for, and how long the piece had waited.
 pub fn in_short(outline: Outline, reason: Reason) -> Text {

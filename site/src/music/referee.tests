@@ -1,12 +1,13 @@
 // A slow model of the ways of playing, which follows a dealt queue entry by entry. It works on
 // plain trees, and remembers nothing but the entries so far and the turns that were missed.
 import random { Rng }
-import ./dealer { Deal, Reason, deal }
-import ./history { EarlierQueue, Unsaved, Wait, Waits }
+import ./dealer { Deal, deal }
+import ./history { EarlierQueue, Unsaved }
 import ./pieces { Crate }
 import ./track { Track }
 import ./trees { Commute, Node, Song, after_the_news, drawn_commutes, number_of, song_of }
 import ./turns { Choice, Step }
+import ./waits { Wait, Waits }
 
 // When something had its turn: in which queue, counting from 1, how many tracks into it, and how
 // many tracks were passed over from its last to that one, as a number below zero.

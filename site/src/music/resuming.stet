@@ -1,10 +1,11 @@
 // Where a folder that plays in order begins. Left alone it begins at the top, so the end of a long
 // one is never reached. If it resumes, it begins at whatever has waited longest. A plain album's
 // turns are kept in its own order, so that's where it had got to.
-import ./history { FolderTag, Miss, Turn, Waits, before_the_queue }
+import ./history { FolderTag, Miss }
 import ./outline { Outline }
 import ./pieces { Crate }
 import ./track { TrackKey }
+import ./waits { TurnTime, Waits, before_the_queue }
 
 // A resuming folder's in-order folders resume too, as the sides of an album should.
 pub fn is_resuming(outline: Outline, at: Size) -> Bool {
@@ -87,7 +88,7 @@ pub fn resume_places(crate: Crate, limit: Size, waits: Waits) -> List<Place?> {
 
 // A piece that can play, and when it last had its turn. It's early if a request has taken it since,
 // or if it's a filler, whose `turn` only stands for its place in line.
-pub data Waiting { at: Size, turn: Turn, is_early: Bool = false, is_filler: Bool = false }
+pub data Waiting { at: Size, turn: TurnTime, is_early: Bool = false, is_filler: Bool = false }
 
 // What's waiting in each of the albums, from the top down.
 pub fn waiting_in(
@@ -98,7 +99,7 @@ pub fn waiting_in(
 ) -> Map<Size, List<Waiting>> {
   outline = crate.outline
   var turns = crate.slots.map(slot => {
-    if slot is :piece(it) { waits.last_turn_of(it.keys) } else { Turn {} }
+    if slot is :piece(it) { waits.last_turn_of(it.keys) } else { TurnTime {} }
   })
 
   var tags = Map<(Size, Miss), List<FolderTag>>()
@@ -152,10 +153,10 @@ fn heir_of(outline: Outline, at: Size) -> Size {
 
 // A track that's filed outside the folder too hasn't had its turn there.
 fn count_missed(
-  edit turns: List<Turn>,
+  edit turns: List<TurnTime>,
   crate: Crate,
   folder_at: Size,
-  missed: Map<TrackKey, Turn>,
+  missed: Map<TrackKey, TurnTime>,
 ) {
   for slot in crate.slots[folder_at..crate.outline.end_of(folder_at)] {
     :piece(piece) = slot else continue
@@ -170,7 +171,7 @@ fn count_in_album(
   edit waiting: List<Waiting>,
   crate: Crate,
   how: Miss,
-  missed: Map<TrackKey, Turn>,
+  missed: Map<TrackKey, TurnTime>,
 ) {
   for edit it in waiting {
     latest = crate.piece_at(it.at).keys.filter_map(key => missed.get(key)).max() else continue
@@ -186,7 +187,7 @@ fn count_in_album(
 // comes first, so it can share that one's, unless it's at the end and the top follows it.
 fn put_fillers_back(edit waiting: List<Waiting>) {
   top = waiting.first_where(it => not it.is_filler)?.turn else return
-  var next = Turn { ..top, step: top.step - 1 }
+  var next = TurnTime { ..top, step: top.step - 1 }
   for i in reverse 0..waiting.size {
     if waiting[i].is_filler { waiting[i].turn = next } else { next = waiting[i].turn }
   }
@@ -198,7 +199,7 @@ fn rewind(edit waiting: List<Waiting>, crate: Crate, album: Size, queue: Int) ->
   if not is_from_one_queue(waiting) or waiting.is_sorted_by(it => it.turn) { return [] }
   if not is_plain(crate, album) { return [] }
   for i in 0..waiting.size {
-    waiting[i].turn = Turn { queue, track: before_the_queue, step: i - waiting.size }
+    waiting[i].turn = TurnTime { queue, track: before_the_queue, step: i - waiting.size }
   }
 
   waiting.map(it => it.at)
@@ -210,7 +211,7 @@ fn skip_early(edit waiting: List<Waiting>, queue: Int) -> List<Size> {
   if not waiting.any(it => it.is_early) { return skipped }
   for it in in_line(waiting) {
     if not it.is_early { break }
-    turn = Turn { queue, track: before_the_queue, step: skipped.size }
+    turn = TurnTime { queue, track: before_the_queue, step: skipped.size }
     waiting[waiting.partition_point(other => other.at < it.at)].turn = turn
     skipped.push(it.at)
   }

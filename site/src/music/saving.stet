@@ -1,10 +1,11 @@
 // Which of a queue's tracks can go in a playlist, and why the others can't.
 import ./dealer
-import ./history { Unsaved, Waits }
+import ./history { Unsaved }
 import ./outline { RowId }
 import ./pieces { Crate, Piece, is_whole_or_absent, keys_of }
 import ./queue { joining_keeps_a_work_whole }
 import ./track { Location, Track, TrackKey }
+import ./waits { Waits }
 
 // A track that can't be saved. If it has a location, `sharer` is another track that has the same.
 pub data Fault { track: Track, sharer: Track? }

@@ -1,6 +1,5 @@
 import ./dealer { deal }
 import ./fixtures { outline_of }
-import ./history { Waits }
 import ./outline_text { read_outline }
 import ./pieces { Crate }
 import ./trees { drawn_commutes }

@@ -1,12 +1,12 @@
 // Whether each row of the outline gets its turn, and if it doesn't, why not.
 import ./dealer
 import ./forecast { Tally, forecast_queues }
-import ./history { Waits }
 import ./lengths { clock }
 import ./outline { Outline, RowId }
 import ./pieces { Crate, Obstacle, Slot, can_play, is_inside_work, pieces_can_play }
 import ./resuming { is_resuming }
 import ./track { TrackKey }
+import ./waits { Waits }
 
 // A row that's in fewer of the forecast's queues than this seldom gets a turn.
 pub const seldom_below = 10

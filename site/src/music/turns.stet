@@ -7,7 +7,7 @@
 // A resuming folder and all the folders inside it play one round. At first they only offer what's
 // ahead of where each began. Once nothing is, they all go on from their tops.
 import ./outline { Folder, Outline }
-import ./picking { children_played, has_played, is_passed_over, is_unpicked, playing_one_more }
+import ./picking { has_played, is_passed_over, is_unpicked }
 import ./pieces { Crate, Piece, is_inside_work }
 import ./queue { Queue }
 import ./resuming { Place }
