@@ -101,7 +101,7 @@ test "a drawn outline's queue keeps the three rules on the screen, and is only e
     (top, minutes) = (commute.top, max(commute.limit / 60, 1))
     tab.store(:local, "library", json.encode(Library {
       outline: top.outline(),
-      earlier: commute.earlier,
+      history: commute.earlier,
     }))
 
     tab.reload()

@@ -158,9 +158,9 @@ test "tracks with no location don't crowd out a shuffle's playlists, and are nev
   tracks = List.filled_by(100, i => if i < 12 { "lost{i} 4:00" } else { "t{i} 4:00  at <{i}>" })
   tab = open_with(:shuffle, tracks.join("\n"))
   for _ in 0..60 { save_and_hear(tab) }
-  earlier = stored_library(tab).earlier
-  expect earlier.last_items(30).sum(queue => queue.tracks.size) >= 30 * 9
-  expect earlier.all(queue => queue.tracks.all(track => track.title.starts_with("t")))
+  earlier = stored_library(tab).history
+  expect earlier.last_items(30).sum(queue => queue.tracks().size) >= 30 * 9
+  expect earlier.all(queue => queue.tracks().all(track => track.title.starts_with("t")))
 }
 
 test "a request that wasn't saved has had its turn in a shuffle, but hasn't been heard" {

@@ -5,7 +5,7 @@ import extra/undo
 import ./music/copying { CopiedQueue, heard_for_sure }
 import ./music/dealer
 import ./music/filling
-import ./music/history { EarlierQueue, Hearing, remembered_queues }
+import ./music/history { EarlierQueue, Hearing, recent_queues }
 import ./music/outline { Filing, Outline, RowId }
 import ./music/pieces { Crate }
 import ./music/request { Request }
@@ -23,14 +23,15 @@ pub type Minutes = Int where 1 <= it <= longest_trip
 // keeps the rules of the outline on the screen.
 pub data Library {
   outline: Outline,
-  earlier: List<EarlierQueue> = [],
+  // Every heard queue that still counts for something, from the oldest on.
+  history: List<EarlierQueue> = [],
   seed: u32 = first_seed,
   // The copy that has this number no longer counts, and nor do those before it.
   forgotten_copy: u32 = 0,
   request: Request? = none,
 }
 
-pub Library is Json
+pub Library is Json { history as "earlier" }
 
 data Trip { minutes: Minutes = 45 }
 Trip is Json
@@ -50,7 +51,8 @@ live last_copy = storage.slot<CopiedQueue?>("copied", none)
 live copy_number = @last_copy.value?.number else 0
 
 pub live outline = @saved.value.outline
-pub live earlier = @saved.value.earlier.last_items(remembered_queues).list()
+pub live recent = @saved.value.history.last_items(recent_queues).list()
+pub live queue_number = history.next_number(@saved.value.history)
 pub live minutes = @trip.value.minutes
 pub live limit: Size = @minutes * 60
 
@@ -61,9 +63,9 @@ pub live is_sample = @outline == @sample
 pub live is_unreadable = @saved.is_unreadable
 
 pub live crate = Crate(@outline)
-pub live waits = Waits(@saved.value.earlier)
+pub live waits = Waits(@saved.value.history)
 pub live deal = dealer.deal(@crate, @limit, @waits, @saved.value.seed, asked: @asked)
-pub live shown = Hearing(@deal.queue.tracks, @deal.missed, requested: @deal.requested())
+pub live shown = @deal.hearing
 
 live copied = if @copy_number > @saved.value.forgotten_copy { @last_copy.value } else { none }
 pub live has_different_copy = heard_for_sure(@copied, @shown) is none
@@ -109,8 +111,7 @@ pub fn answer(question: Question, heard: Hearing) -> Bool {
 fn hear(queue: Hearing) {
   (forgotten, seed) = (copy @copy_number, new_seed())
   change(it => {
-    history.remember(edit it.earlier, queue.tracks, queue.missed, queue.unsaved, queue.requested)
-    history.forget_repeated_misses(edit it.earlier, it.outline)
+    history.remember(edit it.history, queue, it.outline)
     if it.request?.is_met_by(queue.tracks, it.outline) == true { it.request = none }
     it.forgotten_copy = forgotten
     it.seed = seed
@@ -123,7 +124,7 @@ pub fn read_again() {
   @last_copy.read_again()
 }
 
-pub fn forget_earlier() { change(it => it.earlier.clear()) }
+pub fn forget_earlier() { change(it => it.history.clear()) }
 
 // Returns false, and changes nothing, if another tab has changed the outline since it was seen.
 pub fn replace_outline(seen: Outline, replacement: Outline) -> Bool {

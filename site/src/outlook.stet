@@ -10,7 +10,7 @@ pub var is_stale = true
 pub live standings = standing.standings(library.crate, library.limit, @tally)
 
 task run_forecast {
-  restart on library.outline, library.limit, library.earlier
+  restart on library.outline, library.limit, library.recent
 
   @is_stale = true
 

@@ -1,7 +1,7 @@
 // Deals a queue, one piece at a time, until the folders offer nothing more that fits.
 import random
 import ./early { filler_turns, requested_turns, turns_before }
-import ./history { Missed }
+import ./history { Hearing }
 import ./missing { Misses }
 import ./opening { Opener, can_bring, opener_for }
 import ./outline { RowId }
@@ -27,13 +27,8 @@ pub data Reason {
   opener: Opener? = none,
 }
 
-// There's a reason for each of the queue's pieces.
-pub data Deal { queue: Queue, reasons: List<Reason>, missed: List<Missed> }
-
-// How many of the queue's tracks, from the first, are there by request.
-pub fn Deal.requested(self) -> Size {
-  if @reasons.first()?.opener is none { 0 } else { @queue.pieces[0].tracks.size }
-}
+// There's a reason for each of the queue's pieces. `hearing` is what to remember if it's heard.
+pub data Deal { queue: Queue, reasons: List<Reason>, hearing: Hearing }
 
 // The same seed deals the same queue. `asked` is the row of a track that's to open it.
 pub fn deal(crate: Crate, limit: Size, waits: Waits, seed: Int, asked: RowId? = none) -> Deal {
@@ -156,13 +151,19 @@ pub fn deal(crate: Crate, limit: Size, waits: Waits, seed: Int, asked: RowId? = 
   prove every at in 0..outline.rows.size { not can_come_next(crate, queue, at) }
   proof pieces_can_play(crate, queue.seconds_left())
   prove queue.pieces.first() is not some(it) or can_play(outline, it.at, limit)
-  var missed = misses.list(crate)
-  if opening is not none {
-    missed += requested_turns(crate, waits, places, queue, missed)
+  var hearing = Hearing {
+    tracks: queue.tracks.map(track => track.without_location()),
+    missed: misses.list(crate),
+    requested: if opening is none { 0 } else { queue.pieces[0].tracks.size },
   }
 
-  missed += turns_before(crate, places, queue) + filler_turns(crate, queue, opening is not none)
-  Deal { queue, reasons, missed }
+  if opening is not none {
+    hearing.missed += requested_turns(crate, waits, places, queue, hearing)
+  }
+
+  hearing.missed += turns_before(crate, places, queue)
+    + filler_turns(crate, queue, opening is not none)
+  Deal { queue, reasons, hearing }
 }
 
 fn reason_for(opener: Opener, wait: Wait) -> Reason {

@@ -116,7 +116,7 @@ test "a reason says who was held back, and when an artist had to come round earl
 test "a track that two queues left out is nine times as likely as one from the last" {
   crate = Crate(outline_of(:shuffle, [song(0, "a"), song(0, "b")]))
   var waits = Waits()
-  for _ in 0..2 { waits.hear(crate.piece_at(1).keys) }
+  for _ in 0..2 { waits.hear(Hearing { tracks: crate.piece_at(1).tracks }) }
   deals = List.filled_by(1000, seed => deal(crate, 60, waits, seed))
   wins = deals.filter(dealt => dealt.queue.tracks[0].title == "b")
   expect 870 <= wins.size <= 930
@@ -192,7 +192,7 @@ test "locations never affect which queue is dealt" (seed: Int) {
     plain = deal(Crate(commute.top.outline()), commute.limit, waits, seed)
     dealt = deal(Crate(located.outline()), commute.limit, waits, seed)
     expect dealt.queue.pieces.map(it => it.at) == plain.queue.pieces.map(it => it.at)
-    expect dealt.missed == plain.missed
+    expect dealt.hearing == plain.hearing
   }
 }
 
@@ -207,8 +207,8 @@ test "with nothing asked for, these queues and their missed turns stay as they a
       for seed in 0..4 {
         dealt = deal(crate, commute.limit, waits, seed)
         record.add(dealt.queue.pieces.map(piece => "{piece.at} ").join(""))
-        record.add(json.encode(dealt.missed))
-        waits.hear(dealt.queue.keys, dealt.missed)
+        record.add(json.encode(dealt.hearing.missed))
+        waits.hear(dealt.hearing)
       }
     }
   }

@@ -1,6 +1,6 @@
 // Keeps what plays early from changing an album's order. What's asked for, or only fills a trip,
 // stays where it is in the album's line, and only has its turn once the album comes to it.
-import ./history { Miss, Missed }
+import ./history { Hearing, Miss, Missed }
 import ./missing { missed_in, pieces_in }
 import ./pieces { Crate, Slot }
 import ./queue { Queue }
@@ -68,14 +68,14 @@ fn goes_by(crate: Crate, album: Size, from: Size, to: Size, is_such: fn(Slot) ->
 }
 
 // Whether each album that has the request came to it in the queue that it opens, and if so where.
-// `missed` has the other turns that were had in it. An album that doesn't resume counts too, since
+// `so_far` has the other turns that were had in it. An album that doesn't resume counts too, since
 // it may later.
 pub fn requested_turns(
   crate: Crate,
   waits: Waits,
   places: [Place?],
   queue: Queue,
-  missed: [Missed],
+  so_far: Hearing,
 ) -> List<Missed> {
   (outline, opener) = (crate.outline, queue.pieces[0])
   filings = pieces_in(crate, 0).filter(at => crate.piece_at(at).keys == opener.keys)
@@ -83,7 +83,7 @@ pub fn requested_turns(
     Set.of(filings.flat_map(at => outline.folders_above(at)).filter(at => is_album(outline, at)))
 
   var alone = Waits()
-  alone.hear(queue.keys, missed, requested: opener.keys.size)
+  alone.hear(so_far)
   turns = waiting_in(crate, queue.limit, alone, albums)
   var found = List<Missed>()
   for album, waiting in waiting_in(crate, queue.limit, waits, albums) {

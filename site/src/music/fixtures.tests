@@ -1,4 +1,5 @@
 // Small outlines for the tests.
+import ./history { Hearing }
 import ./outline { Filing, Folder, Outline, Way }
 import ./track { Track, tidy }
 import ./waits { Waits }
@@ -71,11 +72,9 @@ pub type Heard = List<List<(Few, Few)>>
 pub fn generated_waits(heard: Heard) -> Waits {
   var waits = Waits()
   for queue in heard {
-    waits.hear(
-      queue.map(
-        ((title, artist)) => Track { title: "t{title}", artist: "a{artist}", seconds: 60 }.key()
-      )
-    )
+    tracks =
+      queue.map(((title, artist)) => Track { title: "t{title}", artist: "a{artist}", seconds: 60 })
+    waits.hear(Hearing { tracks })
   }
 
   waits

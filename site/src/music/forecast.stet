@@ -32,6 +32,6 @@ pub fn Forecast.deal_one(edit self, crate: Crate, limit: Size) {
     @tally.turns.get_or_insert(crate.outline.rows[at].id, 0) += 1
   }
 
-  @waits.hear(deal.queue.keys, deal.missed)
+  @waits.hear(deal.hearing)
   @dealt += 1
 }

@@ -1,10 +1,11 @@
 // The heard queues, as the page stores them.
+import format { Flat }
 import json { Json }
 import ./outline { Outline, Row, RowId }
 import ./track { Track, TrackKey }
 
 // Earlier lists this many queues, and a shuffle looks back this far. Resume has no such limit.
-pub const remembered_queues = 50
+pub const recent_queues = 50
 
 // A folder keeps its id when it's renamed, and its name when the outline is edited as text.
 pub data FolderTag { id: RowId, name: Text }
@@ -43,113 +44,96 @@ pub Miss is Json
 pub data Missed { folder: FolderTag, how: Miss, track: Size, keys: List<TrackKey> }
 pub Missed is Json
 
-// A track that was dealt, but left out of the saved playlist. It has had its turn, unheard.
-// `track` is where it stood. Like a miss's, that counts all the tracks that were dealt.
-pub data Unsaved { track: Size, key: TrackKey }
-pub Unsaved is Json
+// A track, and where it stood among all that were dealt in its queue, from 0.
+pub data DealtTrack { place: Size, key: TrackKey }
+pub DealtTrack is Json { place as "track" }
 
-// All that it takes to count a queue as heard, whatever has become of the outline. `requested` is
-// how many of the dealt tracks, from the first, were there by request.
+// All that it takes to count a queue as heard, whatever has become of the outline. The queue on the
+// screen, the copied one and the earlier ones are each one of these. The defaults are for those
+// that were stored before a field was.
 pub data Hearing {
-  tracks: List<Track>,
-  missed: List<Missed>,
-  unsaved: List<Unsaved> = [],
-  requested: Size = 0,
-}
-
-pub Hearing is Json
-
-// It has no locations, so that they can't make one queue differ from another.
-pub fn Hearing.new(
-  tracks: [Track],
-  missed: [Missed],
-  unsaved: [Unsaved] = [],
-  requested: Size = 0,
-) -> Hearing {
-  Hearing {
-    tracks: tracks.map(track => track.without_location()),
-    missed: missed.list(),
-    unsaved: unsaved.list(),
-    requested,
-  }
-}
-
-// It has its own copy of the tracks, so later changes to the outline don't rewrite it. Queues are
-// numbered from 1. Once it's too old to be listed, it has no `tracks`, and those whose turns still
-// matter are in `unsaved`.
-pub data EarlierQueue {
-  key number: u32,
+  // What Earlier lists. They have no locations, so that those can't make one queue differ from
+  // another.
   tracks: List<Track>,
   missed: List<Missed> = [],
-  unsaved: List<Unsaved> = [],
+  // Tracks that were dealt too, but that Earlier doesn't list. Either the saved playlist left them
+  // out, or the queue is no longer a recent one.
+  unlisted: List<DealtTrack> = [],
+  // How many of the dealt tracks, from the first, were there by request.
   requested: Size = 0,
 }
 
+pub Hearing is Json { unlisted as "unsaved" }
+
+// The listed tracks stood in the places that the unlisted ones leave.
+pub fn Hearing.listed(self) -> List<DealtTrack> {
+  taken = Set.of(@unlisted.map(it => it.place))
+  var listed = List<DealtTrack>()
+  for place in 0..@tracks.size + taken.size {
+    if not taken.has(place) and @tracks.get(listed.size) is some(track) {
+      listed.push(DealtTrack { place, key: track.key() })
+    }
+  }
+
+  listed
+}
+
+// The same queue, if a playlist leaves out the tracks in these places.
+pub fn Hearing.without(self, places: Set<Size>) -> Hearing {
+  var rest = Hearing { ..self, tracks: [] }
+  for i, it in @listed() {
+    if places.has(it.place) { rest.unlisted.push(it) } else { rest.tracks.push(@tracks[i]) }
+  }
+
+  rest
+}
+
+// Queues are numbered from 1. A number is stored beside its hearing's fields.
+pub data EarlierQueue { key number: u32, hearing: Flat<Hearing> }
 pub EarlierQueue is Json
 
-pub fn next_number(earlier: [EarlierQueue]) -> u32 { (earlier.last()?.number else 0) + 1 }
+pub fn EarlierQueue.tracks(self) -> [Track] { @hearing.value.tracks }
 
-pub fn remember(
-  edit earlier: List<EarlierQueue>,
-  tracks: [Track],
-  missed: [Missed] = [],
-  unsaved: [Unsaved] = [],
-  requested: Size = 0,
-) {
-  number = next_number(earlier)
-  earlier.push(EarlierQueue {
-    number,
-    tracks: tracks.list(),
-    missed: missed.list(),
-    unsaved: unsaved.list(),
-    requested,
-  })
+pub fn next_number(queues: [EarlierQueue]) -> u32 { (queues.last()?.number else 0) + 1 }
 
-  listed = earlier.split_off(max(earlier.size - remembered_queues, 0))
-  keep_latest_turns(edit earlier)
-  earlier.append(listed)
+// Adds a queue to the history, and drops from the others all that no longer counts. So what's
+// stored grows with the music, and not with the trips.
+pub fn remember(edit queues: List<EarlierQueue>, hearing: Hearing, outline: Outline) {
+  queues.push(EarlierQueue { number: next_number(queues), hearing: Flat(hearing) })
+  recent = queues.split_off(max(queues.size - recent_queues, 0))
+  keep_latest_turns(edit queues)
+  queues.append(recent)
+  keep_latest_misses(edit queues, outline)
 }
 
-// Resume only needs each track's latest turn, so what's kept of old queues grows with the music,
-// and not with the trips.
+// Of the queues that are too old to be listed, Resume only needs each track's latest turn.
 fn keep_latest_turns(edit queues: List<EarlierQueue>) {
   var later = Set<TrackKey>()
   for i in reverse 0..queues.size {
-    edit queue = queues[i]
-    for place, key in places_of(queue.tracks.map(track => track.key()), queue.unsaved) {
-      queue.unsaved.push(Unsaved { track: place, key })
-    }
-
-    queue.tracks.clear()
-    queue.unsaved.retain(it => it.track >= queue.requested and not later.has(it.key))
-    later.extend(queue.unsaved.map(it => it.key))
+    edit hearing = queues[i].hearing.value
+    hearing.unlisted += hearing.listed()
+    hearing.tracks.clear()
+    hearing.unlisted.retain(it => it.place >= hearing.requested and not later.has(it.key))
+    later.extend(hearing.unlisted.map(it => it.key))
   }
 
-  queues.retain(queue => not queue.unsaved.is_empty() or not queue.missed.is_empty())
-}
-
-// Where each of the heard tracks stood among all that were dealt.
-pub fn places_of(heard: [TrackKey], unsaved: [Unsaved]) -> Map<Size, TrackKey> {
-  gaps = Set.of(unsaved.map(it => it.track))
-  var places = Map<Size, TrackKey>()
-  for place in 0..heard.size + gaps.size {
-    if not gaps.has(place) and heard.get(places.size) is some(key) { places[place] = key }
-  }
-
-  places
+  queues.retain(
+    it => not (it.hearing.value.unlisted.is_empty() and it.hearing.value.missed.is_empty())
+  )
 }
 
 // Only a track's latest miss in a folder counts, and fifty lists of a large Pick folder would fill
 // the browser's storage.
-pub fn forget_repeated_misses(edit earlier: List<EarlierQueue>, outline: Outline) {
+fn keep_latest_misses(edit queues: List<EarlierQueue>, outline: Outline) {
   var later = Set<(Size?, Miss, TrackKey)>()
-  for i in reverse 0..earlier.size {
-    for edit it in earlier[i].missed {
+  for i in reverse 0..queues.size {
+    edit missed = queues[i].hearing.value.missed
+    for edit it in missed {
       (at, how) = (it.folder.find_in(outline), copy it.how)
       it.keys.retain(key => not later.has((at, how, key)))
       later.extend(it.keys.map(key => (at, how, key)))
     }
 
-    earlier[i].missed.retain(it => not it.keys.is_empty())
+    missed.retain(it => not it.keys.is_empty())
   }
 }

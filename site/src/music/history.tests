@@ -3,6 +3,12 @@ import ./waits { Wait, Waits }
 
 fn track(title: Str) -> Track { Track { title, artist: "", seconds: 60 } }
 
+// Remembers a queue of these titles, in an outline that has the folders P and Q.
+fn hear(edit earlier: List<EarlierQueue>, titles: [Str], missed: [Missed] = []) {
+  hearing = Hearing { tracks: titles.map(title => track(title)), missed: missed.list() }
+  remember(edit earlier, hearing, outline_of(:shuffle, [folder(0, "P"), folder(0, "Q")]))
+}
+
 fn wait_of(titles: [Str], earlier: [EarlierQueue]) -> Wait {
   Waits(earlier).of(titles.map(title => track(title).key()))
 }
@@ -10,9 +16,9 @@ fn wait_of(titles: [Str], earlier: [EarlierQueue]) -> Wait {
 test "a wait counts the queues since a track was last in one" {
   var earlier = List<EarlierQueue>()
   expect wait_of(["a"], earlier) == Wait { queues: 0, was_heard: false }
-  remember(edit earlier, [track("a"), track("b")])
-  remember(edit earlier, [track("c")])
-  remember(edit earlier, [track("B")])
+  hear(edit earlier, ["a", "b"])
+  hear(edit earlier, ["c"])
+  hear(edit earlier, ["B"])
   expect wait_of(["a"], earlier) == Wait { queues: 2, was_heard: true }
   expect wait_of(["b"], earlier) == Wait { queues: 0, was_heard: true }
   expect wait_of(["d"], earlier) == Wait { queues: 3, was_heard: false }
@@ -21,8 +27,8 @@ test "a wait counts the queues since a track was last in one" {
 
 test "only the last fifty queues keep their tracks, and their numbers go on" {
   var earlier = List<EarlierQueue>()
-  for number in 1..=51 { remember(edit earlier, [track("{number}")]) }
-  listed = earlier.filter(queue => not queue.tracks.is_empty())
+  for number in 1..=51 { hear(edit earlier, ["{number}"]) }
+  listed = earlier.filter(queue => not queue.tracks().is_empty())
   expect listed.size == 50 and listed[0].number == 2 and next_number(earlier) == 52
   expect wait_of(["1"], earlier) == Wait { queues: 50, was_heard: false }
   expect wait_of(["2"], earlier) == Wait { queues: 49, was_heard: true }
@@ -31,10 +37,11 @@ test "only the last fifty queues keep their tracks, and their numbers go on" {
 test "of older queues, only each track's latest turn is kept, where it stood" {
   var earlier = List<EarlierQueue>()
   (a, b, c) = (track("a").key(), track("b").key(), track("c").key())
-  remember(edit earlier, [track("a"), track("c")], [], [Unsaved { track: 1, key: b }])
-  for _ in 0..300 { remember(edit earlier, [track("a")]) }
+  first = Hearing { tracks: [track("a"), track("b"), track("c")] }
+  remember(edit earlier, first.without(Set.of([Size(1)])), outline_of(:shuffle, []))
+  for _ in 0..300 { hear(edit earlier, ["a"]) }
   expect earlier.size == 52
-  expect earlier[..2].map(queue => queue.unsaved.map(it => (Int(it.track), it.key)))
+  expect earlier[..2].map(queue => queue.hearing.value.unlisted.map(it => (Int(it.place), it.key)))
     == [[(1, b), (2, c)], [(0, a)]]
 }
 
@@ -45,16 +52,15 @@ fn missing(name: Str, titles: [Str], id: RowId = 1) -> Missed {
 
 test "missing a turn isn't being heard" {
   var earlier = List<EarlierQueue>()
-  remember(edit earlier, [track("a")], [missing("P", ["b"])])
+  hear(edit earlier, ["a"], [missing("P", ["b"])])
   expect wait_of(["b"], earlier) == Wait { queues: 1, was_heard: false }
 }
 
 test "only a track's latest miss in each folder is kept, though the folder's id has changed" {
   var earlier = List<EarlierQueue>()
-  remember(edit earlier, [track("a")], [missing("P", ["b", "c"]), missing("Q", ["c"], id: 2)])
-  remember(edit earlier, [track("b")], [missing("P", ["a", "c"], id: 7)])
-  remember(edit earlier, [track("b")], [missing("P", ["a", "c"])])
-  forget_repeated_misses(edit earlier, outline_of(:shuffle, [folder(0, "P"), folder(0, "Q")]))
-  expect earlier.map(queue => queue.missed)
+  hear(edit earlier, ["a"], [missing("P", ["b", "c"]), missing("Q", ["c"], id: 2)])
+  hear(edit earlier, ["b"], [missing("P", ["a", "c"], id: 7)])
+  hear(edit earlier, ["b"], [missing("P", ["a", "c"])])
+  expect earlier.map(queue => queue.hearing.value.missed)
     == [[missing("P", ["b"]), missing("Q", ["c"], id: 2)], [], [missing("P", ["a", "c"])]]
 }

@@ -3,7 +3,7 @@
 import random { Rng }
 import ./dealer { deal }
 import ./fixtures { folder, outline_of, song }
-import ./history { EarlierQueue, Unsaved }
+import ./history { EarlierQueue }
 import ./outline { Filing, Way }
 import ./pieces { Crate }
 import ./track { Track }
@@ -106,17 +106,12 @@ fn follow_album(edit rng: Rng, lengths: [Int]) {
 
     expect entries == needle.play(asked, rooms)
 
-    var saved = List<Track>(), unsaved = List<Unsaved>()
-    for i, track in dealt.queue.tracks {
-      if rng.chance(0.9) {
-        saved.push(track)
-      } else {
-        unsaved.push(Unsaved { track: i, key: track.key() })
-      }
+    var unsaved = Set<Size>()
+    for place in 0..dealt.queue.tracks.size {
+      if not rng.chance(0.9) { unsaved.add(place) }
     }
 
-    history.remember(edit earlier, saved, dealt.missed, unsaved, dealt.requested())
-    history.forget_repeated_misses(edit earlier, crate.outline)
+    history.remember(edit earlier, dealt.hearing.without(unsaved), crate.outline)
   }
 }
 

@@ -1,7 +1,7 @@
 import random
 import ./dealer { Deal, deal }
 import ./fixtures { folder, outline_of, song }
-import ./history { EarlierQueue }
+import ./history { EarlierQueue, Hearing }
 import ./outline { Filing, Way }
 import ./outline_text { read_outline }
 import ./reasons { describe_draw, in_short }
@@ -76,7 +76,7 @@ test "nothing opens the queue for what's too long or can't play, or for a folder
 test "its reason says that it was asked for, however lately it was heard" {
   crate = crate_of(:in_order, suite)
   var waits = Waits()
-  waits.hear(crate.piece_at(1).keys)
+  waits.hear(Hearing { tracks: crate.piece_at(1).tracks })
   (name, words) = each(
     ("a", "You asked for it · also in the last queue"),
     ("n", "You asked for n, which is part of it · left out of the last queue"),
@@ -93,7 +93,7 @@ fn trips(text: Str, asked: [(Int, Text)]) -> List<Text> {
   var waits = Waits(), heard = List<Text>()
   for seed, (minutes, name) in asked {
     dealt = deal(crate, minutes * 60, waits, seed, asked: named(crate, name))
-    waits.hear(dealt.queue.keys, dealt.missed, requested: dealt.requested())
+    waits.hear(dealt.hearing)
     heard.push(titles(dealt))
   }
 
@@ -139,8 +139,7 @@ test "a request that fills the queue doesn't move an album on, or back" {
 // Hears a queue of some minutes, as the page keeps it. The name may be that of a track to ask for.
 fn hear(edit earlier: List<EarlierQueue>, crate: Crate, minutes: Int, name: Str = "") -> Text {
   dealt = deal(crate, minutes * 60, Waits(earlier), earlier.size, asked: named(crate, name))
-  history.remember(edit earlier, dealt.queue.tracks, dealt.missed, requested: dealt.requested())
-  history.forget_repeated_misses(edit earlier, crate.outline)
+  history.remember(edit earlier, dealt.hearing, crate.outline)
   titles(dealt)
 }
 
@@ -280,7 +279,6 @@ test "whatever is asked for, an album goes round in order, and only skips a requ
     dealt = deal(crate, count * 120, Waits(earlier), day, asked: row)
     expect dealt.queue.pieces.filter_map(it => it.tracks[0].title[..1].to_int())
       == needle.play(count, asked)
-    history.remember(edit earlier, dealt.queue.tracks, dealt.missed, requested: dealt.requested())
-    history.forget_repeated_misses(edit earlier, crate.outline)
+    history.remember(edit earlier, dealt.hearing, crate.outline)
   }
 }

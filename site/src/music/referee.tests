@@ -2,10 +2,12 @@
 // plain trees, and remembers nothing but the entries so far and the turns that were missed.
 import random { Rng }
 import ./dealer { Deal, deal }
-import ./history { EarlierQueue, Unsaved }
+import ./history
 import ./pieces { Crate }
-import ./track { Track }
-import ./trees { Commute, Node, Song, after_the_news, drawn_commutes, number_of, song_of }
+import ./track
+import ./trees {
+  Commute, Node, Song, after_the_news, drawn_commutes, heard_queue, number_of, song_of,
+}
 import ./turns { Choice, Step }
 import ./waits { Wait, Waits }
 
@@ -76,7 +78,7 @@ fn Referee.fits(self, entry: Node) -> Bool {
 fn Referee.wait(self, entry: Node) -> Wait {
   songs = entry.songs()
   latest_first = @commute.earlier.reversed().first_items(50).list()
-  since = latest_first.find_where(queue => queue.tracks.any(track => {
+  since = latest_first.find_where(queue => queue.tracks().any(track => {
     songs.has(song_of(track)) and not @unheard.has((queue.number, song_of(track)))
   }))
 
@@ -86,7 +88,7 @@ fn Referee.wait(self, entry: Node) -> Wait {
 fn Referee.queues_since_dealt(self, entry: Node) -> Int {
   songs = entry.songs()
   latest_first = @commute.earlier.reversed().first_items(50).list()
-  latest_first.find_where(queue => queue.tracks.any(track => songs.has(song_of(track))))
+  latest_first.find_where(queue => queue.tracks().any(track => songs.has(song_of(track))))
     else latest_first.size
 }
 
@@ -130,8 +132,8 @@ fn is_about(skip: Skip, entry: Node) -> Bool {
 fn Referee.last_turn(self, album: Node, entry: Node, counts_rewinding: Bool = true) -> When {
   var turns: List<When> = [(0, 0, 0)]
   for number, queue in @commute.earlier {
-    for i, track in queue.tracks {
-      if i >= queue.requested and entry.songs().has(song_of(track)) {
+    for i, track in queue.tracks() {
+      if i >= queue.hearing.value.requested and entry.songs().has(song_of(track)) {
         turns.push((number + 1, i, 0))
       }
     }
@@ -442,11 +444,9 @@ fn Referee.requests_in(self, album: Node, skips: [Skip]) -> List<Skip> {
   }
 
   var after = Referee { ..self, skips: @skips + skips.list() }
-  after.commute.earlier.push(EarlierQueue {
-    number: 0,
-    tracks: @played.flat_map(it => it.tracks()),
-    requested: opener.tracks().size,
-  })
+  after.commute.earlier.push(
+    heard_queue(0, @played.flat_map(it => it.tracks()), opener.tracks().size)
+  )
 
   owed = line.filter(it => after.last_turn(album, it).0 < number)
   owed.filter(it => taken.has(it)).filter_map(entry => {
@@ -620,9 +620,8 @@ test "queue after queue, Resume begins where the turns that were had and missed 
       commute.limit = 60 * rng.between(4, 16)
       dealt = deal(crate, commute.limit, Waits(earlier), number)
       skips += follow(Referee(commute, skips), dealt)
-      history.remember(edit earlier, dealt.queue.tracks, dealt.missed)
-      history.forget_repeated_misses(edit earlier, crate.outline)
-      commute.earlier.push(EarlierQueue { number: u32(number), tracks: dealt.queue.tracks })
+      history.remember(edit earlier, dealt.hearing, crate.outline)
+      commute.earlier.push(heard_queue(u32(number), dealt.queue.tracks))
     }
   }
 }
@@ -641,7 +640,7 @@ fn follow_requests(seed: Int, commutes: [Commute]) {
       if track is some(it) { referee.ask_for(it) }
       dealt = deal(crate, commute.limit, Waits(earlier), number, asked: track?.id)
       missed = follow(copy referee, dealt)
-      expect dealt.missed
+      expect dealt.hearing.missed
           .flat_map(it => it.keys.map(key => (it.folder.id, Int(it.track), key)))
           .sorted()
         == missed
@@ -650,14 +649,9 @@ fn follow_requests(seed: Int, commutes: [Commute]) {
           )
           .sorted()
       skips += missed
-      history.remember(edit earlier, dealt.queue.tracks, dealt.missed, requested: dealt.requested())
-      history.forget_repeated_misses(edit earlier, crate.outline)
+      history.remember(edit earlier, dealt.hearing, crate.outline)
       requested = referee.opener?.tracks().size else 0
-      commute.earlier.push(EarlierQueue {
-        number: u32(number),
-        tracks: dealt.queue.tracks,
-        requested,
-      })
+      commute.earlier.push(heard_queue(u32(number), dealt.queue.tracks, requested))
     }
   }
 }
@@ -701,20 +695,16 @@ fn follow_saved_queues(seed: Int) {
       commute.limit = 60 * rng.between(4, 16)
       (dealt, number) = (deal(crate, commute.limit, Waits(earlier), day), u32(100 + day))
       skips += follow(Referee { ..Referee(commute, skips), unheard }, dealt)
-      commute.earlier.push(EarlierQueue { number, tracks: dealt.queue.tracks })
+      commute.earlier.push(heard_queue(number, dealt.queue.tracks))
 
-      var saved = List<Track>(), unsaved = List<Unsaved>()
-      for i, track in dealt.queue.tracks {
-        if rng.chance(0.6) {
-          saved.push(track)
-        } else {
-          unsaved.push(Unsaved { track: i, key: track.key() })
-          unheard.push((number, song_of(track)))
-        }
+      var unsaved = Set<Size>()
+      for place, track in dealt.queue.tracks {
+        if rng.chance(0.6) { continue }
+        unsaved.add(place)
+        unheard.push((number, song_of(track)))
       }
 
-      history.remember(edit earlier, saved, dealt.missed, unsaved)
-      history.forget_repeated_misses(edit earlier, crate.outline)
+      history.remember(edit earlier, dealt.hearing.without(unsaved), crate.outline)
     }
   }
 }

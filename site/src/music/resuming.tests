@@ -1,7 +1,7 @@
 import random
 import ./dealer { deal }
 import ./fixtures { Few, Heard, Line, folder, generated_outline, generated_waits, outline_of, song }
-import ./history { EarlierQueue }
+import ./history { EarlierQueue, Hearing }
 import ./needle { Needle }
 import ./outline { Filing, Folder, Way }
 import ./outline_text { read_outline }
@@ -14,7 +14,7 @@ fn trips(crate: Crate, lengths: [Int]) -> List<Text> {
   var waits = Waits(), heard = List<Text>()
   for seed, minutes in lengths {
     dealt = deal(crate, minutes * 60, waits, seed)
-    waits.hear(dealt.queue.keys, dealt.missed)
+    waits.hear(dealt.hearing)
     heard.push(titles(dealt.queue))
   }
 
@@ -53,8 +53,7 @@ fn kept_trips(crate: Crate, lengths: [Int], edit earlier: List<EarlierQueue>) ->
   var heard = List<Text>()
   for seed, minutes in lengths {
     dealt = deal(crate, minutes * 60, Waits(earlier), seed)
-    history.remember(edit earlier, dealt.queue.tracks, dealt.missed)
-    history.forget_repeated_misses(edit earlier, crate.outline)
+    history.remember(edit earlier, dealt.hearing, crate.outline)
     heard.push(titles(dealt.queue))
   }
 
@@ -105,7 +104,8 @@ test "however long a folder is and whatever was heard, it begins where it had go
   for day in 0..2 * size {
     if day % 100 == 0 {
       for _ in 0..rng.below(60) {
-        history.remember(edit earlier, [Track { title: "Other", artist: "", seconds: 60 }])
+        tracks: List<Track> = [Track { title: "Other", artist: "", seconds: 60 }]
+        history.remember(edit earlier, Hearing { tracks }, crate.outline)
       }
     }
 
@@ -141,7 +141,7 @@ fn after_hearing(crate: Crate, heard: [Text]) -> Waits {
   var waits = Waits()
   for letters in heard {
     tracks = crate.outline.tracks_in(0).filter(track => letters.contains(track.title))
-    waits.hear(tracks.map(track => track.key()))
+    waits.hear(Hearing { tracks })
   }
 
   waits
@@ -196,7 +196,7 @@ test "a trip doesn't hold a whole round if the rest of the album had only filled
 test "a folder doesn't stop at what a resuming album inside it began after" {
   crate = in_order("News 6:00\n{six.replace("a 4:00", "a 10:00")}")
   dealt = deal(crate, 14 * 60, after_hearing(crate, ["a"]), 0)
-  expect titles(dealt.queue) == "Newsbc" and dealt.missed.is_empty()
+  expect titles(dealt.queue) == "Newsbc" and dealt.hearing.missed.is_empty()
 }
 
 // The news leaves ten minutes of thirty, so the work that's put between b and c never gets room.
@@ -280,7 +280,7 @@ test "a side keeps its place if a pick comes up when there's no room for any of 
   var waits = after_hearing(crate, ["a", "x"])
   for minutes in [1, 5] {
     dealt = deal(crate, minutes * 60, waits, 0)
-    waits.hear(dealt.queue.keys, dealt.missed)
+    waits.hear(dealt.hearing)
     expect titles(dealt.queue) == if minutes == 1 { "x" } else { "b" }
   }
 }

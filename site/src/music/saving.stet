@@ -1,6 +1,5 @@
 // Which of a queue's tracks can go in a playlist, and why the others can't.
 import ./dealer
-import ./history { Unsaved }
 import ./outline { RowId }
 import ./pieces { Crate, Piece, is_whole_or_absent, keys_of }
 import ./queue { joining_keeps_a_work_whole }
@@ -13,9 +12,10 @@ pub data Fault { track: Track, sharer: Track? }
 // The track or work at this row of the outline is left out.
 pub data Omission { at: Size, faults: List<Fault> }
 
+// `unsaved` has the places in the queue of the tracks that are left out, from 0.
 pub data Saving {
   tracks: List<Track> = [],
-  unsaved: List<Unsaved> = [],
+  unsaved: Set<Size> = Set(),
   omissions: List<Omission> = [],
 }
 
@@ -65,9 +65,7 @@ pub fn sort_out(pieces: [Piece]) -> Saving {
     }
 
     saving.omissions.push(Omission { at: piece.at, faults })
-    for key in piece.keys {
-      saving.unsaved.push(Unsaved { track: saving.tracks.size + saving.unsaved.size, key })
-    }
+    for _ in piece.tracks { saving.unsaved.add(saving.tracks.size + saving.unsaved.size) }
   }
 
   prove every track in saving.tracks { queued.count(it => it.location == track.location) == 1 }

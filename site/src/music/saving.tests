@@ -1,5 +1,6 @@
 import ./dealer { deal }
 import ./fixtures { outline_of }
+import ./history
 import ./outline_text { read_outline }
 import ./pieces { Crate }
 import ./trees { drawn_commutes }
@@ -22,7 +23,7 @@ test "a work is left out whole, and each track that's at fault is named" {
   )
   expect saving.tracks.map(it => it.title) == ["a", "c"]
   expect faults(saving) == ["3: v= x=b", "7: b=x"]
-  expect saving.unsaved.map(it => Int(it.track)) == [1, 2, 3, 4]
+  expect saving.unsaved.into_list() == [1, 2, 3, 4]
 }
 
 test "a location is only shared with what's in the queue" {
@@ -33,12 +34,14 @@ test "a location is only shared with what's in the queue" {
 test "what's saved keeps the three rules, and with what isn't, it makes up the queue" (seed: Int) {
   for commute in drawn_commutes(seed, 6) {
     top = commute.top.located(seed)
-    queue = deal(Crate(top.outline()), commute.limit, Waits(commute.earlier), seed).queue
-    saving = sort_out(queue.pieces)
+    dealt = deal(Crate(top.outline()), commute.limit, Waits(commute.earlier), seed)
+    (queue, saving) = (dealt.queue, sort_out(dealt.queue.pieces))
     expect top.allows(saving.tracks, commute.limit)
 
+    copied = dealt.hearing.without(saving.unsaved)
+    expect copied.tracks == saving.tracks.map(track => track.without_location())
     var keys = saving.tracks.map(track => track.key())
-    for it in saving.unsaved { keys.insert(it.track, it.key) }
+    for it in copied.unlisted { keys.insert(it.place, it.key) }
     expect keys == queue.keys
 
     for piece in queue.pieces {
@@ -70,8 +73,8 @@ test "whatever a playlist left out, later queues are dealt as if the whole queue
       expect dealt.reasons.map(it => it.chance) == expected.reasons.map(it => it.chance)
 
       saving = sort_out(dealt.queue.pieces)
-      history.remember(edit whole, dealt.queue.tracks, dealt.missed, [], dealt.requested())
-      history.remember(edit saved, saving.tracks, dealt.missed, saving.unsaved, dealt.requested())
+      history.remember(edit whole, dealt.hearing, crate.outline)
+      history.remember(edit saved, dealt.hearing.without(saving.unsaved), crate.outline)
     }
   }
 }

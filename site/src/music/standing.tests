@@ -82,7 +82,7 @@ test "a drawn outline's rows are marked, and their turns counted, as its tree sa
     for trial in 0..12 {
       forecast.deal_one(crate, limit)
       dealt = dealer.deal(crate, limit, Waits(earlier), trial)
-      history.remember(edit earlier, dealt.queue.tracks, dealt.missed)
+      history.remember(edit earlier, dealt.hearing, crate.outline)
       queues.push(dealt.queue.pieces.map(piece => piece.at))
     }
 

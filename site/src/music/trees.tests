@@ -1,7 +1,8 @@
 // Outlines as plain trees, for tests that mustn't lean on the helpers that they check. Nothing here
 // calls a method of an Outline, or asks a track for its key.
+import format { Flat }
 import random { Rng }
-import ./history { EarlierQueue }
+import ./history { EarlierQueue, Hearing }
 import ./outline { Folder, Item, Outline, Row, RowId, Way }
 import ./track { Track }
 
@@ -63,6 +64,11 @@ pub fn Node.allows(self, tracks: [Track], limit: Int) -> Bool {
 // What the dealer is given. Each node's id is its position in the outline.
 pub data Commute { top: Node, limit: Size, earlier: List<EarlierQueue> }
 
+// A queue of which nothing is known but its tracks, and how many of those were asked for.
+pub fn heard_queue(number: u32, tracks: [Track], requested: Size = 0) -> EarlierQueue {
+  EarlierQueue { number, hearing: Flat(Hearing { tracks: tracks.list(), requested }) }
+}
+
 const titles: List<Text> = ["Don't Stop", "DON’T  STOP", " don't\u{a0}stop"]
 const artists: List<Text> = ["Beyoncé", "BEYONCE\u{301}", " beyoncé "]
 
@@ -116,7 +122,7 @@ fn Drawing.earlier(edit self, tracks: [Track]) -> List<EarlierQueue> {
     }
 
     @rng.shuffle(edit heard)
-    earlier.push(EarlierQueue { number: u32(number), tracks: heard })
+    earlier.push(heard_queue(u32(number), heard))
   }
 
   earlier

@@ -1,6 +1,6 @@
 // How long each track has waited, which is all that the dealer needs to know of the heard queues.
 // It's worked out from the history, and never stored.
-import ./history { EarlierQueue, FolderTag, Miss, Missed, Unsaved, places_of, remembered_queues }
+import ./history { DealtTrack, EarlierQueue, FolderTag, Hearing, Miss, recent_queues }
 import ./track { TrackKey }
 
 // How many queues in a row have left a piece out. If `was_heard`, the one before those had it.
@@ -32,36 +32,17 @@ pub type Waits {
   pub readonly last_missed: Map<(FolderTag, Miss), Map<TrackKey, TurnTime>> = Map(),
 }
 
-pub fn Waits.new(earlier: [EarlierQueue] = []) -> Waits {
+pub fn Waits.new(history: [EarlierQueue] = []) -> Waits {
   var waits = Waits {}
-  for queue in earlier {
-    waits.hear(queue.tracks.map(track => track.key()), queue.missed, queue.unsaved, queue.requested)
-  }
-
+  for queue in history { waits.hear(queue.hearing.value) }
   waits
 }
 
-pub fn Waits.hear(
-  edit self,
-  keys: [TrackKey],
-  missed: [Missed] = [],
-  unsaved: [Unsaved] = [],
-  requested: Size = 0,
-) {
+pub fn Waits.hear(edit self, hearing: Hearing) {
   @queues += 1
-  for it in unsaved {
-    edit latest = @tracks.get_or_insert(it.key, Latest {})
-    latest.dealt = @queues
-    if it.track >= requested { latest.turn = TurnTime { queue: @queues, track: it.track } }
-  }
-
-  for place, key in places_of(keys, unsaved) {
-    edit latest = @tracks.get_or_insert(key, Latest {})
-    (latest.heard, latest.dealt) = (@queues, @queues)
-    if place >= requested { latest.turn = TurnTime { queue: @queues, track: place } }
-  }
-
-  for it in missed {
+  for it in hearing.unlisted { @count(it, hearing, is_heard: false) }
+  for it in hearing.listed() { @count(it, hearing, is_heard: true) }
+  for it in hearing.missed {
     edit turns = @last_missed.get_or_insert((it.folder, it.how), Map())
     for i, key in it.keys {
       (track, step): (Int, Int) = match it.how {
@@ -77,6 +58,15 @@ pub fn Waits.hear(
   }
 }
 
+fn Waits.count(edit self, dealt: DealtTrack, hearing: Hearing, is_heard: Bool) {
+  edit latest = @tracks.get_or_insert(dealt.key, Latest {})
+  latest.dealt = @queues
+  if is_heard { latest.heard = @queues }
+  if dealt.place >= hearing.requested {
+    latest.turn = TurnTime { queue: @queues, track: dealt.place }
+  }
+}
+
 // A work's tracks have waited since any of them last came up.
 fn Waits.latest_queue(self, keys: [TrackKey], queue_of: fn(Latest) -> Int) -> Int {
   var queue = 0
@@ -89,14 +79,14 @@ fn Waits.latest_queue(self, keys: [TrackKey], queue_of: fn(Latest) -> Int) -> In
 
 pub fn Waits.of(self, keys: [TrackKey]) -> Wait {
   heard = @latest_queue(keys, it => it.heard)
-  queues = min(@queues - heard, remembered_queues)
-  Wait { queues, was_heard: heard > 0 and queues < remembered_queues }
+  queues = min(@queues - heard, recent_queues)
+  Wait { queues, was_heard: heard > 0 and queues < recent_queues }
 }
 
 // How much a draw favors these. A longer wait counts for much more, so that a shuffle gets round to
 // everything.
 pub fn Waits.weight_of(self, keys: [TrackKey]) -> F64 {
-  queues = min(@queues - @latest_queue(keys, it => it.dealt), remembered_queues)
+  queues = min(@queues - @latest_queue(keys, it => it.dealt), recent_queues)
   F64((1 + queues) * (1 + queues))
 }
 

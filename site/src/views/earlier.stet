@@ -2,7 +2,7 @@
 import icons { Icon }
 import widgets/toasts
 import ../library
-import ../music/history { remembered_queues }
+import ../music/history { recent_queues }
 import ../music/lengths { clock }
 import ../music/track { Track }
 import ../music/track_line { write_track }
@@ -33,28 +33,28 @@ pub view TrackList(tracks: [Track]) {
 }
 
 pub view EarlierQueues() {
-  if library.earlier.is_empty() {
+  if library.recent.is_empty() {
     <p class="empty">
       "When you've heard a queue, press “Heard it, deal the next”. It's kept here, and later queues favor what it left out."
     </p>
     return
   }
 
-  for queue in library.earlier.reversed() {
+  for queue in library.recent.reversed() {
     <details class="earlier" name="earlier">
       <summary>
         <strong>"Queue {queue.number}"</strong>
         " "
-        <span class="muted">{count_and_length(queue.tracks)}</span>
+        <span class="muted">{count_and_length(queue.tracks())}</span>
       </summary>
-      <TrackList tracks={queue.tracks}/>
-      <button class="small" on.click={_ = await copy_tracks(queue.tracks)}>
+      <TrackList tracks={queue.tracks()}/>
+      <button class="small" on.click={_ = await copy_tracks(queue.tracks())}>
         <Icon name={icons.clipboard_copy}/>"Copy queue {queue.number}"
       </button>
     </details>
   }
   <footer>
-    <span class="muted">"The last {remembered_queues} queues are remembered."</span>
+    <span class="muted">"The last {recent_queues} queues are remembered."</span>
     <button class="small" on.click={library.forget_earlier()}>"Forget them"</button>
   </footer>
 }

@@ -87,7 +87,7 @@ action start_over(fresh: Outline) {
   skip if running
 
   has_own_music = not library.is_sample and library.outline.rows.size > 1
-  if has_own_music or not library.earlier.is_empty() {
+  if has_own_music or not library.recent.is_empty() {
     detail = "Your outline and your earlier queues will be cleared."
     if not await dialog.confirm("Start over?", detail, accept: "Start over", is_destructive: true) {
       return

@@ -3,7 +3,6 @@ import icons { Icon }
 import widgets/tabs
 import widgets/toasts
 import ../library { Question }
-import ../music/history { next_number }
 import ./earlier { EarlierQueues }
 import ./heard_dialog { HeardDialog }
 import ./request_notice { RequestNotice }
@@ -38,8 +37,8 @@ pub view QueuePane() {
     >
       view label(tab) {
         match tab {
-          :current => "Queue {next_number(library.earlier)}"
-          :earlier => "Earlier ({library.earlier.size})"
+          :current => "Queue {library.queue_number}"
+          :earlier => "Earlier ({library.recent.size})"
         }
       }
     </tabs.Tabs>

@@ -2,29 +2,22 @@
 import widgets/dialog
 import widgets/toasts
 import ../library
-import ../music/history { Hearing, Missed, next_number }
+import ../music/history { Hearing }
 import ../music/outline { Outline }
 import ../music/playlist { write_playlist }
 import ../music/saving { Fault, Saving, sort_out }
 import ./earlier { count_and_length }
 
 // It has all that it needs, so that what's saved is what was agreed to, whatever another tab does.
-pub data Draft {
-  number: u32,
-  outline: Outline,
-  saving: Saving,
-  missed: List<Missed>,
-  requested: Size,
-}
+pub data Draft { number: u32, outline: Outline, saving: Saving, dealt: Hearing }
 
 // Saves the queue if all of it can be saved. Otherwise it returns a draft to ask about.
 pub fn save_queue() -> Draft? {
   draft = Draft {
-    number: next_number(library.earlier),
+    number: library.queue_number,
     outline: library.outline,
     saving: sort_out(library.deal.queue.pieces),
-    missed: library.deal.missed,
-    requested: library.deal.requested(),
+    dealt: library.shown,
   }
 
   if not draft.saving.omissions.is_empty() { return draft }
@@ -37,7 +30,7 @@ fn save(draft: Draft) {
   Files.download(
     Files.from_bytes("Queue {draft.number}.m3u8", "audio/x-mpegurl", write_playlist(tracks).bytes)
   )
-  library.keep_copy(Hearing(tracks, draft.missed, draft.saving.unsaved, draft.requested))
+  library.keep_copy(draft.dealt.without(draft.saving.unsaved))
   toasts.show("Saved {tracks.size.with_noun("track", "tracks")}.", kind: :success)
 }
 
