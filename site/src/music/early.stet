@@ -1,10 +1,11 @@
 // Keeps what plays early from changing an album's order. What's asked for, or only fills a trip,
 // stays where it is in the album's line, and only has its turn once the album comes to it.
+import ./albums { is_album, is_plain }
 import ./history { Hearing, Miss, Missed }
-import ./missing { missed_in, pieces_in }
+import ./missing { missed_in }
 import ./pieces { Crate, Slot }
 import ./queue { Queue }
-import ./resuming { Place, Waiting, in_line, is_album, is_plain, waiting_in }
+import ./resuming { Place, Waiting, in_line, waiting_in }
 import ./waits { Waits }
 
 // What the albums rewound, and what they began after since it had played early. An album that
@@ -14,7 +15,7 @@ pub fn turns_before(crate: Crate, places: [Place?], queue: Queue) -> List<Missed
   for at, place in places {
     if place is not some(it) or (it.rewound.is_empty() and it.skipped.is_empty()) { continue }
     dealt = Set.of(queue.keys)
-    if pieces_in(crate, at).any(piece => dealt.has(crate.piece_at(piece).keys[0])) {
+    if crate.pieces_in(at).any(piece => dealt.has(crate.piece_at(piece).keys[0])) {
       missed.push(missed_in(crate, at, :rewound, 0, it.rewound))
       missed.push(missed_in(crate, at, :skipped, 0, it.skipped))
     }
@@ -78,7 +79,7 @@ pub fn requested_turns(
   so_far: Hearing,
 ) -> List<Missed> {
   (outline, opener) = (crate.outline, queue.pieces[0])
-  filings = pieces_in(crate, 0).filter(at => crate.piece_at(at).keys == opener.keys)
+  filings = crate.pieces_in(0).filter(at => crate.piece_at(at).keys == opener.keys)
   albums =
     Set.of(filings.flat_map(at => outline.folders_above(at)).filter(at => is_album(outline, at)))
 
@@ -137,9 +138,9 @@ fn unpicked_for_request(crate: Crate, queue: Queue, album: Size) -> List<Size> {
   for level in 1..path.size {
     (folder, child) = (path[level - 1], path[level])
     (end, child_end) = (outline.end_of(folder), outline.end_of(child))
-    if outline.rows[folder].folder()?.way != :pick { continue }
+    if outline.way_at(folder) != :pick { continue }
     if queue.pieces[1..].any(it => folder < it.at < end) { continue }
-    unpicked += pieces_in(crate, folder).filter(at => not child <= at < child_end)
+    unpicked += crate.pieces_in(folder).filter(at => not child <= at < child_end)
   }
 
   unpicked

@@ -1,7 +1,7 @@
 // What has had its turn in a resuming folder, though it didn't play. If it kept its claim, the
 // folder would begin at it day after day.
 import ./history { Miss, Missed, tag_of }
-import ./outline { Outline, Way }
+import ./outline { Outline }
 import ./pieces { Crate }
 import ./queue { Queue }
 import ./resuming { Place }
@@ -42,7 +42,7 @@ pub fn Misses.open_with(edit self, crate: Crate, piece_at: Size) {
 fn Misses.gave_way(self, outline: Outline, at: Size) -> Bool {
   for level in 1..@opened.size {
     (folder, child) = (@opened[level - 1], @opened[level])
-    if way_at(outline, folder) == :alternate and folder < at < outline.end_of(child) { return true }
+    if outline.way_at(folder) == :alternate and folder < at < outline.end_of(child) { return true }
   }
 
   false
@@ -84,7 +84,7 @@ pub fn Misses.note(
 // The children that begin by themselves, as a folder takes an entry from the chosen one. Those of
 // an in-order folder don't, since they only carry on from the one before.
 fn Misses.beginning_in(self, crate: Crate, offers: Offers, at: Size, chosen: Size) -> List<Size> {
-  way = way_at(crate.outline, at)
+  way = crate.outline.way_at(at)
   if way == :in_order { return [] }
 
   // An Alternate folder starts after the child that had the request, and so comes to that one last.
@@ -118,13 +118,13 @@ fn Misses.passed_over(
     if crate.slots[at] is :piece(_) and stocks[at] == 0.0 { passed.push(at) }
     if crate.slots[at] is not :folder { continue }
     start = if is_from_the_top { 0 } else { @places[at]?.child_at else 0 }
-    is_in_order = way_at(crate.outline, at) == :in_order
-    has_picked = way_at(crate.outline, at) == :pick and @opened.has(at)
+    is_in_order = crate.outline.way_at(at) == :in_order
+    has_picked = crate.outline.way_at(at) == :pick and @opened.has(at)
     for child in crate.outline.children_of(at).filter(child => child >= start) {
       // Unless the whole folder is passed over, a child that begins by itself keeps its place.
       // So does one that a Pick folder left out for a request.
       keeps_its_place = stocks[at] > 0.0 or (has_picked and not @opened.has(child))
-      if not is_in_order and keeps_its_place and way_at(crate.outline, child) == :in_order {
+      if not is_in_order and keeps_its_place and crate.outline.way_at(child) == :in_order {
         continue
       }
 
@@ -142,9 +142,9 @@ pub fn Misses.list(self, crate: Crate) -> List<Missed> {
   var played = copy @first_tracks
   for at in @opened { _ = played.get_or_insert(at, 0) }
   for at, track in played {
-    if way_at(crate.outline, at) != :pick { continue }
+    if crate.outline.way_at(at) != :pick { continue }
     unchosen = crate.outline.children_of(at).filter(child => not played.has(child))
-    pieces = unchosen.flat_map(child => pieces_in(crate, child))
+    pieces = unchosen.flat_map(child => crate.pieces_in(child))
     had_a_turn.extend(pieces)
 
     // If it only played a request, they have their turn along with that, which early.stet places.
@@ -179,17 +179,7 @@ fn Misses.began_for(self, outline: Outline, round: Size) -> Size {
   due
 }
 
-pub fn pieces_in(crate: Crate, at: Size) -> List<Size> {
-  crate.slots[at..crate.outline.end_of(at)].filter_map(slot => if slot is :piece(it) {
-    it.at
-  } else {
-    none
-  })
-}
-
 pub fn missed_in(crate: Crate, folder_at: Size, how: Miss, track: Size, pieces: [Size]) -> Missed {
-  keys = pieces.flat_map(at => crate.piece_at(at).keys)
+  keys = crate.keys_at(pieces)
   Missed { folder: tag_of(crate.outline.rows[folder_at]), how, track, keys }
 }
-
-fn way_at(outline: Outline, at: Size) -> Way? { outline.rows[at].folder()?.way }

@@ -98,6 +98,9 @@ pub fn Outline.new(top: Folder, contents: [Filing] = []) -> Outline {
 
 pub fn Outline.find(self, id: RowId) -> Size? { @rows.find_where(row => row.id == id) }
 
+// It's none for a track.
+pub fn Outline.way_at(self, at: Size) -> Way? { @rows[at].folder()?.way }
+
 // A row holds itself, and each row after it until one is indented no further than it is.
 pub spec fn Outline.holds(self, outer: Int, inner: Int) -> Bool {
   0 <= outer <= inner < @rows.size

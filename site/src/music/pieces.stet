@@ -136,6 +136,15 @@ pub fn Crate.piece_at(self, at: Size) -> read Piece {
   piece
 }
 
+// The rows of the pieces that a row is or holds, from top to bottom.
+pub fn Crate.pieces_in(self, at: Size) -> List<Size> {
+  @slots[at..@outline.end_of(at)].filter_map(slot => if slot is :piece(it) { it.at } else { none })
+}
+
+pub fn Crate.keys_at(self, pieces: [Size]) -> List<TrackKey> {
+  pieces.flat_map(at => @piece_at(at).keys)
+}
+
 fn works_in(outline: Outline) -> List<Work> {
   claim every at, row in outline.rows {
     if row.is_work() {

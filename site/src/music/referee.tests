@@ -5,9 +5,7 @@ import ./dealer { Deal, deal }
 import ./history
 import ./pieces { Crate }
 import ./track
-import ./trees {
-  Commute, Node, Song, after_the_news, drawn_commutes, heard_queue, number_of, song_of,
-}
+import ./trees { Commute, Node, Song, after_the_news, drawn_commutes, heard_queue, number_of, song_of }
 import ./turns { Choice, Step }
 import ./waits { Wait, Waits }
 

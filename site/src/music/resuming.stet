@@ -1,52 +1,12 @@
 // Where a folder that plays in order begins. Left alone it begins at the top, so the end of a long
 // one is never reached. If it resumes, it begins at whatever has waited longest. A plain album's
 // turns are kept in its own order, so that's where it had got to.
+import ./albums { heir_of, is_album, is_plain, is_resuming, with_sides }
 import ./history { FolderTag, Miss }
-import ./outline { Outline }
+import ./outline
 import ./pieces { Crate }
 import ./track { TrackKey }
 import ./waits { TurnTime, Waits, before_the_queue }
-
-// A resuming folder's in-order folders resume too, as the sides of an album should.
-pub fn is_resuming(outline: Outline, at: Size) -> Bool {
-  is_in_order = outline.rows[at].folder() is some(folder) and folder.way == :in_order
-  is_in_order and (outline.folders_above(at) + [at]).any(it => {
-    outline.rows[it].folder() is some(outer) and outer.way == :in_order and outer.resumes
-  })
-}
-
-// An album is a folder that plays in order, and begins by itself. Those that are straight inside a
-// resuming one are its sides, which only carry on from one another.
-pub fn is_album(outline: Outline, at: Size) -> Bool {
-  outline.rows[at].folder()?.way == :in_order
-    and not (outline.parent_of(at) is some(parent) and is_resuming(outline, parent))
-}
-
-// A resuming album, and its sides at any depth.
-fn with_sides(outline: Outline, album: Size) -> Set<Size> {
-  var folders = Set.of([album])
-  for at in album..outline.end_of(album) {
-    if not folders.has(at) { continue }
-    folders.extend(
-      outline.children_of(at).filter(it => outline.rows[it].folder()?.way == :in_order)
-    )
-  }
-
-  folders
-}
-
-// Whether an album plays in one order. It holds no Shuffle, Alternate or Pick, and no folder that
-// goes round without it.
-pub fn is_plain(crate: Crate, album: Size) -> Bool {
-  resumes = is_resuming(crate.outline, album)
-  for at in album..crate.outline.end_of(album) {
-    if crate.slots[at] is :folder and crate.outline.rows[at].item is :folder(it) {
-      if it.way != :in_order or (it.resumes and not resumes) { return false }
-    }
-  }
-
-  true
-}
 
 // The piece that has waited longest in a resuming folder, and the folder's child that holds it. An
 // album has put the `rewound` pieces back in order, and would have begun at the `skipped` ones, if
@@ -122,13 +82,9 @@ pub fn waiting_in(
     }
 
     if not albums.has(at) { continue }
-    var waiting = crate.slots[at..outline.end_of(at)].filter_map(slot => {
-      if slot is :piece(it) and it.seconds <= limit {
-        Waiting { at: it.at, turn: turns[it.at] }
-      } else {
-        none
-      }
-    })
+    var waiting = crate.pieces_in(at)
+      .filter(it => crate.piece_at(it).seconds <= limit)
+      .map(it => Waiting { at: it, turn: turns[it] })
 
     // Each album goes round by itself, so no other folder counts these. Rewinding is last, since
     // what was early before it still is.
@@ -143,12 +99,6 @@ pub fn waiting_in(
   }
 
   found
-}
-
-// If a resuming album has become a side of another, that one takes over its requests.
-fn heir_of(outline: Outline, at: Size) -> Size {
-  if outline.rows[at].folder()?.resumes != true or is_album(outline, at) { return at }
-  outline.folders_above(at).last_where(it => is_album(outline, it)) else at
 }
 
 // A track that's filed outside the folder too hasn't had its turn there.

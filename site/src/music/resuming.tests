@@ -1,9 +1,10 @@
 import random
+import ./albums { is_resuming }
 import ./dealer { deal }
 import ./fixtures { Few, Heard, Line, folder, generated_outline, generated_waits, outline_of, song }
 import ./history { EarlierQueue, Hearing }
 import ./needle { Needle }
-import ./outline { Filing, Folder, Way }
+import ./outline { Filing, Folder, Outline, Way }
 import ./outline_text { read_outline }
 import ./queue { Queue }
 import ./reasons { describe_step }

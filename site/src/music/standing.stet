@@ -1,11 +1,11 @@
 // Whether each row of the outline gets its turn, and if it doesn't, why not.
+import ./albums { is_resuming }
 import ./dealer
 import ./forecast { Tally, forecast_queues }
 import ./lengths { clock }
 import ./outline { Outline, RowId }
-import ./pieces { Crate, Obstacle, Slot, can_play, is_inside_work, pieces_can_play }
-import ./resuming { is_resuming }
-import ./track { TrackKey }
+import ./pieces { Crate, Obstacle, can_play, is_inside_work, pieces_can_play }
+import ./track
 import ./waits { Waits }
 
 // A row that's in fewer of the forecast's queues than this seldom gets a turn.
@@ -140,12 +140,8 @@ fn why_seldom(crate: Crate, limit: Size, standings: [Standing], at: Size) -> Tex
 
 fn is_all_filed_elsewhere(crate: Crate, at: Size) -> Bool {
   end = crate.outline.end_of(at)
-  elsewhere = Set.of(keys_in(crate.slots[..at]) + keys_in(crate.slots[end..]))
-  keys_in(crate.slots[at..end]).all(key => elsewhere.has(key))
-}
-
-fn keys_in(slots: [Slot]) -> List<TrackKey> {
-  slots.flat_map(slot => if slot is :piece(piece) { piece.keys } else { [] })
+  elsewhere = Set.of(crate.keys_at(crate.pieces_in(0).filter(it => not at <= it < end)))
+  crate.keys_at(crate.pieces_in(at)).all(key => elsewhere.has(key))
 }
 
 // It's the folder above the row that passes on the smallest part of its own turns.

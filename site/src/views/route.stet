@@ -31,8 +31,7 @@ pub view Route() {
 }
 
 fn why_empty() -> Text {
-  lengths =
-    library.crate.slots.filter_map(slot => if slot is :piece(it) { it.seconds } else { none })
+  lengths = library.crate.pieces_in(0).map(at => library.crate.piece_at(at).seconds)
   if lengths.min() is some(shortest) {
     "Nothing fits. The shortest thing that can play lasts {clock(shortest)}."
   } else if library.outline.tracks_in(0).is_empty() {
