@@ -5,7 +5,9 @@ import ./dealer { Deal, deal }
 import ./history
 import ./pieces { Crate }
 import ./track
-import ./trees { Commute, Node, Song, after_the_news, drawn_commutes, heard_queue, number_of, song_of }
+import ./trees {
+  Commute, Node, Song, after_the_news, drawn_commutes, heard_queue, number_of, song_of,
+}
 import ./turns { Choice, Step }
 import ./waits { Wait, Waits }
 
@@ -146,7 +148,11 @@ fn Referee.last_turn(self, album: Node, entry: Node, counts_rewinding: Bool = tr
       :early | :filled => false
     }
 
-    if counts and is_about(skip, entry) { turns.push(skip.when) }
+    // The queue that's being dealt only moves the filing that it skips. Once it's heard, that
+    // counts for the track's copies too.
+    is_heard = skip.when.0 <= @commute.earlier.size
+    is_its_own = if is_heard { is_about(skip, entry) } else { skip.entry.id == entry.id }
+    if counts and is_its_own { turns.push(skip.when) }
   }
 
   turns.max() else panic("there's at least one")
@@ -669,14 +675,22 @@ fn in_order(node: Node) -> Node {
   Node { id: node.id, item, children: node.children.map(child => in_order(child)) }
 }
 
+fn follow_plain_album(seed: Int) {
+  drawn = drawn_commutes(seed, 3)[seed.floor_mod(3)]
+  follow_requests(seed, [Commute { ..drawn, top: in_order(drawn.top) }])
+}
+
 // Unlike the needle's, these albums have copies, a history in any order, and tracks that are too
 // long for some trips.
 test "a plain album is rewound after a whole round, and keeps the places of what fills a trip" (
   seed: Int,
 ) {
   set_time_limit(120s)
-  drawn = drawn_commutes(seed, 3)[seed.floor_mod(3)]
-  follow_requests(seed, [Commute { ..drawn, top: in_order(drawn.top) }])
+  follow_plain_album(seed)
+}
+
+test "an album that skips one filing of a track still plays another in its place" {
+  follow_plain_album(32658)
 }
 
 test "a track that's passed over again no longer counts in the order of its earlier pass" {
