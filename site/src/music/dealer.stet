@@ -153,15 +153,15 @@ pub fn deal(crate: Crate, limit: Size, waits: Waits, seed: Int, asked: RowId? = 
   prove queue.pieces.first() is not some(it) or can_play(outline, it.at, limit)
   var hearing = Hearing {
     tracks: queue.tracks.map(track => track.without_location()),
-    missed: misses.list(crate),
+    notes: misses.list(crate),
     requested: if opening is none { 0 } else { queue.pieces[0].tracks.size },
   }
 
   if opening is not none {
-    hearing.missed += requested_turns(crate, waits, places, queue, hearing)
+    hearing.notes += requested_turns(crate, waits, places, queue, hearing)
   }
 
-  hearing.missed += turns_before(crate, places, queue)
+  hearing.notes += turns_before(crate, places, queue)
     + filler_turns(crate, queue, opening is not none)
   Deal { queue, reasons, hearing }
 }

@@ -207,7 +207,7 @@ test "with nothing asked for, these queues and their missed turns stay as they a
       for seed in 0..4 {
         dealt = deal(crate, commute.limit, waits, seed)
         record.add(dealt.queue.pieces.map(piece => "{piece.at} ").join(""))
-        record.add(json.encode(dealt.hearing.missed))
+        record.add(json.encode(dealt.hearing.notes))
         waits.hear(dealt.hearing)
       }
     }

@@ -1,27 +1,28 @@
 // Keeps what plays early from changing an album's order. What's asked for, or only fills a trip,
 // stays where it is in the album's line, and only has its turn once the album comes to it.
 import ./albums { is_album, is_plain }
-import ./history { Hearing, Miss, Missed }
-import ./missing { missed_in }
+import ./history { Hearing }
+import ./line { Waiting, in_line, waiting_in }
+import ./notes { Event, Note }
 import ./pieces { Crate, Slot }
 import ./queue { Queue }
-import ./resuming { Place, Waiting, in_line, waiting_in }
+import ./resuming { Place }
 import ./waits { Waits }
 
 // What the albums rewound, and what they began after since it had played early. An album that
 // has nothing in the queue doesn't move.
-pub fn turns_before(crate: Crate, places: [Place?], queue: Queue) -> List<Missed> {
-  var missed = List<Missed>()
+pub fn turns_before(crate: Crate, places: [Place?], queue: Queue) -> List<Note> {
+  var notes = List<Note>()
   for at, place in places {
     if place is not some(it) or (it.rewound.is_empty() and it.skipped.is_empty()) { continue }
     dealt = Set.of(queue.keys)
     if crate.pieces_in(at).any(piece => dealt.has(crate.piece_at(piece).keys[0])) {
-      missed.push(missed_in(crate, at, :rewound, 0, it.rewound))
-      missed.push(missed_in(crate, at, :skipped, 0, it.skipped))
+      notes.push(Note(crate, at, :rewound, it.rewound))
+      notes.push(Note(crate, at, :skipped, it.skipped))
     }
   }
 
-  missed.filter(it => not it.keys.is_empty())
+  notes.filter(it => not it.keys.is_empty())
 }
 
 // A piece that a folder dealt, and the seconds that were left for it.
@@ -29,7 +30,7 @@ data Entry { at: Size, room: Int }
 
 // What each plain album played after it had passed something over for lack of room. A request isn't
 // an album's first entry. An album that doesn't resume counts too, since it may later.
-pub fn filler_turns(crate: Crate, queue: Queue, has_request: Bool) -> List<Missed> {
+pub fn filler_turns(crate: Crate, queue: Queue, has_request: Bool) -> List<Note> {
   var dealt = Map<Size, List<Entry>>(), room: Int = queue.limit
   for i, piece in queue.pieces {
     if i > 0 or not has_request {
@@ -42,7 +43,7 @@ pub fn filler_turns(crate: Crate, queue: Queue, has_request: Bool) -> List<Misse
   }
 
   keys = Set.of(queue.keys)
-  var missed = List<Missed>()
+  var notes = List<Note>()
   for album, entries in dealt {
     if not (is_plain(crate, album) and is_album(crate.outline, album)) { continue }
     for i in 1..entries.size {
@@ -52,13 +53,13 @@ pub fn filler_turns(crate: Crate, queue: Queue, has_request: Bool) -> List<Misse
       })
 
       if has_stopped {
-        missed.push(missed_in(crate, album, :filled, 0, entries[i..].map(it => it.at)))
+        notes.push(Note(crate, album, :filled, entries[i..].map(it => it.at)))
         break
       }
     }
   }
 
-  missed
+  notes
 }
 
 // Whether an album goes by such a slot from one piece to another, which may be by way of its top.
@@ -77,7 +78,7 @@ pub fn requested_turns(
   places: [Place?],
   queue: Queue,
   so_far: Hearing,
-) -> List<Missed> {
+) -> List<Note> {
   (outline, opener) = (crate.outline, queue.pieces[0])
   filings = crate.pieces_in(0).filter(at => crate.piece_at(at).keys == opener.keys)
   albums =
@@ -86,7 +87,7 @@ pub fn requested_turns(
   var alone = Waits()
   alone.hear(so_far)
   turns = waiting_in(crate, queue.limit, alone, albums)
-  var found = List<Missed>()
+  var found = List<Note>()
   for album, waiting in waiting_in(crate, queue.limit, waits, albums) {
     var line = copy waiting, skipped = List<Size>(), taken = Set.of(filings)
     if places[album] is some(place) {
@@ -95,8 +96,8 @@ pub fn requested_turns(
       taken.extend(unpicked_for_request(crate, queue, album))
     }
 
-    for (how, track), pieces in go_down(line, taken, skipped, turns[album]) {
-      found.push(missed_in(crate, album, how, track, pieces))
+    for event, pieces in go_down(line, taken, skipped, turns[album]) {
+      found.push(Note(crate, album, event, pieces))
     }
   }
 
@@ -111,9 +112,9 @@ fn go_down(
   taken: Set<Size>,
   skipped: [Size],
   in_queue: [Waiting],
-) -> Map<(Miss, Size), List<Size>> {
-  turns = Map.of(in_queue.filter(it => it.turn.queue > 0), it => (it.at, it.turn))
-  var found = Map<(Miss, Size), List<Size>>(), track: Size = 0, has_come = true
+) -> Map<Event, List<Size>> {
+  turns = Map.of(in_queue.filter(it => it.since.queue > 0), it => (it.at, it.since))
+  var found = Map<Event, List<Size>>(), track: Size = 0, has_come = true
   for it in line {
     if turns.get(it.at) is some(turn) {
       latest = if turn.step < 0 { turn.track - 1 } else { turn.track }
@@ -121,9 +122,9 @@ fn go_down(
     } else if not taken.has(it.at) {
       has_come = false
     } else if has_come {
-      found.get_or_insert((:reached, track), []).push(it.at)
+      found.get_or_insert(:reached(track), []).push(it.at)
     } else if not skipped.has(it.at) {
-      found.get_or_insert((:early, 0), []).push(it.at)
+      found.get_or_insert(:requested, []).push(it.at)
     }
   }
 

@@ -1,48 +1,12 @@
 // The heard queues, as the page stores them.
 import format { Flat }
 import json { Json }
-import ./outline { Outline, Row, RowId }
+import ./notes { Kind, Note }
+import ./outline { Outline }
 import ./track { Track, TrackKey }
 
 // Earlier lists this many queues, and a shuffle looks back this far. Resume has no such limit.
 pub const recent_queues = 50
-
-// A folder keeps its id when it's renamed, and its name when the outline is edited as text.
-pub data FolderTag { id: RowId, name: Text }
-pub FolderTag is Json
-
-pub fn tag_of(row: Row) -> FolderTag { FolderTag { id: row.id, name: row.item.name() } }
-
-pub fn FolderTag.find_in(self, outline: Outline) -> Size? {
-  by_id = outline.find(@id)
-  if by_id is some(at) and outline.rows[at].item.name() == @name { return at }
-  by_name = outline.rows.find_where(row => row.item is :folder(it) and it.name == @name)
-  if by_name is none { by_id } else { by_name }
-}
-
-pub type Miss =
-  // It's as if they'd been heard just before the track.
-  | passed_over
-  // It's as if they'd been heard with the track.
-  | unpicked
-  // A request took them before the album had come to them, so their turn is still to come.
-  | early
-  // A request took them, and the album came to them just after the track.
-  | reached
-  // They were early, so the album began after them. That's between this queue and the last.
-  | skipped
-  // They all had their turns in one queue, so the album lined them up from its top. That's between
-  // this queue and the last too, and before any were skipped.
-  | rewound
-  // They only filled the trip, beyond where the album had got to, so they're early too.
-  | filled
-
-pub Miss is Json
-
-// Tracks in a folder that didn't play in their turn, which only Resume counts. `track` is a place
-// in the queue.
-pub data Missed { folder: FolderTag, how: Miss, track: Size, keys: List<TrackKey> }
-pub Missed is Json
 
 // A track, and where it stood among all that were dealt in its queue, from 0.
 pub data DealtTrack { place: Size, key: TrackKey }
@@ -55,7 +19,7 @@ pub data Hearing {
   // What Earlier lists. They have no locations, so that those can't make one queue differ from
   // another.
   tracks: List<Track>,
-  missed: List<Missed> = [],
+  notes: List<Note> = [],
   // Tracks that were dealt too, but that Earlier doesn't list. Either the saved playlist left them
   // out, or the queue is no longer a recent one.
   unlisted: List<DealtTrack> = [],
@@ -63,7 +27,10 @@ pub data Hearing {
   requested: Size = 0,
 }
 
-pub Hearing is Json { unlisted as "unsaved" }
+pub Hearing is Json {
+  notes as "missed"
+  unlisted as "unsaved"
+}
 
 // The listed tracks stood in the places that the unlisted ones leave.
 pub fn Hearing.listed(self) -> List<DealtTrack> {
@@ -103,7 +70,7 @@ pub fn remember(edit queues: List<EarlierQueue>, hearing: Hearing, outline: Outl
   recent = queues.split_off(max(queues.size - recent_queues, 0))
   keep_latest_turns(edit queues)
   queues.append(recent)
-  keep_latest_misses(edit queues, outline)
+  keep_latest_notes(edit queues, outline)
 }
 
 // Of the queues that are too old to be listed, Resume only needs each track's latest turn.
@@ -118,22 +85,22 @@ fn keep_latest_turns(edit queues: List<EarlierQueue>) {
   }
 
   queues.retain(
-    it => not (it.hearing.value.unlisted.is_empty() and it.hearing.value.missed.is_empty())
+    it => not (it.hearing.value.unlisted.is_empty() and it.hearing.value.notes.is_empty())
   )
 }
 
-// Only a track's latest miss in a folder counts, and fifty lists of a large Pick folder would fill
-// the browser's storage.
-fn keep_latest_misses(edit queues: List<EarlierQueue>, outline: Outline) {
-  var later = Set<(Size?, Miss, TrackKey)>()
+// Only a track's latest note of each kind in a folder counts, and fifty lists of a large Pick
+// folder would fill the browser's storage.
+fn keep_latest_notes(edit queues: List<EarlierQueue>, outline: Outline) {
+  var later = Set<(Size?, Kind, TrackKey)>()
   for i in reverse 0..queues.size {
-    edit missed = queues[i].hearing.value.missed
-    for edit it in missed {
-      (at, how) = (it.folder.find_in(outline), copy it.how)
-      it.keys.retain(key => not later.has((at, how, key)))
-      later.extend(it.keys.map(key => (at, how, key)))
+    edit notes = queues[i].hearing.value.notes
+    for edit note in notes {
+      (at, kind) = (note.folder.find_in(outline), note.event.kind())
+      note.keys.retain(key => not later.has((at, kind, key)))
+      later.extend(note.keys.map(key => (at, kind, key)))
     }
 
-    missed.retain(it => not it.keys.is_empty())
+    notes.retain(note => not note.keys.is_empty())
   }
 }

@@ -1,11 +1,13 @@
 import ./fixtures { folder, outline_of }
+import ./notes { FolderTag }
+import ./outline { RowId }
 import ./waits { Wait, Waits }
 
 fn track(title: Str) -> Track { Track { title, artist: "", seconds: 60 } }
 
 // Remembers a queue of these titles, in an outline that has the folders P and Q.
-fn hear(edit earlier: List<EarlierQueue>, titles: [Str], missed: [Missed] = []) {
-  hearing = Hearing { tracks: titles.map(title => track(title)), missed: missed.list() }
+fn hear(edit earlier: List<EarlierQueue>, titles: [Str], notes: [Note] = []) {
+  hearing = Hearing { tracks: titles.map(title => track(title)), notes: notes.list() }
   remember(edit earlier, hearing, outline_of(:shuffle, [folder(0, "P"), folder(0, "Q")]))
 }
 
@@ -45,9 +47,9 @@ test "of older queues, only each track's latest turn is kept, where it stood" {
     == [[(1, b), (2, c)], [(0, a)]]
 }
 
-fn missing(name: Str, titles: [Str], id: RowId = 1) -> Missed {
+fn missing(name: Str, titles: [Str], id: RowId = 1) -> Note {
   keys = titles.map(title => track(title).key())
-  Missed { folder: FolderTag { id, name }, how: :unpicked, track: 0, keys }
+  Note { folder: FolderTag { id, name }, event: :unpicked(0), keys }
 }
 
 test "missing a turn isn't being heard" {
@@ -61,6 +63,6 @@ test "only a track's latest miss in each folder is kept, though the folder's id 
   hear(edit earlier, ["a"], [missing("P", ["b", "c"]), missing("Q", ["c"], id: 2)])
   hear(edit earlier, ["b"], [missing("P", ["a", "c"], id: 7)])
   hear(edit earlier, ["b"], [missing("P", ["a", "c"])])
-  expect earlier.map(queue => queue.hearing.value.missed)
+  expect earlier.map(queue => queue.hearing.value.notes)
     == [[missing("P", ["b"]), missing("Q", ["c"], id: 2)], [], [missing("P", ["a", "c"])]]
 }

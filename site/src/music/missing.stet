@@ -1,6 +1,6 @@
 // What has had its turn in a resuming folder, though it didn't play. If it kept its claim, the
 // folder would begin at it day after day.
-import ./history { Miss, Missed, tag_of }
+import ./notes { Note }
 import ./outline { Outline }
 import ./pieces { Crate }
 import ./queue { Queue }
@@ -137,8 +137,8 @@ fn Misses.passed_over(
 }
 
 // The turns that were missed in the finished queue.
-pub fn Misses.list(self, crate: Crate) -> List<Missed> {
-  var missed = List<Missed>(), had_a_turn = Set<Size>()
+pub fn Misses.list(self, crate: Crate) -> List<Note> {
+  var missed = List<Note>(), had_a_turn = Set<Size>()
   var played = copy @first_tracks
   for at in @opened { _ = played.get_or_insert(at, 0) }
   for at, track in played {
@@ -148,7 +148,7 @@ pub fn Misses.list(self, crate: Crate) -> List<Missed> {
     had_a_turn.extend(pieces)
 
     // If it only played a request, they have their turn along with that, which early.stet places.
-    if @first_tracks.has(at) { missed.push(missed_in(crate, at, :unpicked, track, pieces)) }
+    if @first_tracks.has(at) { missed.push(Note(crate, at, :unpicked(track), pieces)) }
   }
 
   for _, pass in @passes { had_a_turn.extend(pass.pieces) }
@@ -163,7 +163,7 @@ pub fn Misses.list(self, crate: Crate) -> List<Missed> {
       if not (@was_in_a_draw[due] or had_a_turn.has(due) or is_excused) { pieces.insert(0, due) }
     }
 
-    missed.push(missed_in(crate, at, :passed_over, pass.track, pieces))
+    missed.push(Note(crate, at, :passed_over(pass.track), pieces))
   }
 
   missed.filter(it => not it.keys.is_empty())
@@ -177,9 +177,4 @@ fn Misses.began_for(self, outline: Outline, round: Size) -> Size {
   }
 
   due
-}
-
-pub fn missed_in(crate: Crate, folder_at: Size, how: Miss, track: Size, pieces: [Size]) -> Missed {
-  keys = crate.keys_at(pieces)
-  Missed { folder: tag_of(crate.outline.rows[folder_at]), how, track, keys }
 }

@@ -644,7 +644,8 @@ fn follow_requests(seed: Int, commutes: [Commute]) {
       if track is some(it) { referee.ask_for(it) }
       dealt = deal(crate, commute.limit, Waits(earlier), number, asked: track?.id)
       missed = follow(copy referee, dealt)
-      expect dealt.hearing.missed
+      expect dealt.hearing.notes
+          .map(note => note.stand_in())
           .flat_map(it => it.keys.map(key => (it.folder.id, Int(it.track), key)))
           .sorted()
         == missed

@@ -197,7 +197,7 @@ test "a trip doesn't hold a whole round if the rest of the album had only filled
 test "a folder doesn't stop at what a resuming album inside it began after" {
   crate = in_order("News 6:00\n{six.replace("a 4:00", "a 10:00")}")
   dealt = deal(crate, 14 * 60, after_hearing(crate, ["a"]), 0)
-  expect titles(dealt.queue) == "Newsbc" and dealt.hearing.missed.is_empty()
+  expect titles(dealt.queue) == "Newsbc" and dealt.hearing.notes.is_empty()
 }
 
 // The news leaves ten minutes of thirty, so the work that's put between b and c never gets room.

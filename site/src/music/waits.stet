@@ -1,19 +1,12 @@
 // How long each track has waited, which is all that the dealer needs to know of the heard queues.
 // It's worked out from the history, and never stored.
-import ./history { DealtTrack, EarlierQueue, FolderTag, Hearing, Miss, recent_queues }
+import ./history { DealtTrack, EarlierQueue, Hearing, recent_queues }
+import ./notes { Effect, FolderTag, Note, Scope }
 import ./track { TrackKey }
+import ./turn_time { TurnTime, no_turn }
 
 // How many queues in a row have left a piece out. If `was_heard`, the one before those had it.
 pub data Wait { queues: Int, was_heard: Bool }
-
-// When something had its turn: in which heard queue, from 1, and at which of its dealt tracks, from
-// 0. What was passed over on the way to that track counts up to it, from a `step` below zero, and
-// what was reached after it counts on. The defaults mean never.
-pub data TurnTime { queue: Int = 0, track: Int = 0, step: Int = 0 }
-pub TurnTime is Ordered
-
-// The `track` of a turn that came before its queue began.
-pub const before_the_queue = -1
 
 // The last time that a track came up, by each of three counts. Queue 0 is never.
 data Latest {
@@ -23,13 +16,14 @@ data Latest {
   // take over.
   dealt: Int = 0,
   // When it was last dealt by its folders, and not by request. Resume goes by this.
-  turn: TurnTime = TurnTime {},
+  turn: TurnTime = no_turn,
 }
 
 pub type Waits {
   pub readonly queues: Int = 0,
   tracks: Map<TrackKey, Latest> = Map(),
-  pub readonly last_missed: Map<(FolderTag, Miss), Map<TrackKey, TurnTime>> = Map(),
+  // For each folder, the last time that its notes had each effect on each track.
+  pub readonly noted: Map<(FolderTag, Effect, Scope), Map<TrackKey, TurnTime>> = Map(),
 }
 
 pub fn Waits.new(history: [EarlierQueue] = []) -> Waits {
@@ -40,30 +34,26 @@ pub fn Waits.new(history: [EarlierQueue] = []) -> Waits {
 
 pub fn Waits.hear(edit self, hearing: Hearing) {
   @queues += 1
-  for it in hearing.unlisted { @count(it, hearing, is_heard: false) }
-  for it in hearing.listed() { @count(it, hearing, is_heard: true) }
-  for it in hearing.missed {
-    edit turns = @last_missed.get_or_insert((it.folder, it.how), Map())
-    for i, key in it.keys {
-      (track, step): (Int, Int) = match it.how {
-        :passed_over => (it.track, i - it.keys.size)
-        :unpicked | :early | :filled => (it.track, 0)
-        :reached => (it.track, i + 1)
-        :skipped => (before_the_queue, i)
-        :rewound => (before_the_queue, i - it.keys.size)
-      }
-
-      turns[key] = TurnTime { queue: @queues, track, step }
-    }
-  }
+  for it in hearing.unlisted { @count_track(it, hearing, is_heard: false) }
+  for it in hearing.listed() { @count_track(it, hearing, is_heard: true) }
+  for note in hearing.notes { @count_note(note) }
 }
 
-fn Waits.count(edit self, dealt: DealtTrack, hearing: Hearing, is_heard: Bool) {
+fn Waits.count_track(edit self, dealt: DealtTrack, hearing: Hearing, is_heard: Bool) {
   edit latest = @tracks.get_or_insert(dealt.key, Latest {})
   latest.dealt = @queues
   if is_heard { latest.heard = @queues }
   if dealt.place >= hearing.requested {
     latest.turn = TurnTime { queue: @queues, track: dealt.place }
+  }
+}
+
+fn Waits.count_note(edit self, note: Note) {
+  meaning = note.meaning(@queues)
+  edit times = @noted.get_or_insert((note.folder, meaning.effect, meaning.scope), Map())
+  for i, key in note.keys {
+    edit latest = times.get_or_insert(key, no_turn)
+    if meaning.times[i] > latest { latest = meaning.times[i] }
   }
 }
 
@@ -91,7 +81,7 @@ pub fn Waits.weight_of(self, keys: [TrackKey]) -> F64 {
 }
 
 pub fn Waits.last_turn_of(self, keys: [TrackKey]) -> TurnTime {
-  var turn = TurnTime {}
+  var turn = no_turn
   for key in keys {
     if @tracks.get(key) is some(latest) and latest.turn > turn { turn = latest.turn }
   }
