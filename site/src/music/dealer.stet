@@ -1,6 +1,5 @@
 // Deals a queue, one piece at a time, until the folders offer nothing more that fits.
 import random
-import ./early { filler_turns, requested_turns, turns_before }
 import ./history { Hearing }
 import ./missing { Misses }
 import ./opening { Opener, can_bring, opener_for }
@@ -8,7 +7,7 @@ import ./outline { RowId }
 import ./picking { is_within_picks }
 import ./pieces { Crate, can_play, is_whole_or_absent, keys_of, pieces_can_play }
 import ./queue { Queue }
-import ./resuming { resume_places }
+import ./resuming { hearing_of, resume_places }
 import ./spacing { space_out, wanted_gap }
 import ./turns { Offers, Step, Turns, can_come_next }
 import ./waits { Wait, Waits }
@@ -128,7 +127,7 @@ pub fn deal(crate: Crate, limit: Size, waits: Waits, seed: Int, asked: RowId? = 
     weights = spaced.kept.map(at => offers.shares[at] * waits.weight_of(crate.piece_at(at).keys))
     drawn = rng.weighted(weights) else panic("each piece on offer has a weight above zero")
     at = spaced.kept[drawn]
-    misses.note(crate, queue, offers, spaced.kept, at)
+    misses.see_draw(crate, queue, offers, spaced.kept, at)
 
     reasons.push(Reason {
       steps: turns.take_turn(crate, queue, at, offers),
@@ -151,18 +150,7 @@ pub fn deal(crate: Crate, limit: Size, waits: Waits, seed: Int, asked: RowId? = 
   prove every at in 0..outline.rows.size { not can_come_next(crate, queue, at) }
   proof pieces_can_play(crate, queue.seconds_left())
   prove queue.pieces.first() is not some(it) or can_play(outline, it.at, limit)
-  var hearing = Hearing {
-    tracks: queue.tracks.map(track => track.without_location()),
-    notes: misses.list(crate),
-    requested: if opening is none { 0 } else { queue.pieces[0].tracks.size },
-  }
-
-  if opening is not none {
-    hearing.notes += requested_turns(crate, waits, places, queue, hearing)
-  }
-
-  hearing.notes += turns_before(crate, places, queue)
-    + filler_turns(crate, queue, opening is not none)
+  hearing = hearing_of(crate, waits, queue, misses, opening is not none)
   Deal { queue, reasons, hearing }
 }
 

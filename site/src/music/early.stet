@@ -1,5 +1,5 @@
-// Keeps what plays early from changing an album's order. What's asked for, or only fills a trip,
-// stays where it is in the album's line, and only has its turn once the album comes to it.
+// Finds what a queue played before its album had come to it: a request, or what only filled the
+// trip. An album that doesn't resume gets these notes too, since it may later.
 import ./albums { is_album, is_plain }
 import ./history { Hearing }
 import ./line { Waiting, in_line, waiting_in }
@@ -9,28 +9,12 @@ import ./queue { Queue }
 import ./resuming { Place }
 import ./waits { Waits }
 
-// What the albums rewound, and what they began after since it had played early. An album that
-// has nothing in the queue doesn't move.
-pub fn turns_before(crate: Crate, places: [Place?], queue: Queue) -> List<Note> {
-  var notes = List<Note>()
-  for at, place in places {
-    if place is not some(it) or (it.rewound.is_empty() and it.skipped.is_empty()) { continue }
-    dealt = Set.of(queue.keys)
-    if crate.pieces_in(at).any(piece => dealt.has(crate.piece_at(piece).keys[0])) {
-      notes.push(Note(crate, at, :rewound, it.rewound))
-      notes.push(Note(crate, at, :skipped, it.skipped))
-    }
-  }
-
-  notes.filter(it => not it.keys.is_empty())
-}
-
 // A piece that a folder dealt, and the seconds that were left for it.
 data Entry { at: Size, room: Int }
 
 // What each plain album played after it had passed something over for lack of room. A request isn't
-// an album's first entry. An album that doesn't resume counts too, since it may later.
-pub fn filler_turns(crate: Crate, queue: Queue, has_request: Bool) -> List<Note> {
+// an album's first entry.
+pub fn filler_notes(crate: Crate, queue: Queue, has_request: Bool) -> List<Note> {
   var dealt = Map<Size, List<Entry>>(), room: Int = queue.limit
   for i, piece in queue.pieces {
     if i > 0 or not has_request {
@@ -70,9 +54,8 @@ fn goes_by(crate: Crate, album: Size, from: Size, to: Size, is_such: fn(Slot) ->
 }
 
 // Whether each album that has the request came to it in the queue that it opens, and if so where.
-// `so_far` has the other turns that were had in it. An album that doesn't resume counts too, since
-// it may later.
-pub fn requested_turns(
+// `so_far` is that queue, with the turns that were missed in it.
+pub fn request_notes(
   crate: Crate,
   waits: Waits,
   places: [Place?],
@@ -86,8 +69,8 @@ pub fn requested_turns(
 
   var alone = Waits()
   alone.hear(so_far)
-  turns = waiting_in(crate, queue.limit, alone, albums)
-  var found = List<Note>()
+  in_queue = waiting_in(crate, queue.limit, alone, albums)
+  var notes = List<Note>()
   for album, waiting in waiting_in(crate, queue.limit, waits, albums) {
     var line = copy waiting, skipped = List<Size>(), taken = Set.of(filings)
     if places[album] is some(place) {
@@ -96,18 +79,18 @@ pub fn requested_turns(
       taken.extend(unpicked_for_request(crate, queue, album))
     }
 
-    for event, pieces in go_down(line, taken, skipped, turns[album]) {
-      found.push(Note(crate, album, event, pieces))
+    for event, pieces in reached_or_requested(line, taken, skipped, in_queue[album]) {
+      notes.push(Note(crate, album, event, pieces))
     }
   }
 
-  found
+  notes
 }
 
-// An album comes to what a request took once all that's before it in line has had its turn.
-// `in_queue` has the turns that were had in this queue. What was `skipped` is at the back of the
-// line, and the album may come round to it, but it isn't early a second time.
-fn go_down(
+// Sorts the pieces that a request has `taken` into those that the album reached, and those that are
+// early. It reaches one once all that's before it in `line` has had a turn `in_queue`. What was
+// `skipped` is at the back of the line, and may be reached, but isn't early a second time.
+fn reached_or_requested(
   line: [Waiting],
   taken: Set<Size>,
   skipped: [Size],

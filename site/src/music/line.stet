@@ -14,7 +14,7 @@ pub type Early = no | by_request | as_filler
 // in some other way.
 pub data Waiting { at: Size, since: TurnTime, early: Early = :no }
 
-// What's waiting in each of the albums, from the top down.
+// What's waiting in each of the albums, from its top down. The last album comes first.
 pub fn waiting_in(
   crate: Crate,
   limit: Size,

@@ -1,5 +1,5 @@
-// What has had its turn in a resuming folder, though it didn't play. If it kept its claim, the
-// folder would begin at it day after day.
+// Finds what missed its turn in a resuming folder, as a queue is dealt: what was passed over, and
+// what a Pick folder didn't choose.
 import ./notes { Note }
 import ./outline { Outline }
 import ./pieces { Crate }
@@ -14,7 +14,7 @@ data Pass { track: Size, pieces: List<Size> }
 // `first_tracks` says where in the queue each row in them had its first entry. Neither counts a
 // piece that was asked for, whose rows in its round are in `opened`.
 pub type Misses {
-  places: List<Place?>,
+  pub readonly places: List<Place?>,
   was_in_a_draw: List<Bool>,
   opened: List<Size> = [],
   rounds: List<Size> = [],
@@ -33,7 +33,7 @@ fn Misses.path_in_round(self, outline: Outline, piece_at: Size) -> List<Size>? {
   above[outermost..] + [piece_at]
 }
 
-// Takes note of a piece that was asked for. Nothing is passed over on the way to it.
+// Nothing is passed over on the way to a piece that was asked for.
 pub fn Misses.open_with(edit self, crate: Crate, piece_at: Size) {
   @opened = @path_in_round(crate.outline, piece_at) else return
 }
@@ -48,8 +48,8 @@ fn Misses.gave_way(self, outline: Outline, at: Size) -> Bool {
   false
 }
 
-// Takes note of a draw, before its winner joins the queue.
-pub fn Misses.note(
+// This is called before the winner joins the queue.
+pub fn Misses.see_draw(
   edit self,
   crate: Crate,
   queue: Queue,
@@ -137,7 +137,7 @@ fn Misses.passed_over(
 }
 
 // The turns that were missed in the finished queue.
-pub fn Misses.list(self, crate: Crate) -> List<Note> {
+pub fn Misses.notes(self, crate: Crate) -> List<Note> {
   var missed = List<Note>(), had_a_turn = Set<Size>()
   var played = copy @first_tracks
   for at in @opened { _ = played.get_or_insert(at, 0) }

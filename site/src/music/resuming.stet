@@ -1,10 +1,31 @@
 // Where a folder that plays in order begins. Left alone it begins at the top, so the end of a long
-// one is never reached. If it resumes, it begins at whatever has waited longest. A plain album's
-// turns are kept in its own order, so that's where it had got to.
+// one is never reached. If it resumes, it begins where it had got to. This is how it knows.
+//
+// An album's place isn't stored, since the outline may change between any two queues. Instead its
+// pieces stand in a line, by how long each has waited since its last turn, and it begins at the
+// front (line.stet). A piece that's dealt has its turn and goes to the back, so an album that plays
+// straight through keeps its order with no more help. Three things would upset that, and for each a
+// heard queue keeps a note (notes.stet):
+//
+// - A piece doesn't play when the album comes to it, for it's *passed over* or *unpicked*. It would
+//   stay at the front day after day, so it has its turn all the same (missing.stet).
+// - A piece plays before the album has come to it, for it's *requested* or it *filled* the trip. It
+//   would go to the back too soon, so it keeps its place, and is early (early.stet). If the album
+//   comes to a request in the same queue, it's *reached*, and has its turn there. If an early piece
+//   is at the front as a later queue begins, it's *skipped*, and has its turn unplayed (this file).
+// - A whole round plays in one queue. The album then begins at its top, though its line begins
+//   where that queue did, so it's *rewound* into its own order (this file).
+//
+// So `resume_places` reads the line before a queue is dealt, and `hearing_of` writes the notes
+// after.
 import ./albums { is_album, is_plain, is_resuming, with_sides }
+import ./early { filler_notes, request_notes }
+import ./history { Hearing }
 import ./line { Waiting, in_line, is_from_one_queue, longest_waiting, waiting_in }
-import ./outline
+import ./missing { Misses }
+import ./notes { Note }
 import ./pieces { Crate }
+import ./queue { Queue }
 import ./turn_time { TurnTime, lead_in }
 import ./waits { Waits }
 
@@ -47,7 +68,7 @@ pub fn resume_places(crate: Crate, limit: Size, waits: Waits) -> List<Place?> {
 }
 
 // A plain album that begins at its top has to go on from there, and not from where its last queue
-// began. This gives its pieces new turns in its own order if they need them, and returns them.
+// began. This gives its pieces new places in its order if they need them, and returns them.
 fn rewind(edit waiting: List<Waiting>, crate: Crate, album: Size, queue: Int) -> List<Size> {
   if not is_from_one_queue(waiting) or waiting.is_sorted_by(it => it.since) { return [] }
   if not is_plain(crate, album) { return [] }
@@ -70,4 +91,42 @@ fn skip_early(edit waiting: List<Waiting>, queue: Int) -> List<Size> {
   }
 
   skipped
+}
+
+// What to remember of a finished queue if it's heard. `misses` has followed it as it was dealt.
+pub fn hearing_of(
+  crate: Crate,
+  waits: Waits,
+  queue: Queue,
+  misses: Misses,
+  has_request: Bool,
+) -> Hearing {
+  var hearing = Hearing {
+    tracks: queue.tracks.map(track => track.without_location()),
+    notes: misses.notes(crate),
+    requested: if has_request { queue.pieces[0].tracks.size } else { 0 },
+  }
+
+  if has_request {
+    hearing.notes += request_notes(crate, waits, misses.places, queue, hearing)
+  }
+
+  hearing.notes += rewound_and_skipped_notes(crate, misses.places, queue)
+  hearing.notes += filler_notes(crate, queue, has_request)
+  hearing
+}
+
+// An album that has nothing in the queue doesn't move, so it has no such notes.
+fn rewound_and_skipped_notes(crate: Crate, places: [Place?], queue: Queue) -> List<Note> {
+  var notes = List<Note>()
+  for at, place in places {
+    if place is not some(it) or (it.rewound.is_empty() and it.skipped.is_empty()) { continue }
+    dealt = Set.of(queue.keys)
+    if crate.pieces_in(at).any(piece => dealt.has(crate.piece_at(piece).keys[0])) {
+      notes.push(Note(crate, at, :rewound, it.rewound))
+      notes.push(Note(crate, at, :skipped, it.skipped))
+    }
+  }
+
+  notes.filter(it => not it.keys.is_empty())
 }
