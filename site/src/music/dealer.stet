@@ -9,7 +9,7 @@ import ./pieces { Crate, can_play, is_whole_or_absent, keys_of, pieces_can_play 
 import ./queue { Queue }
 import ./resuming { hearing_of, resume_places }
 import ./spacing { space_out, wanted_gap }
-import ./turns { Offers, Step, Turns, can_come_next }
+import ./turns { Offers, QueueProgress, Step, can_come_next }
 import ./waits { Wait, Waits }
 
 // Why a piece was chosen.
@@ -97,12 +97,12 @@ pub fn deal(crate: Crate, limit: Size, waits: Waits, seed: Int, asked: RowId? = 
   proof pieces_can_play(crate, limit)
   var queue = Queue(limit, crate.works), reasons = List<Reason>()
   places = resume_places(crate, limit, waits)
-  var turns = Turns(crate, places), misses = Misses(places), rng = random.new(seed)
+  var progress = QueueProgress(crate, places), misses = Misses(places), rng = random.new(seed)
   proof picking.picking_none(outline)
   opening = opener_for(crate, limit, asked)
   if opening is some(opener) {
     piece = crate.piece_at(opener.piece_at)
-    turns.open_with(crate, queue, opener.piece_at)
+    progress.take_turn(crate, queue, opener.piece_at, is_request: true)
     misses.open_with(crate, opener.piece_at)
     reasons.push(reason_for(opener, waits.of(piece.keys)))
     proof picking.picking_one_more(outline, queue.pieces, piece)
@@ -116,12 +116,12 @@ pub fn deal(crate: Crate, limit: Size, waits: Waits, seed: Int, asked: RowId? = 
     invariant opening is not some(it) or queue.pieces.first()?.at == it.piece_at
 
     // The prover can find these two, but they say why the claims hold.
-    invariant turns.follows(crate, queue.pieces) and is_within_picks(outline, queue.pieces)
+    invariant progress.follows(crate, queue.pieces) and is_within_picks(outline, queue.pieces)
     invariant every piece in queue.pieces {
       can_play(outline, piece.at, limit) and piece.tracks == outline.tracks_in(piece.at)
     }
 
-    offers = turns.offers(crate, queue)
+    offers = progress.offers(crate, queue)
     spaced = space_out(crate, queue, pieces_on_offer(crate, offers))
     if spaced.kept.is_empty() { break }
     weights = spaced.kept.map(at => offers.shares[at] * waits.weight_of(crate.piece_at(at).keys))
@@ -130,7 +130,7 @@ pub fn deal(crate: Crate, limit: Size, waits: Waits, seed: Int, asked: RowId? = 
     misses.see_draw(crate, queue, offers, spaced.kept, at)
 
     reasons.push(Reason {
-      steps: turns.take_turn(crate, queue, at, offers),
+      steps: progress.steps_to(crate, at, offers),
       wait: waits.of(crate.piece_at(at).keys),
       artist_gap: spaced.gap,
       held_back: spaced.held_back,
@@ -138,6 +138,7 @@ pub fn deal(crate: Crate, limit: Size, waits: Waits, seed: Int, asked: RowId? = 
       chance: weights[drawn] / weights.sum(),
     })
 
+    progress.take_turn(crate, queue, at, is_request: false)
     proof picking.picking_one_more(outline, queue.pieces, crate.piece_at(at))
     spec seconds_before = queue.seconds_left()
     prove crate.piece_at(at).seconds > 0

@@ -4,7 +4,6 @@ import random { Rng }
 import ./dealer { Deal, deal }
 import ./history
 import ./pieces { Crate }
-import ./track
 import ./trees {
   Commute, Node, Song, after_the_news, drawn_commutes, heard_queue, number_of, song_of,
 }

@@ -5,7 +5,6 @@ import ./forecast { Tally, forecast_queues }
 import ./lengths { clock }
 import ./outline { Outline, RowId }
 import ./pieces { Crate, Obstacle, can_play, is_inside_work, pieces_can_play }
-import ./track
 import ./waits { Waits }
 
 // A row that's in fewer of the forecast's queues than this seldom gets a turn.

@@ -38,11 +38,12 @@ type Progress {
 }
   claim @begun.all_distinct(child => child)
 
-// `folders` has a place for each row, which is filled if the dealer sees a folder there.
-pub type Turns { folders: List<Progress?> }
+// How far all the folders have got. There's a place for each row, which is filled if the dealer
+// sees a folder there.
+pub type QueueProgress { folders: List<Progress?> }
 
-// Whether these are the turns that a crate's folders have taken in playing some pieces.
-pub spec fn Turns.follows(self, crate: Crate, pieces: [Piece]) -> Bool {
+// Whether this is how far a crate's folders have got by playing some pieces.
+pub spec fn QueueProgress.follows(self, crate: Crate, pieces: [Piece]) -> Bool {
   @fits(crate) and @is_nested() and @remembers(crate.outline, pieces)
 }
 
@@ -51,7 +52,7 @@ pub spec fn Turns.follows(self, crate: Crate, pieces: [Piece]) -> Bool {
 // before the round goes back to the top.
 pub data Offers { stocks: List<F64>, ahead: List<F64>, shares: List<F64> }
 
-pub fn Turns.new(crate: Crate, places: [Place?]) -> Turns {
+pub fn QueueProgress.new(crate: Crate, places: [Place?]) -> QueueProgress {
   claim result.follows(crate, [])
 
   // `rounds` has the round that each row's folder has handed down to it.
@@ -79,10 +80,10 @@ pub fn Turns.new(crate: Crate, places: [Place?]) -> Turns {
     }
   }
 
-  Turns { folders }
+  QueueProgress { folders }
 }
 
-pub fn Turns.offers(self, crate: Crate, queue: Queue) -> Offers {
+pub fn QueueProgress.offers(self, crate: Crate, queue: Queue) -> Offers {
   proved require @follows(crate, queue.pieces)
   claim result.shares.size == crate.slots.size
 
@@ -121,7 +122,7 @@ pub spec fn can_come_next(crate: Crate, queue: Queue, at: Size) -> Bool {
 }
 
 // Works out `stocks` and `ahead`, from the pieces up.
-fn Turns.take_stock(self, crate: Crate, queue: Queue) -> (List<F64>, List<F64>) {
+fn QueueProgress.take_stock(self, crate: Crate, queue: Queue) -> (List<F64>, List<F64>) {
   proved require @is_nested() and @folders.size == crate.slots.size
   claim result.0.size == result.1.size == @folders.size
   claim every at in 0..@folders.size { @is_counted(result.0, result.1, at) }
@@ -158,7 +159,7 @@ fn Turns.take_stock(self, crate: Crate, queue: Queue) -> (List<F64>, List<F64>) 
 }
 
 // Works out `shares`, from the top folder down.
-fn Turns.share_out(self, stocks: [F64], ahead: [F64]) -> List<F64> {
+fn QueueProgress.share_out(self, stocks: [F64], ahead: [F64]) -> List<F64> {
   proved require @is_nested() and stocks.size == ahead.size == @folders.size and stocks.size > 0
   proved require every at in 0..@folders.size { @is_counted(stocks, ahead, at) }
   claim result.size == stocks.size
@@ -220,43 +221,18 @@ fn divide(edit shares: List<F64>, at: Size, children: [Size], pulls: [F64]) {
   }
 }
 
-// Moves on each folder above a piece, and returns what they did, from the outermost in.
-pub fn Turns.take_turn(
-  edit self,
-  crate: Crate,
-  queue: Queue,
-  at: Size,
-  offers: Offers,
-) -> List<Step> {
-  proved require @follows(crate, queue.pieces)
-    and at < crate.slots.size
-    and crate.slots[at] is :piece(_)
-  claim crate.slots[at] is :piece(piece) and @follows(crate, queue.pieces + [piece])
-
+// What each folder above a piece does to let it come next, from the outermost in.
+pub fn QueueProgress.steps_to(self, crate: Crate, at: Size, offers: Offers) -> List<Step> {
   path = crate.outline.folders_above(at) + [at]
-  var steps = List<Step>()
-  for level in 1..path.size {
-    invariant every folder_at in 0..@folders.size {
-      every child: Size {
-        @has_begun(folder_at, child)
-          == ((old self).has_begun(folder_at, child)
-            or any done in 1..level { path[done - 1] == folder_at and path[done] == child })
-      }
-    }
-
-    (folder_at, child_at) = (path[level - 1], path[level])
-    edit progress = @folders[folder_at] else panic("no piece is inside a work")
-    steps.push(Step { folder_at, child_at, choice: progress.choose(child_at, offers) })
-  }
-
-  proof path_has_each_step(crate.outline, path, at)
-  proof @remembers_one_more(old self, crate.outline, queue.pieces, crate.piece_at(at))
-  steps
+  List.filled_by(path.size - 1, level => {
+    (folder_at, child_at) = (path[level], path[level + 1])
+    progress = @folders[folder_at] else panic("no piece is inside a work")
+    Step { folder_at, child_at, choice: progress.choice_of(child_at, offers) }
+  })
 }
 
-// Lets a piece go first, though no folder offered it. That uses up a pick, or its child's turn in
-// an Alternate folder. A folder that plays in order has yet to begin.
-pub fn Turns.open_with(edit self, crate: Crate, queue: Queue, at: Size) {
+// Moves on each folder above a piece, which was either on offer or asked for.
+pub fn QueueProgress.take_turn(edit self, crate: Crate, queue: Queue, at: Size, is_request: Bool) {
   proved require @follows(crate, queue.pieces)
     and at < crate.slots.size
     and crate.slots[at] is :piece(_)
@@ -273,7 +249,7 @@ pub fn Turns.open_with(edit self, crate: Crate, queue: Queue, at: Size) {
     }
 
     edit progress = @folders[path[level - 1]] else panic("no piece is inside a work")
-    progress.let_in(path[level])
+    progress.let_in(path[level], is_request)
   }
 
   proof path_has_each_step(crate.outline, path, at)
@@ -365,31 +341,32 @@ fn above_zero(weight: F64) -> F64 {
   if weight > 1e-300 { weight } else { 1e-300 }
 }
 
-fn Progress.let_in(edit self, child: Size) {
+fn Progress.let_in(edit self, child: Size, is_request: Bool) {
   claim @folder == old @folder and @children == old @children and @round == old @round
   claim every it: Size { @begun.has(it) == (it == child or (old @begun).has(it)) }
 
+  // A request uses up a pick, or its child's turn in an Alternate folder. But a folder that plays
+  // in order has yet to begin.
   @begun.push_unique(child)
-  if @folder.way == :alternate { @latest = child }
+  if not is_request or @folder.way == :alternate { @latest = child }
 }
 
-fn Progress.choose(edit self, child: Size, offers: Offers) -> Choice {
-  claim @folder == old @folder and @children == old @children and @round == old @round
-  claim every it: Size { @begun.has(it) == (it == child or (old @begun).has(it)) }
-
+// What the folder does if it lets this child in next.
+fn Progress.choice_of(self, child: Size, offers: Offers) -> Choice {
   is_at_start = @latest is none and @start == child and @is_on_first_pass(offers.ahead)
   has_skipped_ahead = is_at_start and child != @children[0]
-  @begun.push_unique(child)
-  @latest = child
   match @folder.way {
-    :in_order if has_skipped_ahead => :resumed(number_in(@children, child), @children.size)
-    :in_order | :unbroken => :in_order(number_in(@children, child), @children.size)
+    :in_order if has_skipped_ahead => :resumed(@number_of(child), @children.size)
+    :in_order | :unbroken => :in_order(@number_of(child), @children.size)
     :shuffle => :drawn(@children.count(it => offers.shares[it] > 0.0))
     :alternate => :took_turn
-    :pick => :picked(number_in(@begun, child), min(@folder.picks, @children.size), @children.size)
+    :pick => {
+      picked_before = @begun.find(child) else @begun.size
+      :picked(picked_before + 1, min(@folder.picks, @children.size), @children.size)
+    }
   }
 }
 
-fn number_in(children: [Size], child: Size) -> Int {
-  1 + (children.find(child) else panic("the child is one of these"))
+fn Progress.number_of(self, child: Size) -> Int {
+  1 + (@children.find(child) else panic("the child is one of these"))
 }

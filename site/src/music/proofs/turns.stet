@@ -39,7 +39,7 @@ spec fn are_for(folders: [Progress?], crate: Crate) -> Bool {
   }
 }
 
-spec fn Turns.fits(self, crate: Crate) -> Bool {
+spec fn QueueProgress.fits(self, crate: Crate) -> Bool {
   @folders.size == crate.slots.size and are_for(@folders, crate)
 }
 
@@ -51,7 +51,7 @@ spec fn Progress.hands_down(self, rounds: [Size?], at: Size) -> Bool {
 }
 
 // Whether a folder's children come after it, and are in its round if it has one.
-spec fn Turns.is_nested(self) -> Bool {
+spec fn QueueProgress.is_nested(self) -> Bool {
   every at, it in @folders {
     it is not some(progress)
       or (progress.is_within(@folders.size)
@@ -65,12 +65,12 @@ spec fn Turns.is_nested(self) -> Bool {
   }
 }
 
-spec fn Turns.has_begun(self, at: Int, child: Size) -> Bool {
+spec fn QueueProgress.has_begun(self, at: Int, child: Size) -> Bool {
   0 <= at < @folders.size and @folders[at] is some(progress) and progress.begun.has(child)
 }
 
 // Whether a row's stocks follow from its children's.
-spec fn Turns.is_counted(self, stocks: [F64], ahead: [F64], at: Size) -> Bool {
+spec fn QueueProgress.is_counted(self, stocks: [F64], ahead: [F64], at: Size) -> Bool {
   at < @folders.size
     and stocks.size == ahead.size == @folders.size
     and if @folders[at] is some(progress) {
@@ -83,7 +83,7 @@ spec fn Turns.is_counted(self, stocks: [F64], ahead: [F64], at: Size) -> Bool {
 }
 
 // Whether a row has something to give on the pass that it's on.
-spec fn Turns.can_give(self, stocks: [F64], ahead: [F64], at: Size) -> Bool {
+spec fn QueueProgress.can_give(self, stocks: [F64], ahead: [F64], at: Size) -> Bool {
   at < @folders.size
     and stocks.size == ahead.size == @folders.size
     and if @folders[at] is some(progress)
@@ -97,7 +97,7 @@ spec fn Turns.can_give(self, stocks: [F64], ahead: [F64], at: Size) -> Bool {
 }
 
 // Whether a row got its share from a folder that had one, and that would let it play.
-spec fn Turns.is_admitted(self, shares: [F64], at: Size) -> Bool {
+spec fn QueueProgress.is_admitted(self, shares: [F64], at: Size) -> Bool {
   shares.size == @folders.size and at < shares.size and any parent in 0..at {
     shares[parent] > 0.0
       and @folders[parent] is some(progress)
@@ -107,7 +107,7 @@ spec fn Turns.is_admitted(self, shares: [F64], at: Size) -> Bool {
 }
 
 // Whether each folder has begun just those of its children that the pieces came from.
-spec fn Turns.remembers(self, outline: Outline, pieces: [Piece]) -> Bool {
+spec fn QueueProgress.remembers(self, outline: Outline, pieces: [Piece]) -> Bool {
   every at, it in @folders {
     it is none or every child: Size {
       @has_begun(at, child) == (outline.is_parent(at, child) and has_played(outline, pieces, child))
@@ -115,7 +115,7 @@ spec fn Turns.remembers(self, outline: Outline, pieces: [Piece]) -> Bool {
   }
 }
 
-proof fn Turns.admits_unless_passed_over(
+proof fn QueueProgress.admits_unless_passed_over(
   self,
   crate: Crate,
   pieces: [Piece],
@@ -139,7 +139,7 @@ proof fn Turns.admits_unless_passed_over(
 }
 
 // A piece that no pick has left out counts in the stock of each folder above it, up to the top.
-proof fn Turns.stock_reaches_the_top(
+proof fn QueueProgress.stock_reaches_the_top(
   self,
   crate: Crate,
   pieces: [Piece],
@@ -165,7 +165,13 @@ proof fn Turns.stock_reaches_the_top(
 }
 
 // A share only gets down to a row that no pick has left out.
-proof fn Turns.a_share_is_picked(self, crate: Crate, pieces: [Piece], shares: [F64], at: Size) {
+proof fn QueueProgress.a_share_is_picked(
+  self,
+  crate: Crate,
+  pieces: [Piece],
+  shares: [F64],
+  at: Size,
+) {
   require @fits(crate) and @remembers(crate.outline, pieces)
   require at < shares.size == @folders.size and shares[at] > 0.0
   require every row in 1..shares.size { not (shares[row] > 0.0) or @is_admitted(shares, row) }
@@ -198,9 +204,9 @@ proof fn listing_counts(listed: [Size], size: Size, passes: fn(Int) -> Bool) {
   pigeonhole(passing, it => it, numbers)
 }
 
-proof fn Turns.remembers_one_more(
+proof fn QueueProgress.remembers_one_more(
   self,
-  before: Turns,
+  before: QueueProgress,
   outline: Outline,
   pieces: [Piece],
   piece: Piece,
