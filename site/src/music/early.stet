@@ -68,7 +68,7 @@ pub fn request_notes(
     Set.of(filings.flat_map(at => outline.folders_above(at)).filter(at => is_album(outline, at)))
 
   var alone = Waits()
-  alone.hear(so_far)
+  alone.hear_with_keys(so_far, queue.keys)
   in_queue = waiting_in(crate, queue.limit, alone, albums)
   var notes = List<Note>()
   for album, waiting in waiting_in(crate, queue.limit, waits, albums) {

@@ -32,6 +32,6 @@ pub fn Forecast.deal_one(edit self, crate: Crate, limit: Size) {
     @tally.turns.get_or_insert(crate.outline.rows[at].id, 0) += 1
   }
 
-  @waits.hear(deal.hearing)
+  @waits.hear_with_keys(deal.hearing, deal.queue.keys)
   @dealt += 1
 }

@@ -32,13 +32,16 @@ pub Hearing is Json {
   unlisted as "unsaved"
 }
 
-// The listed tracks stood in the places that the unlisted ones leave.
-pub fn Hearing.listed(self) -> List<DealtTrack> {
+pub fn Hearing.keys(self) -> List<TrackKey> { @tracks.map(track => track.key()) }
+
+// Where the listed tracks stood, given their keys. They had the places that the unlisted ones
+// leave.
+pub fn Hearing.placed(self, keys: [TrackKey]) -> List<DealtTrack> {
   taken = Set.of(@unlisted.map(it => it.place))
   var listed = List<DealtTrack>()
-  for place in 0..@tracks.size + taken.size {
-    if not taken.has(place) and @tracks.get(listed.size) is some(track) {
-      listed.push(DealtTrack { place, key: track.key() })
+  for place in 0..keys.size + taken.size {
+    if not taken.has(place) and keys.get(listed.size) is some(key) {
+      listed.push(DealtTrack { place, key })
     }
   }
 
@@ -48,7 +51,7 @@ pub fn Hearing.listed(self) -> List<DealtTrack> {
 // The same queue, if a playlist leaves out the tracks in these places.
 pub fn Hearing.without(self, places: Set<Size>) -> Hearing {
   var rest = Hearing { ..self, tracks: [] }
-  for i, it in @listed() {
+  for i, it in @placed(@keys()) {
     if places.has(it.place) { rest.unlisted.push(it) } else { rest.tracks.push(@tracks[i]) }
   }
 
@@ -78,7 +81,7 @@ fn keep_latest_turns(edit queues: List<EarlierQueue>) {
   var later = Set<TrackKey>()
   for i in reverse 0..queues.size {
     edit hearing = queues[i].hearing.value
-    hearing.unlisted += hearing.listed()
+    hearing.unlisted += hearing.placed(hearing.keys())
     hearing.tracks.clear()
     hearing.unlisted.retain(it => it.place >= hearing.requested and not later.has(it.key))
     later.extend(hearing.unlisted.map(it => it.key))

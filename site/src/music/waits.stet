@@ -32,10 +32,13 @@ pub fn Waits.new(history: [EarlierQueue] = []) -> Waits {
   waits
 }
 
-pub fn Waits.hear(edit self, hearing: Hearing) {
+pub fn Waits.hear(edit self, hearing: Hearing) { @hear_with_keys(hearing, hearing.keys()) }
+
+// Keys are slow to work out, so a caller that already has `hearing.keys()` can pass them.
+pub fn Waits.hear_with_keys(edit self, hearing: Hearing, keys: [TrackKey]) {
   @queues += 1
   for it in hearing.unlisted { @count_track(it, hearing, is_heard: false) }
-  for it in hearing.listed() { @count_track(it, hearing, is_heard: true) }
+  for it in hearing.placed(keys) { @count_track(it, hearing, is_heard: true) }
   for note in hearing.notes { @count_note(note) }
 }
 
