@@ -1,6 +1,7 @@
 // Small outlines for the tests.
 import ./history { Hearing }
-import ./outline { Filing, Folder, Outline, Way }
+import ./outline { Filing, Folder, Outline, RowId, Way }
+import ./pieces { Crate }
 import ./track { Track, tidy }
 import ./waits { Waits }
 
@@ -20,6 +21,11 @@ pub fn folder(
 
 pub fn outline_of(way: Way, contents: [Filing]) -> Outline {
   Outline(Folder { name: "Top", way }, contents)
+}
+
+// The last row that has this name.
+pub fn named(crate: Crate, name: Str) -> RowId? {
+  crate.outline.rows.last_where(row => row.item.name() == name)?.id
 }
 
 // The rows below the top one, with a dot for each level, as in "Pop .a .b Jazz".

@@ -1,13 +1,11 @@
 // The slow model restates what has waited longest. This says what that's for: an album of plain
 // tracks and works goes round as a record does under a needle.
 import random { Rng }
-import ./dealer { deal }
-import ./fixtures { folder, outline_of, song }
-import ./history { EarlierQueue }
+import ./fixtures { folder, named, outline_of, song }
+import ./listener { Listener }
 import ./outline { Filing, Way }
 import ./pieces { Crate }
 import ./track { Track }
-import ./waits { Waits }
 
 // It only knows its place, and which entries have played before it came to them. The entries are
 // numbered from 0, and each has its length.
@@ -87,12 +85,12 @@ fn follow_album(edit rng: Rng, lengths: [Int]) {
   way = [Way.in_order, :shuffle, :alternate, :pick][rng.below(4)]
   crate = Crate(outline_of(way, others + drawn_album(edit rng, lengths)))
   (longest, asking) = (lengths.max() else panic("it has entries"), [0.0, 0.2, 0.6][rng.below(3)])
-  var needle = Needle { lengths: lengths.list() }, earlier = List<EarlierQueue>()
-  for day in 0..rng.between(10, 70) {
+  var needle = Needle { lengths: lengths.list() }, listener = Listener {}
+  for _ in 0..rng.between(10, 70) {
     minutes = rng.between(longest, if rng.chance(0.3) { lengths.sum() + 9 } else { 3 * longest })
     asked: Int? = if rng.chance(asking) { rng.below(lengths.size) } else { none }
-    row = crate.outline.rows.first_where(row => asked is some(it) and row.item.name() == "{it}.1")
-    dealt = deal(crate, minutes * 60, Waits(earlier), day, asked: row?.id)
+    row = if asked is some(it) { named(crate, "{it}.1") } else { none }
+    dealt = listener.hear_saved(crate, minutes, row, _ => rng.chance(0.9))
 
     var entries = List<Int>(), rooms = List<Int>(), room = minutes
     for piece in dealt.queue.pieces {
@@ -105,13 +103,6 @@ fn follow_album(edit rng: Rng, lengths: [Int]) {
     }
 
     expect entries == needle.play(asked, rooms)
-
-    var unsaved = Set<Size>()
-    for place in 0..dealt.queue.tracks.size {
-      if not rng.chance(0.9) { unsaved.add(place) }
-    }
-
-    history.remember(edit earlier, dealt.hearing.without(unsaved), crate.outline)
   }
 }
 
@@ -122,9 +113,62 @@ test "whatever the lengths of its trips, an album carries on from where it had g
   follow_album(edit rng, lengths)
 }
 
-test "whatever the lengths of its tracks, it does too" (seed: Int) {
+test "whatever the lengths of its tracks, an album carries on from where it had got to" (
+  seed: Int,
+) {
   set_time_limit(120s)
   var rng = random.new(seed)
   lengths = List.filled_by(rng.between(2, 14), _ => rng.between(1, 7))
   follow_album(edit rng, lengths)
+}
+
+// Each entry takes two minutes, and is a track or a work. It may be in a side, and have a copy
+// after the album. A Pick folder stands for one entry too, whichever of its tracks it plays.
+fn drawn_even_album(edit rng: Rng, size: Int) -> Crate {
+  var contents = [folder(0, "Album", :in_order, resumes: true)].list(), copies = List<Filing>()
+  var depth = 1
+  for i in 0..size {
+    depth = rng.between(1, depth)
+    if rng.chance(0.3) {
+      contents.push(folder(depth, "Side {i}", :in_order, resumes: rng.chance(0.5)))
+      depth += 1
+    }
+
+    contents += match rng.below(6) {
+      0 => [folder(depth, "W{i}", :unbroken), song(depth + 1, "{i}a"), song(depth + 1, "{i}b")]
+      1 => [
+        folder(depth, "P{i}", :pick, 1),
+        song(depth + 1, "{i}a", minutes: 2),
+        song(depth + 1, "{i}b", minutes: 2),
+      ]
+      2 => {
+        copies.push(song(0, "{i}a", minutes: 2))
+        [song(depth, "{i}a", minutes: 2)]
+      }
+      else => [song(depth, "{i}a", minutes: 2)]
+    }
+  }
+
+  Crate(outline_of(:in_order, contents + copies))
+}
+
+test "whatever is asked for, an album goes round in order, and only skips a request once" (
+  seed: Int,
+) {
+  set_time_limit(120s)
+  var rng = random.new(seed), listener = Listener {}
+  size = rng.between(2, 9)
+  var needle = Needle { lengths: List.filled(size, 2) }
+  crate = drawn_even_album(edit rng, size)
+  for day in 0..rng.between(10, 70) {
+    // No trip holds all of it, since an album that has a Pick folder isn't rewound.
+    count = rng.between(1, size - 1)
+    asked: Int? = if day < 20 and rng.chance(0.3) { rng.below(size) } else { none }
+    row = if asked is some(it) { named(crate, "{it}a") } else { none }
+    opening: List<Int> = if asked is some(it) { [it] } else { [] }
+    rooms = List.filled_by(count - opening.size, i => 2 * (count - opening.size - i))
+    dealt = listener.hear(crate, 2 * count, row)
+    expect dealt.queue.pieces.filter_map(it => it.tracks[0].title[..1].to_int())
+      == opening + needle.play(asked, rooms)
+  }
 }

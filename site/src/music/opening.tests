@@ -1,20 +1,13 @@
-import random
-import ./dealer { Deal, deal }
-import ./fixtures { folder, outline_of, song }
-import ./history { EarlierQueue, Hearing }
-import ./outline { Filing, Way }
+import ./dealer { deal }
+import ./fixtures { named, outline_of }
+import ./history { Hearing }
+import ./listener { Listener, titles }
+import ./outline { Way }
 import ./outline_text { read_outline }
 import ./reasons { describe_draw, in_short }
 import ./waits { Waits }
 
 fn crate_of(way: Way, text: Str) -> Crate { Crate(outline_of(way, read_outline(text).filings)) }
-
-// The last row that has this name.
-fn named(crate: Crate, name: Str) -> RowId? {
-  crate.outline.rows.last_where(row => row.item.name() == name)?.id
-}
-
-fn titles(dealt: Deal) -> Text { dealt.queue.tracks.map(track => track.title).join("") }
 
 // Every queue that 60 seeds deal, in alphabetical order.
 fn outcomes(crate: Crate, minutes: Int, name: Str) -> List<Text> {
@@ -87,64 +80,51 @@ test "its reason says that it was asked for, however lately it was heard" {
   expect describe_draw(reason) == ["It opens the queue without a draw"]
 }
 
-// The queues that are heard one after another. Each trip has its minutes, and a name to ask for.
-fn trips(text: Str, asked: [(Int, Text)]) -> List<Text> {
+// The queues that are heard of a resuming album. Each trip has its minutes, and a name to ask for.
+fn album_trips(text: Str, asked: [(Int, Text)]) -> List<Text> {
   crate = crate_of(:in_order, "Album [in order, resuming]\n {text.replace("\n", "\n ")}")
-  var waits = Waits(), heard = List<Text>()
-  for seed, (minutes, name) in asked {
-    dealt = deal(crate, minutes * 60, waits, seed, asked: named(crate, name))
-    waits.hear(dealt.hearing)
-    heard.push(titles(dealt))
-  }
-
-  heard
+  var listener = Listener {}
+  asked.map(((minutes, name)) => titles(listener.hear(crate, minutes, named(crate, name))))
 }
 
-test "Resume counts it as heard, and nothing as passed over on the way to it" {
-  expect trips(six, [(12, ""), (12, "a"), (12, "")]) == ["abc", "ade", "fab"]
-  expect trips(six, [(12, "e"), (16, "")]) == ["eab", "cdef"]
-  expect trips(six, [(12, ""), (4, "f"), (8, "")]) == ["abc", "f", "de"]
+test "a request keeps its place in an album, and nothing is passed over on the way to it" {
+  expect album_trips(six, [(12, ""), (12, "a"), (12, "")]) == ["abc", "ade", "fab"]
+  expect album_trips(six, [(12, "e"), (16, "")]) == ["eab", "cdef"]
+  expect album_trips(six, [(12, ""), (4, "f"), (8, "")]) == ["abc", "f", "de"]
 }
 
 test "what has no room on the way to the folder's own first entry has had its turn, as usual" {
   long = six.replace("a 4:00", "a 8:00").replace("e 4:00", "e 8:00")
-  expect trips(long, [(12, "e"), (8, "")]) == ["eb", "cd"]
+  expect album_trips(long, [(12, "e"), (8, "")]) == ["eb", "cd"]
 }
 
 test "what a folder began for keeps its claim if a request takes or jumps its turn" {
   mix = "Mix [alternate]\n a 4:00\n b 4:00\n c 4:00\nd 4:00"
-  expect trips(mix, [(8, "b"), (4, "")]) == ["bc", "a"]
+  expect album_trips(mix, [(8, "b"), (4, "")]) == ["bc", "a"]
   sides = "Mix [alternate]\n One [in order]\n  a 4:00\n  b 4:00\n  c 4:00\n x 4:00"
-  expect trips(sides, [(8, "b"), (4, "")]) == ["bx", "a"]
+  expect album_trips(sides, [(8, "b"), (4, "")]) == ["bx", "a"]
 }
 
 test "a Pick folder that played a request has had its turn, and its sides keep their places" {
   album = "P [pick 1]\n One [in order]\n  p 8:00\n  q 8:00\n  r 1:00\n x 9:00\na 4:00\nb 4:00"
-  expect trips(album, [(13, "x"), (4, ""), (8, "")]) == ["xa", "b", "p"]
+  expect album_trips(album, [(13, "x"), (4, ""), (8, "")]) == ["xa", "b", "p"]
 }
 
 test "an Alternate folder doesn't pass over the rest of a side that a request has jumped" {
   side = "One [in order]\n  a 1:00\n  b 4:00"
   album = "Mix [alternate]\n {side}\n x 1:00\n y 1:00"
-  expect trips(album, [(1, ""), (2, "x"), (4, "")]) == ["a", "xy", "b"]
+  expect album_trips(album, [(1, ""), (2, "x"), (4, "")]) == ["a", "xy", "b"]
 }
 
 // This says what the rule is for, without the slow model.
 test "a request that fills the queue doesn't move an album on, or back" {
   heard = each(1..5)
-  expect trips(six, [(4 * heard, ""), (4, each("a", "f")), (4, "")])[2]
+  expect album_trips(six, [(4 * heard, ""), (4, each("a", "f")), (4, "")])[2]
     == "abcdef"[heard..heard + 1]
 }
 
-// Hears a queue of some minutes, as the page keeps it. The name may be that of a track to ask for.
-fn hear(edit earlier: List<EarlierQueue>, crate: Crate, minutes: Int, name: Str = "") -> Text {
-  dealt = deal(crate, minutes * 60, Waits(earlier), earlier.size, asked: named(crate, name))
-  history.remember(edit earlier, dealt.hearing, crate.outline)
-  titles(dealt)
-}
-
-fn one_by_one(edit earlier: List<EarlierQueue>, crate: Crate, count: Int) -> Text {
-  List.filled_by(count, _ => hear(edit earlier, crate, 4)).join("")
+fn one_by_one(edit listener: Listener, crate: Crate, count: Int) -> Text {
+  listener.trips(crate, List.filled(count, 4)).join("")
 }
 
 test "a request stays in order if Resume is turned on later, for its album or the folder above" {
@@ -157,38 +137,40 @@ test "a request stays in order if Resume is turned on later, for its album or th
     (plain, plain.replace("All [in order", "All [in order, resuming")),
   )
 
-  var earlier = List<EarlierQueue>()
-  expect hear(edit earlier, crate_of(:in_order, before), 12, name) == first
-  expect one_by_one(edit earlier, crate_of(:in_order, after), 12) == "defabcdefabc"
+  var listener = Listener {}
+  crate = crate_of(:in_order, before)
+  expect titles(listener.hear(crate, 12, named(crate, name))) == first
+  expect one_by_one(edit listener, crate_of(:in_order, after), 12) == "defabcdefabc"
 }
 
 test "an album that comes to a request more than 50 queues later still skips it just once" {
   names = List.filled_by(60, i => "t{i}x")
   crate =
     crate_of(:in_order, "All [in order, resuming]\n{names.map(it => " {it} 4:00\n").join("")}")
-  var earlier = List<EarlierQueue>()
-  expect hear(edit earlier, crate, 4, "t55x") == "t55x"
-  expect one_by_one(edit earlier, crate, 119) == (names.filter(it => it != "t55x") + names).join("")
+  var listener = Listener {}
+  expect titles(listener.hear(crate, 4, named(crate, "t55x"))) == "t55x"
+  expect one_by_one(edit listener, crate, 119)
+    == (names.filter(it => it != "t55x") + names).join("")
 }
 
 test "an album that skips one request puts the next in its place, though it comes round to both" {
   crate = crate_of(:in_order, "All [in order, resuming]\n {six.replace("\n", "\n ")}")
-  var earlier = List<EarlierQueue>()
+  var listener = Listener {}
   for (minutes, name, heard) in [(4, "b", "b"), (4, "c", "c"), (4, "", "a"), (20, "e", "edfab")] {
-    expect hear(edit earlier, crate, minutes, name) == heard
+    expect titles(listener.hear(crate, minutes, named(crate, name))) == heard
   }
 
-  expect one_by_one(edit earlier, crate, 7) == "cdefabc"
+  expect one_by_one(edit listener, crate, 7) == "cdefabc"
 }
 
 test "an album that skips what's asked for again, and comes round to it, goes on past it" {
   crate = crate_of(:in_order, "All [in order, resuming]\n {six.replace("\n", "\n ")}")
-  var earlier = List<EarlierQueue>()
-  for name in ["b", "c", "d", ""] { _ = hear(edit earlier, crate, 4, name) }
+  var listener = Listener {}
+  for name in ["b", "c", "d", ""] { _ = listener.hear(crate, 4, named(crate, name)) }
   (minutes, heard, then) =
     each((16, "befa", "cdefabc"), (20, "befac", "defabcd"), (24, "befacd", "abcdefa"))
-  expect hear(edit earlier, crate, minutes, "b") == heard
-  expect one_by_one(edit earlier, crate, 7) == then
+  expect titles(listener.hear(crate, minutes, named(crate, "b"))) == heard
+  expect one_by_one(edit listener, crate, 7) == then
 }
 
 test "a request from a shuffle in an album doesn't bring the album back to it out of turn" {
@@ -197,88 +179,10 @@ test "a request from a shuffle in an album doesn't bring the album back to it ou
     :in_order,
     "All [in order, resuming]\n {six.replace("\n", "\n ").replace("c 4:00", box)}",
   )
-  var earlier = List<EarlierQueue>()
-  _ = hear(edit earlier, crate, 24)
-  expect hear(edit earlier, crate, 4, each("x", "y")).size == 1
-  heard = one_by_one(edit earlier, crate, 30).replace("y", "x")
+  var listener = Listener {}
+  _ = listener.hear(crate, 24)
+  expect titles(listener.hear(crate, 4, named(crate, each("x", "y")))).size == 1
+  heard = one_by_one(edit listener, crate, 30).replace("y", "x")
   expect heard.split('x').list().filter(it => not it.is_empty())[..3]
     == ["efab", "cdefab", "cdefab"]
-}
-
-// An album that only knows its place, and which tracks it has yet to come to since they were asked
-// for. Its entries are numbered from 0.
-data Needle { size: Int, place: Int = 0, early: List<Int> = [] }
-
-fn Needle.move_on(edit self) {
-  place = copy @place
-  @early.retain(it => it != place)
-  @place = (place + 1) % @size
-}
-
-fn Needle.play(edit self, count: Int, asked: Int?) -> List<Int> {
-  var played = List<Int>()
-  before = copy @early
-  if asked is some(it) {
-    played.push(it)
-    @early.push_unique(it)
-  }
-
-  while before.has(@place) { @move_on() }
-
-  while played.size < count or @place == asked {
-    if @place != asked { played.push(@place) }
-    @move_on()
-  }
-
-  played
-}
-
-// Each entry takes two minutes, and is a track or a work. It may be in a side, and have a copy
-// after the album. A Pick folder stands for one entry too, whichever of its tracks it plays.
-fn drawn_album(edit rng: random.Rng, size: Int) -> Crate {
-  var contents = [folder(0, "Album", :in_order, resumes: true)].list(), copies = List<Filing>()
-  var depth = 1
-  for i in 0..size {
-    depth = rng.between(1, depth)
-    if rng.chance(0.3) {
-      contents.push(folder(depth, "Side {i}", :in_order, resumes: rng.chance(0.5)))
-      depth += 1
-    }
-
-    contents += match rng.below(6) {
-      0 => [folder(depth, "W{i}", :unbroken), song(depth + 1, "{i}a"), song(depth + 1, "{i}b")]
-      1 => [
-        folder(depth, "P{i}", :pick, 1),
-        song(depth + 1, "{i}a", minutes: 2),
-        song(depth + 1, "{i}b", minutes: 2),
-      ]
-      2 => {
-        copies.push(song(0, "{i}a", minutes: 2))
-        [song(depth, "{i}a", minutes: 2)]
-      }
-      else => [song(depth, "{i}a", minutes: 2)]
-    }
-  }
-
-  Crate(outline_of(:in_order, contents + copies))
-}
-
-// The slow model restates what has waited longest. This says what that's for.
-test "whatever is asked for, an album goes round in order, and only skips a request once" (
-  seed: Int,
-) {
-  set_time_limit(120s)
-  var rng = random.new(seed), earlier = List<EarlierQueue>()
-  var needle = Needle { size: rng.between(2, 9) }
-  crate = drawn_album(edit rng, needle.size)
-  for day in 0..rng.between(10, 70) {
-    // Trips that hold the whole album are in needle.tests.
-    count = rng.between(1, needle.size - 1)
-    asked: Int? = if day < 20 and rng.chance(0.3) { rng.below(needle.size) } else { none }
-    row = if asked is some(it) { named(crate, "{it}a") } else { none }
-    dealt = deal(crate, count * 120, Waits(earlier), day, asked: row)
-    expect dealt.queue.pieces.filter_map(it => it.tracks[0].title[..1].to_int())
-      == needle.play(count, asked)
-    history.remember(edit earlier, dealt.hearing, crate.outline)
-  }
 }

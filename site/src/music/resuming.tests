@@ -2,28 +2,16 @@ import random
 import ./albums { is_resuming }
 import ./dealer { deal }
 import ./fixtures { Few, Heard, Line, folder, generated_outline, generated_waits, outline_of, song }
-import ./history { EarlierQueue, Hearing }
+import ./history { Hearing }
+import ./listener { Listener, first_trips, titles }
 import ./needle { Needle }
 import ./outline { Filing, Folder, Outline, Way }
 import ./outline_text { read_outline }
-import ./queue { Queue }
 import ./reasons { describe_step }
 import ./track { Track }
 
-// The titles in each of several queues that are heard one after another, each with its own minutes.
-fn trips(crate: Crate, lengths: [Int]) -> List<Text> {
-  var waits = Waits(), heard = List<Text>()
-  for seed, minutes in lengths {
-    dealt = deal(crate, minutes * 60, waits, seed)
-    waits.hear(dealt.hearing)
-    heard.push(titles(dealt.queue))
-  }
-
-  heard
-}
-
 fn queues(text: Str, minutes: Int, count: Int) -> List<Text> {
-  trips(Crate(outline_of(:shuffle, read_outline(text).filings)), List.filled(count, minutes))
+  first_trips(Crate(outline_of(:shuffle, read_outline(text).filings)), List.filled(count, minutes))
 }
 
 const album = """
@@ -43,22 +31,10 @@ test "a resuming folder goes on through its sides, past what never fits, and sta
   expect queues(album.replace(", resuming", ""), 2, 2) == ["ab", "ab"]
 }
 
-test "a folder that outlasts the remembered queues still gets to its end" {
+test "a folder that takes more than 50 queues to play gets to its end, and starts again" {
   tracks = List.filled_by(60, i => "  t{i} 1:00").join("\n")
   expect queues("Long [in order, resuming]\n{tracks}", 1, 62)
     == List.filled_by(62, i => "t{i % 60}")
-}
-
-// The same as `trips`, but by way of the earlier queues as the page keeps them.
-fn kept_trips(crate: Crate, lengths: [Int], edit earlier: List<EarlierQueue>) -> List<Text> {
-  var heard = List<Text>()
-  for seed, minutes in lengths {
-    dealt = deal(crate, minutes * 60, Waits(earlier), seed)
-    history.remember(edit earlier, dealt.hearing, crate.outline)
-    heard.push(titles(dealt.queue))
-  }
-
-  heard
 }
 
 // A resuming folder of "t1 ", "t2 " and so on, each with its length in seconds.
@@ -80,24 +56,23 @@ fn count_played(heard: [Text]) -> Int { Set.of(heard.join("").words().list()).si
 
 test "a short track far down a long folder doesn't make it skip what's before that" {
   set_time_limit(120s)
-  var earlier = List<EarlierQueue>()
   crate = numbered(List.filled_by(500, i => if i + 1 == 250 { 60 } else { 240 }))
-  heard = kept_trips(crate, List.filled(167, 13), edit earlier)
+  heard = first_trips(crate, List.filled(167, 13))
   expect heard[49..51] == ["t148 t149 t150 t250 ", "t151 t152 t153 t250 "]
   expect count_played(heard) == 500
 }
 
 test "2,000 tracks of mixed lengths have all played within 250 queues" {
   set_time_limit(240s)
-  var rng = random.new(1), earlier = List<EarlierQueue>()
+  var rng = random.new(1)
   var lengths = List.filled_by(2000, i => 150 + i * 181 / 2000)
   rng.shuffle(edit lengths)
-  expect count_played(kept_trips(numbered(lengths), List.filled(250, 45), edit earlier)) == 2000
+  expect count_played(first_trips(numbered(lengths), List.filled(250, 45))) == 2000
 }
 
 test "however long a folder is and whatever was heard, it begins where it had got to" (seed: Int) {
   set_time_limit(120s)
-  var rng = random.new(seed), earlier = List<EarlierQueue>()
+  var rng = random.new(seed), listener = Listener {}
   size = rng.between(60, 150)
   lengths = List.filled_by(size, _ => rng.between(60, 300))
   crate = numbered(lengths)
@@ -106,12 +81,12 @@ test "however long a folder is and whatever was heard, it begins where it had go
     if day % 100 == 0 {
       for _ in 0..rng.below(60) {
         tracks: List<Track> = [Track { title: "Other", artist: "", seconds: 60 }]
-        history.remember(edit earlier, Hearing { tracks }, crate.outline)
+        listener.remember(crate, Hearing { tracks })
       }
     }
 
     minutes = rng.between(5, 8)
-    heard = kept_trips(crate, [minutes], edit earlier)[0].words().filter_map(it => it[1..].to_int())
+    heard = titles(listener.hear(crate, minutes)).words().filter_map(it => it[1..].to_int())
     rooms = List.filled_by(heard.size, i => minutes * 60 - heard[..i].sum(it => lengths[it - 1]))
     expect heard == needle.play(none, rooms).map(it => it + 1)
   }
@@ -123,29 +98,27 @@ test "whatever the lengths of the tracks and the trips, every track keeps coming
   seed: Int,
 ) {
   set_time_limit(120s)
-  var rng = random.new(seed), earlier = List<EarlierQueue>()
+  var rng = random.new(seed)
   size = rng.between(2, 12)
   crate = numbered(List.filled_by(size, _ => rng.between(30, 300)))
   longest_trip = rng.between(5, 40)
-  heard = kept_trips(crate, List.filled_by(80, _ => rng.between(5, longest_trip)), edit earlier)
+  heard = first_trips(crate, List.filled_by(80, _ => rng.between(5, longest_trip)))
   for from in 0..=heard.size - 2 * size {
     expect count_played(heard[from..from + 2 * size]) == size
   }
 }
 
-fn titles(queue: Queue) -> Text { queue.tracks.map(track => track.title).join("") }
-
 fn in_order(text: Str) -> Crate { Crate(outline_of(:in_order, read_outline(text).filings)) }
 
 // Each of `heard` is a queue, with a letter for each of its tracks.
-fn after_hearing(crate: Crate, heard: [Text]) -> Waits {
-  var waits = Waits()
+fn after_hearing(crate: Crate, heard: [Text]) -> Listener {
+  var listener = Listener {}
   for letters in heard {
     tracks = crate.outline.tracks_in(0).filter(track => letters.contains(track.title))
-    waits.hear(Hearing { tracks })
+    listener.remember(crate, Hearing { tracks })
   }
 
-  waits
+  listener
 }
 
 const six = "Six [in order, resuming]\na 4:00\nb 4:00\nc 4:00\nd 4:00\ne 4:00\nf 4:00\n"
@@ -155,7 +128,7 @@ test "a resuming folder that reaches its end goes on from its top" {
 }
 
 test "of the tracks that were last heard in one queue, the first has waited longest" {
-  expect trips(in_order(six), [20, 12, 12, 12, 12]) == ["abcde", "fab", "cde", "fab", "cde"]
+  expect first_trips(in_order(six), [20, 12, 12, 12, 12]) == ["abcde", "fab", "cde", "fab", "cde"]
 }
 
 // The slow model restates which track has waited longest. This says what that rule is for.
@@ -177,27 +150,27 @@ test "however an album is cut into sides and trips, each queue goes on where the
 
   // Trips that hold the whole album are in needle.tests.
   lengths = List.filled_by(12, _ => rng.between(1, size - 1))
-  expect trips(Crate(outline_of(:in_order, contents)), lengths).join("")
+  expect first_trips(Crate(outline_of(:in_order, contents)), lengths).join("")
     == List.filled_by(lengths.sum(), i => "{i % size} ").join("")
 }
 
 test "a folder that was all heard in one queue begins at its top" {
-  expect trips(in_order(six), [8, 24, 24]) == ["ab", "cdefab", "abcdef"]
+  expect first_trips(in_order(six), [8, 24, 24]) == ["ab", "cdefab", "abcdef"]
 }
 
 test "a track that's passed over later in a queue keeps its claim" {
-  expect trips(in_order(six.replace("c 4:00", "c 6:00")), [12, 14]) == ["abd", "cde"]
+  expect first_trips(in_order(six.replace("c 4:00", "c 6:00")), [12, 14]) == ["abd", "cde"]
 }
 
 test "a trip doesn't hold a whole round if the rest of the album had only filled trips" {
   crate = in_order("Three [in order, resuming]\na 1:00\nb 4:00\nc 3:00")
-  expect trips(crate, [4, 5, 4, 4]) == ["ac", "ba", "b", "ca"]
+  expect first_trips(crate, [4, 5, 4, 4]) == ["ac", "ba", "b", "ca"]
 }
 
 test "a folder doesn't stop at what a resuming album inside it began after" {
   crate = in_order("News 6:00\n{six.replace("a 4:00", "a 10:00")}")
-  dealt = deal(crate, 14 * 60, after_hearing(crate, ["a"]), 0)
-  expect titles(dealt.queue) == "Newsbc" and dealt.hearing.notes.is_empty()
+  dealt = deal(crate, 14 * 60, after_hearing(crate, ["a"]).waits(), 0)
+  expect titles(dealt) == "Newsbc" and dealt.hearing.notes.is_empty()
 }
 
 // The news leaves ten minutes of thirty, so the work that's put between b and c never gets room.
@@ -209,7 +182,8 @@ fn news_and_album(between: Str) -> Crate {
 const work = " W [unbroken]\n  W1 12:30\n  W2 12:30"
 
 fn after_news(crate: Crate, lengths: [Int]) -> List<Text> {
-  trips(crate, lengths).map(queue => Text(queue.strip_prefix("News") else panic("it comes first")))
+  first_trips(crate, lengths)
+    .map(queue => Text(queue.strip_prefix("News") else panic("it comes first")))
 }
 
 test "a work that never gets room doesn't keep its album from going round" {
@@ -225,12 +199,12 @@ test "a work that was passed over comes up again with the next round" {
 test "what a pick didn't choose doesn't keep its album from going round" {
   eight = List.filled_by(8, i => "  {i} 4:00\n").join("")
   crate = in_order(six.replace("c 4:00", "P [pick 1]\n{eight}c 4:00").replace("\n", "\n "))
-  heard = trips(crate, List.filled(5, 12))
+  heard = first_trips(crate, List.filled(5, 12))
   expect heard.map(queue => queue.chars.map(c => if c.is_digit() { "?" } else { "{c}" }).join(""))
     == ["ab?", "cde", "fab", "?cd", "efa"]
 }
 
-test "nor does such a work hold it up from inside a folder of any way" {
+test "what never gets room doesn't hold up its album from inside a folder of any way" {
   way = each("in order", "shuffle", "alternate", "pick 1")
   crate = news_and_album(" Box [{way}]\n  long 25:00")
   expect after_news(crate, List.filled(6, 30)) == ["ab", "cd", "ef", "ab", "cd", "ef"]
@@ -251,7 +225,7 @@ test "a shuffle in an album is still played out before the album goes on" {
 test "a side keeps its own place while a pick chooses another" {
   side = "One [in order]\n   a 1:00\n   b 1:00\n   c 1:00\n   d 1:00"
   crate = in_order("All [in order, resuming]\n P [pick 1]\n  {side}\n  x 1:00")
-  heard = trips(crate, List.filled(20, 1)).join("")
+  heard = first_trips(crate, List.filled(20, 1)).join("")
   expect heard.contains("x") and heard.replace("x", "").starts_with("abcdab")
 }
 
@@ -271,24 +245,20 @@ test "an album that alternates with something long goes round by itself" {
     "All [in order, resuming]\n Mix [alternate]\n  Pop [in order]\n{pop}  Album [in order]\n{record}"
   )
 
-  letters = trips(crate, List.filled(12, 30)).join("").chars.filter(c => c is 'a'..='z')
+  letters = first_trips(crate, List.filled(12, 30)).join("").chars.filter(c => c is 'a'..='z')
   expect letters.map(c => "{c}").join("").starts_with("abcabcabc")
 }
 
 test "a side keeps its place if a pick comes up when there's no room for any of it" {
   side = "One [in order]\n   a 5:00\n   b 5:00\n   c 5:00"
   crate = in_order("All [in order, resuming]\n P [pick 1]\n  {side}\n  x 1:00")
-  var waits = after_hearing(crate, ["a", "x"])
-  for minutes in [1, 5] {
-    dealt = deal(crate, minutes * 60, waits, 0)
-    waits.hear(dealt.hearing)
-    expect titles(dealt.queue) == if minutes == 1 { "x" } else { "b" }
-  }
+  var listener = after_hearing(crate, ["a", "x"])
+  expect listener.trips(crate, [1, 5]) == ["x", "b"]
 }
 
 test "a turn that's missed in one folder isn't missed where else the track is filed" {
   best = "Best [in order, resuming]\n P [pick 1]\n  x 4:00\n  a 9:00\n"
-  expect trips(in_order("{best}\n{six}"), [4, 8]) == ["x", "xa"]
+  expect first_trips(in_order("{best}\n{six}"), [4, 8]) == ["x", "xa"]
 }
 
 // An album with folders of every way inside it, to follow Ann's news. Its short tracks always have
@@ -329,7 +299,7 @@ fn may_never_be_reached(outline: Outline, at: Size) -> Bool {
 test "whatever never gets room, each track that has room keeps coming round" {
   set_time_limit(120s)
   outline = drawn_album(each(0..150))
-  lately = trips(Crate(outline), List.filled(160, 30))[60..].join("")
+  lately = first_trips(Crate(outline), List.filled(160, 30))[60..].join("")
   for at, row in outline.rows {
     if row.item.name().starts_with("short") and not may_never_be_reached(outline, at) {
       expect lately.contains(row.item.name())
@@ -339,16 +309,16 @@ test "whatever never gets room, each track that has room keeps coming round" {
 
 test "of the tracks that have never had a turn, the topmost comes first" {
   crate = in_order(six)
-  waits = after_hearing(crate, List.filled(each(1, 49, 200), Text("f")) + ["ac"])
-  expect titles(deal(crate, 4 * 60, waits, 0).queue) == "b"
+  waits = after_hearing(crate, List.filled(each(1, 49, 200), Text("f")) + ["ac"]).waits()
+  expect titles(deal(crate, 4 * 60, waits, 0)) == "b"
 }
 
 test "an album keeps its place and its missed turns through any number of other queues" {
   crate = news_and_album(work)
-  var earlier = List<EarlierQueue>()
+  var listener = Listener {}
   for letters in ["ab", "cd", "ef", "ab", "cd", "ef"] {
-    expect kept_trips(crate, [30], edit earlier) == ["News{letters}"]
-    expect kept_trips(crate, List.filled(60, 20), edit earlier).all(it => it == "News")
+    expect listener.trips(crate, [30]) == ["News{letters}"]
+    expect listener.trips(crate, List.filled(60, 20)).all(it => it == "News")
   }
 }
 
@@ -361,17 +331,17 @@ test "a side doesn't start again before its album does" {
 
 test "a resuming folder finishes its round before the folder above moves on" {
   crate = in_order("{six}\nKiss 4:00")
-  expect titles(deal(crate, 20 * 60, Waits(), 0).queue) == "abcde"
-  expect titles(deal(crate, 28 * 60, after_hearing(crate, ["abcde"]), 1).queue) == "fabcdeKiss"
+  expect titles(deal(crate, 20 * 60, Waits(), 0)) == "abcde"
+  expect titles(deal(crate, 28 * 60, after_hearing(crate, ["abcde"]).waits(), 1)) == "fabcdeKiss"
 }
 
 test "a side that's reached from the album's top plays from its own, and doesn't say it resumed" {
   crate = in_order("Album [in order, resuming]\n One [in order]\n  a 3:00\n  b 1:00\n c 2:00")
-  waits = after_hearing(crate, ["b", "a"])
-  expect titles(deal(crate, 6 * 60, waits, 0).queue) == "cab"
+  waits = after_hearing(crate, ["b", "a"]).waits()
+  expect titles(deal(crate, 6 * 60, waits, 0)) == "cab"
 
   dealt = deal(crate, 4 * 60, waits, 0)
-  expect titles(dealt.queue) == "cb"
+  expect titles(dealt) == "cb"
   expect dealt.reasons.flat_map(
     reason => reason.steps[1..].map(step => describe_step(crate.outline, step, is_last: false))
   )
@@ -389,13 +359,12 @@ test "a shuffle or a pick inside a resuming folder is part of its round" {
 
 test "in a shuffle, a resuming folder's chance follows all that it has to give" {
   crate = Crate(outline_of(:shuffle, read_outline("{six}\nx 4:00\ny 4:00").filings))
-  waits = after_hearing(crate, ["abcdexy"])
+  waits = after_hearing(crate, ["abcdexy"]).waits()
   for seed in 0..20 {
     dealt = deal(crate, 4 * 60, waits, seed)
 
     // The folder has six to give, and f counts fourfold for having waited.
-    expect dealt.reasons[0].chance
-      == if titles(dealt.queue) == "f" { 24.0 / 26.0 } else { 1.0 / 26.0 }
+    expect dealt.reasons[0].chance == if titles(dealt) == "f" { 24.0 / 26.0 } else { 1.0 / 26.0 }
   }
 }
 

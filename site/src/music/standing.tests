@@ -1,6 +1,6 @@
 import ./fixtures { outline_of }
 import ./forecast { Forecast }
-import ./history
+import ./listener { Listener }
 import ./outline { RowId, Way }
 import ./outline_text { read_outline }
 import ./trees { drawn_commutes }
@@ -77,13 +77,12 @@ test "a second filing that's always beaten to it says so" {
 test "a drawn outline's rows are marked, and their turns counted, as its tree says" (seed: Int) {
   for commute in drawn_commutes(seed, 3) {
     (top, limit, crate) = (commute.top, commute.limit, Crate(commute.top.outline()))
-    var forecast = Forecast(crate, Waits(commute.earlier)), earlier = copy commute.earlier
+    var forecast = Forecast(crate, Waits(commute.earlier))
+    var listener = Listener { history: commute.earlier }
     var queues = List<List<Size>>()
-    for trial in 0..12 {
+    for _ in 0..12 {
       forecast.deal_one(crate, limit)
-      dealt = dealer.deal(crate, limit, Waits(earlier), trial)
-      history.remember(edit earlier, dealt.hearing, crate.outline)
-      queues.push(dealt.queue.pieces.map(piece => piece.at))
+      queues.push(listener.hear(crate, limit / 60).queue.pieces.map(piece => piece.at))
     }
 
     (found, entries) = (standings(crate, limit, forecast.tally), top.entries())
