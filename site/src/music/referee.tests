@@ -1,26 +1,21 @@
 // A slow model of the ways of playing, which follows a dealt queue entry by entry. It works on
 // plain trees, and remembers nothing but the entries so far and the turns that were missed.
-import random { Rng }
-import ./dealer { Deal, deal }
-import ./history
-import ./pieces { Crate }
-import ./trees {
-  Commute, Node, Song, after_the_news, drawn_commutes, heard_queue, number_of, song_of,
-}
+// refereed.tests compares the dealer with it.
+import ./trees { Commute, Node, Song, heard_queue, song_of }
 import ./turns { Choice, Step }
-import ./waits { Wait, Waits }
+import ./waits { Wait }
 
 // When something had its turn: in which queue, counting from 1, how many tracks into it, and how
 // many tracks were passed over from its last to that one, as a number below zero.
-type When = (Int, Int, Int)
+pub type When = (Int, Int, Int)
 
 // A turn that every folder counts, that those above a Pick do, that one album gave to a request, or
 // that it gave on going back to its top. The last two are no turns, but a request and what filled a
 // trip, which the album has yet to come to.
-type Kind = passed | unpicked | in_album | rewound | early | filled
+pub type Kind = passed | unpicked | in_album | rewound | early | filled
 
 // An entry that didn't play in its turn in a folder. `behind` is what was passed over after it.
-data Skip { folder: Node, entry: Node, when: When, kind: Kind, behind: List<Song> = [] }
+pub data Skip { folder: Node, entry: Node, when: When, kind: Kind, behind: List<Song> = [] }
 
 // Only a track's latest pass in a folder is counted. That can only matter if two folders passed
 // things over before one entry.
@@ -43,7 +38,7 @@ fn recounted(skips: [Skip]) -> List<Skip> {
 // earlier queues. Those are in the commute as they were dealt, and `unheard` has the number of the
 // queue and the song for each track that wasn't saved. `opener` is the entry that was asked for,
 // which is the first of `played`.
-data Referee {
+pub data Referee {
   commute: Commute,
   playable: List<Node>,
   played: List<Node> = [],
@@ -52,7 +47,7 @@ data Referee {
   opener: Node? = none,
 }
 
-fn Referee.new(commute: Commute, skips: [Skip] = []) -> Referee {
+pub fn Referee.new(commute: Commute, skips: [Skip] = []) -> Referee {
   playable = commute.top.entries().filter(entry => {
     entry.seconds() > 0 and commute.top.allows(entry.tracks(), commute.limit)
   })
@@ -61,7 +56,7 @@ fn Referee.new(commute: Commute, skips: [Skip] = []) -> Referee {
 }
 
 // Puts a track first, or the work that it's part of, unless that can't play.
-fn Referee.ask_for(edit self, track: Node) {
+pub fn Referee.ask_for(edit self, track: Node) {
   works = @playable.filter(it => it.way() == :unbroken and it.songs().has(track.songs()[0]))
   @opener = (@playable.filter(it => it.holds(track.id)) + works).first()
   if @opener is some(entry) { @played.push(copy entry) }
@@ -74,7 +69,7 @@ fn Referee.fits(self, entry: Node) -> Bool {
     and @played.sum(it => it.seconds()) + entry.seconds() <= @commute.limit
 }
 
-fn Referee.wait(self, entry: Node) -> Wait {
+pub fn Referee.wait(self, entry: Node) -> Wait {
   songs = entry.songs()
   latest_first = @commute.earlier.reversed().first_items(50).list()
   since = latest_first.find_where(queue => queue.tracks().any(track => {
@@ -92,7 +87,7 @@ fn Referee.queues_since_dealt(self, entry: Node) -> Int {
 }
 
 // The number, from 0, of the child that each of a folder's entries so far came from.
-fn Referee.turns(self, folder: Node) -> List<Size> {
+pub fn Referee.turns(self, folder: Node) -> List<Size> {
   @played.filter_map(entry => folder.children.find_where(child => child.holds(entry.id)))
 }
 
@@ -240,7 +235,7 @@ fn Referee.start(self, folder: Node) -> Size {
 }
 
 // Where a folder stands in the round of a resuming folder, if it's in one.
-type Lap = outside | ahead | from_the_top
+pub type Lap = outside | ahead | from_the_top
 
 // How many more entries each child is expected to give, if the folder lets it.
 fn Referee.stocks(self, folder: Node, lap: Lap) -> List<F64> {
@@ -264,9 +259,9 @@ fn Referee.stocks(self, folder: Node, lap: Lap) -> List<F64> {
   List.filled_by(stocks.size, i => if i < start { 0.0 } else { stocks[i] })
 }
 
-data Offer { entry: Node, share: F64, steps: List<Step> }
+pub data Offer { entry: Node, share: F64, steps: List<Step> }
 
-fn Referee.offers(self, node: Node, outer_lap: Lap = :outside) -> List<Offer> {
+pub fn Referee.offers(self, node: Node, outer_lap: Lap = :outside) -> List<Offer> {
   if node.is_entry() {
     return if @fits(node) { [Offer { entry: node, share: 1.0, steps: [] }] } else { [] }
   }
@@ -311,17 +306,17 @@ fn Referee.offers(self, node: Node, outer_lap: Lap = :outside) -> List<Offer> {
   })
 }
 
-fn artist_of(entry: Node) -> Int { song_of(entry.tracks()[0]).artist }
+pub fn artist_of(entry: Node) -> Int { song_of(entry.tracks()[0]).artist }
 
 // How many tracks have played since the entry's artist did, up to three.
-fn Referee.rest(self, entry: Node) -> Int {
+pub fn Referee.rest(self, entry: Node) -> Int {
   if artist_of(entry) == 0 { return 3 }
   latest_first = @played.flat_map(it => it.songs()).reversed()
   min(latest_first.find_where(song => song.artist == artist_of(entry)) else 3, 3)
 }
 
 // The offers whose artists have rested longest, each with its chance as its share.
-fn Referee.draw(self, offers: [Offer]) -> List<Offer> {
+pub fn Referee.draw(self, offers: [Offer]) -> List<Offer> {
   longest = offers.map(offer => @rest(offer.entry)).max()
   weighed = offers.filter(offer => @rest(offer.entry) == longest).map(offer => Offer {
     ..offer,
@@ -539,232 +534,16 @@ fn Referee.skips_in(self, node: Node, drawn: [Node]) -> List<Skip> {
   skips + opening.skip_past(node, passed)
 }
 
-fn dealt_for(commute: Commute, seed: Int) -> Deal {
-  deal(Crate(commute.top.outline()), commute.limit, Waits(commute.earlier), seed)
-}
-
-// Checks each entry and its reason, and returns the turns that the queue has missed.
-fn follow(take referee: Referee, dealt: Deal) -> List<Skip> {
-  top = copy referee.commute.top
-  var drawn = List<Node>()
-  expect dealt.reasons.first()?.opener?.piece_at == referee.opener.map(it => Size(it.id))
-  for i, piece in dealt.queue.pieces {
-    if i == 0 and referee.opener is some(opener) {
-      expect piece.at == opener.id and dealt.reasons[0].wait == referee.wait(opener)
-      continue
-    }
-
-    offers = referee.offers(top)
-    draw = referee.draw(offers)
-    expect draw.map(offer => Size(offer.entry.id)).has(piece.at)
-
-    winner = draw.first_where(offer => offer.entry.id == piece.at) else panic("it was found")
-    (reason, rest) = (dealt.reasons[i], referee.rest(winner.entry))
-    held_back = offers.map(it => it.entry).filter(it => referee.rest(it) < rest)
-    expect reason.steps == winner.steps and reason.opener is none
-    expect reason.wait == referee.wait(winner.entry)
-    expect reason.artist_gap == rest
-    expect reason.held_back.map(name => number_of(name))
-      == Set.of(held_back.map(entry => artist_of(entry))).into_list()
-    expect reason.drawn_among == draw.size
-    expect (reason.chance - winner.share).abs() < 1e-12
-    drawn += draw.map(offer => offer.entry)
-    referee.played.push(copy winner.entry)
-  }
-
-  expect referee.offers(top).is_empty()
-  albums = top.all().filter(it => it.way() == :in_order and referee.album_of(it) == it)
-  songs = referee.played.flat_map(it => it.songs())
+// All the skips that the finished queue leaves for later ones. `drawn` is all that was in its draws.
+pub fn Referee.skips_made(self, drawn: [Node]) -> List<Skip> {
+  albums = @commute.top.all().filter(it => it.way() == :in_order and @album_of(it) == it)
+  songs = @played.flat_map(it => it.songs())
   moved = albums.filter(album => {
-    referee.resumes(album) and referee.sound_in(album).any(it => songs.has(it.songs()[0]))
+    @resumes(album) and @sound_in(album).any(it => songs.has(it.songs()[0]))
   })
 
-  skips = referee.skips_in(top, drawn)
+  skips = @skips_in(@commute.top, drawn)
   skips
-    + albums.flat_map(album => referee.requests_in(album, skips) + referee.fillers_in(album))
-    + moved.flat_map(album => referee.rewinding(album) + referee.begun_after(album))
-}
-
-test "each entry is one that its folders offered, and its reason is true" (seed: Int) {
-  set_time_limit(120s)
-  for commute in drawn_commutes(seed, 6) { _ = follow(Referee(commute), dealt_for(commute, seed)) }
-}
-
-fn any_track(edit rng: Rng, top: Node) -> Node? {
-  tracks = top.all().filter(node => node.way() is none)
-  if tracks.is_empty() { none } else { tracks[rng.below(tracks.size)] }
-}
-
-test "what's asked for comes first if it can, and the folders offer the rest as usual" (seed: Int) {
-  set_time_limit(120s)
-  var rng = random.new(seed)
-  for commute in drawn_commutes(seed, 6) {
-    track = any_track(edit rng, commute.top) else continue
-    var referee = Referee(commute)
-    referee.ask_for(track)
-    (crate, waits) = (Crate(commute.top.outline()), Waits(commute.earlier))
-    dealt = deal(crate, commute.limit, waits, seed, asked: track.id)
-    expect commute.top.allows(dealt.queue.tracks, commute.limit)
-    if referee.opener is none { expect dealt == dealt_for(commute, seed) }
-    _ = follow(referee, dealt)
-  }
-}
-
-test "queue after queue, Resume begins where the turns that were had and missed put it" (
-  seed: Int,
-) {
-  set_time_limit(120s)
-  var rng = random.new(seed)
-  for drawn in drawn_commutes(seed, 3) {
-    var commute = Commute { ..drawn, top: after_the_news(drawn.top) }, skips = List<Skip>()
-    var earlier = copy commute.earlier
-    crate = Crate(commute.top.outline())
-    for number in 0..6 {
-      commute.limit = 60 * rng.between(4, 16)
-      dealt = deal(crate, commute.limit, Waits(earlier), number)
-      skips += follow(Referee(commute, skips), dealt)
-      history.remember(edit earlier, dealt.hearing, crate.outline)
-      commute.earlier.push(heard_queue(u32(number), dealt.queue.tracks))
-    }
-  }
-}
-
-// A wrong miss seldom changes the next few queues, so the misses themselves are compared too.
-fn follow_requests(seed: Int, commutes: [Commute]) {
-  var rng = random.new(seed)
-  for drawn in commutes {
-    var commute = Commute { ..drawn, top: after_the_news(drawn.top) }, skips = List<Skip>()
-    var earlier = copy commute.earlier
-    crate = Crate(commute.top.outline())
-    for number in 0..6 {
-      commute.limit = 60 * rng.between(4, 16)
-      var referee = Referee(commute, skips)
-      track = if rng.chance(0.7) { any_track(edit rng, commute.top) } else { none }
-      if track is some(it) { referee.ask_for(it) }
-      dealt = deal(crate, commute.limit, Waits(earlier), number, asked: track?.id)
-      missed = follow(copy referee, dealt)
-      expect dealt.hearing.notes
-          .map(note => note.stand_in())
-          .flat_map(it => it.keys.map(key => (it.folder.id, Int(it.track), key)))
-          .sorted()
-        == missed
-          .flat_map(
-            it => it.entry.tracks().map(one => (it.folder.id, max(it.when.1, 0), one.key()))
-          )
-          .sorted()
-      skips += missed
-      history.remember(edit earlier, dealt.hearing, crate.outline)
-      requested = referee.opener?.tracks().size else 0
-      commute.earlier.push(heard_queue(u32(number), dealt.queue.tracks, requested))
-    }
-  }
-}
-
-test "what was asked for has its turn once its album comes to it, and nothing on the way to it has" (
-  seed: Int,
-) {
-  set_time_limit(120s)
-  follow_requests(seed, drawn_commutes(seed, 3))
-}
-
-// The same tree, with every folder but a work in order.
-fn in_order(node: Node) -> Node {
-  if node.is_entry() { return node }
-  var item = copy node.item
-  if edit item is :folder(folder) { folder.way = :in_order }
-  Node { id: node.id, item, children: node.children.map(child => in_order(child)) }
-}
-
-fn follow_plain_album(seed: Int) {
-  drawn = drawn_commutes(seed, 3)[seed.floor_mod(3)]
-  follow_requests(seed, [Commute { ..drawn, top: in_order(drawn.top) }])
-}
-
-// Unlike the needle's, these albums have copies, a history in any order, and tracks that are too
-// long for some trips.
-test "a plain album is rewound after a whole round, and keeps the places of what fills a trip" (
-  seed: Int,
-) {
-  set_time_limit(120s)
-  follow_plain_album(seed)
-}
-
-test "an album that skips one filing of a track still plays another in its place" {
-  follow_plain_album(32658)
-}
-
-test "a track that's passed over again no longer counts in the order of its earlier pass" {
-  follow_requests(4294967304216, drawn_commutes(4294967304216, 3))
-}
-
-fn follow_saved_queues(seed: Int) {
-  var rng = random.new(seed)
-  for drawn in drawn_commutes(seed, 3) {
-    var commute = Commute { ..drawn, top: after_the_news(drawn.top) }, skips = List<Skip>()
-    var earlier = copy commute.earlier, unheard = List<(u32, Song)>()
-    crate = Crate(commute.top.outline())
-    for day in 0..6 {
-      commute.limit = 60 * rng.between(4, 16)
-      (dealt, number) = (deal(crate, commute.limit, Waits(earlier), day), u32(100 + day))
-      skips += follow(Referee { ..Referee(commute, skips), unheard }, dealt)
-      commute.earlier.push(heard_queue(number, dealt.queue.tracks))
-
-      var unsaved = Set<Size>()
-      for place, track in dealt.queue.tracks {
-        if rng.chance(0.6) { continue }
-        unsaved.add(place)
-        unheard.push((number, song_of(track)))
-      }
-
-      history.remember(edit earlier, dealt.hearing.without(unsaved), crate.outline)
-    }
-  }
-}
-
-test "what wasn't saved hasn't been heard, but has had its turn where it stood" (seed: Int) {
-  set_time_limit(120s)
-  follow_saved_queues(seed)
-}
-
-test "two folders that pass things over before one entry both count back from it in tracks" {
-  follow_saved_queues(-18)
-}
-
-// A reason could give the right chance, and the draw ignore it. The seeds are fixed, since luck
-// alone would now and then put a count four standard deviations out.
-test "an entry opens the queue about as often as its chance says" {
-  set_time_limit(120s)
-  for commute in drawn_commutes(1, 24) {
-    (crate, waits) = (Crate(commute.top.outline()), Waits(commute.earlier))
-    firsts =
-      List.filled_by(400, seed => deal(crate, commute.limit, waits, seed).queue.pieces.first()?.at)
-    referee = Referee(commute)
-    for offer in referee.draw(referee.offers(commute.top)) {
-      (wins, expected) = (F64(firsts.count(at => at == Size(offer.entry.id))), 400.0 * offer.share)
-      expect (wins - expected).abs() <= 4.0 * (expected * (1.0 - offer.share)).sqrt() + 1.0
-    }
-  }
-}
-
-// This looks only at the finished queue, as a listener would. A resuming folder's round has its own
-// test, in resuming.tests.
-test "a finished queue shows each folder's way" (seed: Int) {
-  for commute in drawn_commutes(seed, 9) {
-    played = dealt_for(commute, seed).queue.pieces.map(piece => commute.top.all()[piece.at])
-    referee = Referee { commute, playable: [], played }
-    rounds = commute.top.all()
-      .filter(node => node.item is :folder(it) and it.way == :in_order and it.resumes)
-    for node in commute.top.all() {
-      :folder(folder) = node.item else continue
-      turns = referee.turns(node)
-      if folder.way == :pick { expect Set.of(turns).size <= folder.picks }
-      if rounds.any(round => round.holds(node.id)) { continue }
-      if folder.way == :in_order { expect turns == turns.sorted() }
-      if folder.way == :alternate {
-        // Every child has its first turn before any has its second, and so on.
-        laps = List.filled_by(turns.size, i => (turns[..i].count(it => it == turns[i]), turns[i]))
-        expect laps == laps.sorted()
-      }
-    }
-  }
+    + albums.flat_map(album => @requests_in(album, skips) + @fillers_in(album))
+    + moved.flat_map(album => @rewinding(album) + @begun_after(album))
 }
