@@ -1,5 +1,7 @@
 // Lengths of time, as people read and write them.
-import ./track { Seconds }
+import ./track { Seconds, Track }
+
+pub fn total_seconds(tracks: [Track]) -> Int { tracks.sum(track => Int(track.seconds)) }
 
 // Reads "3:45" or "1:02:03".
 pub fn read_length(text: Str) -> Seconds? {

@@ -534,7 +534,8 @@ fn Referee.skips_in(self, node: Node, drawn: [Node]) -> List<Skip> {
   skips + opening.skip_past(node, passed)
 }
 
-// All the skips that the finished queue leaves for later ones. `drawn` is all that was in its draws.
+// All the skips that the finished queue leaves for later ones. `drawn` is all that was in its
+// draws.
 pub fn Referee.skips_made(self, drawn: [Node]) -> List<Skip> {
   albums = @commute.top.all().filter(it => it.way() == :in_order and @album_of(it) == it)
   songs = @played.flat_map(it => it.songs())

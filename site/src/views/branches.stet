@@ -4,7 +4,7 @@ import extra/tree_view
 import extra/tree_view/movable
 import extra/viewers/trees
 import ../library
-import ../music/lengths { clock }
+import ../music/lengths { clock, total_seconds }
 import ../music/outline { Outline, Row, RowId, top_id }
 import ../outlook
 import ../selection
@@ -93,9 +93,7 @@ view Branch(at: Size, row: Row, line: Int) {
           <strong class="name">{folder.name}</strong>" "
           <span class="way">{folder.way_label()}</span>
         </span>
-        <span class="length">
-          {clock(library.outline.tracks_in(at).sum(it => Int(it.seconds)))}
-        </span>
+        <span class="length">{clock(total_seconds(library.outline.tracks_in(at)))}</span>
       }
     }
     <Meter standing={outlook.standings[at]} is_folder={row.item is :folder(_)}/>

@@ -1,36 +1,9 @@
 // The queues that have been heard.
 import icons { Icon }
-import widgets/toasts
 import ../library
 import ../music/history { recent_queues }
-import ../music/lengths { clock }
-import ../music/track { Track }
-import ../music/track_line { write_track }
-
-// Returns false if the browser refused.
-pub fn copy_tracks(tracks: [Track]) -> Bool {
-  is_copied = await Clipboard.write(tracks.map(track => write_track(track)).join("\n"))
-  if is_copied {
-    toasts.show("Copied {tracks.size.with_noun("track", "tracks")}.", kind: :success)
-  } else {
-    toasts.show("This browser wouldn't copy the queue.", kind: :error)
-  }
-
-  is_copied
-}
-
-// Such as "2 tracks, 20:00".
-pub fn count_and_length(tracks: [Track]) -> Text {
-  "{tracks.size.with_noun("track", "tracks")}, {clock(tracks.sum(it => Int(it.seconds)))}"
-}
-
-pub view TrackList(tracks: [Track]) {
-  <ol>
-    for i, track in tracks key i {
-      <li>{track.title}" "<span class="muted">{track.artist}</span></li>
-    }
-  </ol>
-}
+import ./track_list { TrackList, copy_tracks }
+import ./wording { count_and_length }
 
 pub view EarlierQueues() {
   if library.recent.is_empty() {

@@ -4,7 +4,8 @@ import widgets/toasts
 import ../library { Question }
 import ../music/history { Hearing }
 import ../music/track { Track }
-import ./earlier { TrackList, count_and_length }
+import ./track_list { TrackList }
+import ./wording { count_and_length }
 
 pub view HeardDialog(question: Question, on.deal, on.close) {
   fn choose(heard: Hearing) {

@@ -12,6 +12,7 @@ import ./findings { Findings }
 import ./item_dialogs { EditDialog }
 import ./marks { lines_of }
 import ./way_chooser { WayChooser }
+import ./wording { count_and_length }
 
 pub view Inspector() {
   var edited: Row? = none
@@ -36,9 +37,9 @@ pub view Inspector() {
 }
 
 fn contents() -> Text {
-  tracks = library.outline.tracks_in(selection.at)
-  length = clock(tracks.sum(track => Int(track.seconds)))
-  track = selection.row.track() else return "{tracks.size.with_noun("track", "tracks")}, {length}"
+  track =
+    selection.row.track() else return count_and_length(library.outline.tracks_in(selection.at))
+  length = clock(track.seconds)
   if track.artist.is_empty() { length } else { "{track.artist}, {length}" }
 }
 

@@ -10,7 +10,8 @@ import ../music/outline_text { Reading, read_outline }
 import ../music/playlist { PlaylistFile, Playlists, is_playlist, read_files, read_pasted }
 import ../music/track_line { NameOrder }
 import ../selection
-import ./preview { Preview, Unread, count_of }
+import ./preview { Preview, Unread }
+import ./wording { count_of }
 
 const example = """
   Heroes - David Bowie - 6:11

@@ -21,13 +21,6 @@ fn line_of(number: Int, filing: Filing) -> Line {
   Line { number, depth: filing.depth, is_folder, name: filing.item.name(), artist, length }
 }
 
-// Such as "3 tracks and 1 folder".
-pub fn count_of(filings: [Filing]) -> Text {
-  folders = filings.count(filing => filing.item is :folder(_))
-  tracks = (filings.size - folders).with_noun("track", "tracks")
-  if folders == 0 { tracks } else { "{tracks} and {folders.with_noun("folder", "folders")}" }
-}
-
 pub view Preview(reading: Reading) {
   live lines = List.filled_by(reading.filings.size, i => line_of(i, reading.filings[i]))
   live columns = [

@@ -8,6 +8,7 @@ import ./heard_dialog { HeardDialog }
 import ./request_notice { RequestNotice }
 import ./route { Route }
 import ./save_dialog { Draft, SaveDialog, save_queue }
+import ./track_list { copy_tracks }
 import ./trip { TripBar, TripLength }
 
 type Shown = current | earlier
@@ -66,7 +67,7 @@ action copy_queue() {
   skip if running
 
   queue = copy library.shown
-  if await earlier.copy_tracks(queue.tracks) { library.keep_copy(queue) }
+  if await copy_tracks(queue.tracks) { library.keep_copy(queue) }
 }
 
 view QueueButtons(on.deal) {

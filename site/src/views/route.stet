@@ -2,7 +2,7 @@
 import icons { Icon }
 import ../library
 import ../music/dealer { Reason }
-import ../music/lengths { clock }
+import ../music/lengths { clock, total_seconds }
 import ../music/outline { Outline }
 import ../music/pieces { Piece }
 import ../music/reasons { describe_draw, describe_step, in_short }
@@ -49,7 +49,7 @@ view Stops(piece: Piece, start: Int) {
       <p class="work-name"><Icon name={icons.link}/>"{@row.item.name()}, unbroken"</p>
     }
     for i, track in piece.tracks key i {
-      <Stop track={track} start={start + piece.tracks[..i].sum(it => Int(it.seconds))}/>
+      <Stop track={track} start={start + total_seconds(piece.tracks[..i])}/>
     }
   </div>
 }

@@ -6,7 +6,7 @@ import ../music/history { Hearing }
 import ../music/outline { Outline }
 import ../music/playlist { write_playlist }
 import ../music/saving { Fault, Saving, sort_out }
-import ./earlier { count_and_length }
+import ./wording { count_and_length }
 
 // It has all that it needs, so that what's saved is what was agreed to, whatever another tab does.
 pub data Draft { number: u32, outline: Outline, saving: Saving, dealt: Hearing }
