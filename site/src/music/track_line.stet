@@ -7,6 +7,10 @@ import ./track { Seconds, Track, tidy }
 
 pub type NameOrder = title_first | artist_first
 
+pub fn NameOrder.reversed(self) -> NameOrder {
+  if self == :title_first { :artist_first } else { :title_first }
+}
+
 // In the order of trust. A title may well have a comma or a dash in it, but seldom a bar.
 const separators: List<Text> = [" | ", " — ", " – ", " - ", ";", ","]
 

@@ -3,7 +3,7 @@ import fields
 import extra/data_table
 import ../music/lengths { clock }
 import ../music/outline { Filing }
-import ../music/outline_text { Reading }
+import ../music/outline_text { UnreadLine }
 import ../music/playlist { Playlists }
 
 const unread_lines_shown = 4
@@ -21,8 +21,8 @@ fn line_of(number: Int, filing: Filing) -> Line {
   Line { number, depth: filing.depth, is_folder, name: filing.item.name(), artist, length }
 }
 
-pub view Preview(reading: Reading) {
-  live lines = List.filled_by(reading.filings.size, i => line_of(i, reading.filings[i]))
+pub view Preview(filings: [Filing]) {
+  live lines = List.filled_by(filings.size, i => line_of(i, filings[i]))
   live columns = [
     data_table.column("name", "Title", sortable: false, cell_class: "wrap"),
     data_table.column("artist", "Artist or way", sortable: false, cell_class: "wrap"),
@@ -30,19 +30,6 @@ pub view Preview(reading: Reading) {
   ]
   live table = data_table.table(@lines, line => "{line.number}", @columns, is_paged: false)
 
-  if not reading.unread.is_empty() {
-    <div class="alert warning unread">
-      <div>
-        <strong>"A track needs a title and a length, such as 3:45. These can't be read:"</strong>
-        for line in reading.unread.first_items(unread_lines_shown) {
-          <div class="unread-line">"Line {line.number}: {line.text}"</div>
-        }
-        if reading.unread.size > unread_lines_shown {
-          <div class="unread-line">"and {reading.unread.size - unread_lines_shown} more"</div>
-        }
-      </div>
-    </div>
-  }
   if not @lines.is_empty() {
     <data_table.Table
       table={@table}
@@ -64,8 +51,24 @@ pub view Preview(reading: Reading) {
   }
 }
 
+// The first few lines that couldn't be read.
+pub view UnreadLines(lines: [UnreadLine]) {
+  if lines.is_empty() { return }
+  <div class="alert warning unread">
+    <div>
+      <strong>"A track needs a title and a length, such as 3:45. These can't be read:"</strong>
+      for line in lines.first_items(unread_lines_shown) {
+        <div class="unread-line">"Line {line.number}: {line.text}"</div>
+      }
+      if lines.size > unread_lines_shown {
+        <div class="unread-line">"and {lines.size - unread_lines_shown} more"</div>
+      }
+    </div>
+  </div>
+}
+
 // The files and the entries that couldn't be read.
-pub view Unread(playlists: Playlists) {
+pub view UnreadEntries(playlists: Playlists) {
   if playlists.skipped.is_empty() and playlists.unread.is_empty() { return }
   <div class="alert warning unread">
     <div class="unread-entries" tabindex="0" role="group" aria-label="What can't be read">

@@ -6,7 +6,7 @@ import ../library
 import ../music/outline { top_id }
 import ../music/outline_text { as_outline, read_outline, write_outline }
 import ../selection
-import ./preview { Preview }
+import ./preview { Preview, UnreadLines }
 
 pub view TextDialog(on.close) {
   var outline_at_start = copy library.outline
@@ -69,7 +69,8 @@ pub view TextDialog(on.close) {
       if @is_file_unreadable {
         <p class="danger" role="alert">"That file isn't plain text in UTF-8."</p>
       }
-      <Preview reading={@reading}/>
+      <UnreadLines lines={@reading.unread}/>
+      <Preview filings={@reading.filings}/>
       <footer>
         <uploads.FileButton
           class="ghost"
