@@ -1,5 +1,5 @@
 import test_tabs { css, open_tab }
-import ./helpers { branch, listed, open_with, paste, queued }
+import ./helpers { branch, listed, open_with, paste, queued, set_minutes }
 
 with test_tabs
 
@@ -102,4 +102,27 @@ test "typed lines and playlists each remember which name comes first" {
   expect tab.texts(css("dialog td")) == ["David Bowie", "Heroes", "6:11"]
   tab.type("Tracks", typed)
   expect tab.texts(css("dialog td")) == kiss and tab.is_checked("The artist comes first")
+}
+
+// If this queue changes, so must README.md.
+test "the README's first queue comes as it's shown there" {
+  tab = open_tab("/")
+  tab.click("Start your own")
+  paste(tab, """
+    Cello Suite No. 1 [unbroken]
+      Prelude - Bach - 2:31
+      Allemande - Bach - 4:38
+    Pop [shuffle]
+      Heroes - David Bowie - 6:11
+      Kiss - Prince - 3:46
+      Dreams - Fleetwood Mac - 4:17
+    Favorites [shuffle]
+      Kiss - Prince - 3:46
+      Waterloo - ABBA - 2:46
+    """)
+  tab.click("Add 7 tracks and 3 folders")
+  set_minutes(tab, "25")
+  expect queued(tab) == ["Heroes", "Dreams", "Prelude", "Allemande", "Kiss", "Waterloo"]
+  expect tab.texts(css(".stop .start")) == ["0:00", "6:11", "10:28", "12:59", "17:37", "21:23"]
+  expect tab.texts(css(".trip-total")) == ["6 tracks, 24:09 0:51 to spare"]
 }
