@@ -3,7 +3,6 @@
 import ./albums { heir_of }
 import ./notes { Effect, Scope }
 import ./pieces { Crate }
-import ./track { TrackKey }
 import ./turn_time { TurnTime, lead_in, no_turn }
 import ./waits { Waits }
 
@@ -21,14 +20,14 @@ pub fn waiting_in(
   waits: Waits,
   albums: Set<Size>,
 ) -> Map<Size, List<Waiting>> {
-  marks = marks_by_piece(crate, waits, albums)
+  marks = marks_by_row(crate, waits, albums)
   var found = Map<Size, List<Waiting>>()
   for album in albums.into_list().sorted().reversed() {
     var waiting = List<Waiting>()
     for at in crate.pieces_in(album) {
       piece = crate.piece_at(at)
       if piece.seconds > limit { continue }
-      waiting.push(Waiting(album, at, waits.last_turn_of(piece.keys), marks.get(at) else []))
+      waiting.push(Waiting(album, at, waits.last_turn_of(piece.keys), marks[at]))
     }
 
     put_fillers_back(edit waiting)
@@ -38,34 +37,26 @@ pub fn waiting_in(
   found
 }
 
-// What the notes about one folder say of one piece in it.
+// What a note about a folder says of a piece in it. A work has one for each of its tracks.
 data Mark { folder_at: Size, effect: Effect, scope: Scope, time: TurnTime }
 
-// Finds the notes' folders and tracks in today's outline.
-fn marks_by_piece(crate: Crate, waits: Waits, albums: Set<Size>) -> Map<Size, List<Mark>> {
-  var marks = Map<Size, List<Mark>>()
-  for (folder, effect, scope), times in waits.noted {
+// Finds the notes' folders and tracks in today's outline, and returns the marks on each row.
+fn marks_by_row(crate: Crate, waits: Waits, albums: Set<Size>) -> List<List<Mark>> {
+  var marks = List.filled(crate.slots.size, List<Mark>())
+  for (folder, _), noted in waits.noted {
+    (effect, scope) = (noted.effect, noted.scope)
     noted_at = folder.find_in(crate.outline) else continue
     folder_at = if scope == :own_album { heir_of(crate.outline, noted_at) } else { noted_at }
     if scope == :own_album and not albums.has(folder_at) { continue }
     for at in crate.pieces_in(folder_at) {
-      time = latest_of(times, crate.piece_at(at).keys)
-      if time != no_turn {
-        marks.get_or_insert(at, []).push(Mark { folder_at, effect, scope, time })
+      for key in crate.piece_at(at).keys {
+        time = noted.times.get(key) else continue
+        marks[at].push(Mark { folder_at, effect, scope, time })
       }
     }
   }
 
   marks
-}
-
-fn latest_of(times: Map<TrackKey, TurnTime>, keys: [TrackKey]) -> TurnTime {
-  var latest = no_turn
-  for key in keys {
-    if times.get(key) is some(time) and time > latest { latest = time }
-  }
-
-  latest
 }
 
 // The album and the mark's folder both have the piece, so the one that comes first holds the other.
@@ -105,6 +96,7 @@ fn Waiting.new(album: Size, at: Size, dealt: TurnTime, marks: [Mark]) -> Waiting
 // A filler stands in line just before what follows it in the album. Of equal times the topmost
 // comes first, so it can share that one's, unless it's at the end and the top follows it.
 fn put_fillers_back(edit waiting: List<Waiting>) {
+  if not waiting.any(it => it.early == :as_filler) { return }
   top = waiting.first_where(it => it.early != :as_filler)?.since else return
   var next = TurnTime { ..top, step: top.step - 1 }
   for i in reverse 0..waiting.size {

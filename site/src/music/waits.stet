@@ -1,7 +1,7 @@
 // How long each track has waited, which is all that the dealer needs to know of the heard queues.
 // It's worked out from the history, and never stored.
 import ./history { DealtTrack, EarlierQueue, Hearing, recent_queues }
-import ./notes { Effect, FolderTag, Note, Scope }
+import ./notes { Effect, FolderTag, Kind, Meaning, Note, Scope }
 import ./track { TrackKey }
 import ./turn_time { TurnTime, no_turn }
 
@@ -19,11 +19,13 @@ data Latest {
   turn: TurnTime = no_turn,
 }
 
+// What a folder's notes of one kind do, and when they last did it to each track.
+pub data Noted { effect: Effect, scope: Scope, times: Map<TrackKey, TurnTime> = Map() }
+
 pub type Waits {
   pub readonly queues: Int = 0,
   tracks: Map<TrackKey, Latest> = Map(),
-  // For each folder, the last time that its notes had each effect on each track.
-  pub readonly noted: Map<(FolderTag, Effect, Scope), Map<TrackKey, TurnTime>> = Map(),
+  pub readonly noted: Map<(FolderTag, Kind), Noted> = Map(),
 }
 
 pub fn Waits.new(history: [EarlierQueue] = []) -> Waits {
@@ -52,12 +54,9 @@ fn Waits.count_track(edit self, dealt: DealtTrack, hearing: Hearing, is_heard: B
 }
 
 fn Waits.count_note(edit self, note: Note) {
-  meaning = note.meaning(@queues)
-  edit times = @noted.get_or_insert((note.folder, meaning.effect, meaning.scope), Map())
-  for i, key in note.keys {
-    edit latest = times.get_or_insert(key, no_turn)
-    if meaning.times[i] > latest { latest = meaning.times[i] }
-  }
+  Meaning { effect, scope, times } = note.meaning(@queues)
+  edit noted = @noted.get_or_insert((note.folder, note.event.kind()), Noted { effect, scope })
+  for i, time in take times { noted.times[note.keys[i]] = time }
 }
 
 // A work's tracks have waited since any of them last came up.
