@@ -174,8 +174,9 @@ Two tracks are the same if their titles and artists match, ignoring case, spacin
 characters, and whether quotes, dashes and dots are typed or typeset. Lengths don't count, since
 sources differ by a second or two. Each row that has the track is a *filing* of it.
 
-A loose filing of a work's track never plays by itself, since the work would then appear in part.
-For the same reason, two works that partly overlap both stay out, and the outline flags them.
+A work's track may also have a *loose* filing, outside the work. That never plays by itself, since
+the work would then appear in part. For the same reason, two works that partly overlap both stay
+out, and the outline flags them.
 
 If two tracks of a work are both "Allegro", the outline flags the work and offers **Tell them apart
 by their lengths.** That puts the length in the titles of just the tracks that keep the work from

@@ -197,7 +197,7 @@ test "locations never affect which queue is dealt" (seed: Int) {
 }
 
 // Only a change to the rules may change the digest.
-test "with nothing asked for, these queues and their missed turns stay as they are" {
+test "with nothing asked for, these queues and their notes stay as they are" {
   set_time_limit(120s)
   var record = ""
   for commute in drawn_commutes(1, 90) {
